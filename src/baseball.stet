@@ -1,0 +1,52 @@
+// The rules of the game, as a scorekeeper would apply them with a pencil. This says what the
+// cabinet should show, and knows nothing of how the cabinet works.
+
+// Every runner advances as many bases as the batter does.
+pub table Hit | bases: Int | title: Str {
+  single      | 1          | "single"
+  double      | 2          | "double"
+  triple      | 3          | "triple"
+  homer       | 4          | "home run"
+  out         | 0          | "out"
+}
+
+// Bit 0 is a runner on first, bit 1 on second and bit 2 on third.
+pub type Bases = u8 where it < 8
+pub type Outs = Int where 0 <= it < 3
+
+pub data Score { runs: Size = 0, bases: Bases = 0, outs: Outs = 0 }
+
+pub fn has_runner(bases: Bases, base: Int) -> Bool {
+  require 1 <= base <= 3
+
+  (bases >> (base - 1)) & 1 == 1
+}
+
+// Returns the score after one more play. The third out clears the bases for the next inning.
+pub fn Score.after(self, hit: Hit) -> Score {
+  // A hit adds one player, who is either on base or among the runs, and an out earns nothing.
+  claim if hit != :out {
+    result.runs + result.bases.count_ones() == @runs + @bases.count_ones() + 1
+  }
+
+  claim if hit == :out { result.runs == @runs }
+  claim @runs <= result.runs <= @runs + hit.bases
+
+  if hit == :out {
+    return if @outs == 2 { Score { runs: @runs } } else { Score { ..self, outs: @outs + 1 } }
+  }
+
+  var next = Score { ..self, bases: 0 }
+  next.place_runner(hit.bases)
+  if has_runner(@bases, 1) { next.place_runner(1 + hit.bases) }
+  if has_runner(@bases, 2) { next.place_runner(2 + hit.bases) }
+  if has_runner(@bases, 3) { next.place_runner(3 + hit.bases) }
+  next
+}
+
+// Any base past third is home.
+fn Score.place_runner(edit self, base: Int) {
+  require base >= 1
+
+  if base > 3 { @runs += 1 } else { @bases |= u8(1) << (base - 1) }
+}
