@@ -1,0 +1,81 @@
+// How a cabinet is adjusted: the motor's speed, the shapes of its cams, the timing of its parts and
+// the wear on its contacts. Times are whole milliseconds.
+import arrays
+import ./wiring { Circuit, Circuits, Part, circuit_count, part_count }
+
+pub type Millis = Int where 0 <= it <= 60_000
+pub type PartTime = Int where 1 <= it <= 60_000
+
+// At the fastest, a degree takes a millisecond, so no lobe or gap is lost to rounding.
+pub type TurnTime = Int where 360 <= it <= 60_000
+pub type Degrees = Int where 0 <= it <= 360
+
+// A raised stretch of a cam, which holds the cam's contact shut.
+pub data Lobe { from: Degrees, to: Degrees } where from < to
+
+// Each time that current passes, a contact takes this many milliseconds off the pulse.
+pub data Wear { least: Millis = 0, most: Millis = 0 } where least <= most
+
+// A coil needs `pull` milliseconds of current. When the pulse ends, a spring moves the part, which
+// takes `travel` milliseconds.
+pub data Timing { pull: PartTime, travel: PartTime }
+
+// The arrays are indexed by Circuit, apart from `timings`, which is indexed by Part.
+pub data Cabinet {
+  turn_time: TurnTime,
+  cams: [List<Lobe>; circuit_count],
+  cam_wear: [Wear; circuit_count],
+  switch_wear: [Wear; circuit_count],
+  timings: [Timing; part_count],
+}
+
+// From `at` milliseconds into a turn until the next edge, these cams' contacts are shut.
+pub data Edge { at: Millis, cams: Circuits }
+
+const new_lobe_width = 15
+
+// Each step of the runner wheel is followed by a lobe that can count a run. A play earns at most
+// four, so one carry for each reel at the end of the turn is enough.
+fn new_lobe_starts(circuit: Circuit) -> List<Degrees> {
+  match circuit {
+    :single | :out => [10]
+    :double => [10, 70]
+    :triple => [10, 70, 130]
+    :homer => [10, 70, 130, 190]
+    :run => [50, 110, 170, 230]
+    :tens => [270]
+    :hundreds => [310]
+  }
+}
+
+// Returns the cabinet as it left the factory.
+pub fn Cabinet.new() -> Cabinet {
+  Cabinet {
+    turn_time: 1800,
+    cams: arrays.map(Circuit.all, circuit => {
+      new_lobe_starts(circuit).map(from => Lobe { from, to: from + new_lobe_width })
+    }),
+    cam_wear: [Wear {}; circuit_count],
+    switch_wear: [Wear {}; circuit_count],
+    timings: arrays.map(Part.all, part => Timing { pull: part.new_pull, travel: part.new_travel }),
+  }
+}
+
+// Packs the cams into the moments at which any of their contacts changes, in order. All of them are
+// open before the first edge and after the last.
+pub fn Cabinet.edges(self) -> List<Edge> {
+  var shut = [u8(0); 361]
+  for circuit in Circuit.all {
+    for lobe in @cams[Int(circuit)] {
+      for degree in lobe.from..lobe.to { shut[degree] |= circuit.bit() }
+    }
+  }
+
+  var edges = List<Edge>(), before = u8(0)
+  for degree, cams in shut {
+    if cams != before { edges.push(Edge { at: degree * @turn_time / 360, cams }) }
+    before = cams
+  }
+
+  edges
+}

@@ -1,0 +1,86 @@
+// The cabinet's wiring. Each circuit has two contacts in series, one worked by a cam and one by a
+// switch, and feeds the coil of one moving part.
+import ./baseball { Hit }
+
+// The third column is how many milliseconds of current a new part needs, and the fourth is how long
+// it then takes to move.
+pub table Part | title: Str      | new_pull: Int | new_travel: Int {
+  runners      | "runner wheel"  | 50            | 100
+  outs         | "out wheel"     | 50            | 100
+  ones         | "ones reel"     | 45            | 80
+  tens         | "tens reel"     | 45            | 80
+  hundreds     | "hundreds reel" | 45            | 80
+}
+
+// The ball holds one of the first five switches shut for a whole turn. The last three are latches,
+// which a part sets as it arrives, and which their own cam trips at the end of each lobe.
+pub table Circuit | part: Part {
+  single          | :runners
+  double          | :runners
+  triple          | :runners
+  homer           | :runners
+  out             | :outs
+  run             | :ones
+  tens            | :tens
+  hundreds        | :hundreds
+}
+
+pub const part_count = 5
+pub const circuit_count = 8
+
+pub table circuit_for(hit: Hit) -> Circuit {
+  :single => :single
+  :double => :double
+  :triple => :triple
+  :homer  => :homer
+  :out    => :out
+}
+
+// A set of circuits, with a bit for each.
+pub type Circuits = u8
+
+pub const latches: Circuits = Circuit.run.bit() | Circuit.tens.bit() | Circuit.hundreds.bit()
+
+pub inline fn Circuit.bit(self) -> Circuits { u8(1) << Int(self) }
+
+pub inline fn each_circuit(circuits: Circuits, visit: fn(Circuit)) {
+  var remaining = circuits
+  while remaining != 0 {
+    visit(Circuit.all[remaining.trailing_zeros()])
+    remaining &= remaining - 1  // This clears the lowest bit that's set.
+  }
+}
+
+// All sixteen contacts. A bit is set while its contact is shut.
+pub data Contacts { cams: Circuits = 0, switches: Circuits = 0 }
+
+// Tests all eight circuits at once.
+pub inline fn Contacts.live(self) -> Circuits {
+  claim every i in 0..8 { has(result, i) == (has(@cams, i) and has(@switches, i)) }
+
+  @cams & @switches
+}
+
+// Turns the camshaft to where these cams are shut, and returns the circuits whose pulse that ends.
+pub inline fn Contacts.turn_to(edit self, cams: Circuits) -> Circuits {
+  claim @cams == cams
+  claim every i in 0..8 {
+    has(result, i) == (has((old self).live(), i) and not has(@live(), i))
+  }
+
+  // A switch only opens if it's a latch, and its own lobe has just ended.
+  claim every i in 0..8 {
+    is_tripped = i >= Int(Circuit.run) and has(old @cams, i) and not has(cams, i)
+    has(@switches, i) == (has(old @switches, i) and not is_tripped)
+  }
+
+  opened = @cams & ~cams
+  ended = opened & @switches
+  @cams = cams
+  @switches &= ~(opened & latches)
+  ended
+}
+
+spec fn has(circuits: Circuits, index: Int) -> Bool {
+  0 <= index < 8 and (circuits >> index) & 1 == 1
+}
