@@ -42,6 +42,7 @@ pub type Circuits = u8
 pub const latches: Circuits = Circuit.run.bit() | Circuit.tens.bit() | Circuit.hundreds.bit()
 
 pub inline fn Circuit.bit(self) -> Circuits { u8(1) << Int(self) }
+pub inline fn Part.bit(self) -> u8 { u8(1) << Int(self) }
 
 pub inline fn each_circuit(circuits: Circuits, visit: fn(Circuit)) {
   var remaining = circuits

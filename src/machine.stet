@@ -1,0 +1,153 @@
+// The mechanism. Each play is one turn of the motor, which then rests until every part has stopped.
+//
+// Time jumps from one cam edge or arrival to the next. If both fall in one millisecond, the edge
+// comes first.
+import random { Rng }
+import ./baseball { Bases, Hit, Outs, Score }
+import ./cabinet { Cabinet, Edge, Wear }
+import ./field { Field }
+import ./pulse { Pulse, Shortfall }
+import ./reels { Digit, Place, Reels }
+import ./wiring { Circuit, Contacts, Part, circuit_count, each_circuit, part_count }
+
+pub type Happening =
+  | pulled(Pulse)
+  | missed(Pulse, Shortfall)
+  | runners_moved(bases: Bases, is_home: Bool)
+  | out_counted(Outs)
+  | reel_turned(Part, Digit)
+  | overrun(Circuit)  // A latch was set while it was still set, so two counts became one.
+  | batter_out
+
+// `at` is in milliseconds from the start of the turn.
+pub data Event { at: Size, what: Happening }
+
+pub type Machine {
+  pub readonly cabinet: Cabinet,
+  edges: List<Edge>,
+  pub readonly field: Field,
+  pub readonly reels: Reels,
+  contacts: Contacts = Contacts {},
+
+  // When each live circuit's pulse began.
+  live_since: [Size; circuit_count] = [0; circuit_count],
+
+  // A bit for each part that's moving, and when each part's latest move ends.
+  moving: u8 = 0,
+  stops_at: [Size; part_count] = [0; part_count],
+
+  // All that happened in the latest turn, in order.
+  pub readonly events: List<Event> = [],
+}
+
+// Returns a machine at the start of an inning, with `runs` on its reels.
+pub fn Machine.new(take cabinet: Cabinet, runs: Size) -> Machine {
+  Machine { edges: cabinet.edges(), cabinet, field: Field.new(), reels: Reels.new(runs) }
+}
+
+pub fn Machine.score(self) -> Score {
+  Score { runs: @reels.runs(), bases: @field.bases, outs: @field.outs }
+}
+
+// Runs the motor for one turn, and returns how many milliseconds pass before it rests.
+pub fn Machine.play(edit self, hit: Hit, edit rng: Rng) -> Size {
+  @events.clear()
+  @stops_at = [0; part_count]
+  @field.send_batter()
+  @contacts.switches |= wiring.circuit_for(hit).bit()
+
+  for i in 0..@edges.size {
+    edge = @edges[i]
+    @arrive_before(edge.at)
+    was_live = @contacts.live()
+    ended = @contacts.turn_to(edge.cams)
+    each_circuit(ended, circuit => @end_pulse(circuit, edge.at, edit rng))
+    each_circuit(@contacts.live() & ~was_live, circuit => { @live_since[Int(circuit)] = edge.at })
+  }
+
+  var rests_at: Size = @cabinet.turn_time
+  for stop in @stops_at { rests_at = max(rests_at, stop) }
+  @arrive_before(rests_at + 1)
+  @contacts.switches &= wiring.latches
+  if @field.clear_plate() { @events.push(Event { at: rests_at, what: :batter_out }) }
+  rests_at
+}
+
+// A part moves when its coil lets go. It moves a whole step or not at all.
+fn Machine.end_pulse(edit self, circuit: Circuit, now: Size, edit rng: Rng) {
+  index = Int(circuit)
+  part = Int(circuit.part)
+  timing = @cabinet.timings[part]
+  began = @live_since[index]
+  pulse = Pulse {
+    circuit,
+    shut: now - began,
+    wear: draw(@cabinet.cam_wear[index], edit rng) + draw(@cabinet.switch_wear[index], edit rng),
+    wait: if @is_moving(circuit.part) { now - began } else { max(@stops_at[part] - began, 0) },
+    needed: timing.pull,
+  }
+
+  if pulse.shortfall() is some(shortfall) {
+    @events.push(Event { at: now, what: :missed(pulse, shortfall) })
+  } else {
+    @events.push(Event { at: now, what: :pulled(pulse) })
+    @moving |= circuit.part.bit()
+    @stops_at[part] = now + timing.travel
+  }
+}
+
+fn draw(wear: Wear, edit rng: Rng) -> Size {
+  if wear.least == wear.most { wear.least } else { rng.between(wear.least, wear.most) }
+}
+
+fn Machine.is_moving(self, part: Part) -> Bool { @moving & part.bit() != 0 }
+
+// Ends each move that's due before `time`, earliest first.
+fn Machine.arrive_before(edit self, time: Int) {
+  while @moving != 0 {
+    var first: Part? = none, first_at = time
+    for part in Part.all {
+      if @is_moving(part) and @stops_at[Int(part)] < first_at {
+        first = part
+        first_at = @stops_at[Int(part)]
+      }
+    }
+
+    @arrive(first else return, first_at)
+  }
+}
+
+fn Machine.arrive(edit self, part: Part, now: Size) {
+  @moving &= ~part.bit()
+  match part {
+    :runners => {
+      is_home = @field.step_runners()
+      @events.push(Event { at: now, what: :runners_moved(@field.bases, is_home) })
+      if is_home { @set_latch(:run, now) }
+    }
+    :outs => {
+      @field.step_outs()
+      @events.push(Event { at: now, what: :out_counted(@field.outs) })
+    }
+    :ones => if @turn_reel(part, 0, now) { @set_latch(:tens, now) }
+    :tens => if @turn_reel(part, 1, now) { @set_latch(:hundreds, now) }
+    :hundreds => { _ = @turn_reel(part, 2, now) }
+  }
+}
+
+fn Machine.turn_reel(edit self, part: Part, place: Place, now: Size) -> Bool {
+  is_past_nine = @reels.step(place)
+  @events.push(Event { at: now, what: :reel_turned(part, @reels.digits[place]) })
+  is_past_nine
+}
+
+fn Machine.set_latch(edit self, circuit: Circuit, now: Size) {
+  if @contacts.switches & circuit.bit() != 0 {
+    @events.push(Event { at: now, what: :overrun(circuit) })
+  } else {
+    @contacts.switches |= circuit.bit()
+
+    // If the cam's lobe has already begun, the pulse only gets the rest of it.
+    @live_since[Int(circuit)] = now
+  }
+}
