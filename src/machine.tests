@@ -1,4 +1,6 @@
 import ./cabinet { Lobe, Timing }
+import ./plain { Plain, PlainPulse }
+import ./samples
 
 fn machine_after(take cabinet: Cabinet, runs: Size, hits: [Hit]) -> Machine {
   var machine = Machine.new(cabinet, runs), rng = random.new(1)
@@ -85,4 +87,79 @@ test "two runners who come home before a lobe count as one" {
 test "a batter whose pulse is missed is out, but the out wheel doesn't count him" {
   machine = machine_after(worn_cam(:single, 26, 26), 0, [:single])
   expect machine.field.put_out == 1 and machine.score() == Score {}
+}
+
+// For each set of runners, hits that put them there without earning a run.
+const ways_to_fill_bases: List<List<Hit>> = [
+  [],
+  [:single],
+  [:double],
+  [:single, :single],
+  [:triple],
+  [:double, :single],
+  [:single, :double],
+  [:single, :single, :single],
+]
+
+// Each play ends with every contact open and every part still, so this covers games of any length.
+test "a new cabinet counts every hit correctly, from every score that it can show" {
+  set_time_limit(120s)
+  var rng = random.new(1)
+  for runs in 0..1000 {
+    for bases, hits in ways_to_fill_bases {
+      var before = machine_after(Cabinet.new(), runs, hits)
+      for outs in 0..3 {
+        expect before.score() == Score { runs, bases: u8(bases), outs }
+        for hit in Hit.all {
+          var machine = copy before
+          expect machine.play(hit, edit rng) == 1800
+          expect machine.score() == before.score().after(hit)
+          expect machine.contacts == Contacts {} and machine.moving == 0
+        }
+
+        _ = before.play(:out, edit rng)
+      }
+    }
+  }
+}
+
+test "any cabinet in good condition matches the scorebook" (seed: u32, hits: List<Hit>) {
+  var rng = random.new(seed)
+  var book = Score { runs: 100 * rng.below(10) + rng.between(85, 99) }
+  var machine = Machine.new(samples.good_cabinet(edit rng), book.runs)
+  for hit in hits {
+    _ = machine.play(hit, edit rng)
+    book = book.after(hit)
+    expect machine.score() == book and machine.misses().is_empty()
+  }
+}
+
+fn Machine.plain_pulses(self) -> List<PlainPulse> {
+  @events.filter_map(event => {
+    (pulse, is_missed) = match event.what {
+      :pulled(sent) => (sent, false)
+      :missed(sent, _) => (sent, true)
+      else => return none
+    }
+
+    PlainPulse { at: event.at, circuit: Int(pulse.circuit), length: pulse.length(), is_missed }
+  })
+}
+
+test "any cabinet at all agrees with the plain version" (seed: u32) {
+  set_time_limit(120s)
+  var rng = random.new(seed)
+  cabinet = samples.any_cabinet(edit rng)
+  hundreds = rng.between(8, 9)
+  var machine = Machine.new(cabinet, 100 * hundreds + 97)
+  var plain = Plain { digits: [7, 9, hundreds] }
+  var machine_rng = random.new(seed), plain_rng = random.new(seed)
+  for _ in 0..12 {
+    hit = Hit.all[rng.below(5)]
+    expect machine.play(hit, edit machine_rng) == plain.play(cabinet, hit, edit plain_rng)
+    expect machine.plain_pulses() == plain.pulses
+    expect machine.reels.digits == plain.digits and machine.field.outs == plain.outs
+    expect machine.field.bases == plain.runners.sum(base => 1 << (base - 1))
+    expect machine.events.map(event => event.at).is_sorted()
+  }
 }

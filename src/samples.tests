@@ -1,0 +1,82 @@
+// Cabinets for other tests, each made from a seed.
+import random { Rng }
+import ./cabinet { Cabinet, Lobe, Timing, Wear }
+import ./wiring { Circuit, Part }
+
+// Returns a cabinet in any state of repair. Angles and times are mostly multiples of five, and a
+// degree is often a millisecond, so that many things happen at the same moment.
+pub fn any_cabinet(edit rng: Rng) -> Cabinet {
+  var cabinet = Cabinet.new()
+  cabinet.turn_time = if rng.chance(0.7) { 360 } else { rng.between(360, 500) }
+  for edit cam in cabinet.cams {
+    if rng.chance(0.5) { continue }
+    cam.clear()
+    var from = 5 * rng.below(10)
+    while from < 360 {
+      to = min(from + 5 * rng.between(1, 10), 360)
+      cam.push(Lobe { from, to })
+      from = to + 5 * rng.between(1, 20)
+    }
+  }
+
+  for edit wear in cabinet.cam_wear { wear = any_wear(edit rng) }
+  for edit wear in cabinet.switch_wear { wear = any_wear(edit rng) }
+  for edit timing in cabinet.timings {
+    longest = if rng.chance(0.8) { 5 } else { 40 }
+    timing = Timing { pull: 5 * rng.between(1, 3), travel: 5 * rng.between(1, longest) }
+  }
+
+  cabinet
+}
+
+fn any_wear(edit rng: Rng) -> Wear {
+  if rng.chance(0.8) { return Wear {} }
+  least = rng.below(8)
+  Wear { least, most: least + rng.below(8) }
+}
+
+// Returns a cabinet in good condition, with nothing to spare. Each lobe begins after the move that
+// it depends on, and the worst wear leaves just enough of each pulse.
+pub fn good_cabinet(edit rng: Rng) -> Cabinet {
+  var cabinet = Cabinet.new()
+  degree_time = rng.between(1, 20)
+  cabinet.turn_time = 360 * degree_time
+  for edit cam in cabinet.cams { cam.clear() }
+
+  width = rng.between(1, 15)
+  gap = rng.between(1, 20)
+  for edit timing in cabinet.timings {
+    timing = Timing {
+      pull: rng.between(1, width * degree_time),
+      travel: rng.between(1, gap * degree_time),
+    }
+  }
+
+  slots: List<List<Circuit>> = [
+    [:single, :double, :triple, :homer, :out],
+    [:run],
+    [:double, :triple, :homer],
+    [:run],
+    [:triple, :homer],
+    [:run],
+    [:homer],
+    [:run],
+    [:tens],
+    [:hundreds],
+  ]
+  for slot, circuits in slots {
+    from = slot * (width + gap)
+    for circuit in circuits {
+      cabinet.cams[Int(circuit)].push(Lobe { from, to: from + width })
+    }
+  }
+
+  for index, circuit in Circuit.all {
+    spare = width * degree_time - cabinet.timings[Int(circuit.part)].pull
+    on_cam = rng.between(0, spare)
+    cabinet.cam_wear[index] = Wear { least: rng.between(0, on_cam), most: on_cam }
+    cabinet.switch_wear[index] = Wear { least: spare - on_cam, most: spare - on_cam }
+  }
+
+  cabinet
+}
