@@ -1,0 +1,76 @@
+// Plays timed hits on the machine, and compares it with the scorebook whenever the motor rests.
+import random { Rng }
+import ./baseball { Hit, Score }
+import ./cabinet { Cabinet }
+import ./machine { Event, Machine }
+
+// `at` is in milliseconds from the start of the game, as are a Play's times.
+pub data TimedHit { at: Size, hit: Hit }
+
+pub data Play {
+  number: Size,
+  hit: TimedHit,
+  starts_at: Size,
+  rests_at: Size,
+  shown: Score,
+  earned: Score,
+}
+
+pub data Miscount { play: Play, events: List<Event> }
+
+pub type Game {
+  pub readonly machine: Machine,
+  pub readonly book: Score,
+  pub readonly plays: Size = 0,
+  pub readonly rests_at: Size = 0,
+  pub readonly first_miscount: Miscount? = none,
+
+  // This is later than the first miscount if that was of runners or outs.
+  pub readonly first_wrong_reels: Play? = none,
+}
+  // No miscount goes unreported, and none is made up.
+  claim match @first_miscount {
+    none => @machine.score() == @book
+    some(miscount) => miscount.play.shown != miscount.play.earned
+  }
+
+pub fn Game.new(take cabinet: Cabinet, runs: Size) -> Game {
+  Game { machine: Machine.new(cabinet, runs), book: Score { runs } }
+}
+
+// A ball that's hit while the motor is turning waits in the trough for a turn of its own.
+pub fn Game.play(edit self, hit: TimedHit, edit rng: Rng) -> Play {
+  claim @book == (old @book).after(hit.hit)
+  claim result.shown == @machine.score() and result.earned == @book
+  claim result.starts_at == max(hit.at, old @rests_at) and result.rests_at == @rests_at
+
+  // The first miscount is kept, whatever happens later.
+  claim if old @first_miscount is some(first) {
+    @first_miscount == first
+  } else {
+    @first_miscount is none or @first_miscount?.play == result
+  }
+
+  starts_at = max(hit.at, @rests_at)
+  @rests_at = starts_at + @machine.play(hit.hit, edit rng)
+  @book = @book.after(hit.hit)
+  @plays += 1
+  play = Play {
+    number: @plays,
+    hit,
+    starts_at,
+    rests_at: @rests_at,
+    shown: @machine.score(),
+    earned: @book,
+  }
+
+  if @first_miscount is none and play.shown != play.earned {
+    @first_miscount = Miscount { play, events: @machine.events }
+  }
+
+  if @first_wrong_reels is none and play.shown.runs != play.earned.runs {
+    @first_wrong_reels = play
+  }
+
+  play
+}
