@@ -1,0 +1,122 @@
+// Puts a play into words and pictures.
+import ./baseball { Bases, Score, has_runner }
+import ./game { Play }
+import ./machine { Event, Happening }
+import ./pulse { Pulse, Shortfall }
+import ./wiring { Part }
+
+const bar_width = 15
+
+pub fn seconds(ms: Int) -> Text { "{ms / 1000}.{(ms % 1000).zero_pad(3)} s" }
+
+pub fn heading(play: Play) -> Text {
+  waited = play.starts_at - play.hit.at
+  note = if waited > 0 { ", waits {seconds(waited)} for the motor" } else { "" }
+  "Play {play.number}: {play.hit.hit.title} at {seconds(play.hit.at)}{note}\n"
+}
+
+pub fn event_line(play: Play, event: Event) -> Text {
+  "{seconds(play.starts_at + event.at).pad_start(11)}  {describe(event.what)}\n"
+}
+
+fn describe(what: Happening) -> Text {
+  match what {
+    :pulled(pulse) => pulse_text(pulse, "pulls the {pulse.circuit.part.title}")
+    :missed(pulse, shortfall) => pulse_text(pulse, "MISSED: {excuse(pulse, shortfall)}")
+    :runners_moved(bases, is_home) => {
+      part_text(:runners, "{if is_home { "a runner is home, " } else { "" }}{runners(bases)}")
+    }
+    :out_counted(0) => part_text(:outs, "third out, and the bases are cleared")
+    :out_counted(outs) => part_text(:outs, "{outs} out")
+    :reel_turned(part, digit) => part_text(part, "turns from {(digit + 9) % 10} to {digit}")
+    :overrun(circuit) => labeled("{circuit.name} switch", "LOST: still set, so two count as one")
+    :batter_out => labeled("batter", "never left the plate, and is out")
+  }
+}
+
+fn labeled(label: Str, text: Str) -> Text { "{label.pad_end(16)}{text}" }
+
+fn part_text(part: Part, text: Str) -> Text { labeled(part.title, text) }
+
+// The bar is the time that the contacts were shut, with a # for the share that the coil could use.
+fn pulse_text(pulse: Pulse, outcome: Str) -> Text {
+  usable = if pulse.shut == 0 { 0 } else { bar_width * pulse.length() / pulse.shut }
+  bar = "#".repeat(usable).pad_start(bar_width, '.')
+  labeled("{pulse.circuit.name} pulse", "{bar} {"{pulse.length()}".pad_start(3)} ms  {outcome}")
+}
+
+fn excuse(pulse: Pulse, shortfall: Shortfall) -> Text {
+  cause = match shortfall {
+    :too_brief => "the lobe gave only {pulse.shut}"
+    :still_moving => "it was still moving"
+    :worn => "wear took {pulse.shut - pulse.length()}"
+  }
+
+  "needs {pulse.needed}, {cause}"
+}
+
+fn runners(bases: Bases) -> Str {
+  names: [Str; 8] = [
+    "bases empty",
+    "runner on first",
+    "runner on second",
+    "runners on first and second",
+    "runner on third",
+    "runners on first and third",
+    "runners on second and third",
+    "bases loaded",
+  ]
+  names[bases]
+}
+
+// Returns the three digits that the reels show for this many runs.
+pub fn reading(runs: Int) -> Text { (runs % 1000).zero_pad(3) }
+
+// Says how the cabinet differs from the scorebook, with a phrase for each wheel or set of reels.
+pub fn differences(play: Play) -> List<Text> {
+  (shown, earned) = (play.shown, play.earned)
+  var phrases = List<Text>()
+  if shown.runs != earned.runs {
+    phrases.push("reels at {reading(shown.runs)}; should be {reading(earned.runs)}")
+  }
+
+  if shown.bases != earned.bases {
+    phrases.push("{runners(shown.bases)}; should be {runners(earned.bases)}")
+  }
+
+  if shown.outs != earned.outs {
+    phrases.push("{shown.outs} out; should be {earned.outs} out")
+  }
+
+  phrases
+}
+
+// Draws the cabinet's face as the motor comes to rest.
+pub fn rest(play: Play) -> Text {
+  var text = "{seconds(play.rests_at).pad_start(11)}  {labeled("motor", "rests")}\n\n"
+  notes = differences(play).map(phrase => "WRONG: {phrase}")
+  for row, line in face(play.shown) {
+    text.add("             {line.pad_end(32)}{notes.get(row) else ""}".trim_end())
+    text.add("\n")
+  }
+
+  text + "\n"
+}
+
+fn face(score: Score) -> [Text; 3] {
+  digits = reading(score.runs)
+  reels = "| {digits[0..1]} | {digits[1..2]} | {digits[2..3]} |"
+  lamps = "{lamp(score.outs >= 1)} {lamp(score.outs >= 2)}"
+  first = lamp(has_runner(score.bases, 1))
+  second = lamp(has_runner(score.bases, 2))
+  third = lamp(has_runner(score.bases, 3))
+  [
+    "   {second}      +---+---+---+  outs",
+    "{third}     {first}   {reels}  {lamps}",
+    "   ^      +---+---+---+",
+  ]
+}
+
+fn lamp(is_lit: Bool) -> Str {
+  if is_lit { "@" } else { "." }
+}
