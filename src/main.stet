@@ -6,10 +6,12 @@ import system
 import ./account
 import ./game { Game }
 import ./sheet { Problem, Sheet }
+import ./summary
 
 // Simulates an electromechanical baseball cabinet, and shows how it loses runs as it wears.
 data Options {
   seed: u64 = 1,  // choose other random numbers
+  brief: Bool,    // print only the summary
   command: Command,
 }
 
@@ -18,7 +20,7 @@ type Command =
 
 data PlayOptions { file: cli.File? }
 
-Options is cli.Cli { seed as "--seed N", command as "COMMAND" }
+Options is cli.Cli { seed as "--seed N", brief as "--brief", command as "COMMAND" }
 PlayOptions is cli.Cli { file as "SHEET" }
 
 type BadSheet { message: Text }
@@ -39,23 +41,26 @@ fn read_sheet(file: cli.File?) -> Sheet {
   sheet
 }
 
-fn play(options: PlayOptions, seed: u64) {
-  sheet = read_sheet(options.file)
-  var game = Game.new(sheet.cabinet, sheet.reels), rng = random.new(seed)
+fn play(options: Options, file: cli.File?) {
+  sheet = read_sheet(file)
+  var game = Game.new(sheet.cabinet, sheet.reels), rng = random.new(options.seed)
   io.with_stdout(add => {
     for hit in sheet.hits {
       played = game.play(hit, edit rng)
+      if options.brief { continue }
       add(account.heading(played))
       for event in game.machine.events { add(account.event_line(played, event)) }
       add(account.rest(played))
     }
+
+    add(summary.of_game(game))
   })
 }
 
 fn main() -> u8 {
   options = cli.read<Options>("cabinet") catch e { return cli.report(e) }
   match options.command {
-    :play(play_options) => play(play_options, options.seed)
+    :play(play_options) => play(options, play_options.file)
   } catch e {
     return match e {
       BadSheet(bad) => io.report(2, "cabinet: {system.unquoted_line(bad.message)}")

@@ -67,3 +67,49 @@ test "a reader that goes away ends the tool with 141" with scenarios {
     expect process.wait_for_exit(1m) == 141
   })
 }
+
+test "the summary of a good game counts runners left on base" with scenarios {
+  sheet = "reels 999\nhit 0 homer\nhit 0 double\nhit 0 out\nhit 0 out\nhit 0 out\nhit 0 single"
+  expected = """
+    Batters  6: 1 home, 3 out, 2 on base
+    Runs     1000 in the scorebook
+    Reels    000 after 1 rollover, correct
+
+    No miscount.
+
+    """
+  with_tool(() => {
+    expect output_of("play --brief", sheet) == expected
+    expect output_of("play", sheet).ends_with(expected)
+  })
+}
+
+test "the summary traces a lost run back to a lost runner" with scenarios {
+  expected = """
+    Batters  2: 1 home, 1 out, 0 on base
+    Runs     2 in the scorebook
+    Reels    001, 1 run short
+
+    First miscount: play 1, when the motor rested at 1.800 s
+      bases empty; should be runner on first
+    What slipped in that turn:
+        0.125 s  single pulse    ......#########  45 ms  MISSED: needs 50, wear took 30
+    The reels first went wrong at play 2.
+
+    """
+  sheet = "wear single cam 30\nhit 0 single\nhit 0 homer"
+  with_tool(() => { expect output_of("play --brief", sheet) == expected })
+}
+
+test "a cam with a lobe too many gives away a run" with scenarios {
+  with_tool(() => {
+    output = output_of("play --brief", "cam triple 10-25 70-85 130-145 190-205\nhit 0 triple")
+    expect output.contains("001, 1 run over") and output.contains("No pulse was missed")
+  })
+}
+
+test "a sheet with no hits has no miscount" with scenarios {
+  with_tool(() => {
+    expect output_of("play", "").ends_with("000, correct\n\nNo miscount.\n")
+  })
+}

@@ -1,0 +1,46 @@
+// What is printed when a game is over.
+import ./account { reading }
+import ./game { Game, Miscount }
+
+pub fn of_game(game: Game) -> Text {
+  field = game.machine.field
+  shown = game.machine.score().runs
+  on_base = field.left_on_base + field.bases.count_ones()
+  var text =
+    "Batters  {field.batters}: {field.came_home} home, {field.put_out} out, {on_base} on base\n"
+  text.add("Runs     {game.book.runs} in the scorebook\n")
+  text.add("Reels    {reading(shown)}{rollovers(shown)}, {verdict(shown - game.book.runs)}\n\n")
+
+  miscount = game.first_miscount else return text + "No miscount.\n"
+  text.add(of_miscount(miscount))
+  if game.first_wrong_reels is some(play) and play.number != miscount.play.number {
+    text.add("The reels first went wrong at play {play.number}.\n")
+  }
+
+  text
+}
+
+fn rollovers(runs: Int) -> Text {
+  if runs < 1000 { "" } else { " after {(runs / 1000).with_noun("rollover", "rollovers")}" }
+}
+
+fn verdict(surplus: Int) -> Text {
+  if surplus == 0 { return "correct" }
+  "{surplus.abs().with_noun("run", "runs")} {if surplus < 0 { "short" } else { "over" }}"
+}
+
+fn of_miscount(miscount: Miscount) -> Text {
+  play = miscount.play
+  var text = "First miscount: play {play.number}, "
+  text.add("when the motor rested at {account.seconds(play.rests_at)}\n")
+  for phrase in account.differences(play) { text.add("  {phrase}\n") }
+
+  faults = miscount.events.filter(event => event.what is :missed(_, _) | :overrun(_))
+  if faults.is_empty() {
+    return text + "No pulse was missed in that turn, so a cam's lobes are wrong or out of time.\n"
+  }
+
+  text.add("What slipped in that turn:\n")
+  for fault in faults { text.add(account.event_line(play, fault)) }
+  text
+}
