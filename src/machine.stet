@@ -45,6 +45,13 @@ pub fn Machine.new(take cabinet: Cabinet, runs: Size) -> Machine {
   Machine { edges: cabinet.edges(), cabinet, field: Field.new(), reels: Reels.new(runs) }
 }
 
+// Clears the wheels and the latches, and sets the reels by hand.
+pub fn Machine.reset(edit self, runs: Size) {
+  @field = Field.new()
+  @reels = Reels.new(runs)
+  @contacts = Contacts {}
+}
+
 pub fn Machine.score(self) -> Score {
   Score { runs: @reels.runs(), bases: @field.bases, outs: @field.outs }
 }

@@ -1,0 +1,87 @@
+// Tests a cabinet on many random innings. Before each, an attendant sets it to the true score, so
+// every inning is judged by itself, and the reels still pass through all of their carries.
+import random { Rng }
+import ./baseball { Hit, Score }
+import ./cabinet { Cabinet }
+import ./machine { Event, Machine }
+import ./wiring { circuit_count }
+
+// An inning, with all that's needed to play it again. `wear` is the generator as the inning began.
+pub data Inning { number: Size, reels: Size, hits: List<Hit>, wear: Rng }
+
+pub data Tally { pulses: Size = 0, missed: Size = 0, overruns: Size = 0 }
+
+pub data Trial {
+  innings: Size,
+  plays: Size = 0,
+  miscounted: Size = 0,
+  runs_earned: Size = 0,
+  runs_lost: Size = 0,
+  runs_gained: Size = 0,
+  by_circuit: [Tally; circuit_count] = [Tally {}; circuit_count],
+  first_miscounted: Inning? = none,
+}
+
+table hit_at(percentile: Int) -> Hit {
+  0..=24  => :single
+  25..=34 => :double
+  35..=37 => :triple
+  38..=44 => :homer
+  else    => :out
+}
+
+pub fn run(take cabinet: Cabinet, reels: Size, innings: Size, seed: u64) -> Trial {
+  // The hits have their own generator, so one seed gives every cabinet the same innings.
+  var batting = random.stream(seed, 0), wear = random.stream(seed, 1)
+  var trial = Trial { innings }, machine = Machine.new(cabinet, reels), hits = List<Hit>()
+  for number in 1..=innings {
+    start = (reels + trial.runs_earned) % 1000
+    wear_at_start = wear
+    machine.reset(start)
+    deal_inning(edit hits, edit batting)
+    var book = Score { runs: start }, is_miscounted = false
+    for hit in hits {
+      _ = machine.play(hit, edit wear)
+      book = book.after(hit)
+      if machine.score() != book { is_miscounted = true }
+      trial.count(machine.events)
+    }
+
+    trial.plays += hits.size
+    trial.runs_earned += book.runs - start
+    if not is_miscounted { continue }
+
+    surplus = machine.score().runs - book.runs
+    if surplus < 0 { trial.runs_lost -= surplus } else { trial.runs_gained += surplus }
+    trial.miscounted += 1
+    if trial.first_miscounted is none {
+      trial.first_miscounted = Inning { number, reels: start, hits, wear: wear_at_start }
+    }
+  }
+
+  trial
+}
+
+fn deal_inning(edit hits: List<Hit>, edit rng: Rng) {
+  hits.clear()
+  var outs = 0
+  while outs < 3 {
+    hit = hit_at(rng.below(100))
+    hits.push(hit)
+    outs += Int(hit == :out)
+  }
+}
+
+fn Trial.count(edit self, events: [Event]) {
+  for event in events {
+    match event.what {
+      :pulled(pulse) => @by_circuit[Int(pulse.circuit)].pulses += 1
+      :missed(pulse, _) => {
+        @by_circuit[Int(pulse.circuit)].pulses += 1
+        @by_circuit[Int(pulse.circuit)].missed += 1
+      }
+      :overrun(circuit) => @by_circuit[Int(circuit)].overruns += 1
+      :runners_moved(_, _) | :out_counted(_) | :reel_turned(_, _) | :batter_out => {}
+    }
+  }
+}
