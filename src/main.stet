@@ -1,12 +1,13 @@
 // The command line. This is the only module that reads or prints.
 import cli
 import io
-import random
+import random { Rng }
 import system
 import ./account
 import ./game { Game }
 import ./sheet { Problem, Sheet }
 import ./summary
+import ./trial
 
 // Simulates an electromechanical baseball cabinet, and shows how it loses runs as it wears.
 data Options {
@@ -16,12 +17,21 @@ data Options {
 }
 
 type Command =
-  | play(PlayOptions)  // play a sheet's hits, and print all that happens
+  | play(PlayOptions)    // play a sheet's hits, and print all that happens
+  | trial(TrialOptions)  // test a sheet's cabinet on random innings
 
 data PlayOptions { file: cli.File? }
 
+data TrialOptions {
+  file: cli.File?,
+  innings: Innings = 10_000,  // how many innings to play
+}
+
+type Innings = Size where it >= 1
+
 Options is cli.Cli { seed as "--seed N", brief as "--brief", command as "COMMAND" }
 PlayOptions is cli.Cli { file as "SHEET" }
+TrialOptions is cli.Cli { file as "SHEET", innings as "--innings N" }
 
 type BadSheet { message: Text }
 
@@ -41,27 +51,48 @@ fn read_sheet(file: cli.File?) -> Sheet {
   sheet
 }
 
-fn play(options: Options, file: cli.File?) {
-  sheet = read_sheet(file)
-  var game = Game.new(sheet.cabinet, sheet.reels), rng = random.new(options.seed)
-  io.with_stdout(add => {
-    for hit in sheet.hits {
-      played = game.play(hit, edit rng)
-      if options.brief { continue }
-      add(account.heading(played))
-      for event in game.machine.events { add(account.event_line(played, event)) }
-      add(account.rest(played))
-    }
+// Plays a sheet's hits, and prints the account and the summary.
+fn show_game(options: Options, sheet: Sheet, first_rng: Rng, add: fn([u8]) fails io.Error) {
+  var game = Game.new(sheet.cabinet, sheet.reels), rng = copy first_rng
+  for hit in sheet.hits {
+    play = game.play(hit, edit rng)
+    if options.brief { continue }
+    add(account.heading(play))
+    for event in game.machine.events { add(account.event_line(play, event)) }
+    add(account.rest(play))
+  }
 
-    add(summary.of_game(game))
-  })
+  add(summary.of_game(game))
+}
+
+fn show_trial(options: Options, sheet: Sheet, innings: Innings, add: fn([u8]) fails io.Error) {
+  results = trial.run(sheet.cabinet, sheet.reels, innings, options.seed)
+  if results.first_miscounted is some(inning) {
+    add("Inning {inning.number.with_commas()} is the first with a miscount.\n\n")
+    replay = Sheet { cabinet: sheet.cabinet, reels: inning.reels, hits: inning.timed_hits() }
+    show_game(options, replay, inning.wear, add)
+    add("\n")
+  }
+
+  add(summary.of_trial(results))
+}
+
+fn run(options: Options) {
+  match options.command {
+    :play(chosen) => {
+      sheet = read_sheet(chosen.file)
+      io.with_stdout(add => show_game(options, sheet, random.new(options.seed), add))
+    }
+    :trial(chosen) => {
+      sheet = read_sheet(chosen.file)
+      io.with_stdout(add => show_trial(options, sheet, chosen.innings, add))
+    }
+  }
 }
 
 fn main() -> u8 {
   options = cli.read<Options>("cabinet") catch e { return cli.report(e) }
-  match options.command {
-    :play(play_options) => play(options, play_options.file)
-  } catch e {
+  run(options) catch e {
     return match e {
       BadSheet(bad) => io.report(2, "cabinet: {system.unquoted_line(bad.message)}")
       io.Error(error) => io.report(3, "cabinet: output was lost: {error}")

@@ -113,3 +113,24 @@ test "a sheet with no hits has no miscount" with scenarios {
     expect output_of("play", "").ends_with("000, correct\n\nNo miscount.\n")
   })
 }
+
+test "a trial of a new cabinet finds nothing, and ignores the sheet's hits" with scenarios {
+  with_tool(() => {
+    output = output_of("trial --innings 1000", "")
+    expect output.starts_with("Innings  1,000 played, 0 miscounted\n")
+    expect output.contains("\nout            3,000           0           0\n")
+    expect output_of("trial sheet --innings 1000", "") == output
+  })
+}
+
+test "a trial's replay has the miscount that the trial found" with scenarios {
+  with_tool(() => {
+    output = output_of("trial --innings 500 --seed {each(1..=5)}", "wear run cam 0-31")
+    expect output.starts_with("Inning ") and output.contains("\nFirst miscount: play ")
+    expect output.contains("MISSED: needs 45, wear took 31")
+  })
+}
+
+test "a trial needs at least one inning" with scenarios {
+  with_tool(() => { expect run_command("trial sheet --innings 0").exit_code == 2 })
+}

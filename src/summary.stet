@@ -1,6 +1,8 @@
-// What is printed when a game is over.
+// What is printed when a game or a trial is over.
 import ./account { reading }
 import ./game { Game, Miscount }
+import ./trial { Trial }
+import ./wiring { Circuit }
 
 pub fn of_game(game: Game) -> Text {
   field = game.machine.field
@@ -43,4 +45,24 @@ fn of_miscount(miscount: Miscount) -> Text {
   text.add("What slipped in that turn:\n")
   for fault in faults { text.add(account.event_line(play, fault)) }
   text
+}
+
+pub fn of_trial(trial: Trial) -> Text {
+  var text = "Innings  {trial.innings.with_commas()} played, "
+  text.add("{trial.miscounted.with_commas()} miscounted\n")
+  text.add("Batters  {trial.plays.with_commas()}\n")
+  text.add("Runs     {trial.runs_earned.with_commas()} earned, ")
+  text.add("{trial.runs_lost.with_commas()} lost, {trial.runs_gained.with_commas()} given away\n\n")
+
+  text.add(row("Circuit", ["Pulses", "Missed", "Overruns"]))
+  for index, tally in trial.by_circuit {
+    counts = [tally.pulses, tally.missed, tally.overruns].map(count => count.with_commas())
+    text.add(row(Circuit.all[index].name, counts))
+  }
+
+  text
+}
+
+fn row(label: Str, cells: [Text]) -> Text {
+  "{label.pad_end(8)}{cells.map(cell => " {cell.pad_start(11)}").join("")}\n"
 }

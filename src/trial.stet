@@ -3,11 +3,17 @@
 import random { Rng }
 import ./baseball { Hit, Score }
 import ./cabinet { Cabinet }
+import ./game { TimedHit }
 import ./machine { Event, Machine }
 import ./wiring { circuit_count }
 
 // An inning, with all that's needed to play it again. `wear` is the generator as the inning began.
 pub data Inning { number: Size, reels: Size, hits: List<Hit>, wear: Rng }
+
+// When a ball is hit never changes how it's counted, so only a replay needs times.
+pub fn Inning.timed_hits(self) -> List<TimedHit> {
+  List.filled_by(@hits.size, i => TimedHit { at: 3000 * i, hit: @hits[i] })
+}
 
 pub data Tally { pulses: Size = 0, missed: Size = 0, overruns: Size = 0 }
 

@@ -1,5 +1,5 @@
 import ./cabinet { Wear }
-import ./game { Game, TimedHit }
+import ./game { Game }
 import ./samples
 import ./wiring { Circuit }
 
