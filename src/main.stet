@@ -4,6 +4,7 @@ import io
 import random { Rng }
 import system
 import ./account
+import ./chart
 import ./game { Game }
 import ./sheet { Problem, Sheet }
 import ./summary
@@ -54,6 +55,7 @@ fn read_sheet(file: cli.File?) -> Sheet {
 // Plays a sheet's hits, and prints the account and the summary.
 fn show_game(options: Options, sheet: Sheet, first_rng: Rng, add: fn([u8]) fails io.Error) {
   var game = Game.new(sheet.cabinet, sheet.reels), rng = copy first_rng
+  if not options.brief { add(chart.draw(sheet.cabinet)) }
   for hit in sheet.hits {
     play = game.play(hit, edit rng)
     if options.brief { continue }
