@@ -3,17 +3,20 @@ import cli
 import io
 import random { Rng }
 import system
+import tasks
 import ./account
 import ./chart
-import ./game { Game }
+import ./game { Game, Play }
+import ./machine { Event }
 import ./sheet { Problem, Sheet }
 import ./summary
 import ./trial
 
 // Simulates an electromechanical baseball cabinet, and shows how it loses runs as it wears.
 data Options {
-  seed: u64 = 1,  // choose other random numbers
-  brief: Bool,    // print only the summary
+  seed: u64 = 1,    // choose other random numbers
+  brief: Bool,      // print only the summary
+  slow: Slowdown?,  // print each turn as it happens, N times slower than life
   command: Command,
 }
 
@@ -28,9 +31,13 @@ data TrialOptions {
   innings: Innings = 10_000,  // how many innings to play
 }
 
+type Slowdown = Int where it >= 1
 type Innings = Size where it >= 1
 
-Options is cli.Cli { seed as "--seed N", brief as "--brief", command as "COMMAND" }
+Options is cli.Cli {
+  seed as "--seed N", brief as "--brief", slow as "--slow N", command as "COMMAND"
+}
+
 PlayOptions is cli.Cli { file as "SHEET" }
 TrialOptions is cli.Cli { file as "SHEET", innings as "--innings N" }
 
@@ -52,16 +59,31 @@ fn read_sheet(file: cli.File?) -> Sheet {
   sheet
 }
 
+// The time while the motor rests isn't waited for, since there's nothing to watch.
+fn show_play(play: Play, events: [Event], slow: Slowdown?, add: fn([u8]) fails io.Error) {
+  add(account.heading(play))
+  var now = 0
+  for event in events {
+    pause(event.at - now, slow)
+    now = event.at
+    add(account.event_line(play, event))
+  }
+
+  pause(play.rests_at - play.starts_at - now, slow)
+  add(account.rest(play))
+}
+
+fn pause(machine_ms: Int, slow: Slowdown?) {
+  if slow is some(factor) { _ = tasks.sleep(Duration.from_ms(machine_ms) * factor) }
+}
+
 // Plays a sheet's hits, and prints the account and the summary.
 fn show_game(options: Options, sheet: Sheet, first_rng: Rng, add: fn([u8]) fails io.Error) {
   var game = Game.new(sheet.cabinet, sheet.reels), rng = copy first_rng
   if not options.brief { add(chart.draw(sheet.cabinet)) }
   for hit in sheet.hits {
     play = game.play(hit, edit rng)
-    if options.brief { continue }
-    add(account.heading(play))
-    for event in game.machine.events { add(account.event_line(play, event)) }
-    add(account.rest(play))
+    if not options.brief { show_play(play, game.machine.events, options.slow, add) }
   }
 
   add(summary.of_game(game))

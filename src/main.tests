@@ -134,3 +134,13 @@ test "a trial's replay has the miscount that the trial found" with scenarios {
 test "a trial needs at least one inning" with scenarios {
   with_tool(() => { expect run_command("trial sheet --innings 0").exit_code == 2 })
 }
+
+test "slow motion stretches each turn, skips the rests, and prints the same" with scenarios {
+  sheet = "hit 0 homer\nhit 500000 out"
+  with_tool(() => {
+    start = Clock.monotonic()
+    slowed = output_of("play --slow 10", sheet)
+    expect 36s <= Clock.monotonic() - start < 37s
+    expect slowed == output_of("play", sheet)
+  })
+}
