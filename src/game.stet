@@ -28,6 +28,9 @@ pub type Game {
   // This is later than the first miscount if that was of runners or outs.
   pub readonly first_wrong_reels: Play? = none,
 }
+  // Between plays, every batter so far is on base, out or home.
+  claim @machine.is_at_rest() and @machine.field.batters == @plays
+
   // No miscount goes unreported, and none is made up.
   claim match @first_miscount {
     none => @machine.score() == @book
@@ -40,6 +43,7 @@ pub fn Game.new(take cabinet: Cabinet, runs: Size) -> Game {
 
 // A ball that's hit while the motor is turning waits in the trough for a turn of its own.
 pub fn Game.play(edit self, hit: TimedHit, edit rng: Rng) -> Play {
+  claim @plays == old @plays + 1
   claim @book == (old @book).after(hit.hit)
   claim result.shown == @machine.score() and result.earned == @book
   claim result.starts_at == max(hit.at, old @rests_at) and result.rests_at == @rests_at

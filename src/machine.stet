@@ -8,7 +8,7 @@ import ./cabinet { Cabinet, Edge, Wear }
 import ./field { Field }
 import ./pulse { Pulse, Shortfall }
 import ./reels { Digit, Place, Reels }
-import ./wiring { Circuit, Contacts, Part, circuit_count, each_circuit, part_count }
+import ./wiring { Circuit, Contacts, Part, Parts, circuit_count, each_circuit, part_count }
 
 pub type Happening =
   | pulled(Pulse)
@@ -32,8 +32,8 @@ pub type Machine {
   // When each live circuit's pulse began.
   live_since: [Size; circuit_count] = [0; circuit_count],
 
-  // A bit for each part that's moving, and when each part's latest move ends.
-  moving: u8 = 0,
+  // The parts that are moving, and when each part's latest move ends.
+  moving: Parts = 0,
   stops_at: [Size; part_count] = [0; part_count],
 
   // All that happened in the latest turn, in order.
@@ -52,23 +52,46 @@ pub fn Machine.reset(edit self, runs: Size) {
   @contacts = Contacts {}
 }
 
+pub spec fn Machine.is_at_rest(self) -> Bool { @moving == 0 and not @field.is_at_plate }
+
 pub fn Machine.score(self) -> Score {
   Score { runs: @reels.runs(), bases: @field.bases, outs: @field.outs }
 }
 
 // Runs the motor for one turn, and returns how many milliseconds pass before it rests.
 pub fn Machine.play(edit self, hit: Hit, edit rng: Rng) -> Size {
+  proved require @is_at_rest()
+  claim terminates
+  claim @is_at_rest() and result >= @cabinet.turn_time
+  claim @field.batters == old @field.batters + 1
+
+  // Each pulse is recorded as missed just if it's too short for its part.
+  claim every event in @events { is_fairly_judged(event, old @cabinet) }
+
+  // Each reel ends a whole digit further on for each pulse that wasn't missed, and no further.
+  claim every place in 0..3 {
+    @reels.digits[place] == ((old @reels).digits[place] + pulls(@events, reel_at(place))) % 10
+  }
+
   @events.clear()
   @stops_at = [0; part_count]
   @field.send_batter()
   @contacts.switches |= wiring.circuit_for(hit).bit()
 
+  spec start = self
   for i in 0..@edges.size {
+    invariant @follows(start)
+
     edge = @edges[i]
     @arrive_before(edge.at)
     was_live = @contacts.live()
     ended = @contacts.turn_to(edge.cams)
-    each_circuit(ended, circuit => @end_pulse(circuit, edge.at, edit rng))
+    each_circuit(ended, circuit => {
+      invariant @follows(start)
+
+      @end_pulse(circuit, edge.at, edit rng)
+    })
+
     each_circuit(@contacts.live() & ~was_live, circuit => { @live_since[Int(circuit)] = edge.at })
   }
 
@@ -82,6 +105,16 @@ pub fn Machine.play(edit self, hit: Hit, edit rng: Rng) -> Size {
 
 // A part moves when its coil lets go. It moves a whole step or not at all.
 fn Machine.end_pulse(edit self, circuit: Circuit, now: Size, edit rng: Rng) {
+  claim @follows(old self)
+
+  // No pulse goes unrecorded, and one that's missed moves nothing.
+  claim @events.size == old @events.size + 1
+  claim match @events[@events.size - 1].what {
+    :pulled(sent) => sent.circuit == circuit
+    :missed(sent, _) => sent.circuit == circuit and @moving == old @moving
+    else => false
+  }
+
   index = Int(circuit)
   part = Int(circuit.part)
   timing = @cabinet.timings[part]
@@ -111,7 +144,13 @@ fn Machine.is_moving(self, part: Part) -> Bool { @moving & part.bit() != 0 }
 
 // Ends each move that's due before `time`, earliest first.
 fn Machine.arrive_before(edit self, time: Int) {
+  claim @follows(old self)
+  claim if (old @stops_at).all(stop => stop < time) { @moving == 0 }
+
   while @moving != 0 {
+    invariant @follows(old self) and @stops_at == old @stops_at
+    decreases @moving
+
     var first: Part? = none, first_at = time
     for part in Part.all {
       if @is_moving(part) and @stops_at[Int(part)] < first_at {
@@ -125,6 +164,9 @@ fn Machine.arrive_before(edit self, time: Int) {
 }
 
 fn Machine.arrive(edit self, part: Part, now: Size) {
+  proved require @is_moving(part)
+  claim @follows(old self)
+
   @moving &= ~part.bit()
   match part {
     :runners => {
@@ -157,4 +199,40 @@ fn Machine.set_latch(edit self, circuit: Circuit, now: Size) {
     // If the cam's lobe has already begun, the pulse only gets the rest of it.
     @live_since[Int(circuit)] = now
   }
+}
+
+// What stays true from one moment of a turn to a later one.
+spec fn Machine.follows(self, earlier: Machine) -> Bool {
+  @cabinet.timings == earlier.cabinet.timings
+    and @field.batters == earlier.field.batters
+    and (not earlier.has_fair_record() or @has_fair_record())
+    and @starting_digit(0) == earlier.starting_digit(0)
+    and @starting_digit(1) == earlier.starting_digit(1)
+    and @starting_digit(2) == earlier.starting_digit(2)
+}
+
+// Works back from the record to where a reel stood when the turn began.
+spec fn Machine.starting_digit(self, place: Place) -> Int {
+  reel = reel_at(place)
+  (@reels.digits[place] + Int(@is_moving(reel)) - pulls(@events, reel)).floor_mod(10)
+}
+
+spec fn Machine.has_fair_record(self) -> Bool {
+  every event in @events { is_fairly_judged(event, @cabinet) }
+}
+
+spec fn is_fairly_judged(event: Event, cabinet: Cabinet) -> Bool {
+  match event.what {
+    :pulled(pulse) => pulse.length() >= cabinet.timings[Int(pulse.circuit.part)].pull
+    :missed(pulse, _) => pulse.length() < cabinet.timings[Int(pulse.circuit.part)].pull
+    else => true
+  }
+}
+
+spec fn pulls(events: [Event], part: Part) -> Int {
+  events.count(event => event.what is :pulled(pulse) and pulse.circuit.part == part)
+}
+
+spec fn reel_at(place: Int) -> Part {
+  if place == 0 { :ones } else if place == 1 { :tens } else { :hundreds }
 }

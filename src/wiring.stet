@@ -39,10 +39,13 @@ pub table circuit_for(hit: Hit) -> Circuit {
 // A set of circuits, with a bit for each.
 pub type Circuits = u8
 
+// A set of parts, with a bit for each.
+pub type Parts = u8 where it < 1 << part_count
+
 pub const latches: Circuits = Circuit.run.bit() | Circuit.tens.bit() | Circuit.hundreds.bit()
 
 pub inline fn Circuit.bit(self) -> Circuits { u8(1) << Int(self) }
-pub inline fn Part.bit(self) -> u8 { u8(1) << Int(self) }
+pub inline fn Part.bit(self) -> Parts { u8(1) << Int(self) }
 
 pub inline fn each_circuit(circuits: Circuits, visit: fn(Circuit)) {
   var remaining = circuits
