@@ -70,7 +70,13 @@ fn runners(bases: Bases) -> Str {
 }
 
 // Returns the three digits that the reels show for this many runs.
-pub fn reading(runs: Int) -> Text { (runs % 1000).zero_pad(3) }
+fn digits(runs: Int) -> Text { (runs % 1000).zero_pad(3) }
+
+// The digits alone would look right if just a thousand runs were lost.
+pub fn reading(runs: Int) -> Text {
+  if runs < 1000 { return digits(runs) }
+  "{digits(runs)} after {(runs / 1000).with_noun("rollover", "rollovers")}"
+}
 
 // Says how the cabinet differs from the scorebook, with a phrase for each wheel or set of reels.
 pub fn differences(play: Play) -> List<Text> {
@@ -104,8 +110,8 @@ pub fn rest(play: Play) -> Text {
 }
 
 fn face(score: Score) -> [Text; 3] {
-  digits = reading(score.runs)
-  reels = "| {digits[0..1]} | {digits[1..2]} | {digits[2..3]} |"
+  shown = digits(score.runs)
+  reels = "| {shown[0..1]} | {shown[1..2]} | {shown[2..3]} |"
   lamps = "{lamp(score.outs >= 1)} {lamp(score.outs >= 2)}"
   first = lamp(has_runner(score.bases, 1))
   second = lamp(has_runner(score.bases, 2))

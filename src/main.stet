@@ -86,7 +86,7 @@ fn show_game(options: Options, sheet: Sheet, first_rng: Rng, add: fn([u8]) fails
     if not options.brief { show_play(play, game.machine.events, options.slow, add) }
   }
 
-  add(summary.of_game(game))
+  add(summary.of_game(game, sheet.reels))
 }
 
 fn show_trial(options: Options, sheet: Sheet, innings: Innings, add: fn([u8]) fails io.Error) {

@@ -72,7 +72,7 @@ test "the summary of a good game counts runners left on base" with scenarios {
   sheet = "reels 999\nhit 0 homer\nhit 0 double\nhit 0 out\nhit 0 out\nhit 0 out\nhit 0 single"
   expected = """
     Batters  6: 1 home, 3 out, 2 on base
-    Runs     1000 in the scorebook
+    Runs     1 earned, for a score of 1000
     Reels    000 after 1 rollover, correct
 
     No miscount.
@@ -87,7 +87,7 @@ test "the summary of a good game counts runners left on base" with scenarios {
 test "the summary traces a lost run back to a lost runner" with scenarios {
   expected = """
     Batters  2: 1 home, 1 out, 0 on base
-    Runs     2 in the scorebook
+    Runs     2 earned
     Reels    001, 1 run short
 
     First miscount: play 1, when the motor rested at 1.800 s
@@ -142,5 +142,13 @@ test "slow motion stretches each turn, skips the rests, and prints the same" wit
     slowed = output_of("play --slow 10", sheet)
     expect 36s <= Clock.monotonic() - start < 37s
     expect slowed == output_of("play", sheet)
+  })
+}
+
+test "reels that are just a thousand behind aren't called correct" with scenarios {
+  with_tool(() => {
+    output = output_of("play", "cam run\n" + "hit 0 homer\n".repeat(1000))
+    expect output.contains("WRONG: reels at 000; should be 000 after 1 rollover\n")
+    expect output.contains("Reels    000, 1,000 runs short\n")
   })
 }

@@ -4,14 +4,15 @@ import ./game { Game, Miscount }
 import ./trial { Trial }
 import ./wiring { Circuit }
 
-pub fn of_game(game: Game) -> Text {
+pub fn of_game(game: Game, runs_before: Size) -> Text {
   field = game.machine.field
   shown = game.machine.score().runs
   on_base = field.left_on_base + field.bases.count_ones()
   var text =
     "Batters  {field.batters}: {field.came_home} home, {field.put_out} out, {on_base} on base\n"
-  text.add("Runs     {game.book.runs} in the scorebook\n")
-  text.add("Reels    {reading(shown)}{rollovers(shown)}, {verdict(shown - game.book.runs)}\n\n")
+  text.add("Runs     {game.book.runs - runs_before} earned")
+  text.add(if runs_before == 0 { "\n" } else { ", for a score of {game.book.runs}\n" })
+  text.add("Reels    {reading(shown)}, {verdict(shown - game.book.runs)}\n\n")
 
   miscount = game.first_miscount else return text + "No miscount.\n"
   text.add(of_miscount(miscount))
@@ -20,10 +21,6 @@ pub fn of_game(game: Game) -> Text {
   }
 
   text
-}
-
-fn rollovers(runs: Int) -> Text {
-  if runs < 1000 { "" } else { " after {(runs / 1000).with_noun("rollover", "rollovers")}" }
 }
 
 fn verdict(surplus: Int) -> Text {
