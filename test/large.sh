@@ -1,0 +1,26 @@
+#!/bin/sh
+# Runs large inputs through the built program, $PROGRAM.
+set -eu
+
+# The spec asks for thousands of innings a second. A million in 100 s would be 10,000.
+printf 'wear run cam 0-30\nwear homer switch 0-25\n' > good
+timeout 100 "$PROGRAM" trial good --innings 1000000 > out
+grep -qx 'Innings  1,000,000 played, 0 miscounted' out
+
+# A million balls wait in the trough, at the latest time that a sheet can give.
+yes 'hit 1000000000000000 homer' | head -n 1000000 > long
+"$PROGRAM" play long --brief > out
+grep -qx 'Reels    000 after 1,000 rollovers, correct' out
+test "$(head -n 100000 long | "$PROGRAM" play | grep -c '^Play ')" = 100000
+
+# Every cam has as many lobes as will fit, and every time is at its limit.
+lobes=$(seq 0 2 358 | awk '{ printf " %d-%d", $1, $1 + 1 }')
+echo 'motor 60000' > crowded
+for circuit in single double triple homer out run tens hundreds; do
+  echo "cam $circuit$lobes" >> crowded
+  echo "wear $circuit cam 0-60000" >> crowded
+  echo "wear $circuit switch 0-60000" >> crowded
+done
+for part in runners outs ones tens hundreds; do echo "part $part 1 60000" >> crowded; done
+"$PROGRAM" trial crowded > out
+grep -q '^out  *5,400,000 ' out
