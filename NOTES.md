@@ -17,3 +17,22 @@
 4. The miscount that is reported is a real one, and none came before it.
 5. No hit is lost because it came while the motor was turning.
 6. The same sheet and seed always give the same account.
+
+## Other rules
+- Every runner advances as many bases as the batter, and nobody advances on an out.
+- A game has as many innings as its hits make. Runners left at the third out count as on base.
+- The summary counts batters by where the cabinet really sent them, which may not be where the
+  scorebook has them.
+- The motor rests after each turn until every part has stopped, even if a ball is waiting.
+- A cam's edge falls on the whole millisecond at or before its angle. If a lobe ends in the
+  millisecond that a part arrives, the lobe ends first.
+- The wear of a circuit's two contacts adds up.
+- A `run`, `tens` or `hundreds` switch that shuts after its cam's last lobe stays shut until the next
+  turn. If it's set again while shut, one count is lost, which a trial calls an overrun.
+- A `cam` line with no lobes is a cam that has worn flat.
+- A later setting in a sheet replaces an earlier one, and holds for the whole game.
+- `--slow` doesn't wait while the motor rests, and does nothing with `--brief`.
+- In a trial, 55% of balls are outs, 25% singles, 10% doubles, 3% triples and 7% home runs. One seed
+  gives every cabinet the same innings.
+- Before each inning of a trial, the cabinet is set to the true score. Runs lost or given away are
+  how far its reels are from the scorebook when the inning ends.
