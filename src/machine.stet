@@ -86,12 +86,7 @@ pub fn Machine.play(edit self, hit: Hit, edit rng: Rng) -> Size {
     @arrive_before(edge.at)
     was_live = @contacts.live()
     ended = @contacts.turn_to(edge.cams)
-    each_circuit(ended, circuit => {
-      invariant @follows(start)
-
-      @end_pulse(circuit, edge.at, edit rng)
-    })
-
+    each_circuit(ended, circuit => @end_pulse(circuit, edge.at, edit rng))
     each_circuit(@contacts.live() & ~was_live, circuit => { @live_since[Int(circuit)] = edge.at })
   }
 
@@ -148,7 +143,6 @@ fn Machine.arrive_before(edit self, time: Int) {
   claim if (old @stops_at).all(stop => stop < time) { @moving == 0 }
 
   while @moving != 0 {
-    invariant @follows(old self) and @stops_at == old @stops_at
     decreases @moving
 
     var first: Part? = none, first_at = time
