@@ -1,6 +1,5 @@
 // How a cabinet is adjusted: the motor's speed, the shapes of its cams, the timing of its parts and
 // the wear on its contacts. Times are whole milliseconds.
-import arrays
 import ./wiring { Circuit, Circuits, Part, circuit_count, part_count }
 
 pub type Millis = Int where 0 <= it <= 60_000
@@ -50,15 +49,18 @@ fn new_lobe_starts(circuit: Circuit) -> List<Degrees> {
 
 // Returns the cabinet as it left the factory.
 pub fn Cabinet.new() -> Cabinet {
-  Cabinet {
-    turn_time: 1800,
-    cams: arrays.map(Circuit.all, circuit => {
-      new_lobe_starts(circuit).map(from => Lobe { from, to: from + new_lobe_width })
-    }),
-    cam_wear: [Wear {}; circuit_count],
-    switch_wear: [Wear {}; circuit_count],
-    timings: arrays.map(Part.all, part => Timing { pull: part.new_pull, travel: part.new_travel }),
+  var cams = [List<Lobe>(); circuit_count]
+  for index, circuit in Circuit.all {
+    cams[index] = new_lobe_starts(circuit).map(from => Lobe { from, to: from + new_lobe_width })
   }
+
+  var timings = [Timing { pull: 1, travel: 1 }; part_count]
+  for index, part in Part.all {
+    timings[index] = Timing { pull: part.new_pull, travel: part.new_travel }
+  }
+
+  no_wear = [Wear {}; circuit_count]
+  Cabinet { turn_time: 1800, cams, cam_wear: no_wear, switch_wear: no_wear, timings }
 }
 
 // Packs the cams into the moments at which any of their contacts changes, in order. All of them are
