@@ -2,6 +2,7 @@
 // every inning is judged by itself, and the reels still pass through all of their carries.
 import random { Rng }
 import ./baseball { Hit, Score }
+import ./batting { deal_inning }
 import ./cabinet { Cabinet }
 import ./game { TimedHit }
 import ./machine { Event, Machine }
@@ -26,14 +27,6 @@ pub data Trial {
   runs_gained: Size = 0,
   by_circuit: [Tally; circuit_count] = [Tally {}; circuit_count],
   first_miscounted: Inning? = none,
-}
-
-table hit_at(percentile: Int) -> Hit {
-  0..=24  => :single
-  25..=34 => :double
-  35..=37 => :triple
-  38..=44 => :homer
-  else    => :out
 }
 
 pub fn run(take cabinet: Cabinet, reels: Size, innings: Size, seed: u64) -> Trial {
@@ -66,16 +59,6 @@ pub fn run(take cabinet: Cabinet, reels: Size, innings: Size, seed: u64) -> Tria
   }
 
   trial
-}
-
-fn deal_inning(edit hits: List<Hit>, edit rng: Rng) {
-  hits.clear()
-  var outs = 0
-  while outs < 3 {
-    hit = hit_at(rng.below(100))
-    hits.push(hit)
-    outs += Int(hit == :out)
-  }
 }
 
 fn Trial.count(edit self, events: [Event]) {

@@ -1,0 +1,74 @@
+// Deals a trial's random hits, an inning at a time or a block at a time.
+import random { Rng }
+import ./baseball { Hit }
+import ./lanes { Lanes, Row, lane_count, least_draw_for }
+
+pub const hit_count = 5
+
+// How many there are of each hit, indexed by Hit.
+pub type HitCounts = [Size; hit_count]
+
+// The hits are in the order of their table, which `deal_block` relies on.
+table hit_at(percentile: Int) -> Hit {
+  0..=24  => :single
+  25..=34 => :double
+  35..=37 => :triple
+  38..=44 => :homer
+  else    => :out
+}
+
+pub fn deal_inning(edit hits: List<Hit>, edit rng: Rng) {
+  hits.clear()
+  var outs = 0
+  while outs < 3 {
+    hit = hit_at(rng.below(100))
+    hits.push(hit)
+    outs += Int(hit == :out)
+  }
+}
+
+// The least draw that gives each hit after a single.
+const thresholds: [u64; 4] = [
+  threshold(:double),
+  threshold(:triple),
+  threshold(:homer),
+  threshold(:out),
+]
+
+fn threshold(hit: Hit) -> u64 {
+  var percentile = 0
+  while hit_at(percentile) != hit { percentile += 1 }
+  least_draw_for(percentile, 100)
+}
+
+// Fills `plays` with a block of hits, each as its position in Hit. Returns false if Rng.below might
+// have drawn again for one of them, which it does about once in 10^18 draws.
+pub simd fn deal_block(start: Lanes, edit plays: [u8]) -> Bool {
+  require plays.size % (8 * lane_count) == 0
+
+  stretch = plays.size / lane_count
+  var lanes = copy start, least_remainder: Row = [u64.max_value(); lane_count]
+  for at in 0..stretch by 8 {
+    var words: Row = [0; lane_count]
+    for byte in 0..8 {
+      draws = lanes.next()
+      for k in 0..lane_count {
+        least_remainder[k] = min(least_remainder[k], draws[k] *% 100)
+        for passed in 0..4 {
+          one = u64(1) << (8 * byte)
+          words[k] = if draws[k] >= thresholds[passed] { words[k] +% one } else { words[k] }
+        }
+      }
+    }
+
+    for k in 0..lane_count { plays.store_le64(k * stretch + at, words[k]) }
+  }
+
+  least_remainder.all(remainder => remainder >= 100)
+}
+
+pub simd fn count_hits(plays: [u8]) -> HitCounts {
+  var counts: HitCounts = [0; hit_count]
+  for hit in 0..hit_count { counts[hit] = plays.count(play => play == u8(hit)) }
+  counts
+}
