@@ -63,6 +63,29 @@ pub fn Cabinet.new() -> Cabinet {
   Cabinet { turn_time: 1800, cams, cam_wear: no_wear, switch_wear: no_wear, timings }
 }
 
+// Returns how far into a turn the camshaft reaches this angle.
+pub fn Cabinet.time_at(self, angle: Degrees) -> Millis { angle * @turn_time / 360 }
+
+// What a circuit's two contacts take off a pulse between them.
+pub data TotalWear { least: Size, most: Size }
+
+pub fn Cabinet.total_wear(self, circuit: Circuit) -> TotalWear {
+  (cam, switch) = (@cam_wear[Int(circuit)], @switch_wear[Int(circuit)])
+  TotalWear { least: cam.least + switch.least, most: cam.most + switch.most }
+}
+
+// Returns each moment of a turn at which a part could arrive and set this circuit's latch.
+pub fn Cabinet.latch_times(self, latch: Circuit) -> List<Size> {
+  var times = List<Size>()
+  for circuit in Circuit.all {
+    if wiring.latch_set_by(circuit.part) != latch { continue }
+    travel = @timings[Int(circuit.part)].travel
+    for lobe in @cams[Int(circuit)] { times.push(@time_at(lobe.to) + travel) }
+  }
+
+  times
+}
+
 // Packs the cams into the moments at which any of their contacts changes, in order. All of them are
 // open before the first edge and after the last.
 pub fn Cabinet.edges(self) -> List<Edge> {
@@ -75,7 +98,7 @@ pub fn Cabinet.edges(self) -> List<Edge> {
 
   var edges = List<Edge>(), before = u8(0)
   for degree, cams in shut {
-    if cams != before { edges.push(Edge { at: degree * @turn_time / 360, cams }) }
+    if cams != before { edges.push(Edge { at: @time_at(degree), cams }) }
     before = cams
   }
 

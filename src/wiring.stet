@@ -36,6 +36,13 @@ pub table circuit_for(hit: Hit) -> Circuit {
   :out    => :out
 }
 
+pub table latch_set_by(part: Part) -> Circuit? {
+  :runners           => :run
+  :ones              => :tens
+  :tens              => :hundreds
+  :outs or :hundreds => none
+}
+
 // A set of circuits, with a bit for each.
 pub type Circuits = u8
 
