@@ -1,5 +1,6 @@
 // How a cabinet is adjusted: the motor's speed, the shapes of its cams, the timing of its parts and
 // the wear on its contacts. Times are whole milliseconds.
+import random { Rng }
 import ./wiring { Circuit, Circuits, Part, circuit_count, part_count }
 
 pub type Millis = Int where 0 <= it <= 60_000
@@ -14,6 +15,10 @@ pub data Lobe { from: Degrees, to: Degrees } where from < to
 
 // Each time that current passes, a contact takes this many milliseconds off the pulse.
 pub data Wear { least: Millis = 0, most: Millis = 0 } where least <= most
+
+pub inline fn Wear.draw(self, edit rng: Rng) -> Millis {
+  if @least == @most { @least } else { rng.between(@least, @most) }
+}
 
 // A coil needs `pull` milliseconds of current. When the pulse ends, a spring moves the part, which
 // takes `travel` milliseconds.
@@ -62,6 +67,8 @@ pub fn Cabinet.new() -> Cabinet {
   no_wear = [Wear {}; circuit_count]
   Cabinet { turn_time: 1800, cams, cam_wear: no_wear, switch_wear: no_wear, timings }
 }
+
+pub fn Cabinet.lobe_count(self) -> Size { @cams.sum(cam => cam.size) }
 
 // Returns how far into a turn the camshaft reaches this angle.
 pub fn Cabinet.time_at(self, angle: Degrees) -> Millis { angle * @turn_time / 360 }

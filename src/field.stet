@@ -17,6 +17,10 @@ pub type Field {
 
 pub fn Field.new() -> Field { Field {} }
 
+pub fn Field.at(bases: Bases, outs: Outs) -> Field {
+  Field { bases, outs, batters: bases.count_ones() }
+}
+
 pub fn Field.send_batter(edit self) {
   proved require not @is_at_plate
   claim @batters == old @batters + 1

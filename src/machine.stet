@@ -4,11 +4,13 @@
 // comes first.
 import random { Rng }
 import ./baseball { Bases, Hit, Outs, Score }
-import ./cabinet { Cabinet, Edge, Wear }
+import ./cabinet { Cabinet, Edge }
 import ./field { Field }
 import ./pulse { Pulse, Shortfall }
 import ./reels { Digit, Place, Reels }
-import ./wiring { Circuit, Contacts, Part, Parts, circuit_count, each_circuit, part_count }
+import ./wiring {
+  Circuit, Circuits, Contacts, Part, Parts, circuit_count, each_circuit, part_count,
+}
 
 pub type Happening =
   | pulled(Pulse)
@@ -21,6 +23,9 @@ pub type Happening =
 
 // `at` is in milliseconds from the start of the turn.
 pub data Event { at: Size, what: Happening }
+
+// All that one turn leaves for the next.
+pub data Pose { score: Score, latches: Circuits = 0 }
 
 pub type Machine {
   pub readonly cabinet: Cabinet,
@@ -45,12 +50,14 @@ pub fn Machine.new(take cabinet: Cabinet, runs: Size) -> Machine {
   Machine { edges: cabinet.edges(), cabinet, field: Field.new(), reels: Reels.new(runs) }
 }
 
-// Clears the wheels and the latches, and sets the reels by hand.
-pub fn Machine.reset(edit self, runs: Size) {
-  @field = Field.new()
-  @reels = Reels.new(runs)
-  @contacts = Contacts {}
+// Sets the wheels, the reels and the latches by hand.
+pub fn Machine.set(edit self, pose: Pose) {
+  @field = Field.at(pose.score.bases, pose.score.outs)
+  @reels = Reels.new(pose.score.runs)
+  @contacts = Contacts { switches: pose.latches }
 }
+
+pub fn Machine.pose(self) -> Pose { Pose { score: @score(), latches: @contacts.switches } }
 
 pub spec fn Machine.is_at_rest(self) -> Bool { @moving == 0 and not @field.is_at_plate }
 
@@ -60,6 +67,19 @@ pub fn Machine.score(self) -> Score {
 
 // Runs the motor for one turn, and returns how many milliseconds pass before it rests.
 pub fn Machine.play(edit self, hit: Hit, edit rng: Rng) -> Size {
+  proved require @is_at_rest()
+  claim terminates
+  claim @is_at_rest() and result >= @cabinet.turn_time
+  claim @field.batters == old @field.batters + 1
+
+  (cam_wear, switch_wear) = (@cabinet.cam_wear, @cabinet.switch_wear)
+  @turn(hit, (circuit, _) => {
+    cam_wear[Int(circuit)].draw(edit rng) + switch_wear[Int(circuit)].draw(edit rng)
+  })
+}
+
+// Like `play`, but asks `wear` what's taken off each pulse, given how long its circuit was shut.
+pub fn Machine.turn(edit self, hit: Hit, wear: fn(Circuit, Size) -> Size) -> Size {
   proved require @is_at_rest()
   claim terminates
   claim @is_at_rest() and result >= @cabinet.turn_time
@@ -86,7 +106,7 @@ pub fn Machine.play(edit self, hit: Hit, edit rng: Rng) -> Size {
     @arrive_before(edge.at)
     was_live = @contacts.live()
     ended = @contacts.turn_to(edge.cams)
-    each_circuit(ended, circuit => @end_pulse(circuit, edge.at, edit rng))
+    each_circuit(ended, circuit => @end_pulse(circuit, edge.at, wear))
     each_circuit(@contacts.live() & ~was_live, circuit => { @live_since[Int(circuit)] = edge.at })
   }
 
@@ -99,7 +119,7 @@ pub fn Machine.play(edit self, hit: Hit, edit rng: Rng) -> Size {
 }
 
 // A part moves when its coil lets go. It moves a whole step or not at all.
-fn Machine.end_pulse(edit self, circuit: Circuit, now: Size, edit rng: Rng) {
+fn Machine.end_pulse(edit self, circuit: Circuit, now: Size, wear: fn(Circuit, Size) -> Size) {
   claim @follows(old self)
 
   // No pulse goes unrecorded, and one that's missed moves nothing.
@@ -117,7 +137,7 @@ fn Machine.end_pulse(edit self, circuit: Circuit, now: Size, edit rng: Rng) {
   pulse = Pulse {
     circuit,
     shut: now - began,
-    wear: draw(@cabinet.cam_wear[index], edit rng) + draw(@cabinet.switch_wear[index], edit rng),
+    wear: wear(circuit, now - began),
     wait: if @is_moving(circuit.part) { now - began } else { max(@stops_at[part] - began, 0) },
     needed: timing.pull,
   }
@@ -129,10 +149,6 @@ fn Machine.end_pulse(edit self, circuit: Circuit, now: Size, edit rng: Rng) {
     @moving |= circuit.part.bit()
     @stops_at[part] = now + timing.travel
   }
-}
-
-fn draw(wear: Wear, edit rng: Rng) -> Size {
-  if wear.least == wear.most { wear.least } else { rng.between(wear.least, wear.most) }
 }
 
 fn Machine.is_moving(self, part: Part) -> Bool { @moving & part.bit() != 0 }

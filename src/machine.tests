@@ -1,4 +1,4 @@
-import ./cabinet { Lobe, Timing }
+import ./cabinet { Lobe, Timing, Wear }
 import ./plain { Plain, PlainPulse }
 import ./samples
 

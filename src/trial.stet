@@ -5,7 +5,7 @@ import ./baseball { Hit, Score }
 import ./batting { deal_inning }
 import ./cabinet { Cabinet }
 import ./game { TimedHit }
-import ./machine { Event, Machine }
+import ./machine { Event, Machine, Pose }
 import ./wiring { circuit_count }
 
 // An inning, with all that's needed to play it again. `wear` is the generator as the inning began.
@@ -18,6 +18,9 @@ pub fn Inning.timed_hits(self) -> List<TimedHit> {
 
 pub data Tally { pulses: Size = 0, missed: Size = 0, overruns: Size = 0 }
 
+// Indexed by Circuit.
+pub type Tallies = [Tally; circuit_count]
+
 pub data Trial {
   innings: Size,
   plays: Size = 0,
@@ -25,7 +28,7 @@ pub data Trial {
   runs_earned: Size = 0,
   runs_lost: Size = 0,
   runs_gained: Size = 0,
-  by_circuit: [Tally; circuit_count] = [Tally {}; circuit_count],
+  by_circuit: Tallies = [Tally {}; circuit_count],
   first_miscounted: Inning? = none,
 }
 
@@ -36,14 +39,14 @@ pub fn run(take cabinet: Cabinet, reels: Size, innings: Size, seed: u64) -> Tria
   for number in 1..=innings {
     start = (reels + trial.runs_earned) % 1000
     wear_at_start = wear
-    machine.reset(start)
+    machine.set(Pose { score: Score { runs: start } })
     deal_inning(edit hits, edit batting)
     var book = Score { runs: start }, is_miscounted = false
     for hit in hits {
       _ = machine.play(hit, edit wear)
       book = book.after(hit)
       if machine.score() != book { is_miscounted = true }
-      trial.count(machine.events)
+      count(machine.events, edit trial.by_circuit)
     }
 
     trial.plays += hits.size
@@ -61,15 +64,15 @@ pub fn run(take cabinet: Cabinet, reels: Size, innings: Size, seed: u64) -> Tria
   trial
 }
 
-fn Trial.count(edit self, events: [Event]) {
+pub fn count(events: [Event], edit by_circuit: Tallies) {
   for event in events {
     match event.what {
-      :pulled(pulse) => @by_circuit[Int(pulse.circuit)].pulses += 1
+      :pulled(pulse) => by_circuit[Int(pulse.circuit)].pulses += 1
       :missed(pulse, _) => {
-        @by_circuit[Int(pulse.circuit)].pulses += 1
-        @by_circuit[Int(pulse.circuit)].missed += 1
+        by_circuit[Int(pulse.circuit)].pulses += 1
+        by_circuit[Int(pulse.circuit)].missed += 1
       }
-      :overrun(circuit) => @by_circuit[Int(circuit)].overruns += 1
+      :overrun(circuit) => by_circuit[Int(circuit)].overruns += 1
       :runners_moved(_, _) | :out_counted(_) | :reel_turned(_, _) | :batter_out => {}
     }
   }

@@ -1,0 +1,218 @@
+// Learns what each step of a trial does, by rehearsing it on the machine the first time it's
+// needed.
+//
+// Each pose and hit has a tree of entries. An entry is the turn in which no more pulses are lost to
+// their dice, and has a child for each pulse that still could be.
+import hint
+import ./baseball { Bases, Hit, Outs, Score }
+import ./cabinet { Cabinet }
+import ./hazards { Dice, Hazard, Layout }
+import ./machine { Machine, Pose }
+import ./steps { Focus }
+import ./trial { Tallies, Tally }
+import ./wiring { Circuit, Circuits, circuit_count }
+
+// The last two digits of a number of runs. The hundreds reel never affects anything else.
+pub type Reading = Int where 0 <= it < 100
+
+// A sum of outcomes counts faults in this many low bits, and runs above them.
+pub const fault_bits = 20
+
+// An entry sees eight bytes of tape. If its turn has hazards beyond them, it's partial, and its
+// last child goes on from there.
+type Progress = unlearned | partial | whole
+
+pub data Entry {
+  hazards: u64 = 0,  // the bits of tape that would make the turn go another way
+  uses: Size = 0,
+  outcome: i32 = 0,  // the runs that the reels gain, and a fault if the scorebook disagrees
+  children: u32 = 0,
+  next: u32 = 0,     // where the roots of the next pose begin
+  advance: u16 = 0,  // bytes of tape
+  limit: u8 = 0,     // the entry is the whole answer if the reading is less than this
+  progress: Progress = :unlearned,
+}
+
+// Returns the child for the first of `struck`, which are the entry's hazards that the tape has set.
+pub inline fn Entry.child(self, struck: u64) -> Size {
+  @children + (@hazards & (struck -% 1) & ~struck).count_ones()
+}
+
+// Roots come in pages, each with every ones digit, set of runners and hit, or lack of a hit. Nearly
+// all turns leave the tens reel short of 9, so they share the pages where it shows 0.
+data Page { tens: Size, outs: Outs, latches: Circuits }
+
+const hit_slots = 6
+const digit_size = 8 * hit_slots
+const page_size = 10 * digit_size
+
+// A root's position is the sum of its page's, its digit's and its play's. The first page is for the
+// start of an inning.
+pub fn digit_offset(reading: Reading) -> Size { reading % 10 * digit_size }
+
+pub fn play_offset(bases: Bases, hit: Hit?) -> Size {
+  bases * hit_slots + (if hit is some(kind) { Int(kind) } else { hit_slots - 1 })
+}
+
+data SmallTally { pulses: u8, missed: u8, overruns: u8 }
+
+// What a whole entry's turn sent through each circuit.
+data Lesson { entry: u32, by_circuit: [SmallTally; circuit_count] }
+
+pub type Playbook {
+  cabinet: Cabinet,
+  machine: Machine,
+  layout: Layout,
+  focus: Focus,
+  pub entries: List<Entry> = List.filled(page_size, Entry {}),
+  pages: List<(Size, Page)> = [(0, Page { tens: 0, outs: 0, latches: 0 })],
+  lessons: List<Lesson> = [],
+}
+
+// This keeps a turn's counts within a byte, and its tape within `reach`.
+pub const most_lobes = 64
+
+// How much tape a step can look at: two cells of eight bytes for each lobe and for five outs, and
+// the rest of a word.
+pub const reach = 16 * (most_lobes + 5) + 8
+
+pub fn Playbook.new(take cabinet: Cabinet, take layout: Layout, focus: Focus) -> Playbook {
+  require cabinet.lobe_count() <= most_lobes
+
+  Playbook { machine: Machine.new(cabinet, 0), cabinet, layout, focus }
+}
+
+// Returns the whole entry for a root, a reading and the tape that follows. This is the slow way,
+// for when an entry's limit says that it isn't the answer.
+pub fn Playbook.look_up(edit self, root: Size, reading: Reading, tape: [u8]) -> Size {
+  hint.no_inline()
+  (start, page) = @pages.last_where(((at, _)) => at <= root) else panic("a page starts at 0")
+  offset = root - start
+  usual = @descend(root, page, offset, tape)
+  if reading < @entries[usual].limit { return usual }
+
+  exact = Page { ..page, tens: reading / 10 }
+  @descend(@start_of(exact) + offset, exact, offset, tape)
+}
+
+fn Playbook.start_of(edit self, page: Page) -> Size {
+  for (start, known) in @pages {
+    if known == page { return start }
+  }
+
+  @pages.push((@entries.size, page))
+  @entries.grow_by(page_size, Entry {})
+  @entries.size - page_size
+}
+
+// How far down a tree an entry is. The tape's first `decided` bits led to it, and it sees the eight
+// bytes from `window`.
+data Depth { decided: Size = 0, window: Size = 0 }
+
+fn Playbook.descend(edit self, root: Size, page: Page, offset: Size, tape: [u8]) -> Size {
+  var at = root, depth = Depth {}
+  loop {
+    if @entries[at].progress == :unlearned { @learn(at, page, offset, tape, depth) }
+    entry = @entries[at]
+    struck = tape.load_le64(depth.window) & entry.hazards
+    if struck == 0 and entry.progress == :whole { return at }
+
+    at = entry.child(struck)
+    depth.decided = 8 * depth.window + min(struck.trailing_zeros() + 1, 64)
+    if struck == 0 { depth.window += 8 }
+  }
+}
+
+// What a rehearsal asked of the tape.
+data Reads { hazards: u64 = 0, is_partial: Bool = false, advance: Size = 0 }
+
+fn Playbook.learn(edit self, at: Size, page: Page, offset: Size, tape: [u8], depth: Depth) {
+  hint.no_inline()
+  before = Score {
+    runs: 10 * page.tens + offset / digit_size,
+    bases: u8(offset % digit_size / hit_slots),
+    outs: page.outs,
+  }
+
+  @machine.set(Pose { score: before, latches: page.latches })
+  var reads = Reads {}, book = before, tallies: Tallies = [Tally {}; circuit_count]
+  if Hit.all.get(offset % hit_slots) is some(hit) {
+    reads = @rehearse(hit, tape, depth)
+    book = before.after(hit)
+    trial.count(@machine.events, edit tallies)
+  }
+
+  after = @machine.pose()
+  gain = after.score.runs - before.runs
+  next = @roots_for(after)
+  @entries[at] = Entry {
+    hazards: reads.hazards,
+    outcome: i32(gain * (1 << fault_bits) + Int(after.score != book)),
+    children: u32(@entries.size),
+    next: u32(next),
+    advance: u16(reads.advance),
+    limit: if reads.is_partial { 0 } else { u8(max(100 - gain, 0)) },
+    progress: if reads.is_partial { :partial } else { :whole },
+  }
+
+  @entries.grow_by(reads.hazards.count_ones() + Int(reads.is_partial), Entry {})
+  var by_circuit = [SmallTally { pulses: 0, missed: 0, overruns: 0 }; circuit_count]
+  for index, tally in tallies {
+    by_circuit[index] = SmallTally {
+      pulses: u8(tally.pulses),
+      missed: u8(tally.missed),
+      overruns: u8(tally.overruns),
+    }
+  }
+
+  @lessons.push(Lesson { entry: u32(at), by_circuit })
+}
+
+// Plays a turn whose dice follow the tape as far as it's decided, and are then all lucky.
+fn Playbook.rehearse(edit self, hit: Hit, tape: [u8], depth: Depth) -> Reads {
+  var reads = Reads {}
+  _ = @machine.turn(hit, (circuit, shut) => {
+    cell = reads.advance
+    reads.advance += @layout.bytes_for(Dice.of(@cabinet, circuit))
+    wear = @cabinet.total_wear(circuit)
+    hazard = Hazard.of(@cabinet, circuit, shut) else return wear.least
+    bit = 8 * cell + @layout.bit_for(hazard)
+    if bit < depth.decided {
+      return if (tape[bit / 8] >> (bit % 8)) & 1 == 1 { wear.most } else { wear.least }
+    }
+
+    if cell < depth.window + 8 {
+      reads.hazards |= u64(1) << (bit - 8 * depth.window)
+    } else {
+      reads.is_partial = true
+    }
+
+    wear.least
+  })
+
+  reads
+}
+
+// Leaves out whatever the steps don't follow on the cabinet.
+fn Playbook.roots_for(edit self, pose: Pose) -> Size {
+  outs = if @focus is :every_play { pose.score.outs } else { 0 }
+  bases = if @focus is :scoring(_) { 0 } else { pose.score.bases }
+  page = @start_of(Page { tens: 0, outs, latches: pose.latches })
+  page + digit_offset(pose.score.runs % 100) + bases * hit_slots
+}
+
+// Adds up the pulses of every turn that was used, and returns how many of those had a fault.
+pub fn Playbook.add_uses(self, edit by_circuit: Tallies) -> Size {
+  var faults: Size = 0
+  for lesson in @lessons {
+    entry = @entries[lesson.entry]
+    faults += entry.uses * (entry.outcome & 1)
+    for index, tally in lesson.by_circuit {
+      by_circuit[index].pulses += entry.uses * tally.pulses
+      by_circuit[index].missed += entry.uses * tally.missed
+      by_circuit[index].overruns += entry.uses * tally.overruns
+    }
+  }
+
+  faults
+}
