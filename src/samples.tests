@@ -35,6 +35,39 @@ fn any_wear(edit rng: Rng) -> Wear {
   Wear { least, most: least + rng.below(8) }
 }
 
+// Returns a new cabinet with a few things wrong, as a museum might have.
+pub fn worn_cabinet(edit rng: Rng) -> Cabinet {
+  var cabinet = Cabinet.new()
+  if rng.chance(0.3) { cabinet.turn_time = rng.between(1400, 2000) }
+  first_worn = if rng.chance(0.5) { 0 } else { Int(Circuit.run) }
+  is_all_worn = rng.chance(0.2)
+  for index in first_worn..Circuit.all.size {
+    if is_all_worn or rng.chance(0.3) { cabinet.cam_wear[index] = deep_wear(edit rng) }
+    if is_all_worn or rng.chance(0.3) { cabinet.switch_wear[index] = deep_wear(edit rng) }
+  }
+
+  for edit cam in cabinet.cams {
+    if not rng.chance(0.15) { continue }
+    for edit lobe in cam {
+      lobe = Lobe { from: lobe.from + rng.between(-9, 5), to: lobe.to + rng.between(-2, 9) }
+    }
+
+    if rng.chance(0.1) { cam.pop() }
+    if rng.chance(0.1) { cam.push(Lobe { from: 340, to: 360 }) }
+  }
+
+  for edit timing in cabinet.timings {
+    if rng.chance(0.1) { timing.travel = rng.between(1, 400) }
+  }
+
+  cabinet
+}
+
+fn deep_wear(edit rng: Rng) -> Wear {
+  least = rng.below(10)
+  Wear { least, most: least + rng.below(30) }
+}
+
 // Returns a cabinet in good condition, with nothing to spare. Each lobe begins after the move that
 // it depends on, and the worst wear leaves just enough of each pulse.
 pub fn good_cabinet(edit rng: Rng) -> Cabinet {
