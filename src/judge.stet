@@ -94,6 +94,8 @@ pub fn Judge.new(cabinet: Cabinet, layout: Layout, chosen: Focus, steps: [Step])
 
 pub fn Judge.miscounted(self) -> Size { @verdicts.miscounted }
 
+pub fn Judge.entry_count(self) -> Size { @playbook.entries.size }
+
 pub fn Judge.tape_used(self) -> Size { @tape_before + @place.cursor }
 
 pub fn Judge.needs_tape(self) -> Bool { @place.cursor + reach > @tape.size }

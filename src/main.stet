@@ -10,7 +10,7 @@ import ./game { Game, Play }
 import ./machine { Event }
 import ./sheet { Problem, Sheet }
 import ./summary
-import ./trial
+import ./survey
 
 // Simulates an electromechanical baseball cabinet, and shows how it loses runs as it wears.
 data Options {
@@ -90,7 +90,7 @@ fn show_game(options: Options, sheet: Sheet, first_rng: Rng, add: fn([u8]) fails
 }
 
 fn show_trial(options: Options, sheet: Sheet, innings: Innings, add: fn([u8]) fails io.Error) {
-  results = trial.run(sheet.cabinet, sheet.reels, innings, options.seed)
+  results = survey.run(sheet.cabinet, sheet.reels, innings, options.seed)
   if results.first_miscounted is some(inning) {
     add("Inning {inning.number.with_commas()} is the first with a miscount.\n\n")
     replay = Sheet { cabinet: sheet.cabinet, reels: inning.reels, hits: inning.timed_hits() }

@@ -32,9 +32,14 @@ pub data Trial {
   first_miscounted: Inning? = none,
 }
 
+// The hits have their own generator, so one seed gives every cabinet the same innings.
+pub fn batting_rng(seed: u64) -> Rng { random.stream(seed, 0) }
+pub fn wear_rng(seed: u64) -> Rng { random.stream(seed, 1) }
+
+// Plays every inning on the machine. survey.stet has a much faster way, for all but the most
+// intricate cabinets.
 pub fn run(take cabinet: Cabinet, reels: Size, innings: Size, seed: u64) -> Trial {
-  // The hits have their own generator, so one seed gives every cabinet the same innings.
-  var batting = random.stream(seed, 0), wear = random.stream(seed, 1)
+  var batting = batting_rng(seed), wear = wear_rng(seed)
   var trial = Trial { innings }, machine = Machine.new(cabinet, reels), hits = List<Hit>()
   for number in 1..=innings {
     start = (reels + trial.runs_earned) % 1000
@@ -62,6 +67,30 @@ pub fn run(take cabinet: Cabinet, reels: Size, innings: Size, seed: u64) -> Tria
   }
 
   trial
+}
+
+// Where a trial stands after some of its innings.
+pub data Checkpoint { innings: Size, reels: Size, batting: Rng, wear: Rng }
+
+// Plays on until an inning is miscounted, which the caller knows that one will be.
+pub fn next_miscounted(take cabinet: Cabinet, from: Checkpoint) -> Inning {
+  var at = copy from, machine = Machine.new(cabinet, 0), hits = List<Hit>()
+  loop {
+    var book = Score { runs: at.reels }
+    wear_at_start = at.wear
+    machine.set(Pose { score: book })
+    deal_inning(edit hits, edit at.batting)
+    at.innings += 1
+    for hit in hits {
+      _ = machine.play(hit, edit at.wear)
+      book = book.after(hit)
+      if machine.score() != book {
+        return Inning { number: at.innings, reels: at.reels, hits, wear: wear_at_start }
+      }
+    }
+
+    at.reels = book.runs % 1000
+  }
 }
 
 pub fn count(events: [Event], edit by_circuit: Tallies) {

@@ -1,0 +1,296 @@
+// Runs a trial on all cores, with just the results that `trial.run` would give.
+//
+// Blocks of hits are dealt, cut at the end of an inning, and boiled down to steps. Meanwhile pieces
+// of tape are punched. A judge then follows the steps along the tape, or if nothing is drawn,
+// several judges each take their own batches.
+import parallel
+import random
+import ./baseball { Hit }
+import ./batting { HitCounts, hit_count }
+import ./cabinet { Cabinet }
+import ./focus
+import ./hazards { Layout }
+import ./judge { Judge }
+import ./lanes { Blocks, Lanes, Leap, lane_count }
+import ./playbook { reach }
+import ./steps { Digest, Digested, Focus }
+import ./tape { Punch, tile_bytes }
+import ./trial { Checkpoint, Trial }
+import ./wiring
+
+// The bytes of hits or of tape that each lane makes for a block. It isn't a power of two, or the
+// lanes would fight over one set of the cache.
+const full_stretch = 8256
+
+pub fn run(cabinet: Cabinet, reels: Size, innings: Size, seed: u64) -> Trial {
+  // An inning has five or six plays, so a short trial is about four blocks.
+  stretch = min((innings / 12 + 1).round_up(tile_bytes), full_stretch)
+  run_in_blocks(cabinet, reels, innings, seed, stretch)
+    else trial.run(cabinet, reels, innings, seed)
+}
+
+// Returns none if the cabinet is too intricate to learn, or the draws had a freak among them.
+fn run_in_blocks(cabinet: Cabinet, reels: Size, innings: Size, seed: u64, stretch: Size) -> Trial? {
+  plan = try Plan.new(cabinet, reels, innings, seed, stretch)
+  agenda = parallel.work_through(
+    Agenda.new(plan),
+    at_once: 8,
+    next: (edit pending) => pending.next(plan),
+    run: (take job) => work(take job, plan),
+    finish: (edit pending, take done) => pending.finish(take done),
+  )
+  agenda.results(plan)
+}
+
+// What every job may read.
+data Plan {
+  cabinet: Cabinet,
+  reels: Size,
+  innings: Size,
+  seed: u64,
+  stretch: Size,
+  layout: Layout,
+  focus: Focus,
+  digest: Digest,
+  punch: Punch,
+}
+
+fn Plan.new(cabinet: Cabinet, reels: Size, innings: Size, seed: u64, stretch: Size) -> Plan? {
+  if cabinet.lobe_count() > playbook.most_lobes { return none }
+  layout = try Layout.new(cabinet)
+  chosen = focus.choose(cabinet, layout)
+  (digest, punch) = (Digest.new(chosen), Punch.new(layout))
+  Plan { cabinet, reels, innings, seed, stretch, layout, focus: chosen, digest, punch }
+}
+
+fn Plan.has_tape(self) -> Bool { not @layout.dice.is_empty() }
+
+// A block of hits starts with this many spare bytes, for the inning that the last one left
+// unfinished.
+const spare_plays = 256
+
+// `bytes` is a block of hits, of steps or of tape, and `number` is its place among those of its
+// kind.
+data Block { number: Size, bytes: List<u8> }
+
+// How much of the trial came before a batch.
+data Earlier { innings: Size = 0, plays: Size = 0, runs: Size = 0, tape: Size = 0 }
+
+// The whole innings in a block of hits are `from..to`.
+data Cut { plays: Block, from: Size, to: Size, earlier: Earlier }
+
+data Batch { codes: Block, digested: Digested, earlier: Earlier }
+
+// A judge with a batch that it has begun. `miscounted` is its count before that.
+data Sitting { judge: Box<Judge>, batch: Batch, miscounted: Size }
+
+type Job = deal(Lanes, Block) | boil(Cut, codes: List<u8>) | punch(Lanes, Block) | follow(Sitting)
+
+type Done =
+  | dealt(Block, HitCounts)
+  | boiled(Batch, spent: List<u8>)
+  | punched(Block)
+  | followed(Sitting, is_finished: Bool)
+  | freak
+
+fn work(take job: Job, plan: Plan) -> Done {
+  block_size = lane_count * plan.stretch
+  match take job {
+    :deal(lanes, given) => {
+      var block = take given
+      block.bytes.grow_to(spare_plays + block_size, 0)
+      if not batting.deal_block(lanes, edit block.bytes[spare_plays..]) { return :freak }
+      counts = batting.count_hits(block.bytes[spare_plays..])
+      :dealt(take block, counts)
+    }
+    :boil(cut, given) => {
+      var bytes = if given.is_empty() {
+        List.filled(spare_plays + block_size + 1, u8(0))
+      } else {
+        take given
+      }
+
+      digested = plan.digest.boil(cut.plays.bytes[cut.from..cut.to], edit bytes)
+      codes = Block { number: cut.plays.number, bytes }
+      :boiled(Batch { codes, digested, earlier: cut.earlier }, take cut.plays.bytes)
+    }
+    :punch(lanes, given) => {
+      var piece = take given
+      piece.bytes.grow_to(reach + block_size, 0)
+      if plan.punch.fill(lanes, edit piece.bytes[reach..]) { :punched(take piece) } else { :freak }
+    }
+    :follow(given) => {
+      var sitting = take given
+      batch = sitting.batch
+      is_finished = sitting.judge.follow(batch.codes.bytes[..batch.digested.step_count])
+      :followed(take sitting, is_finished)
+    }
+  }
+}
+
+// Hands out things that were finished in any order, in the order of their numbers.
+type InOrder<T> { taken: Size = 0, ready: List<(Size, T)> = [] }
+
+fn InOrder.put(edit self, number: Size, take item: T) { @ready.push((number, item)) }
+
+fn InOrder.next(edit self) -> T? {
+  at = try @ready.find_where(((number, _)) => number == @taken)
+  @taken += 1
+  (_, item) = @ready.swap_remove(at)
+  item
+}
+
+// A playbook of this many entries takes 8 MB, and has stopped paying for itself.
+const most_entries = 1 << 18
+
+// The buffers go round and round, so their number bounds both memory and how far ahead jobs get.
+type Agenda {
+  is_abandoned: Bool = false,
+
+  hit_blocks: Blocks,
+  blocks_begun: Size = 0,
+  free_plays: List<List<u8>> = List.filled(4, []),
+  dealt: InOrder<(Block, HitCounts)> = InOrder {},
+
+  unfinished: List<u8> = [],  // the plays of an inning that began in the last block to be cut
+  hit_counts: HitCounts = [0; hit_count],
+  innings_cut: Size = 0,
+  free_codes: List<List<u8>> = List.filled(5, []),
+  boiled: InOrder<Batch> = InOrder {},
+
+  tape_blocks: Blocks?,
+  pieces_begun: Size = 0,
+  free_pieces: List<List<u8>> = List.filled(4, []),
+  punched: InOrder<List<u8>> = InOrder {},
+
+  has_judge: Bool = false,
+  idle_judges: List<Box<Judge>> = [],
+  out_of_tape: Sitting? = none,
+  batches_judged: Size = 0,
+  runs: Size = 0,
+  first_miscounted: Earlier? = none,
+}
+
+fn Agenda.new(plan: Plan) -> Agenda {
+  draws = plan.layout.draws_in(plan.stretch)
+  Agenda {
+    hit_blocks: Blocks.new(trial.batting_rng(plan.seed), plan.stretch),
+    tape_blocks: if plan.has_tape() { Blocks.new(trial.wear_rng(plan.seed), draws) } else { none },
+  }
+}
+
+// Later stages come first, since they free the buffers and can't all be shared.
+fn Agenda.next(edit self, plan: Plan) -> Job? {
+  is_all_cut = @innings_cut == plan.innings
+  if @is_abandoned or (is_all_cut and @batches_judged == @dealt.taken) { return none }
+  if @next_sitting(plan) is some(sitting) { return :follow(sitting) }
+
+  if not is_all_cut and not @free_codes.is_empty() and @dealt.next() is some((block, counts)) {
+    cut = try @cut(block, counts, plan)
+    return :boil(cut, try @free_codes.pop())
+  }
+
+  if not is_all_cut and @free_plays.pop() is some(bytes) {
+    @blocks_begun += 1
+    return :deal(@hit_blocks.next(), Block { number: @blocks_begun - 1, bytes })
+  }
+
+  edit blocks = @tape_blocks else return none
+  bytes = try @free_pieces.pop()
+  @pieces_begun += 1
+  :punch(blocks.next(), Block { number: @pieces_begun - 1, bytes })
+}
+
+fn Agenda.next_sitting(edit self, plan: Plan) -> Sitting? {
+  if edit @out_of_tape is some(sitting) {
+    @free_pieces.push(sitting.judge.splice(try @punched.next()))
+    return @out_of_tape.take()
+  }
+
+  if plan.has_tape() and @has_judge and @idle_judges.is_empty() { return none }
+  var batch = try @boiled.next()
+  var judge = @idle_judges.pop()
+    else Box.of(Judge.new(plan.cabinet, plan.layout, plan.focus, plan.digest.steps))
+  @has_judge = true
+  batch.earlier = Earlier { ..batch.earlier, runs: @runs, tape: judge.tape_used() }
+  judge.start_batch((plan.reels + @runs) % 100)
+  @runs += batch.digested.runs
+  Sitting { miscounted: judge.miscounted(), judge, batch }
+}
+
+const out = u8(Int(Hit.out))
+
+// Puts the unfinished inning before the next block, and finds where its last whole inning ends.
+fn Agenda.cut(edit self, take given: Block, counts: HitCounts, plan: Plan) -> Cut? {
+  var plays = take given
+  earlier = Earlier { innings: @innings_cut, plays: @hit_counts.sum() - @unfinished.size }
+  outs = @hit_counts[out] + counts[out]
+  innings = min(outs / 3, plan.innings)
+  if innings == @innings_cut or @unfinished.size > spare_plays {
+    @is_abandoned = true
+    return none
+  }
+
+  from = spare_plays - @unfinished.size
+  plays.bytes[from..spare_plays].copy_from(@unfinished)
+  var to = plays.bytes.size, outs_before = outs
+  while outs_before > 3 * innings or plays.bytes[to - 1] != out {
+    to -= 1
+    outs_before -= Int(plays.bytes[to] == out)
+  }
+
+  @innings_cut = innings
+  is_last = innings == plan.innings
+  @unfinished = if is_last { [] } else { copy plays.bytes[to..] }
+  kept = if is_last { batting.count_hits(plays.bytes[spare_plays..to]) } else { counts }
+  for hit, count in kept { @hit_counts[hit] += count }
+  Cut { plays, from, to, earlier }
+}
+
+fn Agenda.finish(edit self, take done: Done) {
+  match take done {
+    :freak => @is_abandoned = true
+    :dealt(block, counts) => @dealt.put(block.number, (block, counts))
+    :punched(piece) => @punched.put(piece.number, take piece.bytes)
+    :boiled(batch, spent) => {
+      @free_plays.push(spent)
+      @boiled.put(batch.codes.number, batch)
+    }
+    :followed(sitting, is_finished) => {
+      if sitting.judge.entry_count() > most_entries { @is_abandoned = true }
+      if is_finished { @adjourn(sitting) } else { @out_of_tape = sitting }
+    }
+  }
+}
+
+fn Agenda.adjourn(edit self, take sitting: Sitting) {
+  Sitting { judge, batch, miscounted } = take sitting
+  is_earliest = batch.earlier.innings < (@first_miscounted?.innings else Int.max_value())
+  if judge.miscounted() > miscounted and is_earliest { @first_miscounted = batch.earlier }
+  @batches_judged += 1
+  @idle_judges.push(judge)
+  @free_codes.push(take batch.codes.bytes)
+}
+
+fn Agenda.results(self, plan: Plan) -> Trial? {
+  if @is_abandoned { return none }
+  var results = Trial { innings: plan.innings, plays: @hit_counts.sum(), runs_earned: @runs }
+  for judge in @idle_judges { judge.report(edit results) }
+
+  // The ball holds its switch shut, so each lobe of its cam is a pulse.
+  for hit in Hit.all {
+    circuit = Int(wiring.circuit_for(hit))
+    results.by_circuit[circuit].pulses = @hit_counts[Int(hit)] * plan.cabinet.cams[circuit].size
+  }
+
+  if @first_miscounted is some(earlier) {
+    results.first_miscounted = trial.next_miscounted(plan.cabinet, Checkpoint {
+      innings: earlier.innings,
+      reels: (plan.reels + earlier.runs) % 1000,
+      batting: Leap.new(earlier.plays).from(trial.batting_rng(plan.seed)),
+      wear: Leap.new(plan.layout.draws_in(earlier.tape)).from(trial.wear_rng(plan.seed)),
+    })
+  }
+
+  results
+}

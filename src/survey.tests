@@ -1,0 +1,93 @@
+import random { Rng }
+import ./cabinet { Lobe, Wear }
+import ./samples
+import ./sheet { Sheet }
+import ./wiring { Circuit }
+
+fn expect_same(found: Trial?, expected: Trial) {
+  trial = found else panic("the trial was abandoned")
+  expect (trial.innings, trial.plays, trial.miscounted)
+    == (expected.innings, expected.plays, expected.miscounted)
+  expect (trial.runs_earned, trial.runs_lost, trial.runs_gained)
+    == (expected.runs_earned, expected.runs_lost, expected.runs_gained)
+  expect trial.by_circuit == expected.by_circuit
+  [first, expected_first] = [trial, expected].map(results => {
+    results.first_miscounted.map(it => (it.number, it.reels, it.hits, it.wear.stand_in()))
+  }) else {
+    panic("there are two")
+  }
+
+  expect first == expected_first
+}
+
+fn cabinet_of(lines: Str) -> Cabinet {
+  var sheet = Sheet.new()
+  for line in lines.split(';') { sheet.add_line(line) }
+  sheet.cabinet
+}
+
+test "a curator's cabinets get the plain trial's results" {
+  set_time_limit(120s)
+  cabinet = cabinet_of(
+    each(
+      "",
+      "wear run switch 12-36; wear tens cam 20-38",
+      "part ones 45 280",
+      Circuit.all.map(it => "wear {it.name} cam 0-16; wear {it.name} switch 0-16").join(";"),
+      "motor 1500; cam run 53-68 113-128 174-188 235-250; cam tens 271-289; cam hundreds 314-329;"
+        + "wear run switch 5-20; wear tens cam 4-32; wear single cam 0-14; wear single switch 0-3",
+      // Its first miscount is many blocks into the trial.
+      "wear run cam 0-5; wear hundreds cam 29-32",
+      "cam triple 10-25 70-85 130-145 190-205",
+    )
+  )
+  expect_same(run_in_blocks(cabinet, 907, 1500, 3, tile_bytes), trial.run(cabinet, 907, 1500, 3))
+}
+
+test "any cabinet gets the plain trial's results" (seed: u32, innings: u8) {
+  var rng = random.new(seed)
+  cabinet = if rng.chance(0.5) {
+    samples.worn_cabinet(edit rng)
+  } else {
+    samples.any_cabinet(edit rng)
+  }
+
+  reels = rng.between(950, 999)
+  expect_same(run(cabinet, reels, innings + 1, seed), trial.run(cabinet, reels, innings + 1, seed))
+}
+
+test "jobs may finish in any order" (seed: u32) {
+  set_time_limit(120s)
+  var rng = random.new(seed)
+  cabinet = if rng.chance(0.7) {
+    samples.worn_cabinet(edit rng)
+  } else {
+    cabinet_of("wear hundreds cam 31")
+  }
+
+  plan = Plan.new(cabinet, 0, 600, seed, tile_bytes) else panic("it isn't intricate")
+  var agenda = Agenda.new(plan), running = List<Job>()
+  loop {
+    while agenda.next(plan) is some(job) { running.push(job) }
+    if running.is_empty() { break }
+    agenda.finish(work(running.swap_remove(rng.below(running.size)), plan))
+  }
+
+  expect_same(agenda.results(plan), trial.run(cabinet, 0, 600, seed))
+}
+
+test "a cabinet with too many lobes to learn is played on the machine" {
+  var cabinet = cabinet_of("part outs 2 1; wear out cam 0-9")
+  cabinet.cams[Int(Circuit.out)] = List.filled_by(70, i => Lobe { from: 2 * i, to: 2 * i + 1 })
+  expect run_in_blocks(cabinet, 0, 20, 1, tile_bytes) is none
+  expect_same(run(cabinet, 0, 20, 1), trial.run(cabinet, 0, 20, 1))
+}
+
+test "a freak draw abandons the blocks" {
+  plan = Plan.new(cabinet_of("wear run cam 0-40"), 0, 20, 1, tile_bytes) else panic("it's simple")
+  blocks = Blocks.new(Rng.from_stand_in((1, 0, 2, 3)) else panic("it isn't zero"), tile_bytes)
+  var agenda = Agenda.new(plan)
+  if each(true, false) { agenda.hit_blocks = blocks } else { agenda.tape_blocks = blocks }
+  while agenda.next(plan) is some(job) { agenda.finish(work(job, plan)) }
+  expect agenda.results(plan) is none
+}
