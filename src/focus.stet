@@ -13,10 +13,13 @@ pub fn choose(cabinet: Cabinet, layout: Layout) -> Focus {
   if out_shut - cabinet.total_wear(:out).least < out_pull { return :every_play }
   if has_sound_wheels(cabinet) { return :scoring(linger) }
 
-  // The cells of three outs have to fit in a word of tape.
+  if linger > 0 { return :every_play }
   out_bytes = layout.bytes_for(Dice.of(cabinet, :out))
-  if linger > 0 or 2 * out_bytes + layout.bytes_per_cell > 8 { return :every_play }
-  :hits(out_bytes > 0)
+  if out_bytes == 0 { return :hits(0) }
+
+  // The first cells of a step's outs have to fit in one word of tape.
+  most_outs = min((8 - layout.bytes_per_cell) / out_bytes + 1, 5)
+  if most_outs < 3 { :every_play } else { :hits(most_outs) }
 }
 
 // Returns how long a cam is shut for, if it has just one lobe.

@@ -2,9 +2,10 @@
 // draws its wear, each step has to wait for the last to say how much tape it used, so this is the
 // one part of a trial that can't be shared among cores.
 import ./cabinet { Cabinet }
+import ./cues { Cue }
 import ./focus
 import ./hazards { Dice, Hazard, Layout }
-import ./playbook { Entry, Playbook, Reading, fault_bits, reach }
+import ./playbook { Playbook, fault_bits, reach }
 import ./steps { Focus, Step }
 import ./trial { Trial }
 import ./wiring { Circuit }
@@ -13,24 +14,22 @@ import ./wiring { Circuit }
 data Move {
   closing_hazards: u64 = 0,  // the bits of tape that would miss one of those outs
   opening_hazards: u64 = 0,
-  kept: Int = 0,     // no bits if the inning is new, and otherwise all
   outcome: i32 = 0,  // takes away the runs that were earned
-  closing_bytes: u8 = 0,
-  opening_bytes: u8 = 0,
-  play_offset: u8 = 0,
-  runs: u8 = 0,
+  kept: u32 = 0,     // no bits if the inning is new, and otherwise all
+  innings_ended: u8 = 0,
+  out_bytes: u8 = 0,
 }
 
 fn Move.new(step: Step, out_hazard: u64, out_bytes: Size) -> Move {
+  outs = step.closing_outs + step.opening_outs
+  closing_hazards = repeated(out_hazard, step.closing_outs, out_bytes)
   Move {
-    closing_hazards: repeated(out_hazard, step.closing_outs, out_bytes),
-    opening_hazards: repeated(out_hazard, step.opening_outs, out_bytes),
-    kept: if step.is_new_inning { 0 } else { -1 },
+    closing_hazards,
+    opening_hazards: repeated(out_hazard, outs, out_bytes) ^ closing_hazards,
     outcome: i32(-step.runs * (1 << fault_bits)),
-    closing_bytes: u8(step.closing_outs * out_bytes),
-    opening_bytes: u8(step.opening_outs * out_bytes),
-    play_offset: u8(playbook.play_offset(step.bases, step.hit)),
-    runs: u8(step.runs),
+    kept: if step.is_new_inning { 0 } else { u32.max_value() },
+    innings_ended: u8(step.is_new_inning),
+    out_bytes: u8(outs * out_bytes),
   }
 }
 
@@ -40,8 +39,6 @@ fn repeated(hazard: u64, times: Size, bytes_apart: Size) -> u64 {
   all
 }
 
-const digit_offsets: List<u16> = List.filled_by(100, runs => u16(playbook.digit_offset(runs)))
-
 // The steps that are followed between one look at the innings and the next.
 const lap = 1024
 
@@ -49,12 +46,12 @@ const lap = 1024
 data Place {
   step: Size = 0,
   cursor: Size = 0,  // in the tape
-  book: Reading = 0,
-  shown: Int = 0,  // the reels' last two digits
-  roots: Int = 0,
-  total: Int = 0,     // the sum of all the outcomes, with a fault for each missed out
-  innings: Size = 0,  // those that have ended in this lap
+  roots: u32 = 0,
+  total: Int = 0,    // the sum of all the outcomes, with a fault for each missed out
+  innings: Int = 0,  // those that have ended in this lap
 }
+
+const fault_mask = (1 << fault_bits) - 1
 
 // `faults` counts missed outs, and turns that disagreed with the scorebook.
 data Verdicts { miscounted: Size = 0, faults: Size = 0, lost: Size = 0, gained: Size = 0 }
@@ -67,7 +64,7 @@ pub type Judge {
   verdicts: Verdicts = Verdicts {},
 
   // The total as each inning of a lap ended, after that of the last inning before them.
-  totals: List<Int> = List.filled(lap + 2, 0),
+  totals: [Int; lap + 2] = [0; lap + 2],
 
   // With no draws, the cursor never leaves the start.
   tape: List<u8>,
@@ -113,20 +110,28 @@ pub fn Judge.splice(edit self, take piece: List<u8>) -> List<u8> {
   replace(edit @tape, take spliced)
 }
 
-pub fn Judge.start_batch(edit self, reading: Reading) {
-  @place = Place { cursor: @place.cursor, book: reading }
+pub fn Judge.start_batch(edit self) {
+  @place = Place { cursor: @place.cursor }
   @totals[0] = 0
 }
 
 // Goes on with a batch, and returns true at its end, or false if it needs more tape first.
-pub fn Judge.follow(edit self, codes: [u8]) -> Bool {
-  while @place.step < codes.size {
+pub fn Judge.follow(edit self, cues: [Cue]) -> Bool {
+  while @place.step < cues.size {
     if @needs_tape() { return false }
-    lap_codes = codes[..min(@place.step + lap, codes.size)]
-    while @sprint(lap_codes) is some(root) {
-      at = @playbook.look_up(root, @place.shown, @tape[@place.cursor..])
-      @place.finish_step(edit @playbook.entries[at])
-      @place.shown = @place.shown.floor_mod(100)
+    lap_cues = cues[..min(@place.step + lap, cues.size)]
+    while @sprint(lap_cues) {
+      root = @place.roots + lap_cues[@place.step].offset
+      at = @playbook.look_up(root, @tape[@place.cursor..])
+      edit entry = @playbook.entries[at]
+      entry.uses += 1
+      @place = Place {
+        ..@place,
+        step: @place.step + 1,
+        cursor: @place.cursor + entry.advance,
+        roots: @playbook.leads_to[at],
+        total: @place.total + entry.outcome,
+      }
     }
 
     ended = replace(edit @place.innings, 0)
@@ -138,80 +143,67 @@ pub fn Judge.follow(edit self, codes: [u8]) -> Bool {
 }
 
 // Follows steps until they or the tape run out. If the playbook has to look one up the slow way, it
-// stops with that step begun, and returns its root.
-simd fn Judge.sprint(edit self, codes: [u8]) -> Size? {
-  if @has_out_hazard { @sprint_with(codes, true) } else { @sprint_with(codes, false) }
+// stops after that step's outs, and returns true.
+simd fn Judge.sprint(edit self, cues: [Cue]) -> Bool {
+  if @has_out_hazard { @sprint_with(cues, true) } else { @sprint_with(cues, false) }
 }
 
-inline fn Judge.sprint_with(edit self, codes: [u8], has_out_hazard: Bool) -> Size? {
+inline fn Judge.sprint_with(edit self, cues: [Cue], has_out_hazard: Bool) -> Bool {
   edit entries = @playbook.entries[..]
-  edit totals = @totals[1..lap + 2]
+  leads_to = @playbook.leads_to[..entries.size]
   tape = @tape[..]
-  offsets = digit_offsets[..100]
   last_cursor = tape.size - reach
-  var place = @place, stuck: Size? = none
-  while place.step < codes.size and place.cursor <= last_cursor {
-    // Whether an inning ends is a toss-up, so masks do the work of a branch.
-    move = @moves[codes[place.step]]
-    if has_out_hazard {
-      place.total += (tape.load_le64(place.cursor) & move.closing_hazards).count_ones()
-    }
+  var step = @place.step, cursor = @place.cursor, roots = @place.roots
+  var total = @place.total, innings = @place.innings, is_stuck = false
+  while step < cues.size and cursor <= last_cursor {
+    // Whether an inning ends is a toss-up, so there's no branch on it.
+    cue = cues[step]
+    move = @moves[cue.code]
+    outs = if has_out_hazard { tape.load_le64(cursor) } else { 0 }
+    total += (outs & move.closing_hazards).count_ones()
+    @totals[innings + 1] = total
+    innings += move.innings_ended
+    total += (outs & move.opening_hazards).count_ones() + move.outcome
+    cursor += move.out_bytes
+    roots &= move.kept
 
-    place.cursor += move.closing_bytes
-    totals[place.innings] = place.total
-    place.innings += 1 + move.kept
-    if has_out_hazard {
-      place.total += (tape.load_le64(place.cursor) & move.opening_hazards).count_ones()
-    }
-
-    place.cursor += move.opening_bytes
-    place.total += move.outcome
-    place.shown = (place.shown & move.kept) | (place.book & ~move.kept)
-    root = (place.roots & move.kept) + ((Int(offsets[place.book]) & ~move.kept) + move.play_offset)
-    book = place.book + move.runs
-    place.book = if book < 100 { book } else { book - 100 }
-
-    window = tape.load_le64(place.cursor)
-    var at = root
+    window = tape.load_le64(cursor)
+    var at = Int(roots) + cue.offset
     while window & entries[at].hazards != 0 { at = entries[at].child(window & entries[at].hazards) }
-    if place.shown >= entries[at].limit {
-      stuck = root
+    next = leads_to[at]
+    if next == 0 {
+      is_stuck = true
       break
     }
 
-    place.finish_step(edit entries[at])
+    entries[at].uses += 1
+    cursor += entries[at].advance
+    total += entries[at].outcome
+    roots = next
+    step += 1
   }
 
-  @place = place
-  stuck
-}
-
-inline fn Place.finish_step(edit self, edit entry: Entry) {
-  entry.uses += 1
-  @cursor += entry.advance
-  @total += entry.outcome
-  @shown += entry.outcome >> fault_bits
-  @roots = entry.next
-  @step += 1
+  @place = Place { step, cursor, roots, total, innings }
+  is_stuck
 }
 
 // An inning is miscounted just if it has a fault, since its first comes from a true score.
 simd fn Verdicts.add(edit self, totals: [Int]) {
-  var miscounted = 0, faults = 0, lost = 0, gained = 0
+  require 1 <= totals.size <= lap + 2
+
+  var miscounted = 0, lost = 0
   for i in 1..totals.size {
     outcome = totals[i] - totals[i - 1]
-    (surplus, own_faults) = (outcome >> fault_bits, outcome & ((1 << fault_bits) - 1))
-    miscounted += Int(own_faults != 0)
-    faults += own_faults
-    lost += max(-surplus, 0)
-    gained += max(surplus, 0)
+    miscounted += Int(outcome & fault_mask != 0)
+    lost -= min(outcome >> fault_bits, 0)
   }
 
+  whole = totals[totals.size - 1] - totals[0]
   self = Verdicts {
     miscounted: @miscounted + miscounted,
-    faults: @faults + faults,
+    faults: @faults + (whole & fault_mask),
     lost: @lost + lost,
-    gained: @gained + gained,
+    gained: @gained + (whole >> fault_bits) + lost,
   }
 }
 

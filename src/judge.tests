@@ -1,6 +1,7 @@
 import random
 import ./baseball { Hit }
 import ./batting
+import ./cues { Prompter }
 import ./lanes { Blocks, lane_count }
 import ./samples
 import ./steps { Digest }
@@ -23,10 +24,13 @@ test "a batch is judged as the machine would play it, however its tape is cut" (
   var codes = List.filled(plays.size + 1, u8(0))
   codes.truncate(digest.boil(plays, edit codes).step_count)
 
+  var cues = List.filled(codes.size, Cue {})
+  Prompter.new(cabinet, digest.steps).cue(codes, reels, edit cues)
+
   var judge = Judge.new(cabinet, layout, chosen, digest.steps)
   var blocks = Blocks.new(random.stream(seed, 1), layout.draws_in(tile_bytes))
-  judge.start_batch(reels)
-  while not judge.follow(codes) {
+  judge.start_batch()
+  while not judge.follow(cues) {
     var piece = List.filled(reach + tile_bytes * lane_count, u8(0))
     expect Punch.new(layout).fill(blocks.next(), edit piece[reach..])
     _ = judge.splice(piece)

@@ -24,12 +24,10 @@ type Progress = unlearned | partial | whole
 
 pub data Entry {
   hazards: u64 = 0,  // the bits of tape that would make the turn go another way
-  uses: Size = 0,
+  uses: Int = 0,
   outcome: i32 = 0,  // the runs that the reels gain, and a fault if the scorebook disagrees
   children: u32 = 0,
-  next: u32 = 0,     // where the roots of the next pose begin
   advance: u16 = 0,  // bytes of tape
-  limit: u8 = 0,     // the entry is the whole answer if the reading is less than this
   progress: Progress = :unlearned,
 }
 
@@ -38,17 +36,23 @@ pub inline fn Entry.child(self, struck: u64) -> Size {
   @children + (@hazards & (struck -% 1) & ~struck).count_ones()
 }
 
-// Roots come in pages, each with every ones digit, set of runners and hit, or lack of a hit. Nearly
-// all turns leave the tens reel short of 9, so they share the pages where it shows 0.
-data Page { tens: Size, outs: Outs, latches: Circuits }
+// Roots come in pages, each with every ones digit, set of runners and hit, or lack of a hit. Most
+// innings can't take the tens reel past 9, so they share pages that don't say what it shows.
+data Page { tens: Size?, outs: Outs = 0, latches: Circuits = 0 }
 
 const hit_slots = 6
 const digit_size = 8 * hit_slots
 const page_size = 10 * digit_size
 
-// A root's position is the sum of its page's, its digit's and its play's. The first page is for the
-// start of an inning.
-pub fn digit_offset(reading: Reading) -> Size { reading % 10 * digit_size }
+// The pages that an inning can start on come first, after an entry 0 that's never used.
+const first_pages: List<(Size, Page)> =
+  List.filled_by(11, i => (1 + i * page_size, Page { tens: if i < 10 { i } else { none } }))
+
+// A root's position is the sum of its page's, its digit's and its play's. This gives the first two.
+pub fn inning_start(reading: Reading, watches_tens: Bool) -> u16 {
+  page = if watches_tens { reading / 10 } else { 10 }
+  u16(1 + page * page_size + reading % 10 * digit_size)
+}
 
 pub fn play_offset(bases: Bases, hit: Hit?) -> Size {
   bases * hit_slots + (if hit is some(kind) { Int(kind) } else { hit_slots - 1 })
@@ -64,8 +68,13 @@ pub type Playbook {
   machine: Machine,
   layout: Layout,
   focus: Focus,
-  pub entries: List<Entry> = List.filled(page_size, Entry {}),
-  pages: List<(Size, Page)> = [(0, Page { tens: 0, outs: 0, latches: 0 })],
+  pub entries: List<Entry> = List.filled(1 + 11 * page_size, Entry {}),
+
+  // Where each whole entry's turn leaves the machine, as the position of that pose's roots. It's 0
+  // for the others. Each step waits for this, so it's kept apart to stay in the nearest cache.
+  pub readonly leads_to: List<u32> = List.filled(1 + 11 * page_size, 0),
+
+  pages: List<(Size, Page)> = first_pages,
   lessons: List<Lesson> = [],
 }
 
@@ -82,17 +91,10 @@ pub fn Playbook.new(take cabinet: Cabinet, take layout: Layout, focus: Focus) ->
   Playbook { machine: Machine.new(cabinet, 0), cabinet, layout, focus }
 }
 
-// Returns the whole entry for a root, a reading and the tape that follows. This is the slow way,
-// for when an entry's limit says that it isn't the answer.
-pub fn Playbook.look_up(edit self, root: Size, reading: Reading, tape: [u8]) -> Size {
-  hint.no_inline()
-  (start, page) = @pages.last_where(((at, _)) => at <= root) else panic("a page starts at 0")
-  offset = root - start
-  usual = @descend(root, page, offset, tape)
-  if reading < @entries[usual].limit { return usual }
-
-  exact = Page { ..page, tens: reading / 10 }
-  @descend(@start_of(exact) + offset, exact, offset, tape)
+fn Playbook.add_entries(edit self, count: Size) -> Size {
+  @entries.grow_by(count, Entry {})
+  @leads_to.grow_by(count, 0)
+  @entries.size - count
 }
 
 fn Playbook.start_of(edit self, page: Page) -> Size {
@@ -100,19 +102,21 @@ fn Playbook.start_of(edit self, page: Page) -> Size {
     if known == page { return start }
   }
 
-  @pages.push((@entries.size, page))
-  @entries.grow_by(page_size, Entry {})
-  @entries.size - page_size
+  start = @add_entries(page_size)
+  @pages.push((start, page))
+  start
 }
 
 // How far down a tree an entry is. The tape's first `decided` bits led to it, and it sees the eight
 // bytes from `window`.
 data Depth { decided: Size = 0, window: Size = 0 }
 
-fn Playbook.descend(edit self, root: Size, page: Page, offset: Size, tape: [u8]) -> Size {
+// Returns the whole entry for a root and the tape that follows, and learns any that are on the way.
+pub fn Playbook.look_up(edit self, root: Size, tape: [u8]) -> Size {
+  hint.no_inline()
   var at = root, depth = Depth {}
   loop {
-    if @entries[at].progress == :unlearned { @learn(at, page, offset, tape, depth) }
+    if @entries[at].progress == :unlearned { @learn(at, root, tape, depth) }
     entry = @entries[at]
     struck = tape.load_le64(depth.window) & entry.hazards
     if struck == 0 and entry.progress == :whole { return at }
@@ -126,10 +130,12 @@ fn Playbook.descend(edit self, root: Size, page: Page, offset: Size, tape: [u8])
 // What a rehearsal asked of the tape.
 data Reads { hazards: u64 = 0, is_partial: Bool = false, advance: Size = 0 }
 
-fn Playbook.learn(edit self, at: Size, page: Page, offset: Size, tape: [u8], depth: Depth) {
+fn Playbook.learn(edit self, at: Size, root: Size, tape: [u8], depth: Depth) {
   hint.no_inline()
+  (start, page) = @pages.last_where(((first, _)) => first <= root) else panic("a root is on a page")
+  offset = root - start
   before = Score {
-    runs: 10 * page.tens + offset / digit_size,
+    runs: 10 * (page.tens else 0) + offset / digit_size,
     bases: u8(offset % digit_size / hit_slots),
     outs: page.outs,
   }
@@ -144,18 +150,17 @@ fn Playbook.learn(edit self, at: Size, page: Page, offset: Size, tape: [u8], dep
 
   after = @machine.pose()
   gain = after.score.runs - before.runs
-  next = @roots_for(after)
+  next = if reads.is_partial { 0 } else { @roots_for(after, page.tens is not none) }
+  children = @add_entries(reads.hazards.count_ones() + Int(reads.is_partial))
+  @leads_to[at] = u32(next)
   @entries[at] = Entry {
     hazards: reads.hazards,
     outcome: i32(gain * (1 << fault_bits) + Int(after.score != book)),
-    children: u32(@entries.size),
-    next: u32(next),
+    children: u32(children),
     advance: u16(reads.advance),
-    limit: if reads.is_partial { 0 } else { u8(max(100 - gain, 0)) },
     progress: if reads.is_partial { :partial } else { :whole },
   }
 
-  @entries.grow_by(reads.hazards.count_ones() + Int(reads.is_partial), Entry {})
   var by_circuit = [SmallTally { pulses: 0, missed: 0, overruns: 0 }; circuit_count]
   for index, tally in tallies {
     by_circuit[index] = SmallTally {
@@ -194,11 +199,12 @@ fn Playbook.rehearse(edit self, hit: Hit, tape: [u8], depth: Depth) -> Reads {
 }
 
 // Leaves out whatever the steps don't follow on the cabinet.
-fn Playbook.roots_for(edit self, pose: Pose) -> Size {
+fn Playbook.roots_for(edit self, pose: Pose, watches_tens: Bool) -> Size {
+  tens: Size? = if watches_tens { pose.score.runs / 10 % 10 } else { none }
   outs = if @focus is :every_play { pose.score.outs } else { 0 }
   bases = if @focus is :scoring(_) { 0 } else { pose.score.bases }
-  page = @start_of(Page { tens: 0, outs, latches: pose.latches })
-  page + digit_offset(pose.score.runs % 100) + bases * hit_slots
+  page = @start_of(Page { tens, outs, latches: pose.latches })
+  page + pose.score.runs % 10 * digit_size + bases * hit_slots
 }
 
 // Adds up the pulses of every turn that was used, and returns how many of those had a fault.

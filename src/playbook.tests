@@ -15,15 +15,15 @@ test "the entries follow the machine, whatever the tape says" (seed: u32) {
 
   start = rng.between(88, 99)
   var machine = Machine.new(cabinet, start), playbook = Playbook.new(cabinet, layout, :every_play)
-  var roots = digit_offset(start), used = 0
+  var roots = Int(inning_start(start, true)), used = 0
   var expected: Tallies = [Tally {}; circuit_count], expected_faults = 0
   for _ in 0..40 {
     if used + reach > punched.size { break }
     (hit, before) = (Hit.all[rng.below(5)], machine.score())
-    at = playbook.look_up(roots + play_offset(0, hit), before.runs % 100, punched[used..])
+    at = playbook.look_up(roots + play_offset(0, hit), punched[used..])
     playbook.entries[at].uses += 1
     entry = playbook.entries[at]
-    (roots, used) = (entry.next, used + entry.advance)
+    (roots, used) = (playbook.leads_to[at], used + entry.advance)
 
     _ = machine.play(hit, edit wear)
     trial.count(machine.events, edit expected)

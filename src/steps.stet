@@ -7,8 +7,9 @@ import ./batting { hit_count }
 pub type Focus =
   | every_play
 
-  // An out only turns the out wheel. If it draws wear, the steps say how many outs came between.
-  | hits(counts_outs: Bool)
+  // An out only turns the out wheel. If it draws wear, each step says how many outs came before it,
+  // up to a limit of 3 or more. Otherwise the limit is 0.
+  | hits(most_outs: Size)
 
   // The wheels never slip. A carry can still be waiting for up to `linger` turns after a run.
   | scoring(linger: Size)
@@ -53,13 +54,19 @@ fn Pending.add(edit self, hit: Hit, focus: Focus) -> Step? {
       hit,
       runs: book.runs,
     }
-  } else if focus is :hits(true) {
+  } else if focus is :hits(most) and most > 0 {
     @opening_outs += 1
   }
 
-  if hit == :out and book.outs == 0 {
-    // An inning with no hit has no step that could close the one before it.
-    if @closing_outs > 0 { step = @closing_step() }
+  // If a hit doesn't come soon enough to close the inning before, that gets a step of its own.
+  is_third_out = hit == :out and book.outs == 0
+  is_full = focus is :hits(most) and @closing_outs + @opening_outs > most
+  if @closing_outs > 0 and (is_third_out or is_full) {
+    step = @closing_step()
+    @closing_outs = 0
+  }
+
+  if is_third_out {
     self = Pending { closing_outs: @opening_outs }
   } else {
     (@bases, @outs) = (book.bases, book.outs)

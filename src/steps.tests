@@ -23,12 +23,19 @@ const three_innings: List<Hit> = [
 ]
 
 test "each out is counted in its own inning" {
-  expect steps_of(three_innings, :hits(true)) == [
+  expect steps_of(three_innings, :hits(5)) == [
     Step { closing_outs: 0, is_new_inning: true, opening_outs: 1, hit: :triple },
     Step { closing_outs: 0, is_new_inning: false, hit: :single, runs: 1 },
     Step { closing_outs: 2, is_new_inning: true },
     Step { closing_outs: 3, is_new_inning: true, opening_outs: 2, hit: :homer, runs: 1 },
     Step { closing_outs: 1, is_new_inning: true },
+  ]
+}
+
+test "an inning is closed early if the next step would have too many outs" {
+  expect steps_of(three_innings, :hits(4))[3..5] == [
+    Step { closing_outs: 3, is_new_inning: true },
+    Step { closing_outs: 0, is_new_inning: true, opening_outs: 2, hit: :homer, runs: 1 },
   ]
 }
 
@@ -43,8 +50,8 @@ test "a scoring play is followed for as long as a carry can linger, within its i
 }
 
 test "the tables give the steps that come a play at a time" (hits: List<Hit>, choice: u8) {
-  focuses: List<Focus> = [:every_play, :hits(false), :hits(true), :scoring(0), :scoring(3)]
-  focus = focuses[choice % 5]
+  focuses: List<Focus> = [:every_play, :hits(0), :hits(3), :hits(5), :scoring(0), :scoring(3)]
+  focus = focuses[choice % 6]
   var pending = Pending {}, expected = List<Step>()
   for hit in hits {
     if pending.add(hit, focus) is some(step) { expected.push(step) }

@@ -8,6 +8,7 @@ import random
 import ./baseball { Hit }
 import ./batting { HitCounts, hit_count }
 import ./cabinet { Cabinet }
+import ./cues { Cue, Prompter }
 import ./focus
 import ./hazards { Layout }
 import ./judge { Judge }
@@ -52,6 +53,7 @@ data Plan {
   layout: Layout,
   focus: Focus,
   digest: Digest,
+  prompter: Prompter,
   punch: Punch,
 }
 
@@ -60,7 +62,8 @@ fn Plan.new(cabinet: Cabinet, reels: Size, innings: Size, seed: u64, stretch: Si
   layout = try Layout.new(cabinet)
   chosen = focus.choose(cabinet, layout)
   (digest, punch) = (Digest.new(chosen), Punch.new(layout))
-  Plan { cabinet, reels, innings, seed, stretch, layout, focus: chosen, digest, punch }
+  prompter = Prompter.new(cabinet, digest.steps)
+  Plan { cabinet, reels, innings, seed, stretch, layout, focus: chosen, digest, prompter, punch }
 }
 
 fn Plan.has_tape(self) -> Bool { not @layout.dice.is_empty() }
@@ -79,16 +82,24 @@ data Earlier { innings: Size = 0, plays: Size = 0, runs: Size = 0, tape: Size = 
 // The whole innings in a block of hits are `from..to`.
 data Cut { plays: Block, from: Size, to: Size, earlier: Earlier }
 
-data Batch { codes: Block, digested: Digested, earlier: Earlier }
+data Boiled { codes: Block, digested: Digested, earlier: Earlier }
+
+data Batch { cues: List<Cue>, size: Size, earlier: Earlier }
 
 // A judge with a batch that it has begun. `miscounted` is its count before that.
 data Sitting { judge: Box<Judge>, batch: Batch, miscounted: Size }
 
-type Job = deal(Lanes, Block) | boil(Cut, codes: List<u8>) | punch(Lanes, Block) | follow(Sitting)
+type Job =
+  | deal(Lanes, Block)
+  | boil(Cut, codes: List<u8>)
+  | cue(Boiled, cues: List<Cue>)
+  | punch(Lanes, Block)
+  | follow(Sitting)
 
 type Done =
   | dealt(Block, HitCounts)
-  | boiled(Batch, spent: List<u8>)
+  | boiled(Boiled, spent: List<u8>)
+  | cued(Batch, spent: Block)
   | punched(Block)
   | followed(Sitting, is_finished: Bool)
   | freak
@@ -112,7 +123,15 @@ fn work(take job: Job, plan: Plan) -> Done {
 
       digested = plan.digest.boil(cut.plays.bytes[cut.from..cut.to], edit bytes)
       codes = Block { number: cut.plays.number, bytes }
-      :boiled(Batch { codes, digested, earlier: cut.earlier }, take cut.plays.bytes)
+      :boiled(Boiled { codes, digested, earlier: cut.earlier }, take cut.plays.bytes)
+    }
+    :cue(boiled, given) => {
+      var cues = take given
+      (size, earlier) = (boiled.digested.step_count, boiled.earlier)
+      if cues.size < size { cues = List.filled(size + size / 16, Cue {}) }
+      reading = (plan.reels + earlier.runs) % 100
+      plan.prompter.cue(boiled.codes.bytes[..size], reading, edit cues[..size])
+      :cued(Batch { cues, size, earlier }, take boiled.codes)
     }
     :punch(lanes, given) => {
       var piece = take given
@@ -121,8 +140,7 @@ fn work(take job: Job, plan: Plan) -> Done {
     }
     :follow(given) => {
       var sitting = take given
-      batch = sitting.batch
-      is_finished = sitting.judge.follow(batch.codes.bytes[..batch.digested.step_count])
+      is_finished = sitting.judge.follow(sitting.batch.cues[..sitting.batch.size])
       :followed(take sitting, is_finished)
     }
   }
@@ -155,8 +173,12 @@ type Agenda {
   unfinished: List<u8> = [],  // the plays of an inning that began in the last block to be cut
   hit_counts: HitCounts = [0; hit_count],
   innings_cut: Size = 0,
-  free_codes: List<List<u8>> = List.filled(5, []),
-  boiled: InOrder<Batch> = InOrder {},
+  free_codes: List<List<u8>> = List.filled(4, []),
+  boiled: InOrder<Boiled> = InOrder {},
+
+  runs: Size = 0,
+  free_cues: List<List<Cue>> = List.filled(4, []),
+  cued: InOrder<Batch> = InOrder {},
 
   tape_blocks: Blocks?,
   pieces_begun: Size = 0,
@@ -167,7 +189,6 @@ type Agenda {
   idle_judges: List<Box<Judge>> = [],
   out_of_tape: Sitting? = none,
   batches_judged: Size = 0,
-  runs: Size = 0,
   first_miscounted: Earlier? = none,
 }
 
@@ -184,6 +205,13 @@ fn Agenda.next(edit self, plan: Plan) -> Job? {
   is_all_cut = @innings_cut == plan.innings
   if @is_abandoned or (is_all_cut and @batches_judged == @dealt.taken) { return none }
   if @next_sitting(plan) is some(sitting) { return :follow(sitting) }
+
+  if not @free_cues.is_empty() and @boiled.next() is some(found) {
+    var boiled = take found
+    boiled.earlier.runs = @runs
+    @runs += boiled.digested.runs
+    return :cue(boiled, try @free_cues.pop())
+  }
 
   if not is_all_cut and not @free_codes.is_empty() and @dealt.next() is some((block, counts)) {
     cut = try @cut(block, counts, plan)
@@ -208,13 +236,12 @@ fn Agenda.next_sitting(edit self, plan: Plan) -> Sitting? {
   }
 
   if plan.has_tape() and @has_judge and @idle_judges.is_empty() { return none }
-  var batch = try @boiled.next()
+  var batch = try @cued.next()
   var judge = @idle_judges.pop()
     else Box.of(Judge.new(plan.cabinet, plan.layout, plan.focus, plan.digest.steps))
   @has_judge = true
-  batch.earlier = Earlier { ..batch.earlier, runs: @runs, tape: judge.tape_used() }
-  judge.start_batch((plan.reels + @runs) % 100)
-  @runs += batch.digested.runs
+  batch.earlier.tape = judge.tape_used()
+  judge.start_batch()
   Sitting { miscounted: judge.miscounted(), judge, batch }
 }
 
@@ -252,9 +279,13 @@ fn Agenda.finish(edit self, take done: Done) {
     :freak => @is_abandoned = true
     :dealt(block, counts) => @dealt.put(block.number, (block, counts))
     :punched(piece) => @punched.put(piece.number, take piece.bytes)
-    :boiled(batch, spent) => {
+    :boiled(boiled, spent) => {
       @free_plays.push(spent)
-      @boiled.put(batch.codes.number, batch)
+      @boiled.put(boiled.codes.number, boiled)
+    }
+    :cued(batch, spent) => {
+      @cued.put(spent.number, batch)
+      @free_codes.push(take spent.bytes)
     }
     :followed(sitting, is_finished) => {
       if sitting.judge.entry_count() > most_entries { @is_abandoned = true }
@@ -269,7 +300,7 @@ fn Agenda.adjourn(edit self, take sitting: Sitting) {
   if judge.miscounted() > miscounted and is_earliest { @first_miscounted = batch.earlier }
   @batches_judged += 1
   @idle_judges.push(judge)
-  @free_codes.push(take batch.codes.bytes)
+  @free_cues.push(take batch.cues)
 }
 
 fn Agenda.results(self, plan: Plan) -> Trial? {
