@@ -1,12 +1,11 @@
 // Plays timed hits on the machine, and compares it with the scorebook whenever the motor rests.
 import random { Rng }
-import ./baseball { Hit, Score }
+import ./baseball { Score }
 import ./cabinet { Cabinet }
+import ./hit_log { TimedHit }
 import ./machine { Event, Machine }
 
-// `at` is in milliseconds from the start of the game, as are a Play's times.
-pub data TimedHit { at: Size, hit: Hit }
-
+// Times are in milliseconds from the start of the game.
 pub data Play {
   number: Size,
   hit: TimedHit,

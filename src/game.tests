@@ -1,3 +1,4 @@
+import ./baseball { Hit }
 import ./cabinet { Wear }
 import ./samples
 import ./wiring { Circuit }

@@ -7,6 +7,7 @@ import tasks
 import ./account
 import ./chart
 import ./game { Game, Play }
+import ./hit_log { Bookmark }
 import ./machine { Event }
 import ./sheet { Problem, Sheet }
 import ./summary
@@ -46,10 +47,15 @@ type BadSheet { message: Text }
 // Reads standard input if there's no file.
 fn read_sheet(file: cli.File?) -> Sheet {
   var sheet = Sheet.new(), line_number = 0
-  io.reader_or_stdin(file?.path()).each_line(line => {
-    line_number += 1
-    sheet.add_line(line)
-  }) catch e {
+  {
+    var input = io.reader_or_stdin(file?.path())
+    while input.fill(1) > 0 {
+      taken = sheet.add_plain_hits(input.buffered())
+      input.skip(taken.bytes)
+      line_number += taken.lines + 1
+      sheet.add_line(input.read_line() else break)
+    }
+  } catch e {
     fail match e {
       Problem(problem) => BadSheet { message: "line {line_number}: {problem.message}" }
       io.Error(error) => BadSheet { message: "{error}" }
@@ -81,7 +87,8 @@ fn pause(machine_ms: Int, slow: Slowdown?) {
 fn show_game(options: Options, sheet: Sheet, first_rng: Rng, add: fn([u8]) fails io.Error) {
   var game = Game.new(sheet.cabinet, sheet.reels), rng = copy first_rng
   if not options.brief { add(chart.draw(sheet.cabinet)) }
-  for hit in sheet.hits {
+  var mark = Bookmark.new()
+  while sheet.hits.next(edit mark) is some(hit) {
     play = game.play(hit, edit rng)
     if not options.brief { show_play(play, game.machine.events, options.slow, add) }
   }

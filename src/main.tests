@@ -60,6 +60,18 @@ test "a bad sheet is refused before anything is printed" with scenarios {
   })
 }
 
+test "a long sheet's lines are counted, whichever way they're read" with scenarios {
+  ending = each("\n", "\r\n", " # a comment\n")
+  hits = "hit 5 homer{ending}".repeat(900)
+  with_tool(() => {
+    expect output_of("play --brief", "\u{feff}" + hits + "reels 7").contains("score of 907\n")
+    for (bad, message) in [("hit 4 out", "is earlier"), ("\u{feff}hit 5 out", "a line starts")] {
+      result = run_command("play", input: "{hits}{bad}\n{hits}")
+      expect result.stderr.starts_with("cabinet: line 901: ") and result.stderr.contains(message)
+    }
+  })
+}
+
 test "a reader that goes away ends the tool with 141" with scenarios {
   with_tool(() => {
     process = start_command("play sheet")

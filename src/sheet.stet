@@ -2,14 +2,14 @@
 // its lines.
 import ./baseball { Hit }
 import ./cabinet { Cabinet, Degrees, Lobe, Millis, PartTime, Timing, TurnTime, Wear }
-import ./game { TimedHit }
+import ./hit_log { HitLog, TimedHit }
 import ./wiring { Circuit, Part }
 
 // This is some 30,000 years, and keeps the clock far from overflow.
 type HitTime = Int where 0 <= it <= 1_000_000_000_000_000
 type Reading = Int where 0 <= it <= 999
 
-pub data Sheet { cabinet: Cabinet, reels: Size = 0, hits: List<TimedHit> = [] }
+pub data Sheet { cabinet: Cabinet, reels: Size = 0, hits: HitLog = HitLog.new() }
 
 pub table Problem | message: Str {
   not_utf8        | "the line isn't UTF-8"
@@ -61,8 +61,80 @@ fn Sheet.add_hit(edit self, words: [Str]) {
   [time, kind] = words else fail Problem.bad_hit
   at = HitTime.of(number(time, :hit_time)) else fail Problem.hit_time
   hit = Hit.from_name(kind) else fail Problem.unknown_hit
-  if @hits.last() is some(last) and at < last.at { fail Problem.early_hit }
+  if at < @hits.latest { fail Problem.early_hit }
   @hits.push(TimedHit { at, hit })
+}
+
+// The end of a hit's line, such as "out\n", as the low bytes of a word.
+data Ending { word: u64, mask: u64, size: u8, hit: Hit }
+
+// Indexed by the first byte. Where no hit starts with it, no word can match.
+const endings: List<Ending> = List.filled_by(256, ending_for)
+
+fn ending_for(first_byte: Int) -> Ending {
+  hit = Hit.all.first_where(kind => kind.name[0] == first_byte)
+    else return Ending { word: 1, mask: 0, size: 0, hit: :out }
+  text = "{hit.name}\n"
+  mask = u64.max_value() >> (64 - 8 * text.size)
+  Ending { word: text.bytes.load_le64_padded(), mask, size: u8(text.size), hit }
+}
+
+const hit_keyword = "hit ".bytes.load_le32(0)
+
+// A time of no more digits than this is always in range.
+const most_digits = 15
+
+type Digits = Int where 1 <= it <= most_digits
+
+pub data Taken { bytes: Size, lines: Size }
+
+// A quick way to add the lines at the start of `text` that are good hits with nothing unusual about
+// them, such as "hit 2500 double". It stops at any other line, and may stop at any near the end.
+pub simd fn Sheet.add_plain_hits(edit self, text: [u8]) -> Taken {
+  claim never panics
+
+  by_first_byte = endings[..256]
+
+  // Times only grow, so guessing that each is as wide as the last saves waiting to find its end.
+  var at: Size = 0, lines: Size = 0, digits: Digits = 1
+  while at + 32 <= text.size {
+    line = text[at..at + 32]
+    if line.load_le32(0) != hit_keyword { break }
+    if line[4 + digits] != ' ' {
+      found = line[4..=4 + most_digits].find(' ') else break
+      if found == 0 { break }
+      digits = found
+    }
+
+    time = read_digits(line[4..], digits) else break
+    word = line.load_le64(5 + digits)
+    ending = by_first_byte[line[5 + digits]]
+    if word & ending.mask != ending.word or time < @hits.latest { break }
+    @hits.push(TimedHit { at: time, hit: ending.hit })
+    at += 5 + digits + ending.size
+    lines += 1
+  }
+
+  Taken { bytes: at, lines }
+}
+
+inline fn read_digits(text: [u8], digits: Digits) -> Int? {
+  require text.size >= 16
+
+  if digits <= 8 { return read_word(text.load_le64(0), digits) }
+  high = try read_word(text.load_le64(0), digits - 8)
+  high * 100_000_000 + try read_word(text.load_le64(digits - 8), 8)
+}
+
+// Reads a word's first bytes as digits, by adding them up in pairs, then fours and then all eight.
+inline fn read_word(word: u64, digits: Int) -> Int? {
+  require 1 <= digits <= 8
+
+  ones = (word ^ 0x3030_3030_3030_3030) <<% (64 - 8 * digits)
+  if (ones | (ones +% 0x7676_7676_7676_7676)) & 0x8080_8080_8080_8080 != 0 { return none }
+  twos = ((ones *% (10 * 0x100 + 1)) >> 8) & 0x00ff_00ff_00ff_00ff
+  fours = ((twos *% (100 * 0x1_0000 + 1)) >> 16) & 0x0000_ffff_0000_ffff
+  Int((fours *% (10_000 * 0x1_0000_0000 + 1)) >> 32)
 }
 
 fn Sheet.set_cam(edit self, words: [Str]) {

@@ -1,3 +1,5 @@
+import random
+
 fn parse(text: Str) -> Sheet {
   var sheet = Sheet.new()
   for line in text.lines() { sheet.add_line(line) }
@@ -25,7 +27,8 @@ test "each line changes just what it names" {
   cabinet.cam_wear[Int(Circuit.run)] = Wear { least: 10, most: 40 }
   cabinet.switch_wear[Int(Circuit.out)] = Wear { least: 7, most: 7 }
   cabinet.timings[Int(Part.ones)] = Timing { pull: 30, travel: 200 }
-  hits: List<TimedHit> = [TimedHit { at: 0, hit: :single }, TimedHit { at: 0, hit: :out }]
+  var hits = HitLog.new()
+  for hit in [Hit.single, :out] { hits.push(TimedHit { at: 0, hit }) }
   expect parse(every_kind_of_line) == Sheet { cabinet, reels: 98, hits }
 }
 
@@ -64,4 +67,32 @@ test "only a comment can hold bytes that aren't UTF-8" {
   var sheet = Sheet.new()
   sheet.add_line(['#', 0xff])
   expect sheet.add_line([0xff]) fails :not_utf8
+}
+
+test "the quick reader takes plain hits, and agrees with the slow one about any that it takes" (
+  seed: u32,
+) {
+  var rng = random.new(seed), text = List<u8>(), at = 0
+  for _ in 0..20 {
+    at += rng.below(10.pow(rng.below(14)))
+    text.extend("hit {at.zero_pad(rng.below(16))} {Hit.all[rng.below(5)].name}\n")
+  }
+
+  is_damaged = rng.chance(0.8)
+  if is_damaged {
+    likely = "0123456789 \n\r\t#+-_/:sdtho"
+    byte = if rng.chance(0.8) { likely[rng.below(likely.size)] } else { u8(rng.below(256)) }
+    place = rng.below(text.size)
+    if rng.chance(0.5) { text[place] = byte } else { text.insert(place, byte) }
+  }
+
+  var quick = Sheet.new(), slow = Sheet.new()
+  taken = quick.add_plain_hits(text)
+  lines = text[..taken.bytes].split_inclusive('\n')
+  for line in lines {
+    slow.add_line(line.strip_suffix("\n") else panic("it took part of a line"))
+  }
+
+  expect quick == slow and taken.lines == lines.size
+  expect is_damaged or text.size - taken.bytes < 32
 }

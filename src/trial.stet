@@ -4,7 +4,7 @@ import random { Rng }
 import ./baseball { Hit, Score }
 import ./batting { deal_inning }
 import ./cabinet { Cabinet }
-import ./game { TimedHit }
+import ./hit_log { HitLog, TimedHit }
 import ./machine { Event, Machine, Pose }
 import ./wiring { circuit_count }
 
@@ -12,8 +12,10 @@ import ./wiring { circuit_count }
 pub data Inning { number: Size, reels: Size, hits: List<Hit>, wear: Rng }
 
 // When a ball is hit never changes how it's counted, so only a replay needs times.
-pub fn Inning.timed_hits(self) -> List<TimedHit> {
-  List.filled_by(@hits.size, i => TimedHit { at: 3000 * i, hit: @hits[i] })
+pub fn Inning.timed_hits(self) -> HitLog {
+  var log = HitLog.new()
+  for i, hit in @hits { log.push(TimedHit { at: 3000 * i, hit }) }
+  log
 }
 
 pub data Tally { pulses: Size = 0, missed: Size = 0, overruns: Size = 0 }

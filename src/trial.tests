@@ -1,5 +1,6 @@
 import ./cabinet { Wear }
 import ./game { Game }
+import ./hit_log { TimedHit }
 import ./samples
 import ./wiring { Circuit }
 
