@@ -23,7 +23,7 @@ pub fn has_runner(bases: Bases, base: Int) -> Bool {
 }
 
 // Returns the score after one more play. The third out clears the bases for the next inning.
-pub fn Score.after(self, hit: Hit) -> Score {
+pub inline fn Score.after(self, hit: Hit) -> Score {
   // A hit adds one player, who is either on base or among the runs, and an out earns nothing.
   claim if hit != :out {
     result.runs + result.bases.count_ones() == @runs + @bases.count_ones() + 1
@@ -32,6 +32,20 @@ pub fn Score.after(self, hit: Hit) -> Score {
   claim if hit == :out { result.runs == @runs }
   claim @runs <= result.runs <= @runs + hit.bases
 
+  tested claim same as Score.plain_after
+
+  // The hits come at random, so this has no branches. An out's batter is shifted off the end.
+  players = (((Int(@bases) << 1) | 1) << hit.bases) >> 1
+  outs = @outs + Int(hit == :out)
+  goes_on = Int(outs < 3)
+  Score {
+    runs: @runs + (players >> 3).count_ones(),
+    bases: u8((players & 7) * goes_on),
+    outs: outs * goes_on,
+  }
+}
+
+fn Score.plain_after(self, hit: Hit) -> Score {
   if hit == :out {
     return if @outs == 2 { Score { runs: @runs } } else { Score { ..self, outs: @outs + 1 } }
   }

@@ -81,6 +81,15 @@ pub fn Cabinet.total_wear(self, circuit: Circuit) -> TotalWear {
   TotalWear { least: cam.least + switch.least, most: cam.most + switch.most }
 }
 
+pub fn Cabinet.is_uneven(self, circuit: Circuit) -> Bool {
+  wear = @total_wear(circuit)
+  wear.least < wear.most
+}
+
+pub inline fn Cabinet.draw_wear(self, circuit: Circuit, edit rng: Rng) -> Size {
+  @cam_wear[Int(circuit)].draw(edit rng) + @switch_wear[Int(circuit)].draw(edit rng)
+}
+
 // Returns each moment of a turn at which a part could arrive and set this circuit's latch.
 pub fn Cabinet.latch_times(self, latch: Circuit) -> List<Size> {
   var times = List<Size>()

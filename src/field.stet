@@ -21,6 +21,30 @@ pub fn Field.at(bases: Bases, outs: Outs) -> Field {
   Field { bases, outs, batters: bases.count_ones() }
 }
 
+// Where some batters went.
+pub data Fates { came_home: Size, put_out: Size, left_on_base: Size }
+
+pub fn Field.fates(self) -> Fates {
+  Fates { came_home: @came_home, put_out: @put_out, left_on_base: @left_on_base }
+}
+
+// Takes in the turns of some more batters at once. It panics unless they're all accounted for.
+pub fn Field.catch_up(edit self, batters: Size, fates: Fates, bases: Bases, outs: Outs) {
+  require @bases.count_ones() + batters
+    == bases.count_ones() + fates.came_home + fates.put_out + fates.left_on_base
+  proved require not @is_at_plate
+  claim not @is_at_plate and @batters == old @batters + batters
+
+  self = Field {
+    bases,
+    outs,
+    batters: @batters + batters,
+    came_home: @came_home + fates.came_home,
+    put_out: @put_out + fates.put_out,
+    left_on_base: @left_on_base + fates.left_on_base,
+  }
+}
+
 pub fn Field.send_batter(edit self) {
   proved require not @is_at_plate
   claim @batters == old @batters + 1

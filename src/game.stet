@@ -2,8 +2,9 @@
 import random { Rng }
 import ./baseball { Score }
 import ./cabinet { Cabinet }
+import ./field { Fates }
 import ./hit_log { TimedHit }
-import ./machine { Event, Machine }
+import ./machine { Event, Machine, Pose }
 
 // Times are in milliseconds from the start of the game.
 pub data Play {
@@ -76,4 +77,17 @@ pub fn Game.play(edit self, hit: TimedHit, edit rng: Rng) -> Play {
   }
 
   play
+}
+
+// Some plays that were repeated from memory, and where they left things.
+pub data Stretch { plays: Size, rests_at: Size, book: Score, pose: Pose, fates: Fates }
+
+// The first miscount and the first wrong reels can't be among those plays.
+pub fn Game.catch_up(edit self, stretch: Stretch) {
+  require @first_miscount is not none or stretch.pose.score == stretch.book
+
+  @machine.catch_up(stretch.plays, stretch.fates, stretch.pose)
+  @plays += stretch.plays
+  @book = stretch.book
+  @rests_at = stretch.rests_at
 }

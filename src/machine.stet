@@ -5,7 +5,7 @@
 import random { Rng }
 import ./baseball { Bases, Hit, Outs, Score }
 import ./cabinet { Cabinet, Edge }
-import ./field { Field }
+import ./field { Fates, Field }
 import ./pulse { Pulse, Shortfall }
 import ./reels { Digit, Place, Reels }
 import ./wiring {
@@ -53,6 +53,17 @@ pub fn Machine.new(take cabinet: Cabinet, runs: Size) -> Machine {
 // Sets the wheels, the reels and the latches by hand.
 pub fn Machine.set(edit self, pose: Pose) {
   @field = Field.at(pose.score.bases, pose.score.outs)
+  @reels = Reels.new(pose.score.runs)
+  @contacts = Contacts { switches: pose.latches }
+}
+
+// Takes in some turns that were repeated from memory, and left the machine in this pose.
+pub fn Machine.catch_up(edit self, turns: Size, fates: Fates, pose: Pose) {
+  proved require @is_at_rest()
+  claim @is_at_rest() and @field.batters == old @field.batters + turns
+  claim @score() == pose.score
+
+  @field.catch_up(turns, fates, pose.score.bases, pose.score.outs)
   @reels = Reels.new(pose.score.runs)
   @contacts = Contacts { switches: pose.latches }
 }

@@ -9,6 +9,7 @@ import ./chart
 import ./game { Game, Play }
 import ./hit_log { Bookmark }
 import ./machine { Event }
+import ./player { Player }
 import ./sheet { Problem, Sheet }
 import ./summary
 import ./survey
@@ -86,11 +87,18 @@ fn pause(machine_ms: Int, slow: Slowdown?) {
 // Plays a sheet's hits, and prints the account and the summary.
 fn show_game(options: Options, sheet: Sheet, first_rng: Rng, add: fn([u8]) fails io.Error) {
   var game = Game.new(sheet.cabinet, sheet.reels), rng = copy first_rng
-  if not options.brief { add(chart.draw(sheet.cabinet)) }
+  if options.brief {
+    var player = Player.new(game, rng)
+    player.finish(sheet.hits)
+    add(summary.of_game(player.game, sheet.reels))
+    return
+  }
+
+  add(chart.draw(sheet.cabinet))
   var mark = Bookmark.new()
   while sheet.hits.next(edit mark) is some(hit) {
     play = game.play(hit, edit rng)
-    if not options.brief { show_play(play, game.machine.events, options.slow, add) }
+    show_play(play, game.machine.events, options.slow, add)
   }
 
   add(summary.of_game(game, sheet.reels))

@@ -1,5 +1,7 @@
 // Cabinets for other tests, each made from a seed.
 import random { Rng }
+import ./baseball { Hit }
+import ./hit_log { HitLog, TimedHit }
 import ./cabinet { Cabinet, Lobe, Timing, Wear }
 import ./wiring { Circuit, Part }
 
@@ -63,6 +65,10 @@ pub fn worn_cabinet(edit rng: Rng) -> Cabinet {
   cabinet
 }
 
+pub fn mixed_cabinet(edit rng: Rng) -> Cabinet {
+  if rng.chance(0.6) { worn_cabinet(edit rng) } else { any_cabinet(edit rng) }
+}
+
 fn deep_wear(edit rng: Rng) -> Wear {
   least = rng.below(10)
   Wear { least, most: least + rng.below(30) }
@@ -112,4 +118,17 @@ pub fn good_cabinet(edit rng: Rng) -> Cabinet {
   }
 
   cabinet
+}
+
+// With fewer kinds of hit, the same turns soon come round again. The times are of any width.
+pub fn any_hits(count: Size, edit rng: Rng) -> HitLog {
+  var hits = HitLog.new()
+  (first_kind, longest_gap) = (rng.below(4), 10.pow(rng.below(8)))
+  var at = if rng.chance(0.3) { 0 } else { max(10.pow(rng.below(15)) - 100_000, 0) }
+  for _ in 0..count {
+    at += rng.below(longest_gap)
+    hits.push(TimedHit { at, hit: Hit.all[rng.between(first_kind, 4)] })
+  }
+
+  hits
 }

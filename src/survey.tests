@@ -46,11 +46,7 @@ test "a curator's cabinets get the plain trial's results" {
 
 test "any cabinet gets the plain trial's results" (seed: u32, innings: u8) {
   var rng = random.new(seed)
-  cabinet = if rng.chance(0.5) {
-    samples.worn_cabinet(edit rng)
-  } else {
-    samples.any_cabinet(edit rng)
-  }
+  cabinet = samples.mixed_cabinet(edit rng)
 
   reels = rng.between(950, 999)
   expect_same(run(cabinet, reels, innings + 1, seed), trial.run(cabinet, reels, innings + 1, seed))

@@ -1,0 +1,53 @@
+import ./baseball { Hit }
+import ./samples
+
+test "repeated turns make the game that the machine would" (seed: u32) {
+  set_time_limit(120s)
+  var rng = random.new(seed)
+  cabinet = samples.mixed_cabinet(edit rng)
+  hits = samples.any_hits(300, edit rng)
+  var plain = Game.new(cabinet, rng.between(950, 999)), plain_rng = copy rng, mark = Bookmark.new()
+  var player = Player.new(plain, rng, if rng.chance(0.8) { most_events } else { 100 })
+  var expected = List<(Play, List<u32>)>()
+  while hits.next(edit mark) is some(hit) {
+    play = plain.play(hit, edit plain_rng)
+    wears = plain.machine.events.filter_map(event => {
+      (:pulled(pulse) | :missed(pulse, _)) = event.what else return none
+      if cabinet.is_uneven(pulse.circuit) { u32(pulse.wear) } else { none }
+    })
+
+    expected.push((play, wears))
+  }
+
+  loop {
+    goes_on = player.repeat(hits, (play, _, wears) => {
+      (expected_play, expected_wears) = expected[play.number - 1]
+      expect play == expected_play and (expected_wears.is_empty() or wears == expected_wears)
+      rng.chance(0.9)
+    })
+
+    if not goes_on { continue }
+    fresh = player.work_out(hits) else break
+    expect expected[fresh.play.number - 1].0 == fresh.play
+  }
+
+  game = player.game
+  expect game.plays == 300 and game.book == plain.book and game.rests_at == plain.rests_at
+  expect game.machine.pose() == plain.machine.pose() and game.machine.field == plain.machine.field
+  expect game.first_miscount == plain.first_miscount
+  expect game.first_wrong_reels == plain.first_wrong_reels
+}
+
+test "a turn is only worked out once" {
+  var hits = HitLog.new(), player = Player.new(Game.new(Cabinet.new(), 0), random.new(1))
+  for _ in 0..9 { hits.push(TimedHit { at: 0, hit: Hit.out }) }
+  for number in 0..3 { expect player.work_out(hits)?.number == number }
+
+  var repeated = List<Size>()
+  _ = player.repeat(hits, (_, number, _) => {
+    repeated.push(number)
+    true
+  })
+
+  expect repeated == [0, 1, 2, 0, 1, 2]
+}
