@@ -6,6 +6,8 @@ import ./pulse { Pulse, Shortfall }
 import ./wiring { Part }
 
 const bar_width = 15
+pub const time_width = 11
+pub const note_column = 45
 
 pub fn seconds(ms: Int) -> Text { "{ms / 1000}.{(ms % 1000).zero_pad(3)} s" }
 
@@ -16,8 +18,12 @@ pub fn heading(play: Play) -> Text {
 }
 
 pub fn event_line(play: Play, event: Event) -> Text {
-  "{seconds(play.starts_at + event.at).pad_start(11)}  {describe(event.what)}\n"
+  seconds(play.starts_at + event.at).pad_start(time_width) + event_words(event.what)
 }
+
+// These are what follow the time on a line.
+pub fn event_words(what: Happening) -> Text { "  {describe(what)}\n" }
+pub const rest_words = "  {labeled("motor", "rests")}\n"
 
 fn describe(what: Happening) -> Text {
   match what {
@@ -79,8 +85,7 @@ pub fn reading(runs: Int) -> Text {
 }
 
 // Says how the cabinet differs from the scorebook, with a phrase for each wheel or set of reels.
-pub fn differences(play: Play) -> List<Text> {
-  (shown, earned) = (play.shown, play.earned)
+pub fn differences(shown: Score, earned: Score) -> List<Text> {
   var phrases = List<Text>()
   if shown.runs != earned.runs {
     phrases.push("reels at {reading(shown.runs)}; should be {reading(earned.runs)}")
@@ -97,19 +102,23 @@ pub fn differences(play: Play) -> List<Text> {
   phrases
 }
 
+pub fn notes(shown: Score, earned: Score) -> List<Text> {
+  differences(shown, earned).map(phrase => "WRONG: {phrase}")
+}
+
 // Draws the cabinet's face as the motor comes to rest.
 pub fn rest(play: Play) -> Text {
-  var text = "{seconds(play.rests_at).pad_start(11)}  {labeled("motor", "rests")}\n\n"
-  notes = differences(play).map(phrase => "WRONG: {phrase}")
+  var text = "{seconds(play.rests_at).pad_start(time_width)}{rest_words}\n"
+  wrongs = notes(play.shown, play.earned)
   for row, line in face(play.shown) {
-    text.add("             {line.pad_end(32)}{notes.get(row) else ""}".trim_end())
+    text.add("{line.pad_end(note_column)}{wrongs.get(row) else ""}".trim_end())
     text.add("\n")
   }
 
   text + "\n"
 }
 
-fn face(score: Score) -> [Text; 3] {
+pub fn face(score: Score) -> [Text; 3] {
   shown = digits(score.runs)
   reels = "| {shown[0..1]} | {shown[1..2]} | {shown[2..3]} |"
   lamps = "{lamp(score.outs >= 1)} {lamp(score.outs >= 2)}"
@@ -117,9 +126,9 @@ fn face(score: Score) -> [Text; 3] {
   second = lamp(has_runner(score.bases, 2))
   third = lamp(has_runner(score.bases, 3))
   [
-    "   {second}      +---+---+---+  outs",
-    "{third}     {first}   {reels}  {lamps}",
-    "   ^      +---+---+---+",
+    "                {second}      +---+---+---+  outs",
+    "             {third}     {first}   {reels}  {lamps}",
+    "                ^      +---+---+---+",
   ]
 }
 

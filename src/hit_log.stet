@@ -19,6 +19,8 @@ pub type HitLog {
 
 pub fn HitLog.new() -> HitLog { HitLog {} }
 
+pub fn HitLog.size(self) -> Size { @words.size }
+
 pub inline fn HitLog.push(edit self, hit: TimedHit) {
   require hit.at >= @latest
 

@@ -1,4 +1,4 @@
-// The command line. This is the only module that reads or prints.
+// The command line. Only this module and print_run read or print.
 import cli
 import io
 import random { Rng }
@@ -7,9 +7,9 @@ import tasks
 import ./account
 import ./chart
 import ./game { Game, Play }
-import ./hit_log { Bookmark }
-import ./machine { Event }
+import ./hit_log { HitLog }
 import ./player { Player }
+import ./print_run
 import ./sheet { Problem, Sheet }
 import ./summary
 import ./survey
@@ -67,41 +67,35 @@ fn read_sheet(file: cli.File?) -> Sheet {
 }
 
 // The time while the motor rests isn't waited for, since there's nothing to watch.
-fn show_play(play: Play, events: [Event], slow: Slowdown?, add: fn([u8]) fails io.Error) {
-  add(account.heading(play))
-  var now = 0
-  for event in events {
-    pause(event.at - now, slow)
-    now = event.at
-    add(account.event_line(play, event))
+fn show_slowly(edit player: Player, hits: HitLog, slow: Slowdown, add: fn([u8]) fails io.Error) {
+  while player.work_out(hits)?.play is some(play) {
+    add(account.heading(play))
+    var now = 0
+    for event in player.game.machine.events {
+      pause(event.at - now, slow)
+      now = event.at
+      add(account.event_line(play, event))
+    }
+
+    pause(play.rests_at - play.starts_at - now, slow)
+    add(account.rest(play))
   }
-
-  pause(play.rests_at - play.starts_at - now, slow)
-  add(account.rest(play))
 }
 
-fn pause(machine_ms: Int, slow: Slowdown?) {
-  if slow is some(factor) { _ = tasks.sleep(Duration.from_ms(machine_ms) * factor) }
-}
+fn pause(machine_ms: Int, slow: Slowdown) { _ = tasks.sleep(Duration.from_ms(machine_ms) * slow) }
 
 // Plays a sheet's hits, and prints the account and the summary.
-fn show_game(options: Options, sheet: Sheet, first_rng: Rng, add: fn([u8]) fails io.Error) {
-  var game = Game.new(sheet.cabinet, sheet.reels), rng = copy first_rng
+fn show_game(options: Options, sheet: Sheet, rng: Rng, add: fn([u8]) fails io.Error) {
+  var player = Player.new(Game.new(sheet.cabinet, sheet.reels), rng)
   if options.brief {
-    var player = Player.new(game, rng)
     player.finish(sheet.hits)
-    add(summary.of_game(player.game, sheet.reels))
-    return
+  } else {
+    slow = options.slow else return print_run.write_game(player, sheet.hits)
+    add(chart.draw(sheet.cabinet))
+    show_slowly(edit player, sheet.hits, slow, add)
   }
 
-  add(chart.draw(sheet.cabinet))
-  var mark = Bookmark.new()
-  while sheet.hits.next(edit mark) is some(hit) {
-    play = game.play(hit, edit rng)
-    show_play(play, game.machine.events, options.slow, add)
-  }
-
-  add(summary.of_game(game, sheet.reels))
+  add(summary.of_game(player.game, sheet.reels))
 }
 
 fn show_trial(options: Options, sheet: Sheet, innings: Innings, add: fn([u8]) fails io.Error) {

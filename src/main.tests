@@ -1,5 +1,6 @@
 // These tests run the real main on a simulated machine.
 import server/scenarios { CommandResult, run_command, start_command }
+import ./baseball { Hit }
 
 // Runs a test's commands on a machine that has one sheet.
 fn with_tool(scene: fn()) {
@@ -154,6 +155,15 @@ test "slow motion stretches each turn, skips the rests, and prints the same" wit
     slowed = output_of("play --slow 10", sheet)
     expect 36s <= Clock.monotonic() - start < 37s
     expect slowed == output_of("play", sheet)
+  })
+}
+
+test "the cores' shares make up the account that slow motion prints" with scenarios {
+  set_time_limit(120s)
+  hits = List.filled_by(each(959, 960, 2000), i => "hit {i * 1700} {Hit.all[i * i % 7 % 5].name}\n")
+  sheet = "wear run switch 12-36\nwear out cam 0-27\n" + hits.join("")
+  with_tool(() => {
+    expect output_of("play", sheet) == output_of("play --slow 1", sheet)
   })
 }
 

@@ -202,10 +202,14 @@ fn digit_for(kind: Kind, runs: Size) -> Size {
   (if kind == :tens_digit { runs / 10 } else { runs / 100 }) % 10
 }
 
+// Plays on until a turn has to be worked out, and returns that. Returns none at the end of play
+// `last`, or of the game.
+pub simd fn Player.play_until_fresh(edit self, hits: HitLog, last: Size) -> Fresh? {
+  if @game.plays >= last or not @repeat(hits, (play, _, _) => play.number < last) { return none }
+  @work_out(hits)
+}
+
 // Plays all the hits that are left.
-pub simd fn Player.finish(edit self, hits: HitLog) {
-  loop {
-    _ = @repeat(hits, (_, _, _) => true)
-    if @work_out(hits) is none { return }
-  }
+pub fn Player.finish(edit self, hits: HitLog) {
+  while @play_until_fresh(hits, hits.size()) is not none {}
 }

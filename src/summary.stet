@@ -32,7 +32,7 @@ fn of_miscount(miscount: Miscount) -> Text {
   play = miscount.play
   var text = "First miscount: play {play.number}, "
   text.add("when the motor rested at {account.seconds(play.rests_at)}\n")
-  for phrase in account.differences(play) { text.add("  {phrase}\n") }
+  for phrase in account.differences(play.shown, play.earned) { text.add("  {phrase}\n") }
 
   faults = miscount.events.filter(event => event.what is :missed(_, _) | :overrun(_))
   if faults.is_empty() {

@@ -1,0 +1,73 @@
+// Writes the account of a game on several cores.
+//
+// Text is slow to move between cores, so each writes its own, while it's still in its cache. They
+// all play the whole game, which is quick, and take turns to print a share of its plays.
+import cores
+import system { Stdout }
+import tasks
+import ./chart
+import ./hit_log { HitLog }
+import ./player { Player }
+import ./press { Press }
+import ./summary
+
+// A share is about 250 KB, which is long enough that handing over costs little.
+const share_plays = 480
+
+// Writing can't overlap, and with this many cores it never has to wait for printing.
+const most_cores = 3
+
+// A share that's longer than this is written a piece at a time.
+const most_bytes = 512 * 1024
+
+// Says whose share is to be written next.
+locked type Baton { share: Size = 0 }
+
+fn Baton.holder(self) -> Size { @share }
+
+fn Baton.pass(edit self) { @share += 1 }
+
+locked port Relay = Baton { holder, pass }
+
+type OutputLost {}
+
+// Writes the chart, the account and the summary. If output is lost, it just stops, and leaves
+// `io.with_stdout` to say why.
+pub fn write_game(start: Player, hits: HitLog) {
+  share_count = hits.size() / share_plays + 1
+  core_count = min(min(cores.count(), most_cores), share_count)
+  with Relay = Baton {} {
+    cores.each(core_count, core => {
+      var player = copy start, press = Press.new()
+      for share in core..share_count by core_count {
+        if share == 0 { press.add(chart.draw(start.game.machine.cabinet)) }
+        press.skip(edit player, hits, share * share_plays)
+        while not press.print(edit player, hits, (share + 1) * share_plays, most_bytes) {
+          write(edit press, share)
+        }
+
+        if share == share_count - 1 {
+          press.add(summary.of_game(player.game, start.game.book.runs))
+        }
+
+        write(edit press, share)
+        Relay.pass()
+      }
+    }) catch _ {}
+  }
+}
+
+// The baton usually comes within microseconds, but never while a reader is paused.
+const eager_looks = 50_000
+
+fn write(edit press: Press, share: Size) {
+  var looks = 0
+  while Relay.holder() != share {
+    looks += 1
+    if looks > eager_looks and tasks.sleep(1ms) is not :woke { fail OutputLost {} }
+  }
+
+  Stdout.write(press.text())
+  if Stdout.flush() is :failed(_) { fail OutputLost {} }
+  press.clear()
+}
