@@ -34,16 +34,14 @@ pub inline fn Score.after(self, hit: Hit) -> Score {
 
   tested claim same as Score.plain_after
 
-  // The hits come at random, so this has no branches. An out's batter is shifted off the end.
-  players = (((Int(@bases) << 1) | 1) << hit.bases) >> 1
-  outs = @outs + Int(hit == :out)
-  goes_on = Int(outs < 3)
-  Score {
-    runs: @runs + (players >> 3).count_ones(),
-    bases: u8((players & 7) * goes_on),
-    outs: outs * goes_on,
-  }
+  // The hits come at random, so looking the answer up is far quicker than branching on them.
+  next = plays[(@outs * 8 + @bases) * 5 + Int(hit)]
+  Score { ..next, runs: @runs + next.runs }
 }
+
+const plays: List<Score> = List.filled_by(3 * 8 * 5, i => {
+  Score { bases: u8(i / 5 % 8), outs: i / 40 }.plain_after(Hit.all[i % 5])
+})
 
 fn Score.plain_after(self, hit: Hit) -> Score {
   if hit == :out {

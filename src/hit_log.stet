@@ -31,13 +31,13 @@ pub inline fn HitLog.push(edit self, hit: TimedHit) {
 }
 
 // How much of a log has been read.
-pub type Bookmark { word: Size = 0, long_gap: Size = 0, at: Size = 0 }
+pub type Bookmark { pub readonly count: Size = 0, long_gap: Size = 0, at: Size = 0 }
 
 pub fn Bookmark.new() -> Bookmark { Bookmark {} }
 
 pub inline fn HitLog.next(self, edit mark: Bookmark) -> TimedHit? {
-  word = try @words.get(mark.word)
-  mark.word += 1
+  word = try @words.get(mark.count)
+  mark.count += 1
   if word / kinds < long_gap {
     mark.at += word / kinds
   } else {

@@ -2,8 +2,12 @@
 // them.
 //
 // A turn is decided by the hit, the wheels, the latches and the ones reel, and then by the answers
-// to a few questions: whether each pulse's wear is too much, and what any other reel that turns was
-// showing. So the turns are the leaves of trees of those questions, in the order that they come up.
+// to a few questions: whether each pulse's wear is too much, and whether any other reel that turns
+// passes 9. So the turns are the leaves of trees of those questions, in the order that they come
+// up.
+//
+// The wear or the digit that answers a question is one of the turn's *details*. They can differ
+// each time that it's repeated.
 import hint
 import random { Rng }
 import ./baseball { Bases, Outs, Score }
@@ -11,24 +15,25 @@ import ./cabinet { Cabinet }
 import ./field { Fates }
 import ./game { Game, Play, Stretch }
 import ./hit_log { Bookmark, HitLog, TimedHit }
-import ./machine { Pose }
-import ./wiring { Circuit }
+import ./machine { Happening, Pose }
+import ./wiring { Circuit, circuit_count }
 
-type Kind = unknown | turn | wear | tens_digit | hundreds_digit
+type Kind = unknown | turn | wear | digit
 
 data Node {
   kind: Kind = :unknown,
 
-  // For a question. Its children are in a row, with one for each answer.
-  circuit: Circuit = :single,
-  allowed: i32 = 0,  // the most wear that the pulse can stand
+  // For a question. The child for no is followed by the one for yes.
+  circuit: Circuit = :single,  // whose wear it is, or which turns the reel
+  // the most wear that the pulse can stand, or the reel's steps so far in the turn
+  amount: i32 = 0,
   children: u32 = 0,
 
   // For a turn. They're numbered in the order that they were first made.
   number: u32 = 0,
-  duration: Size = 0,
-  roots: u16 = 0,
-  gain: i16 = 0,
+  duration: u32 = 0,
+  gain: i32 = 0,
+  roots: u32 = 0,
   bases: Bases = 0,
   outs: u8 = 0,
   came_home: u8 = 0,
@@ -36,10 +41,19 @@ data Node {
   left_on_base: u8 = 0,
 }
 
+// Returns the detail that an event has, if any.
+pub fn detail_of(what: Happening, cabinet: Cabinet) -> u32? {
+  match what {
+    :pulled(pulse) | :missed(pulse, _) if cabinet.is_uneven(pulse.circuit) => u32(pulse.wear)
+    :reel_turned(:tens | :hundreds, digit) => u32(digit)
+    else => none
+  }
+}
+
 // Returns where the five hits' roots begin for a pose.
-fn roots_for(pose: Pose) -> u16 {
+fn roots_for(pose: Pose) -> u32 {
   latches = Int(pose.latches >> Int(Circuit.run))
-  u16((((latches * 10 + pose.score.runs % 10) * 3 + pose.score.outs) * 8 + pose.score.bases) * 5)
+  u32((((latches * 10 + pose.score.runs % 10) * 3 + pose.score.outs) * 8 + pose.score.bases) * 5)
 }
 
 fn pose_at(roots: Size, runs: Size) -> Pose {
@@ -85,9 +99,9 @@ pub fn Player.work_out(edit self, hits: HitLog) -> Fresh? {
   @nodes[at] = Node {
     kind: :turn,
     number: @turn_count,
-    duration: play.rests_at - play.starts_at,
+    duration: u32(play.rests_at - play.starts_at),
     roots: roots_for(after),
-    gain: i16(after.score.runs - before.score.runs),
+    gain: i32(after.score.runs - before.score.runs),
     bases: after.score.bases,
     outs: u8(after.score.outs),
     came_home: u8(fates_after.came_home - fates.came_home),
@@ -100,113 +114,129 @@ pub fn Player.work_out(edit self, hits: HitLog) -> Fresh? {
   Fresh { play, number: @nodes[at].number }
 }
 
+inline fn Node.child_for(self, detail: u32) -> Size {
+  Int(@children) + Int(if @kind == :wear { Int(detail) > @amount } else { detail == 0 })
+}
+
 // Follows the answers that the latest turn gave, adding any questions that are new, and returns
 // where they lead.
 fn Player.add_questions(edit self, before: Pose, hit: TimedHit) -> Size {
-  var at: Size = Int(roots_for(before)) + Int(hit.hit)
+  var at: Size = Int(roots_for(before)) + Int(hit.hit), steps = [i32(0); circuit_count]
   for event in @game.machine.events {
-    (question, answer, answers) = match event.what {
-      :pulled(pulse) | :missed(pulse, _) if @game.machine.cabinet.is_uneven(pulse.circuit) => {
-        allowed = i32(pulse.shut - pulse.needed)
-        (Node { kind: :wear, circuit: pulse.circuit, allowed }, Int(pulse.wear > allowed), 2)
-      }
-      :reel_turned(:tens, _) => (Node { kind: :tens_digit }, before.score.runs / 10 % 10, 10)
-      :reel_turned(:hundreds, _) =>
-        (Node { kind: :hundreds_digit }, before.score.runs / 100 % 10, 10)
-      else => continue
+    detail = detail_of(event.what, @game.machine.cabinet) else continue
+    question = if event.what is :pulled(pulse) | :missed(pulse, _) {
+      Node { kind: :wear, circuit: pulse.circuit, amount: i32(pulse.shut - pulse.needed) }
+    } else {
+      circuit: Circuit = if event.what is :reel_turned(:tens, _) { :tens } else { :hundreds }
+      steps[Int(circuit)] += 1
+      Node { kind: :digit, circuit, amount: steps[Int(circuit)] }
     }
 
     if @nodes[at].kind == :unknown {
       @nodes[at] = Node { ..question, children: u32(@nodes.size) }
-      @nodes.grow_by(answers, Node {})
+      @nodes.grow_by(2, Node {})
     }
 
-    at = @nodes[at].children + answer
+    at = @nodes[at].child_for(detail)
   }
 
   at
 }
 
-// Repeats turns until the hits run out, or the next has to be worked out. That's so if it's new, or
-// the game has to note it as a miscount.
+// Repeats turns up to the end of play `last`, unless one has to be worked out first. That's so if
+// it's new, or the game has to note it as a miscount. Returns whether it stopped for that.
 //
-// `show` gets each play, its turn's number, and the wear of each of its pulses whose circuit is
-// uneven, which is stale if there are none. If it returns false, this stops there, and returns
-// false too.
-pub inline fn Player.repeat(edit self, hits: HitLog, show: fn(Play, Size, [u32]) -> Bool) -> Bool {
+// `show` gets each play, its turn's number, and its details if it has any.
+pub inline fn Player.repeat(
+  edit self,
+  hits: HitLog,
+  last: Size,
+  show: fn(Play, Size, [u32]),
+) -> Bool {
   if @held is not none { return true }
   nodes = @nodes[..]
   notes_reels = @game.first_wrong_reels is none
   notes_field = @game.first_miscount is none
-  var mark = @mark, goes_on = true, roots: Int = roots_for(@game.machine.pose())
-  var runs = @game.machine.score().runs, book = @game.book, rests_at: Int = @game.rests_at
-  var plays: Int = @game.plays, came_home = 0, put_out = 0, left_on_base = 0
-  while goes_on and hits.next(edit mark) is some(hit) {
-    var at = roots + Int(hit.hit)
-    is_plain = nodes[at].kind == :turn
-    if not is_plain { at = @dice.answer(nodes, at, runs, @game.machine.cabinet) }
+  var mark = @mark, roots: Int = roots_for(@game.machine.pose())
+  var runs = @game.machine.score().runs, book = @game.book, rests_at = @game.rests_at
+  var came_home = 0, put_out = 0, left_on_base = 0
+  end = min(last, hits.size())
+  while mark.count < end {
+    hit = hits.next(edit mark) else break
+    root = roots + Int(hit.hit)
+    var at = root
+    if nodes[root].kind != :turn {
+      at = @dice.answer(nodes, root, runs, @game.machine.cabinet)
+      if nodes[at].kind != :turn {
+        @hold(hit, true)
+        break
+      }
+    }
+
     turn = nodes[at]
     shown = Score { runs: runs + turn.gain, bases: turn.bases, outs: turn.outs }
     earned = book.after(hit.hit)
-    is_notable = notes_reels and (shown.runs != earned.runs or (notes_field and shown != earned))
-    if turn.kind != :turn or is_notable {
-      hint.cold_path()
-      if not is_plain { @dice.rng = @dice.rng_before }
-      @held = hit
+    if notes_reels and (shown.runs != earned.runs or (notes_field and shown != earned)) {
+      @hold(hit, at != root)
       break
     }
 
     (roots, runs, book) = (turn.roots, shown.runs, earned)
     starts_at = max(hit.at, rests_at)
     rests_at = starts_at + turn.duration
-    plays += 1
     came_home += turn.came_home
     put_out += turn.put_out
     left_on_base += turn.left_on_base
-    play = Play { number: plays, hit, starts_at, rests_at, shown, earned }
-    goes_on = show(play, turn.number, @dice.wears)
+    play = Play { number: mark.count, hit, starts_at, rests_at, shown, earned }
+    show(play, turn.number, @dice.details)
   }
 
   @mark = mark
+  plays = mark.count - Int(@held is not none) - @game.plays
   fates = Fates { came_home, put_out, left_on_base }
-  pose = pose_at(roots, runs)
-  @game.catch_up(Stretch { plays: plays - @game.plays, rests_at, book, pose, fates })
-  goes_on
+  @game.catch_up(Stretch { plays, rests_at, book, pose: pose_at(roots, runs), fates })
+  @held is not none
+}
+
+inline fn Player.hold(edit self, hit: TimedHit, was_answered: Bool) {
+  hint.cold_path()
+  @held = hit
+  if was_answered { @dice.rng = @dice.rng_before }
 }
 
 // The generator, and what it gave in the latest turn that had questions.
-data Dice { rng: Rng, rng_before: Rng, wears: List<u32> = [] }
+data Dice { rng: Rng, rng_before: Rng, details: List<u32> = [] }
 
 // Goes down from a root to a turn, or to where one is unknown. `runs` is what the reels show.
 inline fn Dice.answer(edit self, nodes: [Node], root: Int, runs: Size, cabinet: Cabinet) -> Int {
   @rng_before = @rng
-  @wears.clear()
+  @details.clear()
   var at = root
-  loop {
+  while nodes[at].kind is :wear | :digit {
     question = nodes[at]
-    if question.kind == :wear {
-      wear = cabinet.draw_wear(question.circuit, edit @rng)
-      @wears.push(u32(wear))
-      at = Int(question.children) + Int(wear > question.allowed)
-    } else if question.kind is :turn | :unknown {
-      return at
+    detail = if question.kind == :wear {
+      u32(cabinet.draw_wear(question.circuit, edit @rng))
     } else {
-      at = question.children + digit_for(question.kind, runs)
+      question.digit_reached(runs)
     }
+
+    @details.push(detail)
+    at = question.child_for(detail)
   }
+
+  at
 }
 
 // This is seldom needed, and inlined it would be worked out for every question.
-fn digit_for(kind: Kind, runs: Size) -> Size {
+fn Node.digit_reached(self, runs: Size) -> u32 {
   hint.no_inline()
-  (if kind == :tens_digit { runs / 10 } else { runs / 100 }) % 10
+  u32(((if @circuit == :tens { runs / 10 } else { runs / 100 }) + @amount) % 10)
 }
 
 // Plays on until a turn has to be worked out, and returns that. Returns none at the end of play
 // `last`, or of the game.
 pub simd fn Player.play_until_fresh(edit self, hits: HitLog, last: Size) -> Fresh? {
-  if @game.plays >= last or not @repeat(hits, (play, _, _) => play.number < last) { return none }
-  @work_out(hits)
+  if @repeat(hits, last, (_, _, _) => {}) { @work_out(hits) } else { none }
 }
 
 // Plays all the hits that are left.

@@ -11,24 +11,18 @@ test "repeated turns make the game that the machine would" (seed: u32) {
   var expected = List<(Play, List<u32>)>()
   while hits.next(edit mark) is some(hit) {
     play = plain.play(hit, edit plain_rng)
-    wears = plain.machine.events.filter_map(event => {
-      (:pulled(pulse) | :missed(pulse, _)) = event.what else return none
-      if cabinet.is_uneven(pulse.circuit) { u32(pulse.wear) } else { none }
-    })
-
-    expected.push((play, wears))
+    expected.push((play, plain.machine.events.filter_map(event => detail_of(event.what, cabinet))))
   }
 
-  loop {
-    goes_on = player.repeat(hits, (play, _, wears) => {
-      (expected_play, expected_wears) = expected[play.number - 1]
-      expect play == expected_play and (expected_wears.is_empty() or wears == expected_wears)
-      rng.chance(0.9)
+  while player.game.plays < 300 {
+    is_held = player.repeat(hits, player.game.plays + rng.between(1, 20), (play, _, details) => {
+      (expected_play, expected_details) = expected[play.number - 1]
+      expect play == expected_play and (expected_details.is_empty() or details == expected_details)
     })
 
-    if not goes_on { continue }
-    fresh = player.work_out(hits) else break
-    expect expected[fresh.play.number - 1].0 == fresh.play
+    if is_held and player.work_out(hits) is some(fresh) {
+      expect expected[fresh.play.number - 1].0 == fresh.play
+    }
   }
 
   game = player.game
@@ -44,10 +38,6 @@ test "a turn is only worked out once" {
   for number in 0..3 { expect player.work_out(hits)?.number == number }
 
   var repeated = List<Size>()
-  _ = player.repeat(hits, (_, number, _) => {
-    repeated.push(number)
-    true
-  })
-
+  expect not player.repeat(hits, 9, (_, number, _) => repeated.push(number))
   expect repeated == [0, 1, 2, 0, 1, 2]
 }

@@ -6,15 +6,15 @@ import ./baseball { Hit, Score }
 import ./game { Play }
 import ./hit_log { HitLog }
 import ./machine { Event, Happening, Machine }
-import ./player { Fresh, Player }
+import ./player { Fresh, Player, detail_of }
 import ./pulse { Pulse }
 import ./type_case { Counter, Phrase, phrase_room, seconds_room, three_digits }
 
-// A line of a turn. If its wear is drawn, `source` is in `pulses`, and otherwise in `phrases`.
-data Line { at: u32, source: u32, is_drawn: Bool }
+// A line of a turn. If it has a detail, `source` is in `blanks`, and otherwise in `phrases`.
+data Line { at: u32, source: u32, has_detail: Bool }
 
-// A pulse's phrase for one amount of wear.
-data Slot { source: u32 = 0, wear: u32? = none, phrase: Phrase = Phrase {} }
+// The phrase for a blank with one detail filled in.
+data Slot { source: u32 = 0, detail: u32? = none, phrase: Phrase = Phrase {} }
 
 const slot_count = 256
 
@@ -25,8 +25,9 @@ pub type Press {
   // Turn n's lines are from starts[n] up to starts[n + 1].
   starts: List<u32> = [0],
   lines: List<Line> = [],
+  most_lines: Size = 0,
   phrases: List<Phrase> = [Phrase.new(" s{account.rest_words}")],
-  pulses: List<Pulse> = [],
+  blanks: List<Happening> = [],
   sources: Map<Happening, u32> = Map(),
   slots: List<Slot> = List.filled(slot_count, Slot {}),
 
@@ -70,16 +71,15 @@ pub simd fn Press.print(
   last: Size,
   most_bytes: Size,
 ) -> Bool {
-  while player.game.plays < last {
+  end = min(last, hits.size())
+  while player.game.plays < end {
     if @size >= most_bytes { return false }
-    goes_on = player.repeat(hits, (play, turn, wears) => {
-      @print_turn(play, turn, wears)
-      play.number < last and @size < most_bytes
+    fitting = (most_bytes - @size) / room_for(@most_lines) + 1
+    is_held = player.repeat(hits, min(player.game.plays + fitting, end), (play, turn, details) => {
+      @print_turn(play, turn, details)
     })
 
-    if goes_on {
-      @print_fresh(player.work_out(hits) else break, player.game.machine)
-    }
+    if is_held and player.work_out(hits) is some(fresh) { @print_fresh(fresh, player.game.machine) }
   }
 
   true
@@ -90,8 +90,8 @@ fn Press.print_fresh(edit self, fresh: Fresh, machine: Machine) {
   play = fresh.play
   if fresh.number is some(turn) {
     @set_lines(play, machine)
-    wears = machine.events.filter_map(event => drawn_pulse(event, machine).map(it => u32(it.wear)))
-    @print_turn(play, turn, wears)
+    details = machine.events.filter_map(event => detail_of(event.what, machine.cabinet))
+    @print_turn(play, turn, details)
   } else {
     @add(account.heading(play))
     for event in machine.events { @add(account.event_line(play, event)) }
@@ -99,21 +99,17 @@ fn Press.print_fresh(edit self, fresh: Fresh, machine: Machine) {
   }
 }
 
-fn drawn_pulse(event: Event, machine: Machine) -> Pulse? {
-  (:pulled(pulse) | :missed(pulse, _)) = event.what else return none
-  if machine.cabinet.is_uneven(pulse.circuit) { pulse } else { none }
-}
-
 // Sets the lines of the turn that the machine has just made, which is the next by number.
 fn Press.set_lines(edit self, play: Play, machine: Machine) {
   for event in machine.events {
-    drawn = drawn_pulse(event, machine)
-    source = if drawn is some(pulse) { @pulse_source(pulse) } else { @phrase_source(event.what) }
-    @lines.push(Line { at: u32(event.at), source, is_drawn: drawn is not none })
+    has_detail = detail_of(event.what, machine.cabinet) is not none
+    source = if has_detail { @blank_source(event.what) } else { @phrase_source(event.what) }
+    @lines.push(Line { at: u32(event.at), source, has_detail })
   }
 
-  @lines.push(Line { at: u32(play.rests_at - play.starts_at), source: 0, is_drawn: false })
+  @lines.push(Line { at: u32(play.rests_at - play.starts_at), source: 0, has_detail: false })
   @starts.push(u32(@lines.size))
+  @most_lines = max(@most_lines, machine.events.size + 1)
 }
 
 fn phrase_for(what: Happening) -> Phrase { Phrase.new(" s{account.event_words(what)}") }
@@ -124,52 +120,58 @@ fn Press.phrase_source(edit self, what: Happening) -> u32 {
   source
 }
 
-// A circuit's pulses are all drawn or all fixed, so the two kinds can share `sources`.
-fn Press.pulse_source(edit self, pulse: Pulse) -> u32 {
-  unworn = Pulse { ..pulse, wear: 0 }
-  source = @sources.get_or_insert(:pulled(unworn), u32(@pulses.size))
-  if source == @pulses.size { @pulses.push(unworn) }
+// Whether a happening has a detail doesn't depend on the turn, so both kinds can share `sources`.
+fn Press.blank_source(edit self, what: Happening) -> u32 {
+  blank = with_detail(what, 0)
+  source = @sources.get_or_insert(blank, u32(@blanks.size))
+  if source == @blanks.size { @blanks.push(blank) }
   source
 }
 
-inline fn Press.slot_for(edit self, source: u32, wear: u32) -> Size {
-  at = (Int(source) * 37 + wear) % slot_count
-  if @slots[at].source != source or @slots[at].wear != wear { @set_slot(at, source, wear) }
+fn with_detail(what: Happening, detail: u32) -> Happening {
+  match what {
+    :pulled(sent) | :missed(sent, _) => {
+      pulse = Pulse { ..sent, wear: detail }
+      if pulse.shortfall() is some(why) { :missed(pulse, why) } else { :pulled(pulse) }
+    }
+    :reel_turned(part, _) => :reel_turned(part, detail)
+    else => panic("only pulses and reels have details")
+  }
+}
+
+inline fn Press.slot_for(edit self, source: u32, detail: u32) -> Size {
+  at = (Int(source) * 37 + detail) % slot_count
+  if @slots[at].source != source or @slots[at].detail != detail { @set_slot(at, source, detail) }
   at
 }
 
-fn Press.set_slot(edit self, at: Size, source: u32, wear: u32) {
+fn Press.set_slot(edit self, at: Size, source: u32, detail: u32) {
   hint.no_inline()
-  pulse = Pulse { ..@pulses[source], wear }
-  what: Happening = if pulse.shortfall() is some(why) {
-    :missed(pulse, why)
-  } else {
-    :pulled(pulse)
-  }
-
-  @slots[at] = Slot { source, wear, phrase: phrase_for(what) }
+  @slots[at] = Slot { source, detail, phrase: phrase_for(with_detail(@blanks[source], detail)) }
 }
 
 const heading_room = 192
 const line_room = seconds_room + phrase_room
 const face_room = 512
 
-inline fn Press.print_turn(edit self, play: Play, turn: Size, wears: [u32]) {
+fn room_for(lines: Int) -> Int { heading_room + lines * line_room + face_room }
+
+inline fn Press.print_turn(edit self, play: Play, turn: Size, details: [u32]) {
   (first, end) = (Int(@starts[turn]), Int(@starts[turn + 1]))
-  most = @size + heading_room + (end - first) * line_room + face_room
+  most = @size + room_for(end - first)
   if most > @page.size { @page.grow_to(most, 0) }
 
   var page = @page.take()
   edit out = page[..]
-  var at = @size, drawn: Size = 0
+  var at = @size, filled: Size = 0
   at += @put_heading(play, edit out[at..at + heading_room])
   for i in first..end {
     line = @lines[i]
     edit room = out[at..at + line_room]
     width = @clock.put_seconds(play.starts_at + line.at, edit room)
-    if line.is_drawn {
-      slot = @slot_for(line.source, wears[drawn])
-      drawn += 1
+    if line.has_detail {
+      slot = @slot_for(line.source, details[filled])
+      filled += 1
       at += width + @slots[slot].phrase.put(edit room[width..], phrase_room)
     } else {
       at += width + @phrases[line.source].put(edit room[width..], phrase_room)

@@ -25,7 +25,12 @@ locked type Baton { share: Size = 0 }
 
 fn Baton.holder(self) -> Size { @share }
 
-fn Baton.pass(edit self) { @share += 1 }
+const passed = tasks.Notify.new()
+
+fn Baton.pass(edit self) {
+  @share += 1
+  passed.wake_all()
+}
 
 locked port Relay = Baton { holder, pass }
 
@@ -57,15 +62,14 @@ pub fn write_game(start: Player, hits: HitLog) {
   }
 }
 
-// The baton usually comes within microseconds, but never while a reader is paused.
-const eager_looks = 50_000
+// The baton usually comes sooner than a core could be woken. Once one does sleep, the others have
+// to look for longer than it takes to wake, or they'd all sleep from then on.
+const eager_looks = 100_000
 
 fn write(edit press: Press, share: Size) {
   var looks = 0
-  while Relay.holder() != share {
-    looks += 1
-    if looks > eager_looks and tasks.sleep(1ms) is not :woke { fail OutputLost {} }
-  }
+  while Relay.holder() != share and looks < eager_looks { looks += 1 }
+  if not passed.wait_until(test: () => Relay.holder() == share) { fail OutputLost {} }
 
   Stdout.write(press.text())
   if Stdout.flush() is :failed(_) { fail OutputLost {} }
