@@ -30,6 +30,18 @@ pub inline fn HitLog.push(edit self, hit: TimedHit) {
   @latest = hit.at
 }
 
+// Adds all of another log, and returns true, unless it's empty or starts too early.
+pub fn HitLog.append(edit self, later: HitLog) -> Bool {
+  var mark = Bookmark.new()
+  first = later.next(edit mark) else return false
+  if first.at < @latest { return false }
+  @push(first)
+  @words.extend(later.words[mark.count..])
+  @long_gaps.extend(later.long_gaps[mark.long_gap..])
+  @latest = later.latest
+  true
+}
+
 // How much of a log has been read.
 pub type Bookmark { pub readonly count: Size = 0, long_gap: Size = 0, at: Size = 0 }
 

@@ -1,4 +1,4 @@
-// The command line. Only this module and print_run read or print.
+// The command line. Only this module, sheet_file and print_run read or print.
 import cli
 import io
 import random { Rng }
@@ -10,7 +10,8 @@ import ./game { Game, Play }
 import ./hit_log { HitLog }
 import ./player { Player }
 import ./print_run
-import ./sheet { Problem, Sheet }
+import ./sheet { Sheet }
+import ./sheet_file { BadSheet }
 import ./summary
 import ./survey
 
@@ -42,29 +43,6 @@ Options is cli.Cli {
 
 PlayOptions is cli.Cli { file as "SHEET" }
 TrialOptions is cli.Cli { file as "SHEET", innings as "--innings N" }
-
-type BadSheet { message: Text }
-
-// Reads standard input if there's no file.
-fn read_sheet(file: cli.File?) -> Sheet {
-  var sheet = Sheet.new(), line_number = 0
-  {
-    var input = io.reader_or_stdin(file?.path())
-    while input.fill(1) > 0 {
-      taken = sheet.add_plain_hits(input.buffered())
-      input.skip(taken.bytes)
-      line_number += taken.lines + 1
-      sheet.add_line(input.read_line() else break)
-    }
-  } catch e {
-    fail match e {
-      Problem(problem) => BadSheet { message: "line {line_number}: {problem.message}" }
-      io.Error(error) => BadSheet { message: "{error}" }
-    }
-  }
-
-  sheet
-}
 
 // The time while the motor rests isn't waited for, since there's nothing to watch.
 fn show_slowly(edit player: Player, hits: HitLog, slow: Slowdown, add: fn([u8]) fails io.Error) {
@@ -113,11 +91,11 @@ fn show_trial(options: Options, sheet: Sheet, innings: Innings, add: fn([u8]) fa
 fn run(options: Options) {
   match options.command {
     :play(chosen) => {
-      sheet = read_sheet(chosen.file)
+      sheet = sheet_file.read(chosen.file?.path())
       io.with_stdout(add => show_game(options, sheet, random.new(options.seed), add))
     }
     :trial(chosen) => {
-      sheet = read_sheet(chosen.file)
+      sheet = sheet_file.read(chosen.file?.path())
       io.with_stdout(add => show_trial(options, sheet, chosen.innings, add))
     }
   }

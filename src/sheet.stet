@@ -86,19 +86,22 @@ const most_digits = 15
 
 type Digits = Int where 1 <= it <= most_digits
 
+// The quick reader only takes a line if the text has this many bytes from its start.
+pub const lookahead = 32
+
 pub data Taken { bytes: Size, lines: Size }
 
 // A quick way to add the lines at the start of `text` that are good hits with nothing unusual about
-// them, such as "hit 2500 double". It stops at any other line, and may stop at any near the end.
-pub simd fn Sheet.add_plain_hits(edit self, text: [u8]) -> Taken {
+// them, such as "hit 2500 double". It stops at any other line.
+pub simd fn add_plain_hits(text: [u8], edit hits: HitLog) -> Taken {
   claim never panics
 
   by_first_byte = endings[..256]
 
   // Times only grow, so guessing that each is as wide as the last saves waiting to find its end.
   var at: Size = 0, lines: Size = 0, digits: Digits = 1
-  while at + 32 <= text.size {
-    line = text[at..at + 32]
+  while at + lookahead <= text.size {
+    line = text[at..at + lookahead]
     if line.load_le32(0) != hit_keyword { break }
     if line[4 + digits] != ' ' {
       found = line[4..=4 + most_digits].find(' ') else break
@@ -109,8 +112,8 @@ pub simd fn Sheet.add_plain_hits(edit self, text: [u8]) -> Taken {
     time = read_digits(line[4..], digits) else break
     word = line.load_le64(5 + digits)
     ending = by_first_byte[line[5 + digits]]
-    if word & ending.mask != ending.word or time < @hits.latest { break }
-    @hits.push(TimedHit { at: time, hit: ending.hit })
+    if word & ending.mask != ending.word or time < hits.latest { break }
+    hits.push(TimedHit { at: time, hit: ending.hit })
     at += 5 + digits + ending.size
     lines += 1
   }

@@ -87,7 +87,7 @@ test "the quick reader takes plain hits, and agrees with the slow one about any 
   }
 
   var quick = Sheet.new(), slow = Sheet.new()
-  taken = quick.add_plain_hits(text)
+  taken = add_plain_hits(text, edit quick.hits)
   lines = text[..taken.bytes].split_inclusive('\n')
   for line in lines {
     slow.add_line(line.strip_suffix("\n") else panic("it took part of a line"))
