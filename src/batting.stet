@@ -17,6 +17,8 @@ table hit_at(percentile: Int) -> Hit {
   else    => :out
 }
 
+pub fn percent_of(hit: Hit) -> Size { List.filled_by(100, hit_at).count(dealt => dealt == hit) }
+
 pub fn deal_inning(edit hits: List<Hit>, edit rng: Rng) {
   hits.clear()
   var outs = 0

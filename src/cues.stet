@@ -3,30 +3,35 @@
 import hint
 import ./baseball { Hit }
 import ./cabinet { Cabinet }
-import ./playbook { Reading }
+import ./playbook { Index, Reading }
 import ./steps { Step }
 import ./wiring
 
 // If the step begins an inning, `offset` is its root. Otherwise it's added to where the last step's
 // entry leads.
-pub data Cue { offset: u16 = 0, code: u8 = 0 }
+// `inning` counts those that have begun in this lap before the step.
+pub data Cue { offset: u16 = 0, code: u8 = 0, inning: u8 = 0 }
+
+// The steps that a judge follows between one look at the innings and the next.
+pub const lap = 255
 
 // `fresh` has all of its bits set if the inning is new.
 data Term { fresh: u16 = 0, play_offset: u8 = 0, runs: u8 = 0 }
 
 pub type Prompter {
+  index: Index,
   terms: [Term; 256],
 
   // Where an inning's roots are for each reading, unless the scorebook reaches 100 in it.
   starts: [u16; 100],
 }
 
-pub fn Prompter.new(cabinet: Cabinet, steps: [Step]) -> Prompter {
+pub fn Prompter.new(cabinet: Cabinet, steps: [Step], index: Index) -> Prompter {
   var terms = [Term {}; 256], starts = [u16(0); 100]
   for code, step in steps {
     terms[code] = Term {
       fresh: if step.is_new_inning { 0xffff } else { 0 },
-      play_offset: u8(playbook.play_offset(step.bases, step.hit)),
+      play_offset: index.play_offset(step.bases, step.hit),
       runs: u8(step.runs),
     }
   }
@@ -36,8 +41,8 @@ pub fn Prompter.new(cabinet: Cabinet, steps: [Step]) -> Prompter {
     cabinet.cams[Int(wiring.circuit_for(hit))].size > hit.bases
   })
 
-  for reading, edit start in starts { start = playbook.inning_start(reading, is_generous) }
-  Prompter { terms, starts }
+  for reading, edit start in starts { start = index.inning_start(reading, is_generous) }
+  Prompter { index, terms, starts }
 }
 
 // `reading` is what the reels show as the first step begins.
@@ -45,14 +50,19 @@ pub fn Prompter.cue(self, codes: [u8], reading: Reading, edit cues: [Cue]) {
   require cues.size == codes.size
 
   var book: Reading = reading
-  for i, code in codes {
-    term = @terms[code]
-    cues[i] = Cue { offset: (@starts[book] & term.fresh) + term.play_offset, code }
-    if book + term.runs < 100 {
-      book += term.runs
-    } else {
-      @watch_tens(book, edit cues[..=i])
-      book += Int(term.runs) - 100
+  for first in 0..codes.size by lap {
+    var inning: u8 = 0
+    for i in first..min(first + lap, codes.size) {
+      code = codes[i]
+      term = @terms[code]
+      cues[i] = Cue { offset: (@starts[book] & term.fresh) + term.play_offset, code, inning }
+      inning += u8(term.fresh & 1)
+      if book + term.runs < 100 {
+        book += term.runs
+      } else {
+        @watch_tens(book, edit cues[..=i])
+        book += Int(term.runs) - 100
+      }
     }
   }
 }
@@ -67,5 +77,5 @@ fn Prompter.watch_tens(self, reading: Reading, edit cues: [Cue]) {
   }
 
   play_offset = @terms[cues[first].code].play_offset
-  cues[first].offset = playbook.inning_start(start.floor_mod(100), true) + play_offset
+  cues[first].offset = @index.inning_start(start.floor_mod(100), true) + play_offset
 }

@@ -2,10 +2,11 @@
 // draws its wear, each step has to wait for the last to say how much tape it used, so this is the
 // one part of a trial that can't be shared among cores.
 import ./cabinet { Cabinet }
-import ./cues { Cue }
+import ./cues { Cue, lap }
 import ./focus
 import ./hazards { Dice, Hazard, Layout }
-import ./playbook { Playbook, fault_bits, reach }
+import ./peeks { Peeks, bits_seen, no_peeks }
+import ./playbook { Index, Playbook, Shift, fault_bits, reach }
 import ./steps { Focus, Step }
 import ./trial { Trial }
 import ./wiring { Circuit }
@@ -14,22 +15,33 @@ import ./wiring { Circuit }
 data Move {
   closing_hazards: u64 = 0,  // the bits of tape that would miss one of those outs
   opening_hazards: u64 = 0,
+
+  // A word of tape that's shifted and masked by each pair has one of the peek's bits in each byte.
+  low_mask: u64 = 0,
+  high_mask: u64 = 0,
+  low_shift: Int where 0 <= it < 64 = 0,
+  high_shift: Int where 0 <= it < 64 = 0,
+
   outcome: i32 = 0,  // takes away the runs that were earned
   kept: u32 = 0,     // no bits if the inning is new, and otherwise all
-  innings_ended: u8 = 0,
-  out_bytes: u8 = 0,
+  out_bytes: Int where 0 <= it < 256 = 0,
 }
 
-fn Move.new(step: Step, out_hazard: u64, out_bytes: Size) -> Move {
+fn Move.new(step: Step, out_hazard: u64, out_bytes: Size, all_peeks: Peeks) -> Move {
   outs = step.closing_outs + step.opening_outs
   closing_hazards = repeated(out_hazard, step.closing_outs, out_bytes)
+  peek = if step.hit is some(hit) { all_peeks[Int(hit)] } else { 0 }
+  (low, high) = (bits_seen(peek, 1), bits_seen(peek, 2))
   Move {
     closing_hazards,
     opening_hazards: repeated(out_hazard, outs, out_bytes) ^ closing_hazards,
+    low_mask: if low == 0 { 0 } else { repeated(1, 8, 1) },
+    high_mask: if high == 0 { 0 } else { repeated(2, 8, 1) },
+    low_shift: if low == 0 { 0 } else { low.trailing_zeros() },
+    high_shift: if high == 0 { 0 } else { high.trailing_zeros() - 1 },
     outcome: i32(-step.runs * (1 << fault_bits)),
     kept: if step.is_new_inning { 0 } else { u32.max_value() },
-    innings_ended: u8(step.is_new_inning),
-    out_bytes: u8(outs * out_bytes),
+    out_bytes: outs * out_bytes,
   }
 }
 
@@ -39,16 +51,12 @@ fn repeated(hazard: u64, times: Size, bytes_apart: Size) -> u64 {
   all
 }
 
-// The steps that are followed between one look at the innings and the next.
-const lap = 1024
-
 // How far a batch has got.
 data Place {
   step: Size = 0,
   cursor: Size = 0,  // in the tape
   roots: u32 = 0,
-  total: Int = 0,    // the sum of all the outcomes, with a fault for each missed out
-  innings: Int = 0,  // those that have ended in this lap
+  total: Int = 0,  // the sum of all the outcomes, with a fault for each missed out
 }
 
 const fault_mask = (1 << fault_bits) - 1
@@ -60,18 +68,25 @@ pub type Judge {
   playbook: Playbook,
   moves: [Move; 256],
   has_out_hazard: Bool,
+  has_peeks: Bool,
   place: Place = Place {},
   verdicts: Verdicts = Verdicts {},
 
   // The total as each inning of a lap ended, after that of the last inning before them.
-  totals: [Int; lap + 2] = [0; lap + 2],
+  totals: [Int; lap + 9] = [0; lap + 9],
 
   // With no draws, the cursor never leaves the start.
   tape: List<u8>,
   tape_before: Int,  // how much of the whole tape came before this piece
 }
 
-pub fn Judge.new(cabinet: Cabinet, layout: Layout, chosen: Focus, steps: [Step]) -> Judge {
+pub fn Judge.new(
+  cabinet: Cabinet,
+  layout: Layout,
+  chosen: Focus,
+  steps: [Step],
+  index: Index,
+) -> Judge {
   var out_hazard = u64(0)
   if chosen is :hits(_) and focus.only_shut_time(cabinet, :out) is some(shut) {
     if Hazard.of(cabinet, :out, shut) is some(hazard) { out_hazard = 1 << layout.bit_for(hazard) }
@@ -79,11 +94,15 @@ pub fn Judge.new(cabinet: Cabinet, layout: Layout, chosen: Focus, steps: [Step])
 
   var moves = [Move {}; 256]
   out_bytes = layout.bytes_for(Dice.of(cabinet, :out))
-  for code, step in steps { moves[code] = Move.new(step, out_hazard, out_bytes) }
+  for code, step in steps {
+    moves[code] = Move.new(step, out_hazard, out_bytes, index.peeks)
+  }
+
   Judge {
-    playbook: Playbook.new(cabinet, layout, chosen),
+    playbook: Playbook.new(cabinet, layout, chosen, index),
     moves,
     has_out_hazard: out_hazard != 0,
+    has_peeks: index.peeks != no_peeks,
     tape: List.filled(if layout.dice.is_empty() { reach } else { 0 }, 0),
     tape_before: 0,
   }
@@ -118,24 +137,22 @@ pub fn Judge.start_batch(edit self) {
 // Goes on with a batch, and returns true at its end, or false if it needs more tape first.
 pub fn Judge.follow(edit self, cues: [Cue]) -> Bool {
   while @place.step < cues.size {
-    if @needs_tape() { return false }
-    lap_cues = cues[..min(@place.step + lap, cues.size)]
-    while @sprint(lap_cues) {
-      root = @place.roots + lap_cues[@place.step].offset
+    end = min((@place.step / lap + 1) * lap, cues.size)
+    while @sprint(cues[..end]) is some(root) {
       at = @playbook.look_up(root, @tape[@place.cursor..])
       edit entry = @playbook.entries[at]
       entry.uses += 1
       @place = Place {
-        ..@place,
         step: @place.step + 1,
         cursor: @place.cursor + entry.advance,
-        roots: @playbook.leads_to[at],
+        roots: entry.roots,
         total: @place.total + entry.outcome,
       }
     }
 
-    ended = replace(edit @place.innings, 0)
-    @verdicts.add(@totals[..=ended])
+    if @place.step < end { return false }
+    ended = cues[end - 1].inning + Int(@moves[cues[end - 1].code].kept == 0)
+    @verdicts.add(@totals, ended)
     @totals[0] = @totals[ended]
   }
 
@@ -143,68 +160,93 @@ pub fn Judge.follow(edit self, cues: [Cue]) -> Bool {
 }
 
 // Follows steps until they or the tape run out. If the playbook has to look one up the slow way, it
-// stops after that step's outs, and returns true.
-simd fn Judge.sprint(edit self, cues: [Cue]) -> Bool {
-  if @has_out_hazard { @sprint_with(cues, true) } else { @sprint_with(cues, false) }
+// stops after that step's outs, and returns its root.
+simd fn Judge.sprint(edit self, cues: [Cue]) -> Size? {
+  match (@has_out_hazard, @has_peeks) {
+    (false, false) => @sprint_with(cues, false, false)
+    (false, true) => @sprint_with(cues, false, true)
+    (true, false) => @sprint_with(cues, true, false)
+    (true, true) => @sprint_with(cues, true, true)
+  }
 }
 
-inline fn Judge.sprint_with(edit self, cues: [Cue], has_out_hazard: Bool) -> Bool {
+inline fn Judge.sprint_with(
+  edit self,
+  cues: [Cue],
+  has_out_hazard: Bool,
+  has_peeks: Bool,
+) -> Size? {
   edit entries = @playbook.entries[..]
-  leads_to = @playbook.leads_to[..entries.size]
   tape = @tape[..]
   last_cursor = tape.size - reach
-  var step = @place.step, cursor = @place.cursor, roots = @place.roots
-  var total = @place.total, innings = @place.innings, is_stuck = false
+  var step = @place.step, cursor = @place.cursor, roots = @place.roots, total = @place.total
+
+  // Where the last turn began on the tape, and how far it went.
+  var behind = cursor, shift: Shift = 0
   while step < cues.size and cursor <= last_cursor {
     // Whether an inning ends is a toss-up, so there's no branch on it.
     cue = cues[step]
     move = @moves[cue.code]
-    outs = if has_out_hazard { tape.load_le64(cursor) } else { 0 }
-    total += (outs & move.closing_hazards).count_ones()
-    @totals[innings + 1] = total
-    innings += move.innings_ended
-    total += (outs & move.opening_hazards).count_ones() + move.outcome
-    cursor += move.out_bytes
-    roots &= move.kept
-
-    window = tape.load_le64(cursor)
-    var at = Int(roots) + cue.offset
-    while window & entries[at].hazards != 0 { at = entries[at].child(window & entries[at].hazards) }
-    next = leads_to[at]
-    if next == 0 {
-      is_stuck = true
-      break
+    var root = Int(roots & move.kept) + cue.offset, opening: Int = move.outcome
+    if has_peeks {
+      // This word can be read before it's known how far the last turn went. If that was too far,
+      // the peek sees nothing, which is always safe, since an entry's hazards include what wasn't
+      // seen.
+      early = tape.load_le64(behind + move.out_bytes)
+      sights =
+        ((early >> move.low_shift) & move.low_mask) | ((early >> move.high_shift) & move.high_mask)
+      root += Int((sights >> shift) & 3)
     }
 
-    entries[at].uses += 1
-    cursor += entries[at].advance
-    total += entries[at].outcome
-    roots = next
+    if has_out_hazard {
+      outs = tape.load_le64(cursor)
+      total += (outs & move.closing_hazards).count_ones()
+      opening += (outs & move.opening_hazards).count_ones()
+    }
+
+    @totals[Int(cue.inning) + 1] = total
+    cursor += move.out_bytes
+    window = tape.load_le64(cursor)
+    var at = root
+    while window & entries[at].hazards != 0 { at = entries[at].child(window & entries[at].hazards) }
+
+    edit entry = entries[at]
+    if entry.roots == 0 {
+      @place = Place { step, cursor, roots: 0, total: total + opening }
+      return root
+    }
+
+    entry.uses += 1
+    total += opening + entry.outcome
+    (behind, shift, roots) = (cursor, entry.shift, entry.roots)
+    cursor += entry.advance
     step += 1
   }
 
-  @place = Place { step, cursor, roots, total, innings }
-  is_stuck
+  @place = Place { step, cursor, roots, total }
+  none
 }
 
 // An inning is miscounted just if it has a fault, since its first comes from a true score.
-simd fn Verdicts.add(edit self, totals: [Int]) {
-  require 1 <= totals.size <= lap + 2
+simd fn Verdicts.add(edit self, totals: [Int; lap + 9], ended: Int) {
+  require 0 <= ended <= lap
 
-  var miscounted = 0, lost = 0
-  for i in 1..totals.size {
-    outcome = totals[i] - totals[i - 1]
-    miscounted += Int(outcome & fault_mask != 0)
-    lost -= min(outcome >> fault_bits, 0)
+  var miscounted = [0; 8], lost = [0; 8]
+  for first in 0..ended by 8 {
+    for k in 0..8 {
+      (before, after) = (totals[first + k], totals[first + k + 1])
+      shortfall = max((before >> fault_bits) - (after >> fault_bits), 0)
+      is_counted = first + k < ended
+      miscounted[k] += Int(is_counted & ((before ^ after) & fault_mask != 0))
+      lost[k] += if is_counted { shortfall } else { 0 }
+    }
   }
 
-  whole = totals[totals.size - 1] - totals[0]
-  self = Verdicts {
-    miscounted: @miscounted + miscounted,
-    faults: @faults + (whole & fault_mask),
-    lost: @lost + lost,
-    gained: @gained + (whole >> fault_bits) + lost,
-  }
+  whole = totals[ended] - totals[0]
+  @miscounted += miscounted.sum()
+  @faults += whole & fault_mask
+  @lost += lost.sum()
+  @gained += (whole >> fault_bits) + lost.sum()
 }
 
 // Adds what the judge has seen to a trial. The wheels' pulses are only those of steps.

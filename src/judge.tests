@@ -24,10 +24,11 @@ test "a batch is judged as the machine would play it, however its tape is cut" (
   var codes = List.filled(plays.size + 1, u8(0))
   codes.truncate(digest.boil(plays, edit codes).step_count)
 
+  index = Index { peeks: peeks.choose(cabinet, layout, chosen) }
   var cues = List.filled(codes.size, Cue {})
-  Prompter.new(cabinet, digest.steps).cue(codes, reels, edit cues)
+  Prompter.new(cabinet, digest.steps, index).cue(codes, reels, edit cues)
 
-  var judge = Judge.new(cabinet, layout, chosen, digest.steps)
+  var judge = Judge.new(cabinet, layout, chosen, digest.steps, index)
   var blocks = Blocks.new(random.stream(seed, 1), layout.draws_in(tile_bytes))
   judge.start_batch()
   while not judge.follow(cues) {
@@ -42,5 +43,5 @@ test "a batch is judged as the machine would play it, however its tape is cut" (
   expect found.miscounted == expected.miscounted
   expect found.runs_lost == expected.runs_lost and found.runs_gained == expected.runs_gained
   expect found.by_circuit[Int(Circuit.run)..] == expected.by_circuit[Int(Circuit.run)..]
-  for index, tally in found.by_circuit { expect tally.missed == expected.by_circuit[index].missed }
+  for i, tally in found.by_circuit { expect tally.missed == expected.by_circuit[i].missed }
 }

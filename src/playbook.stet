@@ -8,6 +8,7 @@ import ./baseball { Bases, Hit, Outs, Score }
 import ./cabinet { Cabinet }
 import ./hazards { Dice, Hazard, Layout }
 import ./machine { Machine, Pose }
+import ./peeks { Peeks, bits_seen, no_peeks }
 import ./steps { Focus }
 import ./trial { Tallies, Tally }
 import ./wiring { Circuit, Circuits, circuit_count }
@@ -22,12 +23,17 @@ pub const fault_bits = 20
 // last child goes on from there.
 type Progress = unlearned | partial | whole
 
+pub type Shift = u8 where it < 64
+
+// It takes 32 bytes, which is quick to index.
 pub data Entry {
   hazards: u64 = 0,  // the bits of tape that would make the turn go another way
   uses: Int = 0,
   outcome: i32 = 0,  // the runs that the reels gain, and a fault if the scorebook disagrees
   children: u32 = 0,
+  roots: u32 = 0,    // where those of the next pose begin, or 0 if the entry isn't whole
   advance: u16 = 0,  // bytes of tape
+  shift: Shift = 0,  // the same in bits, up to the last in a word
   progress: Progress = :unlearned,
 }
 
@@ -41,21 +47,34 @@ pub inline fn Entry.child(self, struck: u64) -> Size {
 data Page { tens: Size?, outs: Outs = 0, latches: Circuits = 0 }
 
 const hit_slots = 6
-const digit_size = 8 * hit_slots
-const page_size = 10 * digit_size
+const digit_slots = 8 * hit_slots
+const page_slots = 10 * digit_slots
 
-// The pages that an inning can start on come first, after an entry 0 that's never used.
-const first_pages: List<(Size, Page)> =
-  List.filled_by(11, i => (1 + i * page_size, Page { tens: if i < 10 { i } else { none } }))
+// An inning starts on one of these. They come first, after an entry 0 that's never used.
+const first_pages: List<Page> =
+  List.filled_by(11, i => Page { tens: if i < 10 { i } else { none } })
 
-// A root's position is the sum of its page's, its digit's and its play's. This gives the first two.
-pub fn inning_start(reading: Reading, watches_tens: Bool) -> u16 {
-  page = if watches_tens { reading / 10 } else { 10 }
-  u16(1 + page * page_size + reading % 10 * digit_size)
+// Says where the roots are. Each slot of a page has one for each thing that a peek can see, and a
+// root's position is the sum of its page's, its digit's, its play's and what was seen.
+pub data Index { peeks: Peeks }
+
+fn Index.slot_size(self) -> Size {
+  if @peeks == no_peeks { 1 } else { 4 }
 }
 
-pub fn play_offset(bases: Bases, hit: Hit?) -> Size {
-  bases * hit_slots + (if hit is some(kind) { Int(kind) } else { hit_slots - 1 })
+fn Index.page_size(self) -> Size { page_slots * @slot_size() }
+
+pub fn Index.inning_start(self, reading: Reading, watches_tens: Bool) -> u16 {
+  page = if watches_tens { reading / 10 } else { 10 }
+  u16(1 + page * @page_size() + @digit_offset(reading))
+}
+
+fn Index.digit_offset(self, runs: Size) -> Size { runs % 10 * digit_slots * @slot_size() }
+
+pub fn Index.play_offset(self, bases: Bases, hit: Hit?) -> u8 {
+  u8(
+    (bases * hit_slots + (if hit is some(kind) { Int(kind) } else { hit_slots - 1 })) * @slot_size()
+  )
 }
 
 data SmallTally { pulses: u8, missed: u8, overruns: u8 }
@@ -68,13 +87,9 @@ pub type Playbook {
   machine: Machine,
   layout: Layout,
   focus: Focus,
-  pub entries: List<Entry> = List.filled(1 + 11 * page_size, Entry {}),
-
-  // Where each whole entry's turn leaves the machine, as the position of that pose's roots. It's 0
-  // for the others. Each step waits for this, so it's kept apart to stay in the nearest cache.
-  pub readonly leads_to: List<u32> = List.filled(1 + 11 * page_size, 0),
-
-  pages: List<(Size, Page)> = first_pages,
+  index: Index,
+  pub entries: List<Entry>,
+  pages: List<(Size, Page)>,  // with where each begins
   lessons: List<Lesson> = [],
 }
 
@@ -85,15 +100,28 @@ pub const most_lobes = 64
 // the rest of a word.
 pub const reach = 16 * (most_lobes + 5) + 8
 
-pub fn Playbook.new(take cabinet: Cabinet, take layout: Layout, focus: Focus) -> Playbook {
+pub fn Playbook.new(
+  take cabinet: Cabinet,
+  take layout: Layout,
+  focus: Focus,
+  index: Index,
+) -> Playbook {
   require cabinet.lobe_count() <= most_lobes
 
-  Playbook { machine: Machine.new(cabinet, 0), cabinet, layout, focus }
+  size = index.page_size()
+  Playbook {
+    machine: Machine.new(cabinet, 0),
+    cabinet,
+    layout,
+    focus,
+    index,
+    entries: List.filled(1 + first_pages.size * size, Entry {}),
+    pages: List.filled_by(first_pages.size, i => (1 + i * size, first_pages[i])),
+  }
 }
 
 fn Playbook.add_entries(edit self, count: Size) -> Size {
   @entries.grow_by(count, Entry {})
-  @leads_to.grow_by(count, 0)
   @entries.size - count
 }
 
@@ -102,7 +130,7 @@ fn Playbook.start_of(edit self, page: Page) -> Size {
     if known == page { return start }
   }
 
-  start = @add_entries(page_size)
+  start = @add_entries(@index.page_size())
   @pages.push((start, page))
   start
 }
@@ -133,17 +161,17 @@ data Reads { hazards: u64 = 0, is_partial: Bool = false, advance: Size = 0 }
 fn Playbook.learn(edit self, at: Size, root: Size, tape: [u8], depth: Depth) {
   hint.no_inline()
   (start, page) = @pages.last_where(((first, _)) => first <= root) else panic("a root is on a page")
-  offset = root - start
+  (slot, seen) = ((root - start) / @index.slot_size(), (root - start) % @index.slot_size())
   before = Score {
-    runs: 10 * (page.tens else 0) + offset / digit_size,
-    bases: u8(offset % digit_size / hit_slots),
+    runs: 10 * (page.tens else 0) + slot / digit_slots,
+    bases: u8(slot % digit_slots / hit_slots),
     outs: page.outs,
   }
 
   @machine.set(Pose { score: before, latches: page.latches })
   var reads = Reads {}, book = before, tallies: Tallies = [Tally {}; circuit_count]
-  if Hit.all.get(offset % hit_slots) is some(hit) {
-    reads = @rehearse(hit, tape, depth)
+  if Hit.all.get(slot % hit_slots) is some(hit) {
+    reads = @rehearse(hit, tape, depth, bits_seen(@index.peeks[Int(hit)], seen))
     book = before.after(hit)
     trial.count(@machine.events, edit tallies)
   }
@@ -152,18 +180,19 @@ fn Playbook.learn(edit self, at: Size, root: Size, tape: [u8], depth: Depth) {
   gain = after.score.runs - before.runs
   next = if reads.is_partial { 0 } else { @roots_for(after, page.tens is not none) }
   children = @add_entries(reads.hazards.count_ones() + Int(reads.is_partial))
-  @leads_to[at] = u32(next)
   @entries[at] = Entry {
     hazards: reads.hazards,
     outcome: i32(gain * (1 << fault_bits) + Int(after.score != book)),
     children: u32(children),
+    roots: u32(next),
     advance: u16(reads.advance),
+    shift: u8(min(8 * reads.advance, 63)),
     progress: if reads.is_partial { :partial } else { :whole },
   }
 
   var by_circuit = [SmallTally { pulses: 0, missed: 0, overruns: 0 }; circuit_count]
-  for index, tally in tallies {
-    by_circuit[index] = SmallTally {
+  for circuit, tally in tallies {
+    by_circuit[circuit] = SmallTally {
       pulses: u8(tally.pulses),
       missed: u8(tally.missed),
       overruns: u8(tally.overruns),
@@ -173,8 +202,9 @@ fn Playbook.learn(edit self, at: Size, root: Size, tape: [u8], depth: Depth) {
   @lessons.push(Lesson { entry: u32(at), by_circuit })
 }
 
-// Plays a turn whose dice follow the tape as far as it's decided, and are then all lucky.
-fn Playbook.rehearse(edit self, hit: Hit, tape: [u8], depth: Depth) -> Reads {
+// Plays a turn whose dice follow the tape as far as it's decided, and wherever a peek has `seen`
+// a bit set. All the others are lucky.
+fn Playbook.rehearse(edit self, hit: Hit, tape: [u8], depth: Depth, seen: u64) -> Reads {
   var reads = Reads {}
   _ = @machine.turn(hit, (circuit, shut) => {
     cell = reads.advance
@@ -182,7 +212,7 @@ fn Playbook.rehearse(edit self, hit: Hit, tape: [u8], depth: Depth) -> Reads {
     wear = @cabinet.total_wear(circuit)
     hazard = Hazard.of(@cabinet, circuit, shut) else return wear.least
     bit = 8 * cell + @layout.bit_for(hazard)
-    if bit < depth.decided {
+    if bit < depth.decided or (bit < 64 and (seen >> bit) & 1 == 1) {
       return if (tape[bit / 8] >> (bit % 8)) & 1 == 1 { wear.most } else { wear.least }
     }
 
@@ -204,7 +234,7 @@ fn Playbook.roots_for(edit self, pose: Pose, watches_tens: Bool) -> Size {
   outs = if @focus is :every_play { pose.score.outs } else { 0 }
   bases = if @focus is :scoring(_) { 0 } else { pose.score.bases }
   page = @start_of(Page { tens, outs, latches: pose.latches })
-  page + pose.score.runs % 10 * digit_size + bases * hit_slots
+  page + @index.digit_offset(pose.score.runs) + @index.play_offset(bases, :single)
 }
 
 // Adds up the pulses of every turn that was used, and returns how many of those had a fault.
@@ -213,10 +243,10 @@ pub fn Playbook.add_uses(self, edit by_circuit: Tallies) -> Size {
   for lesson in @lessons {
     entry = @entries[lesson.entry]
     faults += entry.uses * (entry.outcome & 1)
-    for index, tally in lesson.by_circuit {
-      by_circuit[index].pulses += entry.uses * tally.pulses
-      by_circuit[index].missed += entry.uses * tally.missed
-      by_circuit[index].overruns += entry.uses * tally.overruns
+    for circuit, tally in lesson.by_circuit {
+      by_circuit[circuit].pulses += entry.uses * tally.pulses
+      by_circuit[circuit].missed += entry.uses * tally.missed
+      by_circuit[circuit].overruns += entry.uses * tally.overruns
     }
   }
 

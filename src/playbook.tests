@@ -13,17 +13,19 @@ test "the entries follow the machine, whatever the tape says" (seed: u32) {
   var blocks = Blocks.new(wear, layout.draws_in(512))
   expect Punch.new(layout).fill(blocks.next(), edit punched)
 
+  index = Index { peeks: no_peeks }
   start = rng.between(88, 99)
-  var machine = Machine.new(cabinet, start), playbook = Playbook.new(cabinet, layout, :every_play)
-  var roots = Int(inning_start(start, true)), used = 0
+  var machine = Machine.new(cabinet, start)
+  var playbook = Playbook.new(cabinet, layout, :every_play, index)
+  var roots = Int(index.inning_start(start, true)), used = 0
   var expected: Tallies = [Tally {}; circuit_count], expected_faults = 0
   for _ in 0..40 {
     if used + reach > punched.size { break }
     (hit, before) = (Hit.all[rng.below(5)], machine.score())
-    at = playbook.look_up(roots + play_offset(0, hit), punched[used..])
+    at = playbook.look_up(roots + index.play_offset(0, hit), punched[used..])
     playbook.entries[at].uses += 1
     entry = playbook.entries[at]
-    (roots, used) = (playbook.leads_to[at], used + entry.advance)
+    (roots, used) = (entry.roots, used + entry.advance)
 
     _ = machine.play(hit, edit wear)
     trial.count(machine.events, edit expected)

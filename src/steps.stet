@@ -14,6 +14,15 @@ pub type Focus =
   // The wheels never slip. A carry can still be waiting for up to `linger` turns after a run.
   | scoring(linger: Size)
 
+// Returns whether a play that earns these runs is always a step.
+pub fn Focus.follows(self, hit: Hit, runs: Size) -> Bool {
+  match self {
+    :every_play => true
+    :hits(_) => hit != :out
+    :scoring(_) => runs > 0
+  }
+}
+
 // A step's outs come before its hit. Those that are `closing` are the last of the inning before.
 pub data Step {
   closing_outs: Size,
@@ -38,12 +47,7 @@ fn Pending.closing_step(self) -> Step { Step { closing_outs: @closing_outs, is_n
 
 fn Pending.add(edit self, hit: Hit, focus: Focus) -> Step? {
   book = Score { bases: @bases, outs: @outs }.after(hit)
-  is_step = match focus {
-    :every_play => true
-    :hits(_) => hit != :out
-    :scoring(_) => book.runs > 0 or @linger > 0
-  }
-
+  is_step = focus.follows(hit, book.runs) or @linger > 0
   var step: Step? = none
   if is_step {
     step = Step {

@@ -13,7 +13,8 @@ import ./focus
 import ./hazards { Layout }
 import ./judge { Judge }
 import ./lanes { Blocks, Lanes, Leap, lane_count }
-import ./playbook { reach }
+import ./peeks
+import ./playbook { Index, reach }
 import ./steps { Digest, Digested, Focus }
 import ./tape { Punch, tile_bytes }
 import ./trial { Checkpoint, Trial }
@@ -52,6 +53,7 @@ data Plan {
   stretch: Size,
   layout: Layout,
   focus: Focus,
+  index: Index,
   digest: Digest,
   prompter: Prompter,
   punch: Punch,
@@ -62,8 +64,21 @@ fn Plan.new(cabinet: Cabinet, reels: Size, innings: Size, seed: u64, stretch: Si
   layout = try Layout.new(cabinet)
   chosen = focus.choose(cabinet, layout)
   (digest, punch) = (Digest.new(chosen), Punch.new(layout))
-  prompter = Prompter.new(cabinet, digest.steps)
-  Plan { cabinet, reels, innings, seed, stretch, layout, focus: chosen, digest, prompter, punch }
+  index = Index { peeks: peeks.choose(cabinet, layout, chosen) }
+  prompter = Prompter.new(cabinet, digest.steps, index)
+  Plan {
+    cabinet,
+    reels,
+    innings,
+    seed,
+    stretch,
+    layout,
+    focus: chosen,
+    index,
+    digest,
+    prompter,
+    punch,
+  }
 }
 
 fn Plan.has_tape(self) -> Bool { not @layout.dice.is_empty() }
@@ -238,7 +253,7 @@ fn Agenda.next_sitting(edit self, plan: Plan) -> Sitting? {
   if plan.has_tape() and @has_judge and @idle_judges.is_empty() { return none }
   var batch = try @cued.next()
   var judge = @idle_judges.pop()
-    else Box.of(Judge.new(plan.cabinet, plan.layout, plan.focus, plan.digest.steps))
+    else Box.of(Judge.new(plan.cabinet, plan.layout, plan.focus, plan.digest.steps, plan.index))
   @has_judge = true
   batch.earlier.tape = judge.tape_used()
   judge.start_batch()
