@@ -3,8 +3,9 @@
 // Blocks of hits are dealt, cut at the end of an inning, and boiled down to steps. Meanwhile pieces
 // of tape are punched. A judge then follows the steps along the tape, or if nothing is drawn,
 // several judges each take their own batches.
-import parallel
+import cores
 import random
+import tasks
 import ./baseball { Hit }
 import ./batting { HitCounts, hit_count }
 import ./cabinet { Cabinet }
@@ -34,14 +35,35 @@ pub fn run(cabinet: Cabinet, reels: Size, innings: Size, seed: u64) -> Trial {
 // Returns none if the cabinet is too intricate to learn, or the draws had a freak among them.
 fn run_in_blocks(cabinet: Cabinet, reels: Size, innings: Size, seed: u64, stretch: Size) -> Trial? {
   plan = try Plan.new(cabinet, reels, innings, seed, stretch)
-  agenda = parallel.work_through(
-    Agenda.new(plan),
-    at_once: 8,
-    next: (edit pending) => pending.next(plan),
-    run: (take job) => work(take job, plan),
-    finish: (edit pending, take done) => pending.finish(take done),
-  )
-  agenda.results(plan)
+  core_count = min(cores.count(), most_cores)
+  with Desk = Agenda.new(plan) {
+    cores.each(core_count, core => work_at_desk(core, plan))
+    Desk.results(plan)
+  }
+}
+
+// More would only wait for buffers.
+const most_cores = 8
+
+locked port Desk = Agenda { next, finish, take_judge, results }
+
+const changed = tasks.Notify.new()
+
+fn work_at_desk(core: Int, plan: Plan) {
+  var worker = Worker.new(core, plan)
+  loop {
+    var job: Job? = none
+    _ = changed.wait_until(test: () => {
+      job = Desk.next(worker.wants, plan)
+      job is not none
+    })
+
+    found = take job else break
+    if found is :go_home { break }
+    Desk.finish(worker.work(take found, plan))
+  }
+
+  if take worker.judge is some(judge) { Desk.take_judge(judge) }
 }
 
 // What every job may read.
@@ -101,31 +123,75 @@ data Boiled { codes: Block, digested: Digested, earlier: Earlier }
 
 data Batch { cues: List<Cue>, size: Size, earlier: Earlier }
 
-// A judge with a batch that it has begun. `miscounted` is its count before that.
-data Sitting { judge: Box<Judge>, batch: Batch, miscounted: Size }
+// What a worker's judge needs next.
+type Want = nothing | batch | tape
 
 type Job =
   | deal(Lanes, Block)
   | boil(Cut, codes: List<u8>)
   | cue(Boiled, cues: List<Cue>)
   | punch(Lanes, Block)
-  | follow(Sitting)
+  | follow(Batch)
+  | splice(List<u8>)
+  | go_home
 
 type Done =
   | dealt(Block, HitCounts)
   | boiled(Boiled, spent: List<u8>)
   | cued(Batch, spent: Block)
   | punched(Block)
-  | followed(Sitting, is_finished: Bool)
-  | freak
+  | followed(Judged?, spent: List<u8>?)
+  | abandoned
 
-fn work(take job: Job, plan: Plan) -> Done {
+data Judged { batch: Batch, has_miscount: Bool }
+
+// A batch that a judge has begun, and its count of miscounts before that.
+data Sitting { batch: Batch, miscounted: Size }
+
+// A judge stays on its core, since its playbook would be slow to move to another's cache.
+type Worker { wants: Want, judge: Judge? = none, sitting: Sitting? = none }
+
+fn Worker.new(core: Int, plan: Plan) -> Worker {
+  Worker { wants: if core == 0 or not plan.has_tape() { :batch } else { :nothing } }
+}
+
+// A playbook of this many entries takes 8 MB, and has stopped paying for itself.
+const most_entries = 1 << 18
+
+fn Worker.follow(edit self, take new_batch: Batch?, take piece: List<u8>?, plan: Plan) -> Done {
+  if @judge is none {
+    @judge = Judge.new(plan.cabinet, plan.layout, plan.focus, plan.digest.steps, plan.index)
+  }
+
+  edit judge = @judge else panic("it was just made")
+  spent: List<u8>? = if take piece is some(bytes) { judge.splice(bytes) } else { none }
+  if take new_batch is some(given) {
+    var batch = take given
+    batch.earlier.tape = judge.tape_used()
+    judge.start_batch()
+    @sitting = Sitting { batch, miscounted: judge.miscounted() }
+  }
+
+  sitting = @sitting.take() else panic("tape is only wanted during a batch")
+  is_finished = judge.follow(sitting.batch.cues[..sitting.batch.size])
+  if judge.entry_count() > most_entries { return :abandoned }
+  @wants = if is_finished { :batch } else { :tape }
+  if not is_finished {
+    @sitting = sitting
+    return :followed(none, spent)
+  }
+
+  has_miscount = judge.miscounted() > sitting.miscounted
+  :followed(Judged { batch: take sitting.batch, has_miscount }, spent)
+}
+
+fn Worker.work(edit self, take job: Job, plan: Plan) -> Done {
   block_size = lane_count * plan.stretch
   match take job {
     :deal(lanes, given) => {
       var block = take given
       block.bytes.grow_to(spare_plays + block_size, 0)
-      if not batting.deal_block(lanes, edit block.bytes[spare_plays..]) { return :freak }
+      if not batting.deal_block(lanes, edit block.bytes[spare_plays..]) { return :abandoned }
       counts = batting.count_hits(block.bytes[spare_plays..])
       :dealt(take block, counts)
     }
@@ -151,13 +217,15 @@ fn work(take job: Job, plan: Plan) -> Done {
     :punch(lanes, given) => {
       var piece = take given
       piece.bytes.grow_to(reach + block_size, 0)
-      if plan.punch.fill(lanes, edit piece.bytes[reach..]) { :punched(take piece) } else { :freak }
+      if plan.punch.fill(lanes, edit piece.bytes[reach..]) {
+        :punched(take piece)
+      } else {
+        :abandoned
+      }
     }
-    :follow(given) => {
-      var sitting = take given
-      is_finished = sitting.judge.follow(sitting.batch.cues[..sitting.batch.size])
-      :followed(take sitting, is_finished)
-    }
+    :follow(batch) => @follow(batch, none, plan)
+    :splice(piece) => @follow(none, piece, plan)
+    :go_home => panic("that isn't work")
   }
 }
 
@@ -173,11 +241,8 @@ fn InOrder.next(edit self) -> T? {
   item
 }
 
-// A playbook of this many entries takes 8 MB, and has stopped paying for itself.
-const most_entries = 1 << 18
-
 // The buffers go round and round, so their number bounds both memory and how far ahead jobs get.
-type Agenda {
+locked type Agenda {
   is_abandoned: Bool = false,
 
   hit_blocks: Blocks,
@@ -200,9 +265,7 @@ type Agenda {
   free_pieces: List<List<u8>> = List.filled(4, []),
   punched: InOrder<List<u8>> = InOrder {},
 
-  has_judge: Bool = false,
-  idle_judges: List<Box<Judge>> = [],
-  out_of_tape: Sitting? = none,
+  judges: List<Judge> = [],
   batches_judged: Size = 0,
   first_miscounted: Earlier? = none,
 }
@@ -216,10 +279,11 @@ fn Agenda.new(plan: Plan) -> Agenda {
 }
 
 // Later stages come first, since they free the buffers and can't all be shared.
-fn Agenda.next(edit self, plan: Plan) -> Job? {
+fn Agenda.next(edit self, wants: Want, plan: Plan) -> Job? {
   is_all_cut = @innings_cut == plan.innings
-  if @is_abandoned or (is_all_cut and @batches_judged == @dealt.taken) { return none }
-  if @next_sitting(plan) is some(sitting) { return :follow(sitting) }
+  if @is_abandoned or (is_all_cut and @batches_judged == @dealt.taken) { return :go_home }
+  if wants == :batch and @cued.next() is some(batch) { return :follow(batch) }
+  if wants == :tape and @punched.next() is some(piece) { return :splice(piece) }
 
   if not @free_cues.is_empty() and @boiled.next() is some(found) {
     var boiled = take found
@@ -229,7 +293,11 @@ fn Agenda.next(edit self, plan: Plan) -> Job? {
   }
 
   if not is_all_cut and not @free_codes.is_empty() and @dealt.next() is some((block, counts)) {
-    cut = try @cut(block, counts, plan)
+    cut = @cut(block, counts, plan) else {
+      @finish(:abandoned)
+      return :go_home
+    }
+
     return :boil(cut, try @free_codes.pop())
   }
 
@@ -244,22 +312,6 @@ fn Agenda.next(edit self, plan: Plan) -> Job? {
   :punch(blocks.next(), Block { number: @pieces_begun - 1, bytes })
 }
 
-fn Agenda.next_sitting(edit self, plan: Plan) -> Sitting? {
-  if edit @out_of_tape is some(sitting) {
-    @free_pieces.push(sitting.judge.splice(try @punched.next()))
-    return @out_of_tape.take()
-  }
-
-  if plan.has_tape() and @has_judge and @idle_judges.is_empty() { return none }
-  var batch = try @cued.next()
-  var judge = @idle_judges.pop()
-    else Box.of(Judge.new(plan.cabinet, plan.layout, plan.focus, plan.digest.steps, plan.index))
-  @has_judge = true
-  batch.earlier.tape = judge.tape_used()
-  judge.start_batch()
-  Sitting { miscounted: judge.miscounted(), judge, batch }
-}
-
 const out = u8(Int(Hit.out))
 
 // Puts the unfinished inning before the next block, and finds where its last whole inning ends.
@@ -268,10 +320,7 @@ fn Agenda.cut(edit self, take given: Block, counts: HitCounts, plan: Plan) -> Cu
   earlier = Earlier { innings: @innings_cut, plays: @hit_counts.sum() - @unfinished.size }
   outs = @hit_counts[out] + counts[out]
   innings = min(outs / 3, plan.innings)
-  if innings == @innings_cut or @unfinished.size > spare_plays {
-    @is_abandoned = true
-    return none
-  }
+  if innings == @innings_cut or @unfinished.size > spare_plays { return none }
 
   from = spare_plays - @unfinished.size
   plays.bytes[from..spare_plays].copy_from(@unfinished)
@@ -291,7 +340,7 @@ fn Agenda.cut(edit self, take given: Block, counts: HitCounts, plan: Plan) -> Cu
 
 fn Agenda.finish(edit self, take done: Done) {
   match take done {
-    :freak => @is_abandoned = true
+    :abandoned => @is_abandoned = true
     :dealt(block, counts) => @dealt.put(block.number, (block, counts))
     :punched(piece) => @punched.put(piece.number, take piece.bytes)
     :boiled(boiled, spent) => {
@@ -302,26 +351,29 @@ fn Agenda.finish(edit self, take done: Done) {
       @cued.put(spent.number, batch)
       @free_codes.push(take spent.bytes)
     }
-    :followed(sitting, is_finished) => {
-      if sitting.judge.entry_count() > most_entries { @is_abandoned = true }
-      if is_finished { @adjourn(sitting) } else { @out_of_tape = sitting }
+    :followed(judged, spent) => {
+      if take spent is some(bytes) { @free_pieces.push(bytes) }
+      if take judged is some(found) { @close(found) }
     }
   }
+
+  changed.wake_all()
 }
 
-fn Agenda.adjourn(edit self, take sitting: Sitting) {
-  Sitting { judge, batch, miscounted } = take sitting
-  is_earliest = batch.earlier.innings < (@first_miscounted?.innings else Int.max_value())
-  if judge.miscounted() > miscounted and is_earliest { @first_miscounted = batch.earlier }
+fn Agenda.close(edit self, take judged: Judged) {
+  earlier = judged.batch.earlier
+  is_earliest = earlier.innings < (@first_miscounted?.innings else Int.max_value())
+  if judged.has_miscount and is_earliest { @first_miscounted = earlier }
   @batches_judged += 1
-  @idle_judges.push(judge)
-  @free_cues.push(take batch.cues)
+  @free_cues.push(take judged.batch.cues)
 }
+
+fn Agenda.take_judge(edit self, take judge: Judge) { @judges.push(judge) }
 
 fn Agenda.results(self, plan: Plan) -> Trial? {
   if @is_abandoned { return none }
   var results = Trial { innings: plan.innings, plays: @hit_counts.sum(), runs_earned: @runs }
-  for judge in @idle_judges { judge.report(edit results) }
+  for judge in @judges { judge.report(edit results) }
 
   // The ball holds its switch shut, so each lobe of its cam is a pulse.
   for hit in Hit.all {

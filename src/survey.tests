@@ -52,6 +52,23 @@ test "any cabinet gets the plain trial's results" (seed: u32, innings: u8) {
   expect_same(run(cabinet, reels, innings + 1, seed), trial.run(cabinet, reels, innings + 1, seed))
 }
 
+// Has four workers take jobs and finish them, in a random order, until they have all gone home.
+fn work_in_any_order(edit agenda: Agenda, plan: Plan, edit rng: Rng) {
+  var workers = List.filled_by(4, core => Worker.new(core, plan))
+  var jobs = List<Job?>.filled(4, none)
+  while not workers.is_empty() {
+    i = rng.below(workers.size)
+    match jobs[i].take() {
+      none => jobs[i] = agenda.next(workers[i].wants, plan)
+      some(:go_home) => {
+        _ = jobs.remove(i)
+        if workers.remove(i).judge is some(judge) { agenda.take_judge(judge) }
+      }
+      some(job) => agenda.finish(workers[i].work(job, plan))
+    }
+  }
+}
+
 test "jobs may finish in any order" (seed: u32) {
   set_time_limit(120s)
   var rng = random.new(seed)
@@ -62,13 +79,8 @@ test "jobs may finish in any order" (seed: u32) {
   }
 
   plan = Plan.new(cabinet, 0, 600, seed, tile_bytes) else panic("it isn't intricate")
-  var agenda = Agenda.new(plan), running = List<Job>()
-  loop {
-    while agenda.next(plan) is some(job) { running.push(job) }
-    if running.is_empty() { break }
-    agenda.finish(work(running.swap_remove(rng.below(running.size)), plan))
-  }
-
+  var agenda = Agenda.new(plan)
+  work_in_any_order(edit agenda, plan, edit rng)
   expect_same(agenda.results(plan), trial.run(cabinet, 0, 600, seed))
 }
 
@@ -84,6 +96,7 @@ test "a freak draw abandons the blocks" {
   blocks = Blocks.new(Rng.from_stand_in((1, 0, 2, 3)) else panic("it isn't zero"), tile_bytes)
   var agenda = Agenda.new(plan)
   if each(true, false) { agenda.hit_blocks = blocks } else { agenda.tape_blocks = blocks }
-  while agenda.next(plan) is some(job) { agenda.finish(work(job, plan)) }
+  var rng = random.new(1)
+  work_in_any_order(edit agenda, plan, edit rng)
   expect agenda.results(plan) is none
 }
