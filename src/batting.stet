@@ -1,4 +1,5 @@
 // Deals a trial's random hits, an inning at a time or a block at a time.
+import masks
 import random { Rng }
 import ./baseball { Hit }
 import ./lanes { Lanes, Row, lane_count, least_draw_for }
@@ -71,6 +72,15 @@ pub simd fn deal_block(start: Lanes, edit plays: [u8]) -> Bool {
 
 pub simd fn count_hits(plays: [u8]) -> HitCounts {
   var counts: HitCounts = [0; hit_count]
-  for hit in 0..hit_count { counts[hit] = plays.count(play => play == u8(hit)) }
+  var at: Size = 0
+  while at + 64 <= plays.size {
+    for hit in 0..hit_count {
+      counts[hit] += masks.bitmask_x64(k => plays[at + k] == u8(hit)).count_ones()
+    }
+
+    at += 64
+  }
+
+  for play in plays[at..] { counts[play] += 1 }
   counts
 }
