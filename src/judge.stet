@@ -141,11 +141,12 @@ pub fn Judge.follow(edit self, cues: [Cue]) -> Bool {
     while @sprint(cues[..end]) is some(root) {
       at = @playbook.look_up(root, @tape[@place.cursor..])
       edit entry = @playbook.entries[at]
+      link = @playbook.links[at]
       entry.uses += 1
       @place = Place {
         step: @place.step + 1,
-        cursor: @place.cursor + entry.advance,
-        roots: entry.roots,
+        cursor: @place.cursor + link.advance,
+        roots: link.roots,
         total: @place.total + entry.outcome,
       }
     }
@@ -177,6 +178,8 @@ inline fn Judge.sprint_with(
   has_peeks: Bool,
 ) -> Size? {
   edit entries = @playbook.entries[..]
+  links = @playbook.links[..entries.size]
+  hazards = @playbook.hazards[..entries.size]
   tape = @tape[..]
   last_cursor = tape.size - reach
   var step = @place.step, cursor = @place.cursor, roots = @place.roots, total = @place.total
@@ -208,18 +211,19 @@ inline fn Judge.sprint_with(
     cursor += move.out_bytes
     window = tape.load_le64(cursor)
     var at = root
-    while window & entries[at].hazards != 0 { at = entries[at].child(window & entries[at].hazards) }
+    while window & hazards[at] != 0 { at = entries[at].child(hazards[at], window & hazards[at]) }
 
     edit entry = entries[at]
-    if entry.roots == 0 {
+    link = links[at]
+    if link.roots == 0 {
       @place = Place { step, cursor, roots: 0, total: total + opening }
       return root
     }
 
     entry.uses += 1
     total += opening + entry.outcome
-    (behind, shift, roots) = (cursor, entry.shift, entry.roots)
-    cursor += entry.advance
+    (behind, shift, roots) = (cursor, link.shift, link.roots)
+    cursor += link.advance
     step += 1
   }
 

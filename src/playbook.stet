@@ -25,21 +25,24 @@ type Progress = unlearned | partial | whole
 
 pub type Shift = u8 where it < 64
 
-// It takes 32 bytes, which is quick to index.
 pub data Entry {
-  hazards: u64 = 0,  // the bits of tape that would make the turn go another way
   uses: Int = 0,
-  outcome: i32 = 0,  // the runs that the reels gain, and a fault if the scorebook disagrees
   children: u32 = 0,
+  outcome: i32 = 0,  // the runs that the reels gain, and a fault if the scorebook disagrees
+}
+
+// The part of an entry that the next step has to wait for.
+pub data Link {
   roots: u32 = 0,    // where those of the next pose begin, or 0 if the entry isn't whole
   advance: u16 = 0,  // bytes of tape
   shift: Shift = 0,  // the same in bits, up to the last in a word
   progress: Progress = :unlearned,
 }
 
-// Returns the child for the first of `struck`, which are the entry's hazards that the tape has set.
-pub inline fn Entry.child(self, struck: u64) -> Size {
-  @children + (@hazards & (struck -% 1) & ~struck).count_ones()
+// Returns the child for the first of `struck`, which are those of its hazards that the tape has
+// set.
+pub inline fn Entry.child(self, hazards: u64, struck: u64) -> Size {
+  @children + (hazards & (struck -% 1) & ~struck).count_ones()
 }
 
 // Roots come in pages, each with every ones digit, set of runners and hit, or lack of a hit. Most
@@ -88,7 +91,13 @@ pub type Playbook {
   layout: Layout,
   focus: Focus,
   index: Index,
+
+  // An entry is spread over these three, so that more of what's urgent stays in the nearest cache.
+  // Its hazards are the bits of tape that would make its turn go another way.
+  pub readonly hazards: List<u64>,
+  pub readonly links: List<Link>,
   pub entries: List<Entry>,
+
   pages: List<(Size, Page)>,  // with where each begins
   lessons: List<Lesson> = [],
 }
@@ -109,19 +118,24 @@ pub fn Playbook.new(
   require cabinet.lobe_count() <= most_lobes
 
   size = index.page_size()
+  count = 1 + first_pages.size * size
   Playbook {
     machine: Machine.new(cabinet, 0),
     cabinet,
     layout,
     focus,
     index,
-    entries: List.filled(1 + first_pages.size * size, Entry {}),
+    entries: List.filled(count, Entry {}),
+    links: List.filled(count, Link {}),
+    hazards: List.filled(count, u64(0)),
     pages: List.filled_by(first_pages.size, i => (1 + i * size, first_pages[i])),
   }
 }
 
 fn Playbook.add_entries(edit self, count: Size) -> Size {
   @entries.grow_by(count, Entry {})
+  @links.grow_by(count, Link {})
+  @hazards.grow_by(count, 0)
   @entries.size - count
 }
 
@@ -144,12 +158,12 @@ pub fn Playbook.look_up(edit self, root: Size, tape: [u8]) -> Size {
   hint.no_inline()
   var at = root, depth = Depth {}
   loop {
-    if @entries[at].progress == :unlearned { @learn(at, root, tape, depth) }
+    if @links[at].progress == :unlearned { @learn(at, root, tape, depth) }
     entry = @entries[at]
-    struck = tape.load_le64(depth.window) & entry.hazards
-    if struck == 0 and entry.progress == :whole { return at }
+    struck = tape.load_le64(depth.window) & @hazards[at]
+    if struck == 0 and @links[at].progress == :whole { return at }
 
-    at = entry.child(struck)
+    at = entry.child(@hazards[at], struck)
     depth.decided = 8 * depth.window + min(struck.trailing_zeros() + 1, 64)
     if struck == 0 { depth.window += 8 }
   }
@@ -180,10 +194,13 @@ fn Playbook.learn(edit self, at: Size, root: Size, tape: [u8], depth: Depth) {
   gain = after.score.runs - before.runs
   next = if reads.is_partial { 0 } else { @roots_for(after, page.tens is not none) }
   children = @add_entries(reads.hazards.count_ones() + Int(reads.is_partial))
+  @hazards[at] = reads.hazards
   @entries[at] = Entry {
-    hazards: reads.hazards,
     outcome: i32(gain * (1 << fault_bits) + Int(after.score != book)),
     children: u32(children),
+  }
+
+  @links[at] = Link {
     roots: u32(next),
     advance: u16(reads.advance),
     shift: u8(min(8 * reads.advance, 63)),

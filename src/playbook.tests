@@ -25,7 +25,7 @@ test "the entries follow the machine, whatever the tape says" (seed: u32) {
     at = playbook.look_up(roots + index.play_offset(0, hit), punched[used..])
     playbook.entries[at].uses += 1
     entry = playbook.entries[at]
-    (roots, used) = (entry.roots, used + entry.advance)
+    (roots, used) = (playbook.links[at].roots, used + playbook.links[at].advance)
 
     _ = machine.play(hit, edit wear)
     trial.count(machine.events, edit expected)
