@@ -64,13 +64,17 @@ fn pause(machine_ms: Int, slow: Slowdown) { _ = tasks.sleep(Duration.from_ms(mac
 
 // Plays a sheet's hits, and prints the account and the summary.
 fn show_game(options: Options, sheet: Sheet, rng: Rng, add: fn([u8]) fails io.Error) {
-  var player = Player.new(Game.new(sheet.cabinet, sheet.reels), rng)
-  if options.brief {
-    player.finish(sheet.hits)
-  } else {
-    slow = options.slow else return print_run.write_game(player, sheet.hits)
+  game = Game.new(sheet.cabinet, sheet.reels)
+  if not options.brief and options.slow is none {
+    return print_run.write_game(game, rng, sheet.hits)
+  }
+
+  var player = Player.new(game, rng)
+  if not options.brief and options.slow is some(slow) {
     add(chart.draw(sheet.cabinet))
     show_slowly(edit player, sheet.hits, slow, add)
+  } else {
+    player.finish(sheet.hits)
   }
 
   add(summary.of_game(player.game, sheet.reels))

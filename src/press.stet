@@ -39,11 +39,16 @@ pub type Press {
   earned_rollovers: Rollovers = Rollovers {},
 
   // The text is the first `size` bytes, and the rest are room for more.
-  page: List<u8> = [],
+  page: List<u8>,
   size: Size = 0,
 }
 
-pub fn Press.new() -> Press { Press {} }
+// The page grows if it has to, but starting with enough `room` leaves no outgrown ones behind.
+pub fn Press.new(room: Size) -> Press {
+  var page = List<u8>()
+  page.reserve(room)
+  Press { page }
+}
 
 pub fn Press.text(self) -> [u8] { @page[..@size] }
 

@@ -19,7 +19,7 @@ fn plain_account(take start: Game, hits: HitLog, first_rng: Rng, first: Size, la
 }
 
 fn pressed_account(take given: Player, hits: HitLog, first: Size, last: Size) -> Text {
-  var player = take given, press = Press.new(), text = List<u8>()
+  var player = take given, press = Press.new(0), text = List<u8>()
   press.skip(edit player, hits, first)
   loop {
     is_finished = press.print(edit player, hits, last, 3000)

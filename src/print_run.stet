@@ -3,9 +3,11 @@
 // Text is slow to move between cores, so each writes its own, while it's still in its cache. They
 // all play the whole game, which is quick, and take turns to print a share of its plays.
 import cores
+import random { Rng }
 import system { Stdout }
 import tasks
 import ./chart
+import ./game { Game }
 import ./hit_log { HitLog }
 import ./player { Player }
 import ./press { Press }
@@ -38,22 +40,20 @@ type OutputLost {}
 
 // Writes the chart, the account and the summary. If output is lost, it just stops, and leaves
 // `io.with_stdout` to say why.
-pub fn write_game(start: Player, hits: HitLog) {
+pub fn write_game(start: Game, rng: Rng, hits: HitLog) {
   share_count = hits.size() / share_plays + 1
   core_count = min(min(cores.count(), most_cores), share_count)
   with Relay = Baton {} {
     cores.each(core_count, core => {
-      var player = copy start, press = Press.new()
+      var player = Player.new(start, rng), press = Press.new(most_bytes)
       for share in core..share_count by core_count {
-        if share == 0 { press.add(chart.draw(start.game.machine.cabinet)) }
+        if share == 0 { press.add(chart.draw(start.machine.cabinet)) }
         press.skip(edit player, hits, share * share_plays)
         while not press.print(edit player, hits, (share + 1) * share_plays, most_bytes) {
           write(edit press, share)
         }
 
-        if share == share_count - 1 {
-          press.add(summary.of_game(player.game, start.game.book.runs))
-        }
+        if share == share_count - 1 { press.add(summary.of_game(player.game, start.book.runs)) }
 
         write(edit press, share)
         Relay.pass()

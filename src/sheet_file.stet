@@ -7,7 +7,7 @@ import ./sheet { Problem, Sheet, Taken, add_plain_hits, lookahead }
 pub type BadSheet { pub message: Text }
 
 // A file that's longer than a few of these is read on all cores.
-const piece_size = 128 * 1024
+const piece_size = 64 * 1024
 
 // Reads standard input if there's no path.
 pub fn read(path: Path?) -> Sheet {

@@ -23,7 +23,7 @@ import ./wiring
 
 // The bytes of hits or of tape that each lane makes for a block. It isn't a power of two, or the
 // lanes would fight over one set of the cache.
-const full_stretch = 8256
+const full_stretch = 6208
 
 pub fn run(cabinet: Cabinet, reels: Size, innings: Size, seed: u64) -> Trial {
   // An inning has five or six plays, so a short trial is about four blocks.
@@ -247,22 +247,22 @@ locked type Agenda {
 
   hit_blocks: Blocks,
   blocks_begun: Size = 0,
-  free_plays: List<List<u8>> = List.filled(4, []),
+  free_plays: List<List<u8>> = List.filled(3, []),
   dealt: InOrder<(Block, HitCounts)> = InOrder {},
 
   unfinished: List<u8> = [],  // the plays of an inning that began in the last block to be cut
   hit_counts: HitCounts = [0; hit_count],
   innings_cut: Size = 0,
-  free_codes: List<List<u8>> = List.filled(4, []),
+  free_codes: List<List<u8>> = List.filled(3, []),
   boiled: InOrder<Boiled> = InOrder {},
 
   runs: Size = 0,
-  free_cues: List<List<Cue>> = List.filled(4, []),
+  free_cues: List<List<Cue>> = List.filled(3, []),
   cued: InOrder<Batch> = InOrder {},
 
   tape_blocks: Blocks?,
   pieces_begun: Size = 0,
-  free_pieces: List<List<u8>> = List.filled(4, []),
+  free_pieces: List<List<u8>> = List.filled(3, []),
   punched: InOrder<List<u8>> = InOrder {},
 
   judges: List<Judge> = [],
