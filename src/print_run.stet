@@ -62,9 +62,9 @@ pub fn write_game(start: Game, rng: Rng, hits: HitLog) {
   }
 }
 
-// The baton usually comes sooner than a core could be woken. Once one does sleep, the others have
-// to look for longer than it takes to wake, or they'd all sleep from then on.
-const eager_looks = 100_000
+// The baton usually comes sooner than a core could be woken, so it's looked for first. Looking for
+// longer than this only wastes a busy machine's time.
+const eager_looks = 2500
 
 fn write(edit press: Press, share: Size) {
   var looks = 0
