@@ -32,7 +32,7 @@ pub inline fn Score.after(self, hit: Hit) -> Score {
   claim if hit == :out { result.runs == @runs }
   claim @runs <= result.runs <= @runs + hit.bases
 
-  tested claim same as Score.plain_after
+  claim same as Score.plain_after
 
   // The hits come at random, so looking the answer up is far quicker than branching on them.
   next = plays[(@outs * 8 + @bases) * 5 + Int(hit)]

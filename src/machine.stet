@@ -52,6 +52,9 @@ pub fn Machine.new(take cabinet: Cabinet, runs: Size) -> Machine {
 
 // Sets the wheels, the reels and the latches by hand.
 pub fn Machine.set(edit self, pose: Pose) {
+  claim @is_at_rest()
+
+  @moving = 0
   @field = Field.at(pose.score.bases, pose.score.outs)
   @reels = Reels.new(pose.score.runs)
   @contacts = Contacts { switches: pose.latches }

@@ -222,6 +222,8 @@ fn Playbook.learn(edit self, at: Size, root: Size, tape: [u8], depth: Depth) {
 // Plays a turn whose dice follow the tape as far as it's decided, and wherever a peek has `seen`
 // a bit set. All the others are lucky.
 fn Playbook.rehearse(edit self, hit: Hit, tape: [u8], depth: Depth, seen: u64) -> Reads {
+  proved require @machine.is_at_rest()
+
   var reads = Reads {}
   _ = @machine.turn(hit, (circuit, shut) => {
     cell = reads.advance

@@ -132,6 +132,7 @@ inline fn read_digits(text: [u8], digits: Digits) -> Int? {
 // Reads a word's first bytes as digits, by adding them up in pairs, then fours and then all eight.
 inline fn read_word(word: u64, digits: Int) -> Int? {
   require 1 <= digits <= 8
+  claim if result is some(number) { 0 <= number < 100_000_000 }
 
   ones = (word ^ 0x3030_3030_3030_3030) <<% (64 - 8 * digits)
   if (ones | (ones +% 0x7676_7676_7676_7676)) & 0x8080_8080_8080_8080 != 0 { return none }
