@@ -103,13 +103,14 @@ pub simd fn add_plain_hits(text: [u8], edit hits: HitLog) -> Taken {
   while at + lookahead <= text.size {
     line = text[at..at + lookahead]
     if line.load_le32(0) != hit_keyword { break }
-    if line[4 + digits] != ' ' {
+    guess = if line[4 + digits] == ' ' { read_digits(line[4..], digits) } else { none }
+    time = guess else {
       found = line[4..=4 + most_digits].find(' ') else break
-      if found == 0 { break }
+      if found == 0 or found == digits { break }
       digits = found
+      continue
     }
 
-    time = read_digits(line[4..], digits) else break
     word = line.load_le64(5 + digits)
     ending = by_first_byte[line[5 + digits]]
     if word & ending.mask != ending.word or time < hits.latest { break }

@@ -96,3 +96,8 @@ test "the quick reader takes plain hits, and agrees with the slow one about any 
   expect quick == slow and taken.lines == lines.size
   expect is_damaged or text.size - taken.bytes < 32
 }
+
+test "the quick reader isn't fooled by the next line's space" {
+  var hits = HitLog.new()
+  expect add_plain_hits("hit 000000004 out\n" + "hit 5 out\n".repeat(4), edit hits).lines == 2
+}
