@@ -1,6 +1,5 @@
 // Gives each step its place in the playbook, once it's known how many runs came before its batch.
 // That's all of a judge's work that doesn't depend on how the cabinet behaves.
-import hint
 import ./baseball { Hit }
 import ./cabinet { Cabinet }
 import ./playbook { Index, Reading }
@@ -69,7 +68,6 @@ pub fn Prompter.cue(self, codes: [u8], reading: Reading, edit cues: [Cue]) {
 
 // Has the inning of the last cue keep track of the tens reel. `reading` is from before that step.
 fn Prompter.watch_tens(self, reading: Reading, edit cues: [Cue]) {
-  hint.cold_path()
   var first = cues.size - 1, start: Int = reading
   while @terms[cues[first].code].fresh == 0 {
     first -= 1

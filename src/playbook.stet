@@ -3,7 +3,6 @@
 //
 // Each pose and hit has a tree of entries. An entry is the turn in which no more pulses are lost to
 // their dice, and has a child for each pulse that still could be.
-import hint
 import ./baseball { Bases, Hit, Outs, Score }
 import ./cabinet { Cabinet }
 import ./hazards { Dice, Hazard, Layout }
@@ -155,7 +154,6 @@ data Depth { decided: Size = 0, window: Size = 0 }
 
 // Returns the whole entry for a root and the tape that follows, and learns any that are on the way.
 pub fn Playbook.look_up(edit self, root: Size, tape: [u8]) -> Size {
-  hint.no_inline()
   var at = root, depth = Depth {}
   loop {
     if @links[at].progress == :unlearned { @learn(at, root, tape, depth) }
@@ -173,7 +171,6 @@ pub fn Playbook.look_up(edit self, root: Size, tape: [u8]) -> Size {
 data Reads { hazards: u64 = 0, is_partial: Bool = false, advance: Size = 0 }
 
 fn Playbook.learn(edit self, at: Size, root: Size, tape: [u8], depth: Depth) {
-  hint.no_inline()
   (start, page) = @pages.last_where(((first, _)) => first <= root) else panic("a root is on a page")
   (slot, seen) = ((root - start) / @index.slot_size(), (root - start) % @index.slot_size())
   before = Score {

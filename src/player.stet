@@ -8,7 +8,6 @@
 //
 // The wear or the digit that answers a question is one of the turn's *details*. They can differ
 // each time that it's repeated.
-import hint
 import random { Rng }
 import ./baseball { Bases, Outs, Score }
 import ./cabinet { Cabinet }
@@ -199,7 +198,6 @@ pub inline fn Player.repeat(
 }
 
 inline fn Player.hold(edit self, hit: TimedHit, was_answered: Bool) {
-  hint.cold_path()
   @held = hit
   if was_answered { @dice.rng = @dice.rng_before }
 }
@@ -227,9 +225,8 @@ inline fn Dice.answer(edit self, nodes: [Node], root: Int, runs: Size, cabinet: 
   at
 }
 
-// This is seldom needed, and inlined it would be worked out for every question.
+// Returns the digit that the reel in question turns to.
 fn Node.digit_reached(self, runs: Size) -> u32 {
-  hint.no_inline()
   u32(((if @circuit == :tens { runs / 10 } else { runs / 100 }) + @amount) % 10)
 }
 

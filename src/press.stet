@@ -1,6 +1,5 @@
 // Prints the account of a long game quickly. The words are account.stet's, but each is set in type
 // once, and a turn that's repeated only needs its times and numbers filled in.
-import hint
 import ./account
 import ./baseball { Hit, Score }
 import ./game { Play }
@@ -91,7 +90,6 @@ pub simd fn Press.print(
 }
 
 fn Press.print_fresh(edit self, fresh: Fresh, machine: Machine) {
-  hint.no_inline()
   play = fresh.play
   if fresh.number is some(turn) {
     @set_lines(play, machine)
@@ -151,7 +149,6 @@ inline fn Press.slot_for(edit self, source: u32, detail: u32) -> Size {
 }
 
 fn Press.set_slot(edit self, at: Size, source: u32, detail: u32) {
-  hint.no_inline()
   @slots[at] = Slot { source, detail, phrase: phrase_for(with_detail(@blanks[source], detail)) }
 }
 
@@ -271,6 +268,5 @@ inline fn Rollovers.put_reading(edit self, runs: Size, edit out: [u8]) -> Size {
 }
 
 fn Rollovers.new(runs: Size) -> Rollovers {
-  hint.no_inline()
   Rollovers { base: runs / 1000 * 1000, phrase: Phrase.new(account.reading(runs)[3..]) }
 }

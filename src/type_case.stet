@@ -3,8 +3,6 @@
 // Each `put` copies a fixed number of bytes, which is quicker than copying just those that count.
 // It returns how many do count, and what follows is written over the rest.
 
-import hint
-
 // The longest line of an account has 92 bytes after its time.
 pub const phrase_room = 96
 
@@ -72,8 +70,6 @@ pub inline fn Counter.put(edit self, number: Size, edit out: [u8]) -> Size {
 }
 
 fn Counter.move_to(edit self, number: Size) {
-  hint.cold_path()
-  hint.no_inline()
   text = (if number < 1000 { "" } else { "{number / 1000}" }).pad_start(max(@width - 3, 0))
   @thousands[..text.size].copy_from(text)
   @size = text.size
