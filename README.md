@@ -9,9 +9,9 @@ runs as its contacts wear.
     ./cabinet trial sheets/worn.txt --innings 100000 --brief
     echo 'hit 0 homer' | ./cabinet play
 
-`trial` plays random innings in place of the sheet's hits, at about half a million a second, and
-replays the first that goes wrong. `--brief` leaves out the account, and `--seed N` chooses other
-random numbers. Here the first example loses ten runs:
+`trial` plays random innings in place of the sheet's hits, and replays the first that goes wrong.
+`--brief` leaves out the account, and `--seed N` chooses other random numbers. Here the first
+example loses ten runs:
 
        12.305 s  ones reel       turns from 0 to 1
        12.425 s  tens pulse      .......########  42 ms  MISSED: needs 45, wear took 33
@@ -55,17 +55,42 @@ comment.
 
 Wear, pull, travel and a turn can each be up to 60,000, and a hit's time up to 10^15.
 
+## Speed
+These times are for four cores. `STET_CORES=1` keeps it to one, and the output is the same.
+
+| Job | Time | Memory |
+|-|-|-|
+| A trial of five million innings, with a new cabinet | 15 ms | 5 MB |
+| The same, with uneven wear on every contact | 80 ms | 5 MB |
+| A sheet of a million hits, with `--brief` | 20 ms | 6 MB |
+| The same, with its account of 517 MB written to a file | 90 ms | 10 MB |
+
+The machine (src/machine.stet) follows a turn from one cam edge to the next. But few turns are really
+different, so it works each out once, and after that it's repeated from memory. src/player.stet does
+that for a game, and src/survey.stet for a trial. A trial of a very intricate cabinet, such as one
+with more than 64 lobes, is all played on the machine (src/trial.stet), at under a million innings a
+second.
+
 ## What's proved
-These hold for any cams, wear and timing.
-- Every turn ends, with every part still. Every batter so far is then on base, out or home.
-- A pulse is recorded as missed exactly when it's shorter than its part's pull time. In a turn, each
-  reel moves one whole digit for each of its pulses that wasn't missed, and no more. Finding the
-  pulses and measuring their lengths is only tested.
-- In a game, a miscount is recorded at the first rest where the cabinet and the scorebook differ,
-  and only then.
-- A hit's turn starts at its own time or when the motor next rests, whichever is later.
+These hold for any cams, wear and timing, in each turn that the machine works out. That a repeated
+turn is a true copy is only tested, and most turns of a long game or trial are repeated.
+- The turn ends, with every part still. Every batter so far is then on base, out or home.
+- A pulse is recorded as missed exactly when it's shorter than its part's pull time. Each reel moves
+  one whole digit for each of its pulses that wasn't missed, and no more. Finding the pulses and
+  measuring their lengths is only tested.
+- In a game, the turn is recorded as the first miscount just if there's been none, and the cabinet
+  and the scorebook differ when it rests.
+- In a game, the turn starts at its hit's time or when the motor next rests, whichever is later.
+
+These always hold.
 - The contact masks find just the circuits whose two contacts are shut.
-- No line of a sheet can crash its reader.
+- The scorebook's table of plays gives what its plain rules do.
+- No line of a sheet can crash either the quick reader of hits or the reader of any line. Cutting a
+  file into pieces and lines is only tested.
+
+Two rules are checked after each stretch of repeated turns in a game, and the program stops if one is
+broken: every batter is on base, out or home, and the cabinet agrees with the scorebook unless a
+miscount has been recorded.
 
 ## What's only tested
 - In good condition, the reels match the runs earned. A new cabinet is tried with every hit from
@@ -73,5 +98,7 @@ These hold for any cams, wear and timing.
   good condition are tried on random games.
 - The mechanism agrees with a plain version that looks at each contact in each millisecond, on random
   cabinets in any state of repair.
+- A game or trial with repeated turns agrees with one that's all played on the machine, on random
+  cabinets. So do the quick ways of reading a sheet and printing an account, with the plain ways.
 - The scorebook's rules, what a sheet's lines mean, a trial's counts, that a seed repeats its
-  account, and all that's printed.
+  account, on one core or four, and all that's printed.
