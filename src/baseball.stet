@@ -22,8 +22,46 @@ pub fn has_runner(bases: Bases, base: Int) -> Bool {
   (bases >> (base - 1)) & 1 == 1
 }
 
+// Whether someone starts a play on this base, where 0 is the plate.
+spec fn stood_on(bases: Bases, base: Int) -> Bool {
+  base == 0
+    or (base == 1 and bases % 2 == 1)
+    or (base == 2 and bases / 2 % 2 == 1)
+    or (base == 3 and bases >= 4)
+}
+
+// Who is on base once the batter and every runner have gone this many bases further.
+pub spec fn bases_after(bases: Bases, steps: Int) -> Int {
+  Int(stood_on(bases, 1 - steps))
+    + 2 * Int(stood_on(bases, 2 - steps))
+    + 4 * Int(stood_on(bases, 3 - steps))
+}
+
+// How many of them are then home.
+pub spec fn home_after(bases: Bases, steps: Int) -> Int {
+  Int(steps >= 1 and stood_on(bases, 3))
+    + Int(steps >= 2 and stood_on(bases, 2))
+    + Int(steps >= 3 and stood_on(bases, 1))
+    + Int(steps >= 4)
+}
+
+// The rules of the game, as other claims use them.
+pub spec fn Score.leads_to(self, hit: Hit, next: Score) -> Bool {
+  if hit == :out {
+    next.runs == @runs
+      and next.outs == (@outs + 1) % 3
+      and next.bases == if @outs == 2 { 0 } else { @bases }
+  } else {
+    next.runs == @runs + home_after(@bases, hit.bases)
+      and next.outs == @outs
+      and next.bases == bases_after(@bases, hit.bases)
+  }
+}
+
 // Returns the score after one more play. The third out clears the bases for the next inning.
 pub inline fn Score.after(self, hit: Hit) -> Score {
+  claim @leads_to(hit, result)
+
   // A hit adds one player, who is either on base or among the runs, and an out earns nothing.
   claim if hit != :out {
     result.runs + result.bases.count_ones() == @runs + @bases.count_ones() + 1
