@@ -55,7 +55,8 @@ pub fn Field.send_batter(edit self) {
 
 // Moves the batter and every runner on by one base. Returns whether one came home.
 pub fn Field.step_runners(edit self) -> Bool {
-  claim @came_home == old @came_home + Int(result)
+  claim @came_home == old @came_home + Int(result) and result == (old @bases >= 4)
+  claim @bases == old @bases % 4 * 2 + Int(old @is_at_plate) and not @is_at_plate
 
   is_home = @bases & 0b100 != 0
   @bases = ((@bases & 0b011) << 1) | u8(@is_at_plate)

@@ -2,14 +2,17 @@
 //
 // Time jumps from one cam edge or arrival to the next. If both fall in one millisecond, the edge
 // comes first.
+part machine_proof
+
 import random { Rng }
-import ./baseball { Bases, Hit, Outs, Score }
+import ./baseball { Bases, Hit, Outs, Score, bases_after, home_after }
 import ./cabinet { Cabinet, Edge }
 import ./field { Fates, Field }
 import ./pulse { Pulse, Shortfall }
+import ./record { is_fair, is_true_turn, pulls }
 import ./reels { Digit, Place, Reels }
 import ./wiring {
-  Circuit, Circuits, Contacts, Part, Parts, circuit_count, each_circuit, part_count,
+  Circuit, Contacts, Latches, Part, Parts, circuit_count, each_circuit, has, part_count,
 }
 
 pub type Happening =
@@ -25,7 +28,7 @@ pub type Happening =
 pub data Event { at: Size, what: Happening }
 
 // All that one turn leaves for the next.
-pub data Pose { score: Score, latches: Circuits = 0 }
+pub data Pose { score: Score, latches: Latches = 0 }
 
 pub type Machine {
   pub readonly cabinet: Cabinet,
@@ -43,6 +46,7 @@ pub type Machine {
 
   // All that happened in the latest turn, in order.
   pub readonly events: List<Event> = [],
+  origin: ProofOnly<Origin> = proof_only(Origin { hit: :out, score: Score {}, came_home: 0 }),
 }
 
 // Returns a machine at the start of an inning, with `runs` on its reels.
@@ -73,7 +77,9 @@ pub fn Machine.catch_up(edit self, turns: Size, fates: Fates, pose: Pose) {
 
 pub fn Machine.pose(self) -> Pose { Pose { score: @score(), latches: @contacts.switches } }
 
-pub spec fn Machine.is_at_rest(self) -> Bool { @moving == 0 and not @field.is_at_plate }
+pub spec fn Machine.is_at_rest(self) -> Bool {
+  @moving == 0 and not @field.is_at_plate and @contacts.switches % 32 == 0
+}
 
 pub fn Machine.score(self) -> Score {
   Score { runs: @reels.runs(), bases: @field.bases, outs: @field.outs }
@@ -85,6 +91,9 @@ pub fn Machine.play(edit self, hit: Hit, edit rng: Rng) -> Size {
   claim terminates
   claim @is_at_rest() and result >= @cabinet.turn_time
   claim @field.batters == old @field.batters + 1
+  claim is_true_turn(@cabinet, (old self).score(), hit, @events, @score())
+  claim @field.came_home
+    == old @field.came_home + home_after(old @field.bases, pulls(@events, :runners))
 
   (cam_wear, switch_wear) = (@cabinet.cam_wear, @cabinet.switch_wear)
   @turn(hit, (circuit, _) => {
@@ -98,43 +107,73 @@ pub fn Machine.turn(edit self, hit: Hit, wear: fn(Circuit, Size) -> Size) -> Siz
   claim terminates
   claim @is_at_rest() and result >= @cabinet.turn_time
   claim @field.batters == old @field.batters + 1
+  claim is_true_turn(@cabinet, (old self).score(), hit, @events, @score())
+  claim @field.came_home
+    == old @field.came_home + home_after(old @field.bases, pulls(@events, :runners))
 
-  // Each pulse is recorded as missed just if it's too short for its part.
-  claim every event in @events { is_fairly_judged(event, old @cabinet) }
+  @start_turn(hit)
+  for i in 0..@edges.size {
+    invariant @is_in_step()
 
-  // Each reel ends a whole digit further on for each pulse that wasn't missed, and no further.
-  claim every place in 0..3 {
-    @reels.digits[place] == ((old @reels).digits[place] + pulls(@events, reel_at(place))) % 10
+    @pass(@edges[i], wear)
   }
 
+  @finish_turn()
+}
+
+inline fn Machine.start_turn(edit self, hit: Hit) {
+  proved require @is_at_rest()
+  claim @is_in_step()
+  claim @origin == Origin { hit, score: (old self).score(), came_home: old @field.came_home }
+  claim @field.batters == old @field.batters + 1
+
+  @origin = proof_only(Origin { hit, score: @score(), came_home: @field.came_home })
   @events.clear()
   @stops_at = [0; part_count]
   @field.send_batter()
-  @contacts.switches |= wiring.circuit_for(hit).bit()
+  @contacts.shut_switch(wiring.circuit_for(hit))
+}
 
-  spec start = self
-  for i in 0..@edges.size {
-    invariant @follows(start)
+inline fn Machine.pass(edit self, edge: Edge, wear: fn(Circuit, Size) -> Size) {
+  proved require @is_in_step()
+  claim @is_in_step() and @field.batters == old @field.batters
 
-    edge = @edges[i]
-    @arrive_before(edge.at)
-    was_live = @contacts.live()
-    ended = @contacts.turn_to(edge.cams)
-    each_circuit(ended, circuit => @end_pulse(circuit, edge.at, wear))
-    each_circuit(@contacts.live() & ~was_live, circuit => { @live_since[Int(circuit)] = edge.at })
-  }
+  @arrive_before(edge.at)
+  was_live = @contacts.live()
+  ended = @contacts.turn_to(edge.cams)
+  each_circuit(ended, circuit => {
+    invariant @is_in_step()
+
+    @end_pulse(circuit, edge.at, wear)
+  })
+
+  each_circuit(@contacts.live() & ~was_live, circuit => { @live_since[Int(circuit)] = edge.at })
+}
+
+// Waits for every part to stop, and returns when that is.
+inline fn Machine.finish_turn(edit self) -> Size {
+  proved require @is_in_step()
+  claim @is_at_rest() and result >= @cabinet.turn_time and @field.batters == old @field.batters
+  claim is_true_turn(@cabinet, @origin.score, @origin.hit, @events, @score())
+  claim @field.came_home
+    == @origin.came_home + home_after(@origin.score.bases, pulls(@events, :runners))
 
   var rests_at: Size = @cabinet.turn_time
   for stop in @stops_at { rests_at = max(rests_at, stop) }
   @arrive_before(rests_at + 1)
-  @contacts.switches &= wiring.latches
+  @contacts.release_ball()
   if @field.clear_plate() { @events.push(Event { at: rests_at, what: :batter_out }) }
   rests_at
 }
 
 // A part moves when its coil lets go. It moves a whole step or not at all.
 fn Machine.end_pulse(edit self, circuit: Circuit, now: Size, wear: fn(Circuit, Size) -> Size) {
-  claim @follows(old self)
+  claim every part: Part { @steps(part) == (old self).steps(part) }
+  claim every part: Part {
+    part == circuit.part or part.is_in(@moving) == part.is_in(old @moving)
+  }
+
+  claim if is_fair(old @events, @cabinet) { is_fair(@events, @cabinet) }
 
   // No pulse goes unrecorded, and one that's missed moves nothing.
   claim @events.size == old @events.size + 1
@@ -160,19 +199,25 @@ fn Machine.end_pulse(edit self, circuit: Circuit, now: Size, wear: fn(Circuit, S
     @events.push(Event { at: now, what: :missed(pulse, shortfall) })
   } else {
     @events.push(Event { at: now, what: :pulled(pulse) })
-    @moving |= circuit.part.bit()
+    @moving = circuit.part.added_to(@moving)
     @stops_at[part] = now + timing.travel
   }
 }
 
-fn Machine.is_moving(self, part: Part) -> Bool { @moving & part.bit() != 0 }
+fn Machine.is_moving(self, part: Part) -> Bool {
+  claim result == part.is_in(@moving)
+
+  @moving & part.bit() != 0
+}
 
 // Ends each move that's due before `time`, earliest first.
 fn Machine.arrive_before(edit self, time: Int) {
-  claim @follows(old self)
+  proved require @is_in_step()
+  claim @is_in_step() and @field.batters == old @field.batters
   claim if (old @stops_at).all(stop => stop < time) { @moving == 0 }
 
   while @moving != 0 {
+    invariant @is_in_step()
     decreases @moving
 
     var first: Part? = none, first_at = time
@@ -188,24 +233,43 @@ fn Machine.arrive_before(edit self, time: Int) {
 }
 
 fn Machine.arrive(edit self, part: Part, now: Size) {
-  proved require @is_moving(part)
-  claim @follows(old self)
+  proved require @is_in_step() and part.is_in(@moving)
+  claim @is_in_step() and @field.batters == old @field.batters and @moving < old @moving
 
-  @moving &= ~part.bit()
+  spec before = self
+  @moving = part.taken_from(@moving)
   match part {
-    :runners => {
-      is_home = @field.step_runners()
-      @events.push(Event { at: now, what: :runners_moved(@field.bases, is_home) })
-      if is_home { @set_latch(:run, now) }
-    }
-    :outs => {
-      @field.step_outs()
-      @events.push(Event { at: now, what: :out_counted(@field.outs) })
-    }
+    :runners => if @turn_runners(now) { @set_latch(:run, now) }
+    :outs => @turn_outs(now)
     :ones => if @turn_reel(part, 0, now) { @set_latch(:tens, now) }
     :tens => if @turn_reel(part, 1, now) { @set_latch(:hundreds, now) }
     :hundreds => { _ = @turn_reel(part, 2, now) }
   }
+
+  prove every other: Part { @steps(other) == before.steps(other) + Int(other == part) }
+  prove is_fair(@events, @cabinet)
+  prove @has_one_ball()
+  prove @reels_are_in_step()
+  prove @wheels_are_in_step()
+}
+
+fn Machine.turn_runners(edit self, now: Size) -> Bool {
+  claim @events == old @events + [Event { at: now, what: :runners_moved(@field.bases, result) }]
+  claim @field.batters == old @field.batters
+  claim every steps: Int {
+    if steps >= 0 and runners_after(old @field, @origin, steps) {
+      runners_after(@field, @origin, steps + 1)
+    }
+  }
+
+  is_home = @field.step_runners()
+  @events.push(Event { at: now, what: :runners_moved(@field.bases, is_home) })
+  is_home
+}
+
+fn Machine.turn_outs(edit self, now: Size) {
+  @field.step_outs()
+  @events.push(Event { at: now, what: :out_counted(@field.outs) })
 }
 
 fn Machine.turn_reel(edit self, part: Part, place: Place, now: Size) -> Bool {
@@ -215,48 +279,12 @@ fn Machine.turn_reel(edit self, part: Part, place: Place, now: Size) -> Bool {
 }
 
 fn Machine.set_latch(edit self, circuit: Circuit, now: Size) {
-  if @contacts.switches & circuit.bit() != 0 {
+  if @contacts.is_switch_shut(circuit) {
     @events.push(Event { at: now, what: :overrun(circuit) })
   } else {
-    @contacts.switches |= circuit.bit()
+    @contacts.shut_switch(circuit)
 
     // If the cam's lobe has already begun, the pulse only gets the rest of it.
     @live_since[Int(circuit)] = now
   }
-}
-
-// What stays true from one moment of a turn to a later one.
-spec fn Machine.follows(self, earlier: Machine) -> Bool {
-  @cabinet.timings == earlier.cabinet.timings
-    and @field.batters == earlier.field.batters
-    and (not earlier.has_fair_record() or @has_fair_record())
-    and @starting_digit(0) == earlier.starting_digit(0)
-    and @starting_digit(1) == earlier.starting_digit(1)
-    and @starting_digit(2) == earlier.starting_digit(2)
-}
-
-// Works back from the record to where a reel stood when the turn began.
-spec fn Machine.starting_digit(self, place: Place) -> Int {
-  reel = reel_at(place)
-  (@reels.digits[place] + Int(@is_moving(reel)) - pulls(@events, reel)).floor_mod(10)
-}
-
-spec fn Machine.has_fair_record(self) -> Bool {
-  every event in @events { is_fairly_judged(event, @cabinet) }
-}
-
-spec fn is_fairly_judged(event: Event, cabinet: Cabinet) -> Bool {
-  match event.what {
-    :pulled(pulse) => pulse.length() >= cabinet.timings[Int(pulse.circuit.part)].pull
-    :missed(pulse, _) => pulse.length() < cabinet.timings[Int(pulse.circuit.part)].pull
-    else => true
-  }
-}
-
-spec fn pulls(events: [Event], part: Part) -> Int {
-  events.count(event => event.what is :pulled(pulse) and pulse.circuit.part == part)
-}
-
-spec fn reel_at(place: Int) -> Part {
-  if place == 0 { :ones } else if place == 1 { :tens } else { :hundreds }
 }

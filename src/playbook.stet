@@ -10,7 +10,7 @@ import ./machine { Machine, Pose }
 import ./peeks { Peeks, bits_seen, no_peeks }
 import ./steps { Focus }
 import ./trial { Tallies, Tally }
-import ./wiring { Circuit, Circuits, circuit_count }
+import ./wiring { Circuit, Latches, circuit_count }
 
 // The last two digits of a number of runs. The hundreds reel never affects anything else.
 pub type Reading = Int where 0 <= it < 100
@@ -46,7 +46,7 @@ pub inline fn Entry.child(self, hazards: u64, struck: u64) -> Size {
 
 // Roots come in pages, each with every ones digit, set of runners and hit, or lack of a hit. Most
 // innings can't take the tens reel past 9, so they share pages that don't say what it shows.
-data Page { tens: Size?, outs: Outs = 0, latches: Circuits = 0 }
+data Page { tens: Size?, outs: Outs = 0, latches: Latches = 0 }
 
 const hit_slots = 6
 const digit_slots = 8 * hit_slots

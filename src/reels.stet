@@ -5,8 +5,11 @@ pub type Digit = Int where 0 <= it <= 9
 // 0 is the ones reel, 1 the tens and 2 the hundreds.
 pub type Place = Int where 0 <= it <= 2
 
-// The cabinet doesn't show `rollovers`, which is how often the hundreds reel has passed 9.
-pub data Reels { digits: [Digit; 3], rollovers: Size }
+// How often the hundreds reel has passed 9, which the cabinet doesn't show. The limit keeps the
+// runs within a Size.
+type Rollovers = Size where it < (1 << 56) / 1000
+
+pub data Reels { digits: [Digit; 3], rollovers: Rollovers }
 
 pub fn Reels.new(runs: Size) -> Reels {
   claim result.runs() == runs
@@ -14,7 +17,10 @@ pub fn Reels.new(runs: Size) -> Reels {
   Reels { digits: [runs % 10, runs / 10 % 10, runs / 100 % 10], rollovers: runs / 1000 }
 }
 
-pub fn Reels.runs(self) -> Int {
+pub fn Reels.runs(self) -> Size {
+  claim result % 10 == @digits[0] and result / 10 % 10 == @digits[1]
+  claim result / 100 == @digits[2] + 10 * @rollovers
+
   @digits[0] + 10 * @digits[1] + 100 * @digits[2] + 1000 * @rollovers
 }
 
@@ -26,6 +32,7 @@ pub fn Reels.step(edit self, place: Place) -> Bool {
   }
 
   claim result == (@digits[place] == 0)
+  claim @rollovers == old @rollovers + Int(result and place == 2)
 
   is_past_nine = @digits[place] == 9
   @digits[place] = if is_past_nine { 0 } else { @digits[place] + 1 }

@@ -51,8 +51,30 @@ pub type Parts = u8 where it < 1 << part_count
 
 pub const latches: Circuits = Circuit.run.bit() | Circuit.tens.bit() | Circuit.hundreds.bit()
 
+// A set that has nothing but latches, which are the last three circuits.
+pub type Latches = Circuits where it % 32 == 0
+
 pub inline fn Circuit.bit(self) -> Circuits { u8(1) << Int(self) }
 pub inline fn Part.bit(self) -> Parts { u8(1) << Int(self) }
+
+pub spec fn Part.is_in(self, parts: Parts) -> Bool {
+  opaque
+
+  (parts >> Int(self)) & 1 == 1
+}
+
+pub inline fn Part.added_to(self, parts: Parts) -> Parts {
+  claim every part: Part { part.is_in(result) == (part.is_in(parts) or part == self) }
+
+  parts | @bit()
+}
+
+pub inline fn Part.taken_from(self, parts: Parts) -> Parts {
+  claim every part: Part { part.is_in(result) == (part.is_in(parts) and part != self) }
+  claim if @is_in(parts) { result < parts }
+
+  parts & ~@bit()
+}
 
 pub inline fn each_circuit(circuits: Circuits, visit: fn(Circuit)) {
   var remaining = circuits
@@ -92,6 +114,29 @@ pub inline fn Contacts.turn_to(edit self, cams: Circuits) -> Circuits {
   ended
 }
 
-spec fn has(circuits: Circuits, index: Int) -> Bool {
+pub inline fn Contacts.shut_switch(edit self, circuit: Circuit) {
+  claim every i in 0..8 {
+    has(@switches, i) == (has(old @switches, i) or i == Int(circuit))
+  }
+
+  @switches |= circuit.bit()
+}
+
+pub inline fn Contacts.is_switch_shut(self, circuit: Circuit) -> Bool {
+  claim result == has(@switches, Int(circuit))
+
+  @switches & circuit.bit() != 0
+}
+
+pub inline fn Contacts.release_ball(edit self) {
+  claim @switches % 32 == 0
+  claim if (every i in 5..8 { not has(old @switches, i) }) { @switches == 0 }
+
+  @switches &= latches
+}
+
+pub spec fn has(circuits: Circuits, index: Int) -> Bool {
+  opaque
+
   0 <= index < 8 and (circuits >> index) & 1 == 1
 }
