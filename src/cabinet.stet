@@ -1,7 +1,10 @@
 // How a cabinet is adjusted: the motor's speed, the shapes of its cams, the timing of its parts and
 // the wear on its contacts. Times are whole milliseconds.
 import random { Rng }
-import ./wiring { Circuit, Circuits, Part, circuit_count, part_count }
+import ./camshaft {
+  are_edges, are_edges_until, covers, is_mask_for, lasts_until, moment, span_after,
+}
+import ./wiring { Circuit, Circuits, Part, circuit_count, has, part_count }
 
 pub type Millis = Int where 0 <= it <= 60_000
 pub type PartTime = Int where 1 <= it <= 60_000
@@ -71,7 +74,11 @@ pub fn Cabinet.new() -> Cabinet {
 pub fn Cabinet.lobe_count(self) -> Size { @cams.sum(cam => cam.size) }
 
 // Returns how far into a turn the camshaft reaches this angle.
-pub fn Cabinet.time_at(self, angle: Degrees) -> Millis { angle * @turn_time / 360 }
+pub fn Cabinet.time_at(self, angle: Degrees) -> Millis {
+  claim result == moment(self, angle)
+
+  angle * @turn_time / 360
+}
 
 // What a circuit's two contacts take off a pulse between them.
 pub data TotalWear { least: Size, most: Size }
@@ -102,21 +109,71 @@ pub fn Cabinet.latch_times(self, latch: Circuit) -> List<Size> {
   times
 }
 
+// Returns the circuits whose cams are shut at each degree.
+fn Cabinet.shut_by_degree(self) -> [Circuits; 361] {
+  claim every degree in 0..=360 { is_mask_for(self, result[degree], degree) }
+  claim result[360] == 0
+
+  var shut = [u8(0); 361]
+  for index, circuit in Circuit.all {
+    invariant shut[360] == 0
+    invariant every degree in 0..=360 {
+      every i in 0..8 {
+        has(shut[degree], i) == (i < index and covers(@cams[i], degree))
+      }
+    }
+
+    add_cam(edit shut, circuit, @cams[index])
+  }
+
+  shut
+}
+
+fn add_cam(edit shut: [Circuits; 361], circuit: Circuit, lobes: [Lobe]) {
+  claim shut[360] == (old shut)[360]
+  claim every degree in 0..=360 {
+    shut[degree]
+      == if covers(lobes, degree) {
+        circuit.added_to((old shut)[degree])
+      } else {
+        (old shut)[degree]
+      }
+  }
+
+  for done, lobe in lobes {
+    invariant every degree in 0..=360 {
+      shut[degree]
+        == if covers(lobes[..done], degree) {
+          circuit.added_to((old shut)[degree])
+        } else {
+          (old shut)[degree]
+        }
+    }
+
+    for degree in lobe.from..lobe.to { shut[degree] = circuit.added_to(shut[degree]) }
+  }
+}
+
 // Packs the cams into the moments at which any of their contacts changes, in order. All of them are
 // open before the first edge and after the last.
 pub fn Cabinet.edges(self) -> List<Edge> {
-  var shut = [u8(0); 361]
-  for circuit in Circuit.all {
-    for lobe in @cams[Int(circuit)] {
-      for degree in lobe.from..lobe.to { shut[degree] |= circuit.bit() }
-    }
-  }
+  claim are_edges(self, result)
 
+  proof camshaft.all_open_before_turn(self)
+  prove moment(self, 0) == 0 and moment(self, 361) > @turn_time and moment(self, 360) == @turn_time
+  shut = @shut_by_degree()
   var edges = List<Edge>(), before = u8(0)
   for degree, cams in shut {
+    invariant are_edges_until(self, edges, moment(self, degree))
+    invariant span_after(edges, edges.size).cams == before
+    invariant span_after(edges, edges.size).from <= @turn_time
+    invariant degree == 0 or before == shut[degree - 1]
+
+    proof camshaft.degree_is_steady(self, cams, degree)
     if cams != before { edges.push(Edge { at: @time_at(degree), cams }) }
     before = cams
   }
 
+  prove lasts_until(self, span_after(edges, edges.size), @turn_time + 1)
   edges
 }

@@ -76,6 +76,12 @@ pub inline fn Part.taken_from(self, parts: Parts) -> Parts {
   parts & ~@bit()
 }
 
+pub inline fn Circuit.added_to(self, circuits: Circuits) -> Circuits {
+  claim every i in 0..8 { has(result, i) == (has(circuits, i) or i == Int(self)) }
+
+  circuits | @bit()
+}
+
 pub inline fn each_circuit(circuits: Circuits, visit: fn(Circuit)) {
   var remaining = circuits
   while remaining != 0 {

@@ -1,0 +1,151 @@
+// What a cabinet's lobes mean from one millisecond of a turn to the next. Only claims use this.
+import ./cabinet { Cabinet, Edge, Lobe }
+import ./wiring { Circuit, Circuits, has }
+
+// The whole millisecond at or before the camshaft reaches this angle.
+pub spec fn moment(cabinet: Cabinet, angle: Int) -> Int {
+  opaque
+
+  angle * cabinet.turn_time / 360
+}
+
+pub proof fn moments_are_in_order(cabinet: Cabinet, angle: Int, later: Int) {
+  require 0 <= angle < later
+  claim 0 <= moment(cabinet, angle) < moment(cabinet, later)
+}
+
+pub spec fn is_shut(cabinet: Cabinet, circuit: Circuit, at: Int) -> Bool {
+  opaque
+
+  any lobe in cabinet.cams[Int(circuit)] {
+    moment(cabinet, lobe.from) <= at < moment(cabinet, lobe.to)
+  }
+}
+
+pub spec fn ends_lobe(cabinet: Cabinet, circuit: Circuit, at: Int) -> Bool {
+  is_shut(cabinet, circuit, at - 1) and not is_shut(cabinet, circuit, at)
+}
+
+// When the stretch began in which a cam has been shut until `at`, which may be an empty one.
+pub spec fn shut_since(cabinet: Cabinet, circuit: Circuit, at: Int) -> Int {
+  decreases at
+  claim result <= at
+
+  if at > 0 and is_shut(cabinet, circuit, at - 1) {
+    shut_since(cabinet, circuit, at - 1)
+  } else {
+    at
+  }
+}
+
+// How many of a cam's lobes have ended at or before `at`.
+pub spec fn lobes_ended(cabinet: Cabinet, circuit: Circuit, at: Int) -> Int {
+  decreases at + 1
+  claim result >= 0
+
+  if at < 0 { return 0 }
+  lobes_ended(cabinet, circuit, at - 1) + Int(ends_lobe(cabinet, circuit, at))
+}
+
+// Just these cams are shut in this millisecond.
+pub spec fn are_shut(cabinet: Cabinet, cams: Circuits, at: Int) -> Bool {
+  opaque
+
+  every circuit: Circuit { has(cams, Int(circuit)) == is_shut(cabinet, circuit, at) }
+}
+
+// An edge, or the millisecond before a turn.
+pub spec data Span { from: Int, cams: Circuits }
+
+// Where the camshaft is once it has passed this many edges.
+pub spec fn span_after(edges: [Edge], count: Int) -> Span {
+  if 0 < count <= edges.size {
+    Span { from: edges[count - 1].at, cams: edges[count - 1].cams }
+  } else {
+    Span { from: -1, cams: 0 }
+  }
+}
+
+pub spec fn lasts_until(cabinet: Cabinet, span: Span, end: Int) -> Bool {
+  opaque
+
+  -1 <= span.from < end and every at in span.from..end { are_shut(cabinet, span.cams, at) }
+}
+
+// The edges are in order, and no contact changes between them, up to `end`.
+pub spec fn are_edges_until(cabinet: Cabinet, edges: [Edge], end: Int) -> Bool {
+  (every i in 0..edges.size { lasts_until(cabinet, span_after(edges, i), edges[i].at) })
+    and lasts_until(cabinet, span_after(edges, edges.size), end)
+}
+
+pub spec fn are_edges(cabinet: Cabinet, edges: [Edge]) -> Bool {
+  opaque
+
+  are_edges_until(cabinet, edges, cabinet.turn_time + 1) and span_after(edges, edges.size).cams == 0
+}
+
+// Whether one of these lobes covers this degree.
+pub spec fn covers(lobes: [Lobe], degree: Int) -> Bool {
+  any lobe in lobes { lobe.from <= degree < lobe.to }
+}
+
+pub spec fn is_mask_for(cabinet: Cabinet, cams: Circuits, degree: Int) -> Bool {
+  every circuit: Circuit {
+    has(cams, Int(circuit)) == covers(cabinet.cams[Int(circuit)], degree)
+  }
+}
+
+// No contact changes within a degree.
+pub proof fn degree_is_steady(cabinet: Cabinet, cams: Circuits, degree: Int) {
+  require degree >= 0, is_mask_for(cabinet, cams, degree)
+
+  spec span = Span { from: moment(cabinet, degree), cams }
+  claim lasts_until(cabinet, span, moment(cabinet, degree + 1))
+
+  moments_are_in_order(cabinet, degree, degree + 1)
+  prove every at in span.from..moment(cabinet, degree + 1) { are_shut(cabinet, cams, at) } by {
+    prove every angle in 0..=360 { (moment(cabinet, angle) <= at) == (angle <= degree) } by {
+      if angle < degree { moments_are_in_order(cabinet, angle, degree) }
+      if angle > degree + 1 { moments_are_in_order(cabinet, degree + 1, angle) }
+    }
+
+    prove every circuit: Circuit {
+      is_shut(cabinet, circuit, at) == covers(cabinet.cams[Int(circuit)], degree)
+    } by {
+      unfold is_shut(cabinet, circuit, at)
+    }
+
+    unfold are_shut(cabinet, cams, at)
+  }
+}
+
+pub proof fn all_open_before_turn(cabinet: Cabinet) {
+  claim lasts_until(cabinet, Span { from: -1, cams: 0 }, 0)
+
+  prove every angle in 0..=360 { moment(cabinet, angle) >= 0 }
+  prove every circuit: Circuit { not is_shut(cabinet, circuit, -1) }
+  prove are_shut(cabinet, 0, -1)
+}
+
+// Nothing is missed by jumping from one edge to the next.
+pub proof fn jump(cabinet: Cabinet, span: Span, end: Int, circuit: Circuit) {
+  require lasts_until(cabinet, span, end)
+  decreases end + 1
+
+  spec was_shut = has(span.cams, Int(circuit))
+  claim span.from < end and is_shut(cabinet, circuit, end - 1) == was_shut
+  claim lobes_ended(cabinet, circuit, end - 1) == lobes_ended(cabinet, circuit, span.from)
+  claim shut_since(cabinet, circuit, end)
+    == if was_shut { shut_since(cabinet, circuit, span.from) } else { end }
+
+  unfold lasts_until(cabinet, span, end)
+  prove are_shut(cabinet, span.cams, end - 1)
+  if span.from < end - 1 {
+    jump(cabinet, span, end - 1, circuit)
+  } else {
+    prove if end == 0 { not is_shut(cabinet, circuit, -1) } by {
+      all_open_before_turn(cabinet)
+      prove are_shut(cabinet, 0, -1)
+    }
+  }
+}
