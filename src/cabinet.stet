@@ -4,6 +4,7 @@ import random { Rng }
 import ./camshaft {
   are_edges, are_edges_until, covers, is_mask_for, lasts_until, moment, span_after,
 }
+import ./record { is_possible_wear }
 import ./wiring { Circuit, Circuits, Part, circuit_count, has, part_count }
 
 pub type Millis = Int where 0 <= it <= 60_000
@@ -94,6 +95,8 @@ pub fn Cabinet.is_uneven(self, circuit: Circuit) -> Bool {
 }
 
 pub inline fn Cabinet.draw_wear(self, circuit: Circuit, edit rng: Rng) -> Size {
+  claim is_possible_wear(self, circuit, result)
+
   @cam_wear[Int(circuit)].draw(edit rng) + @switch_wear[Int(circuit)].draw(edit rng)
 }
 

@@ -149,3 +149,35 @@ pub proof fn jump(cabinet: Cabinet, span: Span, end: Int, circuit: Circuit) {
     }
   }
 }
+
+// What becomes of each cam as the camshaft goes from one edge to the next.
+pub proof fn cross(cabinet: Cabinet, edges: [Edge], passed: Int) {
+  require are_edges(cabinet, edges), 0 <= passed < edges.size
+
+  spec span = span_after(edges, passed)
+  spec edge = edges[passed]
+  claim span.from < edge.at
+  claim every circuit: Circuit {
+    was_shut = has(span.cams, Int(circuit))
+    is_ending = was_shut and not has(edge.cams, Int(circuit))
+    ends_lobe(cabinet, circuit, edge.at) == is_ending
+      and lobes_ended(cabinet, circuit, edge.at)
+        == lobes_ended(cabinet, circuit, span.from) + Int(is_ending)
+      and shut_since(cabinet, circuit, edge.at)
+        == if was_shut { shut_since(cabinet, circuit, span.from) } else { edge.at }
+  } by {
+    jump(cabinet, span, edge.at, circuit)
+  }
+
+  unfold are_edges(cabinet, edges)
+  prove lasts_until(cabinet, span, edge.at)
+  prove lasts_until(
+    cabinet,
+    span_after(edges, passed + 1),
+    if passed + 1 < edges.size { edges[passed + 1].at } else { cabinet.turn_time + 1 },
+  )
+  prove are_shut(cabinet, edge.cams, edge.at)
+  prove every circuit: Circuit {
+    has(edge.cams, Int(circuit)) == is_shut(cabinet, circuit, edge.at)
+  }
+}

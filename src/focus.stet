@@ -41,7 +41,7 @@ fn has_sound_wheels(cabinet: Cabinet) -> Bool {
     for hit in Hit.all {
       before = Score { bases: Bases(bases) }
       machine.set(Pose { score: before })
-      _ = machine.turn(hit, (circuit, _) => cabinet.total_wear(circuit).least)
+      _ = machine.turn(hit, (own, circuit, _) => own.total_wear(circuit).least)
       field = machine.field
       moved = Score { runs: field.came_home, bases: field.bases, outs: field.outs }
       is_missed = machine.events.any(event => {

@@ -5,7 +5,6 @@ import ./cabinet { Cabinet }
 import ./field { Fates }
 import ./hit_log { TimedHit }
 import ./machine { Event, Machine, Pose }
-import ./record { is_true_turn }
 
 // Times are in milliseconds from the start of the game.
 pub data Play {
@@ -47,13 +46,7 @@ pub fn Game.play(edit self, hit: TimedHit, edit rng: Rng) -> Play {
   claim @plays == old @plays + 1
   claim @book == (old @book).after(hit.hit)
   claim result.shown == @machine.score() and result.earned == @book
-  claim is_true_turn(
-    @machine.cabinet,
-    (old @machine).score(),
-    hit.hit,
-    @machine.events,
-    result.shown,
-  )
+  claim @machine.has_played(old @machine, hit.hit)
   claim result.starts_at == max(hit.at, old @rests_at) and result.rests_at == @rests_at
 
   // The first miscount is kept, whatever happens later.

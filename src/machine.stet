@@ -7,12 +7,13 @@ part machine_proof
 import random { Rng }
 import ./baseball { Bases, Hit, Outs, Score, bases_after, home_after }
 import ./cabinet { Cabinet, Edge }
+import ./camshaft { are_edges, ends_lobe, lobes_ended, shut_since, span_after }
 import ./field { Fates, Field }
 import ./pulse { Pulse, Shortfall }
-import ./record { is_fair, is_true_turn, pulls }
+import ./record { is_fair, is_measured, is_true_turn, latched_at, pulls, pulses, still_at }
 import ./reels { Digit, Place, Reels }
 import ./wiring {
-  Circuit, Contacts, Latches, Part, Parts, circuit_count, each_circuit, has, part_count,
+  Circuit, Circuits, Contacts, Latches, Part, Parts, circuit_count, has, part_count, take_circuit,
 }
 
 pub type Happening =
@@ -47,7 +48,9 @@ pub type Machine {
   // All that happened in the latest turn, in order.
   pub readonly events: List<Event> = [],
   origin: ProofOnly<Origin> = proof_only(Origin { hit: :out, score: Score {}, came_home: 0 }),
+  edges_passed: ProofOnly<Int> = proof_only(0),
 }
+  claim are_edges(@cabinet, @edges)
 
 // Returns a machine at the start of an inning, with `runs` on its reels.
 pub fn Machine.new(take cabinet: Cabinet, runs: Size) -> Machine {
@@ -78,7 +81,7 @@ pub fn Machine.catch_up(edit self, turns: Size, fates: Fates, pose: Pose) {
 pub fn Machine.pose(self) -> Pose { Pose { score: @score(), latches: @contacts.switches } }
 
 pub spec fn Machine.is_at_rest(self) -> Bool {
-  @moving == 0 and not @field.is_at_plate and @contacts.switches % 32 == 0
+  @moving == 0 and not @field.is_at_plate and @contacts.cams == 0 and @contacts.switches % 32 == 0
 }
 
 pub fn Machine.score(self) -> Score {
@@ -90,90 +93,171 @@ pub fn Machine.play(edit self, hit: Hit, edit rng: Rng) -> Size {
   proved require @is_at_rest()
   claim terminates
   claim @is_at_rest() and result >= @cabinet.turn_time
-  claim @field.batters == old @field.batters + 1
-  claim is_true_turn(@cabinet, (old self).score(), hit, @events, @score())
-  claim @field.came_home
-    == old @field.came_home + home_after(old @field.bases, pulls(@events, :runners))
+  claim @has_played(old self, hit)
 
-  (cam_wear, switch_wear) = (@cabinet.cam_wear, @cabinet.switch_wear)
-  @turn(hit, (circuit, _) => {
-    cam_wear[Int(circuit)].draw(edit rng) + switch_wear[Int(circuit)].draw(edit rng)
-  })
+  @turn(hit, (cabinet, circuit, _) => cabinet.draw_wear(circuit, edit rng))
+}
+
+// All that's promised of a turn, whatever state the cabinet is in.
+pub spec fn Machine.has_played(self, before: Machine, hit: Hit) -> Bool {
+  circuit = wiring.circuit_for(hit)
+  @field.batters == before.field.batters + 1
+    and is_true_turn(@cabinet, before.score(), hit, @events, @score())
+    and is_measured(@events, @cabinet)
+    and pulses(@events, circuit) == lobes_ended(@cabinet, circuit, @cabinet.turn_time)
+    and @field.came_home
+      == before.field.came_home + home_after(before.field.bases, pulls(@events, :runners))
 }
 
 // Like `play`, but asks `wear` what's taken off each pulse, given how long its circuit was shut.
-pub fn Machine.turn(edit self, hit: Hit, wear: fn(Circuit, Size) -> Size) -> Size {
+pub fn Machine.turn(edit self, hit: Hit, wear: fn(Cabinet, Circuit, Size) -> Size) -> Size {
   proved require @is_at_rest()
   claim terminates
   claim @is_at_rest() and result >= @cabinet.turn_time
-  claim @field.batters == old @field.batters + 1
-  claim is_true_turn(@cabinet, (old self).score(), hit, @events, @score())
-  claim @field.came_home
-    == old @field.came_home + home_after(old @field.bases, pulls(@events, :runners))
+  claim @has_played(old self, hit)
 
   @start_turn(hit)
   for i in 0..@edges.size {
-    invariant @is_in_step()
+    invariant @edges_passed == i and @is_in_step() and @is_timed(max(@span().from, 0))
+    invariant @field.batters == old @field.batters + 1
 
-    @pass(@edges[i], wear)
+    edge = @edges[i]
+    prove camshaft.lasts_until(@cabinet, @span(), edge.at) by { unfold are_edges(@cabinet, @edges) }
+    prove @span().from < edge.at
+    @arrive_before(edge.at)
+    @pass(edge, wear)
   }
 
+  prove camshaft.lasts_until(@cabinet, @span(), @cabinet.turn_time + 1) and @span().cams == 0 by {
+    unfold are_edges(@cabinet, @edges)
+  }
+
+  proof camshaft.jump(@cabinet, @span(), @cabinet.turn_time + 1, wiring.circuit_for(hit))
   @finish_turn()
 }
 
 inline fn Machine.start_turn(edit self, hit: Hit) {
   proved require @is_at_rest()
-  claim @is_in_step()
+  claim @is_in_step() and @is_timed(0) and @edges_passed == 0
   claim @origin == Origin { hit, score: (old self).score(), came_home: old @field.came_home }
   claim @field.batters == old @field.batters + 1
 
   @origin = proof_only(Origin { hit, score: @score(), came_home: @field.came_home })
+  @edges_passed = proof_only(0)
   @events.clear()
   @stops_at = [0; part_count]
   @field.send_batter()
   @contacts.shut_switch(wiring.circuit_for(hit))
 }
 
-inline fn Machine.pass(edit self, edge: Edge, wear: fn(Circuit, Size) -> Size) {
-  proved require @is_in_step()
-  claim @is_in_step() and @field.batters == old @field.batters
+// Turns the camshaft on to its next edge.
+inline fn Machine.pass(edit self, edge: Edge, wear: fn(Cabinet, Circuit, Size) -> Size) {
+  proved require @is_in_step() and @is_timed(edge.at) and @has_none_due_before(edge.at)
+  proved require 0 <= @edges_passed < @edges.size and edge == @edges[@edges_passed]
+  proved require camshaft.lasts_until(@cabinet, @span(), edge.at)
+  claim @is_in_step() and @is_timed(edge.at) and @edges_passed == old @edges_passed + 1
 
-  @arrive_before(edge.at)
-  was_live = @contacts.live()
+  spec start = self
+  spec span = @span()
+  @edges_passed = proof_only(@edges_passed + 1)
+  proof camshaft.cross(@cabinet, @edges, start.edges_passed)
+  before = @contacts
   ended = @contacts.turn_to(edge.cams)
-  each_circuit(ended, circuit => {
-    invariant @is_in_step()
+  prove @has_one_ball()
+  prove every circuit: Circuit {
+    if has(ended, Int(circuit)) { @is_ending(circuit, edge.at) }
+  }
 
-    @end_pulse(circuit, edge.at, wear)
-  })
+  @end_pulses(ended, edge.at, wear)
+  @begin_pulses(@contacts.newly_live(before), edge.at)
+  prove @parts_are_timed(edge.at, edge.at)
+  prove @circuits_are_timed(edge.at)
+}
 
-  each_circuit(@contacts.live() & ~was_live, circuit => { @live_since[Int(circuit)] = edge.at })
+inline fn Machine.begin_pulses(edit self, circuits: Circuits, now: Size) {
+  claim every i in 0..8 {
+    @live_since[i] == if has(circuits, i) { now } else { (old @live_since)[i] }
+  }
+
+  var remaining = circuits
+  while remaining != 0 {
+    invariant every i in 0..8 {
+      @live_since[i]
+        == if has(circuits, i) and not has(remaining, i) { now } else { (old @live_since)[i] }
+    }
+
+    invariant every i in 0..8 { has(circuits, i) or not has(remaining, i) }
+    decreases remaining
+
+    @live_since[Int(take_circuit(edit remaining))] = now
+  }
+}
+
+inline fn Machine.end_pulses(
+  edit self,
+  circuits: Circuits,
+  now: Size,
+  wear: fn(Cabinet, Circuit, Size) -> Size,
+) {
+  proved require @parts_are_timed(now, now) and @is_recorded_truly()
+  proved require every circuit: Circuit {
+    if has(circuits, Int(circuit)) { @is_ending(circuit, now) }
+  }
+
+  claim @parts_are_timed(now, now) and @is_recorded_truly() and @has_sent(old self, circuits, 0)
+
+  var remaining = circuits
+  while remaining != 0 {
+    invariant @parts_are_timed(now, now) and @is_recorded_truly()
+    invariant @has_sent(old self, circuits, remaining)
+    invariant every i in 0..8 { has(circuits, i) or not has(remaining, i) }
+    decreases remaining
+
+    circuit = take_circuit(edit remaining)
+    began = @live_since[Int(circuit)]
+    @end_pulse(circuit, now, wear(@cabinet, circuit, now - began))
+  }
 }
 
 // Waits for every part to stop, and returns when that is.
 inline fn Machine.finish_turn(edit self) -> Size {
-  proved require @is_in_step()
+  proved require @is_in_step() and @is_timed(max(@span().from, 0))
+  proved require @span().cams == 0 and @span().from <= @cabinet.turn_time
   claim @is_at_rest() and result >= @cabinet.turn_time and @field.batters == old @field.batters
   claim is_true_turn(@cabinet, @origin.score, @origin.hit, @events, @score())
+  claim is_measured(@events, @cabinet)
+  claim pulses(@events, @ball()) == lobes_ended(@cabinet, @ball(), @span().from)
   claim @field.came_home
     == @origin.came_home + home_after(@origin.score.bases, pulls(@events, :runners))
 
   var rests_at: Size = @cabinet.turn_time
   for stop in @stops_at { rests_at = max(rests_at, stop) }
   @arrive_before(rests_at + 1)
+  prove every part: Part { @steps(part) == pulls(@events, part) }
+  prove record.reels_follow(@origin.score.runs, @events, @reels.runs())
+  prove record.wheels_follow(@origin.score, @origin.hit, @events, @score())
+  spec stopped = self
   @contacts.release_ball()
-  if @field.clear_plate() { @events.push(Event { at: rests_at, what: :batter_out }) }
+  if @field.clear_plate() { @note(rests_at, :batter_out) }
+  prove every part: Part { pulls(stopped.events, part) == pulls(@events, part) }
+  prove @score() == stopped.score()
   rests_at
 }
 
 // A part moves when its coil lets go. It moves a whole step or not at all.
-fn Machine.end_pulse(edit self, circuit: Circuit, now: Size, wear: fn(Circuit, Size) -> Size) {
+fn Machine.end_pulse(edit self, circuit: Circuit, now: Size, wear: Size) {
+  proved require @parts_are_timed(now, now) and @is_recorded_truly() and @is_ending(circuit, now)
+  proved require record.is_possible_wear(@cabinet, circuit, wear)
+  claim @parts_are_timed(now, now) and @is_recorded_truly()
   claim every part: Part { @steps(part) == (old self).steps(part) }
   claim every part: Part {
     part == circuit.part or part.is_in(@moving) == part.is_in(old @moving)
   }
 
-  claim if is_fair(old @events, @cabinet) { is_fair(@events, @cabinet) }
+  claim every other: Circuit {
+    latched_at(@events, other) == latched_at(old @events, other)
+      and pulses(@events, other) == pulses(old @events, other) + Int(other == circuit)
+  }
 
   // No pulse goes unrecorded, and one that's missed moves nothing.
   claim @events.size == old @events.size + 1
@@ -190,11 +274,12 @@ fn Machine.end_pulse(edit self, circuit: Circuit, now: Size, wear: fn(Circuit, S
   pulse = Pulse {
     circuit,
     shut: now - began,
-    wear: wear(circuit, now - began),
+    wear,
     wait: if @is_moving(circuit.part) { now - began } else { max(@stops_at[part] - began, 0) },
     needed: timing.pull,
   }
 
+  prove record.is_truly_measured(pulse, now, @events, @cabinet)
   if pulse.shortfall() is some(shortfall) {
     @events.push(Event { at: now, what: :missed(pulse, shortfall) })
   } else {
@@ -212,29 +297,44 @@ fn Machine.is_moving(self, part: Part) -> Bool {
 
 // Ends each move that's due before `time`, earliest first.
 fn Machine.arrive_before(edit self, time: Int) {
-  proved require @is_in_step()
-  claim @is_in_step() and @field.batters == old @field.batters
+  proved require @is_in_step() and @is_timed(time)
+  claim @is_in_step() and @is_timed(time) and @has_none_due_before(time)
+  claim @field.batters == old @field.batters
   claim if (old @stops_at).all(stop => stop < time) { @moving == 0 }
 
   while @moving != 0 {
-    invariant @is_in_step()
+    invariant @is_in_step() and @is_timed(time)
     decreases @moving
 
-    var first: Part? = none, first_at = time
-    for part in Part.all {
-      if @is_moving(part) and @stops_at[Int(part)] < first_at {
-        first = part
-        first_at = @stops_at[Int(part)]
-      }
-    }
-
-    @arrive(first else return, first_at)
+    part = @first_due_before(time) else return
+    @arrive(part, @stops_at[Int(part)], proof_only(time))
   }
 }
 
-fn Machine.arrive(edit self, part: Part, now: Size) {
-  proved require @is_in_step() and part.is_in(@moving)
-  claim @is_in_step() and @field.batters == old @field.batters and @moving < old @moving
+inline fn Machine.first_due_before(self, time: Int) -> Part? {
+  claim match result {
+    some(part) => part.is_in(@moving)
+      and @stops_at[Int(part)] < time
+      and @has_none_due_before(@stops_at[Int(part)])
+    none => @has_none_due_before(time)
+  }
+
+  var first: Part? = none, first_at = time
+  for part in Part.all {
+    if @is_moving(part) and @stops_at[Int(part)] < first_at {
+      first = part
+      first_at = @stops_at[Int(part)]
+    }
+  }
+
+  first
+}
+
+fn Machine.arrive(edit self, part: Part, now: Size, _next_edge: ProofOnly<Int>) {
+  proved require @is_in_step() and @is_timed(_next_edge)
+  proved require part.is_in(@moving) and now == @stops_at[Int(part)] and now < _next_edge
+  claim @is_in_step() and @is_timed(_next_edge)
+  claim @field.batters == old @field.batters and @moving < old @moving
 
   spec before = self
   @moving = part.taken_from(@moving)
@@ -246,16 +346,28 @@ fn Machine.arrive(edit self, part: Part, now: Size) {
     :hundreds => { _ = @turn_reel(part, 2, now) }
   }
 
+  prove has_no_new_pulse(before.events, @events, @cabinet)
   prove every other: Part { @steps(other) == before.steps(other) + Int(other == part) }
-  prove is_fair(@events, @cabinet)
+  prove @is_recorded_truly()
   prove @has_one_ball()
   prove @reels_are_in_step()
   prove @wheels_are_in_step()
+  prove @parts_are_timed(@span().from, _next_edge)
+  prove @circuits_are_timed(_next_edge)
+}
+
+// Records something that isn't a pulse.
+inline fn Machine.note(edit self, at: Size, what: Happening) {
+  proved require what is not :pulled(_) | :missed(_, _)
+  claim @events == old @events + [Event { at, what }]
+  claim has_no_new_pulse(old @events, @events, @cabinet)
+
+  @events.push(Event { at, what })
 }
 
 fn Machine.turn_runners(edit self, now: Size) -> Bool {
   claim @events == old @events + [Event { at: now, what: :runners_moved(@field.bases, result) }]
-  claim @field.batters == old @field.batters
+  claim @field.batters == old @field.batters and has_no_new_pulse(old @events, @events, @cabinet)
   claim every steps: Int {
     if steps >= 0 and runners_after(old @field, @origin, steps) {
       runners_after(@field, @origin, steps + 1)
@@ -263,24 +375,24 @@ fn Machine.turn_runners(edit self, now: Size) -> Bool {
   }
 
   is_home = @field.step_runners()
-  @events.push(Event { at: now, what: :runners_moved(@field.bases, is_home) })
+  @note(now, :runners_moved(@field.bases, is_home))
   is_home
 }
 
 fn Machine.turn_outs(edit self, now: Size) {
   @field.step_outs()
-  @events.push(Event { at: now, what: :out_counted(@field.outs) })
+  @note(now, :out_counted(@field.outs))
 }
 
 fn Machine.turn_reel(edit self, part: Part, place: Place, now: Size) -> Bool {
   is_past_nine = @reels.step(place)
-  @events.push(Event { at: now, what: :reel_turned(part, @reels.digits[place]) })
+  @note(now, :reel_turned(part, @reels.digits[place]))
   is_past_nine
 }
 
 fn Machine.set_latch(edit self, circuit: Circuit, now: Size) {
   if @contacts.is_switch_shut(circuit) {
-    @events.push(Event { at: now, what: :overrun(circuit) })
+    @note(now, :overrun(circuit))
   } else {
     @contacts.shut_switch(circuit)
 

@@ -6,8 +6,14 @@ spec data Origin { hit: Hit, score: Score, came_home: Int }
 
 // The wheels and the reels have made just the moves that the record has pulses for.
 spec fn Machine.is_in_step(self) -> Bool {
-  is_fair(@events, @cabinet) and @has_one_ball() and @reels_are_in_step() and @wheels_are_in_step()
+  @is_recorded_truly() and @has_one_ball() and @reels_are_in_step() and @wheels_are_in_step()
 }
+
+spec fn Machine.is_recorded_truly(self) -> Bool {
+  is_fair(@events, @cabinet) and is_measured(@events, @cabinet)
+}
+
+spec fn Machine.ball(self) -> Circuit { wiring.circuit_for(@origin.hit) }
 
 spec fn Machine.has_one_ball(self) -> Bool {
   every i in 0..5 { has(@contacts.switches, i) == (i == Int(@origin.hit)) }
@@ -56,4 +62,69 @@ spec fn runners_after(field: Field, origin: Origin, steps: Int) -> Bool {
     and field.is_at_plate == (steps == 0)
     and field.bases == bases_after(origin.score.bases, steps)
     and field.came_home == origin.came_home + home_after(origin.score.bases, steps)
+}
+
+spec fn Machine.span(self) -> camshaft.Span { span_after(@edges, @edges_passed) }
+
+// The machine's clocks agree with the cams and the record. Nothing later than `now` has happened.
+spec fn Machine.is_timed(self, now: Int) -> Bool {
+  @contacts.cams == @span().cams
+    and pulses(@events, @ball()) == lobes_ended(@cabinet, @ball(), @span().from)
+    and @parts_are_timed(@span().from, now)
+    and @circuits_are_timed(now)
+}
+
+spec fn Machine.parts_are_timed(self, last_edge: Int, now: Int) -> Bool {
+  every part: Part {
+    stop = @stops_at[Int(part)]
+    stop == still_at(@events, @cabinet, part)
+      and if part.is_in(@moving) { stop >= last_edge } else { stop <= now }
+  }
+}
+
+spec fn Machine.circuits_are_timed(self, now: Int) -> Bool {
+  every circuit: Circuit {
+    latched = latched_at(@events, circuit)
+    latched <= now
+      and if @contacts.is_live(Int(circuit)) {
+        @live_since[Int(circuit)] == max(shut_since(@cabinet, circuit, @span().from), latched)
+      }
+  }
+}
+
+spec fn Machine.has_none_due_before(self, time: Int) -> Bool {
+  every part: Part { not part.is_in(@moving) or @stops_at[Int(part)] >= time }
+}
+
+spec fn Machine.is_ending(self, circuit: Circuit, now: Int) -> Bool {
+  ends_lobe(@cabinet, circuit, now)
+    and @live_since[Int(circuit)]
+      == max(shut_since(@cabinet, circuit, now), latched_at(@events, circuit))
+}
+
+// Since `before`, one pulse has ended in each of these circuits that isn't still `waiting`.
+spec fn Machine.has_sent(self, before: Machine, circuits: Circuits, waiting: Circuits) -> Bool {
+  (every part: Part { @steps(part) == before.steps(part) })
+    and (has(circuits, Int(Circuit.out))
+      or Part.outs.is_in(@moving) == Part.outs.is_in(before.moving))
+    and (has(circuits, 0)
+      or has(circuits, 1)
+      or has(circuits, 2)
+      or has(circuits, 3)
+      or Part.runners.is_in(@moving) == Part.runners.is_in(before.moving))
+    and every circuit: Circuit {
+      is_sent = has(circuits, Int(circuit)) and not has(waiting, Int(circuit))
+      latched_at(@events, circuit) == latched_at(before.events, circuit)
+        and pulses(@events, circuit) == pulses(before.events, circuit) + Int(is_sent)
+    }
+}
+
+spec fn has_no_new_pulse(before: [Event], events: [Event], cabinet: Cabinet) -> Bool {
+  (not is_fair(before, cabinet) or is_fair(events, cabinet))
+    and is_measured(events, cabinet) == is_measured(before, cabinet)
+    and (every circuit: Circuit { pulses(events, circuit) == pulses(before, circuit) })
+    and every part: Part {
+      pulls(events, part) == pulls(before, part)
+        and still_at(events, cabinet, part) == still_at(before, cabinet, part)
+    }
 }

@@ -30,13 +30,13 @@ pub fn choose(cabinet: Cabinet, layout: Layout, focus: Focus) -> Peeks {
       steps += weight
       machine.set(Pose { score: before })
       var cell = 0
-      _ = machine.turn(hit, (circuit, shut) => {
-        if cell < 8 and Hazard.of(cabinet, circuit, shut) is some(hazard) {
+      _ = machine.turn(hit, (own, circuit, shut) => {
+        if cell < 8 and Hazard.of(own, circuit, shut) is some(hazard) {
           misses[8 * cell + layout.bit_for(hazard)] += weight * chance_of(hazard)
         }
 
-        cell += layout.bytes_for(Dice.of(cabinet, circuit))
-        cabinet.total_wear(circuit).least
+        cell += layout.bytes_for(Dice.of(own, circuit))
+        own.total_wear(circuit).least
       })
     }
 

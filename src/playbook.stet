@@ -85,7 +85,6 @@ data SmallTally { pulses: u8, missed: u8, overruns: u8 }
 data Lesson { entry: u32, by_circuit: [SmallTally; circuit_count] }
 
 pub type Playbook {
-  cabinet: Cabinet,
   machine: Machine,
   layout: Layout,
   focus: Focus,
@@ -120,7 +119,6 @@ pub fn Playbook.new(
   count = 1 + first_pages.size * size
   Playbook {
     machine: Machine.new(cabinet, 0),
-    cabinet,
     layout,
     focus,
     index,
@@ -222,11 +220,11 @@ fn Playbook.rehearse(edit self, hit: Hit, tape: [u8], depth: Depth, seen: u64) -
   proved require @machine.is_at_rest()
 
   var reads = Reads {}
-  _ = @machine.turn(hit, (circuit, shut) => {
+  _ = @machine.turn(hit, (cabinet, circuit, shut) => {
     cell = reads.advance
-    reads.advance += @layout.bytes_for(Dice.of(@cabinet, circuit))
-    wear = @cabinet.total_wear(circuit)
-    hazard = Hazard.of(@cabinet, circuit, shut) else return wear.least
+    reads.advance += @layout.bytes_for(Dice.of(cabinet, circuit))
+    wear = cabinet.total_wear(circuit)
+    hazard = Hazard.of(cabinet, circuit, shut) else return wear.least
     bit = 8 * cell + @layout.bit_for(hazard)
     if bit < depth.decided or (bit < 64 and (seen >> bit) & 1 == 1) {
       return if (tape[bit / 8] >> (bit % 8)) & 1 == 1 { wear.most } else { wear.least }

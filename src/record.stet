@@ -2,8 +2,10 @@
 // ask the same of a turn whether it's worked out on the machine or repeated from memory.
 import ./baseball { Hit, Score, bases_after, home_after }
 import ./cabinet { Cabinet }
-import ./machine { Event }
-import ./wiring { Part }
+import ./camshaft { ends_lobe, shut_since }
+import ./machine { Event, Happening }
+import ./pulse { Pulse }
+import ./wiring { Circuit, Part }
 
 // The wheels and the reels went from `before` to `after` by the good pulses in `events`.
 pub spec fn is_true_turn(
@@ -55,4 +57,72 @@ pub spec fn wheels_follow(before: Score, hit: Hit, events: [Event], after: Score
       and after.outs == before.outs
       and after.bases == bases_after(before.bases, pulls(events, :runners))
   }
+}
+
+// Each pulse's length comes from the cams, the wear and what happened before it in the turn.
+pub spec fn is_measured(events: [Event], cabinet: Cabinet) -> Bool {
+  last = events.last() else return true
+  earlier = events[..events.size - 1]
+  is_measured(earlier, cabinet) and match last.what {
+    :pulled(pulse) | :missed(pulse, _) => is_truly_measured(pulse, last.at, earlier, cabinet)
+    else => true
+  }
+}
+
+// A pulse ends with its lobe. It began with the lobe too, or when its latch was set if that's
+// later.
+pub spec fn is_truly_measured(pulse: Pulse, at: Int, earlier: [Event], cabinet: Cabinet) -> Bool {
+  circuit = pulse.circuit
+  began = max(shut_since(cabinet, circuit, at), latched_at(earlier, circuit))
+  ends_lobe(cabinet, circuit, at)
+    and pulse.shut == at - began
+    and pulse.wait == max(min(still_at(earlier, cabinet, circuit.part), at) - began, 0)
+    and is_possible_wear(cabinet, circuit, pulse.wear)
+    and pulse.needed == cabinet.timings[Int(circuit.part)].pull
+}
+
+pub spec fn is_possible_wear(cabinet: Cabinet, circuit: Circuit, wear: Int) -> Bool {
+  (cam, switch) = (cabinet.cam_wear[Int(circuit)], cabinet.switch_wear[Int(circuit)])
+  cam.least + switch.least <= wear <= cam.most + switch.most
+}
+
+// When a part has finished moving for the latest of its good pulses.
+pub spec fn still_at(events: [Event], cabinet: Cabinet, part: Part) -> Int {
+  last = events.last() else return 0
+  if last.what is :pulled(pulse) and pulse.circuit.part == part {
+    last.at + cabinet.timings[Int(part)].travel
+  } else {
+    still_at(events[..events.size - 1], cabinet, part)
+  }
+}
+
+// When a latch was last set, or 0 if that wasn't in this turn. An overrun comes just after the
+// arrival that found the latch still set.
+pub spec fn latched_at(events: [Event], latch: Circuit) -> Int {
+  claim result >= 0
+
+  last = events.last() else return 0
+  if last.what == :overrun(latch) and events.size >= 2 {
+    latched_at(events[..events.size - 2], latch)
+  } else if sets(last.what, latch) {
+    last.at
+  } else {
+    latched_at(events[..events.size - 1], latch)
+  }
+}
+
+pub spec fn sets(what: Happening, latch: Circuit) -> Bool {
+  match what {
+    :runners_moved(_, is_home) => is_home and latch == :run
+    :reel_turned(:ones, digit) => digit == 0 and latch == :tens
+    :reel_turned(:tens, digit) => digit == 0 and latch == :hundreds
+    else => false
+  }
+}
+
+// How many pulses a circuit sent, whether or not they were missed.
+pub spec fn pulses(events: [Event], circuit: Circuit) -> Int {
+  events.count(
+    event => event.what is :pulled(pulse) | :missed(pulse, _) and pulse.circuit == circuit
+  )
 }

@@ -82,12 +82,17 @@ pub inline fn Circuit.added_to(self, circuits: Circuits) -> Circuits {
   circuits | @bit()
 }
 
-pub inline fn each_circuit(circuits: Circuits, visit: fn(Circuit)) {
-  var remaining = circuits
-  while remaining != 0 {
-    visit(Circuit.all[remaining.trailing_zeros()])
-    remaining &= remaining - 1  // This clears the lowest bit that's set.
+// Takes the first circuit out of a set.
+pub inline fn take_circuit(edit circuits: Circuits) -> Circuit {
+  require circuits != 0
+  claim has(old circuits, Int(result)) and circuits < old circuits
+  claim every i in 0..8 {
+    has(circuits, i) == (has(old circuits, i) and i != Int(result))
   }
+
+  first = Circuit.all[circuits.trailing_zeros()]
+  circuits &= circuits - 1  // This clears the lowest bit that's set.
+  first
 }
 
 // All sixteen contacts. A bit is set while its contact is shut.
@@ -104,7 +109,7 @@ pub inline fn Contacts.live(self) -> Circuits {
 pub inline fn Contacts.turn_to(edit self, cams: Circuits) -> Circuits {
   claim @cams == cams
   claim every i in 0..8 {
-    has(result, i) == (has((old self).live(), i) and not has(@live(), i))
+    has(result, i) == ((old self).is_live(i) and not @is_live(i))
   }
 
   // A switch only opens if it's a latch, and its own lobe has just ended.
@@ -118,6 +123,17 @@ pub inline fn Contacts.turn_to(edit self, cams: Circuits) -> Circuits {
   @cams = cams
   @switches &= ~(opened & latches)
   ended
+}
+
+// Returns the circuits that are live now, and weren't before.
+pub inline fn Contacts.newly_live(self, before: Contacts) -> Circuits {
+  claim every i in 0..8 { has(result, i) == (@is_live(i) and not before.is_live(i)) }
+
+  @live() & ~before.live()
+}
+
+pub spec fn Contacts.is_live(self, index: Int) -> Bool {
+  has(@cams, index) and has(@switches, index)
 }
 
 pub inline fn Contacts.shut_switch(edit self, circuit: Circuit) {

@@ -3,8 +3,8 @@ test "the counts match the tables" {
 }
 
 test "each circuit of a set is visited once, in order" (circuits: u8) {
-  var visited = List<Circuit>()
-  each_circuit(circuits, circuit => visited.push(circuit))
+  var visited = List<Circuit>(), remaining = circuits
+  while remaining != 0 { visited.push(take_circuit(edit remaining)) }
   expect visited == Circuit.all.filter(circuit => circuits & circuit.bit() != 0)
 }
 
