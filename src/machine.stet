@@ -8,6 +8,8 @@ import random { Rng }
 import ./baseball { Bases, Hit, Outs, Score, bases_after, home_after }
 import ./cabinet { Cabinet, Edge }
 import ./camshaft { are_edges, ends_lobe, lobes_ended, shut_since, span_after }
+import ./condition { is_good }
+import ./course
 import ./field { Fates, Field }
 import ./pulse { Pulse, Shortfall }
 import ./record { is_fair, is_measured, is_true_turn, latched_at, pulls, pulses, still_at }
@@ -47,7 +49,7 @@ pub type Machine {
 
   // All that happened in the latest turn, in order.
   pub readonly events: List<Event> = [],
-  origin: ProofOnly<Origin> = proof_only(Origin { hit: :out, score: Score {}, came_home: 0 }),
+  origin: ProofOnly<Origin> = proof_only(Origin { hit: :out }),
   edges_passed: ProofOnly<Int> = proof_only(0),
 }
   claim are_edges(@cabinet, @edges)
@@ -107,6 +109,9 @@ pub spec fn Machine.has_played(self, before: Machine, hit: Hit) -> Bool {
     and pulses(@events, circuit) == lobes_ended(@cabinet, circuit, @cabinet.turn_time)
     and @field.came_home
       == before.field.came_home + home_after(before.field.bases, pulls(@events, :runners))
+    and if is_good(@cabinet) and before.pose().latches == 0 {
+      before.score().leads_to(hit, @score()) and @pose().latches == 0
+    }
 }
 
 // Like `play`, but asks `wear` what's taken off each pulse, given how long its circuit was shut.
@@ -119,11 +124,12 @@ pub fn Machine.turn(edit self, hit: Hit, wear: fn(Cabinet, Circuit, Size) -> Siz
   @start_turn(hit)
   for i in 0..@edges.size {
     invariant @edges_passed == i and @is_in_step() and @is_timed(max(@span().from, 0))
-    invariant @field.batters == old @field.batters + 1
+    invariant @is_on_course() and @field.batters == old @field.batters + 1
 
     edge = @edges[i]
     prove camshaft.lasts_until(@cabinet, @span(), edge.at) by { unfold are_edges(@cabinet, @edges) }
     prove @span().from < edge.at
+    proof if is_good(@cabinet) { course.quiet_between_edges(@cabinet, @span(), edge.at) }
     @arrive_before(edge.at)
     @pass(edge, wear)
   }
@@ -139,15 +145,16 @@ pub fn Machine.turn(edit self, hit: Hit, wear: fn(Cabinet, Circuit, Size) -> Siz
 inline fn Machine.start_turn(edit self, hit: Hit) {
   proved require @is_at_rest()
   claim @is_in_step() and @is_timed(0) and @edges_passed == 0
-  claim @origin == Origin { hit, score: (old self).score(), came_home: old @field.came_home }
+  claim @is_on_course() and @origin == (old self).as_origin(hit)
   claim @field.batters == old @field.batters + 1
 
-  @origin = proof_only(Origin { hit, score: @score(), came_home: @field.came_home })
+  @origin = proof_only(@as_origin(hit))
   @edges_passed = proof_only(0)
   @events.clear()
   @stops_at = [0; part_count]
   @field.send_batter()
   @contacts.shut_switch(wiring.circuit_for(hit))
+  proof if @must_count() { course.starts_on_course(@cabinet, @stage()) }
 }
 
 // Turns the camshaft on to its next edge.
@@ -155,12 +162,19 @@ inline fn Machine.pass(edit self, edge: Edge, wear: fn(Cabinet, Circuit, Size) -
   proved require @is_in_step() and @is_timed(edge.at) and @has_none_due_before(edge.at)
   proved require 0 <= @edges_passed < @edges.size and edge == @edges[@edges_passed]
   proved require camshaft.lasts_until(@cabinet, @span(), edge.at)
+  proved require @is_on_course()
   claim @is_in_step() and @is_timed(edge.at) and @edges_passed == old @edges_passed + 1
+  claim @is_on_course()
 
   spec start = self
   spec span = @span()
   @edges_passed = proof_only(@edges_passed + 1)
   proof camshaft.cross(@cabinet, @edges, start.edges_passed)
+  prove every circuit: Circuit { start.line(circuit).awaits(@cabinet, circuit, edge.at) } by {
+    camshaft.jump(@cabinet, span, edge.at, circuit)
+  }
+
+  proof if @must_count() { course.edge_keeps_course(@cabinet, start.stage(), edge.at) }
   before = @contacts
   ended = @contacts.turn_to(edge.cams)
   prove @has_one_ball()
@@ -168,10 +182,30 @@ inline fn Machine.pass(edit self, edge: Edge, wear: fn(Cabinet, Circuit, Size) -
     if has(ended, Int(circuit)) { @is_ending(circuit, edge.at) }
   }
 
+  prove every circuit: Circuit {
+    if has(ended, Int(circuit)) { is_in_play(circuit, @origin.hit) }
+  }
+
+  prove every circuit: Circuit {
+    has(ended, Int(circuit))
+      == (ends_lobe(@cabinet, circuit, edge.at) and start.line(circuit).is_set)
+  }
+
+  prove every circuit: Circuit {
+    if @must_count() and has(ended, Int(circuit)) { @is_ready(circuit, edge.at) }
+  }
+
   @end_pulses(ended, edge.at, wear)
   @begin_pulses(@contacts.newly_live(before), edge.at)
   prove @parts_are_timed(edge.at, edge.at)
   prove @circuits_are_timed(edge.at)
+  prove every circuit: Circuit {
+    if @must_count() and is_in_play(circuit, @origin.hit) {
+      @line(circuit) == start.line(circuit).after_edge(@cabinet, circuit, edge.at)
+    }
+  }
+
+  prove if @must_count() { @stage() == start.stage().after_edge(@cabinet, edge.at) }
 }
 
 inline fn Machine.begin_pulses(edit self, circuits: Circuits, now: Size) {
@@ -201,15 +235,19 @@ inline fn Machine.end_pulses(
 ) {
   proved require @parts_are_timed(now, now) and @is_recorded_truly()
   proved require every circuit: Circuit {
-    if has(circuits, Int(circuit)) { @is_ending(circuit, now) }
+    if has(circuits, Int(circuit)) {
+      @is_ending(circuit, now) and is_in_play(circuit, @origin.hit)
+    }
   }
 
   claim @parts_are_timed(now, now) and @is_recorded_truly() and @has_sent(old self, circuits, 0)
+  claim @have_all_answered(old self, now, circuits, 0)
 
   var remaining = circuits
   while remaining != 0 {
     invariant @parts_are_timed(now, now) and @is_recorded_truly()
     invariant @has_sent(old self, circuits, remaining)
+    invariant @have_all_answered(old self, now, circuits, remaining)
     invariant every i in 0..8 { has(circuits, i) or not has(remaining, i) }
     decreases remaining
 
@@ -222,20 +260,32 @@ inline fn Machine.end_pulses(
 // Waits for every part to stop, and returns when that is.
 inline fn Machine.finish_turn(edit self) -> Size {
   proved require @is_in_step() and @is_timed(max(@span().from, 0))
+  proved require @is_on_course() and camshaft.lasts_until(@cabinet, @span(), @cabinet.turn_time + 1)
   proved require @span().cams == 0 and @span().from <= @cabinet.turn_time
   claim @is_at_rest() and result >= @cabinet.turn_time and @field.batters == old @field.batters
   claim is_true_turn(@cabinet, @origin.score, @origin.hit, @events, @score())
   claim is_measured(@events, @cabinet)
+  claim if @must_count() {
+    @origin.score.leads_to(@origin.hit, @score()) and @contacts.switches == 0
+  }
+
   claim pulses(@events, @ball()) == lobes_ended(@cabinet, @ball(), @span().from)
   claim @field.came_home
     == @origin.came_home + home_after(@origin.score.bases, pulls(@events, :runners))
 
   var rests_at: Size = @cabinet.turn_time
   for stop in @stops_at { rests_at = max(rests_at, stop) }
+  proof if is_good(@cabinet) {
+    course.quiet_after_last_edge(@cabinet, @span(), rests_at + 1)
+  }
+
   @arrive_before(rests_at + 1)
+  prove every part: Part { not part.is_in(@moving) }
+  proof if @must_count() { course.ends_counted(@cabinet, @stage()) }
   prove every part: Part { @steps(part) == pulls(@events, part) }
   prove record.reels_follow(@origin.score.runs, @events, @reels.runs())
   prove record.wheels_follow(@origin.score, @origin.hit, @events, @score())
+  prove if @must_count() { @origin.score.leads_to(@origin.hit, @score()) }
   spec stopped = self
   @contacts.release_ball()
   if @field.clear_plate() { @note(rests_at, :batter_out) }
@@ -250,8 +300,10 @@ fn Machine.end_pulse(edit self, circuit: Circuit, now: Size, wear: Size) {
   proved require record.is_possible_wear(@cabinet, circuit, wear)
   claim @parts_are_timed(now, now) and @is_recorded_truly()
   claim every part: Part { @steps(part) == (old self).steps(part) }
-  claim every part: Part {
-    part == circuit.part or part.is_in(@moving) == part.is_in(old @moving)
+  claim every other: Circuit {
+    if other == circuit or other.part != circuit.part {
+      @has_answered(old self, other, now, other == circuit)
+    }
   }
 
   claim every other: Circuit {
@@ -297,13 +349,13 @@ fn Machine.is_moving(self, part: Part) -> Bool {
 
 // Ends each move that's due before `time`, earliest first.
 fn Machine.arrive_before(edit self, time: Int) {
-  proved require @is_in_step() and @is_timed(time)
-  claim @is_in_step() and @is_timed(time) and @has_none_due_before(time)
+  proved require @is_in_step() and @is_timed(time) and @is_on_course() and @is_quiet_until(time)
+  claim @is_in_step() and @is_timed(time) and @is_on_course() and @has_none_due_before(time)
   claim @field.batters == old @field.batters
   claim if (old @stops_at).all(stop => stop < time) { @moving == 0 }
 
   while @moving != 0 {
-    invariant @is_in_step() and @is_timed(time)
+    invariant @is_in_step() and @is_timed(time) and @is_on_course()
     decreases @moving
 
     part = @first_due_before(time) else return
@@ -333,10 +385,12 @@ inline fn Machine.first_due_before(self, time: Int) -> Part? {
 fn Machine.arrive(edit self, part: Part, now: Size, _next_edge: ProofOnly<Int>) {
   proved require @is_in_step() and @is_timed(_next_edge)
   proved require part.is_in(@moving) and now == @stops_at[Int(part)] and now < _next_edge
-  claim @is_in_step() and @is_timed(_next_edge)
+  proved require @is_on_course() and @is_quiet_until(_next_edge)
+  claim @is_in_step() and @is_timed(_next_edge) and @is_on_course()
   claim @field.batters == old @field.batters and @moving < old @moving
 
   spec before = self
+  proof if @must_count() { @arrives_on_course(part, _next_edge) }
   @moving = part.taken_from(@moving)
   match part {
     :runners => if @turn_runners(now) { @set_latch(:run, now) }
@@ -354,6 +408,7 @@ fn Machine.arrive(edit self, part: Part, now: Size, _next_edge: ProofOnly<Int>) 
   prove @wheels_are_in_step()
   prove @parts_are_timed(@span().from, _next_edge)
   prove @circuits_are_timed(_next_edge)
+  prove @stage() == before.stage().after_arrival(part, before.will_carry(part))
 }
 
 // Records something that isn't a pulse.

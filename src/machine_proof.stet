@@ -2,7 +2,11 @@
 part of machine
 
 // How the latest turn began.
-spec data Origin { hit: Hit, score: Score, came_home: Int }
+spec data Origin { hit: Hit, score: Score = Score {}, latches: Int = 0, came_home: Int = 0 }
+
+spec fn Machine.as_origin(self, hit: Hit) -> Origin {
+  Origin { hit, score: @score(), latches: @contacts.switches, came_home: @field.came_home }
+}
 
 // The wheels and the reels have made just the moves that the record has pulses for.
 spec fn Machine.is_in_step(self) -> Bool {
@@ -127,4 +131,99 @@ spec fn has_no_new_pulse(before: [Event], events: [Event], cabinet: Cabinet) -> 
       pulls(events, part) == pulls(before, part)
         and still_at(events, cabinet, part) == still_at(before, cabinet, part)
     }
+}
+
+// A cabinet in good condition never starts a turn with a latch set, unless that was done by hand.
+spec fn Machine.must_count(self) -> Bool { is_good(@cabinet) and @origin.latches == 0 }
+
+spec fn Machine.is_on_course(self) -> Bool { not @must_count() or @stage().is_on_course(@cabinet) }
+
+spec fn Machine.is_quiet_until(self, end: Int) -> Bool {
+  not is_good(@cabinet) or course.is_quiet(@cabinet, @span().from, end)
+}
+
+spec fn Machine.line(self, circuit: Circuit) -> course.Line {
+  course.Line {
+    lobes_ended: lobes_ended(@cabinet, circuit, @span().from),
+    is_set: has(@contacts.switches, Int(circuit)),
+    set_at: latched_at(@events, circuit),
+    is_moving: circuit.part.is_in(@moving),
+    stops_at: @stops_at[Int(circuit.part)],
+    steps: @steps(circuit.part),
+  }
+}
+
+spec fn Machine.stage(self) -> course.Stage {
+  course.Stage {
+    hit: @ball(),
+    ball: @line(@ball()),
+    run: @line(:run),
+    tens: @line(:tens),
+    hundreds: @line(:hundreds),
+    ones_digit: @reels.digits[0],
+    uncounted: @field.came_home - @origin.came_home - (@reels.runs() - @origin.score.runs),
+  }
+}
+
+// Whether this part's next step brings a runner home, or passes 9.
+spec fn Machine.will_carry(self, part: Part) -> Bool {
+  match part {
+    :runners => @field.bases >= 4
+    :ones => @reels.digits[0] == 9
+    :tens => @reels.digits[1] == 9
+    :outs | :hundreds => false
+  }
+}
+
+proof fn Machine.arrives_on_course(self, part: Part, next_edge: Int) {
+  require @must_count(), @is_on_course(), @is_quiet_until(next_edge), @wheels_are_in_step()
+  require part.is_in(@moving), @span().from <= @stops_at[Int(part)] < next_edge
+  claim @stage().after_arrival(part, @will_carry(part)).is_on_course(@cabinet)
+
+  unfold course.is_quiet(@cabinet, @span().from, next_edge)
+  prove @stage().line_of(part).is_moving and @stage().line_of(part).stops_at == @stops_at[Int(part)]
+  course.arrival_keeps_course(@cabinet, @stage(), part, @will_carry(part))
+}
+
+spec fn is_in_play(circuit: Circuit, hit: Hit) -> Bool {
+  circuit == wiring.circuit_for(hit) or Int(circuit) >= Int(Circuit.run)
+}
+
+// However worn its contacts turn out to be, a pulse that ends now will pull its part.
+spec fn Machine.is_ready(self, circuit: Circuit, now: Int) -> Bool {
+  began = @live_since[Int(circuit)]
+  not circuit.part.is_in(@moving)
+    and @stops_at[Int(circuit.part)] <= began
+    and now - began >= condition.time_needed(@cabinet, circuit)
+}
+
+// What has become of a circuit's part since `before`, at an edge where it may have had a pulse.
+spec fn Machine.has_answered(
+  self,
+  before: Machine,
+  circuit: Circuit,
+  now: Int,
+  is_sent: Bool,
+) -> Bool {
+  part = circuit.part
+  if is_sent {
+    not before.is_ready(circuit, now)
+      or (part.is_in(@moving) and @stops_at[Int(part)] == now + @cabinet.timings[Int(part)].travel)
+  } else {
+    part.is_in(@moving) == part.is_in(before.moving)
+      and @stops_at[Int(part)] == before.stops_at[Int(part)]
+  }
+}
+
+spec fn Machine.have_all_answered(
+  self,
+  before: Machine,
+  now: Int,
+  circuits: Circuits,
+  waiting: Circuits,
+) -> Bool {
+  every circuit: Circuit {
+    is_sent = has(circuits, Int(circuit)) and not has(waiting, Int(circuit))
+    not is_in_play(circuit, @origin.hit) or @has_answered(before, circuit, now, is_sent)
+  }
 }

@@ -99,7 +99,7 @@ pub spec fn still_at(events: [Event], cabinet: Cabinet, part: Part) -> Int {
 // When a latch was last set, or 0 if that wasn't in this turn. An overrun comes just after the
 // arrival that found the latch still set.
 pub spec fn latched_at(events: [Event], latch: Circuit) -> Int {
-  claim result >= 0
+  claim result >= 0 and (Int(latch) >= Int(Circuit.run) or result == 0)
 
   last = events.last() else return 0
   if last.what == :overrun(latch) and events.size >= 2 {
