@@ -15,30 +15,86 @@ pub type HitLog {
   words: List<u16> = [],
   long_gaps: List<Size> = [],
   pub readonly latest: Size = 0,
+
+  // What was put in the log, for claims to read.
+  pub readonly hits: ProofOnly<List<TimedHit>> = proof_only([]),
+}
+  claim @hits.size == @words.size and @latest == time_after(@hits, @hits.size)
+  claim @long_gaps.size == long_count(@words)
+  claim every i in 0..@words.size { is_packed(@hits, @words, @long_gaps, i) }
+
+pub HitLog is Equal {
+  fn equals(self, other: HitLog) -> Bool {
+    @words == other.words and @long_gaps == other.long_gaps and @latest == other.latest
+  }
 }
 
-pub fn HitLog.new() -> HitLog { HitLog {} }
+spec fn time_after(hits: [TimedHit], count: Int) -> Int {
+  if 0 < count <= hits.size { hits[count - 1].at } else { 0 }
+}
 
-pub fn HitLog.size(self) -> Size { @words.size }
+spec fn long_count(words: [u16]) -> Int { words.count(word => word >= long_gap * kinds) }
+
+spec fn is_packed(hits: [TimedHit], words: [u16], long_gaps: [Size], i: Int) -> Bool {
+  require 0 <= i < words.size == hits.size
+
+  gap = hits[i].at - time_after(hits, i)
+  gap >= 0
+    and words[i] == min(gap, long_gap) * kinds + Int(hits[i].hit)
+    and (gap < long_gap or long_gaps.get(long_count(words[..i])) == gap)
+}
+
+pub fn HitLog.new() -> HitLog {
+  claim result.hits == []
+
+  HitLog {}
+}
+
+pub fn HitLog.size(self) -> Size {
+  claim result == @hits.size
+
+  @words.size
+}
 
 pub inline fn HitLog.push(edit self, hit: TimedHit) {
   require hit.at >= @latest
+  claim @hits == old @hits + [hit]
 
   gap = hit.at - @latest
   if gap >= long_gap { @long_gaps.push(gap) }
   @words.push(u16(min(gap, long_gap) * kinds + Int(hit.hit)))
   @latest = hit.at
+  @hits = proof_only(@hits + [hit])
 }
 
 // Adds all of another log, and returns true, unless it's empty or starts too early.
 pub fn HitLog.append(edit self, later: HitLog) -> Bool {
+  claim result == (later.hits.first() is some(hit) and hit.at >= old @latest)
+  claim @hits == if result { old @hits + later.hits } else { old @hits }
+
   var mark = Bookmark.new()
   first = later.next(edit mark) else return false
   if first.at < @latest { return false }
   @push(first)
+  spec start = self
   @words.extend(later.words[mark.count..])
   @long_gaps.extend(later.long_gaps[mark.long_gap..])
   @latest = later.latest
+  @hits = proof_only(@hits + later.hits[1..])
+  prove mark.long_gap == long_count(later.words[..1])
+  prove every i in 0..start.words.size { is_packed(@hits, @words, @long_gaps, i) } by {
+    prove is_packed(start.hits, start.words, start.long_gaps, i)
+    prove @words[..i] == start.words[..i]
+  }
+
+  prove every i in start.words.size..@words.size { is_packed(@hits, @words, @long_gaps, i) } by {
+    at = i - start.words.size + 1
+    prove is_packed(later.hits, later.words, later.long_gaps, at)
+    prove @words[..i] == start.words + later.words[1..at]
+    prove long_count(later.words[..at]) == mark.long_gap + long_count(later.words[1..at])
+    prove long_count(@words[..i]) == start.long_gaps.size + long_count(later.words[1..at])
+  }
+
   true
 }
 
@@ -47,7 +103,18 @@ pub type Bookmark { pub readonly count: Size = 0, long_gap: Size = 0, at: Size =
 
 pub fn Bookmark.new() -> Bookmark { Bookmark {} }
 
+// A bookmark only makes sense in the log that it has come through.
+pub spec fn Bookmark.is_in(self, log: HitLog) -> Bool {
+  @count <= log.words.size
+    and @at == time_after(log.hits, @count)
+    and @long_gap == long_count(log.words[..@count])
+}
+
 pub inline fn HitLog.next(self, edit mark: Bookmark) -> TimedHit? {
+  claim if (old mark).is_in(self) { mark.is_in(self) and result == @hits.get(old mark.count) }
+  claim mark.count == old mark.count + Int(result is not none)
+
+  prove mark.count >= @words.size or is_packed(@hits, @words, @long_gaps, mark.count)
   word = try @words.get(mark.count)
   mark.count += 1
   if word / kinds < long_gap {
