@@ -12,7 +12,9 @@ import ./condition { is_good }
 import ./course
 import ./field { Fates, Field }
 import ./pulse { Pulse, Shortfall }
-import ./record { is_fair, is_measured, is_true_turn, latched_at, pulls, pulses, still_at }
+import ./record {
+  carries, is_fair, is_measured, is_true_turn, latched_at, pulls, pulses, still_at, turns,
+}
 import ./reels { Digit, Place, Reels }
 import ./wiring {
   Circuit, Circuits, Contacts, Latches, Part, Parts, circuit_count, has, part_count, take_circuit,
@@ -70,17 +72,19 @@ pub fn Machine.set(edit self, pose: Pose) {
 }
 
 // Takes in some turns that were repeated from memory, and left the machine in this pose.
-pub fn Machine.catch_up(edit self, turns: Size, fates: Fates, pose: Pose) {
+pub fn Machine.catch_up(edit self, count: Size, fates: Fates, pose: Pose) {
   proved require @is_at_rest()
-  claim @is_at_rest() and @field.batters == old @field.batters + turns
-  claim @score() == pose.score
+  claim @is_at_rest() and @field.batters == old @field.batters + count
+  claim @score() == pose.score and @latches() == pose.latches
 
-  @field.catch_up(turns, fates, pose.score.bases, pose.score.outs)
+  @field.catch_up(count, fates, pose.score.bases, pose.score.outs)
   @reels = Reels.new(pose.score.runs)
   @contacts = Contacts { switches: pose.latches }
 }
 
 pub fn Machine.pose(self) -> Pose { Pose { score: @score(), latches: @contacts.switches } }
+
+pub spec fn Machine.latches(self) -> Int { @contacts.switches }
 
 pub spec fn Machine.is_at_rest(self) -> Bool {
   @moving == 0 and not @field.is_at_plate and @contacts.cams == 0 and @contacts.switches % 32 == 0
@@ -102,15 +106,12 @@ pub fn Machine.play(edit self, hit: Hit, edit rng: Rng) -> Size {
 
 // All that's promised of a turn, whatever state the cabinet is in.
 pub spec fn Machine.has_played(self, before: Machine, hit: Hit) -> Bool {
-  circuit = wiring.circuit_for(hit)
   @field.batters == before.field.batters + 1
     and is_true_turn(@cabinet, before.score(), hit, @events, @score())
-    and is_measured(@events, @cabinet)
-    and pulses(@events, circuit) == lobes_ended(@cabinet, circuit, @cabinet.turn_time)
     and @field.came_home
       == before.field.came_home + home_after(before.field.bases, pulls(@events, :runners))
-    and if is_good(@cabinet) and before.pose().latches == 0 {
-      before.score().leads_to(hit, @score()) and @pose().latches == 0
+    and if is_good(@cabinet) and before.latches() == 0 {
+      before.score().leads_to(hit, @score()) and @latches() == 0
     }
 }
 
@@ -138,7 +139,6 @@ pub fn Machine.turn(edit self, hit: Hit, wear: fn(Cabinet, Circuit, Size) -> Siz
     unfold are_edges(@cabinet, @edges)
   }
 
-  proof camshaft.jump(@cabinet, @span(), @cabinet.turn_time + 1, wiring.circuit_for(hit))
   @finish_turn()
 }
 
@@ -264,15 +264,14 @@ inline fn Machine.finish_turn(edit self) -> Size {
   proved require @span().cams == 0 and @span().from <= @cabinet.turn_time
   claim @is_at_rest() and result >= @cabinet.turn_time and @field.batters == old @field.batters
   claim is_true_turn(@cabinet, @origin.score, @origin.hit, @events, @score())
-  claim is_measured(@events, @cabinet)
   claim if @must_count() {
     @origin.score.leads_to(@origin.hit, @score()) and @contacts.switches == 0
   }
 
-  claim pulses(@events, @ball()) == lobes_ended(@cabinet, @ball(), @span().from)
   claim @field.came_home
     == @origin.came_home + home_after(@origin.score.bases, pulls(@events, :runners))
 
+  proof camshaft.jump(@cabinet, @span(), @cabinet.turn_time + 1, @ball())
   var rests_at: Size = @cabinet.turn_time
   for stop in @stops_at { rests_at = max(rests_at, stop) }
   proof if is_good(@cabinet) {
@@ -291,6 +290,7 @@ inline fn Machine.finish_turn(edit self) -> Size {
   if @field.clear_plate() { @note(rests_at, :batter_out) }
   prove every part: Part { pulls(stopped.events, part) == pulls(@events, part) }
   prove @score() == stopped.score()
+  prove has_same_tens(stopped.events, @events)
   rests_at
 }
 
@@ -300,6 +300,7 @@ fn Machine.end_pulse(edit self, circuit: Circuit, now: Size, wear: Size) {
   proved require record.is_possible_wear(@cabinet, circuit, wear)
   claim @parts_are_timed(now, now) and @is_recorded_truly()
   claim every part: Part { @steps(part) == (old self).steps(part) }
+  claim has_same_tens(old @events, @events)
   claim every other: Circuit {
     if other == circuit or other.part != circuit.part {
       @has_answered(old self, other, now, other == circuit)
@@ -404,6 +405,8 @@ fn Machine.arrive(edit self, part: Part, now: Size, _next_edge: ProofOnly<Int>) 
   prove every other: Part { @steps(other) == before.steps(other) + Int(other == part) }
   prove @is_recorded_truly()
   prove @has_one_ball()
+  prove turns(@events, :tens) == turns(before.events, :tens) + Int(part == :tens)
+  prove carries(@events) == carries(before.events) + Int(part == :tens and before.will_carry(part))
   prove @reels_are_in_step()
   prove @wheels_are_in_step()
   prove @parts_are_timed(@span().from, _next_edge)

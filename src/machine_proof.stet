@@ -30,6 +30,7 @@ spec fn Machine.reels_are_in_step(self) -> Bool {
   runs = @origin.score.runs
   @steps(:ones) >= 0
     and @steps(:tens) >= 0
+    and record.tens_are_recorded(runs, @events, @steps(:tens))
     and @reels.digits[0] == (runs % 10 + @steps(:ones)) % 10
     and @reels.digits[1] == (runs / 10 % 10 + @steps(:tens)) % 10
     and @reels.digits[2] + 10 * @reels.rollovers == runs / 100 + @steps(:hundreds)
@@ -109,6 +110,7 @@ spec fn Machine.is_ending(self, circuit: Circuit, now: Int) -> Bool {
 // Since `before`, one pulse has ended in each of these circuits that isn't still `waiting`.
 spec fn Machine.has_sent(self, before: Machine, circuits: Circuits, waiting: Circuits) -> Bool {
   (every part: Part { @steps(part) == before.steps(part) })
+    and has_same_tens(before.events, @events)
     and (has(circuits, Int(Circuit.out))
       or Part.outs.is_in(@moving) == Part.outs.is_in(before.moving))
     and (has(circuits, 0)
@@ -121,6 +123,10 @@ spec fn Machine.has_sent(self, before: Machine, circuits: Circuits, waiting: Cir
       latched_at(@events, circuit) == latched_at(before.events, circuit)
         and pulses(@events, circuit) == pulses(before.events, circuit) + Int(is_sent)
     }
+}
+
+spec fn has_same_tens(before: [Event], events: [Event]) -> Bool {
+  turns(events, :tens) == turns(before, :tens) and carries(events) == carries(before)
 }
 
 spec fn has_no_new_pulse(before: [Event], events: [Event], cabinet: Cabinet) -> Bool {

@@ -11,10 +11,11 @@
 import random { Rng }
 import ./baseball { Bases, Outs, Score }
 import ./cabinet { Cabinet }
+import ./details { detail_of }
 import ./field { Fates }
 import ./game { Game, Play, Stretch }
 import ./hit_log { Bookmark, HitLog, TimedHit }
-import ./machine { Happening, Pose }
+import ./machine { Pose }
 import ./wiring { Circuit, circuit_count }
 
 type Kind = unknown | turn | wear | digit
@@ -38,15 +39,6 @@ data Node {
   came_home: u8 = 0,
   put_out: u8 = 0,
   left_on_base: u8 = 0,
-}
-
-// Returns the detail that an event has, if any.
-pub fn detail_of(what: Happening, cabinet: Cabinet) -> u32? {
-  match what {
-    :pulled(pulse) | :missed(pulse, _) if cabinet.is_uneven(pulse.circuit) => u32(pulse.wear)
-    :reel_turned(:tens | :hundreds, digit) => u32(digit)
-    else => none
-  }
 }
 
 // Returns where the five hits' roots begin for a pose.

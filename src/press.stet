@@ -2,11 +2,11 @@
 // once, and a turn that's repeated only needs its times and numbers filled in.
 import ./account
 import ./baseball { Hit, Score }
+import ./details { detail_of, with_detail }
 import ./game { Play }
 import ./hit_log { HitLog }
 import ./machine { Event, Happening, Machine }
-import ./player { Fresh, Player, detail_of }
-import ./pulse { Pulse }
+import ./player { Fresh, Player }
 import ./type_case { Counter, Phrase, phrase_room, seconds_room, three_digits }
 
 // A line of a turn. If it has a detail, `source` is in `blanks`, and otherwise in `phrases`.
@@ -129,17 +129,6 @@ fn Press.blank_source(edit self, what: Happening) -> u32 {
   source = @sources.get_or_insert(blank, u32(@blanks.size))
   if source == @blanks.size { @blanks.push(blank) }
   source
-}
-
-fn with_detail(what: Happening, detail: u32) -> Happening {
-  match what {
-    :pulled(sent) | :missed(sent, _) => {
-      pulse = Pulse { ..sent, wear: detail }
-      if pulse.shortfall() is some(why) { :missed(pulse, why) } else { :pulled(pulse) }
-    }
-    :reel_turned(part, _) => :reel_turned(part, detail)
-    else => panic("only pulses and reels have details")
-  }
 }
 
 inline fn Press.slot_for(edit self, source: u32, detail: u32) -> Size {

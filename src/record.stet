@@ -2,12 +2,13 @@
 // ask the same of a turn whether it's worked out on the machine or repeated from memory.
 import ./baseball { Hit, Score, bases_after, home_after }
 import ./cabinet { Cabinet }
-import ./camshaft { ends_lobe, shut_since }
+import ./camshaft { ends_lobe, lobes_ended, shut_since }
 import ./machine { Event, Happening }
 import ./pulse { Pulse }
 import ./wiring { Circuit, Part }
 
-// The wheels and the reels went from `before` to `after` by the good pulses in `events`.
+// Each lobe of the hit's cam sent a pulse, every pulse was measured and judged rightly, and the
+// wheels and the reels went from `before` to `after` by the good ones.
 pub spec fn is_true_turn(
   cabinet: Cabinet,
   before: Score,
@@ -15,7 +16,11 @@ pub spec fn is_true_turn(
   events: [Event],
   after: Score,
 ) -> Bool {
+  ball = wiring.circuit_for(hit)
   is_fair(events, cabinet)
+    and is_measured(events, cabinet)
+    and pulses(events, ball) == lobes_ended(cabinet, ball, cabinet.turn_time)
+    and tens_are_recorded(before.runs, events, pulls(events, :tens))
     and reels_follow(before.runs, events, after.runs)
     and wheels_follow(before, hit, events, after)
 }
@@ -45,7 +50,18 @@ pub spec fn reels_follow(before: Int, events: [Event], after: Int) -> Bool {
     and after / 100 == before / 100 + pulls(events, :hundreds)
 }
 
-// So does the hit's wheel, by a whole step, and the other wheel gets no pulse.
+// The record has each step of the tens reel, and says which of them passed 9.
+pub spec fn tens_are_recorded(before: Int, events: [Event], steps: Int) -> Bool {
+  turns(events, :tens) == steps and carries(events) == (before / 10 % 10 + steps) / 10
+}
+
+pub spec fn turns(events: [Event], reel: Part) -> Int {
+  events.count(event => event.what is :reel_turned(part, _) and part == reel)
+}
+
+pub spec fn carries(events: [Event]) -> Int { events.count(event => sets(event.what, :hundreds)) }
+
+// The hit's wheel makes a whole step for each good pulse, and the other wheel gets none.
 pub spec fn wheels_follow(before: Score, hit: Hit, events: [Event], after: Score) -> Bool {
   if hit == :out {
     outs = before.outs + pulls(events, :outs)
