@@ -24,6 +24,16 @@ pub fn Field.at(bases: Bases, outs: Outs) -> Field {
 // Where some batters went.
 pub data Fates { came_home: Size, put_out: Size, left_on_base: Size }
 
+pub spec fn Fates.total(self) -> Int { @came_home + @put_out + @left_on_base }
+
+pub fn Fates.since(self, earlier: Fates) -> Fates {
+  Fates {
+    came_home: @came_home - earlier.came_home,
+    put_out: @put_out - earlier.put_out,
+    left_on_base: @left_on_base - earlier.left_on_base,
+  }
+}
+
 pub fn Field.fates(self) -> Fates {
   Fates { came_home: @came_home, put_out: @put_out, left_on_base: @left_on_base }
 }

@@ -1,5 +1,7 @@
 import ./baseball { Hit }
+import ./details { detail_of }
 import ./samples
+import ./cabinet { Cabinet }
 
 test "repeated turns make the game that the machine would" (seed: u32) {
   set_time_limit(120s)
