@@ -38,10 +38,9 @@ pub fn Field.fates(self) -> Fates {
   Fates { came_home: @came_home, put_out: @put_out, left_on_base: @left_on_base }
 }
 
-// Takes in the turns of some more batters at once. It panics unless they're all accounted for.
+// Takes in the turns of some more batters at once.
 pub fn Field.catch_up(edit self, batters: Size, fates: Fates, bases: Bases, outs: Outs) {
-  require @bases.count_ones() + batters
-    == bases.count_ones() + fates.came_home + fates.put_out + fates.left_on_base
+  proved require @bases.count_ones() + batters == bases.count_ones() + fates.total()
   proved require not @is_at_plate
   claim not @is_at_plate and @batters == old @batters + batters
 

@@ -74,6 +74,7 @@ pub fn Machine.set(edit self, pose: Pose) {
 // Takes in some turns that were repeated from memory, and left the machine in this pose.
 pub fn Machine.catch_up(edit self, count: Size, fates: Fates, pose: Pose) {
   proved require @is_at_rest()
+  proved require @field.bases.count_ones() + count == pose.score.bases.count_ones() + fates.total()
   claim @is_at_rest() and @field.batters == old @field.batters + count
   claim @score() == pose.score and @latches() == pose.latches
 

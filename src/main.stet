@@ -46,6 +46,9 @@ TrialOptions is cli.Cli { file as "SHEET", innings as "--innings N" }
 
 // The time while the motor rests isn't waited for, since there's nothing to watch.
 fn show_slowly(edit player: Player, hits: HitLog, slow: Slowdown, add: fn([u8]) fails io.Error) {
+  proved require player.is_playing(hits)
+  claim if succeeds { player.game.history.hits() == hits.hits }
+
   while player.work_out(hits)?.play is some(play) {
     add(account.heading(play))
     var now = 0
@@ -77,7 +80,7 @@ fn show_game(options: Options, sheet: Sheet, rng: Rng, add: fn([u8]) fails io.Er
     player.finish(sheet.hits)
   }
 
-  add(summary.of_game(player.game, sheet.reels))
+  add(summary.of_game(player.game, sheet.reels, sheet.hits.hits))
 }
 
 fn show_trial(options: Options, sheet: Sheet, innings: Innings, add: fn([u8]) fails io.Error) {

@@ -44,7 +44,7 @@ pub inline fn Node.fates(self) -> Fates {
   Fates { came_home: @came_home, put_out: @put_out, left_on_base: @left_on_base }
 }
 
-const root_count = 8 * 10 * 3 * 8 * 5
+pub const root_count = 8 * 10 * 3 * 8 * 5
 
 // Returns where the five hits' roots begin for a pose.
 pub fn roots_for(pose: Pose) -> u32 {

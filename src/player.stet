@@ -1,11 +1,10 @@
 // Plays a log of hits quickly, by repeating the turns that the machine has already made.
 import random { Rng }
 import ./baseball { Score }
-import ./field { Fates }
 import ./game { Game, Play, Stretch }
+import ./history { Turn }
 import ./hit_log { Bookmark, HitLog, TimedHit }
-import ./machine { Pose }
-import ./memory { Dice, Made, Memory, latches_at, roots_for }
+import ./memory { Dice, Made, Memory, Source, latches_at, roots_for, roots_of }
 
 // The turns that are remembered have no more events than this in all. Any turn that comes later is
 // worked out each time.
@@ -20,7 +19,25 @@ pub type Player {
 }
   claim identical(@memory.cabinet, @game.machine.cabinet)
 
+// The game's plays are the log's first hits, each once and in order.
+pub spec fn Player.is_playing(self, log: HitLog) -> Bool {
+  @mark.is_in(log) and is_reading(log, @game.history.hits(), @held, @mark.count)
+}
+
+spec fn is_reading(log: HitLog, played: [TimedHit], held: TimedHit?, read: Int) -> Bool {
+  read == played.size + Int(held is not none)
+    and read <= log.hits.size
+    and played == log.hits[..played.size]
+    and (held is none or held == log.hits[played.size])
+}
+
 pub fn Player.new(take game: Game, rng: Rng, room: Size = most_events) -> Player {
+  claim if (old game).plays == 0 {
+    every log: HitLog { result.is_playing(log) }
+  }
+
+  claim identical(result.game, old game)
+
   remembered = Memory.new(room, proof_only(game.machine.cabinet))
   Player { game, dice: Dice { rng, rng_before: rng }, memory: remembered }
 }
@@ -31,6 +48,10 @@ pub data Fresh { play: Play, number: Size? }
 
 // Plays the next hit on the machine, if there is one.
 pub fn Player.work_out(edit self, hits: HitLog) -> Fresh? {
+  proved require @is_playing(hits)
+  claim @is_playing(hits) and (result is none) == (old @game.plays == hits.size())
+  claim @game.plays == old @game.plays + Int(result is not none)
+
   hit = try (@held.take() else hits.next(edit @mark))
   (before, fates) = (@game.machine.pose(), @game.machine.field.fates())
   play = @game.play(hit, edit @dice.rng)
@@ -54,20 +75,27 @@ pub inline fn Player.repeat(
   last: Size,
   show: fn(Play, Size, [u32]),
 ) -> Bool {
+  proved require @is_playing(hits)
+  claim @is_playing(hits) and result == (@held is not none)
+  claim result or @game.plays >= min(last, hits.size())
+
   if @held is not none { return true }
   nodes = @memory.nodes[..]
   notes_reels = @game.first_wrong_reels is none
   notes_field = @game.first_miscount is none
-  var mark = @mark, roots: Int = roots_for(@game.machine.pose())
-  var runs = @game.machine.score().runs, book = @game.book, rests_at = @game.rests_at
-  var came_home = 0, put_out = 0, left_on_base = 0
+  var mark = @mark, roots: Size = roots_for(@game.machine.pose()), stretch = @game.start_stretch()
   end = min(last, hits.size())
   while mark.count < end {
+    invariant mark.is_in(hits) and @held is none
+    invariant is_reading(hits, stretch.history.hits(), none, mark.count)
+    invariant roots < memory.root_count and roots == roots_of(stretch.shown, roots / 1200 * 32)
+    invariant @game.can_catch_up(stretch, roots / 1200 * 32)
+
     hit = hits.next(edit mark) else break
     root = roots + Int(hit.hit)
     var at = root
     if nodes[root].kind != :turn {
-      at = @dice.answer(@memory, root, runs, @game.machine.cabinet)
+      at = @dice.answer(@memory, root, stretch.shown.runs, @game.machine.cabinet)
       if nodes[at].kind != :turn {
         @hold(hit, true)
         break
@@ -75,35 +103,28 @@ pub inline fn Player.repeat(
     }
 
     turn = nodes[at]
-    shown = Score { runs: runs + turn.gain, bases: turn.bases, outs: turn.outs }
-    earned = book.after(hit.hit)
+    shown = Score { runs: stretch.shown.runs + turn.gain, bases: turn.bases, outs: turn.outs }
+    earned = stretch.book.after(hit.hit)
     if notes_reels and (shown.runs != earned.runs or (notes_field and shown != earned)) {
       @hold(hit, at != root)
       break
     }
 
-    (roots, runs, book) = (turn.roots, shown.runs, earned)
-    starts_at = max(hit.at, rests_at)
+    starts_at = max(hit.at, stretch.rests_at)
     rests_at = starts_at + turn.duration
-    came_home += turn.came_home
-    put_out += turn.put_out
-    left_on_base += turn.left_on_base
     play = Play { number: mark.count, hit, starts_at, rests_at, shown, earned }
+    spec events = turn.events(@dice.details, @memory.cabinet)
+    proof @memory.recall(at, stretch.shown, roots / 1200 * 32, hit.hit, @dice.details, shown)
+    prove Turn { play, events }.follows(stretch.history.standing(), stretch.history.cabinet)
+    proof stretch.history.goes_on(Turn { play, events })
+    proof if notes_field { @game.history.agrees_until_miscount() }
+    stretch.add(play, turn.fates(), proof_only(events))
+    roots = turn.roots
     show(play, turn.number, @dice.details)
   }
 
   @mark = mark
-  plays = mark.count - Int(@held is not none) - @game.plays
-  fates = Fates { came_home, put_out, left_on_base }
-  score = Score { runs, bases: u8(roots / 5 % 8), outs: roots / 40 % 3 }
-  @game.catch_up(Stretch {
-    plays,
-    rests_at,
-    book,
-    pose: Pose { score, latches: latches_at(roots) },
-    fates,
-  })
-
+  @game.catch_up(stretch, latches_at(roots))
   @held is not none
 }
 
@@ -115,10 +136,18 @@ inline fn Player.hold(edit self, hit: TimedHit, was_answered: Bool) {
 // Plays on until a turn has to be worked out, and returns that. Returns none at the end of play
 // `last`, or of the game.
 pub simd fn Player.play_until_fresh(edit self, hits: HitLog, last: Size) -> Fresh? {
+  proved require @is_playing(hits)
+  claim @is_playing(hits) and (result is not none or @game.plays >= min(last, hits.size()))
+
   if @repeat(hits, last, (_, _, _) => {}) { @work_out(hits) } else { none }
 }
 
 // Plays all the hits that are left.
 pub fn Player.finish(edit self, hits: HitLog) {
-  while @play_until_fresh(hits, hits.size()) is not none {}
+  proved require @is_playing(hits)
+  claim @game.history.hits() == hits.hits
+
+  while @play_until_fresh(hits, hits.size()) is not none {
+    invariant @is_playing(hits)
+  }
 }

@@ -61,6 +61,9 @@ pub fn Press.add(edit self, text: [u8]) {
 
 // Plays on to the end of play `last`, without printing. A press has to see all of a player's game.
 pub fn Press.skip(edit self, edit player: Player, hits: HitLog, last: Size) {
+  proved require player.is_playing(hits)
+  claim player.is_playing(hits)
+
   while player.play_until_fresh(hits, last) is some(fresh) {
     if fresh.number is not none { @set_lines(fresh.play, player.game.machine) }
   }
@@ -75,8 +78,13 @@ pub simd fn Press.print(
   last: Size,
   most_bytes: Size,
 ) -> Bool {
+  proved require player.is_playing(hits)
+  claim player.is_playing(hits) and (not result or player.game.plays >= min(last, hits.size()))
+
   end = min(last, hits.size())
   while player.game.plays < end {
+    invariant player.is_playing(hits)
+
     if @size >= most_bytes { return false }
     fitting = (most_bytes - @size) / room_for(@most_lines) + 1
     is_held = player.repeat(hits, min(player.game.plays + fitting, end), (play, turn, details) => {

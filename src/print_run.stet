@@ -41,6 +41,8 @@ type OutputLost {}
 // Writes the chart, the account and the summary. If output is lost, it just stops, and leaves
 // `io.with_stdout` to say why.
 pub fn write_game(start: Game, rng: Rng, hits: HitLog) {
+  proved require start.plays == 0
+
   share_count = hits.size() / share_plays + 1
   core_count = min(min(cores.count(), most_cores), share_count)
   with Relay = Baton {} {
@@ -53,7 +55,9 @@ pub fn write_game(start: Game, rng: Rng, hits: HitLog) {
           write(edit press, share)
         }
 
-        if share == share_count - 1 { press.add(summary.of_game(player.game, start.book.runs)) }
+        if share == share_count - 1 {
+          press.add(summary.of_game(player.game, start.book.runs, hits.hits))
+        }
 
         write(edit press, share)
         Relay.pass()

@@ -1,10 +1,14 @@
 // What is printed when a game or a trial is over.
 import ./account { reading }
 import ./game { Game, Miscount }
+import ./hit_log { TimedHit }
 import ./trial { Trial }
 import ./wiring { Circuit }
 
-pub fn of_game(game: Game, runs_before: Size) -> Text {
+pub fn of_game(game: Game, runs_before: Size, _hits: ProofOnly<List<TimedHit>>) -> Text {
+  // Every one of the sheet's hits has been played, once and in order.
+  proved require game.history.hits() == _hits
+
   field = game.machine.field
   shown = game.machine.score().runs
   on_base = field.left_on_base + field.bases.count_ones()
