@@ -20,10 +20,19 @@ table hit_at(percentile: Int) -> Hit {
 
 pub fn percent_of(hit: Hit) -> Size { List.filled_by(100, hit_at).count(dealt => dealt == hit) }
 
+// An inning ends with its third out.
+pub spec fn is_whole_inning(hits: [Hit]) -> Bool {
+  hits.count(hit => hit == :out) == 3 and hits.last() == :out
+}
+
 pub fn deal_inning(edit hits: List<Hit>, edit rng: Rng) {
+  claim is_whole_inning(hits)
+
   hits.clear()
   var outs = 0
   while outs < 3 {
+    invariant outs == hits.count(hit => hit == :out) and (outs < 3 or is_whole_inning(hits))
+
     hit = hit_at(rng.below(100))
     hits.push(hit)
     outs += Int(hit == :out)

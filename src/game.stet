@@ -65,6 +65,18 @@ pub fn Game.new(take cabinet: Cabinet, runs: Size) -> Game {
   Game { history: proof_only(History { cabinet: machine.cabinet, opening: book }), machine, book }
 }
 
+// Begins another game on the same cabinet, which is far quicker than building its machine again.
+pub fn Game.restart(edit self, runs: Size) {
+  claim @has_just_begun(runs) and identical(@machine.cabinet, old @machine.cabinet)
+
+  @book = Score { runs }
+  @machine.set(Pose { score: @book })
+  (@plays, @rests_at) = (0, 0)
+  @first_miscount = none
+  @first_wrong_reels = none
+  @history = proof_only(History { cabinet: @machine.cabinet, opening: @book })
+}
+
 pub spec fn Game.has_just_begun(self, runs: Size) -> Bool {
   @history.turns == [] and @history.opening == Score { runs }
 }

@@ -142,3 +142,11 @@ pub spec fn pulses(events: [Event], circuit: Circuit) -> Int {
     event => event.what is :pulled(pulse) | :missed(pulse, _) and pulse.circuit == circuit
   )
 }
+
+pub spec fn misses(events: [Event], circuit: Circuit) -> Int {
+  events.count(event => event.what is :missed(pulse, _) and pulse.circuit == circuit)
+}
+
+pub spec fn overruns(events: [Event], latch: Circuit) -> Int {
+  events.count(event => event.what == :overrun(latch))
+}

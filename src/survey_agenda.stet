@@ -154,12 +154,14 @@ fn Agenda.results(self, plan: Plan) -> Trial? {
   }
 
   if @first_miscounted is some(earlier) {
-    results.first_miscounted = trial.next_miscounted(plan.cabinet, Checkpoint {
+    from = Checkpoint {
       innings: earlier.innings,
       reels: (plan.reels + earlier.runs) % 1000,
       batting: Leap.new(earlier.plays).from(trial.batting_rng(plan.seed)),
       wear: Leap.new(plan.layout.draws_in(earlier.tape)).from(trial.wear_rng(plan.seed)),
-    })
+    }
+
+    results.first_miscounted = trial.next_miscounted(plan.cabinet, from, plan.innings)
   }
 
   results

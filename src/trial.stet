@@ -1,15 +1,27 @@
 // Tests a cabinet on many random innings. Before each, an attendant sets it to the true score, so
 // every inning is judged by itself, and the reels still pass through all of their carries.
+part trial_proof
+
 import random { Rng }
 import ./baseball { Hit, Score }
-import ./batting { deal_inning }
+import ./batting { deal_inning, is_whole_inning }
 import ./cabinet { Cabinet }
+import ./condition { is_good }
+import ./game { Game }
+import ./history { History }
 import ./hit_log { HitLog, TimedHit }
-import ./machine { Event, Machine, Pose }
-import ./wiring { circuit_count }
+import ./machine { Event }
+import ./record { misses, overruns, pulses }
+import ./wiring { Circuit, circuit_count }
 
 // An inning, with all that's needed to play it again. `wear` is the generator as the inning began.
-pub data Inning { number: Size, reels: Size, hits: List<Hit>, wear: Rng }
+pub data Inning {
+  number: Size,
+  reels: Size,
+  hits: List<Hit>,
+  wear: Rng,
+  history: ProofOnly<History>,
+}
 
 // When a ball is hit never changes how it's counted, so only a replay needs times.
 pub fn Inning.timed_hits(self) -> HitLog {
@@ -32,6 +44,9 @@ pub data Trial {
   runs_gained: Size = 0,
   by_circuit: Tallies = [Tally {}; circuit_count],
   first_miscounted: Inning? = none,
+
+  // Every inning, for claims to read. A survey leaves this empty.
+  played: ProofOnly<List<Inning>> = proof_only([]),
 }
 
 // The hits have their own generator, so one seed gives every cabinet the same innings.
@@ -41,62 +56,115 @@ pub fn wear_rng(seed: u64) -> Rng { random.stream(seed, 1) }
 // Plays every inning on the machine. survey.stet has a much faster way, for all but the most
 // intricate cabinets.
 pub fn run(take cabinet: Cabinet, reels: Size, innings: Size, seed: u64) -> Trial {
-  var batting = batting_rng(seed), wear = wear_rng(seed)
-  var trial = Trial { innings }, machine = Machine.new(cabinet, reels), hits = List<Hit>()
-  for number in 1..=innings {
-    start = (reels + trial.runs_earned) % 1000
-    wear_at_start = wear
-    machine.set(Pose { score: Score { runs: start } })
-    deal_inning(edit hits, edit batting)
-    var book = Score { runs: start }, is_miscounted = false
-    for hit in hits {
-      _ = machine.play(hit, edit wear)
-      book = book.after(hit)
-      if machine.score() != book { is_miscounted = true }
-      count(machine.events, edit trial.by_circuit)
-    }
+  claim result.innings == innings and result.is_true(old cabinet, 0, reels)
+  claim if is_good(old cabinet) { result.miscounted == 0 }
 
-    trial.plays += hits.size
-    trial.runs_earned += book.runs - start
-    if not is_miscounted { continue }
+  start = Checkpoint { innings: 0, reels, batting: batting_rng(seed), wear: wear_rng(seed) }
+  var attendant = Attendant.new(cabinet, start)
+  while attendant.trial.innings < innings {
+    invariant attendant.trial.innings <= innings
+    invariant attendant.has_come_from(old cabinet, start)
 
-    surplus = machine.score().runs - book.runs
-    if surplus < 0 { trial.runs_lost -= surplus } else { trial.runs_gained += surplus }
-    trial.miscounted += 1
-    if trial.first_miscounted is none {
-      trial.first_miscounted = Inning { number, reels: start, hits, wear: wear_at_start }
-    }
+    attendant.play_inning()
   }
 
-  trial
+  take attendant.trial
 }
 
 // Where a trial stands after some of its innings.
 pub data Checkpoint { innings: Size, reels: Size, batting: Rng, wear: Rng }
 
-// Plays on until an inning is miscounted, which the caller knows that one will be.
-pub fn next_miscounted(take cabinet: Cabinet, from: Checkpoint) -> Inning {
-  var at = copy from, machine = Machine.new(cabinet, 0), hits = List<Hit>()
-  loop {
-    var book = Score { runs: at.reels }
-    wear_at_start = at.wear
-    machine.set(Pose { score: book })
-    deal_inning(edit hits, edit at.batting)
-    at.innings += 1
-    for hit in hits {
-      _ = machine.play(hit, edit at.wear)
-      book = book.after(hit)
-      if machine.score() != book {
-        return Inning { number: at.innings, reels: at.reels, hits, wear: wear_at_start }
-      }
+// Plays on until an inning is miscounted, or the trial has had all of its `innings`.
+pub fn next_miscounted(take cabinet: Cabinet, from: Checkpoint, innings: Size) -> Inning? {
+  claim if result is some(inning) {
+    inning.was_played_on(old cabinet) and inning.is_miscounted() and inning.number <= innings
+  }
+
+  var attendant = Attendant.new(cabinet, from)
+  while from.innings + attendant.trial.innings < innings {
+    invariant attendant.has_come_from(old cabinet, from)
+    invariant attendant.trial.first_miscounted is none
+
+    attendant.play_inning()
+    if attendant.trial.first_miscounted is some(inning) { return inning }
+  }
+
+  none
+}
+
+// Plays each inning as a game of its own. `trial` has those since the checkpoint.
+type Attendant {
+  game: Game,
+  from: Checkpoint,
+  batting: Rng,
+  wear: Rng,
+  hits: List<Hit> = [],
+  trial: Trial = Trial { innings: 0 },
+}
+  claim @trial.is_true(@game.machine.cabinet, @from.innings, @from.reels)
+  claim if is_good(@game.machine.cabinet) { @trial.miscounted == 0 }
+
+fn Attendant.new(take cabinet: Cabinet, from: Checkpoint) -> Attendant {
+  Attendant { game: Game.new(cabinet, 0), from, batting: from.batting, wear: from.wear }
+}
+
+spec fn Attendant.has_come_from(self, cabinet: Cabinet, from: Checkpoint) -> Bool {
+  identical(@game.machine.cabinet, cabinet) and identical(@from, from)
+}
+
+fn Attendant.play_inning(edit self) {
+  claim @has_come_from(old @game.machine.cabinet, old @from)
+  claim @trial.innings == old @trial.innings + 1
+
+  (reels, wear) = ((@from.reels + @trial.runs_earned) % 1000, @wear)
+  deal_inning(edit @hits, edit @batting)
+  play_hits(edit @game, reels, @hits, edit @wear, edit @trial.by_circuit)
+  @trial.innings += 1
+  @trial.plays += @hits.size
+  @trial.runs_earned += @game.book.runs - reels
+  number: Size = @from.innings + @trial.innings
+  spec inning = Inning { number, reels, hits: @hits, wear, history: @game.history }
+  @trial.played = proof_only(@trial.played + [inning])
+  if @game.first_miscount is none { return }
+
+  surplus = @game.machine.score().runs - @game.book.runs
+  if surplus < 0 { @trial.runs_lost -= surplus } else { @trial.runs_gained += surplus }
+  @trial.miscounted += 1
+  if @trial.first_miscounted is none {
+    @trial.first_miscounted = Inning { number, reels, hits: @hits, wear, history: @game.history }
+  }
+}
+
+fn play_hits(edit game: Game, reels: Size, hits: [Hit], edit wear: Rng, edit by_circuit: Tallies) {
+  claim identical(game.machine.cabinet, old game.machine.cabinet)
+  claim is_game_of(game.history, reels, hits)
+  claim every circuit: Circuit {
+    by_circuit[Int(circuit)].has_grown((old by_circuit)[Int(circuit)], game.history, circuit)
+  }
+
+  game.restart(reels)
+  for i, hit in hits {
+    invariant identical(game.machine.cabinet, old game.machine.cabinet)
+    invariant is_game_of(game.history, reels, hits[..i])
+    invariant every circuit: Circuit {
+      by_circuit[Int(circuit)].has_grown((old by_circuit)[Int(circuit)], game.history, circuit)
     }
 
-    at.reels = book.runs % 1000
+    _ = game.play(TimedHit { at: 0, hit }, edit wear)
+    count(game.machine.events, edit by_circuit)
   }
 }
 
 pub fn count(events: [Event], edit by_circuit: Tallies) {
-  for event in events {
+  claim every circuit: Circuit {
+    by_circuit[Int(circuit)].has_added((old by_circuit)[Int(circuit)], events, circuit)
+  }
+
+  for i, event in events {
+    invariant every circuit: Circuit {
+      by_circuit[Int(circuit)].has_added((old by_circuit)[Int(circuit)], events[..i], circuit)
+    }
+
     match event.what {
       :pulled(pulse) => by_circuit[Int(pulse.circuit)].pulses += 1
       :missed(pulse, _) => {

@@ -40,7 +40,8 @@ test "a trial agrees with playing each inning on a cabinet of its own" (seed: u3
   var batting = random.stream(seed, 0), wear = random.stream(seed, 1)
   var reels = 995, miscounted = List<Inning>(), surpluses = List<Int>()
   for number in 1..=20 {
-    var inning = Inning { number, reels, hits: [], wear }, game = Game.new(worn, reels)
+    var game = Game.new(worn, reels)
+    var inning = Inning { number, reels, hits: [], wear, history: game.history }
     deal_inning(edit inning.hits, edit batting)
     for hit in inning.hits { _ = game.play(TimedHit { at: 0, hit }, edit wear) }
     if game.first_miscount is not none { miscounted.push(inning) }
@@ -58,4 +59,13 @@ test "a trial agrees with playing each inning on a cabinet of its own" (seed: u3
     var found = copy first.wear, expected = copy miscounted[0].wear
     expect found.next() == expected.next()
   }
+}
+
+test "the search for a miscounted inning stops at the end of the trial" {
+  var worn = Cabinet.new()
+  worn.cam_wear[Int(Circuit.tens)] = Wear { least: 31, most: 31 }
+  start = Checkpoint { innings: 0, reels: 0, batting: batting_rng(1), wear: wear_rng(1) }
+  first = run(worn, 0, 100, 1).first_miscounted?.number else panic("the first carry is missed")
+  expect next_miscounted(worn, start, first)?.number == first
+  expect next_miscounted(worn, start, first - 1) is none
 }
