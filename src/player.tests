@@ -6,7 +6,12 @@ import ./cabinet { Cabinet }
 test "repeated turns make the game that the machine would" (seed: u32) {
   set_time_limit(120s)
   var rng = random.new(seed)
-  cabinet = samples.mixed_cabinet(edit rng)
+  cabinet = if each(false, true) {
+    samples.wild_cabinet(edit rng)
+  } else {
+    samples.mixed_cabinet(edit rng)
+  }
+
   hits = samples.any_hits(300, edit rng)
   var plain = Game.new(cabinet, rng.between(950, 999)), plain_rng = copy rng, mark = Bookmark.new()
   var player = Player.new(plain, rng, if rng.chance(0.8) { most_events } else { 100 })

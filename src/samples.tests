@@ -74,6 +74,39 @@ fn deep_wear(edit rng: Rng) -> Wear {
   Wear { least, most: least + rng.below(30) }
 }
 
+// Returns a cabinet whose times are of any size that a sheet allows. Its pulls and its wear are on
+// the scale of its lobes, so that the draws matter.
+pub fn wild_cabinet(edit rng: Rng) -> Cabinet {
+  var cabinet = Cabinet.new()
+  cabinet.turn_time = rng.between(360, if rng.chance(0.5) { 2000 } else { 60_000 })
+  lobe_time = cabinet.turn_time / 24
+  for edit cam in cabinet.cams {
+    if rng.chance(0.7) { continue }
+    cam.clear()
+    var from = rng.below(100)
+    while from < 360 {
+      to = min(from + rng.between(1, 60), 360)
+      cam.push(Lobe { from, to })
+      from = to + rng.between(1, 120)
+    }
+  }
+
+  for edit wear in cabinet.cam_wear { wear = wild_wear(lobe_time, edit rng) }
+  for edit wear in cabinet.switch_wear { wear = wild_wear(lobe_time, edit rng) }
+  for edit timing in cabinet.timings {
+    longest = if rng.chance(0.9) { 2 * lobe_time } else { 60_000 }
+    timing = Timing { pull: rng.between(1, lobe_time), travel: rng.between(1, longest) }
+  }
+
+  cabinet
+}
+
+fn wild_wear(lobe_time: Size, edit rng: Rng) -> Wear {
+  if rng.chance(0.7) { return Wear {} }
+  least = rng.below(lobe_time / 4)
+  Wear { least, most: rng.between(least, if rng.chance(0.9) { lobe_time } else { 60_000 }) }
+}
+
 // Returns a cabinet in good condition, with nothing to spare. Each lobe begins after the move that
 // it depends on, and the worst wear leaves just enough of each pulse.
 pub fn good_cabinet(edit rng: Rng) -> Cabinet {

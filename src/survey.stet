@@ -31,6 +31,8 @@ import ./wiring
 const full_stretch = 6208
 
 pub fn run(cabinet: Cabinet, reels: Size, innings: Size, seed: u64) -> Trial {
+  claim result.innings == innings and result.names_a_real_miscount(cabinet)
+
   // An inning has five or six plays, so a short trial is about four blocks.
   stretch = min((innings / 12 + 1).round_up(tile_bytes), full_stretch)
   run_in_blocks(cabinet, reels, innings, seed, stretch)
@@ -39,6 +41,10 @@ pub fn run(cabinet: Cabinet, reels: Size, innings: Size, seed: u64) -> Trial {
 
 // Returns none if the cabinet is too intricate to learn, or the draws had a freak among them.
 fn run_in_blocks(cabinet: Cabinet, reels: Size, innings: Size, seed: u64, stretch: Size) -> Trial? {
+  claim if result is some(found) {
+    found.innings == innings and found.names_a_real_miscount(cabinet)
+  }
+
   plan = try Plan.new(cabinet, reels, innings, seed, stretch)
   core_count = min(cores.count(), most_cores)
   with Desk = Agenda.new(plan) {

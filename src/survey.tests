@@ -52,6 +52,24 @@ test "any cabinet gets the plain trial's results" (seed: u32, innings: u8) {
   expect_same(run(cabinet, reels, innings + 1, seed), trial.run(cabinet, reels, innings + 1, seed))
 }
 
+test "a cabinet with times of any size gets them too, over several blocks" (seed: u64) {
+  set_time_limit(120s)
+  var rng = random.new(seed)
+  cabinet = samples.wild_cabinet(edit rng)
+  (reels, innings) = (rng.below(1000), rng.between(1, 1000))
+  if Plan.new(cabinet, reels, innings, seed, tile_bytes) is none { return }  // it's too intricate
+  expected = trial.run(cabinet, reels, innings, seed)
+  expect_same(run_in_blocks(cabinet, reels, innings, seed, tile_bytes), expected)
+}
+
+test "a cabinet in good condition has no miscounted inning, and misses no pulse" (seed: u32) {
+  var rng = random.new(seed)
+  found = run(samples.good_cabinet(edit rng), rng.below(1000), 200, seed)
+  expect (found.miscounted, found.runs_lost, found.runs_gained) == (0, 0, 0)
+  expect found.by_circuit.all(tally => tally.missed == 0 and tally.overruns == 0)
+  expect found.by_circuit[Int(Circuit.run)].pulses == found.runs_earned
+}
+
 // Has four workers take jobs and finish them, in a random order, until they have all gone home.
 fn work_in_any_order(edit agenda: Agenda, plan: Plan, edit rng: Rng) {
   var workers = List.filled_by(4, core => Worker.new(core, plan))

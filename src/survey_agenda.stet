@@ -143,6 +143,10 @@ fn Agenda.close(edit self, take judged: Judged) {
 fn Agenda.take_judge(edit self, take judge: Judge) { @judges.push(judge) }
 
 fn Agenda.results(self, plan: Plan) -> Trial? {
+  claim if result is some(found) {
+    found.innings == plan.innings and found.names_a_real_miscount(plan.cabinet)
+  }
+
   if @is_abandoned { return none }
   var results = Trial { innings: plan.innings, plays: @hit_counts.sum(), runs_earned: @runs }
   for judge in @judges { judge.report(edit results) }
@@ -162,6 +166,10 @@ fn Agenda.results(self, plan: Plan) -> Trial? {
     }
 
     results.first_miscounted = trial.next_miscounted(plan.cabinet, from, plan.innings)
+  }
+
+  if (results.miscounted > 0) != (results.first_miscounted is not none) {
+    panic("the judges and the machine disagree on whether an inning was miscounted")
   }
 
   results

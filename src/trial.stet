@@ -57,7 +57,7 @@ pub fn wear_rng(seed: u64) -> Rng { random.stream(seed, 1) }
 // intricate cabinets.
 pub fn run(take cabinet: Cabinet, reels: Size, innings: Size, seed: u64) -> Trial {
   claim result.innings == innings and result.is_true(old cabinet, 0, reels)
-  claim if is_good(old cabinet) { result.miscounted == 0 }
+  claim result.names_a_real_miscount(old cabinet)
 
   start = Checkpoint { innings: 0, reels, batting: batting_rng(seed), wear: wear_rng(seed) }
   var attendant = Attendant.new(cabinet, start)
@@ -76,9 +76,7 @@ pub data Checkpoint { innings: Size, reels: Size, batting: Rng, wear: Rng }
 
 // Plays on until an inning is miscounted, or the trial has had all of its `innings`.
 pub fn next_miscounted(take cabinet: Cabinet, from: Checkpoint, innings: Size) -> Inning? {
-  claim if result is some(inning) {
-    inning.was_played_on(old cabinet) and inning.is_miscounted() and inning.number <= innings
-  }
+  claim if result is some(inning) { inning.is_real_miscount(old cabinet, innings) }
 
   var attendant = Attendant.new(cabinet, from)
   while from.innings + attendant.trial.innings < innings {
@@ -102,7 +100,10 @@ type Attendant {
   trial: Trial = Trial { innings: 0 },
 }
   claim @trial.is_true(@game.machine.cabinet, @from.innings, @from.reels)
-  claim if is_good(@game.machine.cabinet) { @trial.miscounted == 0 }
+  claim (@trial.first_miscounted is none) == (@trial.miscounted == 0)
+  claim if @trial.first_miscounted is some(inning) {
+    inning.is_real_miscount(@game.machine.cabinet, @from.innings + @trial.innings)
+  }
 
 fn Attendant.new(take cabinet: Cabinet, from: Checkpoint) -> Attendant {
   Attendant { game: Game.new(cabinet, 0), from, batting: from.batting, wear: from.wear }

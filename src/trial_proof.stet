@@ -10,14 +10,27 @@ spec fn is_game_of(history: History, reels: Int, hits: [Hit]) -> Bool {
 }
 
 // The inning was a whole one, and each of its plays kept all the rules of a game.
-pub spec fn Inning.was_played_on(self, cabinet: Cabinet) -> Bool {
+spec fn Inning.was_played_on(self, cabinet: Cabinet) -> Bool {
   is_whole_inning(@hits)
     and is_game_of(@history, @reels, @hits)
     and @history.is_true()
     and identical(@history.cabinet, cabinet)
 }
 
-pub spec fn Inning.is_miscounted(self) -> Bool { @history.first_miscount() is not none }
+spec fn Inning.is_miscounted(self) -> Bool { @history.first_miscount() is not none }
+
+// A cabinet in good condition has no such inning.
+pub spec fn Inning.is_real_miscount(self, cabinet: Cabinet, last: Int) -> Bool {
+  @was_played_on(cabinet) and @is_miscounted() and 1 <= @number <= last and not is_good(cabinet)
+}
+
+// A trial that counts any miscounted innings has one to show.
+pub spec fn Trial.names_a_real_miscount(self, cabinet: Cabinet) -> Bool {
+  match @first_miscounted {
+    none => @miscounted == 0
+    some(inning) => @miscounted > 0 and inning.is_real_miscount(cabinet, @innings)
+  }
+}
 
 spec fn Inning.runs_earned(self) -> Int { @history.standing().book.runs - @reels }
 
