@@ -3,6 +3,7 @@
 import ./baseball { Hit }
 import ./cabinet { Cabinet, Degrees, Lobe, Millis, PartTime, Timing, TurnTime, Wear }
 import ./hit_log { HitLog, TimedHit }
+import ./sheet_text { hit_on, hits_on, is_hit_line }
 import ./wiring { Circuit, Part }
 
 // This is some 30,000 years, and keeps the clock far from overflow.
@@ -35,6 +36,13 @@ pub fn Sheet.new() -> Sheet { Sheet { cabinet: Cabinet.new() } }
 // A later setting replaces an earlier one, and holds for the whole game.
 pub fn Sheet.add_line(edit self, line: [u8]) {
   claim never panics
+  claim if succeeds { @hits.hits == old @hits.hits + hits_on(line) }
+
+  // A hit's line is never passed over, and a good one is only refused for coming too early.
+  claim if succeeds and is_hit_line(line) { hit_on(line) is not none }
+  claim if hit_on(line) is some(hit) and is_utf8(line.cut('#').0) {
+    succeeds == (hit.at >= old @hits.latest)
+  }
 
   (before_comment, _) = line.cut('#')
   text = before_comment.utf8() else fail Problem.not_utf8
