@@ -3,7 +3,7 @@
 import ./baseball { Hit }
 import ./cabinet { Cabinet, Degrees, Lobe, Millis, PartTime, Timing, TurnTime, Wear }
 import ./hit_log { HitLog, TimedHit }
-import ./sheet_text { hit_on, hits_on, is_hit_line }
+import ./sheet_text { has_taken, hit_on, hits_on, is_hit_line, spells, value_of_word }
 import ./wiring { Circuit, Part }
 
 // This is some 30,000 years, and keeps the clock far from overflow.
@@ -103,12 +103,14 @@ pub data Taken { bytes: Size, lines: Size }
 // them, such as "hit 2500 double". It stops at any other line.
 pub simd fn add_plain_hits(text: [u8], edit hits: HitLog) -> Taken {
   claim never panics
-
-  by_first_byte = endings[..256]
+  claim has_taken(text, result.bytes, result.lines, old hits.hits, hits.hits)
 
   // Times only grow, so guessing that each is as wide as the last saves waiting to find its end.
+  proof sheet_text.empty_has_no_hits()
   var at: Size = 0, lines: Size = 0, digits: Digits = 1
   while at + lookahead <= text.size {
+    invariant has_taken(text, at, lines, old hits.hits, hits.hits)
+
     line = text[at..at + lookahead]
     if line.load_le32(0) != hit_keyword { break }
     guess = if line[4 + digits] == ' ' { read_digits(line[4..], digits) } else { none }
@@ -119,32 +121,80 @@ pub simd fn add_plain_hits(text: [u8], edit hits: HitLog) -> Taken {
       continue
     }
 
-    word = line.load_le64(5 + digits)
-    ending = by_first_byte[line[5 + digits]]
-    if word & ending.mask != ending.word or time < hits.latest { break }
-    hits.push(TimedHit { at: time, hit: ending.hit })
-    at += 5 + digits + ending.size
+    ending = read_ending(line, 5 + digits) else break
+    if time < hits.latest { break }
+    hit = TimedHit { at: time, hit: ending.hit }
+    size = 5 + digits + ending.size
+    prove line[..4] == "hit ".bytes
+    proof sheet_text.plain_line_gives(line[..size - 1], digits, hit)
+    proof sheet_text.one_more_line(text, at, at + size - 1)
+    hits.push(hit)
+    at += size
     lines += 1
   }
 
   Taken { bytes: at, lines }
 }
 
-inline fn read_digits(text: [u8], digits: Digits) -> Int? {
-  require text.size >= 16
+inline fn read_ending(line: [u8], from: Size) -> Ending? {
+  require from + 8 <= line.size
+  claim if result is some(ending) {
+    4 <= ending.size <= 7
+      and line[from..from + ending.size - 1] == ending.hit.name.bytes
+      and line[from + ending.size - 1] == '\n'
+  }
 
-  if digits <= 8 { return read_word(text.load_le64(0), digits) }
-  high = try read_word(text.load_le64(0), digits - 8)
-  high * 100_000_000 + try read_word(text.load_le64(digits - 8), 8)
+  ending = endings[..256][line[from]]
+  if line.load_le64(from) & ending.mask != ending.word { return none }
+  proof loaded_word_has_bytes(line, from)
+  ending
 }
 
-// Reads a word's first bytes as digits, by adding them up in pairs, then fours and then all eight.
-inline fn read_word(word: u64, digits: Int) -> Int? {
-  require 1 <= digits <= 8
-  claim if result is some(number) { 0 <= number < 100_000_000 }
+inline fn read_digits(text: [u8], digits: Digits) -> Int? {
+  require text.size >= 16
+  claim if result is some(number) {
+    spells(text[..digits], number) and number < 1_000_000_000_000_000
+  }
 
+  if digits <= 8 { return read_word(text, 0, digits) }
+  high = try read_word(text, 0, digits - 8)
+  low = try read_word(text, digits - 8, 8)
+  proof sheet_text.eight_more_digits(text[..digits], high, low)
+  high * 100_000_000 + low
+}
+
+// Reads up to eight digits as one word.
+inline fn read_word(text: [u8], from: Size, digits: Int) -> Int? {
+  require 1 <= digits <= 8, from + 8 <= text.size
+  claim if result is some(number) {
+    spells(text[from..from + digits], number)
+      and number < (if digits < 8 { 10_000_000 } else { 100_000_000 })
+  }
+
+  word = text.load_le64(from)
   ones = (word ^ 0x3030_3030_3030_3030) <<% (64 - 8 * digits)
   if (ones | (ones +% 0x7676_7676_7676_7676)) & 0x8080_8080_8080_8080 != 0 { return none }
+  proof loaded_word_has_bytes(text, from)
+  prove every k in 0..8 { byte_of(ones, k) <= 9 } by bits
+  prove every k in 0..8 {
+    byte_of(ones, k) == if k + digits < 8 { 0 } else { text[from + k + digits - 8] - '0' }
+  } by {
+    cases digits
+  }
+
+  prove spells(text[from..from + digits], value_of_word(ones)) by {
+    cases digits
+    unfold value_of_digits(text[from..from + digits], 10) 9
+  }
+
+  add_up(ones)
+}
+
+// Each byte is a digit. They're added up in pairs, then fours and then all eight.
+inline fn add_up(ones: u64) -> Int {
+  proved require every k in 0..8 { byte_of(ones, k) <= 9 }
+  claim result == value_of_word(ones)
+
   twos = ((ones *% (10 * 0x100 + 1)) >> 8) & 0x00ff_00ff_00ff_00ff
   fours = ((twos *% (100 * 0x1_0000 + 1)) >> 16) & 0x0000_ffff_0000_ffff
   Int((fours *% (10_000 * 0x1_0000_0000 + 1)) >> 32)

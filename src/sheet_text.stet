@@ -20,3 +20,116 @@ pub spec fn hit_on(line: [u8]) -> TimedHit? {
 pub spec fn hits_on(line: [u8]) -> [TimedHit] {
   if hit_on(line) is some(hit) { [hit] } else { [] }
 }
+
+pub spec fn hits_in(text: [u8]) -> [TimedHit] {
+  opaque
+
+  text.parts('\n').flat_map(hits_on)
+}
+
+pub spec fn starts_line(text: [u8], at: Int) -> Bool {
+  at == 0 or (0 < at <= text.size and text[at - 1] == '\n')
+}
+
+// The first `bytes` of the text are whole lines, each of which has added its hit.
+pub spec fn has_taken(
+  text: [u8],
+  bytes: Int,
+  lines: Int,
+  before: [TimedHit],
+  after: [TimedHit],
+) -> Bool {
+  starts_line(text, bytes)
+    and after == before + hits_in(text[..bytes])
+    and lines == hits_in(text[..bytes]).size
+    and lines == text[..bytes].count(byte => byte == '\n')
+}
+
+pub proof fn empty_has_no_hits() {
+  claim hits_in([]) == []
+
+  unfold hits_in([])
+}
+
+// Text can be cut at the start of any line.
+pub proof fn hits_join(text: [u8], at: Int) {
+  require starts_line(text, at)
+  claim hits_in(text) == hits_in(text[..at]) + hits_in(text[at..])
+
+  empty_has_no_hits()
+  if at > 0 {
+    first = text[..at - 1]
+    parts_join(first, '\n', text[at..])
+    parts_join(first, '\n', [])
+    prove text == first + ['\n'] + text[at..] and text[..at] == first + ['\n'] + []
+    unfold hits_in(text)
+    unfold hits_in(text[..at])
+    unfold hits_in(text[at..])
+  }
+}
+
+// A line that runs from `from` to an LF at `to` adds its hit to those before it.
+pub proof fn one_more_line(text: [u8], from: Int, to: Int) {
+  require starts_line(text, from), from <= to < text.size
+  require text[to] == '\n', not text[from..to].has('\n')
+  claim hits_in(text[..to + 1]) == hits_in(text[..from]) + hits_on(text[from..to])
+  claim text[..to + 1].count(byte => byte == '\n') == text[..from].count(byte => byte == '\n') + 1
+
+  hits_join(text[..to + 1], from)
+  parts_join(text[from..to], '\n', [])
+  prove text[..to + 1][from..] == text[from..to] + ['\n'] + []
+  unfold hits_in(text[..to + 1][from..])
+}
+
+// A line such as "hit 2500 double" gives the hit that it seems to.
+pub proof fn plain_line_gives(line: [u8], digits: Int, hit: TimedHit) {
+  require 1 <= digits, 5 + digits <= line.size, hit.at <= 1_000_000_000_000_000
+  require line[..4] == "hit ".bytes, spells(line[4..4 + digits], hit.at)
+  require line[4 + digits] == ' ', line[5 + digits..] == hit.hit.name.bytes
+  claim hit_on(line) == hit and not line.has('\n')
+
+  (time, kind) = (line[4..4 + digits], line[5 + digits..])
+  prove kind.size > 0 and every byte in kind { 'a' <= byte <= 'z' } by { cases hit.hit }
+  prove hit_named(kind) == hit.hit by { cases hit.hit }
+  prove every byte in line { byte == ' ' or '0' <= byte <= '9' or 'a' <= byte <= 'z' }
+  prove line.cut('#').0 == line
+  first_word(line, 0, 3)
+  first_word(line[3..], 1, 1 + digits)
+  first_word(line[4 + digits..], 1, 1 + kind.size)
+  prove line.word_list() == ["hit".bytes, time, kind]
+}
+
+proof fn first_word(text: [u8], from: Int, to: Int) {
+  require 0 <= from < to <= text.size, to == text.size or text[to] == ' '
+  require every i in 0..from { text[i] == ' ' }
+  require every i in from..to { text[i] > ' ' }
+  claim text.word_list() == [text[from..to]] + text[to..].word_list()
+
+  prove text.word_start(0) == from
+  prove text.word_end(from + 1) == to
+}
+
+pub spec fn spells(digits: [u8], number: Int) -> Bool {
+  (every byte in digits { '0' <= byte <= '9' }) and value_of_digits(digits, 10) == number
+}
+
+// The word's bytes are digits, and the lowest comes first.
+pub spec fn value_of_word(word: u64) -> Int {
+  10_000_000 * byte_of(word, 0)
+    + 1_000_000 * byte_of(word, 1)
+    + 100_000 * byte_of(word, 2)
+    + 10_000 * byte_of(word, 3)
+    + 1000 * byte_of(word, 4)
+    + 100 * byte_of(word, 5)
+    + 10 * byte_of(word, 6)
+    + byte_of(word, 7)
+}
+
+pub proof fn eight_more_digits(digits: [u8], high: Int, low: Int) {
+  require digits.size >= 8
+  require spells(digits[..digits.size - 8], high), spells(digits[digits.size - 8..], low)
+  claim spells(digits, high * 100_000_000 + low)
+
+  unfold value_of_digits(digits, 10) 8
+  unfold value_of_digits(digits[digits.size - 8..], 10) 9
+}
