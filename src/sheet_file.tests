@@ -1,5 +1,7 @@
 import random
 import system { FakeDisk }
+import ./baseball { Hit }
+import ./hit_log { Bookmark, TimedHit }
 
 with Fs, Disk, FileInfo, FileControl = FakeDisk.new()
 
@@ -28,4 +30,44 @@ test "a file that's read in pieces gives what its lines would" (seed: u32) {
   }
 
   expect found == read_plainly(text)
+}
+
+fn hits_of(sheet: Sheet) -> List<TimedHit> {
+  var hits = List<TimedHit>(), mark = Bookmark.new()
+  while sheet.hits.next(edit mark) is some(hit) { hits.push(hit) }
+  hits
+}
+
+test "a file gives just the hits that were written in it, wherever it's cut" (seed: u32) {
+  var rng = random.new(seed), hits = List<TimedHit>(), at = 0
+  var text = if rng.chance(0.3) { "\u{feff}" } else { "" }
+  for _ in 0..rng.below(200) {
+    at += if rng.chance(0.3) { 0 } else { rng.below(10.pow(rng.below(13))) }
+    hit = Hit.all[rng.below(5)]
+    hits.push(TimedHit { at, hit })
+    text.add(match rng.below(40) {
+      0 => "hit {at} {hit.name}\r\n"
+      1 => " hit\t{at.zero_pad(20)} {hit.name} # hit {at} out\n"
+      2 => "\nhit {at} {hit.name}\n#hit {at} homer\n"
+      else => "hit {at} {hit.name}\n"
+    })
+  }
+
+  if text.ends_with("\n") and rng.chance(0.3) { _ = text.pop() }
+  io.save("sheet", text)
+  expect hits_of(read_in_pieces("sheet", each(rng.between(1, 300), piece_size))) == hits
+}
+
+test "a line may be longer than the reader's buffer" {
+  io.save("sheet", "hit 1 out\nhit{" ".repeat(300_000)}2 homer\nreels 7")
+  sheet = read_in_pieces("sheet", each(piece_size, 1 << 20))
+  expect hits_of(sheet) == [TimedHit { at: 1, hit: :out }, TimedHit { at: 2, hit: :homer }]
+  expect sheet.reels == 7
+}
+
+test "a piece that goes past where the file first ended is refused" {
+  io.save("sheet", "hit 1 out\n".repeat(2))
+  var progress = Progress.new(io.reader("sheet"))
+  io.save("sheet", "hit 1 out\n".repeat(20))
+  expect progress.add(Piece.read(io.open("sheet"), 0, 100)) fails BadSheet
 }

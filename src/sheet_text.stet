@@ -45,6 +45,53 @@ pub spec fn has_taken(
     and lines == text[..bytes].count(byte => byte == '\n')
 }
 
+// A file may start with this, which is no part of its first line.
+pub const byte_order_mark = "\u{feff}"
+
+spec fn first_line_at(file: [u8]) -> Int {
+  if file.starts_with(byte_order_mark.bytes) { byte_order_mark.size } else { 0 }
+}
+
+pub spec fn hits_of_sheet(file: [u8]) -> [TimedHit] { hits_in(file[first_line_at(file)..]) }
+
+// A reader that has come to `at` has passed only whole lines, and `hits` are theirs.
+pub spec fn has_read(file: [u8], at: Int, hits: [TimedHit]) -> Bool {
+  first = first_line_at(file)
+  first <= at <= file.size
+    and (at == file.size or starts_line(file[first..], at - first))
+    and hits == hits_in(file[first..at])
+}
+
+pub proof fn reads_on(file: [u8], from: Int, to: Int, hits: [TimedHit]) {
+  claim if has_read(file, from, hits)
+      and from <= to <= file.size
+      and (to == file.size or starts_line(file[from..], to - from)) {
+    has_read(file, to, hits + hits_in(file[from..to]))
+  }
+
+  empty_has_no_hits()
+  first = first_line_at(file)
+  if has_read(file, from, hits) and from < to <= file.size {
+    hits_join(file[first..to], from - first)
+  }
+}
+
+// `ahead` has all of the next line, with its LF unless the file ends first.
+pub proof fn reads_line(file: [u8], at: Int, ahead: [u8], hits: [TimedHit]) {
+  spec size = ahead.find_or_end('\n')
+
+  require has_read(file, at, hits), ahead.is_prefix_of(file[at..])
+  require size < ahead.size or at + size == file.size
+
+  claim has_read(file, at + min(size + 1, ahead.size), hits + hits_on(ahead[..size]))
+
+  line = ahead[..min(size + 1, ahead.size)]
+  reads_on(file, at, at + line.size, hits)
+  prove file[at..at + line.size] == line
+  empty_has_no_hits()
+  if size < ahead.size { one_more_line(ahead, 0, size) } else { unfold hits_in(line) }
+}
+
 pub proof fn empty_has_no_hits() {
   claim hits_in([]) == []
 
