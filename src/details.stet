@@ -6,8 +6,8 @@ import ./cabinet { Cabinet }
 import ./machine { Event, Happening }
 import ./pulse { Pulse }
 import ./record {
-  carries, is_fair, is_measured, is_possible_wear, is_true_turn, latched_at, pulls, pulses,
-  still_at, turns,
+  carries, duration_of, is_fair, is_measured, is_possible_wear, is_true_turn, latched_at, pulls,
+  pulses, still_at, turns,
 }
 import ./wiring { Circuit, Part }
 
@@ -207,6 +207,7 @@ pub proof fn repeat_is_true(
 
   spec told = retold(original.events, details, cabinet)
   claim is_true_turn(cabinet, before, original.hit, told, after)
+  claim duration_of(told, cabinet) == duration_of(original.events, cabinet)
   claim after.runs % 10 == original.after.runs % 10
 
   retelling_is_alike(original.events, details, cabinet, before.runs)

@@ -7,6 +7,7 @@ import ./field { Fates }
 import ./history { History, Standing, Turn }
 import ./hit_log { TimedHit }
 import ./machine { Event, Machine, Pose }
+import ./record
 import ./wiring { Latches }
 
 // Times are in milliseconds from the start of the game.
@@ -88,7 +89,8 @@ pub fn Game.play(edit self, hit: TimedHit, edit rng: Rng) -> Play {
   claim result.shown == @machine.score() and result.earned == @book
   claim @machine.has_played(old @machine, hit.hit)
   claim result.starts_at == max(hit.at, old @rests_at) and result.rests_at == @rests_at
-  claim result.hit == hit and result.rests_at >= result.starts_at + @machine.cabinet.turn_time
+  claim result.hit == hit
+    and result.rests_at == result.starts_at + record.duration_of(@machine.events, @machine.cabinet)
   claim identical(@history, (old @history).then(Turn { play: result, events: @machine.events }))
 
   // The first miscount is kept, whatever happens later.

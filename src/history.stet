@@ -5,7 +5,7 @@ import ./cabinet { Cabinet }
 import ./game { Play }
 import ./hit_log { TimedHit }
 import ./machine { Event }
-import ./record { is_true_turn }
+import ./record { duration_of, is_true_turn }
 
 pub spec data Turn { play: Play, events: List<Event> }
 
@@ -33,7 +33,7 @@ pub spec fn Turn.follows(self, before: Standing, cabinet: Cabinet) -> Bool {
 
   @play.number == before.plays + 1
     and @play.starts_at == max(@play.hit.at, before.rests_at)
-    and @play.rests_at >= @play.starts_at + cabinet.turn_time
+    and @play.rests_at == @play.starts_at + duration_of(@events, cabinet)
     and before.book.leads_to(@play.hit.hit, @play.earned)
     and is_true_turn(cabinet, before.shown, @play.hit.hit, @events, @play.shown)
 }

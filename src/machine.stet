@@ -13,7 +13,8 @@ import ./course
 import ./field { Fates, Field }
 import ./pulse { Pulse, Shortfall }
 import ./record {
-  carries, is_fair, is_measured, is_true_turn, latched_at, pulls, pulses, still_at, turns,
+  carries, duration_of, is_fair, is_measured, is_true_turn, latched_at, pulls, pulses, still_at,
+  turns,
 }
 import ./reels { Digit, Place, Reels }
 import ./wiring {
@@ -99,7 +100,7 @@ pub fn Machine.score(self) -> Score {
 pub fn Machine.play(edit self, hit: Hit, edit rng: Rng) -> Size {
   proved require @is_at_rest()
   claim terminates
-  claim @is_at_rest() and result >= @cabinet.turn_time
+  claim @is_at_rest() and result == duration_of(@events, @cabinet)
   claim @has_played(old self, hit)
 
   @turn(hit, (cabinet, circuit, _) => cabinet.draw_wear(circuit, edit rng))
@@ -120,7 +121,7 @@ pub spec fn Machine.has_played(self, before: Machine, hit: Hit) -> Bool {
 pub fn Machine.turn(edit self, hit: Hit, wear: fn(Cabinet, Circuit, Size) -> Size) -> Size {
   proved require @is_at_rest()
   claim terminates
-  claim @is_at_rest() and result >= @cabinet.turn_time
+  claim @is_at_rest() and result == duration_of(@events, @cabinet)
   claim @has_played(old self, hit)
 
   @start_turn(hit)
@@ -263,7 +264,9 @@ inline fn Machine.finish_turn(edit self) -> Size {
   proved require @is_in_step() and @is_timed(max(@span().from, 0))
   proved require @is_on_course() and camshaft.lasts_until(@cabinet, @span(), @cabinet.turn_time + 1)
   proved require @span().cams == 0 and @span().from <= @cabinet.turn_time
-  claim @is_at_rest() and result >= @cabinet.turn_time and @field.batters == old @field.batters
+  claim @is_at_rest()
+    and result == duration_of(@events, @cabinet)
+    and @field.batters == old @field.batters
   claim is_true_turn(@cabinet, @origin.score, @origin.hit, @events, @score())
   claim if @must_count() {
     @origin.score.leads_to(@origin.hit, @score()) and @contacts.switches == 0
@@ -279,6 +282,7 @@ inline fn Machine.finish_turn(edit self) -> Size {
     course.quiet_after_last_edge(@cabinet, @span(), rests_at + 1)
   }
 
+  prove rests_at == duration_of(@events, @cabinet)
   @arrive_before(rests_at + 1)
   prove every part: Part { not part.is_in(@moving) }
   proof if @must_count() { course.ends_counted(@cabinet, @stage()) }

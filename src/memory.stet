@@ -13,7 +13,7 @@ import ./condition { is_good }
 import ./details { Answer, Original, answer_in, answers, are_given_by }
 import ./field { Fates }
 import ./machine { Event, Machine, Pose }
-import ./record { is_true_turn }
+import ./record { duration_of, is_true_turn }
 import ./wiring { Circuit, Latches }
 
 pub type Kind = unknown | turn | wear | digit
@@ -95,7 +95,7 @@ pub data Made { before: Pose, hit: Hit, duration: Size, fates: Fates }
 pub fn Memory.add(edit self, made: Made, machine: Machine) -> Size? {
   proved require identical(machine.cabinet, @cabinet) and machine.is_at_rest()
   proved require made.source(machine).is_true(@cabinet, made.fates)
-  proved require made.duration >= machine.cabinet.turn_time
+  proved require made.duration == duration_of(machine.events, machine.cabinet)
 
   if machine.events.size > @room { return none }
   at = @add_questions(Int(roots_for(made.before)) + Int(made.hit), machine.events, machine.cabinet)

@@ -64,7 +64,7 @@ spec fn is_copy(node: Node, trail: Trail, cabinet: Cabinet) -> Bool {
     and node.bases == turn.after.bases
     and node.outs == turn.after.outs
     and node.roots == roots_of(turn.after, source.next_latches)
-    and node.duration >= cabinet.turn_time
+    and node.duration == duration_of(turn.events, cabinet)
 }
 
 // These details lead from a root to this node.
@@ -107,7 +107,8 @@ pub proof fn Memory.recall(
   spec next_latches = node.roots / 1200 * 32
   spec turn = Original { before, hit, events: node.events(given, @cabinet), after }
   claim Source { turn, latches, next_latches }.is_true(@cabinet, node.fates())
-  claim node.roots == roots_of(after, next_latches) and node.duration >= @cabinet.turn_time
+  claim node.roots == roots_of(after, next_latches)
+    and node.duration == duration_of(turn.events, @cabinet)
 
   prove is_in_place(node, @trails[at], @trails, @cabinet)
   unfold is_copy(node, @trails[at], @cabinet)

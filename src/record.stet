@@ -112,6 +112,13 @@ pub spec fn still_at(events: [Event], cabinet: Cabinet, part: Part) -> Int {
   }
 }
 
+// The motor rests once it has gone round and every part has stopped.
+pub spec fn duration_of(events: [Event], cabinet: Cabinet) -> Int {
+  wheels = max(still_at(events, cabinet, :runners), still_at(events, cabinet, :outs))
+  upper_reels = max(still_at(events, cabinet, :tens), still_at(events, cabinet, :hundreds))
+  max(cabinet.turn_time, max(wheels, max(still_at(events, cabinet, :ones), upper_reels)))
+}
+
 // When a latch was last set, or 0 if that wasn't in this turn. An overrun comes just after the
 // arrival that found the latch still set.
 pub spec fn latched_at(events: [Event], latch: Circuit) -> Int {
