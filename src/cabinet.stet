@@ -119,7 +119,6 @@ fn Cabinet.shut_by_degree(self) -> [Circuits; 361] {
 
   var shut = [u8(0); 361]
   for index, circuit in Circuit.all {
-    invariant shut[360] == 0
     invariant every degree in 0..=360 {
       every i in 0..8 {
         has(shut[degree], i) == (i < index and covers(@cams[i], degree))
@@ -162,8 +161,6 @@ fn add_cam(edit shut: [Circuits; 361], circuit: Circuit, lobes: [Lobe]) {
 pub fn Cabinet.edges(self) -> List<Edge> {
   claim are_edges(self, result)
 
-  proof camshaft.all_open_before_turn(self)
-  prove moment(self, 0) == 0 and moment(self, 361) > @turn_time and moment(self, 360) == @turn_time
   shut = @shut_by_degree()
   var edges = List<Edge>(), before = u8(0)
   for degree, cams in shut {
@@ -177,6 +174,5 @@ pub fn Cabinet.edges(self) -> List<Edge> {
     before = cams
   }
 
-  prove lasts_until(self, span_after(edges, edges.size), @turn_time + 1)
   edges
 }

@@ -9,11 +9,6 @@ pub spec fn moment(cabinet: Cabinet, angle: Int) -> Int {
   angle * cabinet.turn_time / 360
 }
 
-pub proof fn moments_are_in_order(cabinet: Cabinet, angle: Int, later: Int) {
-  require 0 <= angle < later
-  claim 0 <= moment(cabinet, angle) < moment(cabinet, later)
-}
-
 pub spec fn is_shut(cabinet: Cabinet, circuit: Circuit, at: Int) -> Bool {
   opaque
 
@@ -102,29 +97,7 @@ pub proof fn degree_is_steady(cabinet: Cabinet, cams: Circuits, degree: Int) {
   spec span = Span { from: moment(cabinet, degree), cams }
   claim lasts_until(cabinet, span, moment(cabinet, degree + 1))
 
-  moments_are_in_order(cabinet, degree, degree + 1)
-  prove every at in span.from..moment(cabinet, degree + 1) { are_shut(cabinet, cams, at) } by {
-    prove every angle in 0..=360 { (moment(cabinet, angle) <= at) == (angle <= degree) } by {
-      if angle < degree { moments_are_in_order(cabinet, angle, degree) }
-      if angle > degree + 1 { moments_are_in_order(cabinet, degree + 1, angle) }
-    }
-
-    prove every circuit: Circuit {
-      is_shut(cabinet, circuit, at) == covers(cabinet.cams[Int(circuit)], degree)
-    } by {
-      unfold is_shut(cabinet, circuit, at)
-    }
-
-    unfold are_shut(cabinet, cams, at)
-  }
-}
-
-pub proof fn all_open_before_turn(cabinet: Cabinet) {
-  claim lasts_until(cabinet, Span { from: -1, cams: 0 }, 0)
-
-  prove every angle in 0..=360 { moment(cabinet, angle) >= 0 }
-  prove every circuit: Circuit { not is_shut(cabinet, circuit, -1) }
-  prove are_shut(cabinet, 0, -1)
+  prove every at in span.from..moment(cabinet, degree + 1) { are_shut(cabinet, cams, at) }
 }
 
 // Nothing is missed by jumping from one edge to the next.
@@ -138,16 +111,7 @@ pub proof fn jump(cabinet: Cabinet, span: Span, end: Int, circuit: Circuit) {
   claim shut_since(cabinet, circuit, end)
     == if was_shut { shut_since(cabinet, circuit, span.from) } else { end }
 
-  unfold lasts_until(cabinet, span, end)
-  prove are_shut(cabinet, span.cams, end - 1)
-  if span.from < end - 1 {
-    jump(cabinet, span, end - 1, circuit)
-  } else {
-    prove if end == 0 { not is_shut(cabinet, circuit, -1) } by {
-      all_open_before_turn(cabinet)
-      prove are_shut(cabinet, 0, -1)
-    }
-  }
+  if span.from < end - 1 { jump(cabinet, span, end - 1, circuit) }
 }
 
 // What becomes of each cam as the camshaft goes from one edge to the next.
@@ -169,15 +133,5 @@ pub proof fn cross(cabinet: Cabinet, edges: [Edge], passed: Int) {
     jump(cabinet, span, edge.at, circuit)
   }
 
-  unfold are_edges(cabinet, edges)
-  prove lasts_until(cabinet, span, edge.at)
-  prove lasts_until(
-    cabinet,
-    span_after(edges, passed + 1),
-    if passed + 1 < edges.size { edges[passed + 1].at } else { cabinet.turn_time + 1 },
-  )
   prove are_shut(cabinet, edge.cams, edge.at)
-  prove every circuit: Circuit {
-    has(edge.cams, Int(circuit)) == is_shut(cabinet, circuit, edge.at)
-  }
 }

@@ -77,10 +77,6 @@ proof fn lobes_are_in_order(cabinet: Cabinet, circuit: Circuit) {
       arrives(cabinet, circuit, lobe) <= begins(cabinet, circuit, later)
     }
   }
-
-  unfold is_good(cabinet)
-  prove has_good_cam(cabinet, circuit)
-  prove every angle in 0..=360 { 0 <= moment(cabinet, angle) <= cabinet.turn_time }
 }
 
 proof fn shut_in_its_lobe(cabinet: Cabinet, circuit: Circuit, count: Int, at: Int) {
@@ -89,10 +85,6 @@ proof fn shut_in_its_lobe(cabinet: Cabinet, circuit: Circuit, count: Int, at: In
     == (count < lobes_needed(circuit) and begins(cabinet, circuit, count) <= at)
 
   lobes_are_in_order(cabinet, circuit)
-  unfold is_shut(cabinet, circuit, at)
-  prove is_shut(cabinet, circuit, at) == any lobe in 0..lobes_needed(circuit) {
-    begins(cabinet, circuit, lobe) <= at < ends(cabinet, circuit, lobe)
-  }
 }
 
 // With good cams, the milliseconds tell the same story as the list of lobes.
@@ -114,10 +106,6 @@ pub proof fn follow_lobes(cabinet: Cabinet, circuit: Circuit, at: Int) {
     next = before + Int(before < lobes_needed(circuit) and at == ends(cabinet, circuit, before))
     prove is_after(cabinet, circuit, next, at)
     shut_in_its_lobe(cabinet, circuit, before, at - 1)
-    shut_in_its_lobe(cabinet, circuit, next, at)
-    prove count == next
-  } else {
-    shut_in_its_lobe(cabinet, circuit, 0, at)
   }
 }
 
@@ -129,8 +117,6 @@ pub proof fn starts_on_course(cabinet: Cabinet, stage: Stage) {
   require Int(stage.hit) < Int(Circuit.run), stage.uncounted == 0, stage.ball.is_fresh(true)
   require stage.run.is_fresh(false), stage.tens.is_fresh(false), stage.hundreds.is_fresh(false)
   claim stage.is_on_course(cabinet)
-
-  unfold stage.is_on_course(cabinet)
 }
 
 spec fn Line.stopped(self) -> Line { Line { ..self, is_moving: false, steps: @steps + 1 } }
@@ -186,25 +172,25 @@ pub proof fn arrival_keeps_course(cabinet: Cabinet, stage: Stage, part: Part, is
   require stage.is_at(cabinet, stage.line_of(part).stops_at)
   require part != :ones or is_carry == (stage.ones_digit == 9)
   require Int(part) >= Int(Part.ones) or not is_carry or stage.hit != :out
-  claim stage.after_arrival(part, is_carry).is_on_course(cabinet) by { cases part }
+  claim stage.after_arrival(part, is_carry).is_on_course(cabinet)
 
   unfold is_good(cabinet)
   unfold stage.is_on_course(cabinet)
-  unfold stage.after_arrival(part, is_carry).is_on_course(cabinet)
   lobes_are_in_order(cabinet, :run)
-  lobes_are_in_order(cabinet, :tens)
-  lobes_are_in_order(cabinet, :hundreds)
-  prove stage.hit == :out or leads_runs(cabinet, stage.hit)
+
+  // A runner who comes home finds the run latch free, and a lobe still to come.
   prove if Int(part) < Int(Part.ones) and is_carry {
     stage.run.lobes_ended == stage.ball.steps
       and not stage.run.is_set
       and stage.ball.stops_at <= begins(cabinet, :run, stage.ball.steps)
   }
 
+  // A reel arrives before the lobe that would take its carry, so that's counted in this turn.
   prove if part == :ones {
     stage.run.stops_at <= begins(cabinet, :tens, 0) and stage.tens.lobes_ended == 0
   }
 
+  // The same goes for the tens reel.
   prove if part == :tens {
     stage.tens.stops_at <= begins(cabinet, :hundreds, 0) and stage.hundreds.lobes_ended == 0
   }
@@ -258,10 +244,7 @@ proof fn edge_keeps_time(cabinet: Cabinet, line: Line, circuit: Circuit, now: In
   claim line.is_ready(cabinet, circuit, now)
   claim line.after_edge(cabinet, circuit, now).is_on_time(cabinet, circuit)
 
-  lobes_are_in_order(cabinet, circuit)
   follow_lobes(cabinet, circuit, now - 1)
-  follow_lobes(cabinet, circuit, now)
-  prove if ends_lobe(cabinet, circuit, now) { now == ends(cabinet, circuit, line.lobes_ended) }
 }
 
 pub proof fn edge_keeps_course(cabinet: Cabinet, stage: Stage, now: Int) {
@@ -272,8 +255,6 @@ pub proof fn edge_keeps_course(cabinet: Cabinet, stage: Stage, now: Int) {
   claim stage.tens.is_ready(cabinet, :tens, now), stage.hundreds.is_ready(cabinet, :hundreds, now)
   claim stage.after_edge(cabinet, now).is_on_course(cabinet)
 
-  unfold stage.is_on_course(cabinet)
-  unfold stage.after_edge(cabinet, now).is_on_course(cabinet)
   edge_keeps_time(cabinet, stage.ball, stage.hit, now)
   edge_keeps_time(cabinet, stage.run, :run, now)
   edge_keeps_time(cabinet, stage.tens, :tens, now)
@@ -284,7 +265,6 @@ pub proof fn all_lobes_end(cabinet: Cabinet, circuit: Circuit) {
   require is_good(cabinet)
   claim lobes_ended(cabinet, circuit, cabinet.turn_time) == lobes_needed(circuit)
 
-  lobes_are_in_order(cabinet, circuit)
   follow_lobes(cabinet, circuit, cabinet.turn_time)
 }
 
@@ -297,8 +277,6 @@ pub proof fn ends_counted(cabinet: Cabinet, stage: Stage) {
   require stage.tens.is_done(:tens), stage.hundreds.is_done(:hundreds)
   claim stage.uncounted == 0 and stage.ball.steps == lobes_needed(stage.hit)
   claim not stage.run.is_set and not stage.tens.is_set and not stage.hundreds.is_set
-
-  unfold stage.is_on_course(cabinet)
 }
 
 // No lobe ends after `from` and before `end`.

@@ -129,15 +129,6 @@ proof fn retold_event_is_like(
   claim if event.what is :reel_turned(:tens, digit) {
     (digit == 0) == ((runs / 10 % 10 + turns(earlier, :tens) + 1) % 10 == 0)
   }
-
-  prove record.is_fairly_judged(event, cabinet)
-
-  unfold retold_event(event, earlier, details, cabinet)
-  if answer_in(event.what, earlier, cabinet) is some(answer) {
-    at = answers(earlier, cabinet).size
-    prove answers(earlier + [event], cabinet) == answers(earlier, cabinet) + [answer]
-    prove answer.is_given_by(details[at], cabinet, runs)
-  }
 }
 
 // No count or time that the record's rules use can tell these two apart.
@@ -173,12 +164,10 @@ proof fn retelling_is_alike(events: [Event], details: [u32], cabinet: Cabinet, r
 
   if events.last() is some(last) {
     earlier = events[..events.size - 1]
-    prove events == earlier + [last]
     retold_event_is_like(last, earlier, details, cabinet, runs)
     retelling_is_alike(earlier, details, cabinet, runs)
     told_earlier = retold(earlier, details, cabinet)
     told_last = retold_event(last, earlier, details, cabinet)
-    prove told == told_earlier + [told_last] and told[..told.size - 1] == told_earlier
     like_events_tell_alike(earlier, last, told_earlier, told_last, cabinet)
   }
 }
@@ -211,6 +200,4 @@ pub proof fn repeat_is_true(
   claim after.runs % 10 == original.after.runs % 10
 
   retelling_is_alike(original.events, details, cabinet, before.runs)
-  prove record.reels_follow(before.runs, original.events, after.runs)
-  prove every part: Part { pulls(told, part) == pulls(original.events, part) }
 }

@@ -178,7 +178,6 @@ pub fn Game.catch_up(edit self, stretch: Stretch, latches: Latches) {
   proved require @can_catch_up(stretch, latches)
   claim identical(@history, stretch.history)
 
-  proof if @first_miscount is none { stretch.history.agrees_until_miscount() }
   @machine.catch_up(stretch.plays, stretch.fates, Pose { score: stretch.shown, latches })
   @plays += stretch.plays
   @book = stretch.book

@@ -81,10 +81,6 @@ pub proof fn History.goes_on(self, turn: Turn) {
     } else {
       @first_wrong_reels()
     }
-
-  unfold @is_true()
-  unfold later.is_true()
-  prove every i in 0..=@turns.size { later.after(i) == @after(i) }
 }
 
 // With no miscount so far, the cabinet shows what the scorebook does.

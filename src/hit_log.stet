@@ -82,18 +82,9 @@ pub fn HitLog.append(edit self, later: HitLog) -> Bool {
   @latest = later.latest
   @hits = proof_only(@hits + later.hits[1..])
   prove mark.long_gap == long_count(later.words[..1])
-  prove every i in 0..start.words.size { is_packed(@hits, @words, @long_gaps, i) } by {
-    prove is_packed(start.hits, start.words, start.long_gaps, i)
-    prove @words[..i] == start.words[..i]
-  }
+  prove every i in 0..start.words.size { is_packed(@hits, @words, @long_gaps, i) }
 
-  prove every i in start.words.size..@words.size { is_packed(@hits, @words, @long_gaps, i) } by {
-    at = i - start.words.size + 1
-    prove is_packed(later.hits, later.words, later.long_gaps, at)
-    prove @words[..i] == start.words + later.words[1..at]
-    prove long_count(later.words[..at]) == mark.long_gap + long_count(later.words[1..at])
-    prove long_count(@words[..i]) == start.long_gaps.size + long_count(later.words[1..at])
-  }
+  prove every i in start.words.size..@words.size { is_packed(@hits, @words, @long_gaps, i) }
 
   true
 }
@@ -114,7 +105,6 @@ pub inline fn HitLog.next(self, edit mark: Bookmark) -> TimedHit? {
   claim if (old mark).is_in(self) { mark.is_in(self) and result == @hits.get(old mark.count) }
   claim mark.count == old mark.count + Int(result is not none)
 
-  prove mark.count >= @words.size or is_packed(@hits, @words, @long_gaps, mark.count)
   word = try @words.get(mark.count)
   mark.count += 1
   if word / kinds < long_gap {

@@ -127,19 +127,15 @@ pub fn Machine.turn(edit self, hit: Hit, wear: fn(Cabinet, Circuit, Size) -> Siz
   @start_turn(hit)
   for i in 0..@edges.size {
     invariant @edges_passed == i and @is_in_step() and @is_timed(max(@span().from, 0))
-    invariant @is_on_course() and @field.batters == old @field.batters + 1
 
     edge = @edges[i]
     prove camshaft.lasts_until(@cabinet, @span(), edge.at) by { unfold are_edges(@cabinet, @edges) }
-    prove @span().from < edge.at
     proof if is_good(@cabinet) { course.quiet_between_edges(@cabinet, @span(), edge.at) }
     @arrive_before(edge.at)
     @pass(edge, wear)
   }
 
-  prove camshaft.lasts_until(@cabinet, @span(), @cabinet.turn_time + 1) and @span().cams == 0 by {
-    unfold are_edges(@cabinet, @edges)
-  }
+  prove camshaft.lasts_until(@cabinet, @span(), @cabinet.turn_time + 1) and @span().cams == 0
 
   @finish_turn()
 }
@@ -169,12 +165,9 @@ inline fn Machine.pass(edit self, edge: Edge, wear: fn(Cabinet, Circuit, Size) -
   claim @is_on_course()
 
   spec start = self
-  spec span = @span()
   @edges_passed = proof_only(@edges_passed + 1)
   proof camshaft.cross(@cabinet, @edges, start.edges_passed)
-  prove every circuit: Circuit { start.line(circuit).awaits(@cabinet, circuit, edge.at) } by {
-    camshaft.jump(@cabinet, span, edge.at, circuit)
-  }
+  prove every circuit: Circuit { start.line(circuit).awaits(@cabinet, circuit, edge.at) }
 
   proof if @must_count() { course.edge_keeps_course(@cabinet, start.stage(), edge.at) }
   before = @contacts
@@ -182,10 +175,6 @@ inline fn Machine.pass(edit self, edge: Edge, wear: fn(Cabinet, Circuit, Size) -
   prove @has_one_ball()
   prove every circuit: Circuit {
     if has(ended, Int(circuit)) { @is_ending(circuit, edge.at) }
-  }
-
-  prove every circuit: Circuit {
-    if has(ended, Int(circuit)) { is_in_play(circuit, @origin.hit) }
   }
 
   prove every circuit: Circuit {
@@ -206,8 +195,6 @@ inline fn Machine.pass(edit self, edge: Edge, wear: fn(Cabinet, Circuit, Size) -
       @line(circuit) == start.line(circuit).after_edge(@cabinet, circuit, edge.at)
     }
   }
-
-  prove if @must_count() { @stage() == start.stage().after_edge(@cabinet, edge.at) }
 }
 
 inline fn Machine.begin_pulses(edit self, circuits: Circuits, now: Size) {
@@ -282,19 +269,13 @@ inline fn Machine.finish_turn(edit self) -> Size {
     course.quiet_after_last_edge(@cabinet, @span(), rests_at + 1)
   }
 
-  prove rests_at == duration_of(@events, @cabinet)
   @arrive_before(rests_at + 1)
-  prove every part: Part { not part.is_in(@moving) }
   proof if @must_count() { course.ends_counted(@cabinet, @stage()) }
   prove every part: Part { @steps(part) == pulls(@events, part) }
-  prove record.reels_follow(@origin.score.runs, @events, @reels.runs())
   prove record.wheels_follow(@origin.score, @origin.hit, @events, @score())
-  prove if @must_count() { @origin.score.leads_to(@origin.hit, @score()) }
   spec stopped = self
   @contacts.release_ball()
   if @field.clear_plate() { @note(rests_at, :batter_out) }
-  prove every part: Part { pulls(stopped.events, part) == pulls(@events, part) }
-  prove @score() == stopped.score()
   prove has_same_tens(stopped.events, @events)
   rests_at
 }
@@ -361,7 +342,6 @@ fn Machine.arrive_before(edit self, time: Int) {
   claim if (old @stops_at).all(stop => stop < time) { @moving == 0 }
 
   while @moving != 0 {
-    invariant @is_in_step() and @is_timed(time) and @is_on_course()
     decreases @moving
 
     part = @first_due_before(time) else return

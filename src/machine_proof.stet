@@ -186,8 +186,6 @@ proof fn Machine.arrives_on_course(self, part: Part, next_edge: Int) {
   require part.is_in(@moving), @span().from <= @stops_at[Int(part)] < next_edge
   claim @stage().after_arrival(part, @will_carry(part)).is_on_course(@cabinet)
 
-  unfold course.is_quiet(@cabinet, @span().from, next_edge)
-  prove @stage().line_of(part).is_moving and @stage().line_of(part).stops_at == @stops_at[Int(part)]
   course.arrival_keeps_course(@cabinet, @stage(), part, @will_carry(part))
 }
 

@@ -116,7 +116,6 @@ pub fn Memory.add(edit self, made: Made, machine: Machine) -> Size? {
     source: proof_only(made.source(machine)),
   }
 
-  prove is_in_place(node, @trails[at], @trails, @cabinet)
   @nodes[at] = node
   @room -= machine.events.size
   @turn_count += 1
@@ -137,7 +136,6 @@ fn Memory.add_questions(edit self, root: Size, events: [Event], cabinet: Cabinet
     invariant tens == record.turns(events[..i], :tens)
       and hundreds == record.turns(events[..i], :hundreds)
 
-    prove events[..i + 1] == events[..i] + [event]
     match event.what {
       :pulled(pulse) | :missed(pulse, _) if cabinet.is_uneven(pulse.circuit) => {
         amount = i32(pulse.shut - pulse.needed)
@@ -173,18 +171,12 @@ fn Memory.ask(
     == (old @trails)[at].then(Answer { is_wear: kind == :wear, circuit, amount, is_yes })
 
   if @nodes[at].kind == :unknown {
-    spec before = self
     question = Node { kind, circuit, amount, children: u32(@nodes.size) }
     @nodes[at] = question
     @nodes.grow_by(2, Node {})
     @trails = proof_only(
       @trails + [@trails[at].then(question.answer(false)), @trails[at].then(question.answer(true))]
     )
-    prove every i in 0..@nodes.size { is_in_place(@nodes[i], @trails[i], @trails, @cabinet) } by {
-      if i < before.nodes.size and i != at {
-        prove is_in_place(before.nodes[i], before.trails[i], before.trails, @cabinet)
-      }
-    }
   }
 
   node = @nodes[at]
@@ -192,7 +184,6 @@ fn Memory.ask(
     panic("turns that have gone the same way so far come to the same question")
   }
 
-  prove is_in_place(node, @trails[at], @trails, @cabinet)
   Int(node.children) + Int(is_yes)
 }
 
@@ -226,8 +217,6 @@ pub inline fn Dice.answer(
     }
 
     is_yes = if question.kind == :wear { Int(detail) > question.amount } else { detail == 0 }
-    prove is_in_place(question, memory.trails[at], memory.trails, cabinet)
-    prove question.answer(is_yes).is_given_by(detail, cabinet, runs)
     @details.push(detail)
     at = Int(question.children) + Int(is_yes)
   }

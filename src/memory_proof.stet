@@ -113,8 +113,8 @@ pub proof fn Memory.recall(
   prove is_in_place(node, @trails[at], @trails, @cabinet)
   unfold is_copy(node, @trails[at], @cabinet)
   if node.source is some(source) {
+    // Turns that share a root began with the same hit, wheels, latches and ones reel.
     same_root(source.turn.before, source.latches, source.turn.hit, before, latches, hit)
     details.repeat_is_true(@cabinet, source.turn, before, given, after)
-    prove next_latches == source.next_latches
   }
 }

@@ -147,7 +147,5 @@ pub fn Player.finish(edit self, hits: HitLog) {
   proved require @is_playing(hits)
   claim @game.history.hits() == hits.hits
 
-  while @play_until_fresh(hits, hits.size()) is not none {
-    invariant @is_playing(hits)
-  }
+  while @play_until_fresh(hits, hits.size()) is not none {}
 }

@@ -83,8 +83,6 @@ pub simd fn Press.print(
 
   end = min(last, hits.size())
   while player.game.plays < end {
-    invariant player.is_playing(hits)
-
     if @size >= most_bytes { return false }
     fitting = (most_bytes - @size) / room_for(@most_lines) + 1
     is_held = player.repeat(hits, min(player.game.plays + fitting, end), (play, turn, details) => {

@@ -109,6 +109,7 @@ pub simd fn add_plain_hits(text: [u8], edit hits: HitLog) -> Taken {
   proof sheet_text.empty_has_no_hits()
   var at: Size = 0, lines: Size = 0, digits: Digits = 1
   while at + lookahead <= text.size {
+    // It only moves on by a whole line, and only once that line's hit is in the log.
     invariant has_taken(text, at, lines, old hits.hits, hits.hits)
 
     line = text[at..at + lookahead]
@@ -125,7 +126,6 @@ pub simd fn add_plain_hits(text: [u8], edit hits: HitLog) -> Taken {
     if time < hits.latest { break }
     hit = TimedHit { at: time, hit: ending.hit }
     size = 5 + digits + ending.size
-    prove line[..4] == "hit ".bytes
     proof sheet_text.plain_line_gives(line[..size - 1], digits, hit)
     proof sheet_text.one_more_line(text, at, at + size - 1)
     hits.push(hit)
@@ -159,7 +159,6 @@ inline fn read_digits(text: [u8], digits: Digits) -> Int? {
   if digits <= 8 { return read_word(text, 0, digits) }
   high = try read_word(text, 0, digits - 8)
   low = try read_word(text, digits - 8, 8)
-  proof sheet_text.eight_more_digits(text[..digits], high, low)
   high * 100_000_000 + low
 }
 
@@ -178,8 +177,6 @@ inline fn read_word(text: [u8], from: Size, digits: Int) -> Int? {
   prove every k in 0..8 { byte_of(ones, k) <= 9 } by bits
   prove every k in 0..8 {
     byte_of(ones, k) == if k + digits < 8 { 0 } else { text[from + k + digits - 8] - '0' }
-  } by {
-    cases digits
   }
 
   prove spells(text[from..from + digits], value_of_word(ones)) by {

@@ -111,13 +111,6 @@ fn Progress.read_to(edit self, end: Int) {
   }
 
   while @input.position() < end and @input.fill(1) > 0 {
-    invariant @input.name == old @input.name
-    invariant every contents: List<u8> {
-      if io.holds(@input.name, contents) and (old self).is_through(contents) {
-        @is_through(contents)
-      }
-    }
-
     @read_plain_hits(min(end - @input.position(), @input.buffered().size))
     @read_line()
   }
@@ -141,7 +134,6 @@ fn Progress.read_plain_hits(edit self, most_bytes: Size) {
     }
   } by {
     sheet_text.reads_on(contents, at, at + taken.bytes, before)
-    prove contents[at..at + taken.bytes] == text[..taken.bytes]
   }
 
   @input.skip(taken.bytes)
@@ -191,9 +183,6 @@ fn buffer_line(edit input: io.Reader) -> Size {
 
   var size: Size = 0
   while input.fill(size + 1) > size {
-    invariant input.name == old input.name
-      and input.end == old input.end
-      and input.position() == (old input).position()
     invariant size <= input.buffered().size and not input.buffered()[..size].has('\n')
 
     size += input.buffered()[size..].find_or_end('\n')

@@ -69,7 +69,6 @@ pub proof fn reads_on(file: [u8], from: Int, to: Int, hits: [TimedHit]) {
     has_read(file, to, hits + hits_in(file[from..to]))
   }
 
-  empty_has_no_hits()
   first = first_line_at(file)
   if has_read(file, from, hits) and from < to <= file.size {
     hits_join(file[first..to], from - first)
@@ -87,16 +86,11 @@ pub proof fn reads_line(file: [u8], at: Int, ahead: [u8], hits: [TimedHit]) {
 
   line = ahead[..min(size + 1, ahead.size)]
   reads_on(file, at, at + line.size, hits)
-  prove file[at..at + line.size] == line
   empty_has_no_hits()
   if size < ahead.size { one_more_line(ahead, 0, size) } else { unfold hits_in(line) }
 }
 
-pub proof fn empty_has_no_hits() {
-  claim hits_in([]) == []
-
-  unfold hits_in([])
-}
+pub proof fn empty_has_no_hits() { claim hits_in([]) == [] }
 
 // Text can be cut at the start of any line.
 pub proof fn hits_join(text: [u8], at: Int) {
@@ -109,9 +103,6 @@ pub proof fn hits_join(text: [u8], at: Int) {
     parts_join(first, '\n', text[at..])
     parts_join(first, '\n', [])
     prove text == first + ['\n'] + text[at..] and text[..at] == first + ['\n'] + []
-    unfold hits_in(text)
-    unfold hits_in(text[..at])
-    unfold hits_in(text[at..])
   }
 }
 
@@ -136,14 +127,11 @@ pub proof fn plain_line_gives(line: [u8], digits: Int, hit: TimedHit) {
   claim hit_on(line) == hit and not line.has('\n')
 
   (time, kind) = (line[4..4 + digits], line[5 + digits..])
-  prove kind.size > 0 and every byte in kind { 'a' <= byte <= 'z' } by { cases hit.hit }
-  prove hit_named(kind) == hit.hit by { cases hit.hit }
+  prove hit_named(kind) == hit.hit
   prove every byte in line { byte == ' ' or '0' <= byte <= '9' or 'a' <= byte <= 'z' }
-  prove line.cut('#').0 == line
   first_word(line, 0, 3)
   first_word(line[3..], 1, 1 + digits)
   first_word(line[4 + digits..], 1, 1 + kind.size)
-  prove line.word_list() == ["hit".bytes, time, kind]
 }
 
 proof fn first_word(text: [u8], from: Int, to: Int) {
@@ -151,9 +139,6 @@ proof fn first_word(text: [u8], from: Int, to: Int) {
   require every i in 0..from { text[i] == ' ' }
   require every i in from..to { text[i] > ' ' }
   claim text.word_list() == [text[from..to]] + text[to..].word_list()
-
-  prove text.word_start(0) == from
-  prove text.word_end(from + 1) == to
 }
 
 pub spec fn spells(digits: [u8], number: Int) -> Bool {
@@ -170,13 +155,4 @@ pub spec fn value_of_word(word: u64) -> Int {
     + 100 * byte_of(word, 5)
     + 10 * byte_of(word, 6)
     + byte_of(word, 7)
-}
-
-pub proof fn eight_more_digits(digits: [u8], high: Int, low: Int) {
-  require digits.size >= 8
-  require spells(digits[..digits.size - 8], high), spells(digits[digits.size - 8..], low)
-  claim spells(digits, high * 100_000_000 + low)
-
-  unfold value_of_digits(digits, 10) 8
-  unfold value_of_digits(digits[digits.size - 8..], 10) 9
 }

@@ -61,12 +61,7 @@ pub fn run(take cabinet: Cabinet, reels: Size, innings: Size, seed: u64) -> Tria
 
   start = Checkpoint { innings: 0, reels, batting: batting_rng(seed), wear: wear_rng(seed) }
   var attendant = Attendant.new(cabinet, start)
-  while attendant.trial.innings < innings {
-    invariant attendant.trial.innings <= innings
-    invariant attendant.has_come_from(old cabinet, start)
-
-    attendant.play_inning()
-  }
+  while attendant.trial.innings < innings { attendant.play_inning() }
 
   take attendant.trial
 }
@@ -81,7 +76,6 @@ pub fn next_miscounted(take cabinet: Cabinet, from: Checkpoint, innings: Size) -
   var attendant = Attendant.new(cabinet, from)
   while from.innings + attendant.trial.innings < innings {
     invariant attendant.has_come_from(old cabinet, from)
-    invariant attendant.trial.first_miscounted is none
 
     attendant.play_inning()
     if attendant.trial.first_miscounted is some(inning) { return inning }
@@ -161,11 +155,7 @@ pub fn count(events: [Event], edit by_circuit: Tallies) {
     by_circuit[Int(circuit)].has_added((old by_circuit)[Int(circuit)], events, circuit)
   }
 
-  for i, event in events {
-    invariant every circuit: Circuit {
-      by_circuit[Int(circuit)].has_added((old by_circuit)[Int(circuit)], events[..i], circuit)
-    }
-
+  for event in events {
     match event.what {
       :pulled(pulse) => by_circuit[Int(pulse.circuit)].pulses += 1
       :missed(pulse, _) => {
