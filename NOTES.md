@@ -8,10 +8,19 @@
   No pulse goes to the out wheel for him.
 - **What happens after 999 runs?** There are three reels, and they roll over to 000 like an
   odometer. That is reported, and isn't a miscount.
+- **What is good condition?** The spec doesn't say, so rule 1 does. It's enough to rule out any
+  miscount, but it isn't needed for that: a cabinet with a spare lobe on its `run` cam may count
+  correctly too.
 
 ## Rules that must always hold
 1. In good condition, the reels match the runs earned once the motor rests. A cabinet is in good
-   condition if its cams come in order, and wear leaves every pulse long enough.
+   condition if the worst wear leaves every lobe long enough to pull its part, and its cams come in
+   order, which means all of these (src/condition.stet):
+   - Each cam has as many lobes as when it was new, and its part stops before the next one begins.
+   - The runners finish their first step by the time that the `run` cam's first lobe begins. They
+     finish each later step in the gap before the `run` lobe of the same number.
+   - The ones reel stops, after the last `run` lobe, by the time that the `tens` lobe begins. The
+     tens reel stops by the time that the `hundreds` lobe begins.
 2. Every batter ends up on base, out or home, however worn the cabinet is.
 3. A pulse too short to move a reel is recorded as missed and never half counted.
 4. The miscount that is reported is a real one, and none came before it.
@@ -31,6 +40,7 @@
   turn. If it's set again while shut, one count is lost, which a trial calls an overrun.
 - A `cam` line with no lobes is a cam that has worn flat.
 - A later setting in a sheet replaces an earlier one, and holds for the whole game.
+- A long sheet that grows while it's being read may be refused.
 - `--slow` doesn't wait while the motor rests, and does nothing with `--brief`.
 - In a trial, 55% of balls are outs, 25% singles, 10% doubles, 3% triples and 7% home runs. One seed
   gives every cabinet the same innings.

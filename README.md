@@ -67,38 +67,60 @@ These times are for four cores. `STET_CORES=1` keeps it to one, and the output i
 
 The machine (src/machine.stet) follows a turn from one cam edge to the next. But few turns are really
 different, so it works each out once, and after that it's repeated from memory. src/player.stet does
-that for a game, and src/survey.stet for a trial. A trial of a very intricate cabinet, such as one
-with more than 64 lobes, is all played on the machine (src/trial.stet), at under a million innings a
-second.
+that for a game, with src/memory.stet. A trial that's run that way is a *survey* (src/survey.stet).
+A trial of a very intricate cabinet, such as one with more than 64 lobes, is all played on the
+machine (src/trial.stet), at under a million innings a second.
 
 ## What's proved
-These hold for any cams, wear and timing, in each turn that the machine works out. That a repeated
-turn is a true copy is only tested, and most turns of a long game or trial are repeated.
-- The turn ends, with every part still. Every batter so far is then on base, out or home.
-- A pulse is recorded as missed exactly when it's shorter than its part's pull time. Each reel moves
-  one whole digit for each of its pulses that wasn't missed, and no more. Finding the pulses and
-  measuring their lengths is only tested.
-- In a game, the turn is recorded as the first miscount just if there's been none, and the cabinet
-  and the scorebook differ when it rests.
-- In a game, the turn starts at its hit's time or when the motor next rests, whichever is later.
-
-These always hold.
+**A game.** These hold for every play, whether it's worked out or repeated, with any cams, wear and
+timing. src/record.stet and src/history.stet spell them out.
+- In good condition, the reels, the runners and the outs match the scorebook whenever the motor
+  rests. NOTES.md says what good condition is.
+- Every batter so far is on base, out or home when the motor rests.
+- A pulse is recorded as missed exactly when it's shorter than its part's pull time. Each reel and
+  wheel makes one whole step for each of its pulses that wasn't missed, and no more.
+- A pulse ends with a lobe of its cam. It began with that lobe, or when its switch shut if that was
+  later. It loses an amount of wear that the sheet allows, or the time that its part was still
+  moving if that's more. Each lobe of the hit's own cam sends one.
 - The contact masks find just the circuits whose two contacts are shut.
-- The scorebook's table of plays gives what its plain rules do.
-- No line of a sheet can crash either the quick reader of hits or the reader of any line. Cutting a
-  file into pieces and lines is only tested.
+- The scorebook moves every runner as far as the batter, and the third out clears the bases.
+- The miscount that's reported is the first rest at which the cabinet and the scorebook differ, and
+  none is reported only if there was none. The same goes for the first play with wrong reels.
+- A turn starts at its hit's time or when the motor next rests, whichever is later. It lasts until
+  the motor has gone round and every part has stopped, and the machine always gets there.
+- By the summary, each hit that was read has been played once, in order.
 
-Two rules are checked after each stretch of repeated turns in a game, and the program stops if one is
-broken: every batter is on base, out or home, and the cabinet agrees with the scorebook unless a
-miscount has been recorded.
+**A sheet.** src/sheet_text.stet says which hits a text has.
+- A line adds just the hit that it spells, whether the quick reader takes it or the slow one. A good
+  hit is only refused for coming too early. No line can crash either reader.
+- Standard input, or a file of up to 256 KB, gives just the hits on its lines, in order, unless it's
+  refused or changes meanwhile. For a longer file, reading a piece and joining it on are each proved
+  to keep that so.
+- The packed log gives back just the hits that were put in it.
+
+**A trial.**
+- The inning that a trial names is a whole inning that was played as a game, and really miscounted.
+  So a cabinet in good condition never has one.
+- If the trial is all played on the machine, each inning is a game that starts at the true score.
+  Every count is the total over those games, and the inning that's named is the first miscounted.
+
+## What's checked as it runs
+The program stops if one of these is broken.
+- A survey counts some miscounted innings just if the machine finds one to name. So it can't report
+  any for a cabinet in good condition.
+- Turns that have gone the same way so far come to the same question in the game's memory.
 
 ## What's only tested
-- In good condition, the reels match the runs earned. A new cabinet is tried with every hit from
-  every score that it can show, which is 120,000 cases. Worn and re-cut cabinets that are still in
-  good condition are tried on random games.
-- The mechanism agrees with a plain version that looks at each contact in each millisecond, on random
-  cabinets in any state of repair.
-- A game or trial with repeated turns agrees with one that's all played on the machine, on random
-  cabinets. So do the quick ways of reading a sheet and printing an account, with the plain ways.
-- The scorebook's rules, what a sheet's lines mean, a trial's counts, that a seed repeats its
-  account, on one core or four, and all that's printed.
+- A survey's counts, and that the inning that it names is its first miscounted one. Most trials are
+  surveys. They're compared with the proved trial, on random cabinets in any state of repair.
+- That the replay of a trial's inning has the same miscount, and how the innings are dealt.
+- In a cabinet that isn't in good condition, which lobes of the `run`, `tens` and `hundreds` cams
+  send a pulse, and when there's an overrun. The mechanism is compared with a plain version that
+  looks at each contact in each millisecond, on random cabinets.
+- That a repeated turn is the very one that the machine would make with the same random numbers, and
+  how the summary divides the batters among home, out and on base.
+- That a long file's pieces are all handed on as they were read. What a sheet's other lines mean,
+  and the line numbers in its errors.
+- That a new cabinet is in good condition. It's also tried with every hit from every score that it
+  can show, which is 120,000 cases.
+- That a seed repeats its account, on one core or four, and all that's printed.
