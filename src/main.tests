@@ -121,6 +121,18 @@ test "a cam with a lobe too many gives away a run" with scenarios {
   })
 }
 
+test "a carry that a sluggish reel makes too late isn't blamed on the cams" with scenarios {
+  expected = """
+    First miscount: play 1, when the motor rested at 1.800 s
+      reels at 000; should be 010
+    What slipped in that turn:
+        1.800 s  tens switch     STILL SET: no lobe came after it shut
+
+    """
+  sheet = "part ones 45 280\nreels 9\nhit 0 homer"
+  with_tool(() => { expect output_of("play --brief", sheet).ends_with(expected) })
+}
+
 test "a sheet with no hits has no miscount" with scenarios {
   with_tool(() => {
     expect output_of("play", "").ends_with("000, correct\n\nNo miscount.\n")
