@@ -38,6 +38,8 @@
 - The wear of a circuit's two contacts adds up.
 - A `run`, `tens` or `hundreds` switch that shuts after its cam's last lobe stays shut until the next
   turn. If it's set again while shut, one count is lost, which a trial calls an overrun.
+- The summary lists what slipped in the first miscount's turn: each missed pulse, each overrun and
+  each switch that's still set when the motor rests. It only blames a cam if there are none.
 - A `cam` line with no lobes is a cam that has worn flat.
 - A later setting in a sheet replaces an earlier one, and holds for the whole game.
 - A long sheet that grows while it's being read may be refused.

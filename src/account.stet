@@ -3,7 +3,7 @@ import ./baseball { Bases, Score, has_runner }
 import ./game { Play }
 import ./machine { Event, Happening }
 import ./pulse { Pulse, Shortfall }
-import ./wiring { Part }
+import ./wiring { Circuit, Part }
 
 const bar_width = 15
 pub const time_width = 11
@@ -19,6 +19,12 @@ pub fn heading(play: Play) -> Text {
 
 pub fn event_line(play: Play, event: Event) -> Text {
   seconds(play.starts_at + event.at).pad_start(time_width) + event_words(event.what)
+}
+
+// For a latch that holds a count which the reels don't have when the motor rests.
+pub fn still_set_line(play: Play, latch: Circuit) -> Text {
+  words = labeled("{latch.name} switch", "STILL SET: no lobe came after it shut")
+  "{seconds(play.rests_at).pad_start(time_width)}  {words}\n"
 }
 
 // These are what follow the time on a line.

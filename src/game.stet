@@ -20,7 +20,8 @@ pub data Play {
   earned: Score,
 }
 
-pub data Miscount { play: Play, events: List<Event> }
+// `latches` are those that were still set when the motor rested.
+pub data Miscount { play: Play, events: List<Event>, latches: Latches }
 
 pub type Game {
   pub readonly machine: Machine,
@@ -114,7 +115,7 @@ pub fn Game.play(edit self, hit: TimedHit, edit rng: Rng) -> Play {
   }
 
   if @first_miscount is none and play.shown != play.earned {
-    @first_miscount = Miscount { play, events: @machine.events }
+    @first_miscount = Miscount { play, events: @machine.events, latches: @machine.pose().latches }
   }
 
   if @first_wrong_reels is none and play.shown.runs != play.earned.runs {

@@ -39,12 +39,14 @@ fn of_miscount(miscount: Miscount) -> Text {
   for phrase in account.differences(play.shown, play.earned) { text.add("  {phrase}\n") }
 
   faults = miscount.events.filter(event => event.what is :missed(_, _) | :overrun(_))
-  if faults.is_empty() {
+  still_set = Circuit.all.filter(latch => miscount.latches & latch.bit() != 0)
+  if faults.is_empty() and still_set.is_empty() {
     return text + "No pulse was missed in that turn, so a cam's lobes are wrong or out of time.\n"
   }
 
   text.add("What slipped in that turn:\n")
   for fault in faults { text.add(account.event_line(play, fault)) }
+  for latch in still_set { text.add(account.still_set_line(play, latch)) }
   text
 }
 
