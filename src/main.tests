@@ -1,5 +1,6 @@
 // These tests run the real main on a simulated machine.
-import server/scenarios { CommandResult, run_command, start_command }
+import sim
+import server/scenarios { CommandResult, main_host, run_command, start_command }
 import ./baseball { Hit }
 
 // Runs a test's commands on a machine that has one sheet.
@@ -70,6 +71,28 @@ test "a long sheet's lines are counted, whichever way they're read" with scenari
       result = run_command("play", input: "{hits}{bad}\n{hits}")
       expect result.stderr.starts_with("cabinet: line 901: ") and result.stderr.contains(message)
     }
+  })
+}
+
+// Each line is a home run, and takes 16 bytes.
+fn homers(from: Int, to: Int) -> Text {
+  List.filled_by(to - from, i => "hit {(from + i).zero_pad(5)} homer\n").join("")
+}
+
+test "a sheet that grows at any moment is played as it was before or after" with scenarios {
+  set_time_limit(120s)
+  (count, operation) = (each(10, 20_479, 20_480, 20_481, 21_000), each(1..=20))
+  scenarios.run(main, autostart: false, files: [("sheet", homers(0, count))], () => {
+    (result, growth) = sim.pause_at_file_operation(
+      operation,
+      1m,
+      () => run_command("play sheet --brief"),
+      _ => main_host().edit_disk(disk => disk.files["sheet"].extend(homers(count, count + 9))),
+    )
+
+    if operation == 20 { expect growth is none }  // So no moment was left out.
+    expect result.stderr == ""
+    expect [count, count + 9].any(hits => result.stdout.starts_with("Batters  {hits}: {hits} home"))
   })
 }
 
