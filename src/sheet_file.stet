@@ -226,11 +226,11 @@ fn Progress.add(edit self, piece: Piece) {
     sheet_text.reads_on(contents, piece.from, piece.from + piece.taken.bytes, before)
   }
 
-  if @input.position() == piece.from and @sheet.hits.append(piece.hits) {
-    if not @input.seek(piece.from + piece.taken.bytes) {
-      fail BadSheet { message: "the sheet changed while it was being read" }
-    }
-
+  // If the file has grown, a piece can go past its first size, which is where the input ends.
+  end = piece.from + piece.taken.bytes
+  is_in_reach = @input.size() is some(length) and end <= length
+  if is_in_reach and @input.position() == piece.from and @sheet.hits.append(piece.hits) {
+    if not @input.seek(end) { panic("an input can seek to anywhere within its size") }
     @lines += piece.taken.lines
   }
 }

@@ -65,10 +65,10 @@ test "a line may be longer than the reader's buffer" {
   expect sheet.reels == 7
 }
 
-test "a piece that goes past where the file first ended is read too" {
+test "a piece that goes past where the file first ended is left out" {
   io.save("sheet", "hit 1 out\n".repeat(2))
   var progress = Progress.new(io.reader("sheet"))
   io.append_lines("sheet", "hit 1 out\n".repeat(18))
   progress.add(Piece.read(io.open("sheet"), 0, 100))
-  expect progress.finish().hits.size() == 20
+  expect progress.finish().hits.size() == 2
 }
