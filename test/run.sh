@@ -25,5 +25,11 @@ expect_text out 'MISSED: needs 45, wear took 31'
 expect_exit 2 "$PROGRAM" play missing
 expect_text err 'no such file or folder'
 
+# This would take half an hour to show, so it has to stop as soon as its output is lost.
+if [ -c /dev/full ]; then
+  expect_exit 3 sh -c 'exec timeout 20 "$PROGRAM" play sheet --slow 1000 > /dev/full'
+  expect_text err 'output was lost'
+fi
+
 expect_exit 0 "$PROGRAM" --help
 expect_text out usage
