@@ -1,7 +1,9 @@
 // These tests run the real main on a simulated machine.
 import sim
+import system { Stdout }
 import server/scenarios { CommandResult, main_host, run_command, start_command }
 import ./baseball { Hit }
+import ./samples
 
 // Runs a test's commands on a machine that has one sheet.
 fn with_tool(scene: fn()) {
@@ -191,6 +193,34 @@ test "slow motion stretches each turn, skips the rests, and prints the same" wit
     expect 36s <= Clock.monotonic() - start < 37s
     expect slowed == output_of("play", sheet)
   })
+}
+
+// Standard output on a disk that fills up.
+shared type FillingDisk { room: Int, filled_at: MonotonicTime? = none }
+
+FillingDisk is Stdout {
+  fn write_unbuffered(self, _data: [u8], _more_ms: Int) -> Stdout.write_unbuffered {
+    panic("the account is buffered")
+  }
+
+  fn write(edit self, data: [u8]) {
+    @room -= data.size
+    if @room < 0 and @filled_at is none { @filled_at = Clock.monotonic() }
+  }
+
+  fn flush(self) -> Stdout.flush {
+    if @room < 0 { :failed(:full) } else { :done }
+  }
+}
+
+test "slow motion never waits once its output is lost, wherever that is" (seed: u32) {
+  var rng = random.new(seed)
+  sheet = Sheet { cabinet: samples.mixed_cabinet(edit rng), hits: samples.any_hits(20, edit rng) }
+  options = Options { brief: false, slow: 3, command: :play(PlayOptions { file: none }) }
+  with Stdout = FillingDisk { room: rng.below(5000) } {
+    expect io.with_stdout(add => show_game(options, sheet, rng, add)) fails io.Error { .. }
+    expect Stdout.filled_at == Clock.monotonic()
+  }
 }
 
 test "the cores' shares make up the account that slow motion prints" with scenarios {
