@@ -2,7 +2,7 @@
 import cli
 import io
 import random { Rng }
-import system
+import system { Stdout }
 import tasks
 import ./account
 import ./chart
@@ -63,7 +63,11 @@ fn show_slowly(edit player: Player, hits: HitLog, slow: Slowdown, add: fn([u8]) 
   }
 }
 
-fn pause(machine_ms: Int, slow: Slowdown) { _ = tasks.sleep(Duration.from_ms(machine_ms) * slow) }
+// A sleep would flush the output too, but wouldn't say if that failed.
+fn pause(machine_ms: Int, slow: Slowdown) {
+  if Stdout.flush() is :failed(reason) { fail io.Error { path: "standard output", reason } }
+  _ = tasks.sleep(Duration.from_ms(machine_ms) * slow)
+}
 
 // Plays a sheet's hits, and prints the account and the summary.
 fn show_game(options: Options, sheet: Sheet, rng: Rng, add: fn([u8]) fails io.Error) {
