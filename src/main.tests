@@ -185,6 +185,13 @@ test "a trial needs at least one inning" with scenarios {
   with_tool(() => { expect run_command("trial sheet --innings 0").exit_code == 2 })
 }
 
+test "nobody is told that a trial may have no innings" with scenarios {
+  with_tool(() => {
+    expect not run_command("trial --help").stdout.contains("at least 0")
+    expect not run_command("trial sheet --innings -1").stderr.contains("at least 0")
+  })
+}
+
 test "slow motion stretches each turn, skips the rests, and prints the same" with scenarios {
   sheet = "hit 0 homer\nhit 500000 out"
   with_tool(() => {
