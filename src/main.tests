@@ -192,6 +192,26 @@ test "nobody is told that a trial may have no innings" with scenarios {
   })
 }
 
+// The numbers that a text gives as the least of a range.
+fn least_values(text: Str) -> List<Int> {
+  words = text.replace("(", " ").replace(")", " ").replace(",", " ").words().map(word => "{word}")
+  List.filled_by(words.size, i => i).filter_map(i => {
+    if words.get(i - 1) == "least" or words.get(i + 1) == "to" { words[i].to_int() } else { none }
+  })
+}
+
+test "an option's least value is the one that its help and its refusals give" with scenarios {
+  with_tool(() => {
+    for line in run_command("trial --help").stdout.lines() {
+      [option, "N", ..] = line.words().list() else continue
+      for least in least_values(line + run_command("trial sheet {option} -1").stderr) {
+        expect run_command("trial sheet --brief {option} {least}").exit_code == 0
+        expect run_command("trial sheet --brief {option} {least - 1}").exit_code == 2
+      }
+    }
+  })
+}
+
 test "slow motion stretches each turn, skips the rests, and prints the same" with scenarios {
   sheet = "hit 0 homer\nhit 500000 out"
   with_tool(() => {
