@@ -35,7 +35,7 @@ data TrialOptions {
 }
 
 type Slowdown = Int where it >= 1
-type Innings = Size where it >= 1
+type Innings = Int where 1 <= it <= 1 << 56  // That's the largest Size.
 
 Options is cli.Cli {
   seed as "--seed N", brief as "--brief", slow as "--slow N", command as "COMMAND"
