@@ -52,7 +52,7 @@ fn part_text(part: Part, text: Str) -> Text { labeled(part.title, text) }
 
 // The bar is the time that the contacts were shut, with a # for the share that the coil could use.
 fn pulse_text(pulse: Pulse, outcome: Str) -> Text {
-  usable = if pulse.shut == 0 { 0 } else { bar_width * pulse.length() / pulse.shut }
+  usable = bar_width * pulse.length() / pulse.shut
   bar = "#".repeat(usable).pad_start(bar_width, '.')
   labeled("{pulse.circuit.name} pulse", "{bar} {"{pulse.length()}".pad_start(3)} ms  {outcome}")
 }

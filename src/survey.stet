@@ -69,7 +69,7 @@ fn work_at_desk(core: Int, plan: Plan) {
       job is not none
     })
 
-    found = take job else break
+    found = take job else panic("nothing cancels a survey")
     if found is :go_home { break }
     Desk.finish(worker.work(take found, plan))
   }

@@ -61,7 +61,7 @@ fn Agenda.next(edit self, wants: Want, plan: Plan) -> Job? {
     var boiled = take found
     boiled.earlier.runs = @runs
     @runs += boiled.digested.runs
-    return :cue(boiled, try @free_cues.pop())
+    return :cue(boiled, @free_cues.pop() else panic("one was free"))
   }
 
   if not is_all_cut and not @free_codes.is_empty() and @dealt.next() is some((block, counts)) {
@@ -70,7 +70,7 @@ fn Agenda.next(edit self, wants: Want, plan: Plan) -> Job? {
       return :go_home
     }
 
-    return :boil(cut, try @free_codes.pop())
+    return :boil(cut, @free_codes.pop() else panic("one was free"))
   }
 
   if not is_all_cut and @free_plays.pop() is some(bytes) {
