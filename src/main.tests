@@ -98,6 +98,26 @@ test "a sheet that grows at any moment is played as it was before or after" with
   })
 }
 
+test "a long sheet that's cut short at any moment is refused, or played whole" with scenarios {
+  set_time_limit(120s)
+  operation = each(1..=20)
+  scenarios.run(main, autostart: false, files: [("sheet", homers(0, 21_000))], () => {
+    (result, cut) = sim.pause_at_file_operation(
+      operation,
+      1m,
+      () => run_command("play sheet --brief"),
+      _ => main_host().edit_disk(disk => disk.files["sheet"].truncate(16 * 10_000)),
+    )
+
+    if operation == 20 { expect cut is none }  // So no moment was left out.
+    if result.exit_code == 0 {
+      expect [10_000, 21_000].any(hits => result.stdout.starts_with("Batters  {hits}: "))
+    } else {
+      expect cut is not none and result.exit_code == 2 and result.stdout == ""
+    }
+  })
+}
+
 test "a reader that goes away ends the tool with 141" with scenarios {
   with_tool(() => {
     process = start_command("play sheet")
@@ -254,6 +274,15 @@ test "the cores' shares make up the account that slow motion prints" with scenar
   set_time_limit(120s)
   hits = List.filled_by(each(959, 960, 2000), i => "hit {i * 1700} {Hit.all[i * i % 7 % 5].name}\n")
   sheet = "wear run switch 12-36\nwear out cam 0-27\n" + hits.join("")
+  with_tool(() => {
+    expect output_of("play", sheet) == output_of("play --slow 1", sheet)
+  })
+}
+
+test "so do shares that are too long to write at once" with scenarios {
+  set_time_limit(120s)
+  lobes = List.filled_by(12, i => "{30 * i}-{30 * i + 15}").join(" ")
+  sheet = "cam homer {lobes}\nwear homer cam 0-40\n" + homers(0, 1000)
   with_tool(() => {
     expect output_of("play", sheet) == output_of("play --slow 1", sheet)
   })

@@ -58,6 +58,29 @@ test "a file gives just the hits that were written in it, wherever it's cut" (se
   expect hits_of(read_in_pieces("sheet", each(rng.between(1, 300), piece_size))) == hits
 }
 
+// Saves a sheet of a few pieces, and returns its hits.
+fn save_hits() -> List<TimedHit> {
+  hits = List.filled_by(40, i => TimedHit { at: i, hit: Hit.all[i % 5] })
+  io.save("sheet", hits.map(hit => "hit {hit.at} {hit.hit.name}\n").join(""))
+  hits
+}
+
+test "pieces may be read in any order" {
+  hits = save_hits()
+  simulate(only: [], () => { expect hits_of(read_in_pieces("sheet", 60)) == hits })
+}
+
+test "a sheet is refused if any of its reads fails, and else has all its hits" {
+  hits = save_hits()
+  passing = each(0..=30)
+  Fs.failing_calls = [passing]
+  found: List<TimedHit>? = hits_of(read_in_pieces("sheet", 60)) catch io.Error(_) { none }
+  has_failed_read = Disk.read_at_yielding.calls.any(call => call.result is :failed(_))
+  expect found is none or (found == hits and not has_failed_read)
+  if passing == 8 { expect has_failed_read }  // So reads are among the calls that fail,
+  if passing == 30 { expect found == hits }   // and no call was left out.
+}
+
 test "a line may be longer than the reader's buffer" {
   io.save("sheet", "hit 1 out\nhit{" ".repeat(300_000)}2 homer\nreels 7")
   sheet = read_in_pieces("sheet", each(piece_size, 1 << 20))

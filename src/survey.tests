@@ -109,6 +109,28 @@ test "a cabinet with too many lobes to learn is played on the machine" {
   expect_same(run(cabinet, 0, 20, 1), trial.run(cabinet, 0, 20, 1))
 }
 
+test "a cabinet with more hazards than a word has bits is played on the machine" {
+  // Each lobe has its own width, and each step of the runners cuts the run cam's lobe to another.
+  var cabinet = cabinet_of("part runners 1 1; part ones 1 1; cam run 0-360; wear run cam 0-1800")
+  for index in 0..4 {
+    cabinet.cam_wear[index] = Wear { least: 0, most: 100 + index }
+    cabinet.cams[index] =
+      List.filled_by(12, i => { Lobe { from: 25 * i + index, to: 26 * i + index + 1 } })
+  }
+
+  expect cabinet.lobe_count() <= playbook.most_lobes and Layout.new(cabinet) is none
+  expect_same(run(cabinet, 0, 20, 1), trial.run(cabinet, 0, 20, 1))
+}
+
+test "a cabinet that fills its playbook is played on the machine" {
+  set_time_limit(120s)
+  var cabinet = cabinet_of("motor 3600; part runners 5 1; wear single cam 0-9")
+  cabinet.cams[Int(Circuit.single)] = List.filled_by(48, i => Lobe { from: 2 * i, to: 2 * i + 1 })
+  expect Plan.new(cabinet, 0, 2000, 1, tile_bytes) is not none
+  expect run_in_blocks(cabinet, 0, 2000, 1, tile_bytes) is none
+  expect_same(run(cabinet, 0, 2000, 1), trial.run(cabinet, 0, 2000, 1))
+}
+
 test "a freak draw abandons the blocks" {
   plan = Plan.new(cabinet_of("wear run cam 0-40"), 0, 20, 1, tile_bytes) else panic("it's simple")
   blocks = Blocks.new(Rng.from_stand_in((1, 0, 2, 3)) else panic("it isn't zero"), tile_bytes)
