@@ -11,6 +11,12 @@
 - **What is good condition?** The spec doesn't say, so rule 1 does. It's enough to rule out any
   miscount, but it isn't needed for that: a cabinet with a spare lobe on its `run` cam may count
   correctly too.
+- **Should the account say more about a switch that shuts late?** If a slow part sets it partway
+  through a lobe, a missed pulse says "the lobe gave only 20", just as for a narrow lobe. If it's
+  set after the last lobe, only the summary says so, and only for the first miscount. The account
+  could name the late part in both cases.
+- **Should a lone CR end a line?** Only LF does, with or without a CR. So a sheet with just CRs that
+  starts with a comment is all comment, and is played as an empty game. It could be refused instead.
 
 ## Rules that must always hold
 1. In good condition, the reels match the runs earned once the motor rests. A cabinet is in good

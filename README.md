@@ -21,7 +21,8 @@ example loses ten runs:
                  .     .   | 0 | 0 | 1 |  @ .
                     ^      +---+---+---+
 
-The exit code is 0 even after a miscount, 2 for a bad sheet or option, and 3 if output was lost.
+The exit code is 0 even after a miscount, 2 for a bad sheet or option, and 3 if output was lost. If
+its reader goes away, as with `| head`, the tool ends quietly with 141.
 
 ## The cabinet
 Each ball gets one turn of the motor. There are eight circuits, and each sends a pulse while both its
@@ -77,8 +78,9 @@ timing. src/record.stet and src/history.stet spell them out.
 - In good condition, the reels, the runners and the outs match the scorebook whenever the motor
   rests. NOTES.md says what good condition is.
 - Every batter so far is on base, out or home when the motor rests.
-- A pulse is recorded as missed exactly when it's shorter than its part's pull time. Each reel and
-  wheel makes one whole step for each of its pulses that wasn't missed, and no more.
+- A pulse in the record is marked as missed exactly when it's shorter than its part's pull time.
+  Each reel and wheel makes one whole step for each of its pulses that wasn't missed, and no more.
+  That every short pulse to a reel gets into the record is only tested.
 - A pulse ends with a lobe of its cam. It began with that lobe, or when its switch shut if that was
   later. It loses an amount of wear that the sheet allows, or the time that its part was still
   moving if that's more. Each lobe of the hit's own cam sends one.
@@ -93,9 +95,9 @@ timing. src/record.stet and src/history.stet spell them out.
 **A sheet.** src/sheet_text.stet says which hits a text has.
 - A line adds just the hit that it spells, whether the quick reader takes it or the slow one. A good
   hit is only refused for coming too early. No line can crash either reader.
-- Standard input, or a file of up to 256 KB, gives just the hits on its lines, in order, unless it's
-  refused or changes meanwhile. For a longer file, reading a piece and joining it on are each proved
-  to keep that so.
+- The reader for standard input and files of up to 256 KB gives just the hits on their lines, in
+  order, unless the sheet is refused or changes meanwhile. For a longer file, reading a piece
+  and joining it on are each proved to keep that so.
 - The packed log gives back just the hits that were put in it.
 
 **A trial.**
@@ -106,21 +108,25 @@ timing. src/record.stet and src/history.stet spell them out.
 
 ## What's checked as it runs
 The program stops if one of these is broken.
-- A survey counts some miscounted innings just if the machine finds one to name. So it can't report
-  any for a cabinet in good condition.
+- If a survey counts any miscounted innings, the machine finds one to name. So it can't report any
+  for a cabinet in good condition. If it counts none, nothing checks that.
 - Turns that have gone the same way so far come to the same question in the game's memory.
 
 ## What's only tested
-- A survey's counts, and that the inning that it names is its first miscounted one. Most trials are
-  surveys. They're compared with the proved trial, on random cabinets in any state of repair.
+- A survey's counts, even a count of no miscounts, and that the inning that it names is one of its
+  own and the first miscounted. Most trials are surveys. They're compared with the proved trial, on
+  random cabinets in any state of repair.
 - That the replay of a trial's inning has the same miscount, and how the innings are dealt.
 - In a cabinet that isn't in good condition, which lobes of the `run`, `tens` and `hundreds` cams
   send a pulse, and when there's an overrun. The mechanism is compared with a plain version that
   looks at each contact in each millisecond, on random cabinets.
 - That a repeated turn is the very one that the machine would make with the same random numbers, and
   how the summary divides the batters among home, out and on base.
-- That a long file's pieces are all handed on as they were read. What a sheet's other lines mean,
-  and the line numbers in its errors.
+- That the faults which the summary lists for the first miscount account for every runner who came
+  home and isn't on the reels.
+- That each sheet is handed to one of the readers, and that a good one isn't refused. That a long
+  file's pieces are all handed on as they were read, and what becomes of a file that grows, shrinks
+  or can't be read. What a sheet's other lines mean, and the line numbers in its errors.
 - That a new cabinet is in good condition. It's also tried with every hit from every score that it
   can show, which is 120,000 cases.
 - That a seed repeats its account, on one core or four, and all that's printed.
