@@ -48,7 +48,8 @@
   each switch that's still set when the motor rests. It only blames a cam if there are none.
 - A `cam` line with no lobes is a cam that has worn flat.
 - A later setting in a sheet replaces an earlier one, and holds for the whole game.
-- Lines that are added to a sheet's file while it's being read aren't played.
+- Lines that are added to a sheet's file while it's being read aren't played. If a read finds that
+  the file has become shorter, the sheet is refused as busy.
 - `--slow` doesn't wait while the motor rests, and does nothing with `--brief`.
 - In a trial, 55% of balls are outs, 25% singles, 10% doubles, 3% triples and 7% home runs. One seed
   gives every cabinet the same innings.
