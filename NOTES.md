@@ -1,16 +1,6 @@
 # Notes
 
 ## Open questions
-- **What is a miscount?** The spec speaks of the reels, but a runner who is left a base short costs
-  a run several plays later. So a miscount is any rest at which the reels, the runners or the outs
-  differ from the scorebook. If the reels only go wrong later, that play is named too.
-- **What becomes of a batter whose every pulse is missed?** He never reaches first, so he is out.
-  No pulse goes to the out wheel for him.
-- **What happens after 999 runs?** There are three reels, and they roll over to 000 like an
-  odometer. That is reported, and isn't a miscount.
-- **What is good condition?** The spec doesn't say, so rule 1 does. It's enough to rule out any
-  miscount, but it isn't needed for that: a cabinet with a spare lobe on its `run` cam may count
-  correctly too.
 - **Should the account say more about a switch that shuts late?** If a slow part sets it partway
   through a lobe, a missed pulse says "the lobe gave only 20", just as for a narrow lobe. If it's
   set after the last lobe, only the summary says so, and only for the first miscount. The account
@@ -34,6 +24,11 @@
 6. The same sheet and seed always give the same account.
 
 ## Other rules
+- A miscount is any rest at which the reels, the runners or the outs differ from the scorebook. If
+  the reels only go wrong later, that play is named too.
+- A batter whose every pulse is missed is out, and the out wheel doesn't count him.
+- After 999, the reels roll over to 000. That is reported, and isn't a miscount.
+- Good condition is as rule 1 defines it, though some other cabinets count correctly too.
 - Every runner advances as many bases as the batter, and nobody advances on an out.
 - A game has as many innings as its hits make. Runners left at the third out count as on base.
 - The summary counts batters by where the cabinet really sent them, which may not be where the
