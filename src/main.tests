@@ -295,3 +295,88 @@ test "reels that are just a thousand behind aren't called correct" with scenario
     expect output.contains("Reels    000, 1,000 runs short\n")
   })
 }
+
+// Returns all that `play` prints after the chart of the cams.
+fn plays_of(sheet: Str) -> Text {
+  output_of("play", sheet).cut_text("\n\n").1 else panic("a blank line follows the chart")
+}
+
+test "a slow runner wheel is named, and its good cam isn't blamed" with scenarios {
+  expected = """
+    Play 1: home run at 0.000 s
+        0.125 s  homer pulse     ###############  75 ms  pulls the runner wheel
+        0.305 s  runner wheel    runner on first
+        0.425 s  homer pulse     ###############  75 ms  pulls the runner wheel
+        0.605 s  runner wheel    runner on second
+        0.725 s  homer pulse     ###############  75 ms  pulls the runner wheel
+        0.905 s  runner wheel    runner on third
+        1.025 s  homer pulse     ###############  75 ms  pulls the runner wheel
+        1.205 s  runner wheel    a runner is home, bases empty
+        1.225 s  run pulse       ###############  20 ms  MISSED: needs 45, the runner wheel came 55 ms late
+        1.800 s  motor           rests
+
+                    .      +---+---+---+  outs   WRONG: reels at 000; should be 001
+                 .     .   | 0 | 0 | 0 |  . .
+                    ^      +---+---+---+
+
+    Batters  1: 1 home, 0 out, 0 on base
+    Runs     1 earned
+    Reels    000, 1 run short
+
+    First miscount: play 1, when the motor rested at 1.800 s
+      reels at 000; should be 001
+    What slipped in that turn:
+        1.225 s  run pulse       ###############  20 ms  MISSED: needs 45, the runner wheel came 55 ms late
+
+    """
+  sheet = "part runners 50 180\nhit 0 homer\n"
+  with_tool(() => { expect plays_of(sheet) == expected })
+}
+
+test "a late ones reel is blamed before the wear" with scenarios {
+  expected = """
+    Batters  1: 1 home, 0 out, 0 on base
+    Runs     1 earned, for a score of 10
+    Reels    000, 10 runs short
+
+    First miscount: play 1, when the motor rested at 1.800 s
+      reels at 000; should be 010
+    What slipped in that turn:
+        1.425 s  tens pulse      ..#############  39 ms  MISSED: needs 45, the ones reel came 31 ms late
+
+    """
+  sheet = "part ones 45 156\nwear tens cam 5\nreels 9\nhit 0 homer\n"
+  with_tool(() => { expect output_of("play --brief", sheet) == expected })
+}
+
+test "a late tens reel is named too" with scenarios {
+  expected = """
+    Batters  1: 1 home, 0 out, 0 on base
+    Runs     1 earned, for a score of 100
+    Reels    000, 100 runs short
+
+    First miscount: play 1, when the motor rested at 1.800 s
+      reels at 000; should be 100
+    What slipped in that turn:
+        1.625 s  hundreds pulse  ###############  30 ms  MISSED: needs 45, the tens reel came 45 ms late
+
+    """
+  sheet = "# slow tens\r\npart tens 45 170\r\n\r\nreels 99\r\nhit 0 homer\r"
+  with_tool(() => { expect output_of("play --brief", sheet) == expected })
+}
+
+test "a short lobe is blamed for its whole length, however late its switch shut" with scenarios {
+  expected = """
+    Batters  1: 1 home, 0 out, 0 on base
+    Runs     1 earned, for a score of 10
+    Reels    000, 10 runs short
+
+    First miscount: play 1, when the motor rested at 1.800 s
+      reels at 000; should be 010
+    What slipped in that turn:
+        1.390 s  tens pulse      ###############  30 ms  MISSED: needs 45, the lobe gave only 40
+
+    """
+  sheet = "cam tens 270-278\npart ones 45 135\nreels 9\nhit 0 homer\n"
+  with_tool(() => { expect output_of("play --brief", sheet) == expected })
+}
