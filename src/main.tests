@@ -3,6 +3,7 @@ import sim
 import system { Stdout }
 import server/scenarios { CommandResult, main_host, run_command, start_command }
 import ./baseball { Hit }
+import ./plain { Plain }
 import ./samples
 
 // Runs a test's commands on a machine that has one sheet.
@@ -379,4 +380,42 @@ test "a short lobe is blamed for its whole length, however late its switch shut"
     """
   sheet = "cam tens 270-278\npart ones 45 135\nreels 9\nhit 0 homer\n"
   with_tool(() => { expect output_of("play --brief", sheet) == expected })
+}
+
+// Returns a sheet for any cabinet, and the plain version as it stands after each of its hits. The
+// reels are about to carry, and the wear is drawn as it is with no `--seed`.
+fn any_game(seed: u32) -> (Text, List<Plain>) {
+  var rng = random.new(seed), wear_rng = random.new(1)
+  cabinet = samples.any_cabinet(edit rng)
+  var sheet = samples.sheet_for(cabinet) + "reels 98\n"
+  var plain = Plain { digits: [8, 9, 0] }, rests = List<Plain>()
+  for _ in 0..20 {
+    hit = Hit.all[rng.below(5)]
+    sheet.add("hit 0 {hit.name}\n")
+    _ = plain.play(cabinet, hit, edit wear_rng)
+    rests.push(plain)
+  }
+
+  (sheet, rests)
+}
+
+fn causes_in(text: Str) -> List<Text> {
+  text.lines().filter_map(line => {
+    reason = try line.cut_text("MISSED: ").1
+    "{try reason.cut_text(", ").1}"
+  })
+}
+
+test "any missed pulse gives the cause that the plain version finds" (seed: u32) with scenarios {
+  set_time_limit(120s)
+  (sheet, rests) = any_game(seed)
+  with_tool(() => {
+    output = output_of("play", sheet)
+    (plays, miscount) = output.cut_text("First miscount: play ")
+    expect causes_in(plays) == rests.flat_map(rest => rest.causes)
+    if miscount is some(text) {
+      number = text.cut(',').0.to_int() else panic("the summary names the play")
+      expect causes_in(text) == rests[number - 1].causes
+    }
+  })
 }

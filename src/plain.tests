@@ -8,6 +8,9 @@ import ./cabinet { Cabinet, Wear }
 // runner wheel, the out wheel and the three reels.
 const part_of = [0, 0, 0, 0, 1, 2, 3, 4]
 
+// What shuts the switches of the last three circuits.
+const shutters = ["runner wheel", "ones reel", "tens reel"]
+
 pub data PlainPulse { at: Int, circuit: Int, length: Int, is_missed: Bool }
 
 pub data Plain {
@@ -16,17 +19,19 @@ pub data Plain {
   outs: Int = 0,
   switches: [Bool; 8] = [false; 8],
   pulses: List<PlainPulse> = [],
+  causes: List<Text> = [],  // Why each of the turn's missed pulses was missed.
 }
 
 // Returns when the motor rests.
 pub fn Plain.play(edit self, cabinet: Cabinet, hit: Hit, edit rng: Rng) -> Int {
   @pulses.clear()
+  @causes.clear()
   @runners.push(0)
   @switches[Int(hit)] = true
 
   // For each millisecond of a circuit's pulse so far, whether its part was still.
   var stillness = List.filled(8, List<Bool>())
-  var travel_left = [0; 5], was_shut = [false; 8], now = 0
+  var travel_left = [0; 5], shut_for = [0; 8], now = 0
   loop {
     var is_arriving = [false; 5]
     for part in 0..5 {
@@ -39,7 +44,7 @@ pub fn Plain.play(edit self, cabinet: Cabinet, hit: Hit, edit rng: Rng) -> Int {
         lobe.from * cabinet.turn_time / 360 <= now < lobe.to * cabinet.turn_time / 360
       })
 
-      if was_shut[circuit] and not is_shut and @switches[circuit] {
+      if shut_for[circuit] > 0 and not is_shut and @switches[circuit] {
         wear =
           roll(cabinet.cam_wear[circuit], edit rng) + roll(cabinet.switch_wear[circuit], edit rng)
         var length = 0
@@ -49,12 +54,17 @@ pub fn Plain.play(edit self, cabinet: Cabinet, hit: Hit, edit rng: Rng) -> Int {
 
         timing = cabinet.timings[part_of[circuit]]
         @pulses.push(PlainPulse { at: now, circuit, length, is_missed: length < timing.pull })
-        if length >= timing.pull { travel_left[part_of[circuit]] = timing.travel }
+        if length >= timing.pull {
+          travel_left[part_of[circuit]] = timing.travel
+        } else {
+          @causes.push(cause(circuit, shut_for[circuit], stillness[circuit], wear, timing.pull))
+        }
+
         stillness[circuit].clear()
         if circuit >= 5 { @switches[circuit] = false }
       }
 
-      was_shut[circuit] = is_shut
+      shut_for[circuit] = if is_shut { shut_for[circuit] + 1 } else { 0 }
     }
 
     for part in 0..5 {
@@ -62,7 +72,7 @@ pub fn Plain.play(edit self, cabinet: Cabinet, hit: Hit, edit rng: Rng) -> Int {
     }
 
     for circuit in 0..8 {
-      if was_shut[circuit] and @switches[circuit] {
+      if shut_for[circuit] > 0 and @switches[circuit] {
         stillness[circuit].push(travel_left[part_of[circuit]] == 0)
       }
     }
@@ -74,6 +84,16 @@ pub fn Plain.play(edit self, cabinet: Cabinet, hit: Hit, edit rng: Rng) -> Int {
   @switches[Int(hit)] = false
   @runners.retain(base => base > 0)
   now
+}
+
+fn cause(circuit: Int, lobe: Int, stillness: [Bool], wear: Int, pull: Int) -> Text {
+  if lobe < pull { return "the lobe gave only {lobe}" }
+  if stillness.size < pull {
+    return "the {shutters[circuit - 5]} came {lobe - stillness.size} ms late"
+  }
+
+  if stillness.count(is_still => is_still) < pull { return "it was still moving" }
+  "wear took {min(wear, stillness.size)}"
 }
 
 fn roll(wear: Wear, edit rng: Rng) -> Int {

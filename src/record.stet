@@ -4,7 +4,7 @@ import ./baseball { Hit, Score, bases_after, home_after }
 import ./cabinet { Cabinet }
 import ./camshaft { ends_lobe, lobes_ended, shut_since }
 import ./machine { Event, Happening }
-import ./pulse { Pulse }
+import ./pulse { Pulse, Shortfall }
 import ./wiring { Circuit, Part }
 
 // Each lobe of the hit's cam sent a pulse, every pulse was measured and judged rightly, and the
@@ -25,7 +25,7 @@ pub spec fn is_true_turn(
     and wheels_follow(before, hit, events, after)
 }
 
-// Each pulse is recorded as missed just if it's too short for its part.
+// Each pulse is recorded as missed just if it's too short for its part, and for the true cause.
 pub spec fn is_fair(events: [Event], cabinet: Cabinet) -> Bool {
   every event in events { is_fairly_judged(event, cabinet) }
 }
@@ -33,8 +33,20 @@ pub spec fn is_fair(events: [Event], cabinet: Cabinet) -> Bool {
 pub spec fn is_fairly_judged(event: Event, cabinet: Cabinet) -> Bool {
   match event.what {
     :pulled(pulse) => pulse.length() >= cabinet.timings[Int(pulse.circuit.part)].pull
-    :missed(pulse, _) => pulse.length() < cabinet.timings[Int(pulse.circuit.part)].pull
+    :missed(pulse, cause) => pulse.length() < cabinet.timings[Int(pulse.circuit.part)].pull
+      and is_to_blame(cause, pulse, event.at, cabinet)
     else => true
+  }
+}
+
+// The pulse that ended at `at` had enough time until this cause took its share, and not after.
+pub spec fn is_to_blame(cause: Shortfall, pulse: Pulse, at: Int, cabinet: Cabinet) -> Bool {
+  lobe = at - shut_since(cabinet, pulse.circuit, at)
+  pull = cabinet.timings[Int(pulse.circuit.part)].pull
+  match cause {
+    :too_brief => lobe < pull
+    :still_moving => pulse.shut - pulse.wait < pull <= pulse.shut
+    :worn => pulse.shut - pulse.wear < pull <= pulse.shut - pulse.wait
   }
 }
 

@@ -165,3 +165,21 @@ pub fn any_hits(count: Size, edit rng: Rng) -> HitLog {
 
   hits
 }
+
+// Returns the lines of a sheet that give this cabinet.
+pub fn sheet_for(cabinet: Cabinet) -> Text {
+  var text = "motor {cabinet.turn_time}\n"
+  for index, circuit in Circuit.all {
+    lobes = cabinet.cams[index].map(lobe => " {lobe.from}-{lobe.to}").join("")
+    (cam, switch) = (cabinet.cam_wear[index], cabinet.switch_wear[index])
+    text.add("cam {circuit.name}{lobes}\n")
+    text.add("wear {circuit.name} cam {cam.least}-{cam.most}\n")
+    text.add("wear {circuit.name} switch {switch.least}-{switch.most}\n")
+  }
+
+  for index, timing in cabinet.timings {
+    text.add("part {Part.all[index].name} {timing.pull} {timing.travel}\n")
+  }
+
+  text
+}
