@@ -1,10 +1,6 @@
 # Notes
 
 ## Open questions
-- **Should the account say more about a switch that shuts late?** If a slow part sets it partway
-  through a lobe, a missed pulse says "the lobe gave only 20", just as for a narrow lobe. If it's
-  set after the last lobe, only the summary says so, and only for the first miscount. The account
-  could name the late part in both cases.
 - **Should a lone CR end a line?** Only LF does, with or without a CR. So a sheet with just CRs that
   starts with a comment is all comment, and is played as an empty game. It could be refused instead.
 
@@ -22,6 +18,8 @@
 4. The miscount that is reported is a real one, and none came before it.
 5. No hit is lost because it came while the motor was turning.
 6. The same sheet and seed always give the same account.
+7. The cause given for a missed pulse is true: a lobe that's long enough is never blamed, nor is a
+   part that came in time.
 
 ## Other rules
 - A miscount is any rest at which the reels, the runners or the outs differ from the scorebook. If

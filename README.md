@@ -41,6 +41,15 @@ the front off a pulse, and so does a part that's still moving. The last three sw
 the end of each lobe, whether or not the reel moved, and that's how a run gets lost. A new cabinet's
 pulses last 75 ms, so a reel's circuit can stand 30 ms of wear, and a wheel's 25.
 
+A missed pulse gives the first of these causes that applies.
+
+| Cause | Meaning |
+|-|-|
+| `the lobe gave only N` | The whole lobe lasts N ms, which is less than the pull time. |
+| `the PART came N ms late` | That part shut the switch N ms into the lobe, and left less than the pull time. |
+| `it was still moving` | The part that it was to move didn't stop in time. |
+| `wear took N` | Clean contacts would have moved the part. |
+
 ## A sheet
 A sheet only says what differs from a new cabinet. Times are whole milliseconds, and `#` starts a
 comment.
@@ -84,6 +93,9 @@ timing. src/record.stet and src/history.stet spell them out.
 - A pulse ends with a lobe of its cam. It began with that lobe, or when its switch shut if that was
   later. It loses an amount of wear that the sheet allows, or the time that its part was still
   moving if that's more. Each lobe of the hit's own cam sends one.
+- The cause that's recorded for a missed pulse is the first in the table above that applies, and the
+  lobe's length and the switch's lateness are the true ones. Putting that into words, with the late
+  part's name, is only tested.
 - The contact masks find just the circuits whose two contacts are shut.
 - The scorebook moves every runner as far as the batter, and the third out clears the bases.
 - The miscount that's reported is the first rest at which the cabinet and the scorebook differ, and

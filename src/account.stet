@@ -59,12 +59,18 @@ fn pulse_text(pulse: Pulse, outcome: Str) -> Text {
 
 fn excuse(pulse: Pulse, shortfall: Shortfall) -> Text {
   cause = match shortfall {
-    :too_brief => "the lobe gave only {pulse.shut}"
+    :short_lobe => "the lobe gave only {pulse.lobe()}"
+    :late_part => "the {setter_of(pulse.circuit).title} came {pulse.late} ms late"
     :still_moving => "it was still moving"
     :worn => "wear took {pulse.shut - pulse.length()}"
   }
 
   "needs {pulse.needed}, {cause}"
+}
+
+fn setter_of(latch: Circuit) -> Part {
+  Part.all.first_where(part => wiring.latch_set_by(part) == latch)
+    else panic("a ball's switch is shut before any lobe begins")
 }
 
 fn runners(bases: Bases) -> Str {

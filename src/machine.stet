@@ -43,8 +43,10 @@ pub type Machine {
   pub readonly reels: Reels,
   contacts: Contacts = Contacts {},
 
-  // When each live circuit's pulse began.
-  live_since: [Size; circuit_count] = [0; circuit_count],
+  // When each circuit's lobe began, if it could send a pulse, and when its switch shut. That's 0
+  // unless a part shut it in this turn.
+  lobe_since: [Size; circuit_count] = [0; circuit_count],
+  switch_since: [Size; circuit_count] = [0; circuit_count],
 
   // The parts that are moving, and when each part's latest move ends.
   moving: Parts = 0,
@@ -150,6 +152,7 @@ inline fn Machine.start_turn(edit self, hit: Hit) {
   @edges_passed = proof_only(0)
   @events.clear()
   @stops_at = [0; part_count]
+  @switch_since = [0; circuit_count]
   @field.send_batter()
   @contacts.shut_switch(wiring.circuit_for(hit))
   proof if @must_count() { course.starts_on_course(@cabinet, @stage()) }
@@ -187,7 +190,7 @@ inline fn Machine.pass(edit self, edge: Edge, wear: fn(Cabinet, Circuit, Size) -
   }
 
   @end_pulses(ended, edge.at, wear)
-  @begin_pulses(@contacts.newly_live(before), edge.at)
+  @begin_lobes(@contacts.lobes_begun(before), edge.at)
   prove @parts_are_timed(edge.at, edge.at)
   prove @circuits_are_timed(edge.at)
   prove every circuit: Circuit {
@@ -197,23 +200,28 @@ inline fn Machine.pass(edit self, edge: Edge, wear: fn(Cabinet, Circuit, Size) -
   }
 }
 
-inline fn Machine.begin_pulses(edit self, circuits: Circuits, now: Size) {
+inline fn Machine.begin_lobes(edit self, circuits: Circuits, now: Size) {
   claim every i in 0..8 {
-    @live_since[i] == if has(circuits, i) { now } else { (old @live_since)[i] }
+    @lobe_since[i] == if has(circuits, i) { now } else { (old @lobe_since)[i] }
   }
 
   var remaining = circuits
   while remaining != 0 {
     invariant every i in 0..8 {
-      @live_since[i]
-        == if has(circuits, i) and not has(remaining, i) { now } else { (old @live_since)[i] }
+      @lobe_since[i]
+        == if has(circuits, i) and not has(remaining, i) { now } else { (old @lobe_since)[i] }
     }
 
     invariant every i in 0..8 { has(circuits, i) or not has(remaining, i) }
     decreases remaining
 
-    @live_since[Int(take_circuit(edit remaining))] = now
+    @lobe_since[Int(take_circuit(edit remaining))] = now
   }
+}
+
+// Returns when a circuit's pulse began.
+inline fn Machine.live_since(self, circuit: Circuit) -> Size {
+  max(@lobe_since[Int(circuit)], @switch_since[Int(circuit)])
 }
 
 inline fn Machine.end_pulses(
@@ -241,7 +249,7 @@ inline fn Machine.end_pulses(
     decreases remaining
 
     circuit = take_circuit(edit remaining)
-    began = @live_since[Int(circuit)]
+    began = @live_since(circuit)
     @end_pulse(circuit, now, wear(@cabinet, circuit, now - began))
   }
 }
@@ -309,9 +317,10 @@ fn Machine.end_pulse(edit self, circuit: Circuit, now: Size, wear: Size) {
   index = Int(circuit)
   part = Int(circuit.part)
   timing = @cabinet.timings[part]
-  began = @live_since[index]
+  began = @live_since(circuit)
   pulse = Pulse {
     circuit,
+    late: began - @lobe_since[index],
     shut: now - began,
     wear,
     wait: if @is_moving(circuit.part) { now - began } else { max(@stops_at[part] - began, 0) },
@@ -334,8 +343,9 @@ fn Machine.is_moving(self, part: Part) -> Bool {
   @moving & part.bit() != 0
 }
 
-// Ends each move that's due before `time`, earliest first.
-fn Machine.arrive_before(edit self, time: Int) {
+// Ends each move that's due before `time`, earliest first. At most edges nothing is moving, so a
+// call would cost more than the work.
+inline fn Machine.arrive_before(edit self, time: Int) {
   proved require @is_in_step() and @is_timed(time) and @is_on_course() and @is_quiet_until(time)
   claim @is_in_step() and @is_timed(time) and @is_on_course() and @has_none_due_before(time)
   claim @field.batters == old @field.batters
@@ -440,6 +450,6 @@ fn Machine.set_latch(edit self, circuit: Circuit, now: Size) {
     @contacts.shut_switch(circuit)
 
     // If the cam's lobe has already begun, the pulse only gets the rest of it.
-    @live_since[Int(circuit)] = now
+    @switch_since[Int(circuit)] = now
   }
 }

@@ -89,10 +89,9 @@ spec fn Machine.parts_are_timed(self, last_edge: Int, now: Int) -> Bool {
 
 spec fn Machine.circuits_are_timed(self, now: Int) -> Bool {
   every circuit: Circuit {
-    latched = latched_at(@events, circuit)
-    latched <= now
-      and if @contacts.is_live(Int(circuit)) {
-        @live_since[Int(circuit)] == max(shut_since(@cabinet, circuit, @span().from), latched)
+    @switch_since[Int(circuit)] == latched_at(@events, circuit) <= now
+      and if @contacts.could_send(Int(circuit)) {
+        @lobe_since[Int(circuit)] == shut_since(@cabinet, circuit, @span().from)
       }
   }
 }
@@ -103,8 +102,8 @@ spec fn Machine.has_none_due_before(self, time: Int) -> Bool {
 
 spec fn Machine.is_ending(self, circuit: Circuit, now: Int) -> Bool {
   ends_lobe(@cabinet, circuit, now)
-    and @live_since[Int(circuit)]
-      == max(shut_since(@cabinet, circuit, now), latched_at(@events, circuit))
+    and @lobe_since[Int(circuit)] == shut_since(@cabinet, circuit, now)
+    and @switch_since[Int(circuit)] == latched_at(@events, circuit)
 }
 
 // Since `before`, one pulse has ended in each of these circuits that isn't still `waiting`.
@@ -195,7 +194,7 @@ spec fn is_in_play(circuit: Circuit, hit: Hit) -> Bool {
 
 // However worn its contacts turn out to be, a pulse that ends now will pull its part.
 spec fn Machine.is_ready(self, circuit: Circuit, now: Int) -> Bool {
-  began = @live_since[Int(circuit)]
+  began = @live_since(circuit)
   not circuit.part.is_in(@moving)
     and @stops_at[Int(circuit.part)] <= began
     and now - began >= condition.time_needed(@cabinet, circuit)

@@ -3,6 +3,7 @@ import ./cabinet { Cabinet, Lobe, Timing, Wear }
 import ./game { Game }
 import ./hit_log { Bookmark, TimedHit }
 import ./samples
+import ./wiring { Circuit, Part }
 
 // Returns the account of plays `first + 1` to `last`.
 fn plain_account(take start: Game, hits: HitLog, first_rng: Rng, first: Size, last: Size) -> Text {
@@ -51,4 +52,14 @@ test "the longest lines fit" {
   (game, rng) = (Game.new(cabinet, 1 << 55), random.new(1))
   expect pressed_account(Player.new(game, rng), hits, 0, 40)
     == plain_account(game, hits, rng, 0, 40)
+}
+
+test "so does the longest line that names a late part" {
+  var cabinet = Cabinet { ..Cabinet.new(), turn_time: 60_000 }, hits = HitLog.new()
+  cabinet.cams[Int(Circuit.run)] = [Lobe { from: 0, to: 360 }]
+  cabinet.cam_wear[Int(Circuit.run)] = Wear { least: 0, most: each(0, 9) }
+  cabinet.timings[Int(Part.ones)].pull = 60_000
+  hits.push(TimedHit { at: 1_000_000_000_000_000, hit: :homer })
+  expect pressed_account(Player.new(Game.new(cabinet, 0), random.new(1)), hits, 0, 1)
+    .contains(" ms  MISSED: needs 60000, the runner wheel came 34266 ms late\n")
 }

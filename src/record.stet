@@ -44,7 +44,8 @@ pub spec fn is_to_blame(cause: Shortfall, pulse: Pulse, at: Int, cabinet: Cabine
   lobe = at - shut_since(cabinet, pulse.circuit, at)
   pull = cabinet.timings[Int(pulse.circuit.part)].pull
   match cause {
-    :too_brief => lobe < pull
+    :short_lobe => lobe < pull
+    :late_part => pulse.shut < pull <= lobe and pulse.circuit is :run | :tens | :hundreds
     :still_moving => pulse.shut - pulse.wait < pull <= pulse.shut
     :worn => pulse.shut - pulse.wear < pull <= pulse.shut - pulse.wait
   }
@@ -103,6 +104,7 @@ pub spec fn is_truly_measured(pulse: Pulse, at: Int, earlier: [Event], cabinet: 
   circuit = pulse.circuit
   began = max(shut_since(cabinet, circuit, at), latched_at(earlier, circuit))
   ends_lobe(cabinet, circuit, at)
+    and pulse.late == began - shut_since(cabinet, circuit, at)
     and pulse.shut == at - began
     and pulse.wait == max(min(still_at(earlier, cabinet, circuit.part), at) - began, 0)
     and is_possible_wear(cabinet, circuit, pulse.wear)

@@ -3,8 +3,8 @@
 // Each `put` copies a fixed number of bytes, which is quicker than copying just those that count.
 // It returns how many do count, and what follows is written over the rest.
 
-// The longest line of an account has 92 bytes after its time.
-pub const phrase_room = 96
+// The longest line of an account has 103 bytes after its time.
+pub const phrase_room = 112
 
 pub data Phrase {
   bytes: [u8; phrase_room] = [' '; phrase_room],

@@ -125,11 +125,18 @@ pub inline fn Contacts.turn_to(edit self, cams: Circuits) -> Circuits {
   ended
 }
 
-// Returns the circuits that are live now, and weren't before.
-pub inline fn Contacts.newly_live(self, before: Contacts) -> Circuits {
-  claim every i in 0..8 { has(result, i) == (@is_live(i) and not before.is_live(i)) }
+// Returns the circuits whose lobe has just begun, and could send a pulse. A latch's always could,
+// since it may be set partway through.
+pub inline fn Contacts.lobes_begun(self, before: Contacts) -> Circuits {
+  claim every i in 0..8 {
+    has(result, i) == (@could_send(i) and not has(before.cams, i))
+  }
 
-  @live() & ~before.live()
+  (@live() | (@cams & latches)) & ~before.cams
+}
+
+pub spec fn Contacts.could_send(self, index: Int) -> Bool {
+  @is_live(index) or (has(@cams, index) and index >= Int(Circuit.run))
 }
 
 pub spec fn Contacts.is_live(self, index: Int) -> Bool {
