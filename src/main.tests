@@ -419,3 +419,100 @@ test "any missed pulse gives the cause that the plain version finds" (seed: u32)
     }
   })
 }
+
+test "the account shows a carry that's held in its switch until the next turn" with scenarios {
+  expected = """
+    Play 1: home run at 0.000 s
+        0.125 s  homer pulse     ###############  75 ms  pulls the runner wheel
+        0.225 s  runner wheel    runner on first
+        0.425 s  homer pulse     ###############  75 ms  pulls the runner wheel
+        0.525 s  runner wheel    runner on second
+        0.725 s  homer pulse     ###############  75 ms  pulls the runner wheel
+        0.825 s  runner wheel    runner on third
+        1.025 s  homer pulse     ###############  75 ms  pulls the runner wheel
+        1.125 s  runner wheel    a runner is home, bases empty
+        1.225 s  run pulse       ###############  75 ms  pulls the ones reel
+        1.505 s  ones reel       turns from 9 to 0
+        1.800 s  tens switch     STILL SET: no lobe came after it shut
+        1.800 s  motor           rests
+
+                    .      +---+---+---+  outs   WRONG: reels at 000; should be 010
+                 .     .   | 0 | 0 | 0 |  . .
+                    ^      +---+---+---+
+
+    Play 2: single at 2.000 s
+        2.125 s  single pulse    ###############  75 ms  pulls the runner wheel
+        2.225 s  runner wheel    runner on first
+        3.425 s  tens pulse      ###############  75 ms  pulls the tens reel
+        3.505 s  tens reel       turns from 0 to 1
+        3.800 s  motor           rests
+
+                    .      +---+---+---+  outs
+                 .     @   | 0 | 1 | 0 |  . .
+                    ^      +---+---+---+
+
+    Batters  2: 1 home, 0 out, 1 on base
+    Runs     1 earned, for a score of 10
+    Reels    010, correct
+
+    First miscount: play 1, when the motor rested at 1.800 s
+      reels at 000; should be 010
+    What slipped in that turn:
+        1.800 s  tens switch     STILL SET: no lobe came after it shut
+
+    """
+  sheet = "part ones 45 280\nreels 9\nhit 0 homer\nhit 2000 single\n"
+  with_tool(() => { expect plays_of(sheet) == expected })
+}
+
+test "a switch that stays set is shown at every rest, just before the motor's line" with scenarios {
+  expected = """
+    Play 1: home run at 0.000 s
+        0.125 s  homer pulse     ###############  75 ms  pulls the runner wheel
+        0.225 s  runner wheel    runner on first
+        0.425 s  homer pulse     ###############  75 ms  pulls the runner wheel
+        0.525 s  runner wheel    runner on second
+        0.725 s  homer pulse     ###############  75 ms  pulls the runner wheel
+        0.825 s  runner wheel    runner on third
+        1.025 s  homer pulse     ###############  75 ms  pulls the runner wheel
+        1.125 s  runner wheel    a runner is home, bases empty
+        1.800 s  run switch      STILL SET: no lobe came after it shut
+        1.800 s  motor           rests
+
+                    .      +---+---+---+  outs   WRONG: reels at 000; should be 001
+                 .     .   | 0 | 0 | 0 |  . .
+                    ^      +---+---+---+
+
+    Play 2: single at 2.000 s
+        2.125 s  single pulse    ......#########  45 ms  MISSED: needs 50, wear took 30
+        3.800 s  batter          never left the plate, and is out
+        3.800 s  run switch      STILL SET: no lobe came after it shut
+        3.800 s  motor           rests
+
+                    .      +---+---+---+  outs   WRONG: reels at 000; should be 001
+                 .     .   | 0 | 0 | 0 |  . .    WRONG: bases empty; should be runner on first
+                    ^      +---+---+---+
+
+    Play 3: single at 4.000 s
+        4.125 s  single pulse    ......#########  45 ms  MISSED: needs 50, wear took 30
+        5.800 s  batter          never left the plate, and is out
+        5.800 s  run switch      STILL SET: no lobe came after it shut
+        5.800 s  motor           rests
+
+                    .      +---+---+---+  outs   WRONG: reels at 000; should be 001
+                 .     .   | 0 | 0 | 0 |  . .    WRONG: bases empty; should be runners on first and second
+                    ^      +---+---+---+
+
+    Batters  3: 1 home, 2 out, 0 on base
+    Runs     1 earned
+    Reels    000, 1 run short
+
+    First miscount: play 1, when the motor rested at 1.800 s
+      reels at 000; should be 001
+    What slipped in that turn:
+        1.800 s  run switch      STILL SET: no lobe came after it shut
+
+    """
+  sheet = "cam run\nwear single cam 30\nhit 0 homer\nhit 2000 single\nhit 4000 single\n"
+  with_tool(() => { expect plays_of(sheet) == expected })
+}
