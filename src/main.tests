@@ -516,3 +516,46 @@ test "a switch that stays set is shown at every rest, just before the motor's li
   sheet = "cam run\nwear single cam 30\nhit 0 homer\nhit 2000 single\nhit 4000 single\n"
   with_tool(() => { expect plays_of(sheet) == expected })
 }
+
+// Returns the switches that each play of an account shows as still set. Their lines have to come
+// directly before the motor's, and have its time.
+fn switches_shown(output: Str) -> List<List<Text>> {
+  var rests = List<List<Text>>(), held = List<Str>()
+  for line in output.cut_text("\nBatters ").0.lines() {
+    if line.strip_suffix("motor           rests") is some(time) {
+      expect held.all(start => start.starts_with(time))
+      rests.push(held.map(start => "{start[time.size..].trim_end()}"))
+      held.clear()
+    } else if line.strip_suffix("STILL SET: no lobe came after it shut") is some(start) {
+      held.push(start)
+    } else {
+      expect held.is_empty()
+    }
+  }
+
+  rests
+}
+
+fn switches_set(plain: Plain) -> List<Text> {
+  [(5, "run"), (6, "tens"), (7, "hundreds")].filter_map(((circuit, name)) => {
+    if plain.switches[circuit] { "{name} switch" } else { none }
+  })
+}
+
+test "every rest shows just the switches that the plain version has set" (seed: u32)
+    with scenarios {
+  set_time_limit(120s)
+  (sheet, rests) = any_game(seed)
+  with_tool(() => {
+    for command in ["play", "play --slow 1"] {
+      expect switches_shown(output_of(command, sheet)) == rests.map(switches_set)
+    }
+  })
+}
+
+test "a trial's replay shows them too" with scenarios {
+  with_tool(() => {
+    output = output_of(each("trial --innings 50", "trial --innings 50 --slow 1"), "cam run")
+    expect switches_shown(output).last() == ["run switch"]
+  })
+}

@@ -24,3 +24,10 @@ done
 for part in runners outs ones tens hundreds; do echo "part $part 1 60000" >> crowded; done
 "$PROGRAM" trial crowded > out
 grep -q '^out  *5,400,000 ' out
+
+# Hardly any two of these turns are alike, so the game's memory fills up. The first runner to come
+# home sets a switch that nothing opens, and every rest from then on has to show it.
+lobes=$(seq 0 10 350 | awk '{ printf " %d-%d", $1, $1 + 5 }')
+printf 'cam run\ncam out%s\nwear out cam 0-40\npart outs 5 1\nhit 0 homer\n' "$lobes" > held
+yes 'hit 0 out' | head -n 19999 >> held
+test "$("$PROGRAM" play held | grep -B 1 'motor  *rests' | grep -c 'run switch  *STILL SET')" = 20000
