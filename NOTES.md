@@ -20,6 +20,8 @@
 6. The same sheet and seed always give the same account.
 7. The cause given for a missed pulse is true: a lobe that's long enough is never blamed, nor is a
    part that came in time.
+8. The account shows STILL SET for just those switches that are set at that rest, however long the
+   game.
 
 ## Other rules
 - A miscount is any rest at which the reels, the runners or the outs differ from the scorebook. If

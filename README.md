@@ -50,6 +50,12 @@ A missed pulse gives the first of these causes that applies.
 | `it was still moving` | The part that it was to move didn't stop in time. |
 | `wear took N` | Clean contacts would have moved the part. |
 
+A `run`, `tens` or `hundreds` switch that no lobe has opened holds a count that the reels don't have.
+At every rest, each such switch gets a line, in that order:
+
+        1.800 s  tens switch     STILL SET: no lobe came after it shut
+        1.800 s  motor           rests
+
 ## A sheet
 A sheet only says what differs from a new cabinet. Times are whole milliseconds, and `#` starts a
 comment.
@@ -132,6 +138,8 @@ The program stops if one of these is broken.
 - In a cabinet that isn't in good condition, which lobes of the `run`, `tens` and `hundreds` cams
   send a pulse, and when there's an overrun. The mechanism is compared with a plain version that
   looks at each contact in each millisecond, on random cabinets.
+- That the account shows STILL SET for just the switches that are set at each rest. It's compared
+  with the plain version too.
 - That a repeated turn is the very one that the machine would make with the same random numbers, and
   how the summary divides the batters among home, out and on base.
 - That the faults which the summary lists for the first miscount account for every runner who came

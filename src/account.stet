@@ -21,15 +21,19 @@ pub fn event_line(play: Play, event: Event) -> Text {
   seconds(play.starts_at + event.at).pad_start(time_width) + event_words(event.what)
 }
 
-// For a latch that holds a count which the reels don't have when the motor rests.
-pub fn still_set_line(play: Play, latch: Circuit) -> Text {
-  words = labeled("{latch.name} switch", "STILL SET: no lobe came after it shut")
-  "{seconds(play.rests_at).pad_start(time_width)}  {words}\n"
+// Each of these latches holds a count which the reels don't have when the motor rests.
+pub fn still_set_lines(play: Play) -> Text {
+  time = seconds(play.rests_at).pad_start(time_width)
+  play.still_set().map(latch => time + still_set_words(latch)).join("")
 }
 
 // These are what follow the time on a line.
 pub fn event_words(what: Happening) -> Text { "  {describe(what)}\n" }
 pub const rest_words = "  {labeled("motor", "rests")}\n"
+
+pub fn still_set_words(latch: Circuit) -> Text {
+  "  {labeled("{latch.name} switch", "STILL SET: no lobe came after it shut")}\n"
+}
 
 fn describe(what: Happening) -> Text {
   match what {
@@ -118,9 +122,10 @@ pub fn notes(shown: Score, earned: Score) -> List<Text> {
   differences(shown, earned).map(phrase => "WRONG: {phrase}")
 }
 
-// Draws the cabinet's face as the motor comes to rest.
+// Says what's still set as the motor comes to rest, and draws the cabinet's face.
 pub fn rest(play: Play) -> Text {
-  var text = "{seconds(play.rests_at).pad_start(time_width)}{rest_words}\n"
+  var text = still_set_lines(play)
+  text.add("{seconds(play.rests_at).pad_start(time_width)}{rest_words}\n")
   wrongs = notes(play.shown, play.earned)
   for row, line in face(play.shown) {
     text.add("{line.pad_end(note_column)}{wrongs.get(row) else ""}".trim_end())

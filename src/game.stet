@@ -8,7 +8,7 @@ import ./history { History, Standing, Turn }
 import ./hit_log { TimedHit }
 import ./machine { Event, Machine, Pose }
 import ./record
-import ./wiring { Latches }
+import ./wiring { Circuit, Latches }
 
 // Times are in milliseconds from the start of the game.
 pub data Play {
@@ -18,10 +18,14 @@ pub data Play {
   rests_at: Size,
   shown: Score,
   earned: Score,
+  latches: Latches,  // those that were still set when the motor rested
 }
 
-// `latches` are those that were still set when the motor rested.
-pub data Miscount { play: Play, events: List<Event>, latches: Latches }
+pub fn Play.still_set(self) -> List<Circuit> {
+  Circuit.all.filter(latch => @latches & latch.bit() != 0)
+}
+
+pub data Miscount { play: Play, events: List<Event> }
 
 pub type Game {
   pub readonly machine: Machine,
@@ -88,6 +92,7 @@ pub fn Game.play(edit self, hit: TimedHit, edit rng: Rng) -> Play {
   claim @plays == old @plays + 1
   claim @book == (old @book).after(hit.hit)
   claim result.shown == @machine.score() and result.earned == @book
+  claim result.latches == @machine.latches()
   claim @machine.has_played(old @machine, hit.hit)
   claim result.starts_at == max(hit.at, old @rests_at) and result.rests_at == @rests_at
   claim result.hit == hit
@@ -112,10 +117,11 @@ pub fn Game.play(edit self, hit: TimedHit, edit rng: Rng) -> Play {
     rests_at: @rests_at,
     shown: @machine.score(),
     earned: @book,
+    latches: @machine.pose().latches,
   }
 
   if @first_miscount is none and play.shown != play.earned {
-    @first_miscount = Miscount { play, events: @machine.events, latches: @machine.pose().latches }
+    @first_miscount = Miscount { play, events: @machine.events }
   }
 
   if @first_wrong_reels is none and play.shown.runs != play.earned.runs {

@@ -112,7 +112,8 @@ pub inline fn Player.repeat(
 
     starts_at = max(hit.at, stretch.rests_at)
     rests_at = starts_at + turn.duration
-    play = Play { number: mark.count, hit, starts_at, rests_at, shown, earned }
+    latches = latches_at(turn.roots)
+    play = Play { number: mark.count, hit, starts_at, rests_at, shown, earned, latches }
     spec events = turn.events(@dice.details, @memory.cabinet)
     proof @memory.recall(at, stretch.shown, roots / 1200 * 32, hit.hit, @dice.details, shown)
     prove Turn { play, events }.follows(stretch.history.standing(), stretch.history.cabinet)

@@ -8,6 +8,7 @@ import ./hit_log { HitLog }
 import ./machine { Event, Happening, Machine }
 import ./player { Fresh, Player }
 import ./type_case { Counter, Phrase, phrase_room, seconds_room, three_digits }
+import ./wiring { Circuit, circuit_count }
 
 // A line of a turn. If it has a detail, `source` is in `blanks`, and otherwise in `phrases`.
 data Line { at: u32, source: u32, has_detail: Bool }
@@ -20,12 +21,18 @@ const slot_count = 256
 // What follows the reels' digits, for the thousand runs from `base`.
 data Rollovers { base: Int = -1000, phrase: Phrase = Phrase {} }
 
+// A press starts with these: one for each circuit's switch being still set, and then the motor's.
+const closing_phrases: List<Phrase> =
+  (Circuit.all.map(account.still_set_words) + [account.rest_words]).map(words => after_time(words))
+
+const rest_source = circuit_count
+
 pub type Press {
   // Turn n's lines are from starts[n] up to starts[n + 1].
   starts: List<u32> = [0],
   lines: List<Line> = [],
   most_lines: Size = 0,
-  phrases: List<Phrase> = [Phrase.new(" s{account.rest_words}")],
+  phrases: List<Phrase> = closing_phrases,
   blanks: List<Happening> = [],
   sources: Map<Happening, u32> = Map(),
   slots: List<Slot> = List.filled(slot_count, Slot {}),
@@ -110,18 +117,26 @@ fn Press.print_fresh(edit self, fresh: Fresh, machine: Machine) {
 
 // Sets the lines of the turn that the machine has just made, which is the next by number.
 fn Press.set_lines(edit self, play: Play, machine: Machine) {
+  first = @lines.size
   for event in machine.events {
     has_detail = detail_of(event.what, machine.cabinet) is not none
     source = if has_detail { @blank_source(event.what) } else { @phrase_source(event.what) }
     @lines.push(Line { at: u32(event.at), source, has_detail })
   }
 
-  @lines.push(Line { at: u32(play.rests_at - play.starts_at), source: 0, has_detail: false })
+  at = u32(play.rests_at - play.starts_at)
+  for latch in play.still_set() {
+    @lines.push(Line { at, source: u32(Int(latch)), has_detail: false })
+  }
+
+  @lines.push(Line { at, source: rest_source, has_detail: false })
   @starts.push(u32(@lines.size))
-  @most_lines = max(@most_lines, machine.events.size + 1)
+  @most_lines = max(@most_lines, @lines.size - first)
 }
 
-fn phrase_for(what: Happening) -> Phrase { Phrase.new(" s{account.event_words(what)}") }
+fn after_time(words: Str) -> Phrase { Phrase.new(" s{words}") }
+
+fn phrase_for(what: Happening) -> Phrase { after_time(account.event_words(what)) }
 
 fn Press.phrase_source(edit self, what: Happening) -> u32 {
   source = @sources.get_or_insert(what, u32(@phrases.size))

@@ -39,15 +39,13 @@ fn of_miscount(miscount: Miscount) -> Text {
   for phrase in account.differences(play.shown, play.earned) { text.add("  {phrase}\n") }
 
   faults = miscount.events.filter(event => event.what is :missed(_, _) | :overrun(_))
-  still_set = Circuit.all.filter(latch => miscount.latches & latch.bit() != 0)
-  if faults.is_empty() and still_set.is_empty() {
+  if faults.is_empty() and play.latches == 0 {
     return text + "No pulse was missed in that turn, so a cam's lobes are wrong or out of time.\n"
   }
 
   text.add("What slipped in that turn:\n")
   for fault in faults { text.add(account.event_line(play, fault)) }
-  for latch in still_set { text.add(account.still_set_line(play, latch)) }
-  text
+  text + account.still_set_lines(play)
 }
 
 pub fn of_trial(trial: Trial) -> Text {
