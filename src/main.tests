@@ -559,3 +559,22 @@ test "a trial's replay shows them too" with scenarios {
     expect switches_shown(output).last() == ["run switch"]
   })
 }
+
+fn refusal_of_return(line: Int) -> CommandResult {
+  stderr = "cabinet: line {line}: a carriage return without a line feed\n"
+  CommandResult { exit_code: 2, stderr }
+}
+
+test "a worn cabinet isn't passed as perfect because its lines end in CR" with scenarios {
+  with_tool(() => {
+    expect run_command("trial --brief", input: "# worn\rwear run switch 40\rhit 0 homer\r")
+      == refusal_of_return(1)
+  })
+}
+
+test "a CR doesn't pass for a space" with scenarios {
+  sheet = "reels 3\r\nhit 0\rhomer\nbunt\n"
+  scenarios.run(main, autostart: false, files: [("sheet.txt", sheet)], () => {
+    expect run_command("play sheet.txt") == refusal_of_return(2)
+  })
+}
