@@ -3,7 +3,9 @@
 import ./baseball { Hit }
 import ./cabinet { Cabinet, Degrees, Lobe, Millis, PartTime, Timing, TurnTime, Wear }
 import ./hit_log { HitLog, TimedHit }
-import ./sheet_text { has_taken, hit_on, hits_on, is_hit_line, spells, value_of_word }
+import ./sheet_text {
+  has_lone_return, has_taken, hit_on, hits_on, is_hit_line, spells, value_of_word,
+}
 import ./wiring { Circuit, Part }
 
 // This is some 30,000 years, and keeps the clock far from overflow.
@@ -37,6 +39,9 @@ pub fn Sheet.new() -> Sheet { Sheet { cabinet: Cabinet.new() } }
 pub fn Sheet.add_line(edit self, line: [u8]) {
   claim never panics
   claim if succeeds { @hits.hits == old @hits.hits + hits_on(line) }
+
+  // No line can hide behind a CR.
+  claim if has_lone_return(line) { fails }
 
   // A hit's line is never passed over, and a good one is only refused for coming too early.
   claim if succeeds and is_hit_line(line) { hit_on(line) is not none }
@@ -104,6 +109,7 @@ pub data Taken { bytes: Size, lines: Size }
 pub simd fn add_plain_hits(text: [u8], edit hits: HitLog) -> Taken {
   claim never panics
   claim has_taken(text, result.bytes, result.lines, old hits.hits, hits.hits)
+  claim not text[..result.bytes].has('\r')
 
   // Times only grow, so guessing that each is as wide as the last saves waiting to find its end.
   proof sheet_text.empty_has_no_hits()
@@ -111,6 +117,7 @@ pub simd fn add_plain_hits(text: [u8], edit hits: HitLog) -> Taken {
   while at + lookahead <= text.size {
     // It only moves on by a whole line, and only once that line's hit is in the log.
     invariant has_taken(text, at, lines, old hits.hits, hits.hits)
+    invariant not text[..at].has('\r')
 
     line = text[at..at + lookahead]
     if line.load_le32(0) != hit_keyword { break }

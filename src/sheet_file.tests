@@ -95,3 +95,34 @@ test "a piece that goes past where the file first ended is left out" {
   progress.add(Piece.read(io.open("sheet"), 0, 100))
   expect progress.finish().hits.size() == 2
 }
+
+test "a CR is refused anywhere but at a line's end, unless an earlier line is bad" (seed: u32) {
+  var rng = random.new(seed), text = List<u8>(), faults = List<Text>()
+  if rng.chance(0.3) { text.extend(byte_order_mark) }
+  odd_lines = ["", " ", "# worn", "reels 5", "cam run", "hit 7 out # again"]
+  for number in 1..=rng.between(1, 60) {
+    var line = concat([if rng.chance(0.3) { odd_lines[rng.below(6)] } else { "hit 7 homer" }])
+    is_garbled = rng.chance(0.02)
+    if is_garbled { line.insert(0, 0xff) }
+    while rng.chance(if is_garbled { 0.5 } else { 0.03 }) {
+      line.insert(rng.between(0, line.size), '\r')
+    }
+
+    if rng.chance(0.2) { line.push('\r') }
+    if line.find('\r') is some(at) and at != line.size - 1 {
+      faults.push("line {number}: a carriage return without a line feed")
+    }
+
+    if is_garbled { faults.push("line {number}: the line isn't UTF-8") }
+    text.extend(line + ['\n'])
+  }
+
+  if rng.chance(0.5) { _ = text.pop() }
+  io.save("sheet", text)
+  var refusal: Text? = none
+  _ = read_in_pieces("sheet", each(rng.between(1, 100), piece_size)) catch BadSheet(bad) {
+    refusal = bad.message
+  }
+
+  expect refusal == faults.first()
+}

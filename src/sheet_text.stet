@@ -4,6 +4,11 @@ import ./hit_log { TimedHit }
 
 pub spec fn words_on(line: [u8]) -> [[u8]] { line.cut('#').0.word_list() }
 
+// A line comes without its LF, so a CR may only be its last byte.
+pub spec fn has_lone_return(line: [u8]) -> Bool {
+  any i in 0..line.size - 1 { line[i] == '\r' }
+}
+
 pub spec fn is_hit_line(line: [u8]) -> Bool { words_on(line).first() == "hit".bytes }
 
 pub spec fn hit_named(word: [u8]) -> Hit? { Hit.all.first_where(hit => hit.name.bytes == word) }
@@ -124,7 +129,7 @@ pub proof fn plain_line_gives(line: [u8], digits: Int, hit: TimedHit) {
   require 1 <= digits, 5 + digits <= line.size, hit.at <= 1_000_000_000_000_000
   require line[..4] == "hit ".bytes, spells(line[4..4 + digits], hit.at)
   require line[4 + digits] == ' ', line[5 + digits..] == hit.hit.name.bytes
-  claim hit_on(line) == hit and not line.has('\n')
+  claim hit_on(line) == hit and not line.has('\n') and not line.has('\r')
 
   (time, kind) = (line[4..4 + digits], line[5 + digits..])
   prove hit_named(kind) == hit.hit
