@@ -1,8 +1,7 @@
 # Notes
 
 ## Open questions
-- **Should a lone CR end a line?** Only LF does, with or without a CR. So a sheet with just CRs that
-  starts with a comment is all comment, and is played as an empty game. It could be refused instead.
+There are none.
 
 ## Rules that must always hold
 1. In good condition, the reels match the runs earned once the motor rests. A cabinet is in good

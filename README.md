@@ -60,6 +60,11 @@ At every rest, each such switch gets a line, in that order:
 A sheet only says what differs from a new cabinet. Times are whole milliseconds, and `#` starts a
 comment.
 
+Only LF ends a line. A CR may be the last character of a line, including a last line with no LF.
+Anywhere else, even in a comment, it has the sheet refused with `line N: a carriage return without a
+line feed`. The first bad line is the one reported, and on that line this reason comes before any
+other.
+
 | Line | Meaning |
 |-|-|
 | `hit 2500 double` | A `single`, `double`, `triple`, `homer` or `out` at that time. Hits go in order of time. |
@@ -112,7 +117,9 @@ timing. src/record.stet and src/history.stet spell them out.
 
 **A sheet.** src/sheet_text.stet says which hits a text has.
 - A line adds just the hit that it spells, whether the quick reader takes it or the slow one. A good
-  hit is only refused for coming too early. No line can crash either reader.
+  hit is only refused for coming too early, or for a lone CR. No line can crash either reader.
+- The slow reader refuses a line for a lone CR exactly when it has a CR before its last character.
+  The quick one takes no line that has a CR.
 - The reader for standard input and files of up to 256 KB gives just the hits on their lines, in
   order, unless the sheet is refused or changes meanwhile. For a longer file, reading a piece
   and joining it on are each proved to keep that so.

@@ -15,6 +15,7 @@ type Reading = Int where 0 <= it <= 999
 pub data Sheet { cabinet: Cabinet, reels: Size = 0, hits: HitLog = HitLog.new() }
 
 pub table Problem | message: Str {
+  lone_return     | "a carriage return without a line feed"
   not_utf8        | "the line isn't UTF-8"
   unknown_line    | "a line starts with hit, cam, wear, part, motor or reels"
   bad_hit         | "expected hit MS KIND, as in hit 2500 double"
@@ -40,15 +41,17 @@ pub fn Sheet.add_line(edit self, line: [u8]) {
   claim never panics
   claim if succeeds { @hits.hits == old @hits.hits + hits_on(line) }
 
-  // No line can hide behind a CR.
-  claim if has_lone_return(line) { fails }
+  // No line can hide behind a CR, and no other reason comes before that one.
+  claim (fails Problem.lone_return) == has_lone_return(line)
 
-  // A hit's line is never passed over, and a good one is only refused for coming too early.
+  // A hit's line is never passed over, and a good one is only refused for that, or for coming too
+  // early.
   claim if succeeds and is_hit_line(line) { hit_on(line) is not none }
-  claim if hit_on(line) is some(hit) and is_utf8(line.cut('#').0) {
+  claim if hit_on(line) is some(hit) and is_utf8(line.cut('#').0) and not has_lone_return(line) {
     succeeds == (hit.at >= old @hits.latest)
   }
 
+  if line.find('\r') is some(at) and at < line.size - 1 { fail Problem.lone_return }
   (before_comment, _) = line.cut('#')
   text = before_comment.utf8() else fail Problem.not_utf8
   words = text.words().list()

@@ -31,3 +31,9 @@ lobes=$(seq 0 10 350 | awk '{ printf " %d-%d", $1, $1 + 5 }')
 printf 'cam run\ncam out%s\nwear out cam 0-40\npart outs 5 1\nhit 0 homer\n' "$lobes" > held
 yes 'hit 0 out' | head -n 19999 >> held
 test "$("$PROGRAM" play held | grep -B 1 'motor  *rests' | grep -c 'run switch  *STILL SET')" = 20000
+
+# With CRs for their line ends, the million balls are one long line.
+code=0
+tr '\n' '\r' < long > returns
+timeout 100 "$PROGRAM" play returns > out 2> err || code=$?
+test "$code $(cat out err)" = '2 cabinet: line 1: a carriage return without a line feed'
