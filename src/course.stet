@@ -176,7 +176,6 @@ pub proof fn arrival_keeps_course(cabinet: Cabinet, stage: Stage, part: Part, is
 
   unfold is_good(cabinet)
   unfold stage.is_on_course(cabinet)
-  lobes_are_in_order(cabinet, :run)
 
   // A runner who comes home finds the run latch free, and a lobe still to come.
   prove if Int(part) < Int(Part.ones) and is_carry {

@@ -170,7 +170,6 @@ inline fn Machine.pass(edit self, edge: Edge, wear: fn(Cabinet, Circuit, Size) -
   spec start = self
   @edges_passed = proof_only(@edges_passed + 1)
   proof camshaft.cross(@cabinet, @edges, start.edges_passed)
-  prove every circuit: Circuit { start.line(circuit).awaits(@cabinet, circuit, edge.at) }
 
   proof if @must_count() { course.edge_keeps_course(@cabinet, start.stage(), edge.at) }
   before = @contacts
@@ -191,7 +190,6 @@ inline fn Machine.pass(edit self, edge: Edge, wear: fn(Cabinet, Circuit, Size) -
 
   @end_pulses(ended, edge.at, wear)
   @begin_lobes(@contacts.lobes_begun(before), edge.at)
-  prove @parts_are_timed(edge.at, edge.at)
   prove @circuits_are_timed(edge.at)
   prove every circuit: Circuit {
     if @must_count() and is_in_play(circuit, @origin.hit) {

@@ -120,7 +120,6 @@ pub simd fn add_plain_hits(text: [u8], edit hits: HitLog) -> Taken {
   while at + lookahead <= text.size {
     // It only moves on by a whole line, and only once that line's hit is in the log.
     invariant has_taken(text, at, lines, old hits.hits, hits.hits)
-    invariant not text[..at].has('\r')
 
     line = text[at..at + lookahead]
     if line.load_le32(0) != hit_keyword { break }
@@ -190,7 +189,6 @@ inline fn read_word(text: [u8], from: Size, digits: Int) -> Int? {
   }
 
   prove spells(text[from..from + digits], value_of_word(ones)) by {
-    cases digits
     unfold value_of_digits(text[from..from + digits], 10) 9
   }
 
