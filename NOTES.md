@@ -21,6 +21,10 @@ There are none.
    part that came in time.
 8. The account shows STILL SET for just those switches that are set at that rest, however long the
    game.
+9. With the repairs that `inspect` lists added, any cabinet is in good condition, and no shorter
+   list would do that.
+10. A cabinet that `inspect` calls good never miscounts. Any other has at least one breach listed,
+    and every breach listed is real.
 
 ## Other rules
 - A miscount is any rest at which the reels, the runners or the outs differ from the scorebook. If
@@ -49,3 +53,8 @@ There are none.
   gives every cabinet the same innings.
 - Before each inning of a trial, the cabinet is set to the true score. Runs lost or given away are
   how far its reels are from the scorebook when the inning ends.
+- `inspect` measures a cam's shortest lobe, and so its Spare, even if it has the wrong number of
+  lobes. But a timing check that involves such a cam is neither a margin nor a breach.
+- The fewest repairs may include a setting that no breach names, such as the motor. One repair may
+  raise the count of miscounted innings until a later one is made.
+- The first line of the repairs says `innings` even for a trial of one.
