@@ -72,9 +72,9 @@ pub fn is_in_good_condition(cabinet: Cabinet) -> Bool {
     and times(cabinet, :tens, 0).arrives <= times(cabinet, :hundreds, 0).begins
 }
 
-data Times { begins: Int, ends: Int, arrives: Int }
+pub data Times { begins: Int, ends: Int, arrives: Int }
 
-fn times(cabinet: Cabinet, circuit: Circuit, number: Size) -> Times {
+pub fn times(cabinet: Cabinet, circuit: Circuit, number: Size) -> Times {
   require number < cabinet.cams[Int(circuit)].size
   claim result.begins == begins(cabinet, circuit, number)
   claim result.ends == ends(cabinet, circuit, number)

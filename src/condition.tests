@@ -1,12 +1,7 @@
 import random
 import ./samples
-import ./sheet { Sheet }
 
-fn is_good_with(lines: Str) -> Bool {
-  var sheet = Sheet.new()
-  for line in lines.split(';') { sheet.add_line(line) }
-  is_in_good_condition(sheet.cabinet)
-}
+fn is_good_with(lines: Str) -> Bool { is_in_good_condition(samples.cabinet_with(lines)) }
 
 test "a new cabinet is in good condition, and so are the re-cut samples" (seed: u32) {
   var rng = random.new(seed)

@@ -8,6 +8,7 @@ import ./account
 import ./chart
 import ./game { Game, Play }
 import ./hit_log { HitLog }
+import ./inspection
 import ./player { Player }
 import ./print_run
 import ./sheet { Sheet }
@@ -24,8 +25,9 @@ data Options {
 }
 
 type Command =
-  | play(PlayOptions)    // play a sheet's hits, and print all that happens
-  | trial(TrialOptions)  // test a sheet's cabinet on random innings
+  | play(PlayOptions)      // play a sheet's hits, and print all that happens
+  | trial(TrialOptions)    // test a sheet's cabinet on random innings
+  | inspect(TrialOptions)  // measure a sheet's cabinet, and say what to repair
 
 data PlayOptions { file: cli.File? }
 
@@ -99,6 +101,10 @@ fn show_trial(options: Options, sheet: Sheet, innings: Innings, add: fn([u8]) fa
   add(summary.of_trial(results))
 }
 
+fn show_inspection(options: Options, sheet: Sheet, add: fn([u8]) fails io.Error) {
+  if not options.brief { add(inspection.of_margins(sheet.cabinet)) }
+}
+
 fn run(options: Options) {
   match options.command {
     :play(chosen) => {
@@ -108,6 +114,10 @@ fn run(options: Options) {
     :trial(chosen) => {
       sheet = sheet_file.read(chosen.file?.path())
       io.with_stdout(add => show_trial(options, sheet, chosen.innings, add))
+    }
+    :inspect(chosen) => {
+      sheet = sheet_file.read(chosen.file?.path())
+      io.with_stdout(add => show_inspection(options, sheet, add))
     }
   }
 }

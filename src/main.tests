@@ -578,3 +578,35 @@ test "a CR doesn't pass for a space" with scenarios {
     expect run_command("play sheet.txt") == refusal_of_return(2)
   })
 }
+
+test "an inspection gives each circuit's margins, and a dash where there's none" with scenarios {
+  expected = """
+    Circuit         Lobe        Pull        Wear       Spare      Timing
+    single            75          50           0          25          25
+    double            75          50           0          25          25
+    triple            75          50           0          25          25
+    homer             75          50           0          25          25
+    out                -          50           0           -           -
+    run               75          45        2036       -2006          45
+    tens              75          45           0          30          45
+    hundreds          75          45           0          30           -
+
+    """
+  sheet = "cam out\nwear run switch 12-36\nwear run cam 2000"
+  with_tool(() => { expect output_of("inspect", sheet).starts_with(expected) })
+}
+
+test "an inspection refuses what a trial refuses" with scenarios {
+  (arguments, sheet) = each(
+    ("", "wear run switch 40\nhit 2000 single\nhit 1000 out\n"),
+    (" --brief", "motor 359"),
+    ("", "# worn\rwear run switch 40"),
+    (" missing", ""),
+  )
+  with_tool(() => {
+    result = run_command("inspect{arguments}", input: sheet)
+    expect result.exit_code == 2 and result.stdout == ""
+    expect result == run_command("trial{arguments}", input: sheet)
+    expect run_command("inspect sheet --innings 0").exit_code == 2
+  })
+}

@@ -1,9 +1,17 @@
-// Cabinets for other tests, each made from a seed.
+// Cabinets for other tests, mostly made from a seed.
 import random { Rng }
 import ./baseball { Hit }
 import ./hit_log { HitLog, TimedHit }
 import ./cabinet { Cabinet, Lobe, Timing, Wear }
+import ./sheet { Sheet }
 import ./wiring { Circuit, Part }
+
+// Returns the cabinet that a sheet's lines give. They're divided by semicolons.
+pub fn cabinet_with(lines: Str) -> Cabinet {
+  var sheet = Sheet.new()
+  for line in lines.split(';') { sheet.add_line(line) }
+  sheet.cabinet
+}
 
 // Returns a cabinet in any state of repair. Angles and times are mostly multiples of five, and a
 // degree is often a millisecond, so that many things happen at the same moment.

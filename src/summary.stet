@@ -64,6 +64,6 @@ pub fn of_trial(trial: Trial) -> Text {
   text
 }
 
-fn row(label: Str, cells: [Text]) -> Text {
+pub fn row(label: Str, cells: [Text]) -> Text {
   "{label.pad_end(8)}{cells.map(cell => " {cell.pad_start(11)}").join("")}\n"
 }

@@ -1,0 +1,80 @@
+// How near each circuit is to falling out of good condition, in milliseconds.
+import ./cabinet { Cabinet }
+import ./condition { lobes_needed, times }
+import ./wiring { Circuit }
+
+// Returns none for a cam that has worn flat.
+pub fn shortest_lobe(cabinet: Cabinet, circuit: Circuit) -> Int? {
+  lobes = cabinet.cams[Int(circuit)]
+  lobes.map(lobe => cabinet.time_at(lobe.to) - cabinet.time_at(lobe.from)).min()
+}
+
+// What's left of the shortest lobe after the worst wear and the part's pull.
+pub fn pulse_spare(cabinet: Cabinet, circuit: Circuit) -> Int? {
+  lobe = try shortest_lobe(cabinet, circuit)
+  lobe - cabinet.timings[Int(circuit.part)].pull - cabinet.total_wear(circuit).most
+}
+
+// The lobes of a cam count from 0 here.
+pub data CamLobe { circuit: Circuit, number: Size }
+
+// A part has to stop by the time that some lobe begins, or not until some lobe has ended.
+pub type Bound = begins | ends
+
+// One of good condition's demands on when a part stops, after the lobe that it's `pulled_by`.
+pub data TimingCheck { pulled_by: CamLobe, against: CamLobe, bound: Bound }
+
+// The time to spare, which is negative if the check fails.
+pub fn TimingCheck.spare(self, cabinet: Cabinet) -> Int {
+  stops = times(cabinet, @pulled_by.circuit, @pulled_by.number).arrives
+  other = times(cabinet, @against.circuit, @against.number)
+  match @bound {
+    :begins => other.begins - stops
+    :ends => stops - other.ends
+  }
+}
+
+pub fn has_right_lobes(cabinet: Cabinet, circuit: Circuit) -> Bool {
+  cabinet.cams[Int(circuit)].size == lobes_needed(circuit)
+}
+
+// Returns the checks on the stops after this cam's lobes, lobe by lobe. It leaves out any that
+// involves a cam with the wrong number of lobes.
+pub fn timing_checks(cabinet: Cabinet, circuit: Circuit) -> List<TimingCheck> {
+  if not has_right_lobes(cabinet, circuit) { return [] }
+  var checks = List<TimingCheck>()
+  for number in 0..lobes_needed(circuit) {
+    checks.append(checks_after(CamLobe { circuit, number }))
+  }
+
+  checks.filter(check => has_right_lobes(cabinet, check.against.circuit))
+}
+
+fn checks_after(lobe: CamLobe) -> List<TimingCheck> {
+  var checks = List<TimingCheck>()
+  is_last = lobe.number + 1 == lobes_needed(lobe.circuit)
+  if not is_last {
+    checks.push(lobe.check(lobe.circuit, lobe.number + 1, :begins))
+  }
+
+  match lobe.circuit {
+    :single | :double | :triple | :homer => {
+      checks.push(lobe.check(:run, lobe.number, :begins))
+      if lobe.number > 0 { checks.push(lobe.check(:run, lobe.number - 1, :ends)) }
+    }
+    :run => if is_last { checks.push(lobe.check(:tens, 0, :begins)) }
+    :tens => checks.push(lobe.check(:hundreds, 0, :begins))
+    :out | :hundreds => {}
+  }
+
+  checks
+}
+
+fn CamLobe.check(self, circuit: Circuit, number: Size, bound: Bound) -> TimingCheck {
+  TimingCheck { pulled_by: self, against: CamLobe { circuit, number }, bound }
+}
+
+// Returns none if the circuit has no timing checks.
+pub fn timing_spare(cabinet: Cabinet, circuit: Circuit) -> Int? {
+  timing_checks(cabinet, circuit).map(check => check.spare(cabinet)).min()
+}
