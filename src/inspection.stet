@@ -1,6 +1,8 @@
 // What is printed when a cabinet is inspected.
+import ./breaches { Breach }
 import ./cabinet { Cabinet }
-import ./margins
+import ./condition { lobes_needed }
+import ./margins { CamLobe }
 import ./summary { row }
 import ./wiring { Circuit }
 
@@ -23,3 +25,26 @@ pub fn of_margins(cabinet: Cabinet) -> Text {
 fn cell(millis: Int?) -> Text {
   if millis is some(measured) { "{measured}" } else { "-" }
 }
+
+pub fn of_condition(cabinet: Cabinet) -> Text {
+  found = breaches.find(cabinet)
+  if found.is_empty() { return "In good condition.\n" }
+  "Not in good condition:\n" + found.map(breach => "  {of_breach(breach)}\n").join("")
+}
+
+fn of_breach(breach: Breach) -> Text {
+  match breach {
+    :wrong_lobes(circuit, count) =>
+      "{circuit.name} cam has {count.with_noun("lobe", "lobes")}, and needs {lobes_needed(circuit)}"
+    :short_pulses(circuit, millis) => "{circuit.name} pulses can fall {millis} ms short"
+    :mistimed(check, millis) => {
+      stop = "{of_lobe(check.pulled_by)}: the {check.pulled_by.circuit.part.title} stops"
+      match check.bound {
+        :begins => "{stop} {millis} ms after {of_lobe(check.against)} begins"
+        :ends => "{stop} {millis} ms before {of_lobe(check.against)} ends"
+      }
+    }
+  }
+}
+
+fn of_lobe(lobe: CamLobe) -> Text { "{lobe.circuit.name} lobe {lobe.number + 1}" }

@@ -102,7 +102,9 @@ fn show_trial(options: Options, sheet: Sheet, innings: Innings, add: fn([u8]) fa
 }
 
 fn show_inspection(options: Options, sheet: Sheet, add: fn([u8]) fails io.Error) {
-  if not options.brief { add(inspection.of_margins(sheet.cabinet)) }
+  if not options.brief {
+    add("{inspection.of_margins(sheet.cabinet)}\n{inspection.of_condition(sheet.cabinet)}\n")
+  }
 }
 
 fn run(options: Options) {
