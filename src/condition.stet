@@ -59,7 +59,7 @@ pub spec fn leads_runs(cabinet: Cabinet, hit: Circuit) -> Bool {
   }
 }
 
-// Lets tests try the definition on real cabinets.
+// Tries the definition on a real cabinet.
 pub fn is_in_good_condition(cabinet: Cabinet) -> Bool {
   claim result == is_good(cabinet)
 
