@@ -3,7 +3,9 @@ import ./breaches { Breach }
 import ./cabinet { Cabinet }
 import ./condition { lobes_needed }
 import ./margins { CamLobe }
+import ./repairs
 import ./summary { row }
+import ./survey
 import ./wiring { Circuit }
 
 pub fn of_margins(cabinet: Cabinet) -> Text {
@@ -48,3 +50,16 @@ fn of_breach(breach: Breach) -> Text {
 }
 
 fn of_lobe(lobe: CamLobe) -> Text { "{lobe.circuit.name} lobe {lobe.number + 1}" }
+
+// Each line can go in a sheet, and gives a trial's count after the repairs so far.
+pub fn of_repairs(take cabinet: Cabinet, reels: Size, innings: Size, seed: u64) -> Text {
+  as_it_is = survey.run(cabinet, reels, innings, seed).miscounted
+  var text = "# As it is: {as_it_is.with_commas()} of {innings.with_commas()} innings miscounted\n"
+  for setting in repairs.fewest(cabinet) {
+    setting.repair(edit cabinet)
+    miscounted = survey.run(cabinet, reels, innings, seed).miscounted
+    text.add("{setting.line_as_new()}  # then {miscounted.with_commas()}\n")
+  }
+
+  text
+}

@@ -101,10 +101,12 @@ fn show_trial(options: Options, sheet: Sheet, innings: Innings, add: fn([u8]) fa
   add(summary.of_trial(results))
 }
 
-fn show_inspection(options: Options, sheet: Sheet, add: fn([u8]) fails io.Error) {
+fn show_inspection(options: Options, sheet: Sheet, innings: Innings, add: fn([u8]) fails io.Error) {
   if not options.brief {
     add("{inspection.of_margins(sheet.cabinet)}\n{inspection.of_condition(sheet.cabinet)}\n")
   }
+
+  add(inspection.of_repairs(sheet.cabinet, sheet.reels, innings, options.seed))
 }
 
 fn run(options: Options) {
@@ -119,7 +121,7 @@ fn run(options: Options) {
     }
     :inspect(chosen) => {
       sheet = sheet_file.read(chosen.file?.path())
-      io.with_stdout(add => show_inspection(options, sheet, add))
+      io.with_stdout(add => show_inspection(options, sheet, chosen.innings, add))
     }
   }
 }

@@ -18,10 +18,10 @@ pub fn fewest(cabinet: Cabinet) -> List<Setting> {
 
 // Returns the best repairs among the contacts and the `undecided` settings, if any are enough.
 fn search(cabinet: Cabinet, undecided: [Setting], order: [Setting]) -> List<Setting>? {
-  setting = undecided.first() else return repair_contacts(cabinet)
+  setting = undecided.first() else return repair_contacts(copy cabinet)
   if_left = search(cabinet, undecided[1..], order)
 
-  var repaired = cabinet
+  var repaired = copy cabinet
   setting.repair(edit repaired)
   var if_repaired = search(repaired, undecided[1..], order) else return if_left
   if_repaired.push(setting)
