@@ -37,3 +37,20 @@ code=0
 tr '\n' '\r' < long > returns
 timeout 100 "$PROGRAM" play returns > out 2> err || code=$?
 test "$code $(cat out err)" = '2 cabinet: line 1: a carriage return without a line feed'
+
+# All thirty of the crowded cabinet's settings have been changed. The motor can stay slow, and so can
+# the two parts that nothing waits for.
+timeout 100 "$PROGRAM" inspect crowded --innings 100 > out
+test "$(grep -c 'cam has 180 lobes' out) $(grep -c 'can fall 119835 ms short' out)" = '8 8'
+test "$(grep -c '# then' out)" = 27
+
+# Now all thirty have to be repaired, and finding that may take a second of the processor's time.
+echo 'motor 360' >> crowded
+printf 'part %s 60000 60000\n' runners outs ones tens hundreds >> crowded
+(ulimit -t 1; exec "$PROGRAM" inspect crowded --brief --innings 1) > repairs
+test "$(grep -c '# then' repairs)" = 30
+cat crowded repairs | "$PROGRAM" inspect > out
+grep -qx 'In good condition.' out
+
+# The million balls are read, and not played.
+test "$("$PROGRAM" inspect long --brief)" = '# As it is: 0 of 10,000 innings miscounted'
