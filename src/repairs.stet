@@ -6,7 +6,7 @@
 import ./cabinet { Cabinet }
 import ./condition { is_in_good_condition }
 import ./margins { pulse_spare }
-import ./setting { Contact, Setting, in_order, mechanism, wear_on }
+import ./setting { Setting, in_order, mechanism, wear_on, with_repairs }
 import ./wiring { Circuit }
 
 // Returns the settings to put back as new, in the order that they're listed.
@@ -18,11 +18,9 @@ pub fn fewest(cabinet: Cabinet) -> List<Setting> {
 
 // Returns the best repairs among the contacts and the `undecided` settings, if any are enough.
 fn search(cabinet: Cabinet, undecided: [Setting], order: [Setting]) -> List<Setting>? {
-  setting = undecided.first() else return repair_contacts(copy cabinet)
+  setting = undecided.first() else return repair_contacts(cabinet)
   if_left = search(cabinet, undecided[1..], order)
-
-  var repaired = copy cabinet
-  setting.repair(edit repaired)
+  repaired = with_repairs(cabinet, [setting])
   var if_repaired = search(repaired, undecided[1..], order) else return if_left
   if_repaired.push(setting)
   if if_left is some(others) and is_better(others, if_repaired, order) { return if_left }
@@ -37,23 +35,17 @@ fn is_better(repairs: [Setting], others: [Setting], order: [Setting]) -> Bool {
 }
 
 // Returns none if no repairs to the contacts are enough.
-fn repair_contacts(take cabinet: Cabinet) -> List<Setting>? {
+fn repair_contacts(cabinet: Cabinet) -> List<Setting>? {
   var repairs = List<Setting>()
-  for circuit in Circuit.all { repairs.append(repair_circuit(edit cabinet, circuit)) }
-  if is_in_good_condition(cabinet) { repairs } else { none }
+  for circuit in Circuit.all { repairs.append(contacts_needed(cabinet, circuit)) }
+  if is_in_good_condition(with_repairs(cabinet, repairs)) { repairs } else { none }
 }
 
 // If either contact's repair is enough, the more worn one's is, and that's listed first too.
-fn repair_circuit(edit cabinet: Cabinet, circuit: Circuit) -> List<Setting> {
-  is_cam_first = wear_on(cabinet, circuit, :cam).most >= wear_on(cabinet, circuit, :switch).most
-  contacts: [Contact; 2] = if is_cam_first { [:cam, :switch] } else { [:switch, :cam] }
-  var repairs = List<Setting>()
-  for contact in contacts {
-    if not (pulse_spare(cabinet, circuit) is some(spare) and spare < 0) { break }
-    setting = Setting.wear(circuit, contact)
-    setting.repair(edit cabinet)
-    repairs.push(setting)
-  }
-
-  repairs
+fn contacts_needed(cabinet: Cabinet, circuit: Circuit) -> List<Setting> {
+  spare = pulse_spare(cabinet, circuit) else return []
+  (cam, switch) = (wear_on(cabinet, circuit, :cam).most, wear_on(cabinet, circuit, :switch).most)
+  if spare >= 0 { return [] }
+  if spare + max(cam, switch) < 0 { return [:wear(circuit, :cam), :wear(circuit, :switch)] }
+  [:wear(circuit, if cam >= switch { :cam } else { :switch })]
 }

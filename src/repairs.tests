@@ -39,11 +39,6 @@ test "of equally short lists, the one with the earlier repair is taken" {
   expect lines_for(lines) == repairs
 }
 
-fn after(take cabinet: Cabinet, repairs: [Setting]) -> Cabinet {
-  for setting in repairs { setting.repair(edit cabinet) }
-  cabinet
-}
-
 // Tries every list of `count` repairs, from the earliest in the order to the latest.
 fn first_that_works(cabinet: Cabinet, settings: [Setting], count: Int) -> List<Setting>? {
   if count == 0 {
@@ -51,7 +46,8 @@ fn first_that_works(cabinet: Cabinet, settings: [Setting], count: Int) -> List<S
   }
 
   for at, setting in settings {
-    rest = first_that_works(after(cabinet, [setting]), settings[at + 1..], count - 1) else continue
+    rest = first_that_works(with_repairs(cabinet, [setting]), settings[at + 1..], count - 1)
+      else continue
     return [setting] + rest
   }
 
@@ -59,7 +55,7 @@ fn first_that_works(cabinet: Cabinet, settings: [Setting], count: Int) -> List<S
 }
 
 fn plain_fewest(cabinet: Cabinet) -> List<Setting>? {
-  changed = in_order(cabinet).filter(setting => after(cabinet, [setting]) != cabinet)
+  changed = in_order(cabinet).filter(setting => with_repairs(cabinet, [setting]) != cabinet)
   for count in 0..=changed.size {
     if first_that_works(cabinet, changed, count) is some(repairs) { return repairs }
   }
@@ -81,9 +77,9 @@ test "the repairs are the first that work, of all lists from the shortest up" (s
   sample = any_sample(edit rng)
 
   // The plain version takes too long if many more than a dozen settings have been changed.
-  var changed = in_order(sample).filter(setting => after(sample, [setting]) != sample)
+  var changed = in_order(sample).filter(setting => with_repairs(sample, [setting]) != sample)
   rng.shuffle(edit changed)
-  cabinet = after(sample, changed[min(12, changed.size)..])
+  cabinet = with_repairs(sample, changed[min(12, changed.size)..])
   expect plain_fewest(cabinet) == fewest(cabinet)
 }
 
@@ -92,8 +88,10 @@ test "however much has been changed, the repairs are enough and each is needed" 
   var rng = random.new(seed)
   cabinet = any_sample(edit rng)
   repairs = fewest(cabinet)
-  expect is_in_good_condition(after(cabinet, repairs))
+  expect is_in_good_condition(with_repairs(cabinet, repairs))
   for left_out in repairs {
-    expect not is_in_good_condition(after(cabinet, repairs.filter(setting => setting != left_out)))
+    expect not is_in_good_condition(
+      with_repairs(cabinet, repairs.filter(setting => setting != left_out))
+    )
   }
 }

@@ -25,6 +25,12 @@ pub fn Setting.repair(self, edit cabinet: Cabinet) {
   }
 }
 
+pub fn with_repairs(cabinet: Cabinet, repairs: [Setting]) -> Cabinet {
+  var repaired = cabinet
+  for setting in repairs { setting.repair(edit repaired) }
+  repaired
+}
+
 // Returns the sheet's line that makes this repair.
 pub fn Setting.line_as_new(self) -> Text {
   match self {
