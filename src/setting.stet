@@ -6,7 +6,7 @@ pub type Contact = cam | switch
 
 pub type Setting = wear(Circuit, Contact) | cam(Circuit) | part(Part) | motor
 
-const factory = Cabinet.new()
+pub const factory = Cabinet.new()
 
 pub fn wear_on(cabinet: Cabinet, circuit: Circuit, contact: Contact) -> Wear {
   match contact {
@@ -15,7 +15,29 @@ pub fn wear_on(cabinet: Cabinet, circuit: Circuit, contact: Contact) -> Wear {
   }
 }
 
+pub spec fn Setting.is_same_in(self, one: Cabinet, other: Cabinet) -> Bool {
+  match self {
+    :wear(circuit, contact) => wear_on(one, circuit, contact) == wear_on(other, circuit, contact)
+    :cam(circuit) => one.cams[Int(circuit)] == other.cams[Int(circuit)]
+    :part(part) => one.timings[Int(part)] == other.timings[Int(part)]
+    :motor => one.turn_time == other.turn_time
+  }
+}
+
+// The settings in the list are as new, and the rest are as they were.
+pub spec fn is_repaired(before: Cabinet, repairs: [Setting], after: Cabinet) -> Bool {
+  every setting: Setting {
+    if repairs.has(setting) {
+      setting.is_same_in(after, factory)
+    } else {
+      setting.is_same_in(after, before)
+    }
+  }
+}
+
 pub fn Setting.repair(self, edit cabinet: Cabinet) {
+  claim is_repaired(old cabinet, [self], cabinet)
+
   match self {
     :wear(circuit, :cam) => cabinet.cam_wear[Int(circuit)] = Wear {}
     :wear(circuit, :switch) => cabinet.switch_wear[Int(circuit)] = Wear {}
@@ -26,8 +48,16 @@ pub fn Setting.repair(self, edit cabinet: Cabinet) {
 }
 
 pub fn with_repairs(cabinet: Cabinet, repairs: [Setting]) -> Cabinet {
+  claim never panics
+  claim is_repaired(cabinet, repairs, result)
+
   var repaired = cabinet
-  for setting in repairs { setting.repair(edit repaired) }
+  for done, setting in repairs {
+    invariant is_repaired(cabinet, repairs[..done], repaired)
+
+    setting.repair(edit repaired)
+  }
+
   repaired
 }
 
