@@ -37,6 +37,9 @@ fn search(cabinet: Cabinet, undecided: [Setting], order: [Setting]) -> List<Sett
   claim if result is some(repairs) { are_enough(cabinet, repairs) }
   claim is_fewest(result, cabinet, undecided)
 
+  // If nothing less will do, the whole cabinet can be made new.
+  claim if undecided == mechanism { result is not none } by { all_are_enough(cabinet) }
+
   setting = undecided.first() else return repair_contacts(cabinet)
   if_left = search(cabinet, undecided[1..], order)
   repaired = with_repairs(cabinet, [setting])

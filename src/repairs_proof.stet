@@ -167,3 +167,17 @@ proof fn good_but_for_wear(good: Cabinet, other: Cabinet) {
     }
   }
 }
+
+const contacts =
+  Circuit.all.flat_map(circuit => Contact.all.map(contact => Setting.wear(circuit, contact)))
+
+const everything = contacts + mechanism
+
+proof fn all_are_enough(cabinet: Cabinet) {
+  claim are_among(everything, mechanism) and are_enough(cabinet, everything)
+
+  prove every setting: Setting { everything.has(setting) }
+
+  same_settings(with_repairs(cabinet, everything), factory)
+  prove is_good(factory) by { unfold is_good(factory) }
+}
