@@ -109,7 +109,6 @@ proof fn sound_means_good(cabinet: Cabinet) {
   spec is_all_sound = every circuit: Circuit { is_sound(cabinet, circuit) }
   claim is_all_sound == is_good(cabinet)
 
-  unfold is_good(cabinet)
   if is_all_sound {
     prove every circuit: Circuit { has_right_lobes(cabinet, circuit) }
     prove every circuit: Circuit {

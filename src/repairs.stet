@@ -6,13 +6,9 @@
 part repairs_proof
 
 import ./cabinet { Cabinet }
-import ./condition {
-  arrives, begins, ends, has_good_cam, is_good, is_in_good_condition, leads_runs, lobes_needed,
-}
+import ./condition { begins, ends, is_good, is_in_good_condition }
 import ./margins { pulse_spare }
-import ./setting {
-  Contact, Setting, factory, in_order, is_repaired, mechanism, wear_on, with_repairs,
-}
+import ./setting { Contact, Setting, factory, in_order, mechanism, wear_on, with_repairs }
 import ./wiring { Circuit, Part }
 
 // Returns the settings to put back as new, in the order that they're listed.
@@ -28,7 +24,6 @@ pub fn fewest(cabinet: Cabinet) -> List<Setting> {
   listed =
     repairs.sorted_by(setting => order.find(setting) else panic("the order has every setting"))
   proof same_outcome(cabinet, listed, cabinet, found)
-  prove every setting: Setting { setting is :wear(_, _) or mechanism.has(setting) }
   listed
 }
 
@@ -67,20 +62,13 @@ fn repair_contacts(cabinet: Cabinet) -> List<Setting>? {
 
   var repairs = List<Setting>()
   for done, circuit in Circuit.all {
-    invariant are_among(repairs, [])
+    // Any list that leaves every pulse long enough has as many repairs in the circuits so far.
     invariant every others: List<Setting> {
       if every each: Circuit { leaves_long_pulses(cabinet, others, each) } {
         repairs.size <= contacts_before(others, done) and every each: Circuit {
           if Int(each) < done { leaves_long_pulses(cabinet, repairs, each) }
         }
       }
-    }
-
-    prove every others: List<Setting> {
-      contacts_before(others, done + 1)
-        >= contacts_before(others, done) + contacts_in(others, circuit)
-    } by {
-      count_circuit(others, circuit)
     }
 
     repairs.append(contacts_needed(cabinet, circuit))

@@ -30,14 +30,12 @@ proof fn same_settings(one: Cabinet, other: Cabinet) {
       and one.switch_wear[i] == other.switch_wear[i]
   } by {
     circuit = Circuit.all[i]
-    prove Int(circuit) == i
     prove Setting.cam(circuit).is_same_in(one, other)
     prove Setting.wear(circuit, :cam).is_same_in(one, other)
     prove Setting.wear(circuit, :switch).is_same_in(one, other)
   }
 
   prove every i in 0..5 { one.timings[i] == other.timings[i] } by {
-    prove Int(Part.all[i]) == i
     prove Setting.part(Part.all[i]).is_same_in(one, other)
   }
 }
@@ -70,11 +68,7 @@ proof fn either_way(
   } by {
     if others.has(settings[0]) {
       remaining = others.filter(setting => setting != settings[0])
-      prove remaining.size < others.size
       same_outcome(cabinet, others, with_repairs(cabinet, [settings[0]]), remaining)
-      prove are_among(remaining, settings[1..])
-    } else {
-      prove are_among(others, settings[1..])
     }
   }
 }
@@ -102,11 +96,6 @@ spec fn contacts_before(repairs: [Setting], circuits: Int) -> Int {
   repairs.count(setting => setting is :wear(circuit, _) and Int(circuit) < circuits)
 }
 
-proof fn count_circuit(repairs: [Setting], circuit: Circuit) {
-  claim contacts_before(repairs, Int(circuit) + 1)
-    >= contacts_before(repairs, Int(circuit)) + contacts_in(repairs, circuit)
-}
-
 // Repairs to contacts change no cam and no time.
 proof fn keeps_times(cabinet: Cabinet, repairs: List<Setting>) {
   require are_among(repairs, [])
@@ -126,17 +115,6 @@ proof fn keeps_times(cabinet: Cabinet, repairs: List<Setting>) {
 
   prove every i in 0..5 {
     Setting.part(Part.all[i]).is_same_in(after, cabinet) and after.timings[i] == cabinet.timings[i]
-  }
-
-  prove every circuit: Circuit {
-    every contact: Contact {
-      setting = Setting.wear(circuit, contact)
-      if repairs.has(setting) {
-        setting.is_same_in(after, factory) and wear_on(after, circuit, contact).most == 0
-      } else {
-        setting.is_same_in(after, cabinet)
-      }
-    }
   }
 }
 
@@ -176,8 +154,8 @@ const everything = contacts + mechanism
 proof fn all_are_enough(cabinet: Cabinet) {
   claim are_among(everything, mechanism) and are_enough(cabinet, everything)
 
-  prove every setting: Setting { everything.has(setting) }
-
   same_settings(with_repairs(cabinet, everything), factory)
-  prove is_good(factory) by { unfold is_good(factory) }
+
+  // The prover works this out from the new cabinet's numbers.
+  prove is_good(factory)
 }

@@ -52,11 +52,7 @@ pub fn with_repairs(cabinet: Cabinet, repairs: [Setting]) -> Cabinet {
   claim is_repaired(cabinet, repairs, result)
 
   var repaired = cabinet
-  for done, setting in repairs {
-    invariant is_repaired(cabinet, repairs[..done], repaired)
-
-    setting.repair(edit repaired)
-  }
+  for setting in repairs { setting.repair(edit repaired) }
 
   repaired
 }
