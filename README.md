@@ -7,6 +7,7 @@ runs as its contacts wear.
     ./cabinet play sheets/worn.txt               # the account of each play, and the first miscount
     ./cabinet play sheets/sluggish.txt --slow 5  # the same as it happens, five times slower
     ./cabinet trial sheets/worn.txt --innings 100000 --brief
+    ./cabinet inspect sheets/worn.txt            # its margins, its condition and what to repair
     echo 'hit 0 homer' | ./cabinet play
 
 `trial` plays random innings in place of the sheet's hits, and replays the first that goes wrong.
@@ -21,8 +22,8 @@ example loses ten runs:
                  .     .   | 0 | 0 | 1 |  @ .
                     ^      +---+---+---+
 
-The exit code is 0 even after a miscount, 2 for a bad sheet or option, and 3 if output was lost. If
-its reader goes away, as with `| head`, the tool ends quietly with 141.
+The exit code is 0 even after a miscount or a breach, 2 for a bad sheet or option, and 3 if output
+was lost. If its reader goes away, as with `| head`, the tool ends quietly with 141.
 
 ## The cabinet
 Each ball gets one turn of the motor. There are eight circuits, and each sends a pulse while both its
@@ -76,6 +77,44 @@ other.
 
 Wear, pull, travel and a turn can each be up to 60,000, and a hit's time up to 10^15.
 
+## An inspection
+`inspect` reads a sheet and takes options as `trial` does, but `--slow` does nothing. It prints three
+sections. Lobes count from 1, and NOTES.md says what good condition is.
+
+**Margins** has a row for each circuit, in milliseconds, with `-` where there's nothing to measure. A
+margin of 0 passes.
+
+| Column | Meaning |
+|-|-|
+| `Lobe` | Its shortest lobe. |
+| `Pull` | Its part's pull time. |
+| `Wear` | The most that its two contacts can take together. |
+| `Spare` | Lobe less Pull and Wear. |
+| `Timing` | The least time to spare in good condition's checks on its part's stops after this cam's lobes. A check that involves a cam with the wrong number of lobes is left out. |
+
+**Condition** is `In good condition.`, or else every breach. They go circuit by circuit, and in a
+circuit the first two of these forms come first. The rest go lobe by lobe, in this order:
+
+    tens cam has 2 lobes, and needs 1
+    run pulses can fall 6 ms short
+    homer lobe 1: the runner wheel stops 15 ms after homer lobe 2 begins
+    homer lobe 1: the runner wheel stops 115 ms after run lobe 1 begins
+    homer lobe 2: the runner wheel stops 5 ms before run lobe 1 ends
+
+**Repairs** are the fewest that leave the cabinet in good condition, even if no inning miscounts.
+Each puts back as new one contact, one whole cam, one part's pull and travel, or the motor. Its count
+is what `trial` reports with the repairs so far. `--brief` prints this section alone, ready to add to
+the end of the sheet:
+
+    # As it is: 2,619 of 10,000 innings miscounted
+    wear tens cam 0  # then 2,377
+    wear run switch 0  # then 0
+
+Contacts come first, the most worn first by the top of the range. Ties go in the circuits' order,
+with cam before switch. Then come the cams in the circuits' order, the parts (`runners`, `outs`,
+`ones`, `tens`, `hundreds`) and the motor. Of equally short lists, the one that's given is the one
+whose first differing repair comes earlier in that order.
+
 ## Speed
 These times are for four cores. `STET_CORES=1` keeps it to one, and the output is the same.
 
@@ -85,6 +124,7 @@ These times are for four cores. `STET_CORES=1` keeps it to one, and the output i
 | The same, with uneven wear on every contact | 80 ms | 5 MB |
 | A sheet of a million hits, with `--brief` | 20 ms | 6 MB |
 | The same, with its account of 517 MB written to a file | 90 ms | 10 MB |
+| An inspection with all thirty settings changed, apart from its trials | 70 ms | 4 MB |
 
 The machine (src/machine.stet) follows a turn from one cam edge to the next. But few turns are really
 different, so it works each out once, and after that it's repeated from memory. src/player.stet does
@@ -131,6 +171,16 @@ timing. src/record.stet and src/history.stet spell them out.
 - If the trial is all played on the machine, each inning is a game that starts at the true score.
   Every count is the total over those games, and the inning that's named is the first miscounted.
 
+**An inspection.** These are about what it finds. Putting that into words is only tested.
+- A cabinet has no breach exactly when it's in good condition, so one with none never miscounts.
+- Every breach that's found is real, with the true number, and none is left out, apart from timing
+  checks that involve a cam with the wrong number of lobes.
+- Each circuit's Lobe, Spare and Timing are the true ones, and only missing if there's nothing to
+  measure.
+- With the repairs that are found, any cabinet is in good condition, and no shorter list of repairs
+  would do that. The search always finds a list, since a new cabinet is in good condition.
+  That's also tried with every hit from every score that it can show, which is 120,000 cases.
+
 ## What's checked as it runs
 The program stops if one of these is broken.
 - If a survey counts any miscounted innings, the machine finds one to name. So it can't report any
@@ -154,6 +204,8 @@ The program stops if one of these is broken.
 - That each sheet is handed to one of the readers, and that a good one isn't refused. That a long
   file's pieces are all handed on as they were read, and what becomes of a file that grows, shrinks
   or can't be read. What a sheet's other lines mean, and the line numbers in its errors.
-- That a new cabinet is in good condition. It's also tried with every hit from every score that it
-  can show, which is 120,000 cases.
+- The order of an inspection's breaches and repairs, and which of equally short lists it gives. The
+  repairs are compared with a plain version that tries every list, on random cabinets with up to
+  twelve settings changed.
+- That a repair's line does to a sheet just what the repair does, and that its count is a trial's.
 - That a seed repeats its account, on one core or four, and all that's printed.
