@@ -49,7 +49,7 @@ TrialOptions is cli.Cli { file as "SHEET", innings as "--innings N" }
 // The time while the motor rests isn't waited for, since there's nothing to watch.
 fn show_slowly(edit player: Player, hits: HitLog, slow: Slowdown, add: fn([u8]) fails io.Error) {
   proved require player.is_playing(hits)
-  claim if succeeds { player.game.history.hits() == hits.hits }
+  claim if succeeds { player.has_finished(hits) }
 
   while player.work_out(hits)?.play is some(play) {
     add(account.heading(play))

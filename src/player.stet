@@ -12,16 +12,23 @@ const most_events = 1 << 18
 
 pub type Player {
   pub readonly game: Game,
+  pub readonly timer: Size?,  // the last millisecond in which a turn may begin
   dice: Dice,
   mark: Bookmark = Bookmark.new(),
-  held: TimedHit? = none,  // a hit that was read, but has to be worked out
+  held: TimedHit? = none,  // a hit that was read, but has to be worked out or is too late
   memory: Memory,
 }
   claim identical(@memory.cabinet, @game.machine.cabinet)
 
-// The game's plays are the log's first hits, each once and in order.
+// The game's plays are the log's first hits, each once, in order and in time.
 pub spec fn Player.is_playing(self, log: HitLog) -> Bool {
-  @mark.is_in(log) and is_reading(log, @game.history.hits(), @held, @mark.count)
+  @mark.is_in(log)
+    and is_reading(log, @game.history.hits(), @held, @mark.count)
+    and @game.history.is_in_time(@timer)
+}
+
+pub spec fn Player.has_finished(self, log: HitLog) -> Bool {
+  @game.history.is_whole_game(log.hits, @timer)
 }
 
 spec fn is_reading(log: HitLog, played: [TimedHit], held: TimedHit?, read: Int) -> Bool {
@@ -31,28 +38,43 @@ spec fn is_reading(log: HitLog, played: [TimedHit], held: TimedHit?, read: Int) 
     and (held is none or held == log.hits[played.size])
 }
 
-pub fn Player.new(take game: Game, rng: Rng, room: Size = most_events) -> Player {
+pub fn Player.new(
+  take game: Game,
+  rng: Rng,
+  timer: Size? = none,
+  room: Size = most_events,
+) -> Player {
   claim if (old game).plays == 0 {
     every log: HitLog { result.is_playing(log) }
   }
 
-  claim identical(result.game, old game)
+  claim identical(result.game, old game) and result.timer == timer
 
   remembered = Memory.new(room, proof_only(game.machine.cabinet))
-  Player { game, dice: Dice { rng, rng_before: rng }, memory: remembered }
+  Player { game, timer, dice: Dice { rng, rng_before: rng }, memory: remembered }
+}
+
+inline fn Player.is_too_late(self, starts_at: Size) -> Bool {
+  @timer is some(runs_out_at) and starts_at > runs_out_at
 }
 
 // A play that the machine has just worked out, so that it has the events. If the turn is new and
 // will be repeated, it has a number.
 pub data Fresh { play: Play, number: Size? }
 
-// Plays the next hit on the machine, if there is one.
+// Plays the next hit on the machine, if there is one and its turn would begin in time.
 pub fn Player.work_out(edit self, hits: HitLog) -> Fresh? {
   proved require @is_playing(hits)
-  claim @is_playing(hits) and (result is none) == (old @game.plays == hits.size())
+  claim @is_playing(hits) and (result is none) == (old self).has_finished(hits)
+  claim result is not none or @has_finished(hits)
   claim @game.plays == old @game.plays + Int(result is not none)
 
   hit = try (@held.take() else hits.next(edit @mark))
+  if @is_too_late(max(hit.at, @game.rests_at)) {
+    @held = hit
+    return none
+  }
+
   (before, fates) = (@game.machine.pose(), @game.machine.field.fates())
   play = @game.play(hit, edit @dice.rng)
   made = Made {
@@ -65,8 +87,9 @@ pub fn Player.work_out(edit self, hits: HitLog) -> Fresh? {
   Fresh { play, number: @memory.add(made, @game.machine) }
 }
 
-// Repeats turns up to the end of play `last`, unless one has to be worked out first. That's so if
-// it's new, or the game has to note it as a miscount. Returns whether it stopped for that.
+// Repeats turns up to the end of play `last`, unless one has to be left to `work_out`. That's so if
+// it's new or too late, or the game has to note it as a miscount. Returns whether it stopped for
+// that.
 //
 // `show` gets each play, its turn's number, and its details if it has any.
 pub inline fn Player.repeat(
@@ -88,10 +111,17 @@ pub inline fn Player.repeat(
   while mark.count < end {
     invariant mark.is_in(hits) and @held is none
     invariant is_reading(hits, stretch.history.hits(), none, mark.count)
+    invariant stretch.history.is_in_time(@timer)
     invariant roots < memory.root_count and roots == roots_of(stretch.shown, roots / 1200 * 32)
     invariant @game.can_catch_up(stretch, roots / 1200 * 32)
 
     hit = hits.next(edit mark) else break
+    starts_at = max(hit.at, stretch.rests_at)
+    if @is_too_late(starts_at) {
+      @hold(hit, false)
+      break
+    }
+
     root = roots + Int(hit.hit)
     var at = root
     if nodes[root].kind != :turn {
@@ -110,7 +140,6 @@ pub inline fn Player.repeat(
       break
     }
 
-    starts_at = max(hit.at, stretch.rests_at)
     rests_at = starts_at + turn.duration
     latches = latches_at(turn.roots)
     play = Play { number: mark.count, hit, starts_at, rests_at, shown, earned, latches }
@@ -138,15 +167,15 @@ inline fn Player.hold(edit self, hit: TimedHit, was_answered: Bool) {
 // `last`, or of the game.
 pub simd fn Player.play_until_fresh(edit self, hits: HitLog, last: Size) -> Fresh? {
   proved require @is_playing(hits)
-  claim @is_playing(hits) and (result is not none or @game.plays >= min(last, hits.size()))
+  claim @is_playing(hits) and (result is not none or @game.plays >= last or @has_finished(hits))
 
   if @repeat(hits, last, (_, _, _) => {}) { @work_out(hits) } else { none }
 }
 
-// Plays all the hits that are left.
+// Plays all the hits that are left, or as many as the timer allows.
 pub fn Player.finish(edit self, hits: HitLog) {
   proved require @is_playing(hits)
-  claim @game.history.hits() == hits.hits
+  claim @has_finished(hits)
 
   while @play_until_fresh(hits, hits.size()) is not none {}
 }

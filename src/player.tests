@@ -14,7 +14,7 @@ test "repeated turns make the game that the machine would" (seed: u32) {
 
   hits = samples.any_hits(300, edit rng)
   var plain = Game.new(cabinet, rng.between(950, 999)), plain_rng = copy rng, mark = Bookmark.new()
-  var player = Player.new(plain, rng, if rng.chance(0.8) { most_events } else { 100 })
+  var player = Player.new(plain, rng, room: if rng.chance(0.8) { most_events } else { 100 })
   var expected = List<(Play, List<u32>)>()
   while hits.next(edit mark) is some(hit) {
     play = plain.play(hit, edit plain_rng)
@@ -47,4 +47,34 @@ test "a turn is only worked out once" {
   var repeated = List<Size>()
   expect not player.repeat(hits, 9, (_, number, _) => repeated.push(number))
   expect repeated == [0, 1, 2, 0, 1, 2]
+}
+
+test "a waiting ball is played only if the motor is free for it in time" {
+  // The first three turns are worked out, and the rest are repeated.
+  (turn, is_in_time) = (each(1..9), each(false, true))
+  timer = 1800 * turn - Int(not is_in_time)
+  var hits = HitLog.new(), player = Player.new(Game.new(Cabinet.new(), 0), random.new(1), timer)
+  for _ in 0..9 { hits.push(TimedHit { at: 0, hit: Hit.out }) }
+  player.finish(hits)
+  expect player.work_out(hits) is none
+  expect player.game.plays == turn + Int(is_in_time)
+}
+
+test "a timed game ends as the untimed one stood after its last turn in time" (seed: u32) {
+  set_time_limit(120s)
+  var rng = random.new(seed)
+  start = Game.new(samples.mixed_cabinet(edit rng), rng.between(950, 999))
+  hits = samples.any_hits(100, edit rng)
+  (timer, in_time) = samples.any_timer(start, hits, rng)
+  var player = Player.new(start, rng, timer), plain = copy start, mark = Bookmark.new()
+  player.finish(hits)
+  while plain.plays < in_time and hits.next(edit mark) is some(hit) {
+    _ = plain.play(hit, edit rng)
+  }
+
+  game = player.game
+  expect game.plays == in_time and game.book == plain.book and game.rests_at == plain.rests_at
+  expect game.machine.pose() == plain.machine.pose() and game.machine.field == plain.machine.field
+  expect game.first_miscount == plain.first_miscount
+  expect game.first_wrong_reels == plain.first_wrong_reels
 }

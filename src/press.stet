@@ -86,7 +86,8 @@ pub simd fn Press.print(
   most_bytes: Size,
 ) -> Bool {
   proved require player.is_playing(hits)
-  claim player.is_playing(hits) and (not result or player.game.plays >= min(last, hits.size()))
+  claim player.is_playing(hits)
+  claim if result { player.game.plays >= last or player.has_finished(hits) }
 
   end = min(last, hits.size())
   while player.game.plays < end {
@@ -96,7 +97,10 @@ pub simd fn Press.print(
       @print_turn(play, turn, details)
     })
 
-    if is_held and player.work_out(hits) is some(fresh) { @print_fresh(fresh, player.game.machine) }
+    if is_held {
+      fresh = player.work_out(hits) else return true  // The timer has run out.
+      @print_fresh(fresh, player.game.machine)
+    }
   }
 
   true

@@ -36,8 +36,19 @@ test "the press prints the plain account, from any play to any other" (seed: u32
   game = Game.new(samples.mixed_cabinet(edit rng), 1000 * rng.below(10.pow(rng.below(13))) + 980)
   hits = samples.any_hits(120, edit rng)
   (first, last) = (max(rng.between(-30, 30), 0), rng.between(100, 140))
-  player = if rng.chance(0.8) { Player.new(game, rng) } else { Player.new(game, rng, 100) }
+  player = if rng.chance(0.8) { Player.new(game, rng) } else { Player.new(game, rng, room: 100) }
   expect pressed_account(player, hits, first, last) == plain_account(game, hits, rng, first, last)
+}
+
+test "a timed game's account is the start of the untimed game's" (seed: u32) {
+  set_time_limit(120s)
+  var rng = random.new(seed)
+  game = Game.new(samples.mixed_cabinet(edit rng), 980)
+  hits = samples.any_hits(60, edit rng)
+  (first, room) = (max(rng.between(-30, 30), 0), if rng.chance(0.8) { 10_000 } else { 100 })
+  (timer, in_time) = samples.any_timer(game, hits, rng)
+  expect pressed_account(Player.new(game, rng, timer, room), hits, first, 60)
+    == plain_account(game, hits, rng, first, in_time)
 }
 
 test "the longest lines fit" {

@@ -1,8 +1,9 @@
 // Cabinets for other tests, mostly made from a seed.
 import random { Rng }
 import ./baseball { Hit }
-import ./hit_log { HitLog, TimedHit }
+import ./hit_log { Bookmark, HitLog, TimedHit }
 import ./cabinet { Cabinet, Lobe, Timing, Wear }
+import ./game { Game }
 import ./sheet { Sheet }
 import ./wiring { Circuit, Part }
 
@@ -172,6 +173,15 @@ pub fn any_hits(count: Size, edit rng: Rng) -> HitLog {
   }
 
   hits
+}
+
+// Returns a timer that runs out within a millisecond of the start of one of a game's turns, and how
+// many turns of the untimed game begin by then.
+pub fn any_timer(take start: Game, hits: HitLog, first_rng: Rng) -> (Size, Size) {
+  var game = take start, rng = copy first_rng, mark = Bookmark.new(), starts = List<Size>()
+  while hits.next(edit mark) is some(hit) { starts.push(game.play(hit, edit rng).starts_at) }
+  timer = max(starts[rng.below(starts.size)] + rng.between(-1, 1), 0)
+  (timer, starts.count(at => at <= timer))
 }
 
 // Returns the lines of a sheet that give this cabinet.
