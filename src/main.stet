@@ -29,7 +29,10 @@ type Command =
   | trial(TrialOptions)    // test a sheet's cabinet on random innings
   | inspect(TrialOptions)  // measure a sheet's cabinet, and say what to repair
 
-data PlayOptions { file: cli.File? }
+data PlayOptions {
+  file: cli.File?,
+  timer: Timer?,  // begin no turn after N milliseconds
+}
 
 data TrialOptions {
   file: cli.File?,
@@ -37,13 +40,14 @@ data TrialOptions {
 }
 
 type Slowdown = Int where it >= 1
+type Timer = Int where 0 <= it <= 1_000_000_000_000_000
 type Innings = Int where 1 <= it <= 1 << 56  // That's the largest Size.
 
 Options is cli.Cli {
   seed as "--seed N", brief as "--brief", slow as "--slow N", command as "COMMAND"
 }
 
-PlayOptions is cli.Cli { file as "SHEET" }
+PlayOptions is cli.Cli { file as "SHEET", timer as "--timer N" }
 TrialOptions is cli.Cli { file as "SHEET", innings as "--innings N" }
 
 // The time while the motor rests isn't waited for, since there's nothing to watch.
@@ -72,13 +76,13 @@ fn pause(machine_ms: Int, slow: Slowdown) {
 }
 
 // Plays a sheet's hits, and prints the account and the summary.
-fn show_game(options: Options, sheet: Sheet, rng: Rng, add: fn([u8]) fails io.Error) {
+fn show_game(options: Options, sheet: Sheet, rng: Rng, timer: Size?, add: fn([u8]) fails io.Error) {
   game = Game.new(sheet.cabinet, sheet.reels)
   if not options.brief and options.slow is none {
-    return print_run.write_game(game, rng, sheet.hits)
+    return print_run.write_game(game, rng, sheet.hits, timer)
   }
 
-  var player = Player.new(game, rng)
+  var player = Player.new(game, rng, timer)
   if not options.brief and options.slow is some(slow) {
     add(chart.draw(sheet.cabinet))
     show_slowly(edit player, sheet.hits, slow, add)
@@ -86,7 +90,7 @@ fn show_game(options: Options, sheet: Sheet, rng: Rng, add: fn([u8]) fails io.Er
     player.finish(sheet.hits)
   }
 
-  add(summary.of_game(player.game, sheet.reels, sheet.hits.hits))
+  add(summary.of_game(player.game, sheet.reels, sheet.hits, timer))
 }
 
 fn show_trial(options: Options, sheet: Sheet, innings: Innings, add: fn([u8]) fails io.Error) {
@@ -94,7 +98,7 @@ fn show_trial(options: Options, sheet: Sheet, innings: Innings, add: fn([u8]) fa
   if results.first_miscounted is some(inning) {
     add("Inning {inning.number.with_commas()} is the first with a miscount.\n\n")
     replay = Sheet { cabinet: sheet.cabinet, reels: inning.reels, hits: inning.timed_hits() }
-    show_game(options, replay, inning.wear, add)
+    show_game(options, replay, inning.wear, timer: none, add)
     add("\n")
   }
 
@@ -113,7 +117,7 @@ fn run(options: Options) {
   match options.command {
     :play(chosen) => {
       sheet = sheet_file.read(chosen.file?.path())
-      io.with_stdout(add => show_game(options, sheet, random.new(options.seed), add))
+      io.with_stdout(add => show_game(options, sheet, random.new(options.seed), chosen.timer, add))
     }
     :trial(chosen) => {
       sheet = sheet_file.read(chosen.file?.path())

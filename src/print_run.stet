@@ -40,23 +40,25 @@ type OutputLost {}
 
 // Writes the chart, the account and the summary. If output is lost, it just stops, and leaves
 // `io.with_stdout` to say why.
-pub fn write_game(start: Game, rng: Rng, hits: HitLog) {
+pub fn write_game(start: Game, rng: Rng, hits: HitLog, timer: Size?) {
   proved require start.plays == 0
 
   share_count = hits.size() / share_plays + 1
   core_count = min(min(cores.count(), most_cores), share_count)
   with Relay = Baton {} {
     cores.each(core_count, core => {
-      var player = Player.new(start, rng), press = Press.new(most_bytes)
+      var player = Player.new(start, rng, timer), press = Press.new(most_bytes)
       for share in core..share_count by core_count {
         if share == 0 { press.add(chart.draw(start.machine.cabinet)) }
-        press.skip(edit player, hits, share * share_plays)
-        while not press.print(edit player, hits, (share + 1) * share_plays, most_bytes) {
-          write(edit press, share)
-        }
+        (first, last) = (share * share_plays, (share + 1) * share_plays)
+        press.skip(edit player, hits, first)
+        if player.game.plays < first { break }  // The timer ran out in an earlier share.
 
-        if share == share_count - 1 {
-          press.add(summary.of_game(player.game, start.book.runs, hits.hits))
+        while not press.print(edit player, hits, last, most_bytes) { write(edit press, share) }
+
+        // The summary ends the first share that isn't full, which may have no plays at all.
+        if player.game.plays < last {
+          press.add(summary.of_game(player.game, start.book.runs, hits, timer))
         }
 
         write(edit press, share)

@@ -1,13 +1,12 @@
 // What is printed when a game or a trial is over.
 import ./account { reading }
 import ./game { Game, Miscount }
-import ./hit_log { TimedHit }
+import ./hit_log { HitLog }
 import ./trial { Trial }
 import ./wiring { Circuit }
 
-pub fn of_game(game: Game, runs_before: Size, _hits: ProofOnly<List<TimedHit>>) -> Text {
-  // Every one of the sheet's hits has been played, once and in order.
-  proved require game.history.hits() == _hits
+pub fn of_game(game: Game, runs_before: Size, hits: HitLog, timer: Size?) -> Text {
+  proved require game.history.is_whole_game(hits.hits, timer)
 
   field = game.machine.field
   shown = game.machine.score().runs
@@ -16,7 +15,9 @@ pub fn of_game(game: Game, runs_before: Size, _hits: ProofOnly<List<TimedHit>>) 
     "Batters  {field.batters}: {field.came_home} home, {field.put_out} out, {on_base} on base\n"
   text.add("Runs     {game.book.runs - runs_before} earned")
   text.add(if runs_before == 0 { "\n" } else { ", for a score of {game.book.runs}\n" })
-  text.add("Reels    {reading(shown)}, {verdict(shown - game.book.runs)}\n\n")
+  text.add("Reels    {reading(shown)}, {verdict(shown - game.book.runs)}\n")
+  if timeout_of(game, hits, timer) is some(timeout) { text.add(of_timeout(timeout)) }
+  text.add("\n")
 
   miscount = game.first_miscount else return text + "No miscount.\n"
   text.add(of_miscount(miscount))
@@ -25,6 +26,28 @@ pub fn of_game(game: Game, runs_before: Size, _hits: ProofOnly<List<TimedHit>>) 
   }
 
   text
+}
+
+data Timeout { at: Size, unplayed: Size }
+
+fn timeout_of(game: Game, hits: HitLog, timer: Size?) -> Timeout? {
+  proved require game.history.is_whole_game(hits.hits, timer)
+
+  // Every one of the sheet's hits has been played, once and in order, or is counted as unplayed.
+  claim match result {
+    none => game.history.hits() == hits.hits
+    some(timeout) => timer == timeout.at
+      and 0 < timeout.unplayed <= hits.hits.size
+      and game.history.hits() == hits.hits[..hits.hits.size - timeout.unplayed]
+  }
+
+  unplayed = hits.size() - game.plays
+  if unplayed == 0 { none } else { Timeout { at: try timer, unplayed } }
+}
+
+fn of_timeout(timeout: Timeout) -> Text {
+  noun = if timeout.unplayed == 1 { "hit" } else { "hits" }  // `with_noun` would add commas.
+  "Timer    ran out at {account.seconds(timeout.at)}, with {timeout.unplayed} {noun} unplayed\n"
 }
 
 fn verdict(surplus: Int) -> Text {

@@ -2,6 +2,7 @@ import random { Rng }
 import ./baseball { Hit }
 import ./cabinet { Cabinet }
 import ./condition { lobes_needed }
+import ./hit_log { TimedHit }
 import ./samples
 
 // Returns a game that has just had its first miscount, unless that's slow to come.

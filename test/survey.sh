@@ -60,6 +60,19 @@ if [ -c /dev/full ]; then
   grep -q 'output was lost' err
 fi
 
+# A timed game is the sheet cut by hand, with one more line, wherever in the cores' shares of 480
+# plays it ends. These balls all wait for the motor, so a turn begins every 1800 ms from the first.
+awk '$1 == "hit" { print "hit 1", $3 }' short | head -n 4000 > waiting
+cat waiting worn > timed
+for plays in 0 1 479 480 481 959 960 961 1439 1440 1441 1920 3998; do
+  timer=$((plays * 1800))
+  line=$(printf 'Timer    ran out at %d.%03d s, with %d hits unplayed' \
+    $((timer / 1000)) $((timer % 1000)) $((4000 - plays)))
+  awk -v plays=$plays 'NR <= plays' waiting | cat worn - | "$PROGRAM" play > out
+  sum=$(awk -v line="$line" '{ print } /^Reels/ { print line }' out | cksum)
+  expect_sum "$sum" play timed --timer $timer
+done
+
 echo 'hit 5 out' >> log
 "$PROGRAM" play log 2> err || echo $? > code
 test "$(cat code)" = 2
