@@ -77,3 +77,8 @@ echo 'hit 5 out' >> log
 "$PROGRAM" play log 2> err || echo $? > code
 test "$(cat code)" = 2
 grep -q 'line 1000005: this hit is earlier' err
+
+# That line is still refused if the game would be over long before it.
+code=0
+"$PROGRAM" play log --timer 0 > out 2> err || code=$?
+test "$code $(cat out err)" = '2 cabinet: line 1000005: this hit is earlier than the one before it'
