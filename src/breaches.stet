@@ -110,6 +110,7 @@ proof fn sound_means_good(cabinet: Cabinet) {
   claim is_all_sound == is_good(cabinet)
 
   if is_all_sound {
+    // Every cam has the right number of lobes, so no timing check was left out.
     prove every circuit: Circuit { has_right_lobes(cabinet, circuit) }
     prove every circuit: Circuit {
       every lobe in 1..lobes_needed(circuit) {

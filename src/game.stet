@@ -128,8 +128,9 @@ pub fn Game.play(edit self, hit: TimedHit, edit rng: Rng) -> Play {
     @first_wrong_reels = play
   }
 
-  // The history stays true because this turn follows from where it stood.
   spec turn = Turn { play, events: @machine.events }
+
+  // The history stays true because this turn follows from where it stood.
   prove turn.follows(@history.standing(), @history.cabinet)
   proof @history.goes_on(turn)
   @history = proof_only(@history.then(turn))
