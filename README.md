@@ -6,6 +6,7 @@ runs as its contacts wear.
     stet build -o cabinet
     ./cabinet play sheets/worn.txt               # the account of each play, and the first miscount
     ./cabinet play sheets/sluggish.txt --slow 5  # the same as it happens, five times slower
+    ./cabinet play sheets/worn.txt --timer 10000 # the game ends after ten seconds
     ./cabinet trial sheets/worn.txt --innings 100000 --brief
     ./cabinet inspect sheets/worn.txt            # its margins, its condition and what to repair
     echo 'hit 0 homer' | ./cabinet play
@@ -76,6 +77,17 @@ other.
 | `reels 98` | What the reels show at the start, from 0 to 999. |
 
 Wear, pull, travel and a turn can each be up to 60,000, and a hit's time up to 10^15.
+
+## The coin timer
+`play --timer N` gives a game N milliseconds on the account's clock, from 0 to 10^15. A turn that
+begins by then, even in that very millisecond, is finished with its carries. No later one begins,
+even for a ball that was already waiting. If any hits are left, the summary has a line after `Reels`:
+
+    Timer    ran out at 10.000 s, with 3 hits unplayed
+
+The rest of the summary is about the plays that were made, and the exit code is still 0. Slow motion
+doesn't change which hits are played. The whole sheet is still read, so a bad line or a setting
+counts wherever it is.
 
 ## An inspection
 `inspect` reads a sheet and takes options as `trial` does, but `--slow` does nothing. It prints three
@@ -153,7 +165,9 @@ timing. src/record.stet and src/history.stet spell them out.
   none is reported only if there was none. The same goes for the first play with wrong reels.
 - A turn starts at its hit's time or when the motor next rests, whichever is later. It lasts until
   the motor has gone round and every part has stopped, and the machine always gets there.
-- By the summary, each hit that was read has been played once, in order.
+- By the summary, each hit that was read has been played once, in order, or is counted as unplayed.
+  The unplayed ones are the last on the sheet, and with no timer there are none.
+- No turn begins after the timer runs out, and hits are only left if the next turn would have.
 
 **A sheet.** src/sheet_text.stet says which hits a text has.
 - A line adds just the hit that it spells, whether the quick reader takes it or the slow one. A good
@@ -199,6 +213,9 @@ The program stops if one of these is broken.
   with the plain version too.
 - That a repeated turn is the very one that the machine would make with the same random numbers, and
   how the summary divides the batters among home, out and on base.
+- That a timed game's plays are the very ones that the untimed game begins with, down to the wear
+  that's drawn. Its output, with the `Timer` line, is compared with that of a sheet that's cut by
+  hand, on random cabinets, and for a long game on one core and on four.
 - That the faults which the summary lists for the first miscount account for every runner who came
   home and isn't on the reels.
 - That each sheet is handed to one of the readers, and that a good one isn't refused. That a long
