@@ -145,21 +145,25 @@ A trial of a very intricate cabinet, such as one with more than 64 lobes, is all
 machine (src/trial.stet), at under a million innings a second.
 
 ## What's proved
+The proofs are about what the program works out for a given cabinet. That a sheet's settings and the
+options, such as `--timer`, take effect as written is only tested, and so is all that's printed.
+
 **A game.** These hold for every play, whether it's worked out or repeated, with any cams, wear and
 timing. src/record.stet and src/history.stet spell them out.
 - In good condition, the reels, the runners and the outs match the scorebook whenever the motor
   rests. NOTES.md says what good condition is.
-- Every batter so far is on base, out or home when the motor rests.
-- A pulse in the record is marked as missed exactly when it's shorter than its part's pull time.
+- Every batter so far is on base, out or home when the motor rests. It's proved that the three
+  counts add up to the batters. That each batter is in the right one is only tested.
+- A pulse that's recorded is marked as missed exactly when it's shorter than its part's pull time.
   Each reel and wheel makes one whole step for each of its pulses that wasn't missed, and no more.
-  That every short pulse to a reel gets into the record is only tested.
+  That every short pulse to a reel is recorded is only tested.
 - A pulse ends with a lobe of its cam. It began with that lobe, or when its switch shut if that was
   later. It loses an amount of wear that the sheet allows, or the time that its part was still
   moving if that's more. Each lobe of the hit's own cam sends one.
-- The cause that's recorded for a missed pulse is the first in the table above that applies, and the
-  lobe's length and the switch's lateness are the true ones. Putting that into words, with the late
-  part's name, is only tested.
-- The contact masks find just the circuits whose two contacts are shut.
+- A missed pulse is given the first cause that applies, of the four under "The cabinet", with the
+  lobe's true length and the switch's true lateness. Which part is named as late is only tested.
+- The packed contact masks, which test all eight circuits at once, find just those whose cam and
+  switch are both shut.
 - The scorebook moves every runner as far as the batter, and the third out clears the bases.
 - The miscount that's reported is the first rest at which the cabinet and the scorebook differ, and
   none is reported only if there was none. The same goes for the first play with wrong reels.
@@ -167,25 +171,24 @@ timing. src/record.stet and src/history.stet spell them out.
   the motor has gone round and every part has stopped, and the machine always gets there.
 - By the summary, each hit that was read has been played once, in order, or is counted as unplayed.
   The unplayed ones are the last on the sheet, and with no timer there are none.
-- No turn begins after the timer runs out, and hits are only left if the next turn would have.
+- No turn begins after the timer runs out. Hits are only left if the next turn would begin too late.
 
 **A sheet.** src/sheet_text.stet says which hits a text has.
-- A line adds just the hit that it spells, whether the quick reader takes it or the slow one. A good
-  hit is only refused for coming too early, or for a lone CR. No line can crash either reader.
-- The slow reader refuses a line for a lone CR exactly when it has a CR before its last character.
-  The quick one takes no line that has a CR.
-- The reader for standard input and files of up to 256 KB gives just the hits on their lines, in
-  order, unless the sheet is refused or changes meanwhile. For a longer file, reading a piece
-  and joining it on are each proved to keep that so.
-- The packed log gives back just the hits that were put in it.
+- A line adds just the hit that it spells, and no line can crash the program as it's parsed.
+- A well-formed hit is only refused for being earlier than the one before it, or for a lone CR.
+- A line is refused for a lone CR exactly when it has a CR before its last character.
+- Standard input, or a file of up to 256 KB, gives just the hits on its lines, in order, unless the
+  sheet is refused or changes while it's read. A longer file is read in pieces. Reading a piece and
+  joining it on are each proved, but the whole is only tested.
+- Packing the hits to save memory loses and changes none.
 
-**A trial.**
-- The inning that a trial names is a whole inning that was played as a game, and really miscounted.
-  So a cabinet in good condition never has one.
-- If the trial is all played on the machine, each inning is a game that starts at the true score.
-  Every count is the total over those games, and the inning that's named is the first miscounted.
+**A trial.** Most trials are surveys, and a survey's counts are only tested.
+- The inning that any trial names is a whole inning that was played as a game, and really
+  miscounted. So a cabinet in good condition never has one.
+- In a trial that isn't a survey, each inning is a game that starts at the true score. Every count
+  is the total over those games, and the inning that's named is the first miscounted.
 
-**An inspection.** These are about what it finds. Putting that into words is only tested.
+**An inspection.** Its counts of miscounted innings come from trials, so they're only tested.
 - A cabinet has no breach exactly when it's in good condition, so one with none never miscounts.
 - Every breach that's found is real, with the true number, and none is left out, apart from timing
   checks that involve a cam with the wrong number of lobes.
@@ -193,13 +196,13 @@ timing. src/record.stet and src/history.stet spell them out.
   measure.
 - With the repairs that are found, any cabinet is in good condition, and no shorter list of repairs
   would do that. The search always finds a list, since a new cabinet is in good condition.
-  That's also tried with every hit from every score that it can show, which is 120,000 cases.
 
 ## What's checked as it runs
 The program stops if one of these is broken.
 - If a survey counts any miscounted innings, the machine finds one to name. So it can't report any
   for a cabinet in good condition. If it counts none, nothing checks that.
-- Turns that have gone the same way so far come to the same question in the game's memory.
+- A turn that's added to the game's memory fits the ones already there: if two have gone the same
+  way so far, the same pulse's wear or reel's digit decides what happens next.
 
 ## What's only tested
 - A survey's counts, even a count of no miscounts, and that the inning that it names is one of its
@@ -213,6 +216,8 @@ The program stops if one of these is broken.
   with the plain version too.
 - That a repeated turn is the very one that the machine would make with the same random numbers, and
   how the summary divides the batters among home, out and on base.
+- That each of a new cabinet's turns takes 1,800 ms. That and its counting are tried with every hit
+  from every score that it can show, which is 120,000 cases.
 - That a timed game's plays are the very ones that the untimed game begins with, down to the wear
   that's drawn. Its output, with the `Timer` line, is compared with that of a sheet that's cut by
   hand, on random cabinets, and for a long game on one core and on four.
