@@ -1003,3 +1003,65 @@ test "a timed game prints what a sheet that's cut by hand would, and one more li
     expect output_of("{command} --timer {timer}", settings + lines.join("")) == expected
   })
 }
+
+test "a ball that's hit in time is played, though the motor is busy" with scenarios {
+  expected = """
+    Batters  2: 2 home, 0 out, 0 on base
+    Runs     2 earned
+    Reels    002, correct
+
+    No miscount.
+
+    """
+  sheet = "hit 0 single\nhit 100 homer\n"
+  with_tool(() => {
+    expect output_of("play --timer 1000 --brief", sheet) == expected
+  })
+}
+
+test "balls wait their turns after the timer runs out, but later ones get none" with scenarios {
+  expected = """
+    Play 1: single at 0.000 s
+        0.125 s  single pulse    ###############  75 ms  pulls the runner wheel
+        0.225 s  runner wheel    runner on first
+        1.800 s  motor           rests
+
+                    .      +---+---+---+  outs
+                 .     @   | 0 | 0 | 0 |  . .
+                    ^      +---+---+---+
+
+    Play 2: double at 0.100 s, waits 1.700 s for the motor
+        1.925 s  double pulse    ###############  75 ms  pulls the runner wheel
+        2.025 s  runner wheel    runners on first and second
+        2.225 s  double pulse    ###############  75 ms  pulls the runner wheel
+        2.325 s  runner wheel    runners on second and third
+        3.600 s  motor           rests
+
+                    @      +---+---+---+  outs
+                 @     .   | 0 | 0 | 0 |  . .
+                    ^      +---+---+---+
+
+    Play 3: single at 1.000 s, waits 2.600 s for the motor
+        3.725 s  single pulse    ###############  75 ms  pulls the runner wheel
+        3.825 s  runner wheel    a runner is home, runners on first and third
+        3.925 s  run pulse       ###############  75 ms  pulls the ones reel
+        4.005 s  ones reel       turns from 0 to 1
+        5.400 s  motor           rests
+
+                    .      +---+---+---+  outs
+                 @     @   | 0 | 0 | 1 |  . .
+                    ^      +---+---+---+
+
+    Batters  3: 1 home, 0 out, 2 on base
+    Runs     1 earned
+    Reels    001, correct
+    Timer    ran out at 1.000 s, with 2 hits unplayed
+
+    No miscount.
+
+    """
+  sheet = "hit 0 single\nhit 100 double\nhit 1000 single\nhit 1001 homer\nhit 2000 out\n"
+  with_tool(() => {
+    expect output_of("play --timer 1000", sheet).cut_text("\n\n").1 == expected
+  })
+}
