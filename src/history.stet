@@ -54,18 +54,21 @@ pub spec fn History.is_start_of(self, later: History) -> Bool {
 
 pub spec fn History.hits(self) -> [TimedHit] { @turns.map(turn => turn.play.hit) }
 
-// No turn began after the timer ran out.
-pub spec fn History.is_in_time(self, timer: Size?) -> Bool {
+// Only the hit's own time counts, however long it has to wait for the motor.
+spec fn beats_timer(hit: TimedHit, timer: Size?) -> Bool {
   runs_out_at = timer else return true
-  every turn in @turns { turn.play.starts_at <= runs_out_at }
+  hit.at <= runs_out_at
 }
 
-// The plays are the first of these hits, each once, in order and in time. A hit is only left if it
-// came after the timer ran out, or the motor wasn't free for it by then.
+// No ball that was played was hit after the timer ran out.
+pub spec fn History.is_in_time(self, timer: Size?) -> Bool {
+  every turn in @turns { beats_timer(turn.play.hit, timer) }
+}
+
+// The plays are just those of these hits that came in time, each once and in order.
 pub spec fn History.is_whole_game(self, hits: [TimedHit], timer: Size?) -> Bool {
-  if not (@hits().is_prefix_of(hits) and @is_in_time(timer)) { return false }
-  next = hits.get(@turns.size) else return true
-  timer is some(runs_out_at) and (next.at > runs_out_at or @standing().rests_at > runs_out_at)
+  @hits().is_prefix_of(hits)
+    and every i in 0..hits.size { (i < @turns.size) == beats_timer(hits[i], timer) }
 }
 
 pub spec fn History.first_miscount(self) -> Turn? {

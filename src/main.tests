@@ -830,7 +830,7 @@ test "the summary of a timed game is about the plays that were made" with scenar
   })
 }
 
-test "a turn that begins just as the timer runs out is in time" with scenarios {
+test "a ball that's hit just as the timer runs out is in time" with scenarios {
   expected = """
     Batters  6: 4 home, 2 out, 0 on base
     Runs     4 earned, for a score of 11
@@ -972,7 +972,7 @@ test "a timer is a whole number from 0 to 10^15, and only for play" with scenari
 }
 
 test "slow motion finishes the last turn, and doesn't wait for the timer" with scenarios {
-  (sheet, timer) = ("hit 0 homer\nhit 9 single\nhit 500000 out", each(1800, 499_999))
+  (sheet, timer) = ("hit 0 homer\nhit 9 single\nhit 500000 out", each(9, 1800, 499_999))
   with_tool(() => {
     start = Clock.monotonic()
     slowed = output_of("play --slow 10 --timer {timer}", sheet)
@@ -987,7 +987,7 @@ test "a timed game prints what a sheet that's cut by hand would, and one more li
   var rng = random.new(seed), mark = Bookmark.new(), lines = List<Text>()
   (cabinet, hits) = (samples.mixed_cabinet(edit rng), samples.any_hits(12, edit rng))
   while hits.next(edit mark) is some(hit) { lines.push("hit {hit.at} {hit.hit.name}\n") }
-  (timer, in_time) = samples.any_timer(Game.new(cabinet, 0), hits, random.new(seed))
+  (timer, in_time) = samples.any_timer(hits, edit rng)
   command = "play --seed {seed}" + ["", " --brief", " --slow 2"][rng.below(3)]
   settings = samples.sheet_for(cabinet)
   left = (lines.size - in_time).with_noun("hit", "hits")

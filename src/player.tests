@@ -49,23 +49,23 @@ test "a turn is only worked out once" {
   expect repeated == [0, 1, 2, 0, 1, 2]
 }
 
-test "a waiting ball is played only if the motor is free for it in time" {
+test "a waiting ball is played just if it was hit in time" {
   // The first three turns are worked out, and the rest are repeated.
   (turn, is_in_time) = (each(1..9), each(false, true))
-  timer = 1800 * turn - Int(not is_in_time)
+  timer = 100 * turn - Int(not is_in_time)
   var hits = HitLog.new(), player = Player.new(Game.new(Cabinet.new(), 0), random.new(1), timer)
-  for _ in 0..9 { hits.push(TimedHit { at: 0, hit: Hit.out }) }
+  for i in 0..9 { hits.push(TimedHit { at: 100 * i, hit: Hit.out }) }
   player.finish(hits)
   expect player.work_out(hits) is none
   expect player.game.plays == turn + Int(is_in_time)
 }
 
-test "a timed game ends as the untimed one stood after its last turn in time" (seed: u32) {
+test "a timed game ends as the untimed one stood after its last hit in time" (seed: u32) {
   set_time_limit(120s)
   var rng = random.new(seed)
   start = Game.new(samples.mixed_cabinet(edit rng), rng.between(950, 999))
   hits = samples.any_hits(100, edit rng)
-  (timer, in_time) = samples.any_timer(start, hits, rng)
+  (timer, in_time) = samples.any_timer(hits, edit rng)
   var player = Player.new(start, rng, timer), plain = copy start, mark = Bookmark.new()
   player.finish(hits)
   while plain.plays < in_time and hits.next(edit mark) is some(hit) {

@@ -46,7 +46,7 @@ test "a timed game's account is the start of the untimed game's" (seed: u32) {
   game = Game.new(samples.mixed_cabinet(edit rng), 980)
   hits = samples.any_hits(60, edit rng)
   (first, room) = (max(rng.between(-30, 30), 0), if rng.chance(0.8) { 10_000 } else { 100 })
-  (timer, in_time) = samples.any_timer(game, hits, rng)
+  (timer, in_time) = samples.any_timer(hits, edit rng)
   expect pressed_account(Player.new(game, rng, timer, room), hits, first, 60)
     == plain_account(game, hits, rng, first, in_time)
 }

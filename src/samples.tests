@@ -3,7 +3,6 @@ import random { Rng }
 import ./baseball { Hit }
 import ./hit_log { Bookmark, HitLog, TimedHit }
 import ./cabinet { Cabinet, Lobe, Timing, Wear }
-import ./game { Game }
 import ./sheet { Sheet }
 import ./wiring { Circuit, Part }
 
@@ -175,13 +174,14 @@ pub fn any_hits(count: Size, edit rng: Rng) -> HitLog {
   hits
 }
 
-// Returns a timer that runs out within a millisecond of the start of one of a game's turns, and how
-// many turns of the untimed game begin by then.
-pub fn any_timer(take start: Game, hits: HitLog, first_rng: Rng) -> (Size, Size) {
-  var game = take start, rng = copy first_rng, mark = Bookmark.new(), starts = List<Size>()
-  while hits.next(edit mark) is some(hit) { starts.push(game.play(hit, edit rng).starts_at) }
-  timer = max(starts[rng.below(starts.size)] + rng.between(-1, 1), 0)
-  (timer, starts.count(at => at <= timer))
+// Returns a timer that runs out near one of the hits, mostly within a millisecond, and how many of
+// them come by then.
+pub fn any_timer(hits: HitLog, edit rng: Rng) -> (Size, Size) {
+  var mark = Bookmark.new(), times = List<Size>()
+  while hits.next(edit mark) is some(hit) { times.push(hit.at) }
+  offset = if rng.chance(0.8) { rng.between(-1, 1) } else { rng.below(10_000) }
+  timer = max(times[rng.below(times.size)] + offset, 0)
+  (timer, times.count(at => at <= timer))
 }
 
 // Returns the lines of a sheet that give this cabinet.

@@ -41,6 +41,11 @@ fn timeout_of(game: Game, hits: HitLog, timer: Size?) -> Timeout? {
       and game.history.hits() == hits.hits[..hits.hits.size - timeout.unplayed]
   }
 
+  // The count is of just the balls that were hit too late, so none is lost to a busy motor.
+  claim if timer is some(runs_out_at) {
+    (result?.unplayed else 0) == hits.hits.count(hit => hit.at > runs_out_at)
+  }
+
   unplayed = hits.size() - game.plays
   if unplayed == 0 { none } else { Timeout { at: try timer, unplayed } }
 }

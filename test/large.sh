@@ -13,15 +13,16 @@ yes 'hit 1000000000000000 homer' | head -n 1000000 > long
 grep -qx 'Reels    000 after 1,000 rollovers, correct' out
 test "$(head -n 100000 long | "$PROGRAM" play | grep -c '^Play ')" = 100000
 
-# The longest timer runs out just as the first of them gets its turn.
-"$PROGRAM" play long --timer 1000000000000000 > out
-grep -qx 'Timer    ran out at 1000000000000.000 s, with 999999 hits unplayed' out
+# The longest timer runs out just as they're hit, and any other is too short for them all.
+"$PROGRAM" play long --timer 1000000000000000 | tail -n 5 | cmp - out
+"$PROGRAM" play long --timer 999999999999999 > out
+grep -qx 'Timer    ran out at 999999999999.999 s, with 1000000 hits unplayed' out
 
-# This one runs out a millisecond before the last of a million turns.
-yes 'hit 0 homer' | head -n 1000000 > early
-"$PROGRAM" play early --timer 1799998199 --brief > out
-grep -qx 'Timer    ran out at 1799998.199 s, with 1 hit unplayed' out
-"$PROGRAM" play early --timer 1799998199 | tail -n 6 | cmp - out
+# This one runs out a millisecond before the last of a million hits, while the others still wait.
+{ yes 'hit 0 homer' | head -n 999999; echo 'hit 1 homer'; } > early
+"$PROGRAM" play early --timer 0 --brief > out
+grep -qx 'Timer    ran out at 0.000 s, with 1 hit unplayed' out
+"$PROGRAM" play early --timer 0 | tail -n 6 | cmp - out
 
 # Every cam has as many lobes as will fit, and every time is at its limit.
 lobes=$(seq 0 2 358 | awk '{ printf " %d-%d", $1, $1 + 1 }')

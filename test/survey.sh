@@ -61,11 +61,11 @@ if [ -c /dev/full ]; then
 fi
 
 # A timed game is the sheet cut by hand, with one more line, wherever in the cores' shares of 480
-# plays it ends. These balls all wait for the motor, so a turn begins every 1800 ms from the first.
-awk '$1 == "hit" { print "hit 1", $3 }' short | head -n 4000 > waiting
+# plays it ends. These balls come a millisecond apart, so they have long waits for the motor.
+awk '$1 == "hit" { print "hit", ++at, $3 }' short | head -n 4000 > waiting
 cat waiting worn > timed
 for plays in 0 1 479 480 481 959 960 961 1439 1440 1441 1920 3998; do
-  timer=$((plays * 1800))
+  timer=$plays
   line=$(printf 'Timer    ran out at %d.%03d s, with %d hits unplayed' \
     $((timer / 1000)) $((timer % 1000)) $((4000 - plays)))
   awk -v plays=$plays 'NR <= plays' waiting | cat worn - | "$PROGRAM" play > out
