@@ -15,8 +15,8 @@ There are none.
 2. Every batter ends up on base, out or home, however worn the cabinet is.
 3. A pulse too short to move a reel is recorded as missed and never half counted.
 4. The miscount that is reported is a real one, and none came before it.
-5. No hit is lost because it came while the motor was turning. Every hit on the sheet is either
-   played once, or counted as unplayed because its turn would begin after the timer ran out.
+5. No hit is lost because it came while the motor was turning. Every ball that's hit by the time the
+   timer runs out is played once, and every later one is counted as unplayed.
 6. The same sheet and seed always give the same account.
 7. The cause given for a missed pulse is true: a lobe that's long enough is never blamed, nor is a
    part that came in time.
@@ -40,8 +40,7 @@ There are none.
 - The summary counts batters by where the cabinet really sent them, which may not be where the
   scorebook has them.
 - The motor rests after each turn until every part has stopped, even if a ball is waiting.
-- The timer goes by when a turn begins, so a ball that was hit in time is unplayed if it's still
-  waiting for the motor. A switch that's still set after the last turn gets no turn to clear it.
+- A switch that's still set after the last turn gets no turn to clear it.
 - `--timer` goes after `play`, as `--innings` goes after `trial`.
 - A cam's edge falls on the whole millisecond at or before its angle. If a lobe ends in the
   millisecond that a part arrives, the lobe ends first.

@@ -6,7 +6,7 @@ runs as its contacts wear.
     stet build -o cabinet
     ./cabinet play sheets/worn.txt               # the account of each play, and the first miscount
     ./cabinet play sheets/sluggish.txt --slow 5  # the same as it happens, five times slower
-    ./cabinet play sheets/worn.txt --timer 10000 # the game ends after ten seconds
+    ./cabinet play sheets/worn.txt --timer 10000 # only the hits of the first ten seconds
     ./cabinet trial sheets/worn.txt --innings 100000 --brief
     ./cabinet inspect sheets/worn.txt            # its margins, its condition and what to repair
     echo 'hit 0 homer' | ./cabinet play
@@ -79,9 +79,9 @@ other.
 Wear, pull, travel and a turn can each be up to 60,000, and a hit's time up to 10^15.
 
 ## The coin timer
-`play --timer N` gives a game N milliseconds on the account's clock, from 0 to 10^15. A turn that
-begins by then, even in that very millisecond, is finished with its carries. No later one begins,
-even for a ball that was already waiting. If any hits are left, the summary has a line after `Reels`:
+`play --timer N` gives a game N milliseconds on the account's clock, from 0 to 10^15. Every hit at
+or before N is played, in order, however long it waits for the motor. No later one is, even if the
+motor is still turning. If any hits are left, the summary has a line after `Reels`:
 
     Timer    ran out at 10.000 s, with 3 hits unplayed
 
@@ -171,7 +171,8 @@ timing. src/record.stet and src/history.stet spell them out.
   the motor has gone round and every part has stopped, and the machine always gets there.
 - By the summary, each hit that was read has been played once, in order, or is counted as unplayed.
   The unplayed ones are the last on the sheet, and with no timer there are none.
-- No turn begins after the timer runs out. Hits are only left if the next turn would begin too late.
+- Every ball that's hit by the time the timer runs out is played, however long it waits for the
+  motor. The count of unplayed hits is of just the later ones.
 
 **A sheet.** src/sheet_text.stet says which hits a text has.
 - A line adds just the hit that it spells, and no line can crash the program as it's parsed.

@@ -44,6 +44,14 @@ spec fn is_packed(hits: [TimedHit], words: [u16], long_gaps: [Size], i: Int) -> 
     and (gap < long_gap or long_gaps.get(long_count(words[..i])) == gap)
 }
 
+pub proof fn HitLog.is_in_order_from(self, first: Int) {
+  require 0 <= first < @hits.size
+  decreases @hits.size - first
+  claim every i in first..@hits.size { @hits[first].at <= @hits[i].at }
+
+  if first + 1 < @hits.size { @is_in_order_from(first + 1) }
+}
+
 pub fn HitLog.new() -> HitLog {
   claim result.hits == []
 

@@ -31,7 +31,7 @@ type Command =
 
 data PlayOptions {
   file: cli.File?,
-  timer: Timer?,  // begin no turn after N milliseconds
+  timer: Timer?,  // play only the hits that come by N milliseconds
 }
 
 data TrialOptions {

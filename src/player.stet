@@ -12,7 +12,7 @@ const most_events = 1 << 18
 
 pub type Player {
   pub readonly game: Game,
-  pub readonly timer: Size?,  // the last millisecond in which a turn may begin
+  pub readonly timer: Size?,  // the last millisecond in which a ball may be hit
   dice: Dice,
   mark: Bookmark = Bookmark.new(),
   held: TimedHit? = none,  // a hit that was read, but has to be worked out or is too late
@@ -54,15 +54,15 @@ pub fn Player.new(
   Player { game, timer, dice: Dice { rng, rng_before: rng }, memory: remembered }
 }
 
-inline fn Player.is_too_late(self, starts_at: Size) -> Bool {
-  @timer is some(runs_out_at) and starts_at > runs_out_at
+inline fn Player.is_too_late(self, hit: TimedHit) -> Bool {
+  @timer is some(runs_out_at) and hit.at > runs_out_at
 }
 
 // A play that the machine has just worked out, so that it has the events. If the turn is new and
 // will be repeated, it has a number.
 pub data Fresh { play: Play, number: Size? }
 
-// Plays the next hit on the machine, if there is one and its turn would begin in time.
+// Plays the next hit on the machine, if there is one and it came in time.
 pub fn Player.work_out(edit self, hits: HitLog) -> Fresh? {
   proved require @is_playing(hits)
   claim @is_playing(hits) and (result is none) == (old self).has_finished(hits)
@@ -70,7 +70,9 @@ pub fn Player.work_out(edit self, hits: HitLog) -> Fresh? {
   claim @game.plays == old @game.plays + Int(result is not none)
 
   hit = try (@held.take() else hits.next(edit @mark))
-  if @is_too_late(max(hit.at, @game.rests_at)) {
+  if @is_too_late(hit) {
+    // The hits that follow are no earlier, so they're too late as well.
+    proof hits.is_in_order_from(@game.plays)
     @held = hit
     return none
   }
@@ -116,8 +118,7 @@ pub inline fn Player.repeat(
     invariant @game.can_catch_up(stretch, roots / 1200 * 32)
 
     hit = hits.next(edit mark) else break
-    starts_at = max(hit.at, stretch.rests_at)
-    if @is_too_late(starts_at) {
+    if @is_too_late(hit) {
       @hold(hit, false)
       break
     }
@@ -140,6 +141,7 @@ pub inline fn Player.repeat(
       break
     }
 
+    starts_at = max(hit.at, stretch.rests_at)
     rests_at = starts_at + turn.duration
     latches = latches_at(turn.roots)
     play = Play { number: mark.count, hit, starts_at, rests_at, shown, earned, latches }
