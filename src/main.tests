@@ -1065,3 +1065,71 @@ test "balls wait their turns after the timer runs out, but later ones get none" 
     expect output_of("play --timer 1000", sheet).cut_text("\n\n").1 == expected
   })
 }
+
+test "a harmless missed pulse doesn't hide a cam with too many lobes" with scenarios {
+  expected = """
+    Batters  1: 0 home, 0 out, 1 on base
+    Runs     0 earned
+    Reels    000, correct
+
+    First miscount: play 1, when the motor rested at 1.800 s
+      runner on second; should be runner on first
+    What slipped in that turn:
+        0.655 s  single pulse    ..............#   5 ms  MISSED: needs 50, the lobe gave only 5
+    The single cam has 3 lobes, and needs 1.
+
+    """
+  sheet = "cam single 10-25 70-85 130-131\nhit 0 single\n"
+  with_tool(() => { expect output_of("play --brief", sheet) == expected })
+}
+
+test "only the first miscount's own cam is named, before the reels' line" with scenarios {
+  expected = """
+    Batters  3: 0 home, 1 out, 2 on base
+    Runs     1 earned
+    Reels    000, 1 run short
+
+    First miscount: play 2, when the motor rested at 3.800 s
+      runner on first; should be runner on second
+    No pulse was missed in that turn, so a cam's lobes are wrong or out of time.
+    The double cam has 1 lobe, and needs 2.
+    The reels first went wrong at play 3.
+
+    """
+  sheet = "cam double 10-25\ncam triple\nhit 0 out\nhit 2000 double\nhit 4000 double\n"
+  with_tool(() => { expect output_of("play --brief", sheet) == expected })
+}
+
+test "a trial's replay names a flat cam" with scenarios {
+  expected = """
+    Inning 1 is the first with a miscount.
+
+    Batters  3: 0 home, 3 out, 0 on base
+    Runs     0 earned
+    Reels    000, correct
+
+    First miscount: play 1, when the motor rested at 1.800 s
+      0 out; should be 1 out
+    No pulse was missed in that turn, so a cam's lobes are wrong or out of time.
+    The out cam has 0 lobes, and needs 1.
+
+    Innings  10 played, 10 miscounted
+    Batters  53
+    Runs     17 earned, 0 lost, 0 given away
+
+    Circuit       Pulses      Missed    Overruns
+    single            12           0           0
+    double             4           0           0
+    triple             0           0           0
+    homer             36           0           0
+    out                0           0           0
+    run               17           0           0
+    tens               1           0           0
+    hundreds           0           0           0
+
+    """
+  sheet = "cam out\n"
+  with_tool(() => {
+    expect output_of("trial --brief --innings 10", sheet) == expected
+  })
+}
