@@ -3,9 +3,11 @@ import sim
 import system { Stdout }
 import server/scenarios { CommandResult, main_host, run_command, start_command }
 import ./baseball { Hit }
+import ./cabinet { Cabinet }
 import ./hit_log { Bookmark }
 import ./plain { Plain }
 import ./samples
+import ./wiring
 
 // Runs a test's commands on a machine that has one sheet.
 fn with_tool(scene: fn()) {
@@ -1131,5 +1133,32 @@ test "a trial's replay names a flat cam" with scenarios {
   sheet = "cam out\n"
   with_tool(() => {
     expect output_of("trial --brief --innings 10", sheet) == expected
+  })
+}
+
+test "any summary names the first miscount's cam just if its lobes aren't as many as when new" (
+  seed: u32,
+) with scenarios {
+  set_time_limit(120s)
+  var rng = random.new(seed)
+  cabinet = samples.mixed_cabinet(edit rng)
+  hits = List.filled_by(12, _ => Hit.all[rng.below(5)])
+  sheet = samples.sheet_for(cabinet) + "reels 98\n" + hits.map(hit => "hit 0 {hit.name}\n").join("")
+  command = ["play", "play --brief", "play --slow 1"][rng.below(3)]
+  with_tool(() => {
+    output = output_of(command, sheet)
+    var expected = List<Text>()
+    if output.cut_text("First miscount: play ").1 is some(text) {
+      hit = hits[(text.cut(',').0.to_int() else panic("the summary names the play")) - 1]
+      cam = Int(wiring.circuit_for(hit))
+      (lobes, when_new) = (cabinet.cams[cam].size, Cabinet.new().cams[cam].size)
+      noun = if lobes == 1 { "lobe" } else { "lobes" }
+      if lobes != when_new {
+        expected.push("The {hit.name} cam has {lobes} {noun}, and needs {when_new}.")
+        expect text.cut_text("The reels first went wrong").0.ends_with("\n{expected[0]}\n")
+      }
+    }
+
+    expect output.lines().filter(line => line.contains(" cam has ")).join("") == expected.join("")
   })
 }

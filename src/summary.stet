@@ -1,5 +1,6 @@
 // What is printed when a game or a trial is over.
 import ./account { reading }
+import ./condition { lobes_needed }
 import ./game { Game, Miscount }
 import ./hit_log { HitLog }
 import ./trial { Trial }
@@ -7,6 +8,16 @@ import ./wiring { Circuit }
 
 pub fn of_game(game: Game, runs_before: Size, hits: HitLog, timer: Size?) -> Text {
   proved require game.history.is_whole_game(hits.hits, timer)
+
+  // Whatever else slipped, a wrong cam for the first miscount's hit is given with its true numbers.
+  claim if game.first_miscount is some(first) {
+    cam = wiring.circuit_for(first.play.hit.hit)
+    (lobes, needed) = (game.history.cabinet.cams[Int(cam)].size, lobes_needed(cam))
+    lobes == needed
+      or result.contains(
+        "The {cam.name} cam has {lobes.with_noun("lobe", "lobes")}, and needs {needed}.\n"
+      )
+  }
 
   field = game.machine.field
   shown = game.machine.score().runs

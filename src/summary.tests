@@ -1,7 +1,6 @@
 import random { Rng }
 import ./baseball { Hit }
 import ./cabinet { Cabinet }
-import ./condition { lobes_needed }
 import ./hit_log { TimedHit }
 import ./samples
 
