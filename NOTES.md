@@ -28,6 +28,8 @@ There are none.
     and every breach listed is real.
 11. The plays of a timed game are exactly the first plays of the untimed game with the same sheet
     and seed.
+12. Whenever the first miscount's own cam has the wrong number of lobes, the summary says so, with
+    the true numbers.
 
 ## Other rules
 - A miscount is any rest at which the reels, the runners or the outs differ from the scorebook. If
@@ -48,7 +50,7 @@ There are none.
 - A `run`, `tens` or `hundreds` switch that shuts after its cam's last lobe stays shut until the next
   turn. If it's set again while shut, one count is lost, which a trial calls an overrun.
 - The summary lists what slipped in the first miscount's turn: each missed pulse, each overrun and
-  each switch that's still set when the motor rests. It only blames a cam if there are none.
+  each switch that's still set when the motor rests. If there are none, it blames the cams.
 - A `cam` line with no lobes is a cam that has worn flat.
 - A later setting in a sheet replaces an earlier one, and holds for the whole game.
 - Lines that are added to a sheet's file while it's being read aren't played. If a read finds that

@@ -58,6 +58,11 @@ At every rest, each such switch gets a line, in that order:
         1.800 s  tens switch     STILL SET: no lobe came after it shut
         1.800 s  motor           rests
 
+If the cam of the first miscount's own hit has a different number of lobes than when new, the summary
+says so, after anything that slipped. No other cam gets such a line:
+
+    The single cam has 3 lobes, and needs 1.
+
 ## A sheet
 A sheet only says what differs from a new cabinet. Times are whole milliseconds, and `#` starts a
 comment.

@@ -1,7 +1,6 @@
 // What is printed when a cabinet is inspected.
 import ./breaches { Breach }
 import ./cabinet { Cabinet }
-import ./condition { lobes_needed }
 import ./margins { CamLobe }
 import ./repairs
 import ./summary { row }
@@ -36,8 +35,7 @@ pub fn of_condition(cabinet: Cabinet) -> Text {
 
 fn of_breach(breach: Breach) -> Text {
   match breach {
-    :wrong_lobes(circuit, count) =>
-      "{circuit.name} cam has {count.with_noun("lobe", "lobes")}, and needs {lobes_needed(circuit)}"
+    :wrong_lobes(circuit, count) => summary.of_lobe_count(circuit, count)
     :short_pulses(circuit, millis) => "{circuit.name} pulses can fall {millis} ms short"
     :mistimed(check, millis) => {
       stop = "{of_lobe(check.pulled_by)}: the {check.pulled_by.circuit.part.title} stops"

@@ -32,6 +32,10 @@ pub fn of_game(game: Game, runs_before: Size, hits: HitLog, timer: Size?) -> Tex
 
   miscount = game.first_miscount else return text + "No miscount.\n"
   text.add(of_miscount(miscount))
+  ball = wiring.circuit_for(miscount.play.hit.hit)
+  count = game.machine.cabinet.cams[Int(ball)].size
+  if count != lobes_needed(ball) { text.add("The {of_lobe_count(ball, count)}.\n") }
+
   if game.first_wrong_reels is some(play) and play.number != miscount.play.number {
     text.add("The reels first went wrong at play {play.number}.\n")
   }
@@ -85,6 +89,10 @@ fn of_miscount(miscount: Miscount) -> Text {
   text.add("What slipped in that turn:\n")
   for fault in faults { text.add(account.event_line(play, fault)) }
   text + account.still_set_lines(play)
+}
+
+pub fn of_lobe_count(circuit: Circuit, count: Size) -> Text {
+  "{circuit.name} cam has {count.with_noun("lobe", "lobes")}, and needs {lobes_needed(circuit)}"
 }
 
 pub fn of_trial(trial: Trial) -> Text {
