@@ -317,7 +317,7 @@ test "a slow runner wheel is named, and its good cam isn't blamed" with scenario
         0.905 s  runner wheel    runner on third
         1.025 s  homer pulse     ###############  75 ms  pulls the runner wheel
         1.205 s  runner wheel    a runner is home, bases empty
-        1.225 s  run pulse       ###############  20 ms  MISSED: needs 45, the runner wheel came 55 ms late
+        1.225 s  run pulse       .........######  20 ms  MISSED: needs 45, the runner wheel came 55 ms late
         1.800 s  motor           rests
 
                     .      +---+---+---+  outs   WRONG: reels at 000; should be 001
@@ -331,7 +331,7 @@ test "a slow runner wheel is named, and its good cam isn't blamed" with scenario
     First miscount: play 1, when the motor rested at 1.800 s
       reels at 000; should be 001
     What slipped in that turn:
-        1.225 s  run pulse       ###############  20 ms  MISSED: needs 45, the runner wheel came 55 ms late
+        1.225 s  run pulse       .........######  20 ms  MISSED: needs 45, the runner wheel came 55 ms late
 
     """
   sheet = "part runners 50 180\nhit 0 homer\n"
@@ -363,7 +363,7 @@ test "a late tens reel is named too" with scenarios {
     First miscount: play 1, when the motor rested at 1.800 s
       reels at 000; should be 100
     What slipped in that turn:
-        1.625 s  hundreds pulse  ###############  30 ms  MISSED: needs 45, the tens reel came 45 ms late
+        1.625 s  hundreds pulse  .....##########  30 ms  MISSED: needs 45, the tens reel came 45 ms late
 
     """
   sheet = "# slow tens\r\npart tens 45 170\r\n\r\nreels 99\r\nhit 0 homer\r"
@@ -379,7 +379,7 @@ test "a short lobe is blamed for its whole length, however late its switch shut"
     First miscount: play 1, when the motor rested at 1.800 s
       reels at 000; should be 010
     What slipped in that turn:
-        1.390 s  tens pulse      ###############  30 ms  MISSED: needs 45, the lobe gave only 40
+        1.390 s  tens pulse      .....##########  30 ms  MISSED: needs 45, the lobe gave only 40
 
     """
   sheet = "cam tens 270-278\npart ones 45 135\nreels 9\nhit 0 homer\n"
@@ -1161,4 +1161,20 @@ test "any summary names the first miscount's cam just if its lobes aren't as man
 
     expect output.lines().filter(line => line.contains(" cam has ")).join("") == expected.join("")
   })
+}
+
+test "a pulse that's too short for its part has a bar that shows it" with scenarios {
+  expected = """
+    Batters  1: 0 home, 1 out, 0 on base
+    Runs     0 earned
+    Reels    000, correct
+
+    First miscount: play 1, when the motor rested at 1.000 s
+      bases empty; should be runner on first
+    What slipped in that turn:
+        0.069 s  single pulse    ...############  42 ms  MISSED: needs 50, the lobe gave only 42
+
+    """
+  sheet = "motor 1000  # \u{c5} \u{2026} \u{2027} \u{2005} \u{a8}\t90\u{b0}\nhit 0 single\n"
+  with_tool(() => { expect output_of("play --brief", sheet) == expected })
 }
