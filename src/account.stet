@@ -55,9 +55,20 @@ fn labeled(label: Str, text: Str) -> Text { "{label.pad_end(16)}{text}" }
 fn part_text(part: Part, text: Str) -> Text { labeled(part.title, text) }
 
 // The bar is the time that the contacts were shut, with a # for the share that the coil could use.
+fn filled_places(pulse: Pulse) -> Int {
+  // A pulse that's too short for its part, and so is missed, never has a full bar.
+  claim if pulse.length() < pulse.needed { result < bar_width }
+
+  // Any other has one just if none of it was lost.
+  claim if pulse.length() >= pulse.needed {
+    (result == bar_width) == (pulse.length() == pulse.shut)
+  }
+
+  bar_width * pulse.length() / pulse.shut
+}
+
 fn pulse_text(pulse: Pulse, outcome: Str) -> Text {
-  usable = bar_width * pulse.length() / pulse.shut
-  bar = "#".repeat(usable).pad_start(bar_width, '.')
+  bar = "#".repeat(filled_places(pulse)).pad_start(bar_width, '.')
   labeled("{pulse.circuit.name} pulse", "{bar} {"{pulse.length()}".pad_start(3)} ms  {outcome}")
 }
 

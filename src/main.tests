@@ -1178,3 +1178,14 @@ test "a pulse that's too short for its part has a bar that shows it" with scenar
   sheet = "motor 1000  # \u{c5} \u{2026} \u{2027} \u{2005} \u{a8}\t90\u{b0}\nhit 0 single\n"
   with_tool(() => { expect output_of("play --brief", sheet) == expected })
 }
+
+test "no missed pulse is printed with a full bar, in the account or the summary" (seed: u32)
+    with scenarios {
+  set_time_limit(120s)
+  (sheet, _) = any_game(seed)
+  with_tool(() => {
+    for line in output_of("play", sheet).lines() {
+      if line.contains("MISSED") { expect line.count("#") < 15 }
+    }
+  })
+}
