@@ -30,6 +30,7 @@ There are none.
     and seed.
 12. Whenever the first miscount's own cam has the wrong number of lobes, the summary says so, with
     the true numbers.
+13. A missed pulse never has a full bar.
 
 ## Other rules
 - A miscount is any rest at which the reels, the runners or the outs differ from the scorebook. If

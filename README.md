@@ -43,6 +43,9 @@ the front off a pulse, and so does a part that's still moving. The last three sw
 the end of each lobe, whether or not the reel moved, and that's how a run gets lost. A new cabinet's
 pulses last 75 ms, so a reel's circuit can stand 30 ms of wear, and a wheel's 25.
 
+A pulse's bar has fifteen places, which stand for the time that its contacts were shut, or for its
+part's pull time if that's longer. The `#`s are the pulse's share of that, rounded down.
+
 A missed pulse gives the first of these causes that applies.
 
 | Cause | Meaning |

@@ -54,7 +54,8 @@ fn labeled(label: Str, text: Str) -> Text { "{label.pad_end(16)}{text}" }
 
 fn part_text(part: Part, text: Str) -> Text { labeled(part.title, text) }
 
-// The bar is the time that the contacts were shut, with a # for the share that the coil could use.
+// The bar is the time that the contacts were shut, or the part's pull time if that's longer. It's
+// filled for the share that the coil could use.
 fn filled_places(pulse: Pulse) -> Int {
   // A pulse that's too short for its part, and so is missed, never has a full bar.
   claim if pulse.length() < pulse.needed { result < bar_width }
@@ -64,7 +65,7 @@ fn filled_places(pulse: Pulse) -> Int {
     (result == bar_width) == (pulse.length() == pulse.shut)
   }
 
-  bar_width * pulse.length() / pulse.shut
+  bar_width * pulse.length() / max(pulse.shut, pulse.needed)
 }
 
 fn pulse_text(pulse: Pulse, outcome: Str) -> Text {
