@@ -1189,3 +1189,21 @@ test "no missed pulse is printed with a full bar, in the account or the summary"
     }
   })
 }
+
+fn refusal_of_break(line: Int) -> CommandResult {
+  CommandResult { exit_code: 2, stderr: "cabinet: line {line}: a line break inside a comment\n" }
+}
+
+test "a worn cabinet isn't called good because a comment swallows its wear" with scenarios {
+  with_tool(() => {
+    expect run_command("inspect", input: "# worn\u{2028}wear run switch 40\n")
+      == refusal_of_break(1)
+  })
+}
+
+test "a line break in a comment is reported before a later bad line" with scenarios {
+  sheet = "hit 0 single\nhit 2000 out # next\u{85}hit 4000 homer\r\nbunt\n"
+  with_tool(() => {
+    expect run_command("play", input: sheet) == refusal_of_break(2)
+  })
+}
