@@ -4,7 +4,8 @@ import ./baseball { Hit }
 import ./cabinet { Cabinet, Degrees, Lobe, Millis, PartTime, Timing, TurnTime, Wear }
 import ./hit_log { HitLog, TimedHit }
 import ./sheet_text {
-  has_lone_return, has_taken, hit_on, hits_on, is_hit_line, spells, value_of_word,
+  has_break_in_comment, has_lone_return, has_taken, hit_on, hits_on, is_hit_line, spells,
+  value_of_word,
 }
 import ./wiring { Circuit, Part }
 
@@ -16,6 +17,7 @@ pub data Sheet { cabinet: Cabinet, reels: Size = 0, hits: HitLog = HitLog.new() 
 
 pub table Problem | message: Str {
   lone_return     | "a carriage return without a line feed"
+  comment_break   | "a line break inside a comment"
   not_utf8        | "the line isn't UTF-8"
   unknown_line    | "a line starts with hit, cam, wear, part, motor or reels"
   bad_hit         | "expected hit MS KIND, as in hit 2500 double"
@@ -44,11 +46,14 @@ pub fn Sheet.add_line(edit self, line: [u8]) {
   // No line can hide behind a CR, and no other reason comes before that one.
   claim (fails Problem.lone_return) == has_lone_return(line)
 
-  // A hit's line is never passed over, and a good one is only refused for that, or for coming too
+  // Nor can one hide in a comment, and that reason comes next.
+  claim (fails Problem.comment_break) == (has_break_in_comment(line) and not has_lone_return(line))
+
+  // A hit's line is never passed over, and a good one is only refused for those, or for coming too
   // early.
   claim if succeeds and is_hit_line(line) { hit_on(line) is not none }
   claim if hit_on(line) is some(hit) and is_utf8(line.cut('#').0) and not has_lone_return(line) {
-    succeeds == (hit.at >= old @hits.latest)
+    succeeds == (hit.at >= old @hits.latest and not has_break_in_comment(line))
   }
 
   if line.find('\r') is some(at) and at < line.size - 1 { fail Problem.lone_return }
@@ -112,7 +117,7 @@ pub data Taken { bytes: Size, lines: Size }
 pub simd fn add_plain_hits(text: [u8], edit hits: HitLog) -> Taken {
   claim never panics
   claim has_taken(text, result.bytes, result.lines, old hits.hits, hits.hits)
-  claim not text[..result.bytes].has('\r')
+  claim not text[..result.bytes].has('\r') and not text[..result.bytes].has('#')
 
   // Times only grow, so guessing that each is as wide as the last saves waiting to find its end.
   proof sheet_text.empty_has_no_hits()

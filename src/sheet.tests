@@ -69,6 +69,26 @@ test "only a comment can hold bytes that aren't UTF-8" {
   expect sheet.add_line([0xff]) fails :not_utf8
 }
 
+test "only a lone CR's reason comes before a comment's line break, wherever that is" {
+  line_break = each("\u{b}", "\u{c}", "\u{85}", "\u{2028}", "\u{2029}")
+  var sheet = Sheet.new()
+  expect sheet.add_line("#{line_break}\r ") fails :lone_return
+  expect sheet.add_line(concat([[u8(0xff)], "#{line_break}"])) fails :comment_break
+  for before in 0..70 {
+    for after in [0, 1, 2, 40] {
+      expect sheet.add_line(
+        "bunt #{"x".repeat(before)}{line_break}{"x".repeat(after)}"
+      ) fails :comment_break
+    }
+  }
+}
+
+test "a line break outside a comment isn't given that reason" {
+  expect parse("reels 5{each("\u{85}", "\u{2028}", "\u{2029}")} # five") fails :bad_reels
+  expect parse("reels\u{b}5 # five") fails :unknown_line
+  expect parse("reels\u{c}5 # five").reels == 5
+}
+
 test "the quick reader takes plain hits, and agrees with the slow one about any that it takes" (
   seed: u32,
 ) {

@@ -96,6 +96,11 @@ test "a piece that goes past where the file first ended is left out" {
   expect progress.finish().hits.size() == 2
 }
 
+fn refusal_in_pieces(size: Size) -> Text? {
+  _ = read_in_pieces("sheet", size) catch BadSheet(bad) { return bad.message }
+  none
+}
+
 test "a CR is refused anywhere but at a line's end, unless an earlier line is bad" (seed: u32) {
   var rng = random.new(seed), text = List<u8>(), faults = List<Text>()
   if rng.chance(0.3) { text.extend(byte_order_mark) }
@@ -119,10 +124,56 @@ test "a CR is refused anywhere but at a line's end, unless an earlier line is ba
 
   if rng.chance(0.5) { _ = text.pop() }
   io.save("sheet", text)
-  var refusal: Text? = none
-  _ = read_in_pieces("sheet", each(rng.between(1, 100), piece_size)) catch BadSheet(bad) {
-    refusal = bad.message
+  expect refusal_in_pieces(each(rng.between(1, 100), piece_size)) == faults.first()
+}
+
+const line_breaks: List<Text> = ["\u{b}", "\u{c}", "\u{85}", "\u{2028}", "\u{2029}"]
+
+// Mostly letters, with characters that are nearly line breaks, and stray bytes of real ones.
+fn any_comment(edit rng: random.Rng) -> List<u8> {
+  near = [
+    "\t",
+    "\u{e}",
+    "#",
+    "\u{84}",
+    "\u{a8}",
+    "\u{c5}",
+    "\u{2005}",
+    "\u{2027}",
+    "\u{202a}",
+    "\u{2128}",
+    "\u{3028}",
+  ]
+  strays: [u8; 6] = [0x80, 0x85, 0xa8, 0xa9, 0xc2, 0xe2]
+  var comment = List<u8>()
+  while rng.chance(0.8) {
+    match rng.below(30) {
+      0 => comment.extend(line_breaks[rng.below(5)])
+      1..=9 => comment.extend(near[rng.below(near.size)])
+      10..=19 => comment.push(strays[rng.below(6)])
+      else => comment.extend("x".repeat(rng.below(70)))
+    }
   }
 
-  expect refusal == faults.first()
+  comment
+}
+
+test "a sheet is refused at the first comment with a line break, and for no other" (seed: u32) {
+  var rng = random.new(seed), text = List<u8>(), faults = List<Text>()
+  for number in 1..=rng.between(1, 40) {
+    text.extend(["", "reels 5 ", "hit 7 homer", "hit 7 out"][rng.below(4)])
+    if rng.chance(0.5) {
+      comment = any_comment(edit rng)
+      text.extend(concat(["#", comment]))
+      if comment.utf8_lossy().char_list().any(char => line_breaks.has("{char}")) {
+        faults.push("line {number}: a line break inside a comment")
+      }
+    }
+
+    text.extend(if rng.chance(0.2) { "\r\n" } else { "\n" })
+  }
+
+  if rng.chance(0.5) { _ = text.pop() }
+  io.save("sheet", text)
+  expect refusal_in_pieces(each(rng.between(1, 100), piece_size)) == faults.first()
 }

@@ -9,6 +9,16 @@ pub spec fn has_lone_return(line: [u8]) -> Bool {
   any i in 0..line.size - 1 { line[i] == '\r' }
 }
 
+// An editor may show what follows any of these as a line of its own.
+pub spec fn has_break_in_comment(line: [u8]) -> Bool {
+  comment = line.cut('#').1 else return false
+  comment.contains("\u{b}".bytes)
+    or comment.contains("\u{c}".bytes)
+    or comment.contains("\u{85}".bytes)
+    or comment.contains("\u{2028}".bytes)
+    or comment.contains("\u{2029}".bytes)
+}
+
 pub spec fn is_hit_line(line: [u8]) -> Bool { words_on(line).first() == "hit".bytes }
 
 pub spec fn hit_named(word: [u8]) -> Hit? { Hit.all.first_where(hit => hit.name.bytes == word) }
@@ -129,7 +139,7 @@ pub proof fn plain_line_gives(line: [u8], digits: Int, hit: TimedHit) {
   require 1 <= digits, 5 + digits <= line.size, hit.at <= 1_000_000_000_000_000
   require line[..4] == "hit ".bytes, spells(line[4..4 + digits], hit.at)
   require line[4 + digits] == ' ', line[5 + digits..] == hit.hit.name.bytes
-  claim hit_on(line) == hit and not line.has('\n') and not line.has('\r')
+  claim hit_on(line) == hit and not line.has('\n') and not line.has('\r') and not line.has('#')
 
   (time, kind) = (line[4..4 + digits], line[5 + digits..])
   prove hit_named(kind) == hit.hit
