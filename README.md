@@ -73,7 +73,8 @@ comment.
 Only LF ends a line. A CR may be the last character of a line, including a last line with no LF.
 Anywhere else, even in a comment, it has the sheet refused with `line N: a carriage return without a
 line feed`. The first bad line is the one reported, and on that line this reason comes before any
-other.
+other. Next comes `line N: a line break inside a comment`, for a comment that holds a vertical tab, a
+form feed, U+0085, U+2028 or U+2029.
 
 | Line | Meaning |
 |-|-|
@@ -184,8 +185,10 @@ timing. src/record.stet and src/history.stet spell them out.
 
 **A sheet.** src/sheet_text.stet says which hits a text has.
 - A line adds just the hit that it spells, and no line can crash the program as it's parsed.
-- A well-formed hit is only refused for being earlier than the one before it, or for a lone CR.
-- A line is refused for a lone CR exactly when it has a CR before its last character.
+- A well-formed hit is only refused for being earlier than the one before it, for a lone CR, or for
+  a line break in its comment.
+- A line is refused for a lone CR exactly when it has a CR before its last character. Any other is
+  refused for a line break exactly when its comment holds one of the five.
 - Standard input, or a file of up to 256 KB, gives just the hits on its lines, in order, unless the
   sheet is refused or changes while it's read. A longer file is read in pieces. Reading a piece and
   joining it on are each proved, but the whole is only tested.

@@ -3,6 +3,7 @@
 import ./baseball { Hit }
 import ./cabinet { Cabinet, Degrees, Lobe, Millis, PartTime, Timing, TurnTime, Wear }
 import ./hit_log { HitLog, TimedHit }
+import ./line_breaks
 import ./sheet_text {
   has_break_in_comment, has_lone_return, has_taken, hit_on, hits_on, is_hit_line, spells,
   value_of_word,
@@ -56,8 +57,12 @@ pub fn Sheet.add_line(edit self, line: [u8]) {
     succeeds == (hit.at >= old @hits.latest and not has_break_in_comment(line))
   }
 
-  if line.find('\r') is some(at) and at < line.size - 1 { fail Problem.lone_return }
-  (before_comment, _) = line.cut('#')
+  (before_comment, comment) = line.cut('#')
+  if comment is none or line_breaks.may_be_in(line) {
+    if line.find('\r') is some(at) and at < line.size - 1 { fail Problem.lone_return }
+    if comment is some(remark) and line_breaks.are_in(remark) { fail Problem.comment_break }
+  }
+
   text = before_comment.utf8() else fail Problem.not_utf8
   words = text.words().list()
   keyword = words.first() else return
