@@ -201,3 +201,10 @@ pub fn sheet_for(cabinet: Cabinet) -> Text {
 
   text
 }
+
+// Returns a generator whose first draw is this one, by undoing xoshiro256**'s scrambler.
+pub fn rng_that_draws(draw: u64) -> Rng {
+  b = (draw *% 0x8e38_e38e_38e3_8e39).rotate_right(7) *% 0xcccc_cccc_cccc_cccd
+  Rng.from_stand_in((0x1234_5678_9abc_def1, b, 0x7654_3210_fedc_ba97, 5))
+    else panic("it isn't zero")
+}

@@ -131,12 +131,40 @@ test "a cabinet that fills its playbook is played on the machine" {
   expect_same(run(cabinet, 0, 2000, 1), trial.run(cabinet, 0, 2000, 1))
 }
 
-test "a freak draw abandons the blocks" {
-  plan = Plan.new(cabinet_of("wear run cam 0-40"), 0, 20, 1, tile_bytes) else panic("it's simple")
-  blocks = Blocks.new(Rng.from_stand_in((1, 0, 2, 3)) else panic("it isn't zero"), tile_bytes)
-  var agenda = Agenda.new(plan)
-  if each(true, false) { agenda.hit_blocks = blocks } else { agenda.tape_blocks = blocks }
-  var rng = random.new(1)
-  work_in_any_order(edit agenda, plan, edit rng)
-  expect agenda.results(plan) is none
+// Returns a draw that Rng.below makes again for this span, if there is one, or else that's as near.
+fn any_freak(span: Int, edit rng: Rng) -> u64 {
+  draws = List.filled_by(30, _ => lanes.least_draw_for(rng.below(span), span))
+  draws.min_by(draw => draw *% u64(span)) else panic("there are thirty")
+}
+
+fn any_wear_span(cabinet: Cabinet, edit rng: Rng) -> Int {
+  layout = Layout.new(cabinet) else panic("it has few hazards")
+  dice = rng.choice(layout.dice) else return 100
+  if dice.second > 1 and rng.chance(0.5) { dice.second } else { dice.first }
+}
+
+// Returns the seed whose stream of this number begins with `draw`, by undoing SplitMix64.
+fn seed_that_draws(draw: u64, stream: u64) -> u64 {
+  var word = samples.rng_that_draws(draw).stand_in().1
+  word = (word ^ (word >> 31) ^ (word >> 62)) *% 0x3196_42b2_d24d_8ec3
+  word = (word ^ (word >> 27) ^ (word >> 54)) *% 0x96de_1b17_3f11_9089
+  seed = (word ^ (word >> 30) ^ (word >> 60)) -% (4 * stream + 2) *% 0x9e37_79b9_7f4a_7c15
+  var rng = random.stream(seed, Int(stream))
+  expect rng.next() == draw
+  seed
+}
+
+test "a seed with a freak draw is surveyed too, and gets the plain trial's results" (choice: u32) {
+  set_time_limit(120s)
+  var rng = random.new(choice)
+  cabinet = samples.worn_cabinet(edit rng)
+  seed = if rng.chance(0.3) {
+    seed_that_draws(any_freak(100, edit rng), 0)
+  } else {
+    seed_that_draws(any_freak(any_wear_span(cabinet, edit rng), edit rng), 1)
+  }
+
+  (reels, innings) = (rng.below(1000), rng.between(1, 400))
+  expected = trial.run(cabinet, reels, innings, seed)
+  expect_same(run_in_blocks(cabinet, reels, innings, seed, tile_bytes), expected)
 }

@@ -1,6 +1,7 @@
 import random { Rng }
 import ./hazards { Hazard }
 import ./lanes { Blocks }
+import ./samples
 
 fn any_layout(edit rng: Rng) -> Layout {
   draws_per_cell = rng.between(1, 2)
@@ -40,20 +41,13 @@ test "each bit of a tape is what the dice would say" (seed: u32) {
   }
 }
 
-// Returns a generator whose first draw is this one, by undoing xoshiro256**'s scrambler.
-pub fn rng_that_draws(draw: u64) -> Rng {
-  b = (draw *% 0x8e38_e38e_38e3_8e39).rotate_right(7) *% 0xcccc_cccc_cccc_cccd
-  Rng.from_stand_in((0x1234_5678_9abc_def1, b, 0x7654_3210_fedc_ba97, 5))
-    else panic("it isn't zero")
-}
-
 test "a tape is refused if it has a draw that would be made again" (seed: u32) {
   var rng = random.new(seed)
   layout = any_layout(edit rng)
   dice = layout.dice[rng.below(layout.dice.size)]
   span = if dice.second > 1 and rng.chance(0.5) { dice.second } else { dice.first }
   draw = least_draw_for(rng.below(span), span)
-  var start = rng_that_draws(draw)
+  var start = samples.rng_that_draws(draw)
   var blocks = Blocks.new(start, layout.draws_in(tile_bytes))
   var tape = List.filled(tile_bytes * lane_count, u8(0))
   expect start.next() == draw

@@ -29,3 +29,13 @@ wear run cam 0-28
 wear run switch 0-30
 END
 expect_alike worn 50000000 1256 45,498,750 1257 45,498,971
+
+# With these seeds, the first draw for a hit, or for wear, is 0 and has to be made again.
+hit_freak=14092058508772706262
+wear_freak=5382687378899015554
+expect_alike worn 10000000 1 9,098,852 $hit_freak 9,099,753
+expect_alike worn 10000000 1 9,098,852 $wear_freak 9,100,432
+
+# This cabinet never comes to that draw, so it's always just ahead.
+printf 'cam tens\nwear hundreds cam 0-40\n' > idle
+expect_alike idle 10000000 1 1,338,339 $wear_freak 1,338,669
