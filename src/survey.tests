@@ -168,3 +168,11 @@ test "a seed with a freak draw is surveyed too, and gets the plain trial's resul
   expected = trial.run(cabinet, reels, innings, seed)
   expect_same(run_in_blocks(cabinet, reels, innings, seed, tile_bytes), expected)
 }
+
+test "a trial's legs add up to the whole, wherever it's cut" (seed: u32) {
+  var rng = random.new(seed)
+  (cabinet, reels, cut) = (samples.mixed_cabinet(edit rng), rng.between(950, 999), rng.below(41))
+  var so_far = trial.play_leg(cabinet, Checkpoint.new(reels, seed), cut)
+  so_far.extend(trial.play_leg(cabinet, so_far.end, 40 - cut))
+  expect_same(so_far.trial, trial.run(cabinet, reels, 40, seed))
+}

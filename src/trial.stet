@@ -59,8 +59,7 @@ pub fn run(take cabinet: Cabinet, reels: Size, innings: Size, seed: u64) -> Tria
   claim result.innings == innings and result.is_true(old cabinet, 0, reels)
   claim result.names_a_real_miscount(old cabinet)
 
-  start = Checkpoint { innings: 0, reels, batting: batting_rng(seed), wear: wear_rng(seed) }
-  var attendant = Attendant.new(cabinet, start)
+  var attendant = Attendant.new(cabinet, Checkpoint.new(reels, seed))
   while attendant.trial.innings < innings { attendant.play_inning() }
 
   take attendant.trial
@@ -68,6 +67,55 @@ pub fn run(take cabinet: Cabinet, reels: Size, innings: Size, seed: u64) -> Tria
 
 // Where a trial stands after some of its innings.
 pub data Checkpoint { innings: Size, reels: Size, batting: Rng, wear: Rng }
+
+pub fn Checkpoint.new(reels: Size, seed: u64) -> Checkpoint {
+  Checkpoint { innings: 0, reels, batting: batting_rng(seed), wear: wear_rng(seed) }
+}
+
+// The results of some innings in a row, and where they leave the trial.
+pub data Leg { trial: Trial, end: Checkpoint }
+
+// Plays this many more innings on the machine.
+pub fn play_leg(take cabinet: Cabinet, from: Checkpoint, innings: Size) -> Leg {
+  claim result.trial.innings == innings and result.follows(from.innings, old cabinet)
+
+  var attendant = Attendant.new(cabinet, from)
+  while attendant.trial.innings < innings {
+    invariant attendant.has_come_from(old cabinet, from)
+
+    attendant.play_inning()
+  }
+
+  end = Checkpoint {
+    innings: from.innings + innings,
+    reels: (from.reels + attendant.trial.runs_earned) % 1000,
+    batting: attendant.batting,
+    wear: attendant.wear,
+  }
+
+  Leg { trial: take attendant.trial, end }
+}
+
+pub fn Leg.extend(edit self, next: Leg) {
+  @trial.add_counts(next.trial, 1)
+  if @trial.first_miscounted is none { @trial.first_miscounted = next.trial.first_miscounted }
+  @end = next.end
+}
+
+// With a `sign` of -1, this takes them away.
+pub fn Trial.add_counts(edit self, other: Trial, sign: Int) {
+  @innings += sign * other.innings
+  @plays += sign * other.plays
+  @miscounted += sign * other.miscounted
+  @runs_earned += sign * other.runs_earned
+  @runs_lost += sign * other.runs_lost
+  @runs_gained += sign * other.runs_gained
+  for circuit, tally in other.by_circuit {
+    @by_circuit[circuit].pulses += sign * tally.pulses
+    @by_circuit[circuit].missed += sign * tally.missed
+    @by_circuit[circuit].overruns += sign * tally.overruns
+  }
+}
 
 // Plays on until an inning is miscounted, or the trial has had all of its `innings`.
 pub fn next_miscounted(take cabinet: Cabinet, from: Checkpoint, innings: Size) -> Inning? {

@@ -32,6 +32,12 @@ pub spec fn Trial.names_a_real_miscount(self, cabinet: Cabinet) -> Bool {
   }
 }
 
+// The leg's innings come after some others. If it counts any as miscounted, it has one to show.
+pub spec fn Leg.follows(self, before: Int, cabinet: Cabinet) -> Bool {
+  @end.innings == before + @trial.innings
+    and Trial { ..@trial, innings: @end.innings }.names_a_real_miscount(cabinet)
+}
+
 spec fn Inning.runs_earned(self) -> Int { @history.standing().book.runs - @reels }
 
 // How far the reels are ahead of the scorebook when the inning ends.
