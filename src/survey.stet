@@ -6,10 +6,14 @@
 // 4. Meanwhile, the wear is punched into pieces of tape (tape.stet, hazards.stet).
 // 5. A judge follows the steps along the tape (judge.stet, playbook.stet, peeks.stet). If nothing
 //    is drawn, each core has a judge of its own.
+//
+// All that assumes that Rng.below uses every draw, but it makes a *freak* one again. So a leg of
+// the survey ends before a batch that may have one, the machine plays past it, and another leg
+// begins.
 part survey_worker, survey_agenda
 
 import cores
-import random
+import random { Rng }
 import tasks
 import ./baseball { Hit }
 import ./batting { HitCounts, hit_count }
@@ -23,7 +27,7 @@ import ./peeks
 import ./playbook { Index, reach }
 import ./steps { Digest, Digested, Focus }
 import ./tape { Punch, tile_bytes }
-import ./trial { Checkpoint, Trial }
+import ./trial { Checkpoint, Leg, Trial }
 import ./wiring
 
 // The bytes of hits or of tape that each lane makes for a block. It isn't a power of two, or the
@@ -39,13 +43,45 @@ pub fn run(cabinet: Cabinet, reels: Size, innings: Size, seed: u64) -> Trial {
     else trial.run(cabinet, reels, innings, seed)
 }
 
-// Returns none if the cabinet is too intricate to learn, or the draws had a freak among them.
+// Returns none if the cabinet is too intricate to learn.
 fn run_in_blocks(cabinet: Cabinet, reels: Size, innings: Size, seed: u64, stretch: Size) -> Trial? {
   claim if result is some(found) {
     found.innings == innings and found.names_a_real_miscount(cabinet)
   }
 
-  plan = try Plan.new(cabinet, reels, innings, seed, stretch)
+  run_legs(try Plan.new(cabinet, reels, innings, seed, stretch))?.trial
+}
+
+fn run_legs(take whole: Plan) -> Leg? {
+  claim if result is some(leg) {
+    leg.trial.innings == old whole.innings
+      and leg.follows(old whole.start.innings, old whole.cabinet)
+  }
+
+  innings = whole.innings
+  var plan = take whole
+  var so_far = try run_leg(plan)
+  while so_far.trial.innings < innings {
+    invariant identical(plan.cabinet, old whole.cabinet)
+    invariant so_far.trial.innings <= innings
+      and so_far.follows(old whole.start.innings, plan.cabinet)
+
+    // This is a little more than a block, so it nearly always gets past what stopped the leg.
+    detour = min(3 * plan.stretch, innings - so_far.trial.innings)
+    so_far.extend(trial.play_leg(plan.cabinet, so_far.end, detour))
+    (plan.start, plan.innings) = (so_far.end, innings - so_far.trial.innings)
+    so_far.extend(run_leg(plan) else trial.play_leg(plan.cabinet, plan.start, plan.innings))
+  }
+
+  so_far
+}
+
+// Surveys as many of the plan's innings as it can.
+fn run_leg(plan: Plan) -> Leg? {
+  claim if result is some(leg) {
+    leg.trial.innings <= plan.innings and leg.follows(plan.start.innings, plan.cabinet)
+  }
+
   core_count = min(cores.count(), most_cores)
   with Desk = Agenda.new(plan) {
     cores.each(core_count, core => work_at_desk(core, plan))
@@ -80,9 +116,8 @@ fn work_at_desk(core: Int, plan: Plan) {
 // What every job may read.
 data Plan {
   cabinet: Cabinet,
-  reels: Size,
-  innings: Size,
-  seed: u64,
+  start: Checkpoint,
+  innings: Size,  // how many are left after `start`
   stretch: Size,
   layout: Layout,
   focus: Focus,
@@ -104,9 +139,8 @@ fn Plan.new(cabinet: Cabinet, reels: Size, innings: Size, seed: u64, stretch: Si
   prompter = Prompter.new(cabinet, digest.steps, index)
   Plan {
     cabinet,
-    reels,
+    start: Checkpoint.new(reels, seed),
     innings,
-    seed,
     stretch,
     layout,
     focus: chosen,
@@ -118,3 +152,16 @@ fn Plan.new(cabinet: Cabinet, reels: Size, innings: Size, seed: u64, stretch: Si
 }
 
 fn Plan.has_tape(self) -> Bool { not @layout.dice.is_empty() }
+
+fn Plan.tape_blocks(self, wear: Rng) -> Blocks { Blocks.new(wear, @layout.draws_in(@stretch)) }
+
+fn Plan.new_judge(self) -> Judge { Judge.new(@cabinet, @layout, @focus, @digest.steps, @index) }
+
+fn Plan.checkpoint_after(self, earlier: Earlier) -> Checkpoint {
+  Checkpoint {
+    innings: @start.innings + earlier.innings,
+    reels: (@start.reels + earlier.runs) % 1000,
+    batting: Leap.new(earlier.hits.sum()).from(@start.batting),
+    wear: Leap.new(@layout.draws_in(earlier.tape)).from(@start.wear),
+  }
+}

@@ -99,7 +99,7 @@ test "jobs may finish in any order" (seed: u32) {
   plan = Plan.new(cabinet, 0, 600, seed, tile_bytes) else panic("it isn't intricate")
   var agenda = Agenda.new(plan)
   work_in_any_order(edit agenda, plan, edit rng)
-  expect_same(agenda.results(plan), trial.run(cabinet, 0, 600, seed))
+  expect_same(agenda.results(plan)?.trial, trial.run(cabinet, 0, 600, seed))
 }
 
 test "a cabinet with too many lobes to learn is played on the machine" {
@@ -175,4 +175,78 @@ test "a trial's legs add up to the whole, wherever it's cut" (seed: u32) {
   var so_far = trial.play_leg(cabinet, Checkpoint.new(reels, seed), cut)
   so_far.extend(trial.play_leg(cabinet, so_far.end, 40 - cut))
   expect_same(so_far.trial, trial.run(cabinet, reels, 40, seed))
+}
+
+// Returns a generator that comes to `draw` after this many others, by undoing xoshiro256**'s steps.
+fn rng_that_comes_to(draw: u64, others: Size) -> Rng {
+  var state = samples.rng_that_draws(draw).stand_in()
+  for _ in 0..others {
+    (b_and_d, b_and_c) = (state.3.rotate_right(45), state.1 ^ state.2)
+    a = state.0 ^ b_and_d
+    b = b_and_c ^ (b_and_c <<% 17) ^ (b_and_c <<% 34) ^ (b_and_c <<% 51)
+    state = (a, b, state.1 ^ a ^ b, b_and_d ^ b)
+  }
+
+  start = Rng.from_stand_in(state) else panic("it isn't zero")
+  var landing = Leap.new(others).from(start)
+  expect landing.next() == draw
+  start
+}
+
+// Places at the ends of lanes and of blocks are the likeliest.
+fn any_place(edit rng: Rng) -> Size {
+  max(rng.below(1600).round_up(1 << rng.below(10)) + rng.between(-2, 1), 0)
+}
+
+// Returns a plan of a few blocks, with a freak among its hits, on its tape, or both.
+fn freakish_plan(edit rng: Rng) -> Plan {
+  cabinet = samples.worn_cabinet(edit rng)
+  var plan = Plan.new(cabinet, rng.below(1000), rng.between(100, 500), rng.next(), tile_bytes)
+    else panic("it isn't intricate")
+  kind = rng.below(4)
+  if kind <= 1 {
+    plan.start.batting = rng_that_comes_to(any_freak(100, edit rng), any_place(edit rng))
+  }
+
+  if kind >= 1 {
+    freak = any_freak(any_wear_span(cabinet, edit rng), edit rng)
+    plan.start.wear = rng_that_comes_to(freak, any_place(edit rng))
+  }
+
+  plan
+}
+
+test "freak draws anywhere in a survey get the machine's results" (seed: u32) {
+  set_time_limit(120s)
+  var rng = random.new(seed)
+  plan = freakish_plan(edit rng)
+  expect_same(run_legs(plan)?.trial, trial.play_leg(plan.cabinet, plan.start, plan.innings).trial)
+}
+
+test "a leg that stops early is the machine's, whatever order its jobs finish in" (seed: u32) {
+  set_time_limit(120s)
+  var rng = random.new(seed)
+  plan = freakish_plan(edit rng)
+  var agenda = Agenda.new(plan)
+  work_in_any_order(edit agenda, plan, edit rng)
+  leg = agenda.results(plan) else panic("it isn't intricate")
+  expected = trial.play_leg(plan.cabinet, plan.start, leg.trial.innings)
+  expect_same(leg.trial, expected.trial)
+  expect (leg.end.innings, leg.end.reels) == (expected.end.innings, expected.end.reels)
+  expect leg.end.batting.stand_in() == expected.end.batting.stand_in()
+  expect leg.end.wear.stand_in() == expected.end.wear.stand_in()
+}
+
+test "a leg keeps all but a block of the innings before a freak" {
+  var plan =
+    Plan.new(cabinet_of("wear out cam 0-40"), 0, 2000, 1, tile_bytes) else panic("it's simple")
+
+  // Either comes at about the thousandth inning, and a block has about a hundred.
+  if each(true, false) {
+    plan.start.batting = rng_that_comes_to(0, 5500)
+  } else {
+    plan.start.wear = rng_that_comes_to(0, 3000)
+  }
+
+  expect run_leg(plan) is some(leg) and 850 < leg.trial.innings < 1050
 }

@@ -13,9 +13,15 @@ fn InOrder.next(edit self) -> T? {
   item
 }
 
+// A leg ends early, just before this batch.
+data Stop { batch: Batch, was_judged: Bool }
+
 // The buffers go round and round, so their number bounds both memory and how far ahead jobs get.
 locked type Agenda {
   is_abandoned: Bool = false,
+  stop: Stop? = none,
+  batch_limit: Int = Int.max_value(),  // the number of the first batch that mustn't be judged
+  tape_limit: Int = Int.max_value(),   // how much tape there is before the first freak
 
   hit_blocks: Blocks,
   blocks_begun: Size = 0,
@@ -39,22 +45,29 @@ locked type Agenda {
 
   judges: List<Judge> = [],
   batches_judged: Size = 0,
+  tape_used: Size = 0,
   first_miscounted: Earlier? = none,
 }
 
 fn Agenda.new(plan: Plan) -> Agenda {
-  draws = plan.layout.draws_in(plan.stretch)
   Agenda {
-    hit_blocks: Blocks.new(trial.batting_rng(plan.seed), plan.stretch),
-    tape_blocks: if plan.has_tape() { Blocks.new(trial.wear_rng(plan.seed), draws) } else { none },
+    hit_blocks: Blocks.new(plan.start.batting, plan.stretch),
+    tape_blocks: if plan.has_tape() { plan.tape_blocks(plan.start.wear) } else { none },
   }
 }
 
 // Later stages come first, since they free the buffers and can't all be shared.
 fn Agenda.next(edit self, wants: Want, plan: Plan) -> Job? {
   is_all_cut = @innings_cut == plan.innings
-  if @is_abandoned or (is_all_cut and @batches_judged == @dealt.taken) { return :go_home }
-  if wants == :batch and @cued.next() is some(batch) { return :follow(batch) }
+  if @is_abandoned or @stop is not none { return :go_home }
+  if is_all_cut and @batches_judged == @dealt.taken { return :go_home }
+  if wants == :batch and @cued.next() is some(batch) {
+    if @cued.taken <= @batch_limit { return :follow(batch) }
+    @stop = Stop { batch, was_judged: false }
+    changed.wake_all()
+    return :go_home
+  }
+
   if wants == :tape and @punched.next() is some(piece) { return :splice(piece) }
 
   if not @free_cues.is_empty() and @boiled.next() is some(found) {
@@ -86,10 +99,16 @@ fn Agenda.next(edit self, wants: Want, plan: Plan) -> Job? {
 
 const out = u8(Int(Hit.out))
 
+fn Agenda.hits_cut(self) -> HitCounts {
+  var counts = copy @hit_counts
+  for play in @unfinished { counts[play] -= 1 }
+  counts
+}
+
 // Puts the unfinished inning before the next block, and finds where its last whole inning ends.
 fn Agenda.cut(edit self, take given: Block, counts: HitCounts, plan: Plan) -> Cut? {
   var plays = take given
-  earlier = Earlier { innings: @innings_cut, plays: @hit_counts.sum() - @unfinished.size }
+  earlier = Earlier { innings: @innings_cut, hits: @hits_cut() }
   outs = @hit_counts[out] + counts[out]
   innings = min(outs / 3, plan.innings)
   if innings == @innings_cut or @unfinished.size > spare_plays { return none }
@@ -113,8 +132,14 @@ fn Agenda.cut(edit self, take given: Block, counts: HitCounts, plan: Plan) -> Cu
 fn Agenda.finish(edit self, take done: Done) {
   match take done {
     :abandoned => @is_abandoned = true
-    :dealt(block, counts) => @dealt.put(block.number, (block, counts))
-    :punched(piece) => @punched.put(piece.number, take piece.bytes)
+    :dealt(block, counts, has_freak) => {
+      if has_freak { @batch_limit = min(@batch_limit, block.number) }
+      @dealt.put(block.number, (block, counts))
+    }
+    :punched(piece, freak) => {
+      if freak is some(at) { @tape_limit = min(@tape_limit, at) }
+      @punched.put(piece.number, take piece.bytes)
+    }
     :boiled(boiled, spent) => {
       @free_plays.push(spent)
       @boiled.put(boiled.codes.number, boiled)
@@ -133,6 +158,13 @@ fn Agenda.finish(edit self, take done: Done) {
 }
 
 fn Agenda.close(edit self, take judged: Judged) {
+  // Whether a batch gets as far as a freak on the tape isn't known until it has been judged.
+  if judged.tape_used > @tape_limit {
+    @stop = Stop { batch: take judged.batch, was_judged: true }
+    return
+  }
+
+  @tape_used = judged.tape_used
   earlier = judged.batch.earlier
   is_earliest = earlier.innings < (@first_miscounted?.innings else Int.max_value())
   if judged.has_miscount and is_earliest { @first_miscounted = earlier }
@@ -142,35 +174,51 @@ fn Agenda.close(edit self, take judged: Judged) {
 
 fn Agenda.take_judge(edit self, take judge: Judge) { @judges.push(judge) }
 
-fn Agenda.results(self, plan: Plan) -> Trial? {
-  claim if result is some(found) {
-    found.innings == plan.innings and found.names_a_real_miscount(plan.cabinet)
+fn Agenda.results(self, plan: Plan) -> Leg? {
+  claim if result is some(leg) {
+    leg.trial.innings <= plan.innings and leg.follows(plan.start.innings, plan.cabinet)
   }
 
   if @is_abandoned { return none }
-  var results = Trial { innings: plan.innings, plays: @hit_counts.sum(), runs_earned: @runs }
+  whole = Earlier { innings: plan.innings, hits: @hit_counts, runs: @runs }
+  all = Earlier { ..(@stop?.batch.earlier else whole), tape: @tape_used }
+  if all.innings > plan.innings { panic("no more innings are cut than were planned") }
+
+  var results = Trial { innings: all.innings, plays: all.hits.sum(), runs_earned: all.runs }
   for judge in @judges { judge.report(edit results) }
+  if @stop is some(stop) and stop.was_judged {
+    results.add_counts(judge_alone(stop.batch, plan), -1)
+  }
 
   // The ball holds its switch shut, so each lobe of its cam is a pulse.
   for hit in Hit.all {
     circuit = Int(wiring.circuit_for(hit))
-    results.by_circuit[circuit].pulses = @hit_counts[Int(hit)] * plan.cabinet.cams[circuit].size
+    results.by_circuit[circuit].pulses = all.hits[Int(hit)] * plan.cabinet.cams[circuit].size
   }
 
+  end = plan.checkpoint_after(all)
   if @first_miscounted is some(earlier) {
-    from = Checkpoint {
-      innings: earlier.innings,
-      reels: (plan.reels + earlier.runs) % 1000,
-      batting: Leap.new(earlier.plays).from(trial.batting_rng(plan.seed)),
-      wear: Leap.new(plan.layout.draws_in(earlier.tape)).from(trial.wear_rng(plan.seed)),
-    }
-
-    results.first_miscounted = trial.next_miscounted(plan.cabinet, from, plan.innings)
+    from = plan.checkpoint_after(earlier)
+    results.first_miscounted = trial.next_miscounted(plan.cabinet, from, end.innings)
   }
 
   if (results.miscounted > 0) != (results.first_miscounted is not none) {
     panic("the judges and the machine disagree on whether an inning was miscounted")
   }
 
-  results
+  Leg { trial: results, end }
+}
+
+// Returns what a batch added to its judge's report, by having a new one follow the same tape.
+fn judge_alone(batch: Batch, plan: Plan) -> Trial {
+  var judge = plan.new_judge(), blocks = plan.tape_blocks(plan.checkpoint_after(batch.earlier).wear)
+  while not judge.follow(batch.cues[..batch.size]) {
+    var piece = List.filled(reach + lane_count * plan.stretch, u8(0))
+    _ = plan.punch.fill(blocks.next(), edit piece[reach..])
+    _ = judge.splice(piece)
+  }
+
+  var report = Trial { innings: 0 }
+  judge.report(edit report)
+  report
 }

@@ -9,8 +9,8 @@ const spare_plays = 256
 // kind.
 data Block { number: Size, bytes: List<u8> }
 
-// How much of the trial came before a batch.
-data Earlier { innings: Size = 0, plays: Size = 0, runs: Size = 0, tape: Size = 0 }
+// How much of the leg came before a batch.
+data Earlier { innings: Size, hits: HitCounts, runs: Size = 0, tape: Size = 0 }
 
 // The whole innings in a block of hits are `from..to`.
 data Cut { plays: Block, from: Size, to: Size, earlier: Earlier }
@@ -32,14 +32,14 @@ type Job =
   | go_home
 
 type Done =
-  | dealt(Block, HitCounts)
+  | dealt(Block, HitCounts, has_freak: Bool)
   | boiled(Boiled, spent: List<u8>)
   | cued(Batch, spent: Block)
-  | punched(Block)
+  | punched(Block, freak: Size?)  // with where on the leg's tape its first freak is
   | followed(Judged?, spent: List<u8>?)
   | abandoned
 
-data Judged { batch: Batch, has_miscount: Bool }
+data Judged { batch: Batch, has_miscount: Bool, tape_used: Size }
 
 // A batch that a judge has begun, and its count of miscounts before that.
 data Sitting { batch: Batch, miscounted: Size }
@@ -55,10 +55,7 @@ fn Worker.new(core: Int, plan: Plan) -> Worker {
 const most_entries = 1 << 18
 
 fn Worker.follow(edit self, take new_batch: Batch?, take piece: List<u8>?, plan: Plan) -> Done {
-  if @judge is none {
-    @judge = Judge.new(plan.cabinet, plan.layout, plan.focus, plan.digest.steps, plan.index)
-  }
-
+  if @judge is none { @judge = plan.new_judge() }
   edit judge = @judge else panic("it was just made")
   spent: List<u8>? = if take piece is some(bytes) { judge.splice(bytes) } else { none }
   if take new_batch is some(given) {
@@ -78,7 +75,7 @@ fn Worker.follow(edit self, take new_batch: Batch?, take piece: List<u8>?, plan:
   }
 
   has_miscount = judge.miscounted() > sitting.miscounted
-  :followed(Judged { batch: take sitting.batch, has_miscount }, spent)
+  :followed(Judged { batch: take sitting.batch, has_miscount, tape_used: judge.tape_used() }, spent)
 }
 
 fn Worker.work(edit self, take job: Job, plan: Plan) -> Done {
@@ -87,9 +84,9 @@ fn Worker.work(edit self, take job: Job, plan: Plan) -> Done {
     :deal(lanes, given) => {
       var block = take given
       block.bytes.grow_to(spare_plays + block_size, 0)
-      if not batting.deal_block(lanes, edit block.bytes[spare_plays..]) { return :abandoned }
+      has_freak = not batting.deal_block(lanes, edit block.bytes[spare_plays..])
       counts = batting.count_hits(block.bytes[spare_plays..])
-      :dealt(take block, counts)
+      :dealt(take block, counts, has_freak)
     }
     :boil(cut, given) => {
       var bytes = if given.is_empty() {
@@ -106,18 +103,16 @@ fn Worker.work(edit self, take job: Job, plan: Plan) -> Done {
       var cues = take given
       (size, earlier) = (boiled.digested.step_count, boiled.earlier)
       if cues.size < size { cues = List.filled(size + size / 16, Cue {}) }
-      reading = (plan.reels + earlier.runs) % 100
+      reading = (plan.start.reels + earlier.runs) % 100
       plan.prompter.cue(boiled.codes.bytes[..size], reading, edit cues[..size])
       :cued(Batch { cues, size, earlier }, take boiled.codes)
     }
     :punch(lanes, given) => {
       var piece = take given
       piece.bytes.grow_to(reach + block_size, 0)
-      if plan.punch.fill(lanes, edit piece.bytes[reach..]) {
-        :punched(take piece)
-      } else {
-        :abandoned
-      }
+      if plan.punch.fill(lanes, edit piece.bytes[reach..]) { return :punched(take piece, none) }
+      freak = piece.number * block_size + plan.punch.find_freak(lanes, plan.stretch)
+      :punched(take piece, freak)
     }
     :follow(batch) => @follow(batch, none, plan)
     :splice(piece) => @follow(none, piece, plan)

@@ -104,6 +104,22 @@ pub simd fn Punch.fill(self, start: Lanes, edit tape: [u8]) -> Bool {
   is_sound
 }
 
+// Returns where the cell with the first such draw begins, in a tape that `fill` didn't pass.
+pub fn Punch.find_freak(self, start: Lanes, stretch: Size) -> Size {
+  var lanes = copy start, places = List<Size>()
+  for at in 0..stretch by @bytes_per_cell {
+    for _ in 0..@draws_per_cell {
+      for k, draw in lanes.next() {
+        if @multiples.any(multiple => draw *% u64(multiple) < multiple) {
+          places.push(k * stretch + at)
+        }
+      }
+    }
+  }
+
+  places.min() else panic("fill found one")
+}
+
 inline fn is_clear_of(multiple: u32, draws: [Row]) -> Bool {
   var least: Row = [u64.max_value(); lane_count]
   for row in draws {

@@ -76,12 +76,12 @@ pub fn Checkpoint.new(reels: Size, seed: u64) -> Checkpoint {
 pub data Leg { trial: Trial, end: Checkpoint }
 
 // Plays this many more innings on the machine.
-pub fn play_leg(take cabinet: Cabinet, from: Checkpoint, innings: Size) -> Leg {
-  claim result.trial.innings == innings and result.follows(from.innings, old cabinet)
+pub fn play_leg(cabinet: Cabinet, from: Checkpoint, innings: Size) -> Leg {
+  claim result.trial.innings == innings and result.follows(from.innings, cabinet)
 
   var attendant = Attendant.new(cabinet, from)
   while attendant.trial.innings < innings {
-    invariant attendant.has_come_from(old cabinet, from)
+    invariant attendant.has_come_from(cabinet, from)
 
     attendant.play_inning()
   }
