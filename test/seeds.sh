@@ -39,3 +39,8 @@ expect_alike worn 10000000 1 9,098,852 $wear_freak 9,100,432
 # This cabinet never comes to that draw, so it's always just ahead.
 printf 'cam tens\nwear hundreds cam 0-40\n' > idle
 expect_alike idle 10000000 1 1,338,339 $wear_freak 1,338,669
+
+# This one's playbook fills just before the trial's end with seed 1, and not with seed 2.
+lobes=$(seq 0 2 30 | awk '{ printf " %d-%d", $1, $1 + 1 }')
+printf 'motor 16200\npart runners 5 1\nwear single cam 0-41\ncam single%s\n' "$lobes" > varied
+expect_alike varied 2600000 2 1,755,499 1 1,753,146
