@@ -119,6 +119,7 @@ data Plan {
   start: Checkpoint,
   innings: Size,  // how many are left after `start`
   stretch: Size,
+  room: Size = most_entries,  // in a judge's playbook
   layout: Layout,
   focus: Focus,
   index: Index,

@@ -131,6 +131,19 @@ test "a cabinet that fills its playbook is played on the machine" {
   expect_same(run(cabinet, 0, 2000, 1), trial.run(cabinet, 0, 2000, 1))
 }
 
+test "a playbook that fills late in a survey doesn't end it" (seed: u32) {
+  set_time_limit(120s)
+  var rng = random.new(seed)
+  cabinet = cabinet_of("wear {["run", "tens", "out"][rng.below(3)]} cam 0-{rng.between(31, 40)}")
+  var plan = Plan.new(cabinet, rng.below(1000), 3000, seed, tile_bytes) else panic("it's simple")
+
+  // There's room for just what these innings learn, and then more are added.
+  var agenda = Agenda.new(plan)
+  work_in_any_order(edit agenda, plan, edit rng)
+  (plan.room, plan.innings) = (agenda.judges[0].entry_count(), 3000 + rng.between(1, 800))
+  expect_same(run_legs(plan)?.trial, trial.run(cabinet, plan.start.reels, plan.innings, seed))
+}
+
 // Returns a draw that Rng.below makes again for this span, if there is one, or else that's as near.
 fn any_freak(span: Int, edit rng: Rng) -> u64 {
   draws = List.filled_by(30, _ => lanes.least_draw_for(rng.below(span), span))

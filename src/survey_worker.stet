@@ -67,7 +67,7 @@ fn Worker.follow(edit self, take new_batch: Batch?, take piece: List<u8>?, plan:
 
   sitting = @sitting.take() else panic("tape is only wanted during a batch")
   is_finished = judge.follow(sitting.batch.cues[..sitting.batch.size])
-  if judge.entry_count() > most_entries { return :abandoned }
+  if judge.entry_count() > plan.room { return :abandoned }
   @wants = if is_finished { :batch } else { :tape }
   if not is_finished {
     @sitting = sitting
