@@ -112,6 +112,8 @@ pub fn Judge.miscounted(self) -> Size { @verdicts.miscounted }
 
 pub fn Judge.entry_count(self) -> Size { @playbook.entries.size }
 
+pub fn Judge.lesson_count(self) -> Size { @playbook.lesson_count() }
+
 pub fn Judge.tape_used(self) -> Size { @tape_before + @place.cursor }
 
 pub fn Judge.needs_tape(self) -> Bool { @place.cursor + reach > @tape.size }

@@ -129,6 +129,8 @@ pub fn Playbook.new(
   }
 }
 
+pub fn Playbook.lesson_count(self) -> Size { @lessons.size }
+
 fn Playbook.add_entries(edit self, count: Size) -> Size {
   @entries.grow_by(count, Entry {})
   @links.grow_by(count, Link {})

@@ -164,6 +164,7 @@ fn Agenda.close(edit self, take judged: Judged) {
     return
   }
 
+  if judged.is_full { @batch_limit = min(@batch_limit, @cued.taken) }
   @tape_used = judged.tape_used
   earlier = judged.batch.earlier
   is_earliest = earlier.innings < (@first_miscounted?.innings else Int.max_value())

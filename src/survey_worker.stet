@@ -39,7 +39,7 @@ type Done =
   | followed(Judged?, spent: List<u8>?)
   | abandoned
 
-data Judged { batch: Batch, has_miscount: Bool, tape_used: Size }
+data Judged { batch: Batch, has_miscount: Bool, tape_used: Size, is_full: Bool }
 
 // A batch that a judge has begun, and its count of miscounts before that.
 data Sitting { batch: Batch, miscounted: Size }
@@ -51,7 +51,7 @@ fn Worker.new(core: Int, plan: Plan) -> Worker {
   Worker { wants: if core == 0 or not plan.has_tape() { :batch } else { :nothing } }
 }
 
-// A playbook of this many entries takes 8 MB, and has stopped paying for itself.
+// A playbook of this many entries takes 8 MB. The leg then ends, and the next has a new one.
 const most_entries = 1 << 18
 
 fn Worker.follow(edit self, take new_batch: Batch?, take piece: List<u8>?, plan: Plan) -> Done {
@@ -67,7 +67,12 @@ fn Worker.follow(edit self, take new_batch: Batch?, take piece: List<u8>?, plan:
 
   sitting = @sitting.take() else panic("tape is only wanted during a batch")
   is_finished = judge.follow(sitting.batch.cues[..sitting.batch.size])
-  if judge.entry_count() > plan.room { return :abandoned }
+
+  // A lesson takes about as long as an inning on the machine, so near this line neither way is much
+  // quicker.
+  is_full = judge.entry_count() > plan.room
+  has_paid = sitting.batch.earlier.innings >= judge.lesson_count()
+  if is_full and not has_paid { return :abandoned }
   @wants = if is_finished { :batch } else { :tape }
   if not is_finished {
     @sitting = sitting
@@ -75,7 +80,10 @@ fn Worker.follow(edit self, take new_batch: Batch?, take piece: List<u8>?, plan:
   }
 
   has_miscount = judge.miscounted() > sitting.miscounted
-  :followed(Judged { batch: take sitting.batch, has_miscount, tape_used: judge.tape_used() }, spent)
+  :followed(
+    Judged { batch: take sitting.batch, has_miscount, tape_used: judge.tape_used(), is_full },
+    spent,
+  )
 }
 
 fn Worker.work(edit self, take job: Job, plan: Plan) -> Done {
