@@ -153,9 +153,13 @@ that for a game, with src/memory.stet. A trial that's run that way is a *survey*
 A trial of a very intricate cabinet, such as one with more than 64 lobes, is all played on the
 machine (src/trial.stet), at under a million innings a second.
 
+A trial takes about as long with any seed. A survey can't follow the rare random number that has to
+be drawn again, so the machine plays some 19,000 innings there, and then the survey goes on.
+
 ## What's proved
 The proofs are about what the program works out for a given cabinet. That a sheet's settings and the
-options, such as `--timer`, take effect as written is only tested, and so is all that's printed.
+options, such as `--timer`, take effect as written is only tested, and so is all that's printed,
+apart from what's said here of a pulse's bar and a cam's lobes.
 
 **A game.** These hold for every play, whether it's worked out or repeated, with any cams, wear and
 timing. src/record.stet and src/history.stet spell them out.
@@ -171,11 +175,15 @@ timing. src/record.stet and src/history.stet spell them out.
   moving if that's more. Each lobe of the hit's own cam sends one.
 - A missed pulse is given the first cause that applies, of the four under "The cabinet", with the
   lobe's true length and the switch's true lateness. Which part is named as late is only tested.
+- A missed pulse never fills all fifteen places of its bar, and any other does just if none of it
+  was lost. How many it fills short of that, and drawing them, are only tested.
 - The packed contact masks, which test all eight circuits at once, find just those whose cam and
   switch are both shut.
 - The scorebook moves every runner as far as the batter, and the third out clears the bases.
 - The miscount that's reported is the first rest at which the cabinet and the scorebook differ, and
   none is reported only if there was none. The same goes for the first play with wrong reels.
+- If the first miscount's own cam has the wrong number of lobes, the summary's text has the line that
+  says so, with the true numbers. Where it goes, and that no other cam gets one, are only tested.
 - A turn starts at its hit's time or when the motor next rests, whichever is later. It lasts until
   the motor has gone round and every part has stopped, and the machine always gets there.
 - By the summary, each hit that was read has been played once, in order, or is counted as unplayed.
@@ -219,7 +227,8 @@ The program stops if one of these is broken.
 ## What's only tested
 - A survey's counts, even a count of no miscounts, and that the inning that it names is one of its
   own and the first miscounted. Most trials are surveys. They're compared with the proved trial, on
-  random cabinets in any state of repair.
+  random cabinets in any state of repair, and with numbers that have to be drawn again at any point.
+- That no seed makes a trial much slower. A few of the rarest are timed against usual ones.
 - That the replay of a trial's inning has the same miscount, and how the innings are dealt.
 - In a cabinet that isn't in good condition, which lobes of the `run`, `tens` and `hundreds` cams
   send a pulse, and when there's an overrun. The mechanism is compared with a plain version that
@@ -242,4 +251,4 @@ The program stops if one of these is broken.
   repairs are compared with a plain version that tries every list, on random cabinets with up to
   twelve settings changed.
 - That a repair's line does to a sheet just what the repair does, and that its count is a trial's.
-- That a seed repeats its account, on one core or four, and all that's printed.
+- That a seed repeats its account, on one core or four, and the rest of what's printed.
