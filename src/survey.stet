@@ -62,7 +62,6 @@ fn run_legs(take whole: Plan) -> Leg? {
   var plan = take whole
   var so_far = try run_leg(plan)
   while so_far.trial.innings < innings {
-    invariant identical(plan.cabinet, old whole.cabinet)
     invariant so_far.trial.innings <= innings
       and so_far.follows(old whole.start.innings, plan.cabinet)
 

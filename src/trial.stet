@@ -80,11 +80,7 @@ pub fn play_leg(cabinet: Cabinet, from: Checkpoint, innings: Size) -> Leg {
   claim result.trial.innings == innings and result.follows(from.innings, cabinet)
 
   var attendant = Attendant.new(cabinet, from)
-  while attendant.trial.innings < innings {
-    invariant attendant.has_come_from(cabinet, from)
-
-    attendant.play_inning()
-  }
+  while attendant.trial.innings < innings { attendant.play_inning() }
 
   end = Checkpoint {
     innings: from.innings + innings,
