@@ -29,7 +29,7 @@ pub spec fn Made.source(self, machine: Machine) -> Source {
   }
 }
 
-// The turn keeps rules 1 to 3 of NOTES.md.
+// The turn keeps rules 1 to 3 of NOTES.md, apart from the bar, which account.stet answers for.
 pub spec fn Source.is_true(self, cabinet: Cabinet, fates: Fates) -> Bool {
   (before, after) = (@turn.before, @turn.after)
   are_latches(@latches)
