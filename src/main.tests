@@ -9,15 +9,19 @@ import ./plain { Plain }
 import ./samples
 import ./wiring
 
-// Runs a test's commands on a machine that has one sheet.
-fn with_tool(scene: fn()) {
-  scenarios.run(main, autostart: false, files: [("sheet", "hit 0 homer\n")], scene)
+// Runs a test's commands on a machine that has these files.
+fn with_tool(files: [(Str, [u8])] = [("sheet", "hit 0 homer\n")], scene: fn()) {
+  scenarios.run(main, autostart: false, files: files, scene)
 }
 
 fn output_of(arguments: Str, sheet: Str) -> Text {
   result = run_command(arguments, input: sheet)
   expect result.exit_code == 0 and result.stderr == ""
   result.stdout
+}
+
+fn refusal(line: Int, reason: Str) -> CommandResult {
+  CommandResult { exit_code: 2, stderr: "cabinet: line {line}: {reason}\n" }
 }
 
 test "the account of a missed carry" with scenarios {
@@ -61,10 +65,8 @@ test "a bad sheet is refused before anything is printed" with scenarios {
   with_tool(() => {
     expect run_command("play x")
       == CommandResult { exit_code: 2, stderr: "cabinet: \"x\": no such file or folder\n" }
-    expect run_command("play", input: "hit 5 out\n\nhit 4 out") == CommandResult {
-      exit_code: 2,
-      stderr: "cabinet: line 3: this hit is earlier than the one before it\n",
-    }
+    expect run_command("play", input: "hit 5 out\n\nhit 4 out")
+      == refusal(3, "this hit is earlier than the one before it")
   })
 }
 
@@ -88,7 +90,7 @@ fn homers(from: Int, to: Int) -> Text {
 test "a sheet that grows at any moment is played as it was before or after" with scenarios {
   set_time_limit(120s)
   (count, operation) = (each(10, 20_479, 20_480, 20_481, 21_000), each(1..=20))
-  scenarios.run(main, autostart: false, files: [("sheet", homers(0, count))], () => {
+  with_tool(files: [("sheet", homers(0, count))], () => {
     (result, growth) = sim.pause_at_file_operation(
       operation,
       1m,
@@ -105,7 +107,7 @@ test "a sheet that grows at any moment is played as it was before or after" with
 test "a long sheet that's cut short at any moment is refused, or played whole" with scenarios {
   set_time_limit(120s)
   operation = each(1..=20)
-  scenarios.run(main, autostart: false, files: [("sheet", homers(0, 21_000))], () => {
+  with_tool(files: [("sheet", homers(0, 21_000))], () => {
     (result, cut) = sim.pause_at_file_operation(
       operation,
       1m,
@@ -564,22 +566,19 @@ test "a trial's replay shows them too" with scenarios {
   })
 }
 
-fn refusal_of_return(line: Int) -> CommandResult {
-  stderr = "cabinet: line {line}: a carriage return without a line feed\n"
-  CommandResult { exit_code: 2, stderr }
-}
+const lone_return = "a carriage return without a line feed"
 
 test "a worn cabinet isn't passed as perfect because its lines end in CR" with scenarios {
   with_tool(() => {
     expect run_command("trial --brief", input: "# worn\rwear run switch 40\rhit 0 homer\r")
-      == refusal_of_return(1)
+      == refusal(1, lone_return)
   })
 }
 
 test "a CR doesn't pass for a space" with scenarios {
   sheet = "reels 3\r\nhit 0\rhomer\nbunt\n"
-  scenarios.run(main, autostart: false, files: [("sheet.txt", sheet)], () => {
-    expect run_command("play sheet.txt") == refusal_of_return(2)
+  with_tool(files: [("sheet.txt", sheet)], () => {
+    expect run_command("play sheet.txt") == refusal(2, lone_return)
   })
 }
 
@@ -637,7 +636,7 @@ test "an inspection of a worn cabinet lists its contacts, the most worn first" w
     wear run switch 0  # then 0
 
     """
-  scenarios.run(main, autostart: false, files: [("sheet.txt", sheet)], () => {
+  with_tool(files: [("sheet.txt", sheet)], () => {
     expect output_of("inspect sheet.txt", "") == expected
     expect output_of("inspect sheet.txt --slow 1000", "") == expected
   })
@@ -827,7 +826,7 @@ test "the summary of a timed game is about the plays that were made" with scenar
     No miscount.
 
     """
-  scenarios.run(main, autostart: false, files: [("sheet.txt", boardwalk_sheet)], () => {
+  with_tool(files: [("sheet.txt", boardwalk_sheet)], () => {
     expect output_of("play sheet.txt --timer 10000 --brief", "") == expected
   })
 }
@@ -845,7 +844,7 @@ test "a ball that's hit just as the timer runs out is in time" with scenarios {
        12.425 s  tens pulse      .......########  42 ms  MISSED: needs 45, wear took 33
 
     """
-  scenarios.run(main, autostart: false, files: [("sheet.txt", boardwalk_sheet)], () => {
+  with_tool(files: [("sheet.txt", boardwalk_sheet)], () => {
     expect output_of("play sheet.txt --timer 14000 --brief", "") == expected
   })
 }
@@ -950,10 +949,7 @@ test "a setting holds even if it comes after the unplayed hits" with scenarios {
 test "a bad line is refused even if it comes after the timer runs out" with scenarios {
   with_tool(() => {
     result = run_command("play --timer 2000", input: "hit 0 single\nhit 9000 out\nhit 8000 out\n")
-    expect result == CommandResult {
-      exit_code: 2,
-      stderr: "cabinet: line 3: this hit is earlier than the one before it\n",
-    }
+    expect result == refusal(3, "this hit is earlier than the one before it")
   })
 }
 
@@ -1190,20 +1186,18 @@ test "no missed pulse is printed with a full bar, in the account or the summary"
   })
 }
 
-fn refusal_of_break(line: Int) -> CommandResult {
-  CommandResult { exit_code: 2, stderr: "cabinet: line {line}: a line break inside a comment\n" }
-}
+const comment_break = "a line break inside a comment"
 
 test "a worn cabinet isn't called good because a comment swallows its wear" with scenarios {
   with_tool(() => {
     expect run_command("inspect", input: "# worn\u{2028}wear run switch 40\n")
-      == refusal_of_break(1)
+      == refusal(1, comment_break)
   })
 }
 
 test "a line break in a comment is reported before a later bad line" with scenarios {
   sheet = "hit 0 single\nhit 2000 out # next\u{85}hit 4000 homer\r\nbunt\n"
   with_tool(() => {
-    expect run_command("play", input: sheet) == refusal_of_break(2)
+    expect run_command("play", input: sheet) == refusal(2, comment_break)
   })
 }
