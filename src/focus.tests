@@ -1,4 +1,4 @@
-import ./sheet { Sheet }
+import ./samples
 
 test "each kind of fault needs its own plays followed" {
   (lines, expected) = each(
@@ -17,7 +17,6 @@ test "each kind of fault needs its own plays followed" {
     ("wear out cam 26-40", Focus.every_play),
     ("cam out 10-25 70-85", Focus.every_play),
   )
-  var sheet = Sheet.new()
-  for line in lines.split(';') { sheet.add_line(line) }
-  expect Layout.new(sheet.cabinet).map(layout => choose(sheet.cabinet, layout)) == expected
+  cabinet = samples.cabinet_with(lines)
+  expect Layout.new(cabinet).map(layout => choose(cabinet, layout)) == expected
 }

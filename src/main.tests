@@ -4,7 +4,6 @@ import system { Stdout }
 import server/scenarios { CommandResult, main_host, run_command, start_command }
 import ./baseball { Hit }
 import ./cabinet { Cabinet }
-import ./hit_log { Bookmark }
 import ./plain { Plain }
 import ./samples
 import ./wiring
@@ -982,9 +981,9 @@ test "slow motion finishes the last turn, and doesn't wait for the timer" with s
 test "a timed game prints what a sheet that's cut by hand would, and one more line" (seed: u32)
     with scenarios {
   set_time_limit(120s)
-  var rng = random.new(seed), mark = Bookmark.new(), lines = List<Text>()
+  var rng = random.new(seed)
   (cabinet, hits) = (samples.mixed_cabinet(edit rng), samples.any_hits(12, edit rng))
-  while hits.next(edit mark) is some(hit) { lines.push("hit {hit.at} {hit.hit.name}\n") }
+  lines = samples.list_hits(hits).map(hit => "hit {hit.at} {hit.hit.name}\n")
   (timer, in_time) = samples.any_timer(hits, edit rng)
   command = "play --seed {seed}" + ["", " --brief", " --slow 2"][rng.below(3)]
   settings = samples.sheet_for(cabinet)

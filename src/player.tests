@@ -3,6 +3,13 @@ import ./details { detail_of }
 import ./samples
 import ./cabinet { Cabinet }
 
+fn expect_same(game: Game, plain: Game) {
+  expect game.plays == plain.plays and game.book == plain.book and game.rests_at == plain.rests_at
+  expect game.machine.pose() == plain.machine.pose() and game.machine.field == plain.machine.field
+  expect game.first_miscount == plain.first_miscount
+  expect game.first_wrong_reels == plain.first_wrong_reels
+}
+
 test "repeated turns make the game that the machine would" (seed: u32) {
   set_time_limit(120s)
   var rng = random.new(seed)
@@ -13,10 +20,10 @@ test "repeated turns make the game that the machine would" (seed: u32) {
   }
 
   hits = samples.any_hits(300, edit rng)
-  var plain = Game.new(cabinet, rng.between(950, 999)), plain_rng = copy rng, mark = Bookmark.new()
+  var plain = Game.new(cabinet, rng.between(950, 999)), plain_rng = copy rng
   var player = Player.new(plain, rng, room: if rng.chance(0.8) { most_events } else { 100 })
   var expected = List<(Play, List<u32>)>()
-  while hits.next(edit mark) is some(hit) {
+  for hit in samples.list_hits(hits) {
     play = plain.play(hit, edit plain_rng)
     expected.push((play, plain.machine.events.filter_map(event => detail_of(event.what, cabinet))))
   }
@@ -32,11 +39,8 @@ test "repeated turns make the game that the machine would" (seed: u32) {
     }
   }
 
-  game = player.game
-  expect game.plays == 300 and game.book == plain.book and game.rests_at == plain.rests_at
-  expect game.machine.pose() == plain.machine.pose() and game.machine.field == plain.machine.field
-  expect game.first_miscount == plain.first_miscount
-  expect game.first_wrong_reels == plain.first_wrong_reels
+  expect player.game.plays == 300
+  expect_same(player.game, plain)
 }
 
 test "a turn is only worked out once" {
@@ -66,15 +70,10 @@ test "a timed game ends as the untimed one stood after its last hit in time" (se
   start = Game.new(samples.mixed_cabinet(edit rng), rng.between(950, 999))
   hits = samples.any_hits(100, edit rng)
   (timer, in_time) = samples.any_timer(hits, edit rng)
-  var player = Player.new(start, rng, timer), plain = copy start, mark = Bookmark.new()
+  var player = Player.new(start, rng, timer), plain = copy start
   player.finish(hits)
-  while plain.plays < in_time and hits.next(edit mark) is some(hit) {
-    _ = plain.play(hit, edit rng)
-  }
+  for hit in samples.list_hits(hits)[..in_time] { _ = plain.play(hit, edit rng) }
 
-  game = player.game
-  expect game.plays == in_time and game.book == plain.book and game.rests_at == plain.rests_at
-  expect game.machine.pose() == plain.machine.pose() and game.machine.field == plain.machine.field
-  expect game.first_miscount == plain.first_miscount
-  expect game.first_wrong_reels == plain.first_wrong_reels
+  expect player.game.plays == in_time
+  expect_same(player.game, plain)
 }

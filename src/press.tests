@@ -1,14 +1,14 @@
 import random { Rng }
 import ./cabinet { Cabinet, Lobe, Timing, Wear }
 import ./game { Game }
-import ./hit_log { Bookmark, TimedHit }
+import ./hit_log { TimedHit }
 import ./samples
 import ./wiring { Circuit, Part }
 
 // Returns the account of plays `first + 1` to `last`.
 fn plain_account(take start: Game, hits: HitLog, first_rng: Rng, first: Size, last: Size) -> Text {
-  var game = take start, rng = copy first_rng, mark = Bookmark.new(), text = ""
-  while hits.next(edit mark) is some(hit) {
+  var game = take start, rng = copy first_rng, text = ""
+  for hit in samples.list_hits(hits) {
     play = game.play(hit, edit rng)
     if not (first < play.number <= last) { continue }
     text.add(account.heading(play))

@@ -1,4 +1,4 @@
-// Cabinets for other tests, mostly made from a seed.
+// Cabinets and hits for other tests, mostly made from a seed.
 import random { Rng }
 import ./baseball { Hit }
 import ./hit_log { Bookmark, HitLog, TimedHit }
@@ -174,11 +174,16 @@ pub fn any_hits(count: Size, edit rng: Rng) -> HitLog {
   hits
 }
 
+pub fn list_hits(log: HitLog) -> List<TimedHit> {
+  var hits = List<TimedHit>(), mark = Bookmark.new()
+  while log.next(edit mark) is some(hit) { hits.push(hit) }
+  hits
+}
+
 // Returns a timer that runs out near one of the hits, mostly within a millisecond, and how many of
 // them come by then.
 pub fn any_timer(hits: HitLog, edit rng: Rng) -> (Size, Size) {
-  var mark = Bookmark.new(), times = List<Size>()
-  while hits.next(edit mark) is some(hit) { times.push(hit.at) }
+  times = list_hits(hits).map(hit => hit.at)
   offset = if rng.chance(0.8) { rng.between(-1, 1) } else { rng.below(10_000) }
   timer = max(times[rng.below(times.size)] + offset, 0)
   (timer, times.count(at => at <= timer))

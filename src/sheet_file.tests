@@ -1,7 +1,8 @@
 import random
 import system { FakeDisk }
 import ./baseball { Hit }
-import ./hit_log { Bookmark, TimedHit }
+import ./hit_log { TimedHit }
+import ./samples { list_hits }
 
 with Fs, Disk, FileInfo, FileControl = FakeDisk.new()
 
@@ -32,12 +33,6 @@ test "a file that's read in pieces gives what its lines would" (seed: u32) {
   expect found == read_plainly(text)
 }
 
-fn hits_of(sheet: Sheet) -> List<TimedHit> {
-  var hits = List<TimedHit>(), mark = Bookmark.new()
-  while sheet.hits.next(edit mark) is some(hit) { hits.push(hit) }
-  hits
-}
-
 test "a file gives just the hits that were written in it, wherever it's cut" (seed: u32) {
   var rng = random.new(seed), hits = List<TimedHit>(), at = 0
   var text = if rng.chance(0.3) { "\u{feff}" } else { "" }
@@ -55,7 +50,7 @@ test "a file gives just the hits that were written in it, wherever it's cut" (se
 
   if text.ends_with("\n") and rng.chance(0.3) { _ = text.pop() }
   io.save("sheet", text)
-  expect hits_of(read_in_pieces("sheet", each(rng.between(1, 300), piece_size))) == hits
+  expect list_hits(read_in_pieces("sheet", each(rng.between(1, 300), piece_size)).hits) == hits
 }
 
 // Saves a sheet of a few pieces, and returns its hits.
@@ -67,14 +62,14 @@ fn save_hits() -> List<TimedHit> {
 
 test "pieces may be read in any order" {
   hits = save_hits()
-  simulate(only: [], () => { expect hits_of(read_in_pieces("sheet", 60)) == hits })
+  simulate(only: [], () => { expect list_hits(read_in_pieces("sheet", 60).hits) == hits })
 }
 
 test "a sheet is refused if any of its reads fails, and else has all its hits" {
   hits = save_hits()
   passing = each(0..=30)
   Fs.failing_calls = [passing]
-  found: List<TimedHit>? = hits_of(read_in_pieces("sheet", 60)) catch io.Error(_) { none }
+  found: List<TimedHit>? = list_hits(read_in_pieces("sheet", 60).hits) catch io.Error(_) { none }
   has_failed_read = Disk.read_at_yielding.calls.any(call => call.result is :failed(_))
   expect found is none or (found == hits and not has_failed_read)
   if passing == 8 { expect has_failed_read }  // So reads are among the calls that fail,
@@ -84,7 +79,7 @@ test "a sheet is refused if any of its reads fails, and else has all its hits" {
 test "a line may be longer than the reader's buffer" {
   io.save("sheet", "hit 1 out\nhit{" ".repeat(300_000)}2 homer\nreels 7")
   sheet = read_in_pieces("sheet", each(piece_size, 1 << 20))
-  expect hits_of(sheet) == [TimedHit { at: 1, hit: :out }, TimedHit { at: 2, hit: :homer }]
+  expect list_hits(sheet.hits) == [TimedHit { at: 1, hit: :out }, TimedHit { at: 2, hit: :homer }]
   expect sheet.reels == 7
 }
 

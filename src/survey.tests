@@ -1,7 +1,6 @@
 import random { Rng }
 import ./cabinet { Lobe, Wear }
-import ./samples
-import ./sheet { Sheet }
+import ./samples { cabinet_with }
 import ./wiring { Circuit }
 
 fn expect_same(found: Trial?, expected: Trial) {
@@ -20,15 +19,9 @@ fn expect_same(found: Trial?, expected: Trial) {
   expect first == expected_first
 }
 
-fn cabinet_of(lines: Str) -> Cabinet {
-  var sheet = Sheet.new()
-  for line in lines.split(';') { sheet.add_line(line) }
-  sheet.cabinet
-}
-
 test "a curator's cabinets get the plain trial's results" {
   set_time_limit(120s)
-  cabinet = cabinet_of(
+  cabinet = cabinet_with(
     each(
       "",
       "wear run switch 12-36; wear tens cam 20-38",
@@ -93,7 +86,7 @@ test "jobs may finish in any order" (seed: u32) {
   cabinet = if rng.chance(0.7) {
     samples.worn_cabinet(edit rng)
   } else {
-    cabinet_of("wear hundreds cam 31")
+    cabinet_with("wear hundreds cam 31")
   }
 
   plan = Plan.new(cabinet, 0, 600, seed, tile_bytes) else panic("it isn't intricate")
@@ -103,7 +96,7 @@ test "jobs may finish in any order" (seed: u32) {
 }
 
 test "a cabinet with too many lobes to learn is played on the machine" {
-  var cabinet = cabinet_of("part outs 2 1; wear out cam 0-9")
+  var cabinet = cabinet_with("part outs 2 1; wear out cam 0-9")
   cabinet.cams[Int(Circuit.out)] = List.filled_by(70, i => Lobe { from: 2 * i, to: 2 * i + 1 })
   expect run_in_blocks(cabinet, 0, 20, 1, tile_bytes) is none
   expect_same(run(cabinet, 0, 20, 1), trial.run(cabinet, 0, 20, 1))
@@ -111,7 +104,7 @@ test "a cabinet with too many lobes to learn is played on the machine" {
 
 test "a cabinet with more hazards than a word has bits is played on the machine" {
   // Each lobe has its own width, and each step of the runners cuts the run cam's lobe to another.
-  var cabinet = cabinet_of("part runners 1 1; part ones 1 1; cam run 0-360; wear run cam 0-1800")
+  var cabinet = cabinet_with("part runners 1 1; part ones 1 1; cam run 0-360; wear run cam 0-1800")
   for index in 0..4 {
     cabinet.cam_wear[index] = Wear { least: 0, most: 100 + index }
     cabinet.cams[index] =
@@ -124,7 +117,7 @@ test "a cabinet with more hazards than a word has bits is played on the machine"
 
 test "a cabinet that fills its playbook is played on the machine" {
   set_time_limit(120s)
-  var cabinet = cabinet_of("motor 3600; part runners 5 1; wear single cam 0-9")
+  var cabinet = cabinet_with("motor 3600; part runners 5 1; wear single cam 0-9")
   cabinet.cams[Int(Circuit.single)] = List.filled_by(48, i => Lobe { from: 2 * i, to: 2 * i + 1 })
   expect Plan.new(cabinet, 0, 2000, 1, tile_bytes) is not none
   expect run_in_blocks(cabinet, 0, 2000, 1, tile_bytes) is none
@@ -134,7 +127,7 @@ test "a cabinet that fills its playbook is played on the machine" {
 test "a playbook that fills late in a survey doesn't end it" (seed: u32) {
   set_time_limit(120s)
   var rng = random.new(seed)
-  cabinet = cabinet_of("wear {["run", "tens", "out"][rng.below(3)]} cam 0-{rng.between(31, 40)}")
+  cabinet = cabinet_with("wear {["run", "tens", "out"][rng.below(3)]} cam 0-{rng.between(31, 40)}")
   var plan = Plan.new(cabinet, rng.below(1000), 3000, seed, tile_bytes) else panic("it's simple")
 
   // There's room for just what these innings learn, and then more are added.
@@ -252,7 +245,7 @@ test "a leg that stops early is the machine's, whatever order its jobs finish in
 
 test "a leg keeps all but a block of the innings before a freak" {
   var plan =
-    Plan.new(cabinet_of("wear out cam 0-40"), 0, 2000, 1, tile_bytes) else panic("it's simple")
+    Plan.new(cabinet_with("wear out cam 0-40"), 0, 2000, 1, tile_bytes) else panic("it's simple")
 
   // Either comes at about the thousandth inning, and a block has about a hundred.
   if each(true, false) {
