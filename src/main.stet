@@ -130,7 +130,7 @@ fn run(options: Options) {
   }
 }
 
-fn main() -> u8 {
+pub fn main() -> u8 {
   options = cli.read<Options>("cabinet") catch e { return cli.report(e) }
   run(options) catch e {
     return match e {
