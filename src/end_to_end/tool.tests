@@ -14,8 +14,8 @@ pub fn output_of(arguments: Str, sheet: Str) -> Text {
 }
 
 // Returns all that `play` prints after the chart of the cams.
-pub fn plays_of(sheet: Str) -> Text {
-  output_of("play", sheet).cut_text("\n\n").1 else panic("a blank line follows the chart")
+pub fn plays_of(arguments: Str, sheet: Str) -> Text {
+  output_of(arguments, sheet).cut_text("\n\n").1 else panic("a blank line follows the chart")
 }
 
 pub fn refusal(line: Int, reason: Str) -> CommandResult {
