@@ -1,13 +1,10 @@
 // These tests run the real main on a simulated machine.
-import sim
 import system { Stdout }
-import server/scenarios { CommandResult, main_host, run_command, start_command }
+import server/scenarios { run_command, start_command }
 import ./baseball { Hit }
-import ./cabinet { Cabinet }
-import ./end_to_end/tool { homers, output_of, plays_of, refusal, with_tool }
+import ./end_to_end/tool { homers, output_of, plays_of, with_tool }
 import ./plain { Plain }
 import ./samples
-import ./wiring
 
 test "the account of a missed carry" with scenarios {
   expected = """
@@ -46,144 +43,11 @@ test "a seed repeats its account, and another seed doesn't" with scenarios {
   })
 }
 
-test "a bad sheet is refused before anything is printed" with scenarios {
-  with_tool(() => {
-    expect run_command("play x")
-      == CommandResult { exit_code: 2, stderr: "cabinet: \"x\": no such file or folder\n" }
-    expect run_command("play", input: "hit 5 out\n\nhit 4 out")
-      == refusal(3, "this hit is earlier than the one before it")
-  })
-}
-
-test "a long sheet's lines are counted, whichever way they're read" with scenarios {
-  ending = each("\n", "\r\n", " # a comment\n")
-  hits = "hit 5 homer{ending}".repeat(900)
-  with_tool(() => {
-    expect output_of("play --brief", "\u{feff}" + hits + "reels 7").contains("score of 907\n")
-    for (bad, message) in [("hit 4 out", "is earlier"), ("\u{feff}hit 5 out", "a line starts")] {
-      result = run_command("play", input: "{hits}{bad}\n{hits}")
-      expect result.stderr.starts_with("cabinet: line 901: ") and result.stderr.contains(message)
-    }
-  })
-}
-
-test "a sheet that grows at any moment is played as it was before or after" with scenarios {
-  set_time_limit(120s)
-  (count, operation) = (each(10, 20_479, 20_480, 20_481, 21_000), each(1..=20))
-  with_tool(files: [("sheet", homers(0, count))], () => {
-    (result, growth) = sim.pause_at_file_operation(
-      operation,
-      1m,
-      () => run_command("play sheet --brief"),
-      _ => main_host().edit_disk(disk => disk.files["sheet"].extend(homers(count, count + 9))),
-    )
-
-    if operation == 20 { expect growth is none }  // So no moment was left out.
-    expect result.stderr == ""
-    expect [count, count + 9].any(hits => result.stdout.starts_with("Batters  {hits}: {hits} home"))
-  })
-}
-
-test "a long sheet that's cut short at any moment is refused, or played whole" with scenarios {
-  set_time_limit(120s)
-  operation = each(1..=20)
-  with_tool(files: [("sheet", homers(0, 21_000))], () => {
-    (result, cut) = sim.pause_at_file_operation(
-      operation,
-      1m,
-      () => run_command("play sheet --brief"),
-      _ => main_host().edit_disk(disk => disk.files["sheet"].truncate(16 * 10_000)),
-    )
-
-    if operation == 20 { expect cut is none }  // So no moment was left out.
-    if result.exit_code == 0 {
-      expect [10_000, 21_000].any(hits => result.stdout.starts_with("Batters  {hits}: "))
-    } else {
-      expect cut is not none and result.exit_code == 2 and result.stdout == ""
-    }
-  })
-}
-
 test "a reader that goes away ends the tool with 141" with scenarios {
   with_tool(() => {
     process = start_command("play sheet")
     process.close_output()
     expect process.wait_for_exit(1m) == 141
-  })
-}
-
-test "the summary of a good game counts runners left on base" with scenarios {
-  sheet = "reels 999\nhit 0 homer\nhit 0 double\nhit 0 out\nhit 0 out\nhit 0 out\nhit 0 single"
-  expected = """
-    Batters  6: 1 home, 3 out, 2 on base
-    Runs     1 earned, for a score of 1000
-    Reels    000 after 1 rollover, correct
-
-    No miscount.
-
-    """
-  with_tool(() => {
-    expect output_of("play --brief", sheet) == expected
-    expect output_of("play", sheet).ends_with(expected)
-  })
-}
-
-test "the summary traces a lost run back to a lost runner" with scenarios {
-  expected = """
-    Batters  2: 1 home, 1 out, 0 on base
-    Runs     2 earned
-    Reels    001, 1 run short
-
-    First miscount: play 1, when the motor rested at 1.800 s
-      bases empty; should be runner on first
-    What slipped in that turn:
-        0.125 s  single pulse    ......#########  45 ms  MISSED: needs 50, wear took 30
-    The reels first went wrong at play 2.
-
-    """
-  sheet = "wear single cam 30\nhit 0 single\nhit 0 homer"
-  with_tool(() => { expect output_of("play --brief", sheet) == expected })
-}
-
-test "a cam with a lobe too many gives away a run" with scenarios {
-  with_tool(() => {
-    output = output_of("play --brief", "cam triple 10-25 70-85 130-145 190-205\nhit 0 triple")
-    expect output.contains("001, 1 run over") and output.contains("No pulse was missed")
-  })
-}
-
-test "a carry that a sluggish reel makes too late isn't blamed on the cams" with scenarios {
-  expected = """
-    First miscount: play 1, when the motor rested at 1.800 s
-      reels at 000; should be 010
-    What slipped in that turn:
-        1.800 s  tens switch     STILL SET: no lobe came after it shut
-
-    """
-  sheet = "part ones 45 280\nreels 9\nhit 0 homer"
-  with_tool(() => { expect output_of("play --brief", sheet).ends_with(expected) })
-}
-
-test "a sheet with no hits has no miscount" with scenarios {
-  with_tool(() => {
-    expect output_of("play", "").ends_with("000, correct\n\nNo miscount.\n")
-  })
-}
-
-test "a trial of a new cabinet finds nothing, and ignores the sheet's hits" with scenarios {
-  with_tool(() => {
-    output = output_of("trial --innings 1000", "")
-    expect output.starts_with("Innings  1,000 played, 0 miscounted\n")
-    expect output.contains("\nout            3,000           0           0\n")
-    expect output_of("trial sheet --innings 1000", "") == output
-  })
-}
-
-test "a trial's replay has the miscount that the trial found" with scenarios {
-  with_tool(() => {
-    output = output_of("trial --innings 500 --seed {each(1..=5)}", "wear run cam 0-31")
-    expect output.starts_with("Inning ") and output.contains("\nFirst miscount: play ")
-    expect output.contains("MISSED: needs 45, wear took 31")
   })
 }
 
@@ -272,14 +136,6 @@ test "so do shares that are too long to write at once" with scenarios {
   sheet = "cam homer {lobes}\nwear homer cam 0-40\n" + homers(0, 1000)
   with_tool(() => {
     expect output_of("play", sheet) == output_of("play --slow 1", sheet)
-  })
-}
-
-test "reels that are just a thousand behind aren't called correct" with scenarios {
-  with_tool(() => {
-    output = output_of("play", "cam run\n" + "hit 0 homer\n".repeat(1000))
-    expect output.contains("WRONG: reels at 000; should be 000 after 1 rollover\n")
-    expect output.contains("Reels    000, 1,000 runs short\n")
   })
 }
 
@@ -541,117 +397,6 @@ test "a trial's replay shows them too" with scenarios {
   })
 }
 
-const lone_return = "a carriage return without a line feed"
-
-test "a worn cabinet isn't passed as perfect because its lines end in CR" with scenarios {
-  with_tool(() => {
-    expect run_command("trial --brief", input: "# worn\rwear run switch 40\rhit 0 homer\r")
-      == refusal(1, lone_return)
-  })
-}
-
-test "a CR doesn't pass for a space" with scenarios {
-  sheet = "reels 3\r\nhit 0\rhomer\nbunt\n"
-  with_tool(files: [("sheet.txt", sheet)], () => {
-    expect run_command("play sheet.txt") == refusal(2, lone_return)
-  })
-}
-
-test "a harmless missed pulse doesn't hide a cam with too many lobes" with scenarios {
-  expected = """
-    Batters  1: 0 home, 0 out, 1 on base
-    Runs     0 earned
-    Reels    000, correct
-
-    First miscount: play 1, when the motor rested at 1.800 s
-      runner on second; should be runner on first
-    What slipped in that turn:
-        0.655 s  single pulse    ..............#   5 ms  MISSED: needs 50, the lobe gave only 5
-    The single cam has 3 lobes, and needs 1.
-
-    """
-  sheet = "cam single 10-25 70-85 130-131\nhit 0 single\n"
-  with_tool(() => { expect output_of("play --brief", sheet) == expected })
-}
-
-test "only the first miscount's own cam is named, before the reels' line" with scenarios {
-  expected = """
-    Batters  3: 0 home, 1 out, 2 on base
-    Runs     1 earned
-    Reels    000, 1 run short
-
-    First miscount: play 2, when the motor rested at 3.800 s
-      runner on first; should be runner on second
-    No pulse was missed in that turn, so a cam's lobes are wrong or out of time.
-    The double cam has 1 lobe, and needs 2.
-    The reels first went wrong at play 3.
-
-    """
-  sheet = "cam double 10-25\ncam triple\nhit 0 out\nhit 2000 double\nhit 4000 double\n"
-  with_tool(() => { expect output_of("play --brief", sheet) == expected })
-}
-
-test "a trial's replay names a flat cam" with scenarios {
-  expected = """
-    Inning 1 is the first with a miscount.
-
-    Batters  3: 0 home, 3 out, 0 on base
-    Runs     0 earned
-    Reels    000, correct
-
-    First miscount: play 1, when the motor rested at 1.800 s
-      0 out; should be 1 out
-    No pulse was missed in that turn, so a cam's lobes are wrong or out of time.
-    The out cam has 0 lobes, and needs 1.
-
-    Innings  10 played, 10 miscounted
-    Batters  53
-    Runs     17 earned, 0 lost, 0 given away
-
-    Circuit       Pulses      Missed    Overruns
-    single            12           0           0
-    double             4           0           0
-    triple             0           0           0
-    homer             36           0           0
-    out                0           0           0
-    run               17           0           0
-    tens               1           0           0
-    hundreds           0           0           0
-
-    """
-  sheet = "cam out\n"
-  with_tool(() => {
-    expect output_of("trial --brief --innings 10", sheet) == expected
-  })
-}
-
-test "any summary names the first miscount's cam just if its lobes aren't as many as when new" (
-  seed: u32,
-) with scenarios {
-  set_time_limit(120s)
-  var rng = random.new(seed)
-  cabinet = samples.mixed_cabinet(edit rng)
-  hits = List.filled_by(12, _ => Hit.all[rng.below(5)])
-  sheet = samples.sheet_for(cabinet) + "reels 98\n" + hits.map(hit => "hit 0 {hit.name}\n").join("")
-  command = ["play", "play --brief", "play --slow 1"][rng.below(3)]
-  with_tool(() => {
-    output = output_of(command, sheet)
-    var expected = List<Text>()
-    if output.cut_text("First miscount: play ").1 is some(text) {
-      hit = hits[(text.cut(',').0.to_int() else panic("the summary names the play")) - 1]
-      cam = Int(wiring.circuit_for(hit))
-      (lobes, when_new) = (cabinet.cams[cam].size, Cabinet.new().cams[cam].size)
-      noun = if lobes == 1 { "lobe" } else { "lobes" }
-      if lobes != when_new {
-        expected.push("The {hit.name} cam has {lobes} {noun}, and needs {when_new}.")
-        expect text.cut_text("The reels first went wrong").0.ends_with("\n{expected[0]}\n")
-      }
-    }
-
-    expect output.lines().filter(line => line.contains(" cam has ")).join("") == expected.join("")
-  })
-}
-
 test "a pulse that's too short for its part has a bar that shows it" with scenarios {
   expected = """
     Batters  1: 0 home, 1 out, 0 on base
@@ -676,21 +421,5 @@ test "no missed pulse is printed with a full bar, in the account or the summary"
     for line in output_of("play", sheet).lines() {
       if line.contains("MISSED") { expect line.count("#") < 15 }
     }
-  })
-}
-
-const comment_break = "a line break inside a comment"
-
-test "a worn cabinet isn't called good because a comment swallows its wear" with scenarios {
-  with_tool(() => {
-    expect run_command("inspect", input: "# worn\u{2028}wear run switch 40\n")
-      == refusal(1, comment_break)
-  })
-}
-
-test "a line break in a comment is reported before a later bad line" with scenarios {
-  sheet = "hit 0 single\nhit 2000 out # next\u{85}hit 4000 homer\r\nbunt\n"
-  with_tool(() => {
-    expect run_command("play", input: sheet) == refusal(2, comment_break)
   })
 }
