@@ -55,6 +55,89 @@ fn switches_set(plain: Plain) -> List<Text> {
   })
 }
 
+test "the whole account of an inning that rolls the reels over" with scenarios {
+  expected = """
+    The cams, at 1800 ms a turn:
+    degrees  0           60          120         180         240         300
+    single   __###___________________________________________________________________
+    double   __###_________###_______________________________________________________
+    triple   __###_________###_________###___________________________________________
+    homer    __###_________###_________###_________###_______________________________
+    out      __###___________________________________________________________________
+    run      __________###_________###_________###_________###_______________________
+    tens     ______________________________________________________###_______________
+    hundreds ______________________________________________________________###_______
+    Worn contacts: none
+
+    Play 1: out at 0.000 s
+        0.125 s  out pulse       ###############  75 ms  pulls the out wheel
+        0.225 s  out wheel       1 out
+        1.800 s  batter          never left the plate, and is out
+        1.800 s  motor           rests
+
+                    .      +---+---+---+  outs
+                 .     .   | 9 | 9 | 9 |  @ .
+                    ^      +---+---+---+
+
+    Play 2: triple at 2.000 s
+        2.125 s  triple pulse    ###############  75 ms  pulls the runner wheel
+        2.225 s  runner wheel    runner on first
+        2.425 s  triple pulse    ###############  75 ms  pulls the runner wheel
+        2.525 s  runner wheel    runner on second
+        2.725 s  triple pulse    ###############  75 ms  pulls the runner wheel
+        2.825 s  runner wheel    runner on third
+        3.800 s  motor           rests
+
+                    .      +---+---+---+  outs
+                 @     .   | 9 | 9 | 9 |  @ .
+                    ^      +---+---+---+
+
+    Play 3: out at 4.000 s
+        4.125 s  out pulse       ###############  75 ms  pulls the out wheel
+        4.225 s  out wheel       2 out
+        5.800 s  batter          never left the plate, and is out
+        5.800 s  motor           rests
+
+                    .      +---+---+---+  outs
+                 @     .   | 9 | 9 | 9 |  @ @
+                    ^      +---+---+---+
+
+    Play 4: single at 6.000 s
+        6.125 s  single pulse    ###############  75 ms  pulls the runner wheel
+        6.225 s  runner wheel    a runner is home, runner on first
+        6.325 s  run pulse       ###############  75 ms  pulls the ones reel
+        6.405 s  ones reel       turns from 9 to 0
+        7.425 s  tens pulse      ###############  75 ms  pulls the tens reel
+        7.505 s  tens reel       turns from 9 to 0
+        7.625 s  hundreds pulse  ###############  75 ms  pulls the hundreds reel
+        7.705 s  hundreds reel   turns from 9 to 0
+        7.800 s  motor           rests
+
+                    .      +---+---+---+  outs
+                 .     @   | 0 | 0 | 0 |  @ @
+                    ^      +---+---+---+
+
+    Play 5: out at 8.000 s
+        8.125 s  out pulse       ###############  75 ms  pulls the out wheel
+        8.225 s  out wheel       third out, and the bases are cleared
+        9.800 s  batter          never left the plate, and is out
+        9.800 s  motor           rests
+
+                    .      +---+---+---+  outs
+                 .     .   | 0 | 0 | 0 |  . .
+                    ^      +---+---+---+
+
+    Batters  5: 1 home, 3 out, 1 on base
+    Runs     1 earned, for a score of 1000
+    Reels    000 after 1 rollover, correct
+
+    No miscount.
+
+    """
+  sheet = "reels 999\nhit 0 out\nhit 2000 triple\nhit 4000 out\nhit 6000 single\nhit 8000 out\n"
+  with_tool(() => { expect output_of("play", sheet) == expected })
+}
+
 test "the account of a missed carry" with scenarios {
   expected = """
     Play 2: single at 1.000 s, waits 0.800 s for the motor

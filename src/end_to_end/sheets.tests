@@ -6,12 +6,55 @@ import ./tool { homers, output_of, refusal, with_tool }
 const lone_return = "a carriage return without a line feed"
 const comment_break = "a line break inside a comment"
 
+test "the last of each setting holds, however the sheet is spaced" with scenarios {
+  expected = """
+    The cams, at 360 ms a turn:
+    degrees  0           60          120         180         240         300
+    single   __###___________________________________________________________________
+    double   __###_________###_______________________________________________________
+    triple   __###_________###_________###___________________________________________
+    homer    __###_________###_________###_________###_______________________________
+    out      _:###########:__________________________________________________________
+    run      __________###_________###_________###_________###_______________________
+    tens     ______________________________________________________###_______________
+    hundreds ______________________________________________________________###_______
+    Worn contacts: out cam 4 ms, out switch 7 ms, run switch 0-9 ms
+
+    Play 1: out at 600.000 s
+      600.068 s  out pulse       ...############  50 ms  pulls the out wheel
+      600.168 s  out wheel       1 out
+      600.360 s  batter          never left the plate, and is out
+      600.360 s  motor           rests
+
+                    .      +---+---+---+  outs
+                 .     .   | 0 | 0 | 0 |  @ .
+                    ^      +---+---+---+
+
+    Batters  1: 0 home, 1 out, 0 on base
+    Runs     0 earned
+    Reels    000, correct
+
+    No miscount.
+
+    """
+  sheet = "\u{feff}motor 900\ncam out 7-68\nwear out cam 40\n\nhit\t600000  out\n"
+    + "wear out cam 4\nwear out switch 7\nwear run switch 0-9\nmotor 360"
+  with_tool(() => { expect output_of("play --slow 1", sheet) == expected })
+}
+
 test "a bad sheet is refused before anything is printed" with scenarios {
   with_tool(() => {
     expect run_command("play x")
       == CommandResult { exit_code: 2, stderr: "cabinet: \"x\": no such file or folder\n" }
     expect run_command("play", input: "hit 5 out\n\nhit 4 out")
       == refusal(3, "this hit is earlier than the one before it")
+  })
+}
+
+test "only the first bad line is reported" with scenarios {
+  with_tool(() => {
+    expect run_command("play", input: "hit 0 out\n\ncam run 50-65 65-80\nreels 1000\n")
+      == refusal(3, "each lobe has to start after the one before it ends")
   })
 }
 

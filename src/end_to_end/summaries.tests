@@ -54,6 +54,38 @@ test "the summary traces a lost run back to a lost runner" with scenarios {
   with_tool(() => { expect output_of("play --brief", sheet) == expected })
 }
 
+test "the summary lists two runs that counted as one" with scenarios {
+  expected = """
+    Batters  2: 2 home, 0 out, 0 on base
+    Runs     2 earned
+    Reels    001, 1 run short
+
+    First miscount: play 2, when the motor rested at 3.800 s
+      reels at 001; should be 002
+    What slipped in that turn:
+        3.125 s  run switch      LOST: still set, so two count as one
+
+    """
+  sheet = "cam run 230-245\nhit 0 single\nhit 2000 homer\n"
+  with_tool(() => { expect output_of("play --brief", sheet) == expected })
+}
+
+test "the summary lists a pulse that came while its reel was moving" with scenarios {
+  expected = """
+    Batters  2: 2 home, 0 out, 0 on base
+    Runs     2 earned
+    Reels    001, 1 run short
+
+    First miscount: play 2, when the motor rested at 3.800 s
+      reels at 001; should be 002
+    What slipped in that turn:
+        3.225 s  run pulse       ...........####  20 ms  MISSED: needs 45, it was still moving
+
+    """
+  sheet = "part ones 45 280\nhit 0 single\nhit 2000 homer\n"
+  with_tool(() => { expect output_of("play --brief", sheet) == expected })
+}
+
 test "a carry that a sluggish reel makes too late isn't blamed on the cams" with scenarios {
   expected = """
     First miscount: play 1, when the motor rested at 1.800 s
