@@ -35,7 +35,7 @@ import ./wiring
 const full_stretch = 6208
 
 pub fn run(cabinet: Cabinet, reels: Size, innings: Size, seed: u64) -> Trial {
-  claim result.innings == innings and result.names_a_real_miscount(cabinet)
+  claim result.innings == innings and result.names_a_real_miscount(cabinet, 0)
 
   // An inning has five or six plays, so a short trial is about four blocks.
   stretch = min((innings / 12 + 1).round_up(tile_bytes), full_stretch)
@@ -46,7 +46,7 @@ pub fn run(cabinet: Cabinet, reels: Size, innings: Size, seed: u64) -> Trial {
 // Returns none if the cabinet is too intricate to learn.
 fn run_in_blocks(cabinet: Cabinet, reels: Size, innings: Size, seed: u64, stretch: Size) -> Trial? {
   claim if result is some(found) {
-    found.innings == innings and found.names_a_real_miscount(cabinet)
+    found.innings == innings and found.names_a_real_miscount(cabinet, 0)
   }
 
   run_legs(try Plan.new(cabinet, reels, innings, seed, stretch))?.trial

@@ -200,7 +200,7 @@ fn Agenda.results(self, plan: Plan) -> Leg? {
   end = plan.checkpoint_after(all)
   if @first_miscounted is some(earlier) {
     from = plan.checkpoint_after(earlier)
-    results.first_miscounted = trial.next_miscounted(plan.cabinet, from, end.innings)
+    results.first_miscounted = trial.next_miscounted(plan.cabinet, from, end.innings - from.innings)
   }
 
   if (results.miscounted > 0) != (results.first_miscounted is not none) {

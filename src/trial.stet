@@ -55,14 +55,11 @@ pub fn wear_rng(seed: u64) -> Rng { random.stream(seed, 1) }
 
 // Plays every inning on the machine. survey.stet has a much faster way, for all but the most
 // intricate cabinets.
-pub fn run(take cabinet: Cabinet, reels: Size, innings: Size, seed: u64) -> Trial {
-  claim result.innings == innings and result.is_true(old cabinet, 0, reels)
-  claim result.names_a_real_miscount(old cabinet)
+pub fn run(cabinet: Cabinet, reels: Size, innings: Size, seed: u64) -> Trial {
+  claim result.innings == innings and result.is_true(cabinet, 0, reels)
+  claim result.names_a_real_miscount(cabinet, 0)
 
-  var attendant = Attendant.new(cabinet, Checkpoint.new(reels, seed))
-  while attendant.trial.innings < innings { attendant.play_inning() }
-
-  take attendant.trial
+  play_leg(cabinet, Checkpoint.new(reels, seed), innings).trial
 }
 
 // Where a trial stands after some of its innings.
@@ -75,21 +72,44 @@ pub fn Checkpoint.new(reels: Size, seed: u64) -> Checkpoint {
 // The results of some innings in a row, and where they leave the trial.
 pub data Leg { trial: Trial, end: Checkpoint }
 
-// Plays this many more innings on the machine.
-pub fn play_leg(cabinet: Cabinet, from: Checkpoint, innings: Size) -> Leg {
-  claim result.trial.innings == innings and result.follows(from.innings, cabinet)
+pub type Until = last_inning | first_miscount
+
+// Plays up to this many more innings on the machine.
+pub fn play_leg(
+  cabinet: Cabinet,
+  from: Checkpoint,
+  innings: Size,
+  until: Until = :last_inning,
+) -> Leg {
+  claim result.follows(from.innings, cabinet)
+    and result.trial.is_true(cabinet, from.innings, from.reels)
+  claim result.trial.innings <= innings
+  claim result.trial.innings == innings
+    or (until == :first_miscount and result.trial.miscounted > 0)
 
   var attendant = Attendant.new(cabinet, from)
-  while attendant.trial.innings < innings { attendant.play_inning() }
+  while attendant.trial.innings < innings {
+    invariant attendant.has_come_from(cabinet, from)
+
+    attendant.play_inning()
+    if until == :first_miscount and attendant.trial.miscounted > 0 { break }
+  }
 
   end = Checkpoint {
-    innings: from.innings + innings,
+    innings: from.innings + attendant.trial.innings,
     reels: (from.reels + attendant.trial.runs_earned) % 1000,
     batting: attendant.batting,
     wear: attendant.wear,
   }
 
   Leg { trial: take attendant.trial, end }
+}
+
+// Returns the first that's miscounted, of this many more innings.
+pub fn next_miscounted(cabinet: Cabinet, from: Checkpoint, innings: Size) -> Inning? {
+  claim if result is some(inning) { inning.is_real_miscount(cabinet, from.innings + innings) }
+
+  play_leg(cabinet, from, innings, until: :first_miscount).trial.first_miscounted
 }
 
 pub fn Leg.extend(edit self, next: Leg) {
@@ -111,21 +131,6 @@ pub fn Trial.add_counts(edit self, other: Trial, sign: Int) {
     @by_circuit[circuit].missed += sign * tally.missed
     @by_circuit[circuit].overruns += sign * tally.overruns
   }
-}
-
-// Plays on until an inning is miscounted, or the trial has had all of its `innings`.
-pub fn next_miscounted(take cabinet: Cabinet, from: Checkpoint, innings: Size) -> Inning? {
-  claim if result is some(inning) { inning.is_real_miscount(old cabinet, innings) }
-
-  var attendant = Attendant.new(cabinet, from)
-  while from.innings + attendant.trial.innings < innings {
-    invariant attendant.has_come_from(old cabinet, from)
-
-    attendant.play_inning()
-    if attendant.trial.first_miscounted is some(inning) { return inning }
-  }
-
-  none
 }
 
 // Plays each inning as a game of its own. `trial` has those since the checkpoint.

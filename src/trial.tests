@@ -64,8 +64,8 @@ test "a trial agrees with playing each inning on a cabinet of its own" (seed: u3
 test "the search for a miscounted inning stops at the end of the trial" {
   var worn = Cabinet.new()
   worn.cam_wear[Int(Circuit.tens)] = Wear { least: 31, most: 31 }
-  start = Checkpoint { innings: 0, reels: 0, batting: batting_rng(1), wear: wear_rng(1) }
+  start = play_leg(worn, Checkpoint.new(0, 1), each(0, 2)).end
   first = run(worn, 0, 100, 1).first_miscounted?.number else panic("the first carry is missed")
-  expect next_miscounted(worn, start, first)?.number == first
-  expect next_miscounted(worn, start, first - 1) is none
+  expect next_miscounted(worn, start, first - start.innings)?.number == first
+  expect next_miscounted(worn, start, first - start.innings - 1) is none
 }

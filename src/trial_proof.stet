@@ -24,18 +24,18 @@ pub spec fn Inning.is_real_miscount(self, cabinet: Cabinet, last: Int) -> Bool {
   @was_played_on(cabinet) and @is_miscounted() and 1 <= @number <= last and not is_good(cabinet)
 }
 
-// A trial that counts any miscounted innings has one to show.
-pub spec fn Trial.names_a_real_miscount(self, cabinet: Cabinet) -> Bool {
+// A trial that counts any miscounted innings has one to show. Its innings are numbered on from
+// those that came `before`.
+pub spec fn Trial.names_a_real_miscount(self, cabinet: Cabinet, before: Int) -> Bool {
   match @first_miscounted {
     none => @miscounted == 0
-    some(inning) => @miscounted > 0 and inning.is_real_miscount(cabinet, @innings)
+    some(inning) => @miscounted > 0 and inning.is_real_miscount(cabinet, before + @innings)
   }
 }
 
 // The leg's innings come after some others. If it counts any as miscounted, it has one to show.
 pub spec fn Leg.follows(self, before: Int, cabinet: Cabinet) -> Bool {
-  @end.innings == before + @trial.innings
-    and Trial { ..@trial, innings: @end.innings }.names_a_real_miscount(cabinet)
+  @end.innings == before + @trial.innings and @trial.names_a_real_miscount(cabinet, before)
 }
 
 spec fn Inning.runs_earned(self) -> Int { @history.standing().book.runs - @reels }
