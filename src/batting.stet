@@ -2,7 +2,7 @@
 import masks
 import random { Rng }
 import ./baseball { Hit }
-import ./lanes { Lanes, Row, lane_count, least_draw_for }
+import ./lanes { Draws, Lanes, Row, lane_count, least_draw_for }
 
 pub const hit_count = 5
 
@@ -53,9 +53,9 @@ fn threshold(hit: Hit) -> u64 {
   least_draw_for(percentile, 100)
 }
 
-// Fills `plays` with a block of hits, each as its position in Hit. Returns false if Rng.below might
-// have drawn again for one of them, which it does about once in 10^18 draws.
-pub simd fn deal_block(start: Lanes, edit plays: [u8]) -> Bool {
+// Fills `plays` with a block of hits, each as its position in Hit. About one draw in 10^18 may be a
+// freak.
+pub simd fn deal_block(start: Lanes, edit plays: [u8]) -> Draws {
   require plays.size % (8 * lane_count) == 0
 
   stretch = plays.size / lane_count
@@ -76,7 +76,7 @@ pub simd fn deal_block(start: Lanes, edit plays: [u8]) -> Bool {
     for k in 0..lane_count { plays.store_le64(k * stretch + at, words[k]) }
   }
 
-  least_remainder.all(remainder => remainder >= 100)
+  if least_remainder.all(remainder => remainder >= 100) { :ordinary } else { :may_have_freak }
 }
 
 pub simd fn count_hits(plays: [u8]) -> HitCounts {

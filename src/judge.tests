@@ -33,7 +33,7 @@ test "a batch is judged as the machine would play it, however its tape is cut" (
   judge.start_batch()
   while not judge.follow(cues) {
     var piece = List.filled(reach + tile_bytes * lane_count, u8(0))
-    expect Punch.new(layout).fill(blocks.next(), edit piece[reach..])
+    expect Punch.new(layout).fill(blocks.next(), edit piece[reach..]) == :ordinary
     _ = judge.splice(piece)
   }
 

@@ -124,6 +124,10 @@ pub fn Blocks.new(start: Rng, stretch: Size) -> Blocks {
 // Returns the lanes at the start of the next block.
 pub fn Blocks.next(edit self) -> Lanes { replace(edit @upcoming, @upcoming.after(@to_next)) }
 
+// Very rarely, Rng.below throws a draw away and makes another. Lanes don't, so whatever they make
+// from such a *freak* draw onward is wrong.
+pub type Draws = ordinary | may_have_freak
+
 // Rng.below(span) scales a draw by span / 2^64. Returns the least draw that gives `value`.
 pub fn least_draw_for(value: Int, span: Int) -> u64 {
   require 0 <= value < span

@@ -11,7 +11,7 @@ test "the entries follow the machine, whatever the tape says" (seed: u32) {
 
   var wear = random.stream(seed, 1), punched = List.filled(512 * lane_count, u8(0))
   var blocks = Blocks.new(wear, layout.draws_in(512))
-  expect Punch.new(layout).fill(blocks.next(), edit punched)
+  expect Punch.new(layout).fill(blocks.next(), edit punched) == :ordinary
 
   index = Index { peeks: no_peeks }
   start = rng.between(88, 99)

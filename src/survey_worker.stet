@@ -92,7 +92,7 @@ fn Worker.work(edit self, take job: Job, plan: Plan) -> Done {
     :deal(lanes, given) => {
       var block = take given
       block.bytes.grow_to(spare_plays + block_size, 0)
-      has_freak = not batting.deal_block(lanes, edit block.bytes[spare_plays..])
+      has_freak = batting.deal_block(lanes, edit block.bytes[spare_plays..]) == :may_have_freak
       counts = batting.count_hits(block.bytes[spare_plays..])
       :dealt(take block, counts, has_freak)
     }
@@ -118,7 +118,10 @@ fn Worker.work(edit self, take job: Job, plan: Plan) -> Done {
     :punch(lanes, given) => {
       var piece = take given
       piece.bytes.grow_to(reach + block_size, 0)
-      if plan.punch.fill(lanes, edit piece.bytes[reach..]) { return :punched(take piece, none) }
+      if plan.punch.fill(lanes, edit piece.bytes[reach..]) == :ordinary {
+        return :punched(take piece, none)
+      }
+
       freak = piece.number * block_size + plan.punch.find_freak(lanes, plan.stretch)
       :punched(take piece, freak)
     }

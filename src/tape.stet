@@ -1,7 +1,7 @@
 // Makes a trial's wear in advance, as a tape. It isn't known which pulse a draw will fall to, so
 // each cell says which hazards would be too much for a pulse whose draws began there.
 import ./hazards { Dice, Layout }
-import ./lanes { Lanes, Row, lane_count, least_draw_for }
+import ./lanes { Draws, Lanes, Row, lane_count, least_draw_for }
 
 // Each lane fills this many words at a time.
 const tile_words = 4
@@ -57,15 +57,15 @@ pub fn Punch.new(layout: Layout) -> Punch {
   }
 }
 
-// Fills `tape` from a block of draws. Returns false if Rng.below might have drawn again for one.
-pub simd fn Punch.fill(self, start: Lanes, edit tape: [u8]) -> Bool {
+// Fills `tape` from a block of draws.
+pub simd fn Punch.fill(self, start: Lanes, edit tape: [u8]) -> Draws {
   require tape.size % (tile_bytes * lane_count) == 0
 
   stretch = tape.size / lane_count
   cells = tile_bytes / @bytes_per_cell
   draw_count = cells * @draws_per_cell
   zeros: Row = [0; lane_count]
-  var lanes = copy start, is_sound = true
+  var lanes = copy start, is_ordinary = true
 
   // A cell's second draw may be the next cell's first, so the lanes stay one draw ahead.
   var draws = [zeros; 2 * tile_bytes + 1], sums = [zeros; tile_bytes], words = [zeros; tile_words]
@@ -74,7 +74,7 @@ pub simd fn Punch.fill(self, start: Lanes, edit tape: [u8]) -> Bool {
     draws[0] = draws[draw_count]
     for i in 1..=draw_count { draws[i] = lanes.next() }
     for multiple in @multiples {
-      is_sound = is_sound & is_clear_of(multiple, draws[..draw_count])
+      is_ordinary = is_ordinary & is_clear_of(multiple, draws[..draw_count])
     }
 
     words = [zeros; tile_words]
@@ -101,10 +101,10 @@ pub simd fn Punch.fill(self, start: Lanes, edit tape: [u8]) -> Bool {
     }
   }
 
-  is_sound
+  if is_ordinary { :ordinary } else { :may_have_freak }
 }
 
-// Returns where the cell with the first such draw begins, in a tape that `fill` didn't pass.
+// Returns where the first cell that may have a freak begins, once `fill` has said that there's one.
 pub fn Punch.find_freak(self, start: Lanes, stretch: Size) -> Size {
   var lanes = copy start, places = List<Size>()
   for at in 0..stretch by @bytes_per_cell {

@@ -26,7 +26,7 @@ test "each bit of a tape is what the dice would say" (seed: u32) {
   layout = any_layout(edit rng)
   var blocks = Blocks.new(rng, layout.draws_in(2 * tile_bytes))
   var tape = List.filled(2 * tile_bytes * lane_count, u8(0))
-  expect Punch.new(layout).fill(blocks.next(), edit tape)
+  expect Punch.new(layout).fill(blocks.next(), edit tape) == :ordinary
   for cell in tape.chunks(layout.bytes_per_cell) {
     var expected = u64(0)
     for place, hazard in layout.hazards {
@@ -41,7 +41,7 @@ test "each bit of a tape is what the dice would say" (seed: u32) {
   }
 }
 
-test "a tape is refused if it has a draw that would be made again" (seed: u32) {
+test "a freak draw on a tape is reported" (seed: u32) {
   var rng = random.new(seed)
   layout = any_layout(edit rng)
   dice = layout.dice[rng.below(layout.dice.size)]
@@ -51,5 +51,5 @@ test "a tape is refused if it has a draw that would be made again" (seed: u32) {
   var blocks = Blocks.new(start, layout.draws_in(tile_bytes))
   var tape = List.filled(tile_bytes * lane_count, u8(0))
   expect start.next() == draw
-  expect not Punch.new(layout).fill(blocks.next(), edit tape)
+  expect Punch.new(layout).fill(blocks.next(), edit tape) == :may_have_freak
 }
