@@ -58,9 +58,9 @@ fn threshold(hit: Hit) -> u64 {
 pub simd fn deal_block(start: Lanes, edit plays: [u8]) -> Draws {
   require plays.size % (8 * lane_count) == 0
 
-  stretch = plays.size / lane_count
+  lane_bytes = plays.size / lane_count
   var lanes = copy start, least_remainder: Row = [u64.max_value(); lane_count]
-  for at in 0..stretch by 8 {
+  for at in 0..lane_bytes by 8 {
     var words: Row = [0; lane_count]
     for byte in 0..8 {
       draws = lanes.next()
@@ -73,7 +73,7 @@ pub simd fn deal_block(start: Lanes, edit plays: [u8]) -> Draws {
       }
     }
 
-    for k in 0..lane_count { plays.store_le64(k * stretch + at, words[k]) }
+    for k in 0..lane_count { plays.store_le64(k * lane_bytes + at, words[k]) }
   }
 
   if least_remainder.all(remainder => remainder >= 100) { :ordinary } else { :may_have_freak }

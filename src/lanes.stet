@@ -106,19 +106,19 @@ simd fn Lanes.after(self, leap: Leap) -> Lanes {
   sum
 }
 
-// Cuts a generator's draws into blocks that can be made in any order, on any core. Each block has a
-// stretch of draws for each lane, one after another.
+// Cuts a generator's draws into blocks that can be made in any order, on any core. Each block has
+// `lane_draws` in a row for each lane, one lane after another.
 pub type Blocks { upcoming: Lanes, to_next: Leap }
 
-pub fn Blocks.new(start: Rng, stretch: Size) -> Blocks {
-  to_next_lane = Leap.new(stretch)
+pub fn Blocks.new(start: Rng, lane_draws: Size) -> Blocks {
+  to_next_lane = Leap.new(lane_draws)
   var lanes = Lanes {}, rng = copy start
   for k in 0..lane_count {
     (lanes.a[k], lanes.b[k], lanes.c[k], lanes.d[k]) = rng.stand_in()
     rng = to_next_lane.from(rng)
   }
 
-  Blocks { upcoming: lanes, to_next: Leap.new(lane_count * stretch) }
+  Blocks { upcoming: lanes, to_next: Leap.new(lane_count * lane_draws) }
 }
 
 // Returns the lanes at the start of the next block.

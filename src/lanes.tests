@@ -11,12 +11,12 @@ test "long leaps add up" (seed: u32, first: u32, second: u32) {
     == Leap.new(Int(first) + second).from(rng).stand_in()
 }
 
-test "the blocks hold the generator's draws, in order" (seed: u32, stretch: u8) {
+test "the blocks hold the generator's draws, in order" (seed: u32, lane_draws: u8) {
   var rng = random.new(seed)
-  var blocks = Blocks.new(rng, stretch)
+  var blocks = Blocks.new(rng, lane_draws)
   for _ in 0..3 {
     var lanes = blocks.next()
-    rows = List.filled_by(stretch, _ => lanes.next())
+    rows = List.filled_by(lane_draws, _ => lanes.next())
     for k in 0..lane_count {
       for row in rows { expect row[k] == rng.next() }
     }

@@ -30,29 +30,34 @@ import ./tape { Punch, tile_bytes }
 import ./trial { Checkpoint, Leg, Trial }
 import ./wiring
 
-// The bytes of hits or of tape that each lane makes for a block. It isn't a power of two, or the
-// lanes would fight over one set of the cache.
-const full_stretch = 6208
+// The bytes of hits or of tape that each lane makes for a full block. It isn't a power of two, or
+// the lanes would fight over one set of the cache.
+const most_lane_bytes = 6208
 
+// Surveys a trial, or plays it all on the machine if the cabinet is too intricate to learn.
 pub fn run(cabinet: Cabinet, reels: Size, innings: Size, seed: u64) -> Trial {
   claim result.innings == innings and result.names_a_real_miscount(cabinet, 0)
 
-  // An inning has five or six plays, so a short trial is about four blocks.
-  stretch = min((innings / 12 + 1).round_up(tile_bytes), full_stretch)
-  run_in_blocks(cabinet, reels, innings, seed, stretch)
-    else trial.run(cabinet, reels, innings, seed)
+  plan = Plan.new(cabinet, reels, innings, seed, lane_bytes_for(innings))
+  if take plan is some(whole) and survey_all_legs(whole) is some(joined) { return joined.trial }
+  trial.run(cabinet, reels, innings, seed)
 }
 
-// Returns none if the cabinet is too intricate to learn.
-fn run_in_blocks(cabinet: Cabinet, reels: Size, innings: Size, seed: u64, stretch: Size) -> Trial? {
-  claim if result is some(found) {
-    found.innings == innings and found.names_a_real_miscount(cabinet, 0)
-  }
+// A byte from each lane makes sixteen hits. With 55% outs, that's a little under three innings.
+const innings_per_lane_byte = 3
 
-  run_legs(try Plan.new(cabinet, reels, innings, seed, stretch))?.trial
+// Even a short trial has about this many blocks, so that the cores can share it.
+const fewest_blocks = 4
+
+fn lane_bytes_for(innings: Size) -> Size {
+  needed = innings / fewest_blocks / innings_per_lane_byte + 1
+  min(needed.round_up(tile_bytes), most_lane_bytes)
 }
 
-fn run_legs(take whole: Plan) -> Leg? {
+// Gets through all of the plan's innings, a leg at a time, with a detour on the machine after each
+// that ends early. Returns none if the first leg is abandoned. If a later one is, the machine plays
+// the rest.
+fn survey_all_legs(take whole: Plan) -> Leg? {
   claim if result is some(leg) {
     leg.trial.innings == old whole.innings
       and leg.follows(old whole.start.innings, old whole.cabinet)
@@ -60,23 +65,23 @@ fn run_legs(take whole: Plan) -> Leg? {
 
   innings = whole.innings
   var plan = take whole
-  var so_far = try run_leg(plan)
+  var so_far = try survey_one_leg(plan)
   while so_far.trial.innings < innings {
     invariant so_far.trial.innings <= innings
       and so_far.follows(old whole.start.innings, plan.cabinet)
 
     // This is a little more than a block, so it nearly always gets past what stopped the leg.
-    detour = min(3 * plan.stretch, innings - so_far.trial.innings)
+    detour = min(innings_per_lane_byte * plan.lane_bytes, innings - so_far.trial.innings)
     so_far.extend(trial.play_leg(plan.cabinet, so_far.end, detour))
     (plan.start, plan.innings) = (so_far.end, innings - so_far.trial.innings)
-    so_far.extend(run_leg(plan) else trial.play_leg(plan.cabinet, plan.start, plan.innings))
+    so_far.extend(survey_one_leg(plan) else trial.play_leg(plan.cabinet, plan.start, plan.innings))
   }
 
   so_far
 }
 
-// Surveys as many of the plan's innings as it can.
-fn run_leg(plan: Plan) -> Leg? {
+// Surveys as many of the plan's innings as it can in one go. Returns none if the leg is abandoned.
+fn survey_one_leg(plan: Plan) -> Leg? {
   claim if result is some(leg) {
     leg.trial.innings <= plan.innings and leg.follows(plan.start.innings, plan.cabinet)
   }
@@ -117,7 +122,7 @@ data Plan {
   cabinet: Cabinet,
   start: Checkpoint,
   innings: Size,  // how many are left after `start`
-  stretch: Size,
+  lane_bytes: Size,
   room: Size = most_entries,  // in a judge's playbook
   layout: Layout,
   focus: Focus,
@@ -127,9 +132,9 @@ data Plan {
   punch: Punch,
 }
 
-fn Plan.new(cabinet: Cabinet, reels: Size, innings: Size, seed: u64, stretch: Size) -> Plan? {
+fn Plan.new(cabinet: Cabinet, reels: Size, innings: Size, seed: u64, lane_bytes: Size) -> Plan? {
   // A batch has at most one fault for each play, and has to count them all.
-  require spare_plays + lane_count * stretch < 1 << playbook.fault_bits
+  require spare_plays + lane_count * lane_bytes < 1 << playbook.fault_bits
 
   if cabinet.lobe_count() > playbook.most_lobes { return none }
   layout = try Layout.new(cabinet)
@@ -141,7 +146,7 @@ fn Plan.new(cabinet: Cabinet, reels: Size, innings: Size, seed: u64, stretch: Si
     cabinet,
     start: Checkpoint.new(reels, seed),
     innings,
-    stretch,
+    lane_bytes,
     layout,
     focus: chosen,
     index,
@@ -151,9 +156,11 @@ fn Plan.new(cabinet: Cabinet, reels: Size, innings: Size, seed: u64, stretch: Si
   }
 }
 
+fn Plan.block_bytes(self) -> Size { lane_count * @lane_bytes }
+
 fn Plan.has_tape(self) -> Bool { not @layout.dice.is_empty() }
 
-fn Plan.tape_blocks(self, wear: Rng) -> Blocks { Blocks.new(wear, @layout.draws_in(@stretch)) }
+fn Plan.tape_blocks(self, wear: Rng) -> Blocks { Blocks.new(wear, @layout.draws_in(@lane_bytes)) }
 
 fn Plan.new_judge(self) -> Judge { Judge.new(@cabinet, @layout, @focus, @digest.steps, @index) }
 

@@ -19,6 +19,11 @@ fn expect_same(found: Trial?, expected: Trial) {
   expect first == expected_first
 }
 
+// Returns none where `run` would leave the whole trial to the machine.
+fn survey_in_small_blocks(cabinet: Cabinet, reels: Size, innings: Size, seed: u64) -> Trial? {
+  survey_all_legs(try Plan.new(cabinet, reels, innings, seed, tile_bytes))?.trial
+}
+
 test "a curator's cabinets get the plain trial's results" {
   set_time_limit(120s)
   cabinet = cabinet_with(
@@ -34,7 +39,7 @@ test "a curator's cabinets get the plain trial's results" {
       "cam triple 10-25 70-85 130-145 190-205",
     )
   )
-  expect_same(run_in_blocks(cabinet, 907, 1500, 3, tile_bytes), trial.run(cabinet, 907, 1500, 3))
+  expect_same(survey_in_small_blocks(cabinet, 907, 1500, 3), trial.run(cabinet, 907, 1500, 3))
 }
 
 test "any cabinet gets the plain trial's results" (seed: u32, innings: u8) {
@@ -52,7 +57,7 @@ test "a cabinet with times of any size gets them too, over several blocks" (seed
   (reels, innings) = (rng.below(1000), rng.between(1, 1000))
   if Plan.new(cabinet, reels, innings, seed, tile_bytes) is none { return }  // it's too intricate
   expected = trial.run(cabinet, reels, innings, seed)
-  expect_same(run_in_blocks(cabinet, reels, innings, seed, tile_bytes), expected)
+  expect_same(survey_in_small_blocks(cabinet, reels, innings, seed), expected)
 }
 
 test "a cabinet in good condition has no miscounted inning, and misses no pulse" (seed: u32) {
@@ -98,7 +103,7 @@ test "jobs may finish in any order" (seed: u32) {
 test "a cabinet with too many lobes to learn is played on the machine" {
   var cabinet = cabinet_with("part outs 2 1; wear out cam 0-9")
   cabinet.cams[Int(Circuit.out)] = List.filled_by(70, i => Lobe { from: 2 * i, to: 2 * i + 1 })
-  expect run_in_blocks(cabinet, 0, 20, 1, tile_bytes) is none
+  expect survey_in_small_blocks(cabinet, 0, 20, 1) is none
   expect_same(run(cabinet, 0, 20, 1), trial.run(cabinet, 0, 20, 1))
 }
 
@@ -120,7 +125,7 @@ test "a cabinet that fills its playbook is played on the machine" {
   var cabinet = cabinet_with("motor 3600; part runners 5 1; wear single cam 0-9")
   cabinet.cams[Int(Circuit.single)] = List.filled_by(48, i => Lobe { from: 2 * i, to: 2 * i + 1 })
   expect Plan.new(cabinet, 0, 2000, 1, tile_bytes) is not none
-  expect run_in_blocks(cabinet, 0, 2000, 1, tile_bytes) is none
+  expect survey_in_small_blocks(cabinet, 0, 2000, 1) is none
   expect_same(run(cabinet, 0, 2000, 1), trial.run(cabinet, 0, 2000, 1))
 }
 
@@ -134,7 +139,10 @@ test "a playbook that fills late in a survey doesn't end it" (seed: u32) {
   var agenda = Agenda.new(plan)
   work_in_any_order(edit agenda, plan, edit rng)
   (plan.room, plan.innings) = (agenda.judges[0].entry_count(), 3000 + rng.between(1, 800))
-  expect_same(run_legs(plan)?.trial, trial.run(cabinet, plan.start.reels, plan.innings, seed))
+  expect_same(
+    survey_all_legs(plan)?.trial,
+    trial.run(cabinet, plan.start.reels, plan.innings, seed),
+  )
 }
 
 // Returns a draw that Rng.below makes again for this span, if there is one, or else that's as near.
@@ -172,7 +180,7 @@ test "a seed with a freak draw is surveyed too, and gets the plain trial's resul
 
   (reels, innings) = (rng.below(1000), rng.between(1, 400))
   expected = trial.run(cabinet, reels, innings, seed)
-  expect_same(run_in_blocks(cabinet, reels, innings, seed, tile_bytes), expected)
+  expect_same(survey_in_small_blocks(cabinet, reels, innings, seed), expected)
 }
 
 test "a trial's legs add up to the whole, wherever it's cut" (seed: u32) {
@@ -226,7 +234,10 @@ test "freak draws anywhere in a survey get the machine's results" (seed: u32) {
   set_time_limit(120s)
   var rng = random.new(seed)
   plan = freakish_plan(edit rng)
-  expect_same(run_legs(plan)?.trial, trial.play_leg(plan.cabinet, plan.start, plan.innings).trial)
+  expect_same(
+    survey_all_legs(plan)?.trial,
+    trial.play_leg(plan.cabinet, plan.start, plan.innings).trial,
+  )
 }
 
 test "a leg that stops early is the machine's, whatever order its jobs finish in" (seed: u32) {
@@ -254,5 +265,5 @@ test "a leg keeps all but a block of the innings before a freak" {
     plan.start.wear = rng_that_comes_to(0, 3000)
   }
 
-  expect run_leg(plan) is some(leg) and 850 < leg.trial.innings < 1050
+  expect survey_one_leg(plan) is some(leg) and 850 < leg.trial.innings < 1050
 }

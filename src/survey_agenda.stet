@@ -51,7 +51,7 @@ locked type Agenda {
 
 fn Agenda.new(plan: Plan) -> Agenda {
   Agenda {
-    hit_blocks: Blocks.new(plan.start.batting, plan.stretch),
+    hit_blocks: Blocks.new(plan.start.batting, plan.lane_bytes),
     tape_blocks: if plan.has_tape() { plan.tape_blocks(plan.start.wear) } else { none },
   }
 }
@@ -214,7 +214,7 @@ fn Agenda.results(self, plan: Plan) -> Leg? {
 fn judge_alone(batch: Batch, plan: Plan) -> Trial {
   var judge = plan.new_judge(), blocks = plan.tape_blocks(plan.checkpoint_after(batch.earlier).wear)
   while not judge.follow(batch.cues[..batch.size]) {
-    var piece = List.filled(reach + lane_count * plan.stretch, u8(0))
+    var piece = List.filled(reach + plan.block_bytes(), u8(0))
     _ = plan.punch.fill(blocks.next(), edit piece[reach..])
     _ = judge.splice(piece)
   }

@@ -87,18 +87,18 @@ fn Worker.follow(edit self, take new_batch: Batch?, take piece: List<u8>?, plan:
 }
 
 fn Worker.work(edit self, take job: Job, plan: Plan) -> Done {
-  block_size = lane_count * plan.stretch
+  block_bytes = plan.block_bytes()
   match take job {
     :deal(lanes, given) => {
       var block = take given
-      block.bytes.grow_to(spare_plays + block_size, 0)
+      block.bytes.grow_to(spare_plays + block_bytes, 0)
       has_freak = batting.deal_block(lanes, edit block.bytes[spare_plays..]) == :may_have_freak
       counts = batting.count_hits(block.bytes[spare_plays..])
       :dealt(take block, counts, has_freak)
     }
     :boil(cut, given) => {
       var bytes = if given.is_empty() {
-        List.filled(spare_plays + block_size + 1, u8(0))
+        List.filled(spare_plays + block_bytes + 1, u8(0))
       } else {
         take given
       }
@@ -117,12 +117,12 @@ fn Worker.work(edit self, take job: Job, plan: Plan) -> Done {
     }
     :punch(lanes, given) => {
       var piece = take given
-      piece.bytes.grow_to(reach + block_size, 0)
+      piece.bytes.grow_to(reach + block_bytes, 0)
       if plan.punch.fill(lanes, edit piece.bytes[reach..]) == :ordinary {
         return :punched(take piece, none)
       }
 
-      freak = piece.number * block_size + plan.punch.find_freak(lanes, plan.stretch)
+      freak = piece.number * block_bytes + plan.punch.find_freak(lanes, plan.lane_bytes)
       :punched(take piece, freak)
     }
     :follow(batch) => @follow(batch, none, plan)

@@ -61,7 +61,7 @@ pub fn Punch.new(layout: Layout) -> Punch {
 pub simd fn Punch.fill(self, start: Lanes, edit tape: [u8]) -> Draws {
   require tape.size % (tile_bytes * lane_count) == 0
 
-  stretch = tape.size / lane_count
+  lane_bytes = tape.size / lane_count
   cells = tile_bytes / @bytes_per_cell
   draw_count = cells * @draws_per_cell
   zeros: Row = [0; lane_count]
@@ -70,7 +70,7 @@ pub simd fn Punch.fill(self, start: Lanes, edit tape: [u8]) -> Draws {
   // A cell's second draw may be the next cell's first, so the lanes stay one draw ahead.
   var draws = [zeros; 2 * tile_bytes + 1], sums = [zeros; tile_bytes], words = [zeros; tile_words]
   draws[draw_count] = lanes.next()
-  for at in 0..stretch by tile_bytes {
+  for at in 0..lane_bytes by tile_bytes {
     draws[0] = draws[draw_count]
     for i in 1..=draw_count { draws[i] = lanes.next() }
     for multiple in @multiples {
@@ -96,7 +96,7 @@ pub simd fn Punch.fill(self, start: Lanes, edit tape: [u8]) -> Draws {
     }
 
     for k in 0..lane_count {
-      edit part = tape[k * stretch + at..k * stretch + at + tile_bytes]
+      edit part = tape[k * lane_bytes + at..k * lane_bytes + at + tile_bytes]
       for word in 0..tile_words { part.store_le64(8 * word, words[word][k]) }
     }
   }
@@ -105,13 +105,13 @@ pub simd fn Punch.fill(self, start: Lanes, edit tape: [u8]) -> Draws {
 }
 
 // Returns where the first cell that may have a freak begins, once `fill` has said that there's one.
-pub fn Punch.find_freak(self, start: Lanes, stretch: Size) -> Size {
+pub fn Punch.find_freak(self, start: Lanes, lane_bytes: Size) -> Size {
   var lanes = copy start, places = List<Size>()
-  for at in 0..stretch by @bytes_per_cell {
+  for at in 0..lane_bytes by @bytes_per_cell {
     for _ in 0..@draws_per_cell {
       for k, draw in lanes.next() {
         if @multiples.any(multiple => draw *% u64(multiple) < multiple) {
-          places.push(k * stretch + at)
+          places.push(k * lane_bytes + at)
         }
       }
     }
