@@ -10,7 +10,7 @@
 // All that assumes that Rng.below uses every draw, but it makes a *freak* one again. So a leg of
 // the survey ends before a batch that may have one, the machine plays past it, and another leg
 // begins.
-part survey_worker, survey_agenda
+part survey_worker, survey_agenda, survey_ending
 
 import cores
 import random { Rng }

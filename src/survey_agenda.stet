@@ -13,15 +13,9 @@ fn InOrder.next(edit self) -> T? {
   item
 }
 
-// A leg ends early, just before this batch.
-data Stop { batch: Batch, was_judged: Bool }
-
 // The buffers go round and round, so their number bounds both memory and how far ahead jobs get.
 locked type Agenda {
-  is_abandoned: Bool = false,
-  stop: Stop? = none,
-  batch_limit: Int = Int.max_value(),  // the number of the first batch that mustn't be judged
-  tape_limit: Int = Int.max_value(),   // how much tape there is before the first freak
+  ending: Ending = :open(Clearance {}),
 
   hit_blocks: Blocks,
   blocks_begun: Size = 0,
@@ -59,13 +53,10 @@ fn Agenda.new(plan: Plan) -> Agenda {
 // Later stages come first, since they free the buffers and can't all be shared.
 fn Agenda.next(edit self, wants: Want, plan: Plan) -> Job? {
   is_all_cut = @innings_cut == plan.innings
-  if @is_abandoned or @stop is not none { return :go_home }
+  if @ending is not :open(_) { return :go_home }
   if is_all_cut and @batches_judged == @dealt.taken { return :go_home }
   if wants == :batch and @cued.next() is some(batch) {
-    if @cued.taken <= @batch_limit { return :follow(batch) }
-    @stop = Stop { batch, was_judged: false }
-    changed.wake_all()
-    return :go_home
+    return :follow(@ending.admit(batch, @cued.taken - 1) else return send_all_home())
   }
 
   if wants == :tape and @punched.next() is some(piece) { return :splice(piece) }
@@ -79,8 +70,8 @@ fn Agenda.next(edit self, wants: Want, plan: Plan) -> Job? {
 
   if not is_all_cut and not @free_codes.is_empty() and @dealt.next() is some((block, counts)) {
     cut = @cut(block, counts, plan) else {
-      @finish(:abandoned)
-      return :go_home
+      @ending.note(:overlong_inning, @cued.taken)
+      return send_all_home()
     }
 
     return :boil(cut, @free_codes.pop() else panic("one was free"))
@@ -95,6 +86,12 @@ fn Agenda.next(edit self, wants: Want, plan: Plan) -> Job? {
   bytes = try @free_pieces.pop()
   @pieces_begun += 1
   :punch(blocks.next(), Block { number: @pieces_begun - 1, bytes })
+}
+
+// The other workers may be waiting for a job, and have to see that the leg has ended.
+fn send_all_home() -> Job {
+  changed.wake_all()
+  :go_home
 }
 
 const out = u8(Int(Hit.out))
@@ -130,16 +127,10 @@ fn Agenda.cut(edit self, take given: Block, counts: HitCounts, plan: Plan) -> Cu
 }
 
 fn Agenda.finish(edit self, take done: Done) {
-  match take done {
-    :abandoned => @is_abandoned = true
-    :dealt(block, counts, has_freak) => {
-      if has_freak { @batch_limit = min(@batch_limit, block.number) }
-      @dealt.put(block.number, (block, counts))
-    }
-    :punched(piece, freak) => {
-      if freak is some(at) { @tape_limit = min(@tape_limit, at) }
-      @punched.put(piece.number, take piece.bytes)
-    }
+  if done.obstacle is some(obstacle) { @ending.note(obstacle, @cued.taken) }
+  match take done.output {
+    :dealt(block, counts) => @dealt.put(block.number, (block, counts))
+    :punched(piece) => @punched.put(piece.number, take piece.bytes)
     :boiled(boiled, spent) => {
       @free_plays.push(spent)
       @boiled.put(boiled.codes.number, boiled)
@@ -150,7 +141,7 @@ fn Agenda.finish(edit self, take done: Done) {
     }
     :followed(judged, spent) => {
       if take spent is some(bytes) { @free_pieces.push(bytes) }
-      if take judged is some(found) { @close(found) }
+      if take judged is some(found) and @ending.confirm(found) is some(kept) { @close(kept) }
     }
   }
 
@@ -158,13 +149,6 @@ fn Agenda.finish(edit self, take done: Done) {
 }
 
 fn Agenda.close(edit self, take judged: Judged) {
-  // Whether a batch gets as far as a freak on the tape isn't known until it has been judged.
-  if judged.tape_used > @tape_limit {
-    @stop = Stop { batch: take judged.batch, was_judged: true }
-    return
-  }
-
-  if judged.is_full { @batch_limit = min(@batch_limit, @cued.taken) }
   @tape_used = judged.tape_used
   earlier = judged.batch.earlier
   is_earliest = earlier.innings < (@first_miscounted?.innings else Int.max_value())
@@ -180,16 +164,19 @@ fn Agenda.results(self, plan: Plan) -> Leg? {
     leg.trial.innings <= plan.innings and leg.follows(plan.start.innings, plan.cabinet)
   }
 
-  if @is_abandoned { return none }
   whole = Earlier { innings: plan.innings, hits: @hit_counts, runs: @runs }
-  all = Earlier { ..(@stop?.batch.earlier else whole), tape: @tape_used }
+  kept = match @ending {
+    :open(_) => whole
+    :stopped_before(batch) | :overshot(batch) => batch.earlier
+    :abandoned => return none
+  }
+
+  all = Earlier { ..kept, tape: @tape_used }
   if all.innings > plan.innings { panic("no more innings are cut than were planned") }
 
   var results = Trial { innings: all.innings, plays: all.hits.sum(), runs_earned: all.runs }
   for judge in @judges { judge.report(edit results) }
-  if @stop is some(stop) and stop.was_judged {
-    results.add_counts(judge_alone(stop.batch, plan), -1)
-  }
+  if @ending is :overshot(batch) { results.add_counts(judge_alone(batch, plan), -1) }
 
   // The ball holds its switch shut, so each lobe of its cam is a pulse.
   for hit in Hit.all {

@@ -31,15 +31,16 @@ type Job =
   | splice(List<u8>)
   | go_home
 
-type Done =
-  | dealt(Block, HitCounts, has_freak: Bool)
+type Output =
+  | dealt(Block, HitCounts)
   | boiled(Boiled, spent: List<u8>)
   | cued(Batch, spent: Block)
-  | punched(Block, freak: Size?)  // with where on the leg's tape its first freak is
+  | punched(Block)
   | followed(Judged?, spent: List<u8>?)
-  | abandoned
 
-data Judged { batch: Batch, has_miscount: Bool, tape_used: Size, is_full: Bool }
+data Done { output: Output, obstacle: Obstacle? = none }
+
+data Judged { batch: Batch, has_miscount: Bool, tape_used: Size }
 
 // A batch that a judge has begun, and its count of miscounts before that.
 data Sitting { batch: Batch, miscounted: Size }
@@ -50,9 +51,6 @@ type Worker { wants: Want, judge: Judge? = none, sitting: Sitting? = none }
 fn Worker.new(core: Int, plan: Plan) -> Worker {
   Worker { wants: if core == 0 or not plan.has_tape() { :batch } else { :nothing } }
 }
-
-// A playbook of this many entries takes 8 MB. The leg then ends, and the next has a new one.
-const most_entries = 1 << 18
 
 fn Worker.follow(edit self, take new_batch: Batch?, take piece: List<u8>?, plan: Plan) -> Done {
   if @judge is none { @judge = plan.new_judge() }
@@ -67,66 +65,66 @@ fn Worker.follow(edit self, take new_batch: Batch?, take piece: List<u8>?, plan:
 
   sitting = @sitting.take() else panic("tape is only wanted during a batch")
   is_finished = judge.follow(sitting.batch.cues[..sitting.batch.size])
-
-  // A lesson takes about as long as an inning on the machine, so near this line neither way is much
-  // quicker.
-  is_full = judge.entry_count() > plan.room
-  has_paid = sitting.batch.earlier.innings >= judge.lesson_count()
-  if is_full and not has_paid { return :abandoned }
+  obstacle = playbook_obstacle(judge, sitting.batch.earlier.innings, plan)
   @wants = if is_finished { :batch } else { :tape }
   if not is_finished {
     @sitting = sitting
-    return :followed(none, spent)
+    return Done { output: :followed(none, spent), obstacle }
   }
 
   has_miscount = judge.miscounted() > sitting.miscounted
-  :followed(
-    Judged { batch: take sitting.batch, has_miscount, tape_used: judge.tape_used(), is_full },
-    spent,
-  )
+  judged = Judged { batch: take sitting.batch, has_miscount, tape_used: judge.tape_used() }
+  Done { output: :followed(judged, spent), obstacle }
 }
 
 fn Worker.work(edit self, take job: Job, plan: Plan) -> Done {
-  block_bytes = plan.block_bytes()
   match take job {
-    :deal(lanes, given) => {
-      var block = take given
-      block.bytes.grow_to(spare_plays + block_bytes, 0)
-      has_freak = batting.deal_block(lanes, edit block.bytes[spare_plays..]) == :may_have_freak
-      counts = batting.count_hits(block.bytes[spare_plays..])
-      :dealt(take block, counts, has_freak)
-    }
-    :boil(cut, given) => {
-      var bytes = if given.is_empty() {
-        List.filled(spare_plays + block_bytes + 1, u8(0))
-      } else {
-        take given
-      }
-
-      digested = plan.digest.boil(cut.plays.bytes[cut.from..cut.to], edit bytes)
-      codes = Block { number: cut.plays.number, bytes }
-      :boiled(Boiled { codes, digested, earlier: cut.earlier }, take cut.plays.bytes)
-    }
-    :cue(boiled, given) => {
-      var cues = take given
-      (size, earlier) = (boiled.digested.step_count, boiled.earlier)
-      if cues.size < size { cues = List.filled(size + size / 16, Cue {}) }
-      reading = (plan.start.reels + earlier.runs) % 100
-      plan.prompter.cue(boiled.codes.bytes[..size], reading, edit cues[..size])
-      :cued(Batch { cues, size, earlier }, take boiled.codes)
-    }
-    :punch(lanes, given) => {
-      var piece = take given
-      piece.bytes.grow_to(reach + block_bytes, 0)
-      if plan.punch.fill(lanes, edit piece.bytes[reach..]) == :ordinary {
-        return :punched(take piece, none)
-      }
-
-      freak = piece.number * block_bytes + plan.punch.find_freak(lanes, plan.lane_bytes)
-      :punched(take piece, freak)
-    }
+    :deal(lanes, block) => deal(lanes, block, plan)
+    :boil(cut, codes) => boil(cut, codes, plan)
+    :cue(boiled, cues) => cue(boiled, cues, plan)
+    :punch(lanes, piece) => punch(lanes, piece, plan)
     :follow(batch) => @follow(batch, none, plan)
     :splice(piece) => @follow(none, piece, plan)
     :go_home => panic("that isn't work")
   }
+}
+
+fn deal(lanes: Lanes, take block: Block, plan: Plan) -> Done {
+  block.bytes.grow_to(spare_plays + plan.block_bytes(), 0)
+  obstacle: Obstacle? = match batting.deal_block(lanes, edit block.bytes[spare_plays..]) {
+    :ordinary => none
+    :may_have_freak => :freak_hit(block.number)
+  }
+
+  counts = batting.count_hits(block.bytes[spare_plays..])
+  Done { output: :dealt(take block, counts), obstacle }
+}
+
+fn boil(take cut: Cut, take bytes: List<u8>, plan: Plan) -> Done {
+  if bytes.is_empty() {
+    bytes = List.filled(spare_plays + plan.block_bytes() + 1, u8(0))
+  }
+
+  digested = plan.digest.boil(cut.plays.bytes[cut.from..cut.to], edit bytes)
+  codes = Block { number: cut.plays.number, bytes }
+  Done { output: :boiled(Boiled { codes, digested, earlier: cut.earlier }, take cut.plays.bytes) }
+}
+
+fn cue(take boiled: Boiled, take cues: List<Cue>, plan: Plan) -> Done {
+  (size, earlier) = (boiled.digested.step_count, boiled.earlier)
+  if cues.size < size { cues = List.filled(size + size / 16, Cue {}) }
+  reading = (plan.start.reels + earlier.runs) % 100
+  plan.prompter.cue(boiled.codes.bytes[..size], reading, edit cues[..size])
+  Done { output: :cued(Batch { cues, size, earlier }, take boiled.codes) }
+}
+
+fn punch(lanes: Lanes, take piece: Block, plan: Plan) -> Done {
+  piece.bytes.grow_to(reach + plan.block_bytes(), 0)
+  start = piece.number * plan.block_bytes()
+  obstacle: Obstacle? = match plan.punch.fill(lanes, edit piece.bytes[reach..]) {
+    :ordinary => none
+    :may_have_freak => :freak_wear(start + plan.punch.find_freak(lanes, plan.lane_bytes))
+  }
+
+  Done { output: :punched(take piece), obstacle }
 }
