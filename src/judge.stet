@@ -8,8 +8,8 @@ import ./hazards { Dice, Hazard, Layout }
 import ./peeks { Peeks, bits_seen, no_peeks }
 import ./playbook { Index, Playbook, Shift, fault_bits, reach }
 import ./steps { Focus, Step }
-import ./trial { Trial }
-import ./wiring { Circuit }
+import ./trial { Tallies, Tally }
+import ./wiring { Circuit, circuit_count }
 
 // A Step, in the terms that the hot loop needs.
 data Move {
@@ -255,11 +255,29 @@ simd fn Verdicts.add(edit self, totals: [Int; lap + 9], ended: Int) {
   @gained += (whole >> fault_bits) + lost.sum()
 }
 
-// Adds what the judge has seen to a trial. The wheels' pulses are only those of steps.
-pub fn Judge.report(self, edit results: Trial) {
-  results.miscounted += @verdicts.miscounted
-  results.runs_lost += @verdicts.lost
-  results.runs_gained += @verdicts.gained
-  faulty_turns = @playbook.add_uses(edit results.by_circuit)
-  results.by_circuit[Int(Circuit.out)].missed += @verdicts.faults - faulty_turns
+// A trial's counts that depend on how the cabinet behaves. The wheels' pulses are only those of
+// steps.
+pub data Findings {
+  miscounted: Size = 0,
+  runs_lost: Size = 0,
+  runs_gained: Size = 0,
+  by_circuit: Tallies = [Tally {}; circuit_count],
+}
+
+pub fn Findings.without(self, part: Findings) -> Findings {
+  var rest = self
+  rest.miscounted -= part.miscounted
+  rest.runs_lost -= part.runs_lost
+  rest.runs_gained -= part.runs_gained
+  for circuit, tally in part.by_circuit { rest.by_circuit[circuit].subtract(tally) }
+  rest
+}
+
+// Adds all that the judge has seen.
+pub fn Judge.report(self, edit findings: Findings) {
+  findings.miscounted += @verdicts.miscounted
+  findings.runs_lost += @verdicts.lost
+  findings.runs_gained += @verdicts.gained
+  faulty_turns = @playbook.add_uses(edit findings.by_circuit)
+  findings.by_circuit[Int(Circuit.out)].missed += @verdicts.faults - faulty_turns
 }

@@ -37,7 +37,7 @@ test "a batch is judged as the machine would play it, however its tape is cut" (
     _ = judge.splice(piece)
   }
 
-  var found = Trial { innings }
+  var found = Findings {}
   judge.report(edit found)
   expected = trial.run(cabinet, reels, innings, seed)
   expect found.miscounted == expected.miscounted

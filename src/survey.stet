@@ -10,7 +10,7 @@
 // All that assumes that Rng.below uses every draw, but it makes a *freak* one again. So a leg of
 // the survey ends before a batch that may have one, the machine plays past it, and another leg
 // begins.
-part survey_worker, survey_agenda, survey_ending
+part survey_worker, survey_agenda, survey_ending, survey_ledger
 
 import cores
 import random { Rng }
@@ -21,13 +21,13 @@ import ./cabinet { Cabinet }
 import ./cues { Cue, Prompter }
 import ./focus
 import ./hazards { Layout }
-import ./judge { Judge }
+import ./judge { Findings, Judge }
 import ./lanes { Blocks, Lanes, Leap, lane_count }
 import ./peeks
 import ./playbook { Index, reach }
 import ./steps { Digest, Digested, Focus }
 import ./tape { Punch, tile_bytes }
-import ./trial { Checkpoint, Leg, Trial }
+import ./trial { Checkpoint, Inning, Leg, Tallies, Trial }
 import ./wiring
 
 // The bytes of hits or of tape that each lane makes for a full block. It isn't a power of two, or
@@ -164,7 +164,7 @@ fn Plan.tape_blocks(self, wear: Rng) -> Blocks { Blocks.new(wear, @layout.draws_
 
 fn Plan.new_judge(self) -> Judge { Judge.new(@cabinet, @layout, @focus, @digest.steps, @index) }
 
-fn Plan.checkpoint_after(self, earlier: Earlier) -> Checkpoint {
+fn Plan.checkpoint_after(self, earlier: Extent) -> Checkpoint {
   Checkpoint {
     innings: @start.innings + earlier.innings,
     reels: (@start.reels + earlier.runs) % 1000,

@@ -138,7 +138,7 @@ test "a playbook that fills late in a survey doesn't end it" (seed: u32) {
   // There's room for just what these innings learn, and then more are added.
   var agenda = Agenda.new(plan)
   work_in_any_order(edit agenda, plan, edit rng)
-  (plan.room, plan.innings) = (agenda.judges[0].entry_count(), 3000 + rng.between(1, 800))
+  (plan.room, plan.innings) = (agenda.ledger.judges[0].entry_count(), 3000 + rng.between(1, 800))
   expect_same(
     survey_all_legs(plan)?.trial,
     trial.run(cabinet, plan.start.reels, plan.innings, seed),

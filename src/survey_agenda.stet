@@ -16,6 +16,7 @@ fn InOrder.next(edit self) -> T? {
 // The buffers go round and round, so their number bounds both memory and how far ahead jobs get.
 locked type Agenda {
   ending: Ending = :open(Clearance {}),
+  ledger: Ledger = Ledger {},
 
   hit_blocks: Blocks,
   blocks_begun: Size = 0,
@@ -36,11 +37,6 @@ locked type Agenda {
   pieces_begun: Size = 0,
   free_pieces: List<List<u8>> = List.filled(3, []),
   punched: InOrder<List<u8>> = InOrder {},
-
-  judges: List<Judge> = [],
-  batches_judged: Size = 0,
-  tape_used: Size = 0,
-  first_miscounted: Earlier? = none,
 }
 
 fn Agenda.new(plan: Plan) -> Agenda {
@@ -54,7 +50,7 @@ fn Agenda.new(plan: Plan) -> Agenda {
 fn Agenda.next(edit self, wants: Want, plan: Plan) -> Job? {
   is_all_cut = @innings_cut == plan.innings
   if @ending is not :open(_) { return :go_home }
-  if is_all_cut and @batches_judged == @dealt.taken { return :go_home }
+  if is_all_cut and @ledger.batches == @dealt.taken { return :go_home }
   if wants == :batch and @cued.next() is some(batch) {
     return :follow(@ending.admit(batch, @cued.taken - 1) else return send_all_home())
   }
@@ -105,7 +101,7 @@ fn Agenda.hits_cut(self) -> HitCounts {
 // Puts the unfinished inning before the next block, and finds where its last whole inning ends.
 fn Agenda.cut(edit self, take given: Block, counts: HitCounts, plan: Plan) -> Cut? {
   var plays = take given
-  earlier = Earlier { innings: @innings_cut, hits: @hits_cut() }
+  earlier = Extent { innings: @innings_cut, hits: @hits_cut() }
   outs = @hit_counts[out] + counts[out]
   innings = min(outs / 3, plan.innings)
   if innings == @innings_cut or @unfinished.size > spare_plays { return none }
@@ -141,72 +137,30 @@ fn Agenda.finish(edit self, take done: Done) {
     }
     :followed(judged, spent) => {
       if take spent is some(bytes) { @free_pieces.push(bytes) }
-      if take judged is some(found) and @ending.confirm(found) is some(kept) { @close(kept) }
+      if take judged is some(found) and @ending.confirm(found) is some(kept) {
+        @ledger.enter(kept)
+        @free_cues.push(take kept.batch.cues)
+      }
     }
   }
 
   changed.wake_all()
 }
 
-fn Agenda.close(edit self, take judged: Judged) {
-  @tape_used = judged.tape_used
-  earlier = judged.batch.earlier
-  is_earliest = earlier.innings < (@first_miscounted?.innings else Int.max_value())
-  if judged.has_miscount and is_earliest { @first_miscounted = earlier }
-  @batches_judged += 1
-  @free_cues.push(take judged.batch.cues)
-}
-
-fn Agenda.take_judge(edit self, take judge: Judge) { @judges.push(judge) }
+fn Agenda.take_judge(edit self, take judge: Judge) { @ledger.judges.push(judge) }
 
 fn Agenda.results(self, plan: Plan) -> Leg? {
   claim if result is some(leg) {
     leg.trial.innings <= plan.innings and leg.follows(plan.start.innings, plan.cabinet)
   }
 
-  whole = Earlier { innings: plan.innings, hits: @hit_counts, runs: @runs }
-  kept = match @ending {
-    :open(_) => whole
-    :stopped_before(batch) | :overshot(batch) => batch.earlier
+  whole = Extent { innings: plan.innings, hits: @hit_counts, runs: @runs }
+  (kept, findings) = match @ending {
+    :open(_) => (whole, @ledger.findings())
+    :stopped_before(batch) => (batch.earlier, @ledger.findings())
+    :overshot(batch) => (batch.earlier, @ledger.findings().without(findings_in(batch, plan)))
     :abandoned => return none
   }
 
-  all = Earlier { ..kept, tape: @tape_used }
-  if all.innings > plan.innings { panic("no more innings are cut than were planned") }
-
-  var results = Trial { innings: all.innings, plays: all.hits.sum(), runs_earned: all.runs }
-  for judge in @judges { judge.report(edit results) }
-  if @ending is :overshot(batch) { results.add_counts(judge_alone(batch, plan), -1) }
-
-  // The ball holds its switch shut, so each lobe of its cam is a pulse.
-  for hit in Hit.all {
-    circuit = Int(wiring.circuit_for(hit))
-    results.by_circuit[circuit].pulses = all.hits[Int(hit)] * plan.cabinet.cams[circuit].size
-  }
-
-  end = plan.checkpoint_after(all)
-  if @first_miscounted is some(earlier) {
-    from = plan.checkpoint_after(earlier)
-    results.first_miscounted = trial.next_miscounted(plan.cabinet, from, end.innings - from.innings)
-  }
-
-  if (results.miscounted > 0) != (results.first_miscounted is not none) {
-    panic("the judges and the machine disagree on whether an inning was miscounted")
-  }
-
-  Leg { trial: results, end }
-}
-
-// Returns what a batch added to its judge's report, by having a new one follow the same tape.
-fn judge_alone(batch: Batch, plan: Plan) -> Trial {
-  var judge = plan.new_judge(), blocks = plan.tape_blocks(plan.checkpoint_after(batch.earlier).wear)
-  while not judge.follow(batch.cues[..batch.size]) {
-    var piece = List.filled(reach + plan.block_bytes(), u8(0))
-    _ = plan.punch.fill(blocks.next(), edit piece[reach..])
-    _ = judge.splice(piece)
-  }
-
-  var report = Trial { innings: 0 }
-  judge.report(edit report)
-  report
+  @ledger.leg(Extent { ..kept, tape: @ledger.tape_used }, findings, plan)
 }

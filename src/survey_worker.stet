@@ -9,15 +9,16 @@ const spare_plays = 256
 // kind.
 data Block { number: Size, bytes: List<u8> }
 
-// How much of the leg came before a batch.
-data Earlier { innings: Size, hits: HitCounts, runs: Size = 0, tape: Size = 0 }
+// An amount of the leg, from its start. A batch's `earlier` is how much came before it. That gets
+// its `runs` when the batch is cued, and its `tape` only when a judge begins it.
+data Extent { innings: Size, hits: HitCounts, runs: Size = 0, tape: Size = 0 }
 
 // The whole innings in a block of hits are `from..to`.
-data Cut { plays: Block, from: Size, to: Size, earlier: Earlier }
+data Cut { plays: Block, from: Size, to: Size, earlier: Extent }
 
-data Boiled { codes: Block, digested: Digested, earlier: Earlier }
+data Boiled { codes: Block, digested: Digested, earlier: Extent }
 
-data Batch { cues: List<Cue>, size: Size, earlier: Earlier }
+data Batch { cues: List<Cue>, size: Size, earlier: Extent }
 
 // What a worker's judge needs next.
 type Want = nothing | batch | tape

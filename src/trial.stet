@@ -32,6 +32,18 @@ pub fn Inning.timed_hits(self) -> HitLog {
 
 pub data Tally { pulses: Size = 0, missed: Size = 0, overruns: Size = 0 }
 
+fn Tally.add(edit self, other: Tally) {
+  @pulses += other.pulses
+  @missed += other.missed
+  @overruns += other.overruns
+}
+
+pub fn Tally.subtract(edit self, part: Tally) {
+  @pulses -= part.pulses
+  @missed -= part.missed
+  @overruns -= part.overruns
+}
+
 // Indexed by Circuit.
 pub type Tallies = [Tally; circuit_count]
 
@@ -113,24 +125,19 @@ pub fn next_miscounted(cabinet: Cabinet, from: Checkpoint, innings: Size) -> Inn
 }
 
 pub fn Leg.extend(edit self, next: Leg) {
-  @trial.add_counts(next.trial, 1)
-  if @trial.first_miscounted is none { @trial.first_miscounted = next.trial.first_miscounted }
+  @trial.add(next.trial)
   @end = next.end
 }
 
-// With a `sign` of -1, this takes them away.
-pub fn Trial.add_counts(edit self, other: Trial, sign: Int) {
-  @innings += sign * other.innings
-  @plays += sign * other.plays
-  @miscounted += sign * other.miscounted
-  @runs_earned += sign * other.runs_earned
-  @runs_lost += sign * other.runs_lost
-  @runs_gained += sign * other.runs_gained
-  for circuit, tally in other.by_circuit {
-    @by_circuit[circuit].pulses += sign * tally.pulses
-    @by_circuit[circuit].missed += sign * tally.missed
-    @by_circuit[circuit].overruns += sign * tally.overruns
-  }
+fn Trial.add(edit self, later: Trial) {
+  @innings += later.innings
+  @plays += later.plays
+  @miscounted += later.miscounted
+  @runs_earned += later.runs_earned
+  @runs_lost += later.runs_lost
+  @runs_gained += later.runs_gained
+  for circuit, tally in later.by_circuit { @by_circuit[circuit].add(tally) }
+  if @first_miscounted is none { @first_miscounted = later.first_miscounted }
 }
 
 // Plays each inning as a game of its own. `trial` has those since the checkpoint.
