@@ -125,6 +125,22 @@ pub inline fn HitLog.next(self, edit mark: Bookmark) -> TimedHit? {
   TimedHit { at: mark.at, hit: Hit.all[word % kinds] }
 }
 
+// Undoes the latest `next`, so that its hit will be given again.
+pub inline fn HitLog.step_back(self, edit mark: Bookmark) {
+  require mark.count > 0
+  claim if (old mark).is_in(self) { mark.is_in(self) }
+  claim mark.count == old mark.count - 1
+
+  mark.count -= 1
+  word = @words[mark.count]
+  if word / kinds < long_gap {
+    mark.at -= word / kinds
+  } else {
+    mark.long_gap -= 1
+    mark.at -= @long_gaps[mark.long_gap]
+  }
+}
+
 test "a log gives back what was put in it" (plays: List<(Hit, u16, Bool)>) {
   var log = HitLog.new(), hits = List<TimedHit>()
   for (hit, gap, is_at_edge) in plays {
@@ -137,6 +153,11 @@ test "a log gives back what was put in it" (plays: List<(Hit, u16, Bool)>) {
   }
 
   var mark = Bookmark.new()
-  for hit in hits { expect log.next(edit mark) == hit }
+  for hit in hits {
+    expect log.next(edit mark) == hit
+    log.step_back(edit mark)
+    expect log.next(edit mark) == hit
+  }
+
   expect log.next(edit mark) is none
 }

@@ -224,6 +224,10 @@ pub inline fn Dice.answer(
   at
 }
 
+// Takes back the latest answer's draws, so that the machine gets the same ones when it works the
+// turn out.
+pub inline fn Dice.rewind(edit self) { @rng = @rng_before }
+
 // Returns the digit that the reel in question turns to.
 fn Node.digit_reached(self, runs: Size) -> u32 {
   u32(((if @circuit == :tens { runs / 10 } else { runs / 100 }) + @amount) % 10)

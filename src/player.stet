@@ -14,8 +14,7 @@ pub type Player {
   pub readonly game: Game,
   pub readonly timer: Size?,  // the last millisecond in which a ball may be hit
   dice: Dice,
-  mark: Bookmark = Bookmark.new(),
-  held: TimedHit? = none,  // a hit that was read, but has to be worked out or is too late
+  mark: Bookmark = Bookmark.new(),  // just after the hits that have been played
   memory: Memory,
 }
   claim identical(@memory.cabinet, @game.machine.cabinet)
@@ -23,7 +22,7 @@ pub type Player {
 // The game's plays are the log's first hits, each once, in order and in time.
 pub spec fn Player.is_playing(self, log: HitLog) -> Bool {
   @mark.is_in(log)
-    and is_reading(log, @game.history.hits(), @held, @mark.count)
+    and are_first_hits(log, @game.history.hits(), @mark.count)
     and @game.history.is_in_time(@timer)
 }
 
@@ -31,11 +30,8 @@ pub spec fn Player.has_finished(self, log: HitLog) -> Bool {
   @game.history.is_whole_game(log.hits, @timer)
 }
 
-spec fn is_reading(log: HitLog, played: [TimedHit], held: TimedHit?, read: Int) -> Bool {
-  read == played.size + Int(held is not none)
-    and read <= log.hits.size
-    and played == log.hits[..played.size]
-    and (held is none or held == log.hits[played.size])
+spec fn are_first_hits(log: HitLog, played: [TimedHit], count: Int) -> Bool {
+  played.size == count and count <= log.hits.size and played == log.hits[..count]
 }
 
 pub fn Player.new(
@@ -69,11 +65,11 @@ pub fn Player.work_out(edit self, hits: HitLog) -> Fresh? {
   claim result is not none or @has_finished(hits)
   claim @game.plays == old @game.plays + Int(result is not none)
 
-  hit = try (@held.take() else hits.next(edit @mark))
+  hit = try hits.next(edit @mark)
   if @is_too_late(hit) {
     // The hits that follow are no earlier, so they're too late as well.
     proof hits.is_in_order_from(@game.plays)
-    @held = hit
+    hits.step_back(edit @mark)
     return none
   }
 
@@ -89,9 +85,13 @@ pub fn Player.work_out(edit self, hits: HitLog) -> Fresh? {
   Fresh { play, number: @memory.add(made, @game.machine) }
 }
 
-// Repeats turns up to the end of play `last`, unless one has to be left to `work_out`. That's so if
-// it's new or too late, or the game has to note it as a miscount. Returns whether it stopped for
-// that.
+// Why a player stopped repeating turns.
+pub type Halt =
+  | reached_end        // It has made play `last`, or played the whole log.
+  | needs_working_out  // The next turn is new, or the game has to note it as a miscount.
+  | out_of_time        // The next hit is too late, so the game is over.
+
+// Repeats turns from memory, as far as it can up to the end of play `last`.
 //
 // `show` gets each play, its turn's number, and its details if it has any.
 pub inline fn Player.repeat(
@@ -99,27 +99,32 @@ pub inline fn Player.repeat(
   hits: HitLog,
   last: Size,
   show: fn(Play, Size, [u32]),
-) -> Bool {
+) -> Halt {
   proved require @is_playing(hits)
-  claim @is_playing(hits) and result == (@held is not none)
-  claim result or @game.plays >= min(last, hits.size())
+  claim @is_playing(hits)
+  claim match result {
+    :reached_end => @game.plays >= min(last, hits.size())
+    :needs_working_out => not @has_finished(hits)
+    :out_of_time => @has_finished(hits)
+  }
 
-  if @held is not none { return true }
   nodes = @memory.nodes[..]
   notes_reels = @game.first_wrong_reels is none
   notes_field = @game.first_miscount is none
   var mark = @mark, roots: Size = roots_for(@game.machine.pose()), stretch = @game.start_stretch()
+  var halt = Halt.reached_end
   end = min(last, hits.size())
   while mark.count < end {
-    invariant mark.is_in(hits) and @held is none
-    invariant is_reading(hits, stretch.history.hits(), none, mark.count)
+    invariant mark.is_in(hits)
+    invariant are_first_hits(hits, stretch.history.hits(), mark.count)
     invariant stretch.history.is_in_time(@timer)
     invariant roots < memory.root_count and roots == roots_of(stretch.shown, roots / 1200 * 32)
     invariant @game.can_catch_up(stretch, roots / 1200 * 32)
 
     hit = hits.next(edit mark) else break
     if @is_too_late(hit) {
-      @hold(hit, false)
+      proof hits.is_in_order_from(mark.count - 1)
+      halt = :out_of_time
       break
     }
 
@@ -128,7 +133,8 @@ pub inline fn Player.repeat(
     if nodes[root].kind != :turn {
       at = @dice.answer(@memory, root, stretch.shown.runs, @game.machine.cabinet)
       if nodes[at].kind != :turn {
-        @hold(hit, true)
+        @dice.rewind()
+        halt = :needs_working_out
         break
       }
     }
@@ -137,7 +143,8 @@ pub inline fn Player.repeat(
     shown = Score { runs: stretch.shown.runs + turn.gain, bases: turn.bases, outs: turn.outs }
     earned = stretch.book.after(hit.hit)
     if notes_reels and (shown.runs != earned.runs or (notes_field and shown != earned)) {
-      @hold(hit, at != root)
+      if at != root { @dice.rewind() }
+      halt = :needs_working_out
       break
     }
 
@@ -155,14 +162,10 @@ pub inline fn Player.repeat(
     show(play, turn.number, @dice.details)
   }
 
+  if halt != :reached_end { hits.step_back(edit mark) }  // That hit was read, but not played.
   @mark = mark
   @game.catch_up(stretch, latches_at(roots))
-  @held is not none
-}
-
-inline fn Player.hold(edit self, hit: TimedHit, was_answered: Bool) {
-  @held = hit
-  if was_answered { @dice.rng = @dice.rng_before }
+  halt
 }
 
 // Plays on until a turn has to be worked out, and returns that. Returns none at the end of play
@@ -171,7 +174,10 @@ pub simd fn Player.play_until_fresh(edit self, hits: HitLog, last: Size) -> Fres
   proved require @is_playing(hits)
   claim @is_playing(hits) and (result is not none or @game.plays >= last or @has_finished(hits))
 
-  if @repeat(hits, last, (_, _, _) => {}) { @work_out(hits) } else { none }
+  match @repeat(hits, last, (_, _, _) => {}) {
+    :needs_working_out => @work_out(hits)
+    :reached_end | :out_of_time => none
+  }
 }
 
 // Plays all the hits that are left, or as many as the timer allows.

@@ -29,12 +29,12 @@ test "repeated turns make the game that the machine would" (seed: u32) {
   }
 
   while player.game.plays < 300 {
-    is_held = player.repeat(hits, player.game.plays + rng.between(1, 20), (play, _, details) => {
+    halt = player.repeat(hits, player.game.plays + rng.between(1, 20), (play, _, details) => {
       (expected_play, expected_details) = expected[play.number - 1]
       expect play == expected_play and (expected_details.is_empty() or details == expected_details)
     })
 
-    if is_held and player.work_out(hits) is some(fresh) {
+    if halt == :needs_working_out and player.work_out(hits) is some(fresh) {
       expect expected[fresh.play.number - 1].0 == fresh.play
     }
   }
@@ -49,7 +49,7 @@ test "a turn is only worked out once" {
   for number in 0..3 { expect player.work_out(hits)?.number == number }
 
   var repeated = List<Size>()
-  expect not player.repeat(hits, 9, (_, number, _) => repeated.push(number))
+  expect player.repeat(hits, 9, (_, number, _) => repeated.push(number)) == :reached_end
   expect repeated == [0, 1, 2, 0, 1, 2]
 }
 
@@ -61,6 +61,8 @@ test "a waiting ball is played just if it was hit in time" {
   for i in 0..9 { hits.push(TimedHit { at: 100 * i, hit: Hit.out }) }
   player.finish(hits)
   expect player.work_out(hits) is none
+  expect player.repeat(hits, 9, (_, _, _) => {})
+    == if timer < 800 { Halt.out_of_time } else { :reached_end }
   expect player.game.plays == turn + Int(is_in_time)
 }
 

@@ -93,13 +93,17 @@ pub simd fn Press.print(
   while player.game.plays < end {
     if @size >= most_bytes { return false }
     fitting = (most_bytes - @size) / room_for(@most_lines) + 1
-    is_held = player.repeat(hits, min(player.game.plays + fitting, end), (play, turn, details) => {
+    halt = player.repeat(hits, min(player.game.plays + fitting, end), (play, turn, details) => {
       @print_turn(play, turn, details)
     })
 
-    if is_held {
-      fresh = player.work_out(hits) else return true  // The timer has run out.
-      @print_fresh(fresh, player.game.machine)
+    match halt {
+      :reached_end => {}
+      :needs_working_out => {
+        fresh = player.work_out(hits) else panic("the next hit came in time")
+        @print_fresh(fresh, player.game.machine)
+      }
+      :out_of_time => return true
     }
   }
 
