@@ -44,24 +44,30 @@ pub inline fn Node.fates(self) -> Fates {
   Fates { came_home: @came_home, put_out: @put_out, left_on_base: @left_on_base }
 }
 
-pub const root_count = 8 * 10 * 3 * 8 * 5
+// For each way that the latches can be set, there's a root for every ones digit, number of outs,
+// set of runners and hit.
+const roots_per_latch_set = 10 * 3 * 8 * 5
+
+// The three latches are the top bits of a set of circuits, so dividing by the lowest of them
+// numbers their eight sets.
+const lowest_latch: Int = Circuit.run.bit()
+
+pub const root_count = 8 * roots_per_latch_set
 
 // Returns where the five hits' roots begin for a pose.
 pub fn roots_for(pose: Pose) -> u32 {
   claim result == roots_of(pose.score, pose.latches)
 
-  latches = Int(pose.latches) / 32
+  latches = Int(pose.latches) / lowest_latch
   u32((((latches * 10 + pose.score.runs % 10) * 3 + pose.score.outs) * 8 + pose.score.bases) * 5)
 }
 
+// Returns the latches of the pose whose roots begin here, which saves a player keeping track of
+// them.
 pub fn latches_at(roots: Size) -> Latches {
-  claim result == roots / 1200 * 32
+  claim result == latches_of(roots)
 
-  u8(roots / 1200 * 32)
-}
-
-pub spec fn roots_of(score: Score, latches: Int) -> Int {
-  latches / 32 * 1200 + score.runs % 10 * 120 + score.outs * 40 + score.bases * 5
+  u8(roots / roots_per_latch_set * lowest_latch)
 }
 
 pub type Memory {

@@ -2,6 +2,14 @@
 // program.
 part of memory
 
+// Where a pose's roots begin. Latches go up in 32s, and each set of them has 1,200 roots.
+pub spec fn roots_of(score: Score, latches: Int) -> Int {
+  latches / 32 * 1200 + score.runs % 10 * 120 + score.outs * 40 + score.bases * 5
+}
+
+// The latches that `roots_of` was given.
+pub spec fn latches_of(roots: Int) -> Int { roots / 1200 * 32 }
+
 // The way to a node.
 pub spec data Trail { root: Int, answers: List<Answer> = [] }
 
@@ -104,7 +112,7 @@ pub proof fn Memory.recall(
     and after.bases == node.bases
     and after.outs == node.outs
 
-  spec next_latches = node.roots / 1200 * 32
+  spec next_latches = latches_of(node.roots)
   spec turn = Original { before, hit, events: node.events(given, @cabinet), after }
   claim Source { turn, latches, next_latches }.is_true(@cabinet, node.fates())
   claim node.roots == roots_of(after, next_latches)

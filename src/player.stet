@@ -4,7 +4,7 @@ import ./baseball { Score }
 import ./game { Game, Play, Stretch }
 import ./history { Turn }
 import ./hit_log { Bookmark, HitLog, TimedHit }
-import ./memory { Dice, Made, Memory, Source, latches_at, roots_for, roots_of }
+import ./memory { Dice, Made, Memory, Source, latches_at, latches_of, roots_for, roots_of }
 
 // The turns that are remembered have no more events than this in all. Any turn that comes later is
 // worked out each time.
@@ -118,8 +118,8 @@ pub inline fn Player.repeat(
     invariant mark.is_in(hits)
     invariant are_first_hits(hits, stretch.history.hits(), mark.count)
     invariant stretch.history.is_in_time(@timer)
-    invariant roots < memory.root_count and roots == roots_of(stretch.shown, roots / 1200 * 32)
-    invariant @game.can_catch_up(stretch, roots / 1200 * 32)
+    invariant roots < memory.root_count and roots == roots_of(stretch.shown, latches_of(roots))
+    invariant @game.can_catch_up(stretch, latches_of(roots))
 
     hit = hits.next(edit mark) else break
     if @is_too_late(hit) {
@@ -153,7 +153,7 @@ pub inline fn Player.repeat(
     latches = latches_at(turn.roots)
     play = Play { number: mark.count, hit, starts_at, rests_at, shown, earned, latches }
     spec events = turn.events(@dice.details, @memory.cabinet)
-    proof @memory.recall(at, stretch.shown, roots / 1200 * 32, hit.hit, @dice.details, shown)
+    proof @memory.recall(at, stretch.shown, latches_of(roots), hit.hit, @dice.details, shown)
     prove Turn { play, events }.follows(stretch.history.standing(), stretch.history.cabinet)
     proof stretch.history.goes_on(Turn { play, events })
     proof if notes_field { @game.history.agrees_until_miscount() }
