@@ -4,7 +4,8 @@ import cores
 import io
 import system
 import ./hit_log { HitLog }
-import ./sheet { Problem, Sheet, Taken, add_plain_hits, lookahead }
+import ./quick_hits { Taken, add_plain_hits, lookahead }
+import ./sheet { Problem, Sheet }
 import ./sheet_text { byte_order_mark, has_read, has_taken, hits_of_sheet, hits_on }
 
 pub type BadSheet { pub message: Text }
