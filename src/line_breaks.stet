@@ -1,7 +1,21 @@
 // Looks for characters that an editor may show as the end of a line, though a sheet doesn't take
 // them as one. It goes by their bytes, since a comment needn't be UTF-8.
 
-pub fn are_in(comment: [u8]) -> Bool {
+pub type LineBreak = lone_return | in_comment
+
+// `line` comes without its LF, and `comment` is what follows its `#`. If it has both kinds of
+// break, this gives the lone CR.
+pub inline fn find(line: [u8], comment: [u8]?) -> LineBreak? {
+  // A line with a comment takes six searches, so a quick look comes first. Any other takes just
+  // one.
+  if comment is not none and not may_have_break(line) { return none }
+
+  if line.find('\r') is some(at) and at < line.size - 1 { return :lone_return }
+  if comment is some(remark) and has_comment_break(remark) { return :in_comment }
+  none
+}
+
+fn has_comment_break(comment: [u8]) -> Bool {
   comment.contains("\u{b}")
     or comment.contains("\u{c}")
     or comment.contains("\u{85}")
@@ -9,8 +23,8 @@ pub fn are_in(comment: [u8]) -> Bool {
     or comment.contains("\u{2029}")
 }
 
-// Rules out those five and a lone CR in one pass, which saves nearly every line six searches.
-pub simd fn may_be_in(line: [u8]) -> Bool {
+// Rules out those five and a lone CR in one pass, for nearly every line.
+simd fn may_have_break(line: [u8]) -> Bool {
   if line.last() is some(0x0b | 0x0c) { return true }
   if line.size > 32 { return has_suspect_pair<32>(line) }
   if line.size > 16 { return has_suspect_pair<16>(line) }

@@ -55,9 +55,10 @@ pub fn Sheet.add_line(edit self, line: [u8]) {
   }
 
   (before_comment, comment) = line.cut('#')
-  if comment is none or line_breaks.may_be_in(line) {
-    if line.find('\r') is some(at) and at < line.size - 1 { fail Problem.lone_return }
-    if comment is some(remark) and line_breaks.are_in(remark) { fail Problem.comment_break }
+  match line_breaks.find(line, comment) {
+    some(:lone_return) => fail Problem.lone_return
+    some(:in_comment) => fail Problem.comment_break
+    none => {}
   }
 
   text = before_comment.utf8() else fail Problem.not_utf8
