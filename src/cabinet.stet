@@ -2,7 +2,7 @@
 // the wear on its contacts. Times are whole milliseconds.
 import random { Rng }
 import ./camshaft {
-  are_edges, are_edges_until, covers, is_mask_for, lasts_until, moment, span_after,
+  are_edges, are_edges_until, covers, is_mask_for, lasts_until, moment, phase_after,
 }
 import ./record { is_possible_wear }
 import ./wiring { Circuit, Circuits, Part, circuit_count, has, part_count }
@@ -165,8 +165,8 @@ pub fn Cabinet.edges(self) -> List<Edge> {
   var edges = List<Edge>(), before = u8(0)
   for degree, cams in shut {
     invariant are_edges_until(self, edges, moment(self, degree))
-    invariant span_after(edges, edges.size).cams == before
-    invariant span_after(edges, edges.size).from <= @turn_time
+    invariant phase_after(edges, edges.size).cams == before
+    invariant phase_after(edges, edges.size).from <= @turn_time
     invariant degree == 0 or before == shut[degree - 1]
 
     proof camshaft.degree_is_steady(self, cams, degree)

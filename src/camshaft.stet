@@ -49,34 +49,35 @@ pub spec fn are_shut(cabinet: Cabinet, cams: Circuits, at: Int) -> Bool {
   every circuit: Circuit { has(cams, Int(circuit)) == is_shut(cabinet, circuit, at) }
 }
 
-// An edge, or the millisecond before a turn.
-pub spec data Span { from: Int, cams: Circuits }
+// The cams that are shut from an edge, or from the millisecond before a turn, until the next edge.
+pub spec data Phase { from: Int, cams: Circuits }
 
 // Where the camshaft is once it has passed this many edges.
-pub spec fn span_after(edges: [Edge], count: Int) -> Span {
+pub spec fn phase_after(edges: [Edge], count: Int) -> Phase {
   if 0 < count <= edges.size {
-    Span { from: edges[count - 1].at, cams: edges[count - 1].cams }
+    Phase { from: edges[count - 1].at, cams: edges[count - 1].cams }
   } else {
-    Span { from: -1, cams: 0 }
+    Phase { from: -1, cams: 0 }
   }
 }
 
-pub spec fn lasts_until(cabinet: Cabinet, span: Span, end: Int) -> Bool {
+pub spec fn lasts_until(cabinet: Cabinet, phase: Phase, end: Int) -> Bool {
   opaque
 
-  -1 <= span.from < end and every at in span.from..end { are_shut(cabinet, span.cams, at) }
+  -1 <= phase.from < end and every at in phase.from..end { are_shut(cabinet, phase.cams, at) }
 }
 
 // The edges are in order, and no contact changes between them, up to `end`.
 pub spec fn are_edges_until(cabinet: Cabinet, edges: [Edge], end: Int) -> Bool {
-  (every i in 0..edges.size { lasts_until(cabinet, span_after(edges, i), edges[i].at) })
-    and lasts_until(cabinet, span_after(edges, edges.size), end)
+  (every i in 0..edges.size { lasts_until(cabinet, phase_after(edges, i), edges[i].at) })
+    and lasts_until(cabinet, phase_after(edges, edges.size), end)
 }
 
 pub spec fn are_edges(cabinet: Cabinet, edges: [Edge]) -> Bool {
   opaque
 
-  are_edges_until(cabinet, edges, cabinet.turn_time + 1) and span_after(edges, edges.size).cams == 0
+  are_edges_until(cabinet, edges, cabinet.turn_time + 1)
+    and phase_after(edges, edges.size).cams == 0
 }
 
 // Whether one of these lobes covers this degree.
@@ -94,43 +95,43 @@ pub spec fn is_mask_for(cabinet: Cabinet, cams: Circuits, degree: Int) -> Bool {
 pub proof fn degree_is_steady(cabinet: Cabinet, cams: Circuits, degree: Int) {
   require degree >= 0, is_mask_for(cabinet, cams, degree)
 
-  spec span = Span { from: moment(cabinet, degree), cams }
-  claim lasts_until(cabinet, span, moment(cabinet, degree + 1))
+  spec phase = Phase { from: moment(cabinet, degree), cams }
+  claim lasts_until(cabinet, phase, moment(cabinet, degree + 1))
 
-  prove every at in span.from..moment(cabinet, degree + 1) { are_shut(cabinet, cams, at) }
+  prove every at in phase.from..moment(cabinet, degree + 1) { are_shut(cabinet, cams, at) }
 }
 
 // Nothing is missed by jumping from one edge to the next.
-pub proof fn jump(cabinet: Cabinet, span: Span, end: Int, circuit: Circuit) {
-  require lasts_until(cabinet, span, end)
+pub proof fn jump(cabinet: Cabinet, phase: Phase, end: Int, circuit: Circuit) {
+  require lasts_until(cabinet, phase, end)
   decreases end + 1
 
-  spec was_shut = has(span.cams, Int(circuit))
-  claim span.from < end and is_shut(cabinet, circuit, end - 1) == was_shut
-  claim lobes_ended(cabinet, circuit, end - 1) == lobes_ended(cabinet, circuit, span.from)
+  spec was_shut = has(phase.cams, Int(circuit))
+  claim phase.from < end and is_shut(cabinet, circuit, end - 1) == was_shut
+  claim lobes_ended(cabinet, circuit, end - 1) == lobes_ended(cabinet, circuit, phase.from)
   claim shut_since(cabinet, circuit, end)
-    == if was_shut { shut_since(cabinet, circuit, span.from) } else { end }
+    == if was_shut { shut_since(cabinet, circuit, phase.from) } else { end }
 
-  if span.from < end - 1 { jump(cabinet, span, end - 1, circuit) }
+  if phase.from < end - 1 { jump(cabinet, phase, end - 1, circuit) }
 }
 
 // What becomes of each cam as the camshaft goes from one edge to the next.
 pub proof fn cross(cabinet: Cabinet, edges: [Edge], passed: Int) {
   require are_edges(cabinet, edges), 0 <= passed < edges.size
 
-  spec span = span_after(edges, passed)
+  spec phase = phase_after(edges, passed)
   spec edge = edges[passed]
-  claim span.from < edge.at
+  claim phase.from < edge.at
   claim every circuit: Circuit {
-    was_shut = has(span.cams, Int(circuit))
+    was_shut = has(phase.cams, Int(circuit))
     is_ending = was_shut and not has(edge.cams, Int(circuit))
     ends_lobe(cabinet, circuit, edge.at) == is_ending
       and lobes_ended(cabinet, circuit, edge.at)
-        == lobes_ended(cabinet, circuit, span.from) + Int(is_ending)
+        == lobes_ended(cabinet, circuit, phase.from) + Int(is_ending)
       and shut_since(cabinet, circuit, edge.at)
-        == if was_shut { shut_since(cabinet, circuit, span.from) } else { edge.at }
+        == if was_shut { shut_since(cabinet, circuit, phase.from) } else { edge.at }
   } by {
-    jump(cabinet, span, edge.at, circuit)
+    jump(cabinet, phase, edge.at, circuit)
   }
 
   prove are_shut(cabinet, edge.cams, edge.at)

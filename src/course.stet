@@ -3,7 +3,7 @@
 // Four circuits can be live in a turn: the ball's and the three latches'. A run that has come home
 // is always on the reels, or on its way there through one of them.
 import ./cabinet { Cabinet }
-import ./camshaft { Span, ends_lobe, is_shut, lasts_until, lobes_ended, moment, shut_since }
+import ./camshaft { Phase, ends_lobe, is_shut, lasts_until, lobes_ended, moment, shut_since }
 import ./condition { arrives, begins, ends, has_good_cam, is_good, leads_runs, lobes_needed }
 import ./wiring { Circuit, Part }
 
@@ -288,35 +288,35 @@ pub spec fn is_quiet(cabinet: Cabinet, from: Int, end: Int) -> Bool {
   }
 }
 
-pub proof fn quiet_between_edges(cabinet: Cabinet, span: Span, end: Int) {
-  require is_good(cabinet), lasts_until(cabinet, span, end), span.from >= -1
-  claim is_quiet(cabinet, span.from, end)
+pub proof fn quiet_between_edges(cabinet: Cabinet, phase: Phase, end: Int) {
+  require is_good(cabinet), lasts_until(cabinet, phase, end), phase.from >= -1
+  claim is_quiet(cabinet, phase.from, end)
 
   prove every circuit: Circuit {
-    count = lobes_ended(cabinet, circuit, span.from)
-    is_after(cabinet, circuit, count, span.from) and is_after(cabinet, circuit, count, end - 1)
+    count = lobes_ended(cabinet, circuit, phase.from)
+    is_after(cabinet, circuit, count, phase.from) and is_after(cabinet, circuit, count, end - 1)
   } by {
-    camshaft.jump(cabinet, span, end, circuit)
-    follow_lobes(cabinet, circuit, span.from)
+    camshaft.jump(cabinet, phase, end, circuit)
+    follow_lobes(cabinet, circuit, phase.from)
     follow_lobes(cabinet, circuit, end - 1)
   }
 }
 
-pub proof fn quiet_after_last_edge(cabinet: Cabinet, span: Span, end: Int) {
-  require is_good(cabinet), lasts_until(cabinet, span, cabinet.turn_time + 1), span.from >= -1
+pub proof fn quiet_after_last_edge(cabinet: Cabinet, phase: Phase, end: Int) {
+  require is_good(cabinet), lasts_until(cabinet, phase, cabinet.turn_time + 1), phase.from >= -1
   require end > cabinet.turn_time
-  claim is_quiet(cabinet, span.from, end)
+  claim is_quiet(cabinet, phase.from, end)
   claim every circuit: Circuit {
-    lobes_ended(cabinet, circuit, span.from) == lobes_needed(circuit)
+    lobes_ended(cabinet, circuit, phase.from) == lobes_needed(circuit)
   }
 
   prove every circuit: Circuit {
-    lobes_ended(cabinet, circuit, span.from) == lobes_needed(circuit)
-      and is_after(cabinet, circuit, lobes_needed(circuit), span.from)
+    lobes_ended(cabinet, circuit, phase.from) == lobes_needed(circuit)
+      and is_after(cabinet, circuit, lobes_needed(circuit), phase.from)
       and is_after(cabinet, circuit, lobes_needed(circuit), end - 1)
   } by {
-    camshaft.jump(cabinet, span, cabinet.turn_time + 1, circuit)
-    follow_lobes(cabinet, circuit, span.from)
+    camshaft.jump(cabinet, phase, cabinet.turn_time + 1, circuit)
+    follow_lobes(cabinet, circuit, phase.from)
     all_lobes_end(cabinet, circuit)
   }
 }

@@ -2,7 +2,7 @@
 // That's all of a judge's work that doesn't depend on how the cabinet behaves.
 import ./baseball { Hit }
 import ./cabinet { Cabinet }
-import ./playbook { Index, Reading }
+import ./playbook { Index, LastDigits }
 import ./steps { Step }
 import ./wiring
 
@@ -21,7 +21,8 @@ pub type Prompter {
   index: Index,
   terms: [Term; 256],
 
-  // Where an inning's roots are for each reading, unless the scorebook reaches 100 in it.
+  // Where an inning's roots are for each pair of last digits, unless the scorebook reaches 100 in
+  // it.
   starts: [u16; 100],
 }
 
@@ -40,15 +41,15 @@ pub fn Prompter.new(cabinet: Cabinet, steps: [Step], index: Index) -> Prompter {
     cabinet.cams[Int(wiring.circuit_for(hit))].size > hit.bases
   })
 
-  for reading, edit start in starts { start = index.inning_start(reading, is_generous) }
+  for digits, edit start in starts { start = index.inning_start(digits, is_generous) }
   Prompter { index, terms, starts }
 }
 
-// `reading` is what the reels show as the first step begins.
-pub fn Prompter.cue(self, codes: [u8], reading: Reading, edit cues: [Cue]) {
+// `digits` are what the reels show as the first step begins.
+pub fn Prompter.cue(self, codes: [u8], digits: LastDigits, edit cues: [Cue]) {
   require cues.size == codes.size
 
-  var book: Reading = reading
+  var book: LastDigits = digits
   for first in 0..codes.size by lap {
     var inning: u8 = 0
     for i in first..min(first + lap, codes.size) {
@@ -66,9 +67,9 @@ pub fn Prompter.cue(self, codes: [u8], reading: Reading, edit cues: [Cue]) {
   }
 }
 
-// Has the inning of the last cue keep track of the tens reel. `reading` is from before that step.
-fn Prompter.watch_tens(self, reading: Reading, edit cues: [Cue]) {
-  var first = cues.size - 1, start: Int = reading
+// Has the inning of the last cue keep track of the tens reel. `digits` are from before that step.
+fn Prompter.watch_tens(self, digits: LastDigits, edit cues: [Cue]) {
+  var first = cues.size - 1, start: Int = digits
   while @terms[cues[first].code].fresh == 0 {
     first -= 1
     start -= @terms[cues[first].code].runs

@@ -9,9 +9,9 @@ const homers: List<Step> = [
 ]
 
 // Returns where each step's inning starts, or 0 for a step within an inning.
-fn starts_of(cabinet: Cabinet, codes: [u8], reading: Reading) -> List<Int> {
+fn starts_of(cabinet: Cabinet, codes: [u8], digits: LastDigits) -> List<Int> {
   var cues = List.filled(codes.size, Cue {})
-  Prompter.new(cabinet, homers, index).cue(codes, reading, edit cues)
+  Prompter.new(cabinet, homers, index).cue(codes, digits, edit cues)
   cues.map(cue => Int(cue.offset) - index.play_offset(0, :homer))
 }
 

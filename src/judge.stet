@@ -52,7 +52,7 @@ fn repeated(hazard: u64, times: Size, bytes_apart: Size) -> u64 {
 }
 
 // How far a batch has got.
-data Place {
+data Position {
   step: Size = 0,
   cursor: Size = 0,  // in the tape
   roots: u32 = 0,
@@ -69,7 +69,7 @@ pub type Judge {
   moves: [Move; 256],
   has_out_hazard: Bool,
   has_peeks: Bool,
-  place: Place = Place {},
+  position: Position = Position {},
   verdicts: Verdicts = Verdicts {},
 
   // The total as each inning of a lap ended, after that of the last inning before them.
@@ -114,46 +114,46 @@ pub fn Judge.entry_count(self) -> Size { @playbook.entries.size }
 
 pub fn Judge.lesson_count(self) -> Size { @playbook.lesson_count() }
 
-pub fn Judge.tape_used(self) -> Size { @tape_before + @place.cursor }
+pub fn Judge.tape_used(self) -> Size { @tape_before + @position.cursor }
 
-pub fn Judge.needs_tape(self) -> Bool { @place.cursor + reach > @tape.size }
+pub fn Judge.needs_tape(self) -> Bool { @position.cursor + reach > @tape.size }
 
 // Goes on to the next piece of tape, and returns the old one. A piece starts with `reach` spare
 // bytes, which take what's left of the one before it.
 pub fn Judge.splice(edit self, take piece: List<u8>) -> List<u8> {
   require @needs_tape(), piece.size >= reach
 
-  start = reach - (@tape.size - @place.cursor)
+  start = reach - (@tape.size - @position.cursor)
   var spliced = take piece
-  spliced[start..reach].copy_from(@tape[@place.cursor..])
+  spliced[start..reach].copy_from(@tape[@position.cursor..])
   @tape_before = @tape_used() - start
-  @place.cursor = start
+  @position.cursor = start
   replace(edit @tape, take spliced)
 }
 
 pub fn Judge.start_batch(edit self) {
-  @place = Place { cursor: @place.cursor }
+  @position = Position { cursor: @position.cursor }
   @totals[0] = 0
 }
 
 // Goes on with a batch, and returns true at its end, or false if it needs more tape first.
 pub fn Judge.follow(edit self, cues: [Cue]) -> Bool {
-  while @place.step < cues.size {
-    end = min((@place.step / lap + 1) * lap, cues.size)
+  while @position.step < cues.size {
+    end = min((@position.step / lap + 1) * lap, cues.size)
     while @sprint(cues[..end]) is some(root) {
-      at = @playbook.look_up(root, @tape[@place.cursor..])
+      at = @playbook.look_up(root, @tape[@position.cursor..])
       edit entry = @playbook.entries[at]
       link = @playbook.links[at]
       entry.uses += 1
-      @place = Place {
-        step: @place.step + 1,
-        cursor: @place.cursor + link.advance,
+      @position = Position {
+        step: @position.step + 1,
+        cursor: @position.cursor + link.advance,
         roots: link.roots,
-        total: @place.total + entry.outcome,
+        total: @position.total + entry.outcome,
       }
     }
 
-    if @place.step < end { return false }
+    if @position.step < end { return false }
     ended = cues[end - 1].inning + Int(@moves[cues[end - 1].code].kept == 0)
     @verdicts.add(@totals, ended)
     @totals[0] = @totals[ended]
@@ -184,7 +184,10 @@ inline fn Judge.sprint_with(
   hazards = @playbook.hazards[..entries.size]
   tape = @tape[..]
   last_cursor = tape.size - reach
-  var step = @place.step, cursor = @place.cursor, roots = @place.roots, total = @place.total
+  var step = @position.step
+  var cursor = @position.cursor
+  var roots = @position.roots
+  var total = @position.total
 
   // Where the last turn began on the tape, and how far it went.
   var behind = cursor, shift: Shift = 0
@@ -218,7 +221,7 @@ inline fn Judge.sprint_with(
     edit entry = entries[at]
     link = links[at]
     if link.roots == 0 {
-      @place = Place { step, cursor, roots: 0, total: total + opening }
+      @position = Position { step, cursor, roots: 0, total: total + opening }
       return root
     }
 
@@ -229,7 +232,7 @@ inline fn Judge.sprint_with(
     step += 1
   }
 
-  @place = Place { step, cursor, roots, total }
+  @position = Position { step, cursor, roots, total }
   none
 }
 

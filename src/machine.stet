@@ -7,7 +7,7 @@ part machine_proof
 import random { Rng }
 import ./baseball { Bases, Hit, Outs, Score, bases_after, home_after }
 import ./cabinet { Cabinet, Edge }
-import ./camshaft { are_edges, ends_lobe, lobes_ended, shut_since, span_after }
+import ./camshaft { are_edges, ends_lobe, lobes_ended, shut_since, phase_after }
 import ./condition { is_good }
 import ./course
 import ./field { Fates, Field }
@@ -128,16 +128,19 @@ pub fn Machine.turn(edit self, hit: Hit, wear: fn(Cabinet, Circuit, Size) -> Siz
 
   @start_turn(hit)
   for i in 0..@edges.size {
-    invariant @edges_passed == i and @is_in_step() and @is_timed(max(@span().from, 0))
+    invariant @edges_passed == i and @is_in_step() and @is_timed(max(@phase().from, 0))
 
     edge = @edges[i]
-    prove camshaft.lasts_until(@cabinet, @span(), edge.at) by { unfold are_edges(@cabinet, @edges) }
-    proof if is_good(@cabinet) { course.quiet_between_edges(@cabinet, @span(), edge.at) }
+    prove camshaft.lasts_until(@cabinet, @phase(), edge.at) by {
+      unfold are_edges(@cabinet, @edges)
+    }
+
+    proof if is_good(@cabinet) { course.quiet_between_edges(@cabinet, @phase(), edge.at) }
     @arrive_before(edge.at)
     @pass(edge, wear)
   }
 
-  prove camshaft.lasts_until(@cabinet, @span(), @cabinet.turn_time + 1) and @span().cams == 0
+  prove camshaft.lasts_until(@cabinet, @phase(), @cabinet.turn_time + 1) and @phase().cams == 0
 
   @finish_turn()
 }
@@ -162,7 +165,7 @@ inline fn Machine.start_turn(edit self, hit: Hit) {
 inline fn Machine.pass(edit self, edge: Edge, wear: fn(Cabinet, Circuit, Size) -> Size) {
   proved require @is_in_step() and @is_timed(edge.at) and @has_none_due_before(edge.at)
   proved require 0 <= @edges_passed < @edges.size and edge == @edges[@edges_passed]
-  proved require camshaft.lasts_until(@cabinet, @span(), edge.at)
+  proved require camshaft.lasts_until(@cabinet, @phase(), edge.at)
   proved require @is_on_course()
   claim @is_in_step() and @is_timed(edge.at) and @edges_passed == old @edges_passed + 1
   claim @is_on_course()
@@ -254,9 +257,10 @@ inline fn Machine.end_pulses(
 
 // Waits for every part to stop, and returns when that is.
 inline fn Machine.finish_turn(edit self) -> Size {
-  proved require @is_in_step() and @is_timed(max(@span().from, 0))
-  proved require @is_on_course() and camshaft.lasts_until(@cabinet, @span(), @cabinet.turn_time + 1)
-  proved require @span().cams == 0 and @span().from <= @cabinet.turn_time
+  proved require @is_in_step() and @is_timed(max(@phase().from, 0))
+  proved require @is_on_course()
+    and camshaft.lasts_until(@cabinet, @phase(), @cabinet.turn_time + 1)
+  proved require @phase().cams == 0 and @phase().from <= @cabinet.turn_time
   claim @is_at_rest()
     and result == duration_of(@events, @cabinet)
     and @field.batters == old @field.batters
@@ -268,11 +272,11 @@ inline fn Machine.finish_turn(edit self) -> Size {
   claim @field.came_home
     == @origin.came_home + home_after(@origin.score.bases, pulls(@events, :runners))
 
-  proof camshaft.jump(@cabinet, @span(), @cabinet.turn_time + 1, @ball())
+  proof camshaft.jump(@cabinet, @phase(), @cabinet.turn_time + 1, @ball())
   var rests_at: Size = @cabinet.turn_time
   for stop in @stops_at { rests_at = max(rests_at, stop) }
   proof if is_good(@cabinet) {
-    course.quiet_after_last_edge(@cabinet, @span(), rests_at + 1)
+    course.quiet_after_last_edge(@cabinet, @phase(), rests_at + 1)
   }
 
   @arrive_before(rests_at + 1)
@@ -402,7 +406,7 @@ fn Machine.arrive(edit self, part: Part, now: Size, _next_edge: ProofOnly<Int>) 
   prove carries(@events) == carries(before.events) + Int(part == :tens and before.will_carry(part))
   prove @reels_are_in_step()
   prove @wheels_are_in_step()
-  prove @parts_are_timed(@span().from, _next_edge)
+  prove @parts_are_timed(@phase().from, _next_edge)
   prove @circuits_are_timed(_next_edge)
   prove @stage() == before.stage().after_arrival(part, before.will_carry(part))
 }

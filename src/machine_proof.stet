@@ -69,13 +69,13 @@ spec fn runners_after(field: Field, origin: Origin, steps: Int) -> Bool {
     and field.came_home == origin.came_home + home_after(origin.score.bases, steps)
 }
 
-spec fn Machine.span(self) -> camshaft.Span { span_after(@edges, @edges_passed) }
+spec fn Machine.phase(self) -> camshaft.Phase { phase_after(@edges, @edges_passed) }
 
 // The machine's clocks agree with the cams and the record. Nothing later than `now` has happened.
 spec fn Machine.is_timed(self, now: Int) -> Bool {
-  @contacts.cams == @span().cams
-    and pulses(@events, @ball()) == lobes_ended(@cabinet, @ball(), @span().from)
-    and @parts_are_timed(@span().from, now)
+  @contacts.cams == @phase().cams
+    and pulses(@events, @ball()) == lobes_ended(@cabinet, @ball(), @phase().from)
+    and @parts_are_timed(@phase().from, now)
     and @circuits_are_timed(now)
 }
 
@@ -91,7 +91,7 @@ spec fn Machine.circuits_are_timed(self, now: Int) -> Bool {
   every circuit: Circuit {
     @switch_since[Int(circuit)] == latched_at(@events, circuit) <= now
       and if @contacts.could_send(Int(circuit)) {
-        @lobe_since[Int(circuit)] == shut_since(@cabinet, circuit, @span().from)
+        @lobe_since[Int(circuit)] == shut_since(@cabinet, circuit, @phase().from)
       }
   }
 }
@@ -144,12 +144,12 @@ spec fn Machine.must_count(self) -> Bool { is_good(@cabinet) and @origin.latches
 spec fn Machine.is_on_course(self) -> Bool { not @must_count() or @stage().is_on_course(@cabinet) }
 
 spec fn Machine.is_quiet_until(self, end: Int) -> Bool {
-  not is_good(@cabinet) or course.is_quiet(@cabinet, @span().from, end)
+  not is_good(@cabinet) or course.is_quiet(@cabinet, @phase().from, end)
 }
 
 spec fn Machine.line(self, circuit: Circuit) -> course.Line {
   course.Line {
-    lobes_ended: lobes_ended(@cabinet, circuit, @span().from),
+    lobes_ended: lobes_ended(@cabinet, circuit, @phase().from),
     is_set: has(@contacts.switches, Int(circuit)),
     set_at: latched_at(@events, circuit),
     is_moving: circuit.part.is_in(@moving),
@@ -182,7 +182,7 @@ spec fn Machine.will_carry(self, part: Part) -> Bool {
 
 proof fn Machine.arrives_on_course(self, part: Part, next_edge: Int) {
   require @must_count(), @is_on_course(), @is_quiet_until(next_edge), @wheels_are_in_step()
-  require part.is_in(@moving), @span().from <= @stops_at[Int(part)] < next_edge
+  require part.is_in(@moving), @phase().from <= @stops_at[Int(part)] < next_edge
   claim @stage().after_arrival(part, @will_carry(part)).is_on_course(@cabinet)
 
   course.arrival_keeps_course(@cabinet, @stage(), part, @will_carry(part))

@@ -25,16 +25,16 @@ data Options {
 }
 
 type Command =
-  | play(PlayOptions)      // play a sheet's hits, and print all that happens
-  | trial(TrialOptions)    // test a sheet's cabinet on random innings
-  | inspect(TrialOptions)  // measure a sheet's cabinet, and say what to repair
+  | play(PlayOptions)        // play a sheet's hits, and print all that happens
+  | trial(InningsOptions)    // test a sheet's cabinet on random innings
+  | inspect(InningsOptions)  // measure a sheet's cabinet, and say what to repair
 
 data PlayOptions {
   file: cli.File?,
   timer: Timer?,  // play only the hits that come by N milliseconds
 }
 
-data TrialOptions {
+data InningsOptions {
   file: cli.File?,
   innings: Innings = 10_000,  // how many innings to play
 }
@@ -48,7 +48,7 @@ Options is cli.Cli {
 }
 
 PlayOptions is cli.Cli { file as "SHEET", timer as "--timer N" }
-TrialOptions is cli.Cli { file as "SHEET", innings as "--innings N" }
+InningsOptions is cli.Cli { file as "SHEET", innings as "--innings N" }
 
 // The time while the motor rests isn't waited for, since there's nothing to watch.
 fn show_slowly(edit player: Player, hits: HitLog, slow: Slowdown, add: fn([u8]) fails io.Error) {

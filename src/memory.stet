@@ -193,11 +193,12 @@ fn Memory.ask(
   Int(node.children) + Int(is_yes)
 }
 
-// The generator, and what it gave in the latest turn that had questions.
-pub data Dice { rng: Rng, rng_before: Rng, details: List<u32> = [] }
+// Answers a turn's questions, and draws any wear that they ask about. `details` are the wear and
+// the digits behind the answers, in the latest turn that had any.
+pub data Answerer { rng: Rng, rng_before: Rng, details: List<u32> = [] }
 
 // Goes down from a root to a turn, or to where one is unknown. `runs` is what the reels show.
-pub inline fn Dice.answer(
+pub inline fn Answerer.answer(
   edit self,
   memory: Memory,
   root: Int,
@@ -232,7 +233,7 @@ pub inline fn Dice.answer(
 
 // Takes back the latest answer's draws, so that the machine gets the same ones when it works the
 // turn out.
-pub inline fn Dice.rewind(edit self) { @rng = @rng_before }
+pub inline fn Answerer.rewind(edit self) { @rng = @rng_before }
 
 // Returns the digit that the reel in question turns to.
 fn Node.digit_reached(self, runs: Size) -> u32 {

@@ -13,14 +13,14 @@ import ./trial { Tallies, Tally }
 import ./wiring { Circuit, Latches, circuit_count }
 
 // The last two digits of a number of runs. The hundreds reel never affects anything else.
-pub type Reading = Int where 0 <= it < 100
+pub type LastDigits = Int where 0 <= it < 100
 
 // A sum of outcomes counts faults in this many low bits, and runs above them.
 pub const fault_bits = 20
 
 // An entry sees eight bytes of tape. If its turn has hazards beyond them, it's partial, and its
 // last child goes on from there.
-type Progress = unlearned | partial | whole
+type Coverage = unlearned | partial | whole
 
 pub type Shift = u8 where it < 64
 
@@ -35,7 +35,7 @@ pub data Link {
   roots: u32 = 0,    // where those of the next pose begin, or 0 if the entry isn't whole
   advance: u16 = 0,  // bytes of tape
   shift: Shift = 0,  // the same in bits, up to the last in a word
-  progress: Progress = :unlearned,
+  coverage: Coverage = :unlearned,
 }
 
 // Returns the child for the first of `struck`, which are those of its hazards that the tape has
@@ -66,9 +66,9 @@ fn Index.slot_size(self) -> Size {
 
 fn Index.page_size(self) -> Size { page_slots * @slot_size() }
 
-pub fn Index.inning_start(self, reading: Reading, watches_tens: Bool) -> u16 {
-  page = if watches_tens { reading / 10 } else { 10 }
-  u16(1 + page * @page_size() + @digit_offset(reading))
+pub fn Index.inning_start(self, digits: LastDigits, watches_tens: Bool) -> u16 {
+  page = if watches_tens { digits / 10 } else { 10 }
+  u16(1 + page * @page_size() + @digit_offset(digits))
 }
 
 fn Index.digit_offset(self, runs: Size) -> Size { runs % 10 * digit_slots * @slot_size() }
@@ -156,10 +156,10 @@ data Depth { decided: Size = 0, window: Size = 0 }
 pub fn Playbook.look_up(edit self, root: Size, tape: [u8]) -> Size {
   var at = root, depth = Depth {}
   loop {
-    if @links[at].progress == :unlearned { @learn(at, root, tape, depth) }
+    if @links[at].coverage == :unlearned { @learn(at, root, tape, depth) }
     entry = @entries[at]
     struck = tape.load_le64(depth.window) & @hazards[at]
-    if struck == 0 and @links[at].progress == :whole { return at }
+    if struck == 0 and @links[at].coverage == :whole { return at }
 
     at = entry.child(@hazards[at], struck)
     depth.decided = 8 * depth.window + min(struck.trailing_zeros() + 1, 64)
@@ -201,7 +201,7 @@ fn Playbook.learn(edit self, at: Size, root: Size, tape: [u8], depth: Depth) {
     roots: u32(next),
     advance: u16(reads.advance),
     shift: u8(min(8 * reads.advance, 63)),
-    progress: if reads.is_partial { :partial } else { :whole },
+    coverage: if reads.is_partial { :partial } else { :whole },
   }
 
   var by_circuit = [SmallTally { pulses: 0, missed: 0, overruns: 0 }; circuit_count]

@@ -4,7 +4,7 @@ import ./baseball { Score }
 import ./game { Game, Play, Stretch }
 import ./history { Turn }
 import ./hit_log { Bookmark, HitLog, TimedHit }
-import ./memory { Dice, Made, Memory, Source, latches_at, latches_of, roots_for, roots_of }
+import ./memory { Answerer, Made, Memory, Source, latches_at, latches_of, roots_for, roots_of }
 
 // The turns that are remembered have no more events than this in all. Any turn that comes later is
 // worked out each time.
@@ -13,7 +13,7 @@ const most_events = 1 << 18
 pub type Player {
   pub readonly game: Game,
   pub readonly timer: Size?,  // the last millisecond in which a ball may be hit
-  dice: Dice,
+  answerer: Answerer,
   mark: Bookmark = Bookmark.new(),  // just after the hits that have been played
   memory: Memory,
 }
@@ -47,7 +47,7 @@ pub fn Player.new(
   claim identical(result.game, old game) and result.timer == timer
 
   remembered = Memory.new(room, proof_only(game.machine.cabinet))
-  Player { game, timer, dice: Dice { rng, rng_before: rng }, memory: remembered }
+  Player { game, timer, answerer: Answerer { rng, rng_before: rng }, memory: remembered }
 }
 
 inline fn Player.is_too_late(self, hit: TimedHit) -> Bool {
@@ -74,7 +74,7 @@ pub fn Player.work_out(edit self, hits: HitLog) -> Fresh? {
   }
 
   (before, fates) = (@game.machine.pose(), @game.machine.field.fates())
-  play = @game.play(hit, edit @dice.rng)
+  play = @game.play(hit, edit @answerer.rng)
   made = Made {
     before,
     hit: hit.hit,
@@ -131,9 +131,9 @@ pub inline fn Player.repeat(
     root = roots + Int(hit.hit)
     var at = root
     if nodes[root].kind != :turn {
-      at = @dice.answer(@memory, root, stretch.shown.runs, @game.machine.cabinet)
+      at = @answerer.answer(@memory, root, stretch.shown.runs, @game.machine.cabinet)
       if nodes[at].kind != :turn {
-        @dice.rewind()
+        @answerer.rewind()
         halt = :needs_working_out
         break
       }
@@ -143,7 +143,7 @@ pub inline fn Player.repeat(
     shown = Score { runs: stretch.shown.runs + turn.gain, bases: turn.bases, outs: turn.outs }
     earned = stretch.book.after(hit.hit)
     if notes_reels and (shown.runs != earned.runs or (notes_field and shown != earned)) {
-      if at != root { @dice.rewind() }
+      if at != root { @answerer.rewind() }
       halt = :needs_working_out
       break
     }
@@ -152,14 +152,14 @@ pub inline fn Player.repeat(
     rests_at = starts_at + turn.duration
     latches = latches_at(turn.roots)
     play = Play { number: mark.count, hit, starts_at, rests_at, shown, earned, latches }
-    spec events = turn.events(@dice.details, @memory.cabinet)
-    proof @memory.recall(at, stretch.shown, latches_of(roots), hit.hit, @dice.details, shown)
+    spec events = turn.events(@answerer.details, @memory.cabinet)
+    proof @memory.recall(at, stretch.shown, latches_of(roots), hit.hit, @answerer.details, shown)
     prove Turn { play, events }.follows(stretch.history.standing(), stretch.history.cabinet)
     proof stretch.history.goes_on(Turn { play, events })
     proof if notes_field { @game.history.agrees_until_miscount() }
     stretch.add(play, turn.fates(), proof_only(events))
     roots = turn.roots
-    show(play, turn.number, @dice.details)
+    show(play, turn.number, @answerer.details)
   }
 
   if halt != :reached_end { hits.step_back(edit mark) }  // That hit was read, but not played.

@@ -11,7 +11,7 @@ import ./type_case { Counter, Phrase, phrase_room, seconds_room, three_digits }
 import ./wiring { Circuit, circuit_count }
 
 // A line of a turn. If it has a detail, `source` is in `blanks`, and otherwise in `phrases`.
-data Line { at: u32, source: u32, has_detail: Bool }
+data TurnLine { at: u32, source: u32, has_detail: Bool }
 
 // The phrase for a blank with one detail filled in.
 data Slot { source: u32 = 0, detail: u32? = none, phrase: Phrase = Phrase {} }
@@ -19,7 +19,7 @@ data Slot { source: u32 = 0, detail: u32? = none, phrase: Phrase = Phrase {} }
 const slot_count = 256
 
 // What follows the reels' digits, for the thousand runs from `base`.
-data Rollovers { base: Int = -1000, phrase: Phrase = Phrase {} }
+data RolloverNote { base: Int = -1000, phrase: Phrase = Phrase {} }
 
 // A press starts with these: one for each circuit's switch being still set, and then the motor's.
 const closing_phrases: List<Phrase> =
@@ -30,7 +30,7 @@ const rest_source = circuit_count
 pub type Press {
   // Turn n's lines are from starts[n] up to starts[n + 1].
   starts: List<u32> = [0],
-  lines: List<Line> = [],
+  lines: List<TurnLine> = [],
   most_lines: Size = 0,
   phrases: List<Phrase> = closing_phrases,
   blanks: List<Happening> = [],
@@ -41,8 +41,8 @@ pub type Press {
   hit_time: Counter = Counter.new(0),
   wait: Counter = Counter.new(0),
   clock: Counter = Counter.new(account.time_width - ".000 s".size),
-  shown_rollovers: Rollovers = Rollovers {},
-  earned_rollovers: Rollovers = Rollovers {},
+  shown_rollovers: RolloverNote = RolloverNote {},
+  earned_rollovers: RolloverNote = RolloverNote {},
 
   // The text is the first `size` bytes, and the rest are room for more.
   page: List<u8>,
@@ -129,15 +129,15 @@ fn Press.set_lines(edit self, play: Play, machine: Machine) {
   for event in machine.events {
     has_detail = detail_of(event.what, machine.cabinet) is not none
     source = if has_detail { @blank_source(event.what) } else { @phrase_source(event.what) }
-    @lines.push(Line { at: u32(event.at), source, has_detail })
+    @lines.push(TurnLine { at: u32(event.at), source, has_detail })
   }
 
   at = u32(play.rests_at - play.starts_at)
   for latch in play.still_set() {
-    @lines.push(Line { at, source: u32(Int(latch)), has_detail: false })
+    @lines.push(TurnLine { at, source: u32(Int(latch)), has_detail: false })
   }
 
-  @lines.push(Line { at, source: rest_source, has_detail: false })
+  @lines.push(TurnLine { at, source: rest_source, has_detail: false })
   @starts.push(u32(@lines.size))
   @most_lines = max(@most_lines, @lines.size - first)
 }
@@ -279,12 +279,12 @@ inline fn Press.put_face(edit self, play: Play, edit out: [u8]) -> Size {
   at + put("\n", edit out[at..])
 }
 
-inline fn Rollovers.put_reading(edit self, runs: Size, edit out: [u8]) -> Size {
-  if not (@base <= runs < @base + 1000) { self = Rollovers.new(runs) }
+inline fn RolloverNote.put_reading(edit self, runs: Size, edit out: [u8]) -> Size {
+  if not (@base <= runs < @base + 1000) { self = RolloverNote.new(runs) }
   out.store_le32(0, three_digits(runs - @base))
   3 + @phrase.put(edit out[3..], 48)
 }
 
-fn Rollovers.new(runs: Size) -> Rollovers {
-  Rollovers { base: runs / 1000 * 1000, phrase: Phrase.new(account.reading(runs)[3..]) }
+fn RolloverNote.new(runs: Size) -> RolloverNote {
+  RolloverNote { base: runs / 1000 * 1000, phrase: Phrase.new(account.reading(runs)[3..]) }
 }

@@ -114,8 +114,8 @@ fn boil(take cut: Cut, take bytes: List<u8>, plan: Plan) -> Done {
 fn cue(take boiled: Boiled, take cues: List<Cue>, plan: Plan) -> Done {
   (size, earlier) = (boiled.digested.step_count, boiled.earlier)
   if cues.size < size { cues = List.filled(size + size / 16, Cue {}) }
-  reading = (plan.start.reels + earlier.runs) % 100
-  plan.prompter.cue(boiled.codes.bytes[..size], reading, edit cues[..size])
+  digits = (plan.start.reels + earlier.runs) % 100
+  plan.prompter.cue(boiled.codes.bytes[..size], digits, edit cues[..size])
   Done { output: :cued(Batch { cues, size, earlier }, take boiled.codes) }
 }
 
