@@ -3,12 +3,12 @@ import ./breaches { Breach }
 import ./cabinet { Cabinet }
 import ./margins { CamLobe }
 import ./repairs
-import ./summary { row }
 import ./survey
 import ./wiring { Circuit }
+import ./wording { table_row }
 
 pub fn of_margins(cabinet: Cabinet) -> Text {
-  var text = row("Circuit", ["Lobe", "Pull", "Wear", "Spare", "Timing"])
+  var text = table_row("Circuit", ["Lobe", "Pull", "Wear", "Spare", "Timing"])
   for circuit in Circuit.all {
     cells = [
       cell(margins.shortest_lobe(cabinet, circuit)),
@@ -17,7 +17,7 @@ pub fn of_margins(cabinet: Cabinet) -> Text {
       cell(margins.pulse_spare(cabinet, circuit)),
       cell(margins.timing_spare(cabinet, circuit)),
     ]
-    text.add(row(circuit.name, cells))
+    text.add(table_row(circuit.name, cells))
   }
 
   text
@@ -35,7 +35,7 @@ pub fn of_condition(cabinet: Cabinet) -> Text {
 
 fn of_breach(breach: Breach) -> Text {
   match breach {
-    :wrong_lobes(circuit, count) => summary.of_lobe_count(circuit, count)
+    :wrong_lobes(circuit, count) => wording.wrong_lobes(circuit, count)
     :short_pulses(circuit, millis) => "{circuit.name} pulses can fall {millis} ms short"
     :mistimed(check, millis) => {
       stop = "{of_lobe(check.pulled_by)}: the {check.pulled_by.circuit.part.title} stops"

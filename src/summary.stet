@@ -5,6 +5,7 @@ import ./game { Game, Miscount }
 import ./hit_log { HitLog }
 import ./trial { Trial }
 import ./wiring { Circuit }
+import ./wording { table_row }
 
 pub fn of_game(game: Game, runs_before: Size, hits: HitLog, timer: Size?) -> Text {
   proved require game.history.is_whole_game(hits.hits, timer)
@@ -34,7 +35,7 @@ pub fn of_game(game: Game, runs_before: Size, hits: HitLog, timer: Size?) -> Tex
   text.add(of_miscount(miscount))
   ball = wiring.circuit_for(miscount.play.hit.hit)
   count = game.machine.cabinet.cams[Int(ball)].size
-  if count != lobes_needed(ball) { text.add("The {of_lobe_count(ball, count)}.\n") }
+  if count != lobes_needed(ball) { text.add("The {wording.wrong_lobes(ball, count)}.\n") }
 
   if game.first_wrong_reels is some(play) and play.number != miscount.play.number {
     text.add("The reels first went wrong at play {play.number}.\n")
@@ -91,10 +92,6 @@ fn of_miscount(miscount: Miscount) -> Text {
   text + account.still_set_lines(play)
 }
 
-pub fn of_lobe_count(circuit: Circuit, count: Size) -> Text {
-  "{circuit.name} cam has {count.with_noun("lobe", "lobes")}, and needs {lobes_needed(circuit)}"
-}
-
 pub fn of_trial(trial: Trial) -> Text {
   var text = "Innings  {trial.innings.with_commas()} played, "
   text.add("{trial.miscounted.with_commas()} miscounted\n")
@@ -102,15 +99,11 @@ pub fn of_trial(trial: Trial) -> Text {
   text.add("Runs     {trial.runs_earned.with_commas()} earned, ")
   text.add("{trial.runs_lost.with_commas()} lost, {trial.runs_gained.with_commas()} given away\n\n")
 
-  text.add(row("Circuit", ["Pulses", "Missed", "Overruns"]))
+  text.add(table_row("Circuit", ["Pulses", "Missed", "Overruns"]))
   for index, tally in trial.by_circuit {
     counts = [tally.pulses, tally.missed, tally.overruns].map(count => count.with_commas())
-    text.add(row(Circuit.all[index].name, counts))
+    text.add(table_row(Circuit.all[index].name, counts))
   }
 
   text
-}
-
-pub fn row(label: Str, cells: [Text]) -> Text {
-  "{label.pad_end(8)}{cells.map(cell => " {cell.pad_start(11)}").join("")}\n"
 }
