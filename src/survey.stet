@@ -1,15 +1,29 @@
-// Runs a trial on all cores, with just the results that `trial.run` would give.
+// A *survey* runs a trial on all cores, with just the results that `trial.run` would give. It plays
+// each different turn on the machine once, and from then on only looks it up.
 //
-// 1. Blocks of hits are dealt (batting.stet), and cut at the end of an inning.
-// 2. Each is boiled down to the steps that have to be followed (steps.stet, focus.stet).
-// 3. Each step is given its place in the playbook (cues.stet).
-// 4. Meanwhile, the wear is punched into pieces of tape (tape.stet, hazards.stet).
-// 5. A judge follows the steps along the tape (judge.stet, playbook.stet, peeks.stet). If nothing
-//    is drawn, each core has a judge of its own.
+// Its work is these five jobs. An agenda hands them out (survey_agenda.stet) to a worker on each
+// core (survey_worker.stet).
 //
-// All that assumes that Rng.below uses every draw, but it makes a *freak* one again. So a leg of
-// the survey ends before a batch that may have one, the machine plays past it, and another leg
-// begins.
+// 1. *Deal* a *block* of random hits (batting.stet), which the agenda then cuts at the end of an
+//    inning. Sixteen vector *lanes* each make a part of the block (lanes.stet).
+// 2. *Boil* those innings down to *steps*, the plays that have to be followed on the cabinet
+//    (steps.stet). The cabinet's *focus* says which plays those are (focus.stet).
+// 3. Give each step a *cue*, which says where to look it up (cues.stet). One block's cues are a
+//    *batch*.
+// 4. Meanwhile, *punch* the random wear into pieces of *tape* (tape.stet). The tape has a bit for
+//    each *hazard*, which is a way that uneven wear can decide whether a pulse is missed
+//    (hazards.stet).
+// 5. Have a *judge* follow a batch along the tape, and count what goes wrong (judge.stet). If no
+//    wear is drawn, there's no tape, and each core has a judge of its own.
+//
+// A judge looks steps up in its *playbook* (playbook.stet). A turn that isn't there yet is played
+// on the machine, and that's a *lesson*. To save a branch, a judge may first *peek* at the two bits
+// of tape that are likeliest to matter (peeks.stet).
+//
+// All that assumes that Rng.below uses every draw, but it makes a *freak* one again. So a survey
+// goes in *legs*. One ends before an *obstacle*, such as a freak or a full playbook
+// (survey_ending.stet), the machine plays past that, and another begins. A *ledger* gives each
+// leg's results (survey_ledger.stet).
 part survey_worker, survey_agenda, survey_ending, survey_ledger
 
 import cores

@@ -1,4 +1,4 @@
-// Hands a trial's jobs to the cores as they become ready, and puts the results together.
+// Hands a leg's jobs to the cores as they become ready, and passes each one's output to the next.
 part of survey
 
 // Hands out things that were finished in any order, in the order of their numbers.

@@ -44,10 +44,10 @@ data Done { output: Output, obstacle: Obstacle? = none }
 data Judged { batch: Batch, has_miscount: Bool, tape_used: Size }
 
 // A batch that a judge has begun, and its count of miscounts before that.
-data Sitting { batch: Batch, miscounted: Size }
+data OpenBatch { batch: Batch, miscounted_before: Size }
 
 // A judge stays on its core, since its playbook would be slow to move to another's cache.
-type Worker { wants: Want, judge: Judge? = none, sitting: Sitting? = none }
+type Worker { wants: Want, judge: Judge? = none, open_batch: OpenBatch? = none }
 
 fn Worker.new(core: Int, plan: Plan) -> Worker {
   Worker { wants: if core == 0 or not plan.has_tape() { :batch } else { :nothing } }
@@ -61,20 +61,20 @@ fn Worker.follow(edit self, take new_batch: Batch?, take piece: List<u8>?, plan:
     var batch = take given
     batch.earlier.tape = judge.tape_used()
     judge.start_batch()
-    @sitting = Sitting { batch, miscounted: judge.miscounted() }
+    @open_batch = OpenBatch { batch, miscounted_before: judge.miscounted() }
   }
 
-  sitting = @sitting.take() else panic("tape is only wanted during a batch")
-  is_finished = judge.follow(sitting.batch.cues[..sitting.batch.size])
-  obstacle = playbook_obstacle(judge, sitting.batch.earlier.innings, plan)
+  open = @open_batch.take() else panic("tape is only wanted during a batch")
+  is_finished = judge.follow(open.batch.cues[..open.batch.size])
+  obstacle = playbook_obstacle(judge, open.batch.earlier.innings, plan)
   @wants = if is_finished { :batch } else { :tape }
   if not is_finished {
-    @sitting = sitting
+    @open_batch = open
     return Done { output: :followed(none, spent), obstacle }
   }
 
-  has_miscount = judge.miscounted() > sitting.miscounted
-  judged = Judged { batch: take sitting.batch, has_miscount, tape_used: judge.tape_used() }
+  has_miscount = judge.miscounted() > open.miscounted_before
+  judged = Judged { batch: take open.batch, has_miscount, tape_used: judge.tape_used() }
   Done { output: :followed(judged, spent), obstacle }
 }
 
