@@ -1,13 +1,14 @@
 // Looks for characters that an editor may show as the end of a line, though a sheet doesn't take
 // them as one. It goes by their bytes, since a comment needn't be UTF-8.
+import ./sheet_text { has_break_in_comment, has_lone_return }
 
 pub type LineBreak = lone_return | in_comment
 
 // `line` comes without its LF, and `comment` is what follows its `#`. If it has both kinds of
 // break, this gives the lone CR.
 pub inline fn find(line: [u8], comment: [u8]?) -> LineBreak? {
-  // A line with a comment takes six searches, so a quick look comes first. Any other takes just
-  // one.
+  // A line with a comment needs six searches, which one quick look nearly always saves. Any other
+  // line only needs the search for a CR, so that look would save it nothing.
   if comment is not none and not may_have_break(line) { return none }
 
   if line.find('\r') is some(at) and at < line.size - 1 { return :lone_return }
@@ -25,6 +26,9 @@ fn has_comment_break(comment: [u8]) -> Bool {
 
 // Rules out those five and a lone CR in one pass, for nearly every line.
 simd fn may_have_break(line: [u8]) -> Bool {
+  claim result or not has_lone_return(line)
+  claim result or not has_break_in_comment(line)
+
   if line.last() is some(0x0b | 0x0c) { return true }
   if line.size > 32 { return has_suspect_pair<32>(line) }
   if line.size > 16 { return has_suspect_pair<16>(line) }
