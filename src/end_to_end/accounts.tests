@@ -55,6 +55,20 @@ fn switches_set(plain: Plain) -> List<Text> {
   })
 }
 
+const readme: [u8] = embed "../../README.md"
+const first_sheet: [u8] = embed "../../sheets/carry.txt"
+
+fn as_code_block(text: Str) -> Text {
+  "\n\n" + text.lines().map(line => "    {line}".trim_end() + "\n").join("") + "\n"
+}
+
+test "README.md's first game runs as it's shown" with scenarios {
+  with_tool(files: [("sheet", first_sheet)], () => {
+    expect readme.contains(as_code_block(first_sheet.utf8_lossy()))
+    expect readme.contains(as_code_block(output_of("play sheet", "")))
+  })
+}
+
 test "the whole account of an inning that rolls the reels over" with scenarios {
   expected = """
     The cams, at 1800 ms a turn:
