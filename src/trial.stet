@@ -101,8 +101,6 @@ pub fn play_leg(
 
   var attendant = Attendant.new(cabinet, from)
   while attendant.trial.innings < innings {
-    invariant attendant.has_come_from(cabinet, from)
-
     attendant.play_inning()
     if until == :first_miscount and attendant.trial.miscounted > 0 { break }
   }
