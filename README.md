@@ -268,8 +268,8 @@ timing. src/record.stet and src/history.stet spell them out.
   joining one on loses and changes none.
 - Packing the hits to save memory loses and changes none.
 
-**A trial.** src/trial_proof.stet spells these out. Most trials are surveys, and only the first covers
-those.
+**A trial.** src/trial_proof.stet spells these out. Most trials are surveys (see "Speed"), so the
+second point rarely applies.
 - The inning that any trial names is a whole inning that was played as a game, and really
   miscounted. So a cabinet in good condition never has one.
 - In a trial that isn't a survey, each inning is a game that starts at the true score. Every count
